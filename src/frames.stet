@@ -1,0 +1,36 @@
+// Frames, which clients and workers both speak. A frame is a four-byte big-endian size, and then a
+// body of that many bytes.
+import net
+import server/listener
+
+pub const max_hello_size = 1024
+
+pub fn frame(body: [u8]) -> List<u8> {
+  var bytes = List<u8>()
+  bytes.put_be32(u32(body.size))
+  bytes.extend(body)
+  bytes
+}
+
+// Reads a frame and returns its body.
+pub fn read(edit connection: listener.Connection, max_size: Size) -> List<u8> {
+  size = connection.read_exact(4).be32(0) else panic("four bytes were read")
+  if size > max_size { fail listener.EndReason.too_long }
+  connection.read_exact(size)
+}
+
+// The last frame on a connection.
+pub fn goodbye(reason: Str) -> List<u8> { frame("BYE {reason}") }
+
+// The word for why the listener is ending a connection, or none if it's too late to send one.
+pub table ending_word(reason: listener.EndReason) -> Str? {
+  :full                              => "full"
+  :idle                              => "timed-out"
+  :draining                          => "shutting-down"
+  :too_long                          => "too-long"
+  :stopped(_) or :closed or :aborted => none
+}
+
+pub fn send_goodbye(socket: net.Conn, reason: listener.EndReason) {
+  if ending_word(reason) is some(word) { _ = Net.write(socket, goodbye(word)) }
+}
