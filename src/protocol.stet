@@ -1,15 +1,114 @@
 // The messages that frames carry. README.md describes them.
 
+// The largest frame that a client may send, and the largest payload in a worker's reply.
+pub const max_payload_size = 1 << 20
+
+// The largest frame that a worker may send, which leaves room for the words before a payload.
+pub const max_report_size = max_payload_size + 128
+
+pub type SessionId = u64
+
+// Each of a session's requests has a higher number than the last, and a reply repeats that number.
+pub type RequestNumber = u64
+
 // A place in the database's log of commits. A later commit has a higher position.
 pub type Position = u64
 
+// Bytes that the relay passes on without looking at them.
+pub type Payload = Frozen<List<u8>>
+
+pub fn payload(bytes: [u8]) -> Payload { Frozen.of(copy bytes) }
+
+// What a session asks of its worker. The relay makes `open` from a client's HELLO.
+pub type Request = open(user: Text) | begin | commit | rollback | query(Payload)
+
+// What has become of a session's work since it was last outside a transaction.
+pub table Outcome | word: Str {
+  open            | "open"
+  committed       | "committed"
+  rolled_back     | "rolled-back"
+}
+
+pub data Reply { is_ok: Bool, outcome: Outcome, payload: Payload }
+
 // What a worker tells the relay.
-pub type Report = position(Position)
+pub type Report =
+  | reply(session: SessionId, number: RequestNumber, reply: Reply)
+  | ended(SessionId)
+  | position(Position)
+
+// What the relay tells a worker.
+pub type Order =
+  | active
+  | request(session: SessionId, number: RequestNumber, request: Request)
+  | close(SessionId)
+
+// ## Reading
+
+// Splits off the first word. The rest is empty if there's no space.
+fn first_word(bytes: [u8]) -> ([u8], [u8]) {
+  (word, rest) = bytes.cut(' ')
+  (word, rest else [])
+}
+
+pub fn parse_request(body: [u8]) -> Request? {
+  (verb, rest) = first_word(body)
+  match try verb.utf8() {
+    "BEGIN" if rest.is_empty() => :begin
+    "COMMIT" if rest.is_empty() => :commit
+    "ROLLBACK" if rest.is_empty() => :rollback
+    "QUERY" => :query(payload(rest))
+    else => none
+  }
+}
+
+fn parse_reply(bytes: [u8]) -> Reply? {
+  (status, after_status) = first_word(bytes)
+  (word, rest) = first_word(after_status)
+  if status != "OK" and status != "ERR" { return none }
+  if rest.size > max_payload_size { return none }
+  outcome = try Outcome.all.first_where(known => known.word.bytes == word)
+  Reply { is_ok: status == "OK", outcome, payload: payload(rest) }
+}
 
 pub fn parse_report(body: [u8]) -> Report? {
-  (verb, rest) = body.cut(' ')
+  (verb, rest) = first_word(body)
   match try verb.utf8() {
-    "POSITION" => :position(try (try rest).to_u64())
+    "REPLY" => {
+      (session, after_session) = first_word(rest)
+      (number, reply) = first_word(after_session)
+      :reply(try session.to_u64(), try number.to_u64(), try parse_reply(reply))
+    }
+    "ENDED" => :ended(try rest.to_u64())
+    "POSITION" => :position(try rest.to_u64())
     else => none
+  }
+}
+
+// ## Writing
+
+pub fn with_payload(words: Str, rest: Payload) -> List<u8> {
+  if rest.is_empty() { copy words.bytes } else { concat([words, " ", rest.value]) }
+}
+
+pub fn Request.body(self) -> List<u8> {
+  match self {
+    :open(user) => concat(["OPEN {user}"])
+    :begin => concat(["BEGIN"])
+    :commit => concat(["COMMIT"])
+    :rollback => concat(["ROLLBACK"])
+    :query(text) => with_payload("QUERY", text)
+  }
+}
+
+pub fn Reply.body(self) -> List<u8> {
+  with_payload("{if @is_ok { "OK" } else { "ERR" }} {@outcome.word}", @payload)
+}
+
+pub fn Order.body(self) -> List<u8> {
+  match self {
+    :active => concat(["ACTIVE"])
+    :request(session, number, request) => concat(["REQUEST {session} {number} ", request.body()])
+    :close(session) => concat(["CLOSE {session}"])
   }
 }

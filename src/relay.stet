@@ -26,6 +26,7 @@ pub fn Relay.remove_worker(edit self, name: Str) { @workers.remove(name) }
 
 pub fn Relay.handle_report(edit self, worker: Str, report: Report) {
   match report {
+    :reply(_, _, _) | :ended(_) => {}  // There are no sessions yet.
     :position(position) => @workers.at_to_edit(worker).position = position
   }
 }
