@@ -17,11 +17,12 @@ pub const options: listener.Options = listener.Options {
   files_per_connection: 0,
 }
 
-type Command = status
+type Command = status | start(worker: Text)
 
 fn parse_command(line: [u8]) -> Command? {
   match (try line.utf8()).words().list() {
     ["STATUS"] => :status
+    ["START", worker] => :start(worker)
     else => none
   }
 }
@@ -42,6 +43,13 @@ pub fn handle_connection(edit connection: listener.Connection, tokens: config.To
 fn run(command: Command) -> Text {
   match command {
     :status => shared_state.read(Shared, relay => describe(relay))
+    :start(worker) => {
+      shared_state.change(Shared, (relay, tx) => relay.start(edit tx, worker)) catch refusal {
+        return "ERR {refusal.word}\n"
+      }
+
+      "OK\n"
+    }
   }
 }
 
@@ -49,10 +57,11 @@ fn describe(relay: Relay) -> Text {
   var text = ""
   for name in relay.workers.keys().sorted() {
     position = relay.workers.at(name).position.map(known => "{known}") else "unknown"
-    text.add("worker {name} position {position}\n")
+    role = if relay.active == name { "active" } else { "standby" }
+    text.add("worker {name} {role} position {position}\n")
   }
 
-  text + "OK\n"
+  text + "OK sessions {relay.sessions.size()}\n"
 }
 
 pub fn send_goodbye(socket: net.Conn, reason: listener.EndReason) {

@@ -3,18 +3,22 @@ import server/scenarios { close, connect_to, write_bytes }
 
 with scenarios
 
+const client_port = 8090
 const worker_port = 7001
-const admin_port = 8090
+const admin_port = 7002
 
 fn token(name: Str) -> Text { "{name}-0123456789abcdef" }
 
 // Starts the relay, with an administrator signed in on the connection "admin".
 fn with_relay(scene: fn()) {
   settings = [
+    "--clients",
+    "127.0.0.1:{client_port}",
     "--workers",
     "127.0.0.1:{worker_port}",
     "--admin",
     "127.0.0.1:{admin_port}",
+    "CLIENT_TOKENS=ann:{token("ann")},bob:{token("bob")}",
     "WORKER_TOKENS=old:{token("old")},new:{token("new")}",
     "ADMIN_TOKENS=dba:{token("dba")}",
   ]
@@ -50,9 +54,50 @@ fn exchange(connection: Str, bytes: [u8]) -> List<Text> {
 
 fn send(connection: Str, body: Str) -> List<Text> { exchange(connection, frames.frame(body)) }
 
-fn dial_in(worker: Str) {
+fn receive(connection: Str) -> List<Text> { exchange(connection, []) }
+
+fn send_hello(worker: Str) -> List<Text> {
   connect_to(worker, worker_port)
-  expect send(worker, "HELLO {token(worker)}") == ["WELCOME {worker}"]
+  send(worker, "HELLO {token(worker)}")
+}
+
+fn dial_in(worker: Str) { expect send_hello(worker) == ["WELCOME {worker}"] }
+
+// Starts the relay with both workers. "ann" is session 1 and "bob" is session 2, on "old".
+fn with_sessions(scene: fn()) {
+  with_relay(() => {
+    dial_in("old")
+    dial_in("new")
+    expect command("START old") == "OK\n"
+    expect receive("old") == ["ACTIVE"]
+    for index, user in ["ann", "bob"] {
+      expect send(user, "HELLO {token(user)}").is_empty()
+      expect answer("old", "OK committed") == "REQUEST {index + 1} 1 OPEN {user}"
+      expect receive(user) == ["WELCOME {index + 1}"]
+    }
+
+    scene()
+  })
+}
+
+// Has a worker reply to a request frame, and returns what it's sent next.
+fn reply_to(worker: Str, request: Str, reply: Str) -> List<Text> {
+  ["REQUEST", session, number, ..] = request.words().list() else panic("{request} is no request")
+  send(worker, "REPLY {session} {number} {reply}")
+}
+
+// Has a worker reply to the one request that's waiting for it, and returns that request.
+fn answer(worker: Str, reply: Str) -> Text {
+  [request] = receive(worker) else panic("{worker} should have one request")
+  expect reply_to(worker, request, reply).is_empty()
+  request
+}
+
+// Takes a request from a client to a worker, and a reply back.
+fn ask(client: Str, request: Str, reply: Str, worker: Str = "old") {
+  expect send(client, request).is_empty()
+  expect answer(worker, reply).ends_with(" {request}")
+  expect receive(client) == [reply]
 }
 
 // ## Signing in
@@ -62,11 +107,12 @@ test "workers dial in, report their positions and leave" {
     dial_in("old")
     dial_in("new")
     expect send("old", "POSITION 7").is_empty()
-    expect command("STATUS") == "worker new position unknown\nworker old position 7\nOK\n"
+    expect command("STATUS")
+      == "worker new standby position unknown\nworker old standby position 7\nOK sessions 0\n"
 
     close("new")
     expect send("old", "POSITION seven") == ["BYE bad-frame", "(closed)"]
-    expect command("STATUS") == "OK\n"
+    expect command("STATUS") == "OK sessions 0\n"
   })
 }
 
@@ -75,13 +121,13 @@ test "a second worker can't take a name that's in use" {
     dial_in("old")
     connect_to("twin", worker_port)
     expect send("twin", "HELLO {token("old")}") == ["BYE name-in-use", "(closed)"]
-    expect command("STATUS") == "worker old position unknown\nOK\n"
+    expect command("STATUS") == "worker old standby position unknown\nOK sessions 0\n"
   })
 }
 
 test "a token only works on its own port" {
   with_relay(() => {
-    connect_to("stranger", worker_port)
+    connect_to("stranger", each(client_port, worker_port))
     expect send("stranger", "HELLO {token("dba")}") == ["BYE not-signed-in", "(closed)"]
 
     connect_to("stranger", admin_port)
@@ -92,7 +138,7 @@ test "a token only works on its own port" {
 
 test "a stranger can't send a large frame" {
   with_relay(() => {
-    connect_to("stranger", worker_port)
+    connect_to("stranger", each(client_port, worker_port))
     expect exchange("stranger", [0, 0, 4, 1]) == ["BYE too-long", "(closed)"]
   })
 }
@@ -100,6 +146,80 @@ test "a stranger can't send a large frame" {
 test "an administrator's typing mistake doesn't close the connection" {
   with_relay(() => {
     expect command("STATSU") == "ERR bad-command\n"
-    expect command("STATUS") == "OK\n"
+    expect command("STATUS") == "OK sessions 0\n"
+  })
+}
+
+// ## Relaying
+
+test "nobody is served until a worker has been chosen, and it's chosen only once" {
+  with_relay(() => {
+    dial_in("old")
+    expect send("ann", "HELLO {token("ann")}") == ["BYE no-worker", "(closed)"]
+    expect command("START new") == "ERR no-such-worker\n"
+    expect command("START old") == "OK\n"
+    dial_in("new")
+    expect command("START new") == "ERR already-started\n"
+  })
+}
+
+test "each reply goes to its own client, and only once" {
+  with_sessions(() => {
+    expect send("ann", "QUERY slow").is_empty()
+    expect receive("old") == ["REQUEST 1 2 QUERY slow"]
+    ask("bob", "QUERY a\n\0 b", "ERR rolled-back no\n such thing")
+
+    expect send("new", "REPLY 1 2 OK committed forged").is_empty()
+    expect send("old", "REPLY 1 1 OK committed stale").is_empty()
+    for _ in 0..2 { expect send("old", "REPLY 1 2 OK committed done").is_empty() }
+    expect receive("ann") == ["OK committed done"]
+  })
+}
+
+test "requests that arrive together, or in pieces, go to the worker one at a time" {
+  with_sessions(() => {
+    bytes = frames.frame("BEGIN") + frames.frame("COMMIT")
+    cut = each(2, 6, 11, bytes.size)
+    expect exchange("ann", bytes[..cut]).is_empty() and exchange("ann", bytes[cut..]).is_empty()
+    expect receive("old") == ["REQUEST 1 2 BEGIN"]
+    expect send("old", "REPLY 1 2 OK open") == ["REQUEST 1 3 COMMIT"]
+    expect send("old", "REPLY 1 3 OK committed").is_empty()
+    expect receive("ann") == ["OK open", "OK committed"]
+  })
+}
+
+test "a session is closed when its client leaves, but not before its request is answered" {
+  with_sessions(() => {
+    expect send("bob", "OPEN ann") == ["BYE bad-frame", "(closed)"]
+    expect send("ann", "QUERY slow").is_empty()
+    close("ann")
+    expect receive("old") == ["CLOSE 2", "REQUEST 1 2 QUERY slow"]
+    expect send("old", "REPLY 1 2 OK committed") == ["CLOSE 1"]
+    expect command("STATUS").ends_with("OK sessions 0\n")
+  })
+}
+
+test "a worker may refuse a session, or end one of its own" {
+  with_sessions(() => {
+    expect send("late", "HELLO {token("ann")}").is_empty()
+    expect answer("old", "ERR rolled-back") == "REQUEST 3 1 OPEN ann"
+    expect receive("late") == ["BYE refused", "(closed)"]
+
+    expect send("new", "ENDED 2").is_empty() and send("old", "ENDED 1").is_empty()
+    expect receive("ann") == ["BYE ended-by-worker", "(closed)"]
+    ask("bob", "QUERY still here", "OK committed")
+  })
+}
+
+test "a request whose worker is lost is never sent again" {
+  with_sessions(() => {
+    expect send("ann", "QUERY pay").is_empty()
+    expect receive("old") == ["REQUEST 1 2 QUERY pay"]
+    close("old")
+    for client in ["ann", "bob"] { expect receive(client) == ["BYE worker-lost", "(closed)"] }
+    expect send("late", "HELLO {token("ann")}") == ["BYE no-worker", "(closed)"]
+
+    expect send_hello("old") == ["WELCOME old", "ACTIVE"]
+    expect receive("new").is_empty()
   })
 }

@@ -1,32 +1,187 @@
-// The state that all connections share. Nothing here waits. A change runs on a draft, so one that
-// fails or panics leaves the state as it was.
-import shared_state { SharedState, Table, Visitor }
-import ./protocol { Position, Report }
+// The state that all connections share. Nothing here waits: what is to be sent goes in a worker's
+// outbox or a client's mailbox, and that connection's task is woken. A change runs on a draft, so
+// one that fails or panics leaves the state as it was.
+import shared_state { Queue, SharedState, Table, Tx, Visitor }
+import tasks
+import ./protocol { Order, Position, Reply, Report, Request, RequestNumber, SessionId }
+import ./session { Call, Session }
+
+const max_orders_per_batch = 256
+const order_added = tasks.Notify.new()
+const mail_added = tasks.Notify.new()
 
 pub shared port Shared = SharedState<Relay>
 
-pub data Worker { position: Position? = none }
+pub data Worker { position: Position? = none, outbox: Queue<Order> = Queue() }
 
-pub type Relay { pub readonly workers: Table<Text, Worker> = Table() }
+// Why the relay ended a session.
+pub table Ending  | word: Str {
+  worker_lost     | "worker-lost"
+  ended_by_worker | "ended-by-worker"
+}
 
-fn Relay.visit_tables(edit self, edit visitor: Visitor) { @workers.visit(edit visitor) }
+// What a client has yet to be told.
+pub data Mail { reply: Reply? = none, ending: Ending? = none }
+
+// Why a command can't be carried out.
+pub table Refusal | word: Str {
+  no_such_worker  | "no-such-worker"
+  already_started | "already-started"
+}
+
+// A mailbox lasts as long as its client's connection. Its session may end first, or it may outlast
+// the mailbox by one reply.
+pub type Relay {
+  pub readonly active: Text? = none,
+  pub readonly workers: Table<Text, Worker> = Table(),
+  pub readonly sessions: Table<SessionId, Session> = Table(),
+  mailboxes: Table<SessionId, Mail> = Table(),
+  last_session: SessionId = 0,
+}
+
+fn Worker.visit_tables(edit self, edit visitor: Visitor) { @outbox.visit(edit visitor) }
+
+fn Relay.visit_tables(edit self, edit visitor: Visitor) {
+  @workers.visit_with_rows(edit visitor, Worker.visit_tables)
+  @sessions.visit(edit visitor)
+  @mailboxes.visit(edit visitor)
+}
 
 pub fn new() -> SharedState<Relay> { shared_state.new(Relay {}, Relay.visit_tables) }
+
+// ## Outboxes and mailboxes
+
+pub fn orders_for(worker: Str) -> tasks.Notify { order_added.derive_from_text(worker) }
+
+pub fn mail_for(id: SessionId) -> tasks.Notify { mail_added.derive(Int(id)) }
+
+fn Relay.order(edit self, edit tx: Tx, worker: Str, take order: Order) {
+  @workers.at_to_edit(worker).outbox.push_back(order)
+  tx.wake_all(orders_for(worker))
+}
+
+fn Relay.send_call(edit self, edit tx: Tx, id: SessionId, call: Call) {
+  @order(edit tx, call.worker, :request(id, call.number, call.request))
+}
+
+pub fn Relay.has_orders(self, worker: Str) -> Bool { not @workers.at(worker).outbox.is_empty() }
+
+pub fn Relay.take_orders(edit self, worker: Str) -> List<Order> {
+  edit outbox = @workers.at_to_edit(worker).outbox
+  var orders = List<Order>()
+  while orders.size < max_orders_per_batch and outbox.pop_front() is some(order) {
+    orders.push(order)
+  }
+
+  orders
+}
+
+pub fn Relay.has_mail(self, id: SessionId) -> Bool { @mailboxes.at(id) != Mail {} }
+
+pub fn Relay.take_mail(edit self, id: SessionId) -> Mail {
+  replace(edit @mailboxes.at_to_edit(id), Mail {})
+}
+
+// ## Clients
+
+// Returns none if there's no worker to serve the client.
+pub fn Relay.add_client(edit self, edit tx: Tx, user: Str) -> SessionId? {
+  worker = try @active
+  if not @workers.has(worker) { return none }
+  @last_session += 1
+  id = @last_session
+  @sessions.put(id, Session.new(user, worker))
+  @mailboxes.put(id, Mail {})
+  @dispatch(edit tx, id)
+  id
+}
+
+pub fn Relay.submit(edit self, edit tx: Tx, id: SessionId, request: Request) {
+  // If the session has ended, its mailbox says why.
+  edit session = @sessions.get_to_edit(id) else return
+  session.accept(request)
+  @dispatch(edit tx, id)
+}
+
+pub fn Relay.remove_client(edit self, edit tx: Tx, id: SessionId) {
+  @mailboxes.remove(id)
+
+  // A request that's running may still commit, so its session stays until the reply comes.
+  if @sessions.get(id) is some(session) and session.stage is not :sent(_) { @close(edit tx, id) }
+}
+
+// ## Sessions
+
+fn Relay.dispatch(edit self, edit tx: Tx, id: SessionId) {
+  if @sessions.at_to_edit(id).dispatch() is some(call) { @send_call(edit tx, id, call) }
+}
+
+fn Relay.close(edit self, edit tx: Tx, id: SessionId) {
+  session = @sessions.at(id)
+  if session.is_open { @order(edit tx, session.worker, :close(id)) }
+  @sessions.remove(id)
+}
+
+// Ends a session that its worker no longer has. Its request, if any, is never sent again.
+fn Relay.end(edit self, edit tx: Tx, id: SessionId, ending: Ending) {
+  @sessions.remove(id)
+  edit mail = @mailboxes.get_to_edit(id) else return
+  mail.ending = ending
+  tx.wake_all(mail_for(id))
+}
+
+fn Relay.pass_reply(edit self, edit tx: Tx, id: SessionId, reply: Reply) {
+  @sessions.at_to_edit(id).record_reply(reply)
+  edit mail = @mailboxes.get_to_edit(id) else return @close(edit tx, id)
+  mail.reply = reply
+  tx.wake_all(mail_for(id))
+}
 
 // ## Workers
 
 // Returns false if a worker with this name is connected already.
-pub fn Relay.add_worker(edit self, name: Str) -> Bool {
+pub fn Relay.add_worker(edit self, edit tx: Tx, name: Str) -> Bool {
   if @workers.has(name) { return false }
   @workers.put(name, Worker {})
+  if @active == name { @order(edit tx, name, :active) }
   true
 }
 
-pub fn Relay.remove_worker(edit self, name: Str) { @workers.remove(name) }
+pub fn Relay.remove_worker(edit self, edit tx: Tx, name: Str) {
+  @workers.remove(name)
+  for id in @sessions.keys_where((_, session) => session.worker == name) {
+    @end(edit tx, id, :worker_lost)
+  }
+}
 
-pub fn Relay.handle_report(edit self, worker: Str, report: Report) {
+// A report about a session that has gone, or one that isn't this worker's, is ignored.
+pub fn Relay.handle_report(edit self, edit tx: Tx, worker: Str, report: Report) {
   match report {
-    :reply(_, _, _) | :ended(_) => {}  // There are no sessions yet.
+    :reply(id, number, reply) => @handle_reply(edit tx, worker, id, number, reply)
+    :ended(id) => if @sessions.get(id)?.worker == worker { @end(edit tx, id, :ended_by_worker) }
     :position(position) => @workers.at_to_edit(worker).position = position
   }
+}
+
+fn Relay.handle_reply(
+  edit self,
+  edit tx: Tx,
+  worker: Str,
+  id: SessionId,
+  number: RequestNumber,
+  reply: Reply,
+) {
+  session = @sessions.get(id) else return
+  if session.awaits_reply(worker, number) { @pass_reply(edit tx, id, reply) }
+}
+
+// ## Commands
+
+// Chooses the first worker to serve clients.
+pub fn Relay.start(edit self, edit tx: Tx, worker: Str) {
+  if @active is not none { fail Refusal.already_started }
+  if not @workers.has(worker) { fail Refusal.no_such_worker }
+  @active = worker
+  @order(edit tx, worker, :active)
+  tx.log_after_commit("worker {worker} is active")
 }

@@ -1,23 +1,28 @@
 // A database worker's connection.
+import net
 import shared_state
+import tasks
 import server/config
 import server/listener
 import ./frames
 import ./protocol
-import ./relay { Shared }
+import ./relay { Shared, orders_for }
 import ./sign_in
+
+const write_size = 64 << 10  // Small orders are joined into writes of about this size.
 
 pub const options: listener.Options = listener.Options {
   idle_timeout: sign_in.read_timeout,
   shutdown_timeout: 10s,
   files_per_connection: 0,
+  memory_per_connection: protocol.max_report_size,
 }
 
 // However the connection ends, dropping this takes the worker out of the relay.
 unique type Link { name: Text } cleanup leave(name)
 
 fn leave(name: Str) {
-  shared_state.change(Shared, (relay, _) => relay.remove_worker(name))
+  shared_state.change(Shared, (relay, tx) => relay.remove_worker(edit tx, name))
   Log.line("worker {name} left")
 }
 
@@ -26,17 +31,44 @@ pub fn handle_connection(edit connection: listener.Connection, tokens: config.To
   hello = frames.read(edit connection, frames.max_hello_size)
   name = sign_in.check(edit connection, hello, tokens)
     else return connection.send(frames.goodbye("not-signed-in"))
-  if not shared_state.change(Shared, (relay, _) => relay.add_worker(name)) {
+  if not shared_state.change(Shared, (relay, tx) => relay.add_worker(edit tx, name)) {
     return connection.send(frames.goodbye("name-in-use"))
   }
 
-  link = Link { name }
+  _link = Link { name }
   Log.line("worker {name} joined")
   connection.send(frames.frame("WELCOME {name}"))
+  connection.flush()
+
+  // Reading and writing are separate tasks. Otherwise the relay and a busy worker could each wait
+  // for the other to read.
+  socket = connection.socket
+  tasks.cancel_when(() => read_reports(edit connection, name), () => write_orders(socket, name))
+  connection.send(frames.goodbye("bad-frame"))
+}
+
+// Returns at the first frame that isn't a report.
+fn read_reports(edit connection: listener.Connection, name: Str) {
   loop {
     connection.mark_idle()
-    report = protocol.parse_report(frames.read(edit connection, frames.max_hello_size))
-      else return connection.send(frames.goodbye("bad-frame"))
-    shared_state.change(Shared, (relay, _) => relay.handle_report(link.name, report))
+    body = frames.read(edit connection, protocol.max_report_size)
+    report = protocol.parse_report(body) else return
+    shared_state.change(Shared, (relay, tx) => relay.handle_report(edit tx, name, report))
   }
 }
+
+// Returns once the worker can't be written to.
+fn write_orders(socket: net.ConnId, name: Str) {
+  while orders_for(name).wait_until(forever, () => has_orders(name)) {
+    var bytes = List<u8>()
+    orders = shared_state.change(Shared, (relay, _) => relay.take_orders(name))
+    for index, order in orders {
+      bytes.extend(frames.frame(order.body()))
+      if bytes.size < write_size and index + 1 < orders.size { continue }
+      if Net.write(socket, bytes) is not :sent { return }
+      bytes.clear()
+    }
+  }
+}
+
+fn has_orders(name: Str) -> Bool { shared_state.read(Shared, relay => relay.has_orders(name)) }

@@ -1,0 +1,69 @@
+// A client's connection. It reads a request, waits for the reply, and only then reads the next.
+import shared_state
+import server/config
+import server/listener
+import ./frames
+import ./protocol { SessionId }
+import ./relay { Mail, Shared, mail_for }
+import ./sign_in
+
+pub const options: listener.Options = listener.Options {
+  idle_timeout: sign_in.read_timeout,
+  read_timeout: sign_in.read_timeout,
+  shutdown_timeout: 10s,
+  files_per_connection: 0,
+  memory_per_connection: protocol.max_payload_size,
+}
+
+// However the connection ends, dropping this closes the session.
+unique type Client { id: SessionId } cleanup leave(id)
+
+fn leave(id: SessionId) {
+  shared_state.change(Shared, (relay, tx) => relay.remove_client(edit tx, id))
+}
+
+pub fn handle_connection(edit connection: listener.Connection, tokens: config.Tokens) {
+  connection.mark_idle()
+  hello = frames.read(edit connection, frames.max_hello_size)
+  user = sign_in.check(edit connection, hello, tokens)
+    else return connection.send(frames.goodbye("not-signed-in"))
+  if not config.has_memory_for_growth() { fail listener.EndReason.full }
+  id = shared_state.change(Shared, (relay, tx) => relay.add_client(edit tx, user))
+    else return connection.send(frames.goodbye("no-worker"))
+
+  client = Client { id }
+  connection.send(frames.goodbye(serve(edit connection, client.id)))
+}
+
+// Serves a session until the relay ends it, and returns the reason.
+fn serve(edit connection: listener.Connection, id: SessionId) -> Text {
+  var mail = wait_for_mail(edit connection, id)
+  if mail.reply is some(opening) {
+    if not opening.is_ok { return "refused" }
+    connection.send(frames.frame("WELCOME {id}"))
+  }
+
+  loop {
+    if mail.ending is some(ending) { return ending.word }
+    connection.mark_idle()
+    if connection.wait_for_input_or(mail_for(id), forever, () => has_mail(id)) is :input {
+      request = protocol.parse_request(frames.read(edit connection, protocol.max_payload_size))
+        else return "bad-frame"
+      shared_state.change(Shared, (relay, tx) => relay.submit(edit tx, id, request))
+    }
+
+    mail = wait_for_mail(edit connection, id)
+    if mail.reply is some(reply) { connection.send(frames.frame(reply.body())) }
+  }
+}
+
+fn has_mail(id: SessionId) -> Bool { shared_state.read(Shared, relay => relay.has_mail(id)) }
+
+fn wait_for_mail(edit connection: listener.Connection, id: SessionId) -> Mail {
+  connection.flush()
+  if connection.wait_for(mail_for(id), forever, () => has_mail(id)) is not :condition_met {
+    fail listener.EndReason.closed
+  }
+
+  shared_state.change(Shared, (relay, _) => relay.take_mail(id))
+}
