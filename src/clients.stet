@@ -49,7 +49,8 @@ fn serve(edit connection: listener.Connection, id: SessionId) -> Text {
     if connection.wait_for_input_or(mail_for(id), forever, () => has_mail(id)) is :input {
       request = protocol.parse_request(frames.read(edit connection, protocol.max_payload_size))
         else return "bad-frame"
-      shared_state.change(Shared, (relay, tx) => relay.submit(edit tx, id, request))
+      has_memory = config.has_memory_for_growth()
+      shared_state.change(Shared, (relay, tx) => relay.submit(edit tx, id, request, has_memory))
     }
 
     mail = wait_for_mail(edit connection, id)

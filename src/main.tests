@@ -223,3 +223,14 @@ test "a request whose worker is lost is never sent again" {
     expect receive("new").is_empty()
   })
 }
+
+test "a setting that doesn't fit is refused, and never reaches the worker" {
+  with_sessions(() => {
+    ask("ann", "BEGIN", "OK open")
+    value = "x".repeat(1_000_000)
+    for index in 0..16 { ask("ann", "SET n{index} {value}", "OK open") }
+
+    expect send("ann", "SET extra {value}") == ["ERR open setup-full"]
+    ask("ann", "COMMIT", "OK committed")
+  })
+}

@@ -14,13 +14,28 @@ pub type RequestNumber = u64
 // A place in the database's log of commits. A later commit has a higher position.
 pub type Position = u64
 
+// The name of a setting or a statement. It has no capitals, since a database may take two spellings
+// for one name, and the relay would then replay both.
+pub type Name = Text
+  where 1 <= it.size <= 128 and it.bytes.all(byte => byte is 'a'..='z' | '0'..='9' | '_' | '.')
+
 // Bytes that the relay passes on without looking at them.
 pub type Payload = Frozen<List<u8>>
 
 pub fn payload(bytes: [u8]) -> Payload { Frozen.of(copy bytes) }
 
 // What a session asks of its worker. The relay makes `open` from a client's HELLO.
-pub type Request = open(user: Text) | begin | commit | rollback | query(Payload)
+pub type Request =
+  | open(user: Text)
+  | begin
+  | commit
+  | rollback
+  | query(Payload)
+  | set(Name, value: Payload)
+  | reset(Name)
+  | prepare(Name, text: Payload)
+  | execute(Name, arguments: Payload)
+  | deallocate(Name)
 
 // What has become of a session's work since it was last outside a transaction.
 pub table Outcome | word: Str {
@@ -51,13 +66,21 @@ fn first_word(bytes: [u8]) -> ([u8], [u8]) {
   (word, rest else [])
 }
 
+fn parse_name(bytes: [u8]) -> Name? { Name.of(try bytes.utf8()) }
+
 pub fn parse_request(body: [u8]) -> Request? {
   (verb, rest) = first_word(body)
+  (name, after_name) = first_word(rest)
   match try verb.utf8() {
     "BEGIN" if rest.is_empty() => :begin
     "COMMIT" if rest.is_empty() => :commit
     "ROLLBACK" if rest.is_empty() => :rollback
     "QUERY" => :query(payload(rest))
+    "SET" => :set(try parse_name(name), payload(after_name))
+    "RESET" => :reset(try parse_name(rest))
+    "PREPARE" => :prepare(try parse_name(name), payload(after_name))
+    "EXECUTE" => :execute(try parse_name(name), payload(after_name))
+    "DEALLOCATE" => :deallocate(try parse_name(rest))
     else => none
   }
 }
@@ -87,7 +110,7 @@ pub fn parse_report(body: [u8]) -> Report? {
 
 // ## Writing
 
-pub fn with_payload(words: Str, rest: Payload) -> List<u8> {
+fn with_payload(words: Str, rest: Payload) -> List<u8> {
   if rest.is_empty() { copy words.bytes } else { concat([words, " ", rest.value]) }
 }
 
@@ -98,6 +121,11 @@ pub fn Request.body(self) -> List<u8> {
     :commit => concat(["COMMIT"])
     :rollback => concat(["ROLLBACK"])
     :query(text) => with_payload("QUERY", text)
+    :set(name, value) => with_payload("SET {name}", value)
+    :reset(name) => concat(["RESET {name}"])
+    :prepare(name, text) => with_payload("PREPARE {name}", text)
+    :execute(name, arguments) => with_payload("EXECUTE {name}", arguments)
+    :deallocate(name) => concat(["DEALLOCATE {name}"])
   }
 }
 

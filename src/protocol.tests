@@ -16,6 +16,8 @@ test "no bytes make a parser panic" (bytes: List<u8>) {
 
 test "a malformed request is refused" {
   expect parse_request(each("", "begin", "COMMIT AND CHAIN", " BEGIN", "HELLO x")) is none
+  expect parse_request(each("SET", "SET Zone UTC", "RESET a b", "PREPARE {"n".repeat(129)} x"))
+    is none
 }
 
 test "a malformed report is refused" {

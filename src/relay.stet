@@ -3,7 +3,7 @@
 // one that fails or panics leaves the state as it was.
 import shared_state { Queue, SharedState, Table, Tx, Visitor }
 import tasks
-import ./protocol { Order, Position, Reply, Report, Request, RequestNumber, SessionId }
+import ./protocol { Order, Outcome, Position, Reply, Report, Request, RequestNumber, SessionId }
 import ./session { Call, Session }
 
 const max_orders_per_batch = 256
@@ -76,6 +76,11 @@ pub fn Relay.take_orders(edit self, worker: Str) -> List<Order> {
   orders
 }
 
+fn Relay.mail_reply(edit self, edit tx: Tx, id: SessionId, reply: Reply) {
+  @mailboxes.at_to_edit(id).reply = reply
+  tx.wake_all(mail_for(id))
+}
+
 pub fn Relay.has_mail(self, id: SessionId) -> Bool { @mailboxes.at(id) != Mail {} }
 
 pub fn Relay.take_mail(edit self, id: SessionId) -> Mail {
@@ -96,9 +101,16 @@ pub fn Relay.add_client(edit self, edit tx: Tx, user: Str) -> SessionId? {
   id
 }
 
-pub fn Relay.submit(edit self, edit tx: Tx, id: SessionId, request: Request) {
+// `has_memory` says whether the process has room for a setup to grow.
+pub fn Relay.submit(edit self, edit tx: Tx, id: SessionId, request: Request, has_memory: Bool) {
   // If the session has ended, its mailbox says why.
   edit session = @sessions.get_to_edit(id) else return
+  if not session.setup.has_room_for(request, has_memory) {
+    outcome: Outcome = if session.is_in_transaction { :open } else { :rolled_back }
+    refusal = Reply { is_ok: false, outcome, payload: protocol.payload("setup-full") }
+    return @mail_reply(edit tx, id, refusal)
+  }
+
   session.accept(request)
   @dispatch(edit tx, id)
 }
@@ -132,9 +144,7 @@ fn Relay.end(edit self, edit tx: Tx, id: SessionId, ending: Ending) {
 
 fn Relay.pass_reply(edit self, edit tx: Tx, id: SessionId, reply: Reply) {
   @sessions.at_to_edit(id).record_reply(reply)
-  edit mail = @mailboxes.get_to_edit(id) else return @close(edit tx, id)
-  mail.reply = reply
-  tx.wake_all(mail_for(id))
+  if @mailboxes.has(id) { @mail_reply(edit tx, id, reply) } else { @close(edit tx, id) }
 }
 
 // ## Workers

@@ -1,6 +1,7 @@
 // One client's session. It has one request at a time, which is held until it may go to the worker,
 // and then waits for its reply.
 import ./protocol { Reply, Request, RequestNumber }
+import ./setup { Setup }
 
 pub type Stage = idle | held(Request) | sent(Request)
 
@@ -10,6 +11,7 @@ pub type Session {
   pub readonly stage: Stage,
   pub readonly is_open: Bool = false,  // whether the worker has accepted the session
   pub readonly is_in_transaction: Bool = false,
+  pub readonly setup: Setup = Setup.new(),
   pub readonly last_number: RequestNumber = 0,
 }
   // **No request is sent twice.** Only `accept` leaves a request to be sent, and `dispatch` uses it
@@ -52,10 +54,11 @@ pub fn Session.awaits_reply(self, worker: Str, number: RequestNumber) -> Bool {
 }
 
 pub fn Session.record_reply(edit self, reply: Reply) {
-  require @stage is :sent(_)
   claim @stage is :idle and @is_in_transaction == (reply.outcome is :open)
 
-  if @stage is :sent(:open(_)) { @is_open = reply.is_ok }
+  :sent(request) = copy @stage else panic("a request was sent")
+  if request is :open(_) { @is_open = reply.is_ok }
+  @setup.record(request, reply)
   @is_in_transaction = reply.outcome is :open
   @stage = :idle
 }

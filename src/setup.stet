@@ -1,0 +1,70 @@
+// A session's settings and named statements, and the requests that rebuild them on another worker.
+import ./protocol { Name, Payload, Reply, Request }
+
+// These limits apply to a session's settings, and separately to its statements.
+const max_entries = 4096
+const max_total_size = 16 << 20
+
+// Frozen, because every request copies its session, and few of them change the setup.
+pub type Entries = Frozen<Map<Name, Payload>>
+
+pub type Setup {
+  pub readonly committed: Entries = Frozen.of(Map()),  // the settings that a rollback returns to
+  pub readonly current: Entries = Frozen.of(Map()),    // the settings as the transaction sees them
+  pub readonly statements: Entries = Frozen.of(Map()),
+}
+
+pub fn Setup.new() -> Setup { Setup {} }
+
+// Follows what a request did at the worker.
+pub fn Setup.record(edit self, request: Request, reply: Reply) {
+  if reply.is_ok { @apply(request) }
+  match reply.outcome {
+    :open => {}
+    // A ROLLBACK keeps nothing, whatever the worker calls it.
+    :committed if request is not :rollback => @committed = @current
+    :committed | :rolled_back => @current = @committed
+  }
+}
+
+fn Setup.apply(edit self, request: Request) {
+  match request {
+    :set(name, value) => @current.edit_value(entries => entries[name] = value)
+    :reset(name) => _ = @current.edit_value(entries => entries.swap_remove(name))
+    :prepare(name, text) => @statements.edit_value(entries => entries[name] = text)
+    :deallocate(name) => _ = @statements.edit_value(entries => entries.swap_remove(name))
+    :open(_) | :begin | :commit | :rollback | :query(_) | :execute(_, _) => {}
+  }
+}
+
+// One of the requests that rebuild this setup, or none after the last. Settings come first, since
+// they can change what a statement means.
+pub fn Setup.replay_step(self, index: Size) -> Request? {
+  if index < @committed.size {
+    return :set(@committed.key_at(index), @committed.value_at(index))
+  }
+
+  statement = index - @committed.size
+  if statement >= @statements.size { return none }
+  :prepare(@statements.key_at(statement), @statements.value_at(statement))
+}
+
+// `has_memory` says whether the process has room for any setup to grow.
+pub fn Setup.has_room_for(self, request: Request, has_memory: Bool) -> Bool {
+  match request {
+    :set(name, value) => has_memory and fits(@current, name, value)
+    :prepare(name, text) => has_memory and fits(@statements, name, text)
+    else => true
+  }
+}
+
+fn fits(entries: Entries, name: Name, value: Payload) -> Bool {
+  var count = 1, size = value.size
+  for other, other_value in entries.value {
+    if other == name { continue }
+    count += 1
+    size += other_value.size
+  }
+
+  count <= max_entries and size <= max_total_size
+}
