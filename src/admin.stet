@@ -57,7 +57,7 @@ fn describe(relay: Relay) -> Text {
   var text = ""
   for name in relay.workers.keys().sorted() {
     position = relay.workers.at(name).position.map(known => "{known}") else "unknown"
-    role = if relay.active == name { "active" } else { "standby" }
+    role = if relay.route.active == name { "active" } else { "standby" }
     text.add("worker {name} {role} position {position}\n")
   }
 

@@ -11,6 +11,8 @@ pub type SessionId = u64
 // Each of a session's requests has a higher number than the last, and a reply repeats that number.
 pub type RequestNumber = u64
 
+pub type SwitchNumber = u64
+
 // A place in the database's log of commits. A later commit has a higher position.
 pub type Position = u64
 

@@ -4,6 +4,7 @@
 import shared_state { Queue, SharedState, Table, Tx, Visitor }
 import tasks
 import ./protocol { Order, Outcome, Position, Reply, Report, Request, RequestNumber, SessionId }
+import ./route { Refusal, Route }
 import ./session { Call, Session }
 
 const max_orders_per_batch = 256
@@ -23,16 +24,10 @@ pub table Ending  | word: Str {
 // What a client has yet to be told.
 pub data Mail { reply: Reply? = none, ending: Ending? = none }
 
-// Why a command can't be carried out.
-pub table Refusal | word: Str {
-  no_such_worker  | "no-such-worker"
-  already_started | "already-started"
-}
-
 // A mailbox lasts as long as its client's connection. Its session may end first, or it may outlast
 // the mailbox by one reply.
 pub type Relay {
-  pub readonly active: Text? = none,
+  pub readonly route: Route = Route.new(),
   pub readonly workers: Table<Text, Worker> = Table(),
   pub readonly sessions: Table<SessionId, Session> = Table(),
   mailboxes: Table<SessionId, Mail> = Table(),
@@ -91,7 +86,7 @@ pub fn Relay.take_mail(edit self, id: SessionId) -> Mail {
 
 // Returns none if there's no worker to serve the client.
 pub fn Relay.add_client(edit self, edit tx: Tx, user: Str) -> SessionId? {
-  worker = try @active
+  worker = try @route.active
   if not @workers.has(worker) { return none }
   @last_session += 1
   id = @last_session
@@ -153,7 +148,7 @@ fn Relay.pass_reply(edit self, edit tx: Tx, id: SessionId, reply: Reply) {
 pub fn Relay.add_worker(edit self, edit tx: Tx, name: Str) -> Bool {
   if @workers.has(name) { return false }
   @workers.put(name, Worker {})
-  if @active == name { @order(edit tx, name, :active) }
+  if @route.active == name { @order(edit tx, name, :active) }
   true
 }
 
@@ -189,9 +184,8 @@ fn Relay.handle_reply(
 
 // Chooses the first worker to serve clients.
 pub fn Relay.start(edit self, edit tx: Tx, worker: Str) {
-  if @active is not none { fail Refusal.already_started }
   if not @workers.has(worker) { fail Refusal.no_such_worker }
-  @active = worker
+  @route.start(worker)
   @order(edit tx, worker, :active)
   tx.log_after_commit("worker {worker} is active")
 }

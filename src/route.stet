@@ -1,0 +1,96 @@
+// Which worker serves the clients, and how far a switch to another has got.
+import ./protocol { Position, SwitchNumber }
+
+// A switch goes through these in order. It waits for the sessions to become idle, for the old
+// worker's last committed position, for the new worker to reach that, and for the replay.
+pub table Phase | word: Str {
+  parking       | "parking"
+  marking       | "marking"
+  catching_up   | "catching-up"
+  restoring     | "restoring"
+}
+
+pub data Switch {
+  number: SwitchNumber,
+  from: Text,
+  to: Text,
+  phase: Phase = :parking,
+  goal: Position? = none,     // the old worker's last committed position, once it has marked one
+  reached: Position? = none,  // the new worker's latest report since the switch began
+}
+
+pub fn Switch.has_caught_up(self) -> Bool {
+  @goal is some(goal) and @reached is some(reached) and reached >= goal
+}
+
+// Why a command can't be carried out.
+pub table Refusal | word: Str {
+  no_such_worker  | "no-such-worker"
+  already_started | "already-started"
+  not_started     | "not-started"
+  already_active  | "already-active"
+  active_is_gone  | "active-worker-is-gone"
+  busy            | "switch-in-progress"
+  no_switch       | "no-switch"
+}
+
+pub type Route {
+  pub readonly active: Text? = none,
+  pub readonly switch: Switch? = none,
+  last_number: SwitchNumber = 0,
+}
+
+pub fn Route.new() -> Route { Route {} }
+
+pub fn Route.start(edit self, worker: Str) {
+  if @active is not none { fail Refusal.already_started }
+  @active = worker
+}
+
+pub fn Route.begin_switch(edit self, to: Str) -> Switch {
+  from = copy @active else fail Refusal.not_started
+  if @switch is not none { fail Refusal.busy }
+  if to == from { fail Refusal.already_active }
+  @last_number += 1
+  switch = Switch { number: @last_number, from, to }
+  @switch = switch
+  switch
+}
+
+// Moves to the next phase, if the workers' reports allow it, and returns whether it did. After the
+// last phase, the new worker is active. Call this only while no session is holding the switch up.
+pub fn Route.advance(edit self) -> Bool {
+  edit switch = @switch else return false
+  match switch.phase {
+    :parking => switch.phase = :marking
+    :catching_up if switch.has_caught_up() => switch.phase = :restoring
+    :restoring if switch.has_caught_up() => {
+      @active = switch.to
+      @switch = none
+    }
+    :marking | :catching_up | :restoring => return false
+  }
+
+  true
+}
+
+// Takes the old worker's answer to MARK. An answer to an earlier switch may be out of date.
+pub fn Route.record_mark(edit self, worker: Str, number: SwitchNumber, position: Position) {
+  edit switch = @switch else return
+  if switch.phase is :marking and worker == switch.from and number == switch.number {
+    switch.goal = position
+    switch.phase = :catching_up
+  }
+}
+
+// If the old worker commits more after its mark, the new one has to reach that too.
+pub fn Route.record_position(edit self, worker: Str, position: Position) {
+  edit switch = @switch else return
+  if worker == switch.to {
+    switch.reached = position
+  } else if worker == switch.from and switch.goal is some(goal) {
+    switch.goal = max(goal, position)
+  }
+}
+
+pub fn Route.back_out(edit self) { @switch = none }
