@@ -120,7 +120,7 @@ pub fn Relay.remove_client(edit self, edit tx: Tx, id: SessionId) {
 // ## Sessions
 
 fn Relay.dispatch(edit self, edit tx: Tx, id: SessionId) {
-  if @sessions.at_to_edit(id).dispatch() is some(call) { @send_call(edit tx, id, call) }
+  if @sessions.at_to_edit(id).dispatch(false) is some(call) { @send_call(edit tx, id, call) }
 }
 
 fn Relay.close(edit self, edit tx: Tx, id: SessionId) {

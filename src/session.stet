@@ -1,9 +1,17 @@
 // One client's session. It has one request at a time, which is held until it may go to the worker,
-// and then waits for its reply.
+// and then waits for its reply. Between transactions it can be restored on another worker, and
+// moved there.
 import ./protocol { Reply, Request, RequestNumber }
 import ./setup { Setup }
 
 pub type Stage = idle | held(Request) | sent(Request)
+
+// A replay of the session's setup on another worker, one request at a time.
+pub data Restore {
+  worker: Text,
+  pending: Request?,   // the request that the worker has yet to answer, or none when it's done
+  replayed: Size = 0,  // how many settings and statements have been sent
+}
 
 pub type Session {
   pub readonly user: Text,
@@ -12,6 +20,7 @@ pub type Session {
   pub readonly is_open: Bool = false,  // whether the worker has accepted the session
   pub readonly is_in_transaction: Bool = false,
   pub readonly setup: Setup = Setup.new(),
+  pub readonly restore: Restore? = none,
   pub readonly last_number: RequestNumber = 0,
 }
   // **No request is sent twice.** Only `accept` leaves a request to be sent, and `dispatch` uses it
@@ -27,6 +36,16 @@ pub fn Session.new(user: Str, worker: Str) -> Session {
   Session { user, worker, stage: :held(:open(user)) }
 }
 
+// A busy session can't be parked.
+pub fn Session.is_busy(self) -> Bool { @is_in_transaction or @stage is :sent(_) }
+
+fn Session.next_call(edit self, worker: Text, request: Request) -> Call {
+  @last_number += 1
+  Call { worker, number: @last_number, request }
+}
+
+// ## Requests
+
 // Takes the client's next request.
 pub fn Session.accept(edit self, take request: Request) {
   require @stage is :idle
@@ -35,17 +54,18 @@ pub fn Session.accept(edit self, take request: Request) {
   @stage = :held(request)
 }
 
-// Gives out the held request, if there is one.
-pub fn Session.dispatch(edit self) -> Call? {
-  claim (result is not none) == (old @stage is :held(_))
+// Gives out the held request, if there is one. In a pause, only an open transaction may go on.
+pub fn Session.dispatch(edit self, is_paused: Bool) -> Call? {
+  require is_paused or @restore is none
+  claim (result is not none) == (old @stage is :held(_) and (@is_in_transaction or not is_paused))
   claim if result is some(call) {
     old @stage == :held(call.request) and @stage == :sent(call.request) and call.worker == @worker
   }
 
   :held(request) = copy @stage else return none
+  if is_paused and not @is_in_transaction { return none }
   @stage = :sent(request)
-  @last_number += 1
-  Call { worker: @worker, number: @last_number, request }
+  @next_call(@worker, request)
 }
 
 // Whether a reply with this number, from this worker, is the one that the client is waiting for.
@@ -61,4 +81,45 @@ pub fn Session.record_reply(edit self, reply: Reply) {
   @setup.record(request, reply)
   @is_in_transaction = reply.outcome is :open
   @stage = :idle
+}
+
+// ## Moving
+
+pub fn Session.begin_restore(edit self, worker: Str) -> Call {
+  require @is_open and not @is_busy()
+
+  request: Request = :open(@user)
+  @restore = Restore { worker, pending: request }
+  @next_call(worker, request)
+}
+
+// The replayed request that a reply with this number, from this worker, would answer.
+pub fn Session.awaited_replay(self, worker: Str, number: RequestNumber) -> Request? {
+  restore = try @restore
+  if worker == restore.worker and number == @last_number { restore.pending } else { none }
+}
+
+// Goes on after the worker has accepted a replayed request. Returns none if that was the last.
+pub fn Session.continue_restore(edit self) -> Call? {
+  edit restore = @restore else panic("the session is being restored")
+  restore.pending = @setup.replay_step(restore.replayed)
+  request = copy restore.pending else return none
+  restore.replayed += 1
+  worker = copy restore.worker
+  @next_call(worker, request)
+}
+
+pub fn Session.abandon_restore(edit self) { @restore = none }
+
+// A session that no worker has accepted yet has nothing to restore.
+pub fn Session.is_ready_for(self, worker: Str) -> Bool {
+  restore = @restore else return not @is_open and not @is_busy()
+  restore.worker == worker and restore.pending is none
+}
+
+pub fn Session.move_to(edit self, worker: Str) {
+  require @is_ready_for(worker)
+
+  @worker = worker
+  @restore = none
 }

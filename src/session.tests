@@ -1,0 +1,64 @@
+import ./protocol { Outcome }
+
+fn accepted(outcome: Outcome) -> Reply {
+  Reply { is_ok: true, outcome, payload: protocol.payload("") }
+}
+
+fn Session.run(edit self, request: Request, outcome: Outcome) {
+  @accept(request)
+  expect @dispatch(false)?.request == request
+  @record_reply(accepted(outcome))
+}
+
+fn opened() -> Session {
+  var session = Session.new("ann", "old")
+  expect session.dispatch(false) == Call { worker: "old", number: 1, request: :open("ann") }
+  session.record_reply(accepted(:committed))
+  session
+}
+
+test "in a pause, a transaction may finish but the next one is held" {
+  var session = opened()
+  session.run(:begin, :open)
+  session.accept(:commit)
+  expect session.dispatch(true)?.request == :commit and session.is_busy()
+  session.record_reply(accepted(:committed))
+
+  session.accept(:begin)
+  expect session.dispatch(true) is none and not session.is_busy()
+  expect session.dispatch(false)?.request == :begin
+  expect session.dispatch(false) is none
+}
+
+test "a session moves once its setup has been replayed, and its held request follows it" {
+  setting: Request = :set("zone", protocol.payload("UTC"))
+  var session = opened()
+  session.run(setting, :committed)
+  session.accept(:begin)
+
+  expect session.begin_restore("new") == Call { worker: "new", number: 3, request: :open("ann") }
+  expect session.continue_restore() == Call { worker: "new", number: 4, request: setting }
+  expect not session.is_ready_for("new")
+  expect session.continue_restore() is none
+  expect session.is_ready_for("new") and not session.is_ready_for("other")
+
+  session.move_to("new")
+  expect session.dispatch(false) == Call { worker: "new", number: 5, request: :begin }
+}
+
+test "a late reply to an abandoned replay isn't taken for the next one's" {
+  var session = opened()
+  first = session.begin_restore("new")
+  session.abandon_restore()
+  second = session.begin_restore("new")
+  expect session.awaited_replay("new", first.number) is none
+  expect session.awaited_replay("old", second.number) is none
+  expect session.awaited_replay("new", second.number) == :open("ann")
+}
+
+test "a session that hasn't been opened moves as it is" {
+  var session = Session.new("ann", "old")
+  expect session.dispatch(true) is none
+  session.move_to("new")
+  expect session.dispatch(false) == Call { worker: "new", number: 1, request: :open("ann") }
+}
