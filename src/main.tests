@@ -234,3 +234,100 @@ test "a setting that doesn't fit is refused, and never reaches the worker" {
     ask("ann", "COMMIT", "OK committed")
   })
 }
+
+// ## Switching
+
+// What an administrator has been sent, without the length of the pause.
+fn verdict() -> Text {
+  write_bytes("admin", "", 50ms).bytes().utf8_lossy().cut_text(" paused-ms").0
+}
+
+// Takes the first switch, with no session busy, to where "new" is asked to open the sessions.
+fn catch_up() -> List<Text> {
+  expect receive("old") == ["MARK 1"]
+  expect send("old", "MARKED 1 40").is_empty()
+  expect receive("new") == ["REACH 40"]
+  send("new", "POSITION 40")
+}
+
+test "a switch waits for the transaction and the new worker, replays the setup and resumes" {
+  with_sessions(() => {
+    ask("ann", "SET zone UTC", "OK committed")
+    ask("ann", "BEGIN", "OK open")
+    ask("ann", "PREPARE find select 1", "OK open")
+    ask("ann", "SET zone CET", "OK open")
+    expect command("SWITCH new") == ""
+
+    // Bob's request and a newcomer are held, while Ann finishes.
+    expect send("bob", "QUERY held").is_empty() and send("late", "HELLO {token("bob")}").is_empty()
+    expect send("ann", "ROLLBACK").is_empty()
+    expect receive("old") == ["REQUEST 1 6 ROLLBACK"]
+    expect send("old", "REPLY 1 6 OK rolled-back") == ["MARK 1"]
+    expect receive("ann") == ["OK rolled-back"]
+
+    expect send("old", "MARKED 1 40").is_empty()
+    expect send("new", "POSITION 39") == ["REACH 40"]
+    expect send("new", "POSITION 40") == ["REQUEST 1 7 OPEN ann", "REQUEST 2 2 OPEN bob"]
+    expect send("new", "REPLY 2 2 OK committed").is_empty()
+    expect send("new", "REPLY 1 7 OK committed") == ["REQUEST 1 8 SET zone UTC"]
+    expect send("new", "REPLY 1 8 OK committed") == ["REQUEST 1 9 PREPARE find select 1"]
+    expect receive("old").is_empty()
+    expect send("new", "REPLY 1 9 OK committed")
+      == ["ACTIVE", "REQUEST 2 3 QUERY held", "REQUEST 3 1 OPEN bob"]
+    expect receive("old") == ["CLOSE 1", "CLOSE 2", "STANDBY"]
+    expect verdict() == "OK switched to new sessions 2 replayed 2"
+
+    // The clients have seen nothing of it, and don't need the old worker.
+    close("old")
+    expect send("new", "REPLY 2 3 OK committed rows").is_empty()
+    expect receive("bob") == ["OK committed rows"]
+    ask("ann", "EXECUTE find", "OK committed", worker: "new")
+  })
+}
+
+test "a switch waits for the request of a client that has left, since it may commit" {
+  with_sessions(() => {
+    expect send("ann", "QUERY pay").is_empty()
+    close("ann")
+    expect command("SWITCH new") == ""
+    expect receive("old") == ["REQUEST 1 2 QUERY pay"]
+    expect send("old", "REPLY 1 2 OK committed") == ["CLOSE 1", "MARK 1"]
+  })
+}
+
+test "a client that leaves during the replay is closed on both workers, and its request dropped" {
+  with_sessions(() => {
+    expect command("SWITCH new") == "" and send("ann", "QUERY held").is_empty()
+    expect catch_up().size == 2
+    expect send("new", "REPLY 2 2 OK committed").is_empty()
+    close("ann")
+    expect receive("new") == ["CLOSE 1", "ACTIVE"]
+    expect receive("old") == ["CLOSE 1", "CLOSE 2", "STANDBY"]
+  })
+}
+
+test "a switch that can't begin says why" {
+  with_sessions(() => {
+    expect command("SWITCH old") == "ERR already-active\n"
+    expect command("SWITCH other") == "ERR no-such-worker\n"
+    expect command("SWITCH new") == ""
+    sign_in_admin("second")
+    expect command("SWITCH new", "second") == "ERR switch-in-progress\n"
+
+    close("old")
+    expect verdict() == "ERR backed-out worker-lost old while marking"
+    expect receive("ann") == ["BYE worker-lost", "(closed)"]
+    expect command("SWITCH new") == "ERR active-worker-is-gone\n"
+  })
+}
+
+test "if the new worker is lost, the sessions carry on where they were" {
+  with_sessions(() => {
+    expect command("SWITCH new") == "" and send("ann", "QUERY held").is_empty()
+    expect catch_up().size == 2
+    close("new")
+    expect verdict() == "ERR backed-out worker-lost new while restoring"
+    expect answer("old", "OK committed") == "REQUEST 1 3 QUERY held"
+    expect receive("ann") == ["OK committed"]
+  })
+}

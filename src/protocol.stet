@@ -53,12 +53,16 @@ pub type Report =
   | reply(session: SessionId, number: RequestNumber, reply: Reply)
   | ended(SessionId)
   | position(Position)
+  | marked(SwitchNumber, Position)
 
 // What the relay tells a worker.
 pub type Order =
   | active
+  | standby
   | request(session: SessionId, number: RequestNumber, request: Request)
   | close(SessionId)
+  | mark(SwitchNumber)
+  | reach(Position)
 
 // ## Reading
 
@@ -106,6 +110,10 @@ pub fn parse_report(body: [u8]) -> Report? {
     }
     "ENDED" => :ended(try rest.to_u64())
     "POSITION" => :position(try rest.to_u64())
+    "MARKED" => {
+      (number, position) = first_word(rest)
+      :marked(try number.to_u64(), try position.to_u64())
+    }
     else => none
   }
 }
@@ -138,7 +146,10 @@ pub fn Reply.body(self) -> List<u8> {
 pub fn Order.body(self) -> List<u8> {
   match self {
     :active => concat(["ACTIVE"])
+    :standby => concat(["STANDBY"])
     :request(session, number, request) => concat(["REQUEST {session} {number} ", request.body()])
     :close(session) => concat(["CLOSE {session}"])
+    :mark(number) => concat(["MARK {number}"])
+    :reach(position) => concat(["REACH {position}"])
   }
 }

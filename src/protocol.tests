@@ -29,6 +29,7 @@ test "a malformed report is refused" {
     "POSITION -1",
     "POSITION 18446744073709551616",
     "ENDED",
+    "MARKED 1",
   )
   expect parse_report(body) is none
 }

@@ -1,15 +1,20 @@
 // The state that all connections share. Nothing here waits: what is to be sent goes in a worker's
 // outbox or a client's mailbox, and that connection's task is woken. A change runs on a draft, so
 // one that fails or panics leaves the state as it was.
-import shared_state { Queue, SharedState, Table, Tx, Visitor }
+part switching
+
+import shared_state { KeyQueue, Queue, SharedState, Table, Tx, Visitor }
 import tasks
-import ./protocol { Order, Outcome, Position, Reply, Report, Request, RequestNumber, SessionId }
-import ./route { Refusal, Route }
+import ./protocol {
+  Order, Outcome, Position, Reply, Report, Request, RequestNumber, SessionId, SwitchNumber,
+}
+import ./route { Refusal, Route, Switch }
 import ./session { Call, Session }
 
 const max_orders_per_batch = 256
 const order_added = tasks.Notify.new()
 const mail_added = tasks.Notify.new()
+pub const switch_ended = tasks.Notify.new()
 
 pub shared port Shared = SharedState<Relay>
 
@@ -30,6 +35,8 @@ pub type Relay {
   pub readonly route: Route = Route.new(),
   pub readonly workers: Table<Text, Worker> = Table(),
   pub readonly sessions: Table<SessionId, Session> = Table(),
+  pub readonly summary: Summary? = none,
+  awaited: KeyQueue<SessionId> = KeyQueue(),  // the sessions that the switch is waiting for
   mailboxes: Table<SessionId, Mail> = Table(),
   last_session: SessionId = 0,
 }
@@ -39,6 +46,7 @@ fn Worker.visit_tables(edit self, edit visitor: Visitor) { @outbox.visit(edit vi
 fn Relay.visit_tables(edit self, edit visitor: Visitor) {
   @workers.visit_with_rows(edit visitor, Worker.visit_tables)
   @sessions.visit(edit visitor)
+  @awaited.visit(edit visitor)
   @mailboxes.visit(edit visitor)
 }
 
@@ -115,23 +123,31 @@ pub fn Relay.remove_client(edit self, edit tx: Tx, id: SessionId) {
 
   // A request that's running may still commit, so its session stays until the reply comes.
   if @sessions.get(id) is some(session) and session.stage is not :sent(_) { @close(edit tx, id) }
+  @advance(edit tx)
 }
 
 // ## Sessions
 
 fn Relay.dispatch(edit self, edit tx: Tx, id: SessionId) {
-  if @sessions.at_to_edit(id).dispatch(false) is some(call) { @send_call(edit tx, id, call) }
+  is_paused = @route.switch is not none
+  if @sessions.at_to_edit(id).dispatch(is_paused) is some(call) { @send_call(edit tx, id, call) }
 }
 
 fn Relay.close(edit self, edit tx: Tx, id: SessionId) {
   session = @sessions.at(id)
   if session.is_open { @order(edit tx, session.worker, :close(id)) }
+  @remove_session(edit tx, id)
+}
+
+fn Relay.remove_session(edit self, edit tx: Tx, id: SessionId) {
+  if copy @sessions.at(id).restore is some(restore) { @order(edit tx, restore.worker, :close(id)) }
   @sessions.remove(id)
+  @awaited.remove(id)
 }
 
 // Ends a session that its worker no longer has. Its request, if any, is never sent again.
 fn Relay.end(edit self, edit tx: Tx, id: SessionId, ending: Ending) {
-  @sessions.remove(id)
+  @remove_session(edit tx, id)
   edit mail = @mailboxes.get_to_edit(id) else return
   mail.ending = ending
   tx.wake_all(mail_for(id))
@@ -139,6 +155,7 @@ fn Relay.end(edit self, edit tx: Tx, id: SessionId, ending: Ending) {
 
 fn Relay.pass_reply(edit self, edit tx: Tx, id: SessionId, reply: Reply) {
   @sessions.at_to_edit(id).record_reply(reply)
+  if not @sessions.at(id).is_busy() { @awaited.remove(id) }
   if @mailboxes.has(id) { @mail_reply(edit tx, id, reply) } else { @close(edit tx, id) }
 }
 
@@ -153,6 +170,10 @@ pub fn Relay.add_worker(edit self, edit tx: Tx, name: Str) -> Bool {
 }
 
 pub fn Relay.remove_worker(edit self, edit tx: Tx, name: Str) {
+  if @route.switch is some(switch) and (switch.from == name or switch.to == name) {
+    @back_out(edit tx, :worker_lost(name))
+  }
+
   @workers.remove(name)
   for id in @sessions.keys_where((_, session) => session.worker == name) {
     @end(edit tx, id, :worker_lost)
@@ -163,8 +184,26 @@ pub fn Relay.remove_worker(edit self, edit tx: Tx, name: Str) {
 pub fn Relay.handle_report(edit self, edit tx: Tx, worker: Str, report: Report) {
   match report {
     :reply(id, number, reply) => @handle_reply(edit tx, worker, id, number, reply)
-    :ended(id) => if @sessions.get(id)?.worker == worker { @end(edit tx, id, :ended_by_worker) }
-    :position(position) => @workers.at_to_edit(worker).position = position
+    :ended(id) => @handle_ended(edit tx, worker, id)
+    :position(position) => {
+      @workers.at_to_edit(worker).position = position
+      @record_progress(edit tx, route => route.record_position(worker, position))
+    }
+    :marked(number, position) => {
+      @workers.at_to_edit(worker).position = position
+      @record_progress(edit tx, route => route.record_mark(worker, number, position))
+    }
+  }
+
+  @advance(edit tx)
+}
+
+fn Relay.handle_ended(edit self, edit tx: Tx, worker: Str, id: SessionId) {
+  session = @sessions.get(id) else return
+  if session.worker == worker {
+    @end(edit tx, id, :ended_by_worker)
+  } else if session.restore?.worker == worker {
+    @back_out(edit tx, :refused)
   }
 }
 
@@ -177,7 +216,11 @@ fn Relay.handle_reply(
   reply: Reply,
 ) {
   session = @sessions.get(id) else return
-  if session.awaits_reply(worker, number) { @pass_reply(edit tx, id, reply) }
+  if session.awaits_reply(worker, number) {
+    @pass_reply(edit tx, id, reply)
+  } else if session.awaited_replay(worker, number) is not none {
+    @handle_replay_reply(edit tx, id, reply)
+  }
 }
 
 // ## Commands
