@@ -4,13 +4,15 @@ import net
 import shared_state
 import server/config
 import server/listener
+import ./answers
 import ./frames
 import ./protocol { SwitchNumber }
-import ./relay { Relay, Shared, Summary, switch_ended }
+import ./relay { Shared, Summary, switch_ended }
 import ./route { Refusal }
 import ./sign_in
 
 const max_line_size = 1024
+const default_max_pause = 5s
 
 pub const options: listener.Options = listener.Options {
   idle_timeout: sign_in.read_timeout,
@@ -19,13 +21,16 @@ pub const options: listener.Options = listener.Options {
   files_per_connection: 0,
 }
 
-type Command = status | start(worker: Text) | switch(to: Text)
+type Command = status | start(worker: Text) | switch(to: Text, max_pause: Duration) | cancel
 
 fn parse_command(line: [u8]) -> Command? {
   match (try line.utf8()).words().list() {
     ["STATUS"] => :status
     ["START", worker] => :start(worker)
-    ["SWITCH", to] => :switch(to)
+    ["SWITCH", to] => :switch(to, default_max_pause)
+    ["SWITCH", to, ms] if ms.to_int() is some(limit) and limit > 0 =>
+      :switch(to, Duration.from_ms(limit))
+    ["CANCEL"] => :cancel
     else => none
   }
 }
@@ -51,65 +56,41 @@ fn answer(line: [u8]) -> Text {
 
 fn run(command: Command) -> Text {
   match command {
-    :status => shared_state.read(Shared, relay => describe(relay))
+    :status => shared_state.read(Shared, relay => answers.status(relay))
     :start(worker) => {
       shared_state.change(Shared, (relay, tx) => relay.start(edit tx, worker))
       "OK\n"
     }
-    :switch(to) => run_switch(to)
+    :switch(to, max_pause) => run_switch(to, max_pause)
+    :cancel => {
+      shared_state.change(Shared, (relay, tx) => relay.cancel_switch(edit tx))
+      "OK\n"
+    }
   }
 }
 
-// However the command ends, dropping this makes way for the next switch.
-unique type Switching { number: SwitchNumber } cleanup forget(number)
+// If the command's task is stopped, dropping this ends the pause.
+unique type Switching { number: SwitchNumber } cleanup end_switch(number)
 
-fn forget(number: SwitchNumber) {
-  shared_state.change(Shared, (relay, _) => relay.forget_switch(number))
+fn end_switch(number: SwitchNumber) -> Summary? {
+  shared_state.change(Shared, (relay, tx) => relay.end_switch(edit tx, number))
 }
 
 // The switch goes on even if its administrator disconnects.
-fn run_switch(to: Str) -> Text {
+fn run_switch(to: Str, max_pause: Duration) -> Text {
   began = Clock.monotonic()
   number = shared_state.change(Shared, (relay, tx) => relay.begin_switch(edit tx, to))
   _switching = Switching { number }
-  _ = switch_ended.wait_until(forever, () => read_summary() is not none)
-  summary = read_summary() else fail listener.EndReason.aborted
-  text = summarize(summary, Clock.monotonic() - began)
-  for line in text.lines() { Log.line("switch {number}: {line}") }
+  Log.line("switch {number} to {to} began")
+  _ = switch_ended.wait_until(
+    max_pause - (Clock.monotonic() - began),
+    () => shared_state.read(Shared, relay => relay.summary is not none),
+  )
 
-  text
-}
-
-fn read_summary() -> Summary? { shared_state.read(Shared, relay => relay.summary) }
-
-// ## Answers
-
-fn summarize(summary: Summary, pause: Duration) -> Text {
-  switch = summary.switch
-  match summary.conclusion {
-    :switched(sessions, replayed) => {
-      "OK switched to {switch.to} sessions {sessions} replayed {replayed} paused-ms {pause.ms()}\n"
-    }
-    :backed_out(cause) => {
-      reason = match cause {
-        :worker_lost(name) => "worker-lost {name}"
-        :refused => "refused"
-      }
-
-      "ERR backed-out {reason} while {switch.phase.word} paused-ms {pause.ms()}\n"
-    }
-  }
-}
-
-fn describe(relay: Relay) -> Text {
-  var text = ""
-  for name in relay.workers.keys().sorted() {
-    position = relay.workers.at(name).position.map(known => "{known}") else "unknown"
-    role = if relay.route.active == name { "active" } else { "standby" }
-    text.add("worker {name} {role} position {position}\n")
-  }
-
-  text + "OK sessions {relay.sessions.size()}\n"
+  summary = end_switch(number) else panic("only this task takes the summary")
+  pause = Clock.monotonic() - began
+  Log.line("switch {number} ended: {answers.verdict(summary, pause)}")
+  answers.summary(summary, pause)
 }
 
 pub fn send_goodbye(socket: net.Conn, reason: listener.EndReason) {

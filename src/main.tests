@@ -1,5 +1,5 @@
 // These tests run the real main on a simulated network and clock, and play all of its peers.
-import server/scenarios { close, connect_to, write_bytes }
+import server/scenarios { close, connect_to, wait, write_bytes, write_bytes_until }
 
 with scenarios
 
@@ -329,5 +329,95 @@ test "if the new worker is lost, the sessions carry on where they were" {
     expect verdict() == "ERR backed-out worker-lost new while restoring"
     expect answer("old", "OK committed") == "REQUEST 1 3 QUERY held"
     expect receive("ann") == ["OK committed"]
+  })
+}
+
+// ## Backing out
+
+test "a pause that runs too long ends on time, and names the sessions responsible" {
+  with_sessions(() => {
+    ask("ann", "BEGIN", "OK open")
+    expect send("bob", "QUERY slow").is_empty()
+    expect receive("old") == ["REQUEST 2 2 QUERY slow"]
+    expect command("SWITCH new 2000") == "" and send("late", "HELLO {token("ann")}").is_empty()
+
+    text = write_bytes_until("admin", "", 3s, reply => reply.contains("ERR")).bytes().utf8_lossy()
+    (words, ms) = text.trim().cut_text(" paused-ms ")
+    expect words.lines() == [
+      "session 1 ann in-transaction",
+      "session 2 bob running",
+      "ERR backed-out timed-out while parking",
+    ]
+    expect ms?.to_int() is some(paused) and 2000 <= paused <= 2020
+
+    expect answer("old", "OK committed") == "REQUEST 3 1 OPEN ann"
+    ask("ann", "COMMIT", "OK committed")
+    expect receive("new").is_empty()
+  })
+}
+
+test "when no session is at fault, the worker that was late is named" {
+  with_sessions(() => {
+    expect command("SWITCH new") == ""
+    wait(5s)
+    expect verdict() == "worker old has not marked\nERR backed-out timed-out while marking"
+
+    expect command("SWITCH new") == ""
+    expect send("old", "MARKED 1 30") == ["MARK 1", "MARK 2"]
+    expect send("old", "MARKED 2 40").is_empty() and send("old", "POSITION 41").is_empty()
+    expect send("new", "POSITION 40") == ["REACH 40", "REACH 41"]
+    wait(5s)
+    expect verdict() == "worker new reached 40 of 41\nERR backed-out timed-out while catching-up"
+  })
+}
+
+test "a replay that's refused, or too slow, backs every session out and names its own" {
+  (frame, expected) = each(
+    ("REPLY 1 4 ERR rolled-back no such zone", "refused SET zone\nERR backed-out refused"),
+    ("REPLY 1 4 OK open", "refused SET zone\nERR backed-out refused"),
+    ("ENDED 1", "ended\nERR backed-out refused"),
+    ("POSITION 50", "replaying SET zone\nERR backed-out timed-out"),
+  )
+  with_sessions(() => {
+    ask("ann", "SET zone UTC", "OK committed")
+    expect command("SWITCH new") == "" and catch_up().size == 2
+    expect send("new", "REPLY 2 2 OK committed").is_empty()
+    expect send("new", "REPLY 1 3 OK committed") == ["REQUEST 1 4 SET zone UTC"]
+    at_once = send("new", frame)
+    wait(5s)
+    expect at_once + receive("new") == ["CLOSE 1", "CLOSE 2"]
+    expect verdict() == "session 1 ann {expected} while restoring"
+    for client in ["ann", "bob"] { ask(client, "QUERY x", "OK committed") }
+  })
+}
+
+test "another administrator can watch a switch and cancel it" {
+  with_sessions(() => {
+    sign_in_admin("second")
+    expect command("CANCEL", "second") == "ERR no-switch\n"
+    ask("bob", "BEGIN", "OK open")
+    expect command("SWITCH new {Int.max_value()}") == ""
+    expect command("STATUS", "second")
+      .ends_with("switch to new parking\nsession 2 bob in-transaction\nOK sessions 2\n")
+    expect command("CANCEL", "second") == "OK\n"
+    expect verdict() == "session 2 bob in-transaction\nERR backed-out canceled while parking"
+    ask("ann", "QUERY x", "OK committed")
+  })
+}
+
+test "a pause keeps its time limit after its administrator has gone" {
+  with_sessions(() => {
+    expect command("SWITCH new") == "" and send("ann", "QUERY held").is_empty()
+    close("admin")
+    wait(4s)
+    expect receive("old") == ["MARK 1"]
+    wait(1s)
+    expect receive("old") == ["REQUEST 1 2 QUERY held"]
+  })
+}
+
+test "a time limit has to be a positive number" {
+  with_sessions(() => {
+    expect command("SWITCH new {each("0", "-1", "5s", "9".repeat(20))}") == "ERR bad-command\n"
   })
 }

@@ -171,7 +171,7 @@ pub fn Relay.add_worker(edit self, edit tx: Tx, name: Str) -> Bool {
 
 pub fn Relay.remove_worker(edit self, edit tx: Tx, name: Str) {
   if @route.switch is some(switch) and (switch.from == name or switch.to == name) {
-    @back_out(edit tx, :worker_lost(name))
+    @back_out(edit tx, :worker_lost(name), [])
   }
 
   @workers.remove(name)
@@ -203,7 +203,7 @@ fn Relay.handle_ended(edit self, edit tx: Tx, worker: Str, id: SessionId) {
   if session.worker == worker {
     @end(edit tx, id, :ended_by_worker)
   } else if session.restore?.worker == worker {
-    @back_out(edit tx, :refused)
+    @back_out_for(edit tx, id, :ended)
   }
 }
 
@@ -218,8 +218,12 @@ fn Relay.handle_reply(
   session = @sessions.get(id) else return
   if session.awaits_reply(worker, number) {
     @pass_reply(edit tx, id, reply)
-  } else if session.awaited_replay(worker, number) is not none {
-    @handle_replay_reply(edit tx, id, reply)
+  } else if session.awaited_replay(worker, number) is some(request) {
+    if reply.is_ok and reply.outcome is :committed {
+      @continue_restore(edit tx, id)
+    } else {
+      @back_out_for(edit tx, id, :refused(request))
+    }
   }
 }
 

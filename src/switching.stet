@@ -2,9 +2,14 @@
 part of relay
 
 // Why a switch backed out.
-pub type Cause = worker_lost(Text) | refused
+pub type Cause = timed_out | canceled | refused | worker_lost(Text)
 
-pub type Conclusion = switched(sessions: Size, replayed: Size) | backed_out(Cause)
+// How a session holds up a switch. The last three are about the replay on the new worker.
+pub type Holdup = in_transaction | running | replaying(Request) | refused(Request) | ended
+
+pub data Culprit { id: SessionId, user: Text, holdup: Holdup }
+
+pub type Conclusion = switched(sessions: Size, replayed: Size) | backed_out(Cause, List<Culprit>)
 
 // How a switch ended. `switch` is as it stood then.
 pub data Summary { switch: Switch, conclusion: Conclusion }
@@ -21,8 +26,35 @@ pub fn Relay.begin_switch(edit self, edit tx: Tx, to: Str) -> SwitchNumber {
   number
 }
 
-pub fn Relay.forget_switch(edit self, number: SwitchNumber) {
-  if @summary?.switch.number == number { @summary = none }
+pub fn Relay.cancel_switch(edit self, edit tx: Tx) {
+  if @route.switch is none { fail Refusal.no_switch }
+  @back_out(edit tx, :canceled, @culprits())
+}
+
+// Gives out a switch's summary, and backs it out first if it's still running. A second call does
+// nothing, and returns none.
+pub fn Relay.end_switch(edit self, edit tx: Tx, number: SwitchNumber) -> Summary? {
+  if @route.switch?.number == number { @back_out(edit tx, :timed_out, @culprits()) }
+  if @summary?.switch.number == number { @summary.take() } else { none }
+}
+
+// The sessions that a switch is waiting for, or would have to wait for if it began now.
+pub fn Relay.culprits(self) -> List<Culprit> {
+  var culprits = List<Culprit>()
+  @sessions.each((id, session) => {
+    if holdup_of(session) is some(holdup) {
+      culprits.push(Culprit { id, user: session.user, holdup })
+    }
+  })
+
+  culprits.sort_by(culprit => culprit.id)
+  culprits
+}
+
+fn holdup_of(session: Session) -> Holdup? {
+  if session.is_in_transaction { return :in_transaction }
+  if session.is_busy() { return :running }
+  :replaying(try (try session.restore).pending)
 }
 
 // Takes every step that the switch is ready for. Call this after anything that it may be waiting
@@ -58,8 +90,7 @@ fn Relay.begin_restores(edit self, edit tx: Tx, to: Str) {
   }
 }
 
-fn Relay.handle_replay_reply(edit self, edit tx: Tx, id: SessionId, reply: Reply) {
-  if not reply.is_ok or reply.outcome is not :committed { return @back_out(edit tx, :refused) }
+fn Relay.continue_restore(edit self, edit tx: Tx, id: SessionId) {
   call = @sessions.at_to_edit(id).continue_restore() else return @awaited.remove(id)
   @send_call(edit tx, id, call)
 }
@@ -82,7 +113,12 @@ fn Relay.complete(edit self, edit tx: Tx, switch: Switch) {
   @resume(edit tx, Summary { switch, conclusion: :switched(moved, replayed) })
 }
 
-fn Relay.back_out(edit self, edit tx: Tx, cause: Cause) {
+// No session is left behind, so one that the new worker won't have stops the whole switch.
+fn Relay.back_out_for(edit self, edit tx: Tx, id: SessionId, holdup: Holdup) {
+  @back_out(edit tx, :refused, [Culprit { id, user: @sessions.at(id).user, holdup }])
+}
+
+fn Relay.back_out(edit self, edit tx: Tx, cause: Cause, take culprits: List<Culprit>) {
   switch = copy @route.switch else panic("a switch is running")
   for id in @sessions.keys_where((_, session) => session.restore is not none).sorted() {
     @sessions.at_to_edit(id).abandon_restore()
@@ -91,7 +127,7 @@ fn Relay.back_out(edit self, edit tx: Tx, cause: Cause) {
 
   @route.back_out()
   @awaited = KeyQueue()
-  @resume(edit tx, Summary { switch, conclusion: :backed_out(cause) })
+  @resume(edit tx, Summary { switch, conclusion: :backed_out(cause, culprits) })
 }
 
 fn Relay.resume(edit self, edit tx: Tx, take summary: Summary) {

@@ -1,0 +1,81 @@
+// What an administrator is told.
+import ./protocol { Position, Request }
+import ./relay { Culprit, Relay, Summary }
+import ./route { Switch }
+
+pub fn status(relay: Relay) -> Text {
+  var text = ""
+  for name in relay.workers.keys().sorted() {
+    role = if relay.route.active == name { "active" } else { "standby" }
+    text.add("worker {name} {role} position {position_word(relay.workers.at(name).position)}\n")
+  }
+
+  if relay.route.switch is some(switch) { text.add("switch to {switch.to} {switch.phase.word}\n") }
+  text + culprit_lines(relay.culprits()) + "OK sessions {relay.sessions.size()}\n"
+}
+
+pub fn summary(ended: Summary, pause: Duration) -> Text {
+  details = match ended.conclusion {
+    :backed_out(:timed_out | :canceled, []) => late_worker_line(ended.switch)
+    :backed_out(_, culprits) => culprit_lines(culprits)
+    :switched(_, _) => ""
+  }
+
+  "{details}{verdict(ended, pause)}\n"
+}
+
+// The last line of a summary.
+pub fn verdict(ended: Summary, pause: Duration) -> Text {
+  words = match ended.conclusion {
+    :switched(sessions, replayed) => {
+      "OK switched to {ended.switch.to} sessions {sessions} replayed {replayed}"
+    }
+    :backed_out(cause, _) => {
+      reason = match cause {
+        :timed_out => "timed-out"
+        :canceled => "canceled"
+        :refused => "refused"
+        :worker_lost(name) => "worker-lost {name}"
+      }
+
+      "ERR backed-out {reason} while {ended.switch.phase.word}"
+    }
+  }
+
+  "{words} paused-ms {pause.ms()}"
+}
+
+// If no session is holding up a switch, one of the workers is.
+fn late_worker_line(switch: Switch) -> Text {
+  goal = switch.goal else return "worker {switch.from} has not marked\n"
+  "worker {switch.to} reached {position_word(switch.reached)} of {goal}\n"
+}
+
+fn culprit_lines(culprits: [Culprit]) -> Text {
+  var text = ""
+  for culprit in culprits {
+    holdup = match culprit.holdup {
+      :in_transaction => "in-transaction"
+      :running => "running"
+      :replaying(request) => "replaying {replay_words(request)}"
+      :refused(request) => "refused {replay_words(request)}"
+      :ended => "ended"
+    }
+
+    text.add("session {culprit.id} {culprit.user} {holdup}\n")
+  }
+
+  text
+}
+
+// This leaves out the payload, which may be private, or pass for another line.
+fn replay_words(request: Request) -> Text {
+  match request {
+    :open(_) => "OPEN"
+    :set(name, _) => "SET {name}"
+    :prepare(name, _) => "PREPARE {name}"
+    else => panic("nothing else is replayed")
+  }
+}
+
+fn position_word(position: Position?) -> Text { position.map(known => "{known}") else "unknown" }
