@@ -1,5 +1,8 @@
 // These tests run the real main on a simulated network and clock, and play all of its peers.
-import server/scenarios { close, connect_to, wait, write_bytes, write_bytes_until }
+import tasks
+import server/scenarios {
+  checkpoint, close, connect_to, send_sigterm, wait, write_bytes, write_bytes_until,
+}
 
 with scenarios
 
@@ -419,5 +422,28 @@ test "a pause keeps its time limit after its administrator has gone" {
 test "a time limit has to be a positive number" {
   with_sessions(() => {
     expect command("SWITCH new {each("0", "-1", "5s", "9".repeat(20))}") == "ERR bad-command\n"
+  })
+}
+
+// ## Shutting down
+
+test "a shutdown waits for the requests that are running, but not for an idle client" {
+  with_sessions(() => {
+    expect send("idle", "HELLO {token("ann")}").is_empty()
+    _ = answer("old", "OK committed")
+    expect send("ann", "COMMIT").is_empty() and send("bob", "COMMIT").is_empty()
+    requests = receive("old")
+    since = checkpoint()
+    _ = tasks.all(send_sigterm, () => {
+      for index, client in ["ann", "bob"] {
+        wait(2s)
+        _ = reply_to("old", requests[index], "OK committed")
+        expect receive(client) == ["OK committed", "BYE shutting-down", "(closed)"]
+      }
+    })
+
+    expect receive("idle") == ["WELCOME 3", "BYE shutting-down", "(closed)"]
+    expect since.exit_codes() == [0]
+    expect checkpoint().at - since.at < 8000
   })
 }

@@ -180,6 +180,10 @@ pub fn Relay.remove_worker(edit self, edit tx: Tx, name: Str) {
   }
 }
 
+pub fn Relay.owes_replies(self, worker: Str) -> Bool {
+  @sessions.any((_, session) => session.worker == worker and session.stage is :sent(_))
+}
+
 // A report about a session that has gone, or one that isn't this worker's, is ignored.
 pub fn Relay.handle_report(edit self, edit tx: Tx, worker: Str, report: Report) {
   match report {

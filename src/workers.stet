@@ -35,24 +35,31 @@ pub fn handle_connection(edit connection: listener.Connection, tokens: config.To
     return connection.send(frames.goodbye("name-in-use"))
   }
 
-  _link = Link { name }
-  Log.line("worker {name} joined")
-  connection.send(frames.frame("WELCOME {name}"))
+  reason = serve(edit connection, Link { name })
+  connection.send(frames.goodbye(reason))
+}
+
+// Returns the reason for ending the connection.
+fn serve(edit connection: listener.Connection, take link: Link) -> Text {
+  Log.line("worker {link.name} joined")
+  connection.send(frames.frame("WELCOME {link.name}"))
   connection.flush()
 
   // Reading and writing are separate tasks. Otherwise the relay and a busy worker could each wait
   // for the other to read.
   socket = connection.socket
-  tasks.cancel_when(() => read_reports(edit connection, name), () => write_orders(socket, name))
-  connection.send(frames.goodbye("bad-frame"))
+  tasks.cancel_when(
+    () => read_reports(edit connection, link.name),
+    () => write_orders(socket, link.name),
+  )
 }
 
-// Returns at the first frame that isn't a report.
-fn read_reports(edit connection: listener.Connection, name: Str) {
+fn read_reports(edit connection: listener.Connection, name: Str) -> Text {
   loop {
-    connection.mark_idle()
+    // A shutdown ends an idle connection at its next read, and clients may be waiting for replies.
+    if not (listener.is_draining() and owes_replies(name)) { connection.mark_idle() }
     body = frames.read(edit connection, protocol.max_report_size)
-    report = protocol.parse_report(body) else return
+    report = protocol.parse_report(body) else return "bad-frame"
     shared_state.change(Shared, (relay, tx) => relay.handle_report(edit tx, name, report))
   }
 }
@@ -72,3 +79,5 @@ fn write_orders(socket: net.ConnId, name: Str) {
 }
 
 fn has_orders(name: Str) -> Bool { shared_state.read(Shared, relay => relay.has_orders(name)) }
+
+fn owes_replies(name: Str) -> Bool { shared_state.read(Shared, relay => relay.owes_replies(name)) }
