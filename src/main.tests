@@ -447,3 +447,64 @@ test "a shutdown waits for the requests that are running, but not for an idle cl
     expect checkpoint().at - since.at < 8000
   })
 }
+
+// ## Everything at once
+
+// Plays a worker for four seconds. It answers a query with its own name, and returns the queries.
+fn play_worker(name: Str) -> List<Text> {
+  var queries = List<Text>(), open = Set<Text>(), output = List<u8>()
+  until = Clock.monotonic() + 4s
+  while Clock.monotonic() < until {
+    for frame in exchange(name, replace(edit output, [])) {
+      match frame.words().list() {
+        ["REQUEST", session, number, verb, ..] => {
+          if verb == "BEGIN" { open.add(session) }
+          if verb == "COMMIT" { expect open.swap_remove(session) }
+          if verb == "QUERY" { queries.push(frame.cut_last(' ').1 else "") }
+          outcome = if open.has(session) { "open" } else { "committed" }
+          output.extend(frames.frame("REPLY {session} {number} OK {outcome} {name}"))
+        }
+        ["MARK", number] => output.extend(frames.frame("MARKED {number} 9"))
+        ["REACH", position] => output.extend(frames.frame("POSITION {position}"))
+        else => {}
+      }
+    }
+  }
+
+  queries
+}
+
+// Runs two transactions, and returns the worker that each ran on.
+fn play_client(name: Str) -> List<Text> {
+  List.filled_by(2, index => {
+    workers = ["BEGIN", "QUERY {name}{index}", "COMMIT"].map(request => {
+      reply = write_bytes_until(name, frames.frame(request), 4s, arrived => arrived.contains("OK"))
+      copy reply.bytes().utf8_lossy().cut_last(' ').1 else panic("no reply")
+    })
+
+    expect Set.of(workers).size == 1
+    workers[0]
+  })
+}
+
+test "clients, workers and two administrators all act at once" {
+  with_sessions(() => {
+    sign_in_admin("second")
+    (queries, homes, verdicts) = simulate(
+      only: [],
+      () => tasks.all(
+        () => tasks.map(["old", "new"], name => play_worker(name)),
+        () => tasks.map(["ann", "bob"], name => play_client(name)),
+        () => tasks.map(["admin", "second"], name => {
+          reply = write_bytes_until(name, "SWITCH new\n", 4s, arrived => arrived.contains("\n"))
+          copy reply.bytes().utf8_lossy().cut_text(" paused-ms").0.trim()
+        }),
+      ),
+    )
+
+    expect (queries[0] + queries[1]).sorted() == ["ann0", "ann1", "bob0", "bob1"]
+    expect homes.all(workers => workers[1] == "new")
+    expect verdicts.sorted()
+      == ["ERR switch-in-progress", "OK switched to new sessions 2 replayed 0"]
+  })
+}

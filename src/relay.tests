@@ -1,0 +1,358 @@
+// Runs the relay between model clients and two model databases, in random orders. The models follow
+// README.md, and check the rules in NOTES.md from what they're sent.
+import random
+
+// One session's state in a database. A client keeps one too, for what it expects to find there.
+data View {
+  settings: Map<Text, Text> = Map(),
+  before_transaction: Map<Text, Text>? = none,
+  statements: Map<Text, Text> = Map(),
+}
+
+// Carries out a request, and returns the words of its reply. Any failure ends the transaction.
+fn View.run(edit self, request: Str, is_ok: Bool) -> Text {
+  if not is_ok or request == "ROLLBACK" {
+    if @before_transaction.take() is some(settings) { @settings = settings }
+    return if is_ok { "OK rolled-back" } else { "ERR rolled-back" }
+  }
+
+  match request.words().list() {
+    ["BEGIN"] if @before_transaction is none => @before_transaction = @settings
+    ["COMMIT"] => @before_transaction = none
+    ["SET", name, value] => @settings[name] = value
+    ["RESET", name] => _ = @settings.swap_remove(name)
+    ["PREPARE", name, text] => @statements[name] = text
+    ["DEALLOCATE", name] => _ = @statements.swap_remove(name)
+    else => {}
+  }
+
+  if @before_transaction is none { "OK committed" } else { "OK open" }
+}
+
+data Client {
+  id: SessionId,
+  view: View = View {},
+  unsent: Text? = "OPEN app",  // a request that no database has received yet
+  is_waiting: Bool = true,
+  reply: Text? = none,
+  is_connected: Bool = true,
+}
+
+// A request that a database has received and not yet run. CLOSE has no number.
+data Job { session: SessionId, number: RequestNumber?, request: Text, is_replay: Bool }
+
+data Database {
+  name: Text,
+  position: Position = 0,
+  is_active: Bool = false,
+  sessions: Map<SessionId, View> = Map(),
+  jobs: List<Job> = [],
+  frames: List<Text> = [],  // on their way to the relay
+  reported: Position? = none,
+}
+
+data World {
+  relay: Relay = Relay {},
+  tx: Tx = Tx.for_test(),
+  rng: random.Rng,
+  databases: List<Database> = [Database { name: "a" }, Database { name: "b" }],
+  clients: Map<SessionId, Client> = Map(),
+  last_committed: Position = 0,
+  is_standby_stuck: Bool = false,  // so that a replay can outlast its switch
+  switch: SwitchNumber? = none,
+  requests: Int = 0,
+  replays: Int = 0,
+  switches: Int = 0,
+  back_outs: Int = 0,
+}
+
+fn World.new(seed: u64) -> World {
+  var world = World { rng: random.new(seed) }
+  for name in ["a", "b"] { expect world.relay.add_worker(edit world.tx, name) }
+
+  world.relay.start(edit world.tx, "a")
+  world.databases[0].reported = 0
+  world.receive_orders()
+  world
+}
+
+// ## Clients
+
+fn World.connect(edit self) {
+  if @clients.count((_, client) => client.is_connected) >= 4 { return }
+  id = @relay.add_client(edit @tx, "app") else panic("the active worker is connected")
+  @clients[id] = Client { id }
+}
+
+fn World.pick_client(edit self) -> SessionId? {
+  ids = @clients.filter_map((id, client) => if client.is_connected { id } else { none })
+  copy @rng.choice(ids)
+}
+
+// Each value is used once, so a stale or rolled-back one can't pass for the right one.
+fn World.send_request(edit self, id: SessionId) {
+  if @clients[id].is_waiting { return }
+  @requests += 1
+  name = "n{@rng.below(3)}"
+  request = match @rng.below(12) {
+    0..=1 => "BEGIN"
+    2..=3 => "COMMIT"
+    4..=5 => "ROLLBACK"
+    6..=7 => "SET {name} {@requests}"
+    8 => "RESET {name}"
+    9 => "PREPARE {name} {@requests}"
+    10 => "DEALLOCATE {name}"
+    else => "QUERY {@requests}"
+  }
+
+  @clients[id].unsent = request
+  @clients[id].is_waiting = true
+  @relay.submit(edit @tx, id, protocol.parse_request(request) else panic("a bad request"), true)
+}
+
+fn World.disconnect(edit self, id: SessionId) {
+  @clients[id].is_connected = false
+  @relay.remove_client(edit @tx, id)
+}
+
+// `may_end` says whether anything has happened that may end a session.
+fn World.read_mail(edit self, may_end: Bool) {
+  for id in @clients.keys() {
+    if not @clients[id].is_connected { continue }
+    mail = @relay.take_mail(id)
+    if mail.reply is some(reply) {
+      expect @clients[id].reply.take() == reply.body().utf8_lossy()
+      @clients[id].is_waiting = false
+    }
+
+    if mail.ending is not none {
+      expect may_end
+      @disconnect(id)
+    }
+  }
+}
+
+// ## Databases
+
+fn World.receive_orders(edit self) {
+  for at in 0..2 {
+    for order in @relay.take_orders(@databases[at].name) { @receive(at, order.body().utf8_lossy()) }
+  }
+}
+
+fn World.receive(edit self, at: Size, frame: Str) {
+  edit database = @databases[at]
+  match frame.words().list() {
+    ["ACTIVE"] => {
+      // Rule 4.
+      expect database.reported is some(reported) and reported >= @last_committed
+      database.is_active = true
+    }
+    ["STANDBY"] => database.is_active = false
+    ["MARK", number] => {
+      @last_committed = max(@last_committed, database.position)
+      database.frames.push("MARKED {number} {database.position}")
+    }
+    ["REACH", _] => database.frames.push("POSITION {database.position}")
+    ["CLOSE", id] => {
+      database.jobs.push(Job {
+        session: whole(id),
+        number: none,
+        request: "CLOSE",
+        is_replay: false,
+      })
+    }
+    ["REQUEST", id, number, ..] => {
+      job = Job {
+        session: whole(id),
+        number: whole(number),
+        request: frame.trim_prefix("REQUEST {id} {number} "),
+        is_replay: not database.is_active,
+      }
+
+      database.jobs.push(job)
+      @check_request(job)
+    }
+    else => panic("an unknown frame")
+  }
+}
+
+fn whole(word: Str) -> u64 { word.to_u64() else panic("not a number") }
+
+fn World.check_request(edit self, job: Job) {
+  edit client = @clients[job.session]
+  if not job.is_replay {
+    // Rule 2.
+    expect client.unsent.take() == job.request
+    return
+  }
+
+  // Rules 1, 3 and 5.
+  @replays += 1
+  expect client.view.before_transaction is none
+  match job.request.words().list() {
+    ["SET", name, value] => expect client.view.settings.get(name) == value
+    ["PREPARE", name, text] => expect client.view.statements.get(name) == text
+    else => expect job.request == "OPEN app"
+  }
+}
+
+// Runs the oldest job of one session. Different sessions go at different speeds.
+fn World.run_job(edit self, at: Size, may_fail: Bool) {
+  edit database = @databases[at]
+  id = (copy @rng.choice(database.jobs) else return).session
+  job = database.jobs.remove(
+    database.jobs.find_where(job => job.session == id) else panic("no job")
+  )
+  number = job.number else {
+    database.sessions.swap_remove(id)
+    return
+  }
+
+  is_opening = job.request == "OPEN app"
+  if is_opening { expect database.sessions.put(id, View {}) is none }
+  edit view = database.sessions[id]
+  is_ok = is_opening or not may_fail or @rng.below(20) > 0
+  if job.is_replay {
+    // Rule 5: a replay never sets anything twice.
+    before = view.settings.size + view.statements.size
+    reply = view.run(job.request, is_ok)
+    expect is_opening or not is_ok or view.settings.size + view.statements.size == before + 1
+    return database.frames.push("REPLY {id} {number} {reply}")
+  }
+
+  // Rules 1, 4 and 5: the client finds its transaction, its data and its setup as it left them.
+  edit client = @clients[id]
+  expect view == client.view and database.position >= @last_committed and database.is_active
+  reply = view.run(job.request, is_ok)
+  client.view = view
+  client.reply = reply
+  if reply == "OK committed" {
+    database.position += 1
+    @last_committed = database.position
+  }
+
+  database.frames.push("REPLY {id} {number} {reply}")
+}
+
+fn World.deliver_frame(edit self, at: Size) {
+  edit database = @databases[at]
+  if database.frames.is_empty() { return }
+  frame = database.frames.remove(0)
+  if frame.strip_prefix("POSITION ") is some(position) { database.reported = whole(position) }
+  report = protocol.parse_report(frame) else panic("a bad report")
+  @relay.handle_report(edit @tx, database.name, report)
+}
+
+fn World.standby(self) -> Size {
+  if @databases[0].is_active { 1 } else { 0 }
+}
+
+fn World.replicate(edit self, lag: u64) {
+  leader = @databases[1 - @standby()].position
+  edit database = @databases[@standby()]
+  if database.position + lag >= leader { return }
+  database.position = leader - lag
+  database.frames.push("POSITION {database.position}")
+}
+
+// The database loses its connection and its sessions, and dials in again.
+fn World.reconnect(edit self, at: Size) {
+  Database { name, position, is_active, .. } = copy @databases[at]
+  @relay.remove_worker(edit @tx, name)
+  @read_mail(may_end: is_active)
+  @databases[at] = Database { name, position, is_active, reported: position }
+  expect @relay.add_worker(edit @tx, name)
+}
+
+// ## The run
+
+// Begins a switch, or has the running one reach its time limit.
+fn World.administer(edit self) {
+  if @switch is not none { return @end_switch() }
+  @switch = @relay.begin_switch(edit @tx, @databases[@standby()].name)
+}
+
+fn World.end_switch(edit self) {
+  number = @switch.take() else return
+  summary = @relay.end_switch(edit @tx, number) else panic("no summary")
+  :backed_out(cause, culprits) = summary.conclusion else {
+    @switches += 1
+    return
+  }
+
+  // Rule 6: a client in a transaction is named, and one that has had all its answers isn't.
+  @back_outs += 1
+  if cause is not :timed_out or summary.switch.phase is not :parking { return }
+  expect not culprits.is_empty()
+  for id, client in @clients {
+    if client.is_connected and not client.is_waiting {
+      expect culprits.any(culprit => culprit.id == id)
+        == (client.view.before_transaction is not none)
+    }
+  }
+}
+
+fn World.step(edit self) {
+  at = @rng.below(2)
+  match @rng.below(400) {
+    0 => @reconnect(at)
+    1..=3 => if @pick_client() is some(id) { @disconnect(id) }
+    4..=7 => @administer()
+    8..=9 => @is_standby_stuck = @rng.below(3) == 0
+    10..=19 => @connect()
+    20..=49 => @replicate(u64(@rng.below(2)))
+    50..=129 => if @pick_client() is some(id) { @send_request(id) }
+    130..=249 => if at != @standby() or not @is_standby_stuck { @run_job(at, may_fail: true) }
+    else => @deliver_frame(at)
+  }
+
+  @follow_relay()
+}
+
+fn World.follow_relay(edit self) {
+  if @relay.summary is not none { @end_switch() }
+  @receive_orders()
+  @read_mail(may_end: false)
+}
+
+// Lets the databases finish all their work.
+fn World.settle(edit self) {
+  @follow_relay()
+  while @databases.any(database => database.jobs.size + database.frames.size > 0) {
+    for at in 0..2 {
+      @run_job(at, may_fail: false)
+      @deliver_frame(at)
+      @follow_relay()
+    }
+  }
+}
+
+fn run_world(seed: u64) -> World {
+  var world = World.new(seed)
+  for _ in 0..3000 { world.step() }
+
+  // Rule 6: once the pause is over, every request is answered.
+  world.end_switch()
+  world.settle()
+  expect world.clients.all((_, client) => not (client.is_connected and client.is_waiting))
+
+  // Nothing is left behind.
+  while world.pick_client() is some(id) { world.disconnect(id) }
+
+  world.settle()
+  expect world.relay.sessions.is_empty() and world.relay.mailboxes.is_empty()
+  expect world.databases.all(database => database.sessions.is_empty())
+  world
+}
+
+test "the rules hold in any order of requests, replies, switches and lost workers" (seed: u64) {
+  _ = run_world(seed)
+}
+
+test "those runs have many switches, replays and back-outs" {
+  worlds = List.filled_by(20, seed => run_world(u64(seed)))
+  expect worlds.sum(world => world.switches) >= 50
+  expect worlds.sum(world => world.back_outs) >= 50
+  expect worlds.sum(world => world.replays) >= 500
+}
