@@ -1,0 +1,154 @@
+// Switches the built relay under load, over real sockets. Hundreds of clients run transactions
+// throughout, some send the largest frames, and one has the largest setup.
+import exec
+import net
+import settings
+import tasks
+import server/listener
+
+const client_count = 400
+const large_client_count = 20
+const max_frame_size = 1 << 20
+const max_entries = 4096
+const max_total_size = 16 << 20
+
+type Peer { socket: net.Conn, connection: listener.Connection }
+
+fn connect(port: Int) -> Peer {
+  socket = net.connect("127.0.0.1", net.Port.of(port) else panic("not a port"))
+  connection = listener.wrap_outgoing(socket.id(), 60s)
+  Peer { socket, connection }
+}
+
+fn Peer.send(edit self, body: Str) {
+  @connection.send(concat([u32(body.size).be_bytes(), body]))
+  @connection.flush()
+}
+
+fn Peer.receive(edit self) -> Text {
+  size = @connection.read_exact(4).be32(0) else panic("four bytes were read")
+  @connection.read_exact(size).utf8_lossy()
+}
+
+fn Peer.ask(edit self, body: Str) -> Text {
+  @send(body)
+  @receive()
+}
+
+fn token(name: Str) -> Text { "{name}-0123456789abcdef" }
+
+fn sign_in(port: Int, name: Str) -> Peer {
+  var peer = connect(port)
+  if not peer.ask("HELLO {token(name)}").starts_with("WELCOME") { panic("{name} wasn't let in") }
+  peer
+}
+
+// Gives one command as an administrator, and returns the first line of its answer.
+fn administer(port: Int, command: Str) -> Text {
+  var admin = connect(port + 2)
+  admin.connection.send("HELLO {token("dba")}\n{command}\n")
+  _ = admin.connection.read_line(1024)
+  admin.connection.read_line(1024).utf8_lossy()
+}
+
+data Session { is_in_transaction: Bool = false, entries: Int = 0 }
+
+// Echoes a query, and answers anything else with its own name and the size of the session's setup.
+// It doesn't read while it writes, so the relay has to.
+fn run_worker(edit peer: Peer, name: Str) {
+  var sessions = Map<Text, Session>()
+  loop {
+    frame = peer.receive()
+    match frame.words().list() {
+      ["REQUEST", id, number, verb, ..] => {
+        if verb == "OPEN" { sessions[id] = Session {} }
+        edit session = sessions[id]
+        if verb == "SET" or verb == "PREPARE" { session.entries += 1 }
+        if verb == "BEGIN" or verb == "COMMIT" { session.is_in_transaction = verb == "BEGIN" }
+        outcome = if session.is_in_transaction { "open" } else { "committed" }
+        payload: Text = frame.cut_text(" QUERY ").1 else "{name} {session.entries}"
+        peer.send("REPLY {id} {number} OK {outcome} {payload}")
+      }
+      ["CLOSE", id] => _ = sessions.swap_remove(id)
+      ["MARK", number] => peer.send("MARKED {number} 7")
+      ["REACH", position] => peer.send("POSITION {position}")
+      ["BYE", "shutting-down"] => return
+      ["ACTIVE"] | ["STANDBY"] => {}
+      else => panic("worker {name} was sent {frame}")
+    }
+  }
+}
+
+// Returns a client, and the number of settings and statements that it has.
+fn set_up(port: Int, index: Int) -> (Peer, Int) {
+  var peer = sign_in(port, "app")
+  (count, size) = if index == 0 { (max_entries, max_total_size / max_entries) } else { (2, 20) }
+  for verb in ["SET", "PREPARE"] {
+    for entry in 0..count {
+      reply = peer.ask("{verb} n{entry} {"x".repeat(size)}")
+      if not reply.starts_with("OK") { panic("{verb} got {reply}") }
+    }
+  }
+
+  if index == 0 and peer.ask("SET extra x") != "ERR rolled-back setup-full" { panic("no limit") }
+  (peer, 2 * count)
+}
+
+// Runs transactions until one runs on the new worker.
+fn run_client(edit peer: Peer, entries: Int, index: Int) {
+  filler = if index < large_client_count { max_frame_size - "QUERY 000".size } else { 10 }
+  text = "{index.zero_pad(3)}{"x".repeat(filler)}"
+  loop {
+    worker = if peer.ask("BEGIN") == "OK open old {entries}" { "old" } else { "new" }
+    if peer.ask("QUERY {text}") != "OK open {text}" { panic("a query wasn't echoed") }
+    reply = peer.ask("COMMIT")
+    if reply != "OK committed {worker} {entries}" { panic("began on {worker}, and got {reply}") }
+    if worker == "new" { return }
+  }
+}
+
+fn switch_under_load(port: Int) {
+  if administer(port, "START old") != "OK" { panic("the relay didn't start") }
+
+  var clients = tasks.map_index(client_count, index => set_up(port, index))
+  (_, verdict) = tasks.all(
+    () => tasks.each(edit clients, (index, client) => run_client(edit client.0, client.1, index)),
+    () => {
+      _ = tasks.sleep(1s)
+      administer(port, "SWITCH new 60000")
+    },
+  )
+
+  Console.print(verdict)
+  replayed = 2 * max_entries + 4 * (client_count - 1)
+  expected = "OK switched to new sessions {client_count} replayed {replayed} "
+  if not verdict.starts_with(expected) { panic("the switch ended with {verdict}") }
+}
+
+fn main() {
+  program = Env.get("PROGRAM") else panic("PROGRAM isn't set")
+  port = Int(settings.port("PORT") else panic("PORT isn't set"))
+  command = exec.any_program("/usr/bin/env", [
+    "CLIENT_TOKENS=app:{token("app")}",
+    "WORKER_TOKENS=old:{token("old")},new:{token("new")}",
+    "ADMIN_TOKENS=dba:{token("dba")}",
+    copy Str(program),
+    "--clients=127.0.0.1:{port}",
+    "--workers=127.0.0.1:{port + 1}",
+    "--admin=127.0.0.1:{port + 2}",
+  ])
+  :started(relay) = exec.start(command, exec.Start { output: :pipe, error: :inherit })
+    else panic("the relay didn't start")
+  output = Exec.stream(relay, :output) else panic("the relay has no output")
+  var lines = listener.wrap_outgoing(output.id(), 60s)
+  for _ in 0..3 { _ = lines.read_line(1024) }
+
+  var workers = ["old", "new"].map(name => (sign_in(port + 1, name), name))
+  _ = tasks.all(
+    () => tasks.each(edit workers, (_, worker) => run_worker(edit worker.0, worker.1)),
+    () => {
+      switch_under_load(port)
+      if exec.stop(relay, :term, 20s) is not :exited(0) { panic("the relay didn't stop cleanly") }
+    },
+  )
+}
