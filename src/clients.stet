@@ -27,7 +27,7 @@ pub fn handle_connection(edit connection: listener.Connection, tokens: config.To
   hello = frames.read(edit connection, frames.max_hello_size)
   user = sign_in.check(edit connection, hello, tokens)
     else return connection.send(frames.goodbye("not-signed-in"))
-  if not config.has_memory_for_growth() { fail listener.EndReason.full }
+  if not has_memory_to_grow() { fail listener.EndReason.full }
   id = shared_state.change(Shared, (relay, tx) => relay.add_client(edit tx, user))
     else return connection.send(frames.goodbye("no-worker"))
 
@@ -37,25 +37,33 @@ pub fn handle_connection(edit connection: listener.Connection, tokens: config.To
 
 // Serves a session until the relay ends it, and returns the reason.
 fn serve(edit connection: listener.Connection, id: SessionId) -> Text {
-  var mail = wait_for_mail(edit connection, id)
-  if mail.reply is some(opening) {
-    if not opening.is_ok { return "refused" }
+  opening = wait_for_mail(edit connection, id)
+  if opening.reply is some(reply) {
+    if not reply.is_ok { return "refused" }
     connection.send(frames.frame("WELCOME {id}"))
   }
 
+  if opening.ending is some(ending) { return ending.word }
   loop {
-    if mail.ending is some(ending) { return ending.word }
     connection.mark_idle()
     if connection.wait_for_input_or(mail_for(id), forever, () => has_mail(id)) is :input {
       request = protocol.parse_request(frames.read(edit connection, protocol.max_payload_size))
         else return "bad-frame"
-      has_memory = config.has_memory_for_growth()
+      has_memory = has_memory_to_grow()
       shared_state.change(Shared, (relay, tx) => relay.submit(edit tx, id, request, has_memory))
     }
 
     mail = wait_for_mail(edit connection, id)
     if mail.reply is some(reply) { connection.send(frames.frame(reply.body())) }
+    if mail.ending is some(ending) { return ending.word }
   }
+}
+
+// Sessions and their setups have to leave room for each session's largest request and reply.
+// Otherwise a worker's connection could run out of memory, and take all of its sessions with it.
+fn has_memory_to_grow() -> Bool {
+  sessions = shared_state.read(Shared, relay => relay.sessions.size())
+  config.has_memory_for_growth((sessions + 1) * 2 * protocol.max_payload_size)
 }
 
 fn has_mail(id: SessionId) -> Bool { shared_state.read(Shared, relay => relay.has_mail(id)) }

@@ -4,6 +4,7 @@ import net
 import server/listener
 
 pub const max_hello_size = 1024
+const piece_size = 64 << 10
 
 pub fn frame(body: [u8]) -> List<u8> {
   var bytes = List<u8>()
@@ -16,7 +17,15 @@ pub fn frame(body: [u8]) -> List<u8> {
 pub fn read(edit connection: listener.Connection, max_size: Size) -> List<u8> {
   size = connection.read_exact(4).be32(0) else panic("four bytes were read")
   if size > max_size { fail listener.EndReason.too_long }
-  connection.read_exact(size)
+
+  // One large read would wait in line for memory, behind clients that keep theirs until a worker's
+  // reply has been read. So this reads in pieces, and `clients.has_memory_to_grow` leaves the room.
+  var body = List<u8>()
+  while body.size < size {
+    body.extend(connection.read_exact(min(size - body.size, piece_size)))
+  }
+
+  body
 }
 
 // The last frame on a connection.

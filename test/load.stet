@@ -1,13 +1,13 @@
 // Switches the built relay under load, over real sockets. Hundreds of clients run transactions
-// throughout, some send the largest frames, and one has the largest setup.
+// throughout, some send the largest frames, and one has the largest setup. Then it does so with
+// memory short.
+import error
 import exec
 import net
 import settings
 import tasks
 import server/listener
 
-const client_count = 400
-const large_client_count = 20
 const max_frame_size = 1 << 20
 const max_entries = 4096
 const max_total_size = 16 << 20
@@ -95,8 +95,8 @@ fn set_up(port: Int, index: Int) -> (Peer, Int) {
 }
 
 // Runs transactions until one runs on the new worker.
-fn run_client(edit peer: Peer, entries: Int, index: Int) {
-  filler = if index < large_client_count { max_frame_size - "QUERY 000".size } else { 10 }
+fn run_client(edit peer: Peer, entries: Int, index: Int, is_large: Bool) {
+  filler = if is_large { max_frame_size - "QUERY 000".size } else { 10 }
   text = "{index.zero_pad(3)}{"x".repeat(filler)}"
   loop {
     worker = if peer.ask("BEGIN") == "OK open old {entries}" { "old" } else { "new" }
@@ -107,12 +107,22 @@ fn run_client(edit peer: Peer, entries: Int, index: Int) {
   }
 }
 
-fn switch_under_load(port: Int) {
-  if administer(port, "START old") != "OK" { panic("the relay didn't start") }
+// Sets values until the relay has no memory for more, and returns how many it took.
+fn fill_setup(edit peer: Peer) -> Int {
+  for entry in 0..16 {
+    if peer.ask("SET n{entry} {"x".repeat(1_000_000)}") == "ERR rolled-back setup-full" {
+      return entry
+    }
+  }
 
-  var clients = tasks.map_index(client_count, index => set_up(port, index))
+  16
+}
+
+fn switch_under_load(port: Int, take clients: List<(Peer, Int)>, large_count: Int) {
   (_, verdict) = tasks.all(
-    () => tasks.each(edit clients, (index, client) => run_client(edit client.0, client.1, index)),
+    () => tasks.each(edit clients, (index, client) => {
+      run_client(edit client.0, client.1, index, is_large: index < large_count)
+    }),
     () => {
       _ = tasks.sleep(1s)
       administer(port, "SWITCH new 60000")
@@ -120,15 +130,33 @@ fn switch_under_load(port: Int) {
   )
 
   Console.print(verdict)
-  replayed = 2 * max_entries + 4 * (client_count - 1)
-  expected = "OK switched to new sessions {client_count} replayed {replayed} "
+  replayed = clients.sum(client => client.1)
+  expected = "OK switched to new sessions {clients.size} replayed {replayed} "
   if not verdict.starts_with(expected) { panic("the switch ended with {verdict}") }
 }
 
-fn main() {
+fn many_clients(port: Int) {
+  switch_under_load(port, tasks.map_index(400, index => set_up(port, index)), large_count: 20)
+}
+
+// Setups that have taken all the memory that they may still leave room for the largest frames.
+fn full_memory(port: Int) {
+  var clients = List.filled_by(40, _ => (sign_in(port, "app"), 0))
+  for edit client in clients { client.1 = fill_setup(edit client.0) }
+
+  if clients[0].1 != 16 or clients[39].1 != 0 { panic("memory didn't fill up partway through") }
+  switch_under_load(port, clients, large_count: 40)
+}
+
+// Starts the relay and both workers, and stops them after `scene`.
+fn with_relay(
+  port: Int,
+  memory: Int,
+  scene: concurrent fn() fails listener.EndReason | error.Error,
+) {
   program = Env.get("PROGRAM") else panic("PROGRAM isn't set")
-  port = Int(settings.port("PORT") else panic("PORT isn't set"))
   command = exec.any_program("/usr/bin/env", [
+    "STET_MEMORY={memory}",
     "CLIENT_TOKENS=app:{token("app")}",
     "WORKER_TOKENS=old:{token("old")},new:{token("new")}",
     "ADMIN_TOKENS=dba:{token("dba")}",
@@ -147,8 +175,15 @@ fn main() {
   _ = tasks.all(
     () => tasks.each(edit workers, (_, worker) => run_worker(edit worker.0, worker.1)),
     () => {
-      switch_under_load(port)
+      if administer(port, "START old") != "OK" { panic("the relay didn't start") }
+      scene()
       if exec.stop(relay, :term, 20s) is not :exited(0) { panic("the relay didn't stop cleanly") }
     },
   )
+}
+
+fn main() {
+  port = Int(settings.port("PORT") else panic("PORT isn't set"))
+  with_relay(port, memory: 4 << 30, () => many_clients(port))
+  with_relay(port, memory: 256 << 20, () => full_memory(port))
 }
