@@ -39,6 +39,31 @@ pub type Route {
   pub readonly switch: Switch? = none,
   last_number: SwitchNumber = 0,
 }
+  // **No switch before the new worker has caught up.** Once a worker is active, another only takes
+  // over at the end of a switch in which it reached the goal.
+  claim every method {
+    if old @active is not none and @active != old @active {
+      old @switch is some(ended)
+        and ended.from == old @active
+        and @active == ended.to
+        and ended.goal is some(goal)
+        and ended.reached is some(reached)
+        and reached >= goal
+    }
+  }
+
+  // Those two positions only come from the workers' reports, made during this switch.
+  claim every method except [record_mark, record_position] {
+    if @switch is some(now) {
+      now.goal == old @switch?.goal and now.reached == old @switch?.reached
+    }
+  }
+
+  claim if @switch is some(now) {
+    now.from == @active
+      and now.to != now.from
+      and (now.goal is none) == (now.phase is :parking | :marking)
+  }
 
 pub fn Route.new() -> Route { Route {} }
 
@@ -60,6 +85,9 @@ pub fn Route.begin_switch(edit self, to: Str) -> Switch {
 // Moves to the next phase, if the workers' reports allow it, and returns whether it did. After the
 // last phase, the new worker is active. Call this only while no session is holding the switch up.
 pub fn Route.advance(edit self) -> Bool {
+  // A switch whose new worker has caught up is never held back.
+  claim if old @switch is some(before) and before.has_caught_up() { result }
+
   edit switch = @switch else return false
   match switch.phase {
     :parking => switch.phase = :marking
@@ -76,6 +104,14 @@ pub fn Route.advance(edit self) -> Bool {
 
 // Takes the old worker's answer to MARK. An answer to an earlier switch may be out of date.
 pub fn Route.record_mark(edit self, worker: Str, number: SwitchNumber, position: Position) {
+  claim @switch?.reached == old @switch?.reached
+  claim if @switch?.goal != old @switch?.goal {
+    old @switch is some(before)
+      and before.phase is :marking
+      and (worker, number) == (before.from[..], before.number)
+      and @switch?.goal == position
+  }
+
   edit switch = @switch else return
   if switch.phase is :marking and worker == switch.from and number == switch.number {
     switch.goal = position
@@ -85,6 +121,15 @@ pub fn Route.record_mark(edit self, worker: Str, number: SwitchNumber, position:
 
 // If the old worker commits more after its mark, the new one has to reach that too.
 pub fn Route.record_position(edit self, worker: Str, position: Position) {
+  claim (@switch is none) == (old @switch is none)
+  claim if old @switch is some(before) and @switch is some(now) {
+    now.reached == (if worker == before.to { position } else { before.reached })
+      and match before.goal {
+        some(goal) => now.goal == if worker == before.from { max(goal, position) } else { goal }
+        none => now.goal is none
+      }
+  }
+
   edit switch = @switch else return
   if worker == switch.to {
     switch.reached = position

@@ -23,6 +23,24 @@ pub type Session {
   pub readonly restore: Restore? = none,
   pub readonly last_number: RequestNumber = 0,
 }
+  // **A transaction is never split.** A session stays on its worker while it has a transaction open
+  // or a request running, and only that worker's reply can end those.
+  claim every method {
+    if old @is_in_transaction or old @stage is :sent(_) { @worker == old @worker }
+  }
+  claim every method except [record_reply] {
+    @is_in_transaction == old @is_in_transaction and identical(@setup, old @setup)
+  }
+  claim every method except [record_reply] {
+    if old @stage is :sent(_) { @stage == old @stage }
+  }
+
+  // A setup is only replayed between transactions.
+  claim if @restore is not none { not @is_in_transaction and @stage is not :sent(_) }
+
+  // A late reply can't pass for the answer to a later request.
+  claim every method { @last_number >= old @last_number }
+
   // **No request is sent twice.** Only `accept` leaves a request to be sent, and `dispatch` uses it
   // up.
   claim every method except [accept] {
@@ -40,6 +58,8 @@ pub fn Session.new(user: Str, worker: Str) -> Session {
 pub fn Session.is_busy(self) -> Bool { @is_in_transaction or @stage is :sent(_) }
 
 fn Session.next_call(edit self, worker: Text, request: Request) -> Call {
+  claim result.number == @last_number > old @last_number
+
   @last_number += 1
   Call { worker, number: @last_number, request }
 }
@@ -62,6 +82,8 @@ pub fn Session.dispatch(edit self, is_paused: Bool) -> Call? {
     old @stage == :held(call.request) and @stage == :sent(call.request) and call.worker == @worker
   }
 
+  claim if result is some(call) { call.number == @last_number > old @last_number }
+
   :held(request) = copy @stage else return none
   if is_paused and not @is_in_transaction { return none }
   @stage = :sent(request)
@@ -75,6 +97,8 @@ pub fn Session.awaits_reply(self, worker: Str, number: RequestNumber) -> Bool {
 
 pub fn Session.record_reply(edit self, reply: Reply) {
   claim @stage is :idle and @is_in_transaction == (reply.outcome is :open)
+  claim if reply.outcome is not :committed { identical(@setup.committed, old @setup.committed) }
+  claim if reply.outcome is :rolled_back { identical(@setup.current, old @setup.committed) }
 
   :sent(request) = copy @stage else panic("a request was sent")
   if request is :open(_) { @is_open = reply.is_ok }
@@ -87,6 +111,8 @@ pub fn Session.record_reply(edit self, reply: Reply) {
 
 pub fn Session.begin_restore(edit self, worker: Str) -> Call {
   require @is_open and not @is_busy()
+  claim result.worker == worker and result.request == :open(@user)
+  claim result.number == @last_number > old @last_number
 
   request: Request = :open(@user)
   @restore = Restore { worker, pending: request }
@@ -101,6 +127,14 @@ pub fn Session.awaited_replay(self, worker: Str, number: RequestNumber) -> Reque
 
 // Goes on after the worker has accepted a replayed request. Returns none if that was the last.
 pub fn Session.continue_restore(edit self) -> Call? {
+  // Each call gives the setup's next step, until there are none.
+  claim old @restore is some(before) and @restore is some(after) and match result {
+    some(call) => call.request == @setup.replay_step(before.replayed)
+      and call.worker == before.worker
+      and after.replayed == before.replayed + 1
+    none => @setup.replay_step(before.replayed) is none
+  }
+
   edit restore = @restore else panic("the session is being restored")
   restore.pending = @setup.replay_step(restore.replayed)
   request = copy restore.pending else return none

@@ -18,6 +18,31 @@ pub fn Setup.new() -> Setup { Setup {} }
 
 // Follows what a request did at the worker.
 pub fn Setup.record(edit self, request: Request, reply: Reply) {
+  // **Rolled-back settings are never replayed.** Only a commit changes the settings that are
+  // replayed, and a rollback leaves nothing for a later commit to pick up.
+  spec is_commit = reply.outcome is :committed and request is not :rollback
+  claim if not is_commit { identical(@committed, old @committed) }
+  claim if reply.outcome is not :open { identical(@current, @committed) }
+
+  // Otherwise each name has what the last accepted request gave it.
+  claim if is_commit or reply.outcome is :open {
+    every name: Name {
+      @current.get(name) == match request {
+        :set(changed, value) if reply.is_ok and changed == name => value
+        :reset(changed) if reply.is_ok and changed == name => none
+        else => (old @current).get(name)
+      }
+    }
+  }
+
+  claim every name: Name {
+    @statements.get(name) == match request {
+      :prepare(changed, text) if reply.is_ok and changed == name => text
+      :deallocate(changed) if reply.is_ok and changed == name => none
+      else => (old @statements).get(name)
+    }
+  }
+
   if reply.is_ok { @apply(request) }
   match reply.outcome {
     :open => {}
@@ -40,6 +65,16 @@ fn Setup.apply(edit self, request: Request) {
 // One of the requests that rebuild this setup, or none after the last. Settings come first, since
 // they can change what a statement means.
 pub fn Setup.replay_step(self, index: Size) -> Request? {
+  // There's one step for each committed setting and each statement, and nothing else.
+  claim (result is none) == (index >= @committed.size + @statements.size)
+  claim match result {
+    some(:set(name, value)) => @committed.get(name) == value and @committed.position(name) == index
+    some(:prepare(name, text)) =>
+      @statements.get(name) == text and @statements.position(name) == index - @committed.size
+    some(_) => false
+    none => true
+  }
+
   if index < @committed.size {
     return :set(@committed.key_at(index), @committed.value_at(index))
   }
