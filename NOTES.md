@@ -13,3 +13,17 @@
 4. The new server gets my session only after it has reported reaching the old one's last committed position.
 5. After a switch I have the settings and statements that I had before, and nothing else is replayed.
 6. A pause ends by its time limit. If it backs out, I carry on where I was, and the administrator is told who held it up.
+
+## Other rules
+- A switch moves every session or none. It backs out if either worker disconnects, or if the new one refuses any part of a replay.
+- A switch goes on if its administrator disconnects, and its verdict is logged.
+- A client that connects during a pause waits for its `WELCOME`.
+- A replay sends settings before statements, each in no particular order.
+- A client that closes its sending side has left. Its held request is dropped, and one that's running still holds up a switch.
+- If the active worker disconnects, its sessions get `BYE worker-lost`, and a request with no reply may or may not have run. The worker is active again when it dials back in.
+- A malformed or oversized frame ends its connection, even a worker's. So does a worker's taking over 30 s to read 64 KB.
+- A second worker with a connected worker's name is refused.
+- A session may have 4,096 settings of 16 MiB in all, and as many statements. Past that, or when memory is short, a `SET` or a `PREPARE` gets `ERR` with the payload `setup-full`, and its transaction stays open.
+- The relay takes about one client for each 6 MB of its memory limit (`STET_MEMORY`, or else the machine's), and tells the rest `BYE full`.
+- A peer may be silent for 30 s before it signs in, and for any time between messages after that.
+- SIGTERM gives running requests up to 10 s to be answered. Open transactions are then rolled back.
