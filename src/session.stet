@@ -24,7 +24,7 @@ pub type Session {
   pub readonly last_number: RequestNumber = 0,
 }
   // **A transaction is never split.** A session stays on its worker while it has a transaction open
-  // or a request running, and only that worker's reply can end those.
+  // or a request running, and only a reply can end those.
   claim every method {
     if old @is_in_transaction or old @stage is :sent(_) { @worker == old @worker }
   }
@@ -112,6 +112,7 @@ pub fn Session.record_reply(edit self, reply: Reply) {
 pub fn Session.begin_restore(edit self, worker: Str) -> Call {
   require @is_open and not @is_busy()
   claim result.worker == worker and result.request == :open(@user)
+  claim @restore is some(begun) and begun.worker == worker and begun.replayed == 0
   claim result.number == @last_number > old @last_number
 
   request: Request = :open(@user)
