@@ -3,6 +3,7 @@ import tasks
 import server/scenarios {
   checkpoint, close, connect_to, send_sigterm, wait, write_bytes, write_bytes_until,
 }
+import ./route { Phase }
 
 with scenarios
 
@@ -22,7 +23,7 @@ fn with_relay(scene: fn()) {
     "--admin",
     "127.0.0.1:{admin_port}",
     "CLIENT_TOKENS=ann:{token("ann")},bob:{token("bob")}",
-    "WORKER_TOKENS=old:{token("old")},new:{token("new")}",
+    "WORKER_TOKENS=old:{token("old")},new:{token("new")},spare:{token("spare")}",
     "ADMIN_TOKENS=dba:{token("dba")}",
   ]
   scenarios.run(main, settings: settings.map(setting => setting[..]), () => {
@@ -422,6 +423,65 @@ test "a pause keeps its time limit after its administrator has gone" {
 test "a time limit has to be a positive number" {
   with_sessions(() => {
     expect command("SWITCH new {each("0", "-1", "5s", "9".repeat(20))}") == "ERR bad-command\n"
+  })
+}
+
+// ## A third worker
+
+// Takes a switch of two idle sessions through its phases, and calls `interrupt` in one of them.
+// Nobody may be sent anything more or less because of it.
+fn switch_despite(phase: Phase, interrupt: fn()) {
+  ask("ann", "BEGIN", "OK open")
+  expect command("SWITCH new") == "" and send("bob", "QUERY held").is_empty()
+  expect send("ann", "COMMIT").is_empty() and receive("old") == ["REQUEST 1 3 COMMIT"]
+  if phase is :parking { interrupt() }
+  expect send("old", "REPLY 1 3 OK committed") == ["MARK 1"]
+  if phase is :marking { interrupt() }
+  expect send("old", "MARKED 1 40").is_empty() and receive("new") == ["REACH 40"]
+  if phase is :catching_up { interrupt() }
+  expect send("new", "POSITION 40") == ["REQUEST 1 4 OPEN ann", "REQUEST 2 2 OPEN bob"]
+  expect send("new", "REPLY 2 2 OK committed").is_empty()
+  if phase is :restoring { interrupt() }
+  expect send("new", "REPLY 1 4 OK committed") == ["ACTIVE", "REQUEST 2 3 QUERY held"]
+
+  expect receive("old") == ["CLOSE 1", "CLOSE 2", "STANDBY"]
+  expect verdict() == "OK switched to new sessions 2 replayed 0"
+  expect receive("ann") == ["OK committed"] and receive("bob").is_empty()
+}
+
+test "a third worker may come and go at any point of a switch" {
+  phase = each(Phase.all)
+  with_sessions(() => {
+    dial_in("spare")
+    switch_despite(phase, () => {
+      close("spare")
+      expect receive("new").is_empty()
+      dial_in("spare")
+    })
+
+    expect receive("spare").is_empty()
+  })
+}
+
+test "nothing that a third worker says counts in a switch" {
+  phase = each(Phase.all)
+  with_sessions(() => {
+    dial_in("spare")
+    switch_despite(phase, () => {
+      for frame in [
+        "MARKED 1 0",
+        "POSITION 99",
+        "REPLY 1 3 OK committed forged",
+        "REPLY 1 4 OK committed",
+        "REPLY 1 4 ERR rolled-back",
+        "ENDED 1",
+        "ENDED 2",
+      ] {
+        expect send("spare", frame).is_empty()
+      }
+
+      expect receive("old").is_empty() and receive("new").is_empty()
+    })
   })
 }
 
