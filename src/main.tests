@@ -236,6 +236,8 @@ test "a setting that doesn't fit is refused, and never reaches the worker" {
 
     expect send("ann", "SET extra {value}") == ["ERR open setup-full"]
     ask("ann", "COMMIT", "OK committed")
+    expect send("ann", "SET extra {value}") == ["ERR rolled-back setup-full"]
+    ask("ann", "QUERY next", "OK committed")
   })
 }
 
@@ -378,6 +380,8 @@ test "when no session is at fault, the worker that was late is named" {
 test "a replay that's refused, or too slow, backs every session out and names its own" {
   (frame, expected) = each(
     ("REPLY 1 4 ERR rolled-back no such zone", "refused SET zone\nERR backed-out refused"),
+    ("REPLY 1 4 ERR committed", "refused SET zone\nERR backed-out refused"),
+    ("REPLY 1 4 OK rolled-back", "refused SET zone\nERR backed-out refused"),
     ("REPLY 1 4 OK open", "refused SET zone\nERR backed-out refused"),
     ("ENDED 1", "ended\nERR backed-out refused"),
     ("POSITION 50", "replaying SET zone\nERR backed-out timed-out"),

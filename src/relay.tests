@@ -356,3 +356,20 @@ test "those runs have many switches, replays and back-outs" {
   expect worlds.sum(world => world.back_outs) >= 50
   expect worlds.sum(world => world.replays) >= 500
 }
+
+// A scene can't show this, since the first administrator's task takes its summary at once.
+test "a switch can't begin until the last one's summary has been taken, which happens once" {
+  var relay = World.new(0).relay, tx = Tx.for_test()
+  first = relay.begin_switch(edit tx, "b")
+  relay.cancel_switch(edit tx)
+  expect relay.begin_switch(edit tx, "b") fails :busy
+  expect relay.end_switch(edit tx, first + 1) is none
+  expect relay.end_switch(edit tx, first)?.conclusion == :backed_out(:canceled, [])
+
+  // The first administrator's cleanup leaves the next switch, and its summary, alone.
+  second = relay.begin_switch(edit tx, "b")
+  expect relay.end_switch(edit tx, first) is none and relay.route.switch?.number == second
+  relay.cancel_switch(edit tx)
+  expect relay.end_switch(edit tx, first) is none
+  expect relay.end_switch(edit tx, second)?.switch.number == second
+}
