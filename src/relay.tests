@@ -1,5 +1,5 @@
-// Runs the relay between model clients and two model databases, in random orders. The models follow
-// README.md, and check the rules in NOTES.md from what they're sent.
+// Runs the relay between model clients and three model databases, in random orders. The models
+// follow README.md, and check the rules in NOTES.md from what they're sent.
 import random
 
 // One session's state in a database. A client keeps one too, for what it expects to find there.
@@ -32,9 +32,11 @@ fn View.run(edit self, request: Str, is_ok: Bool) -> Text {
 data Client {
   id: SessionId,
   view: View = View {},
-  unsent: Text? = "OPEN app",  // a request that no database has received yet
+  unsent: Text? = "OPEN app",      // a request that no database has received yet
+  running: RequestNumber? = none,  // a request that the relay has sent, and has no reply to
   is_waiting: Bool = true,
   reply: Text? = none,
+  ending: Ending? = none,  // what the relay has to tell it next
   is_connected: Bool = true,
 }
 
@@ -51,24 +53,34 @@ data Database {
   reported: Position? = none,
 }
 
+// What the models have seen of the switch that's running.
+data Pause {
+  number: SwitchNumber,
+  to: Size,
+  is_marked: Bool = false,
+  replays: Map<SessionId, RequestNumber> = Map(),  // each session's latest replayed request
+  cause: Cause? = none,                            // why it has to back out now
+}
+
 data World {
   relay: Relay = Relay {},
   tx: Tx = Tx.for_test(),
   rng: random.Rng,
-  databases: List<Database> = [Database { name: "a" }, Database { name: "b" }],
+  databases: List<Database> = ["a", "b", "c"].map(name => Database { name }),
+  active: Size = 0,
   clients: Map<SessionId, Client> = Map(),
   last_committed: Position = 0,
   is_standby_stuck: Bool = false,  // so that a replay can outlast its switch
-  switch: SwitchNumber? = none,
+  pause: Pause? = none,
   requests: Int = 0,
   replays: Int = 0,
   switches: Int = 0,
-  back_outs: Int = 0,
+  back_outs: List<Cause> = [],
 }
 
 fn World.new(seed: u64) -> World {
   var world = World { rng: random.new(seed) }
-  for name in ["a", "b"] { expect world.relay.add_worker(edit world.tx, name) }
+  for name in ["a", "b", "c"] { expect world.relay.add_worker(edit world.tx, name) }
 
   world.relay.start(edit world.tx, "a")
   world.databases[0].reported = 0
@@ -105,9 +117,21 @@ fn World.send_request(edit self, id: SessionId) {
     else => "QUERY {@requests}"
   }
 
-  @clients[id].unsent = request
-  @clients[id].is_waiting = true
-  @relay.submit(edit @tx, id, protocol.parse_request(request) else panic("a bad request"), true)
+  @submit(id, request, has_memory: @rng.below(20) > 0)
+}
+
+fn World.submit(edit self, id: SessionId, request: Str, has_memory: Bool) {
+  edit client = @clients[id]
+  client.is_waiting = true
+  if not has_memory and request.cut(' ').0 is "SET" | "PREPARE" {
+    outcome = if client.view.before_transaction is none { "rolled-back" } else { "open" }
+    client.reply = "ERR {outcome} setup-full"
+  } else {
+    client.unsent = request
+  }
+
+  parsed = protocol.parse_request(request) else panic("a bad request")
+  @relay.submit(edit @tx, id, parsed, has_memory)
 }
 
 fn World.disconnect(edit self, id: SessionId) {
@@ -115,8 +139,13 @@ fn World.disconnect(edit self, id: SessionId) {
   @relay.remove_client(edit @tx, id)
 }
 
-// `may_end` says whether anything has happened that may end a session.
-fn World.read_mail(edit self, may_end: Bool) {
+fn Client.lose_session(edit self, ending: Ending) {
+  @view = View {}
+  @running = none
+  @ending = ending
+}
+
+fn World.read_mail(edit self) {
   for id in @clients.keys() {
     if not @clients[id].is_connected { continue }
     mail = @relay.take_mail(id)
@@ -125,17 +154,15 @@ fn World.read_mail(edit self, may_end: Bool) {
       @clients[id].is_waiting = false
     }
 
-    if mail.ending is not none {
-      expect may_end
-      @disconnect(id)
-    }
+    expect mail.ending == @clients[id].ending
+    if mail.ending is not none { @disconnect(id) }
   }
 }
 
 // ## Databases
 
 fn World.receive_orders(edit self) {
-  for at in 0..2 {
+  for at in 0..@databases.size {
     for order in @relay.take_orders(@databases[at].name) { @receive(at, order.body().utf8_lossy()) }
   }
 }
@@ -146,12 +173,14 @@ fn World.receive(edit self, at: Size, frame: Str) {
     ["ACTIVE"] => {
       // Rule 4.
       expect database.reported is some(reported) and reported >= @last_committed
+      expect at == @active
       database.is_active = true
     }
     ["STANDBY"] => database.is_active = false
     ["MARK", number] => {
       @last_committed = max(@last_committed, database.position)
       database.frames.push("MARKED {number} {database.position}")
+      @check_mark(at)
     }
     ["REACH", _] => database.frames.push("POSITION {database.position}")
     ["CLOSE", id] => {
@@ -171,7 +200,7 @@ fn World.receive(edit self, at: Size, frame: Str) {
       }
 
       database.jobs.push(job)
-      @check_request(job)
+      @check_request(at, job)
     }
     else => panic("an unknown frame")
   }
@@ -179,13 +208,33 @@ fn World.receive(edit self, at: Size, frame: Str) {
 
 fn whole(word: Str) -> u64 { word.to_u64() else panic("not a number") }
 
-fn World.check_request(edit self, job: Job) {
+// Rule 4: nothing that could still commit is under way when the mark is asked for.
+fn World.check_mark(edit self, at: Size) {
+  edit pause = @pause else panic("a mark outside a switch")
+  expect at == @active and not pause.is_marked
+  pause.is_marked = true
+  for _, client in @clients {
+    expect client.running is none
+    expect not client.is_connected or client.view.before_transaction is none
+  }
+}
+
+fn World.check_request(edit self, at: Size, job: Job) {
   edit client = @clients[job.session]
   if not job.is_replay {
     // Rule 2.
-    expect client.unsent.take() == job.request
+    expect client.unsent.take() == job.request and at == @active
+    client.running = job.number
+
+    // Rule 4: a pause only lets a transaction finish.
+    expect @pause is none or client.view.before_transaction is not none
     return
   }
+
+  edit pause = @pause else panic("a replay outside a switch")
+  expect at == pause.to and pause.is_marked
+  expect @databases[at].reported is some(reported) and reported >= @last_committed
+  pause.replays[job.session] = job.number else panic("a request has a number")
 
   // Rules 1, 3 and 5.
   @replays += 1
@@ -211,8 +260,8 @@ fn World.run_job(edit self, at: Size, may_fail: Bool) {
 
   is_opening = job.request == "OPEN app"
   if is_opening { expect database.sessions.put(id, View {}) is none }
-  edit view = database.sessions[id]
-  is_ok = is_opening or not may_fail or @rng.below(20) > 0
+  edit view = database.sessions.get(id) else return  // It has been dropped.
+  is_ok = is_opening or not may_fail or @rng.below(if job.is_replay { 6 } else { 20 }) > 0
   if job.is_replay {
     // Rule 5: a replay never sets anything twice.
     before = view.settings.size + view.statements.size
@@ -235,6 +284,13 @@ fn World.run_job(edit self, at: Size, may_fail: Bool) {
   database.frames.push("REPLY {id} {number} {reply}")
 }
 
+fn World.drop_session(edit self, at: Size) {
+  edit database = @databases[at]
+  id = copy @rng.choice(database.sessions.keys()) else return
+  database.sessions.swap_remove(id)
+  database.frames.push("ENDED {id}")
+}
+
 fn World.deliver_frame(edit self, at: Size) {
   edit database = @databases[at]
   if database.frames.is_empty() { return }
@@ -242,15 +298,29 @@ fn World.deliver_frame(edit self, at: Size) {
   if frame.strip_prefix("POSITION ") is some(position) { database.reported = whole(position) }
   report = protocol.parse_report(frame) else panic("a bad report")
   @relay.handle_report(edit @tx, database.name, report)
+  match frame.words().list() {
+    ["REPLY", id, number, ..] => {
+      edit client = @clients[whole(id)]
+      if at == @active and client.running == whole(number) { client.running = none }
+      if @replay_at(at, whole(id)) == whole(number) and not frame.ends_with(" OK committed") {
+        @expect_back_out(:refused)
+      }
+    }
+    ["ENDED", id] if at == @active => @clients[whole(id)].lose_session(:ended_by_worker)
+    ["ENDED", id] if @replay_at(at, whole(id)) is not none => @expect_back_out(:refused)
+    else => {}
+  }
 }
 
-fn World.standby(self) -> Size {
-  if @databases[0].is_active { 1 } else { 0 }
+// The latest request that this switch has replayed on a database, for a client that's still there.
+fn World.replay_at(self, at: Size, id: SessionId) -> RequestNumber? {
+  pause = try @pause
+  if at == pause.to and @clients[id].is_connected { copy pause.replays.get(id) } else { none }
 }
 
-fn World.replicate(edit self, lag: u64) {
-  leader = @databases[1 - @standby()].position
-  edit database = @databases[@standby()]
+fn World.replicate(edit self, at: Size, lag: u64) {
+  leader = @databases[@active].position
+  edit database = @databases[at]
   if database.position + lag >= leader { return }
   database.position = leader - lag
   database.frames.push("POSITION {database.position}")
@@ -260,50 +330,73 @@ fn World.replicate(edit self, lag: u64) {
 fn World.reconnect(edit self, at: Size) {
   Database { name, position, is_active, .. } = copy @databases[at]
   @relay.remove_worker(edit @tx, name)
-  @read_mail(may_end: is_active)
+  if at == @active or at == @pause?.to { @expect_back_out(:worker_lost(name)) }
+  if at == @active {
+    for _, edit client in @clients { client.lose_session(:worker_lost) }
+  }
+
   @databases[at] = Database { name, position, is_active, reported: position }
   expect @relay.add_worker(edit @tx, name)
 }
 
 // ## The run
 
-// Begins a switch, or has the running one reach its time limit.
-fn World.administer(edit self) {
-  if @switch is not none { return @end_switch() }
-  @switch = @relay.begin_switch(edit @tx, @databases[@standby()].name)
+fn World.begin_switch(edit self) {
+  to = (@active + 1 + @rng.below(2)) % 3
+  @pause = Pause { number: @relay.begin_switch(edit @tx, @databases[to].name), to }
 }
 
+fn World.expect_back_out(edit self, cause: Cause) {
+  if edit @pause is some(pause) { pause.cause = cause }
+}
+
+fn World.reach_time_limit(edit self) {
+  @expect_back_out(:timed_out)
+  @end_switch()
+}
+
+// A switch backs out when it has cause to, and at no other time.
 fn World.end_switch(edit self) {
-  number = @switch.take() else return
-  summary = @relay.end_switch(edit @tx, number) else panic("no summary")
+  pause = @pause.take() else return
+  summary = @relay.end_switch(edit @tx, pause.number) else panic("no summary")
   :backed_out(cause, culprits) = summary.conclusion else {
+    expect pause.cause is none
+    @active = pause.to
     @switches += 1
     return
   }
 
-  // Rule 6: a client in a transaction is named, and one that has had all its answers isn't.
-  @back_outs += 1
+  expect cause == pause.cause
+  @back_outs.push(cause)
   if cause is not :timed_out or summary.switch.phase is not :parking { return }
+
+  // Rule 6: the sessions with a transaction open or a request running are named, and no others.
   expect not culprits.is_empty()
   for id, client in @clients {
-    if client.is_connected and not client.is_waiting {
-      expect culprits.any(culprit => culprit.id == id)
-        == (client.view.before_transaction is not none)
-    }
+    is_in_transaction = client.is_connected and client.view.before_transaction is not none
+    expect culprits.any(culprit => culprit.id == id)
+      == (is_in_transaction or client.running is not none)
   }
 }
 
 fn World.step(edit self) {
-  at = @rng.below(2)
+  // The third database has less to do than the two that a switch is between.
+  at = match @rng.below(5) {
+    0..=1 => @active
+    2..=3 if @pause is some(pause) => pause.to
+    else => @rng.below(3)
+  }
+
   match @rng.below(400) {
-    0 => @reconnect(at)
+    0 => @reconnect(@rng.below(3))
     1..=3 => if @pick_client() is some(id) { @disconnect(id) }
-    4..=7 => @administer()
+    4..=7 => if @pause is none { @begin_switch() } else { @reach_time_limit() }
     8..=9 => @is_standby_stuck = @rng.below(3) == 0
-    10..=19 => @connect()
-    20..=49 => @replicate(u64(@rng.below(2)))
-    50..=129 => if @pick_client() is some(id) { @send_request(id) }
-    130..=249 => if at != @standby() or not @is_standby_stuck { @run_job(at, may_fail: true) }
+    10..=11 => @drop_session(@rng.below(3))
+    12..=21 => @connect()
+    22..=61 => @replicate(at, u64(@rng.below(2)))
+    62..=139 => if @pick_client() is some(id) { @send_request(id) }
+    140..=259 => if at == @active or not @is_standby_stuck { @run_job(at, may_fail: true) }
     else => @deliver_frame(at)
   }
 
@@ -311,16 +404,17 @@ fn World.step(edit self) {
 }
 
 fn World.follow_relay(edit self) {
+  expect @pause?.cause is none or @relay.summary is not none
   if @relay.summary is not none { @end_switch() }
   @receive_orders()
-  @read_mail(may_end: false)
+  @read_mail()
 }
 
 // Lets the databases finish all their work.
 fn World.settle(edit self) {
   @follow_relay()
   while @databases.any(database => database.jobs.size + database.frames.size > 0) {
-    for at in 0..2 {
+    for at in 0..@databases.size {
       @run_job(at, may_fail: false)
       @deliver_frame(at)
       @follow_relay()
@@ -333,9 +427,22 @@ fn run_world(seed: u64) -> World {
   for _ in 0..3000 { world.step() }
 
   // Rule 6: once the pause is over, every request is answered.
-  world.end_switch()
+  world.reach_time_limit()
   world.settle()
   expect world.clients.all((_, client) => not (client.is_connected and client.is_waiting))
+
+  // Whatever went before, a switch goes through once nothing holds it up.
+  switches = world.switches
+  world.begin_switch()
+  for id in world.clients.keys() {
+    if world.clients[id].is_connected { world.submit(id, "COMMIT", has_memory: true) }
+    world.settle()
+  }
+
+  for at in 0..3 { world.replicate(at, lag: 0) }
+
+  world.settle()
+  expect world.switches == switches + 1
 
   // Nothing is left behind.
   while world.pick_client() is some(id) { world.disconnect(id) }
@@ -353,7 +460,10 @@ test "the rules hold in any order of requests, replies, switches and lost worker
 test "those runs have many switches, replays and back-outs" {
   worlds = List.filled_by(20, seed => run_world(u64(seed)))
   expect worlds.sum(world => world.switches) >= 50
-  expect worlds.sum(world => world.back_outs) >= 50
+  causes = worlds.flat_map(world => world.back_outs)
+  expect causes.count(cause => cause is :timed_out) >= 50
+  expect causes.count(cause => cause is :refused) >= 10
+  expect causes.count(cause => cause is :worker_lost(_)) >= 10
   expect worlds.sum(world => world.replays) >= 500
 }
 
