@@ -1,7 +1,7 @@
 // One client's session. It has one request at a time, which is held until it may go to the worker,
 // and then waits for its reply. Between transactions it can be restored on another worker, and
 // moved there.
-import ./protocol { Reply, Request, RequestNumber }
+import ./protocol { Name, Reply, Request, RequestNumber }
 import ./setup { Setup }
 
 pub type Stage = idle | held(Request) | sent(Request)
@@ -34,6 +34,9 @@ pub type Session {
   claim every method except [record_reply] {
     if old @stage is :sent(_) { @stage == old @stage }
   }
+
+  // Between transactions, the settings that would be replayed are those that the client sees.
+  claim if not @is_in_transaction { identical(@setup.current, @setup.committed) }
 
   // A setup is only replayed between transactions.
   claim if @restore is not none { not @is_in_transaction and @stage is not :sent(_) }
@@ -99,6 +102,22 @@ pub fn Session.record_reply(edit self, reply: Reply) {
   claim @stage is :idle and @is_in_transaction == (reply.outcome is :open)
   claim if reply.outcome is not :committed { identical(@setup.committed, old @setup.committed) }
   claim if reply.outcome is :rolled_back { identical(@setup.current, old @setup.committed) }
+  claim if old @stage is :sent(:rollback) { identical(@setup.committed, old @setup.committed) }
+
+  // **No setting or statement is lost.** An open transaction gathers the settings that the worker
+  // accepts, and a commit keeps them all.
+  claim old @stage is :sent(answered) and every name: Name {
+    setting = (old @setup).setting_after(answered, reply, name)
+    match reply.outcome {
+      :open => @setup.current.get(name) == setting
+      :committed => answered is :rollback or @setup.committed.get(name) == setting
+      :rolled_back => true
+    }
+  }
+
+  claim old @stage is :sent(answered) and every name: Name {
+    @setup.statements.get(name) == (old @setup).statement_after(answered, reply, name)
+  }
 
   :sent(request) = copy @stage else panic("a request was sent")
   if request is :open(_) { @is_open = reply.is_ok }

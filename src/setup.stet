@@ -14,6 +14,24 @@ pub type Setup {
   pub readonly statements: Entries = Frozen.of(Map()),
 }
 
+// A setting's value once a request has been answered, unless that rolls it back.
+pub spec fn Setup.setting_after(self, request: Request, reply: Reply, name: Name) -> Payload? {
+  match request {
+    :set(changed, value) if reply.is_ok and changed == name => value
+    :reset(changed) if reply.is_ok and changed == name => none
+    else => @current.get(name)
+  }
+}
+
+// A statement's text once a request has been answered.
+pub spec fn Setup.statement_after(self, request: Request, reply: Reply, name: Name) -> Payload? {
+  match request {
+    :prepare(changed, text) if reply.is_ok and changed == name => text
+    :deallocate(changed) if reply.is_ok and changed == name => none
+    else => @statements.get(name)
+  }
+}
+
 pub fn Setup.new() -> Setup { Setup {} }
 
 // Follows what a request did at the worker.
@@ -27,20 +45,12 @@ pub fn Setup.record(edit self, request: Request, reply: Reply) {
   // Otherwise each name has what the last accepted request gave it.
   claim if is_commit or reply.outcome is :open {
     every name: Name {
-      @current.get(name) == match request {
-        :set(changed, value) if reply.is_ok and changed == name => value
-        :reset(changed) if reply.is_ok and changed == name => none
-        else => (old @current).get(name)
-      }
+      @current.get(name) == (old self).setting_after(request, reply, name)
     }
   }
 
   claim every name: Name {
-    @statements.get(name) == match request {
-      :prepare(changed, text) if reply.is_ok and changed == name => text
-      :deallocate(changed) if reply.is_ok and changed == name => none
-      else => (old @statements).get(name)
-    }
+    @statements.get(name) == (old self).statement_after(request, reply, name)
   }
 
   if reply.is_ok { @apply(request) }
