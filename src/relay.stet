@@ -222,12 +222,8 @@ fn Relay.handle_reply(
   session = @sessions.get(id) else return
   if session.awaits_reply(worker, number) {
     @pass_reply(edit tx, id, reply)
-  } else if session.awaited_replay(worker, number) is some(request) {
-    if reply.is_ok and reply.outcome is :committed {
-      @continue_restore(edit tx, id)
-    } else {
-      @back_out_for(edit tx, id, :refused(request))
-    }
+  } else if session.awaits_replay(worker, number) {
+    @continue_restore(edit tx, id, reply)
   }
 }
 

@@ -11,7 +11,11 @@ pub data Restore {
   worker: Text,
   pending: Request?,   // the request that the worker has yet to answer, or none when it's done
   replayed: Size = 0,  // how many settings and statements have been sent
+  answers: ProofOnly<List<(Request, Reply)>> = proof_only([]),
 }
+
+// What a worker's reply means for a replay.
+pub type ReplayProgress = next(Call) | finished | refused(Request)
 
 pub type Session {
   pub readonly user: Text,
@@ -41,6 +45,20 @@ pub type Session {
   // A setup is only replayed between transactions.
   claim if @restore is not none { not @is_in_transaction and @stage is not :sent(_) }
 
+  // A replay goes through its requests in order, and only past one that the worker has accepted.
+  claim if @restore is some(restore) {
+    @is_open
+      and restore.pending == replay_request(@user, @setup, restore.answers.size)
+      and restore.answers.size == restore.replayed + if restore.pending is none { 1 } else { 0 }
+      and every index, (request, reply) in restore.answers {
+        request == replay_request(@user, @setup, index) and is_acceptance(reply)
+      }
+  }
+
+  // A session asks to be opened first, and has nothing to replay until it has been.
+  claim @is_open or @setup.is_empty()
+  claim if @stage is :held(request) | :sent(request) { (request is :open(_)) == not @is_open }
+
   // A late reply can't pass for the answer to a later request.
   claim every method { @last_number >= old @last_number }
 
@@ -52,6 +70,14 @@ pub type Session {
 
 // A request on its way to a worker.
 pub data Call { worker: Text, number: RequestNumber, request: Request }
+
+// A replay opens the session, and then takes each step of its setup.
+spec fn replay_request(user: Text, setup: Setup, index: Int) -> Request? {
+  if index <= 0 { return :open(user) }
+  setup.replay_step(try Size.of(index - 1))
+}
+
+spec fn is_acceptance(reply: Reply) -> Bool { reply.is_ok and reply.outcome is :committed }
 
 pub fn Session.new(user: Str, worker: Str) -> Session {
   Session { user, worker, stage: :held(:open(user)) }
@@ -71,7 +97,7 @@ fn Session.next_call(edit self, worker: Text, request: Request) -> Call {
 
 // Takes the client's next request.
 pub fn Session.accept(edit self, take request: Request) {
-  require @stage is :idle
+  require @is_open and @stage is :idle and request is not :open(_)
   claim @stage == :held(old request)
 
   @stage = :held(request)
@@ -132,6 +158,7 @@ pub fn Session.begin_restore(edit self, worker: Str) -> Call {
   require @is_open and not @is_busy()
   claim result.worker == worker and result.request == :open(@user)
   claim @restore is some(begun) and begun.worker == worker and begun.replayed == 0
+  claim @restore?.pending == result.request
   claim result.number == @last_number > old @last_number
 
   request: Request = :open(@user)
@@ -139,28 +166,38 @@ pub fn Session.begin_restore(edit self, worker: Str) -> Call {
   @next_call(worker, request)
 }
 
-// The replayed request that a reply with this number, from this worker, would answer.
-pub fn Session.awaited_replay(self, worker: Str, number: RequestNumber) -> Request? {
-  restore = try @restore
-  if worker == restore.worker and number == @last_number { restore.pending } else { none }
+// Whether a reply with this number, from this worker, is the one that the replay is waiting for.
+pub fn Session.awaits_replay(self, worker: Str, number: RequestNumber) -> Bool {
+  restore = @restore else return false
+  restore.pending is not none and worker == restore.worker and number == @last_number
 }
 
-// Goes on after the worker has accepted a replayed request. Returns none if that was the last.
-pub fn Session.continue_restore(edit self) -> Call? {
-  // Each call gives the setup's next step, until there are none.
+// Takes the worker's reply to the replayed request, and goes on if it was accepted.
+pub fn Session.continue_restore(edit self, reply: Reply) -> ReplayProgress {
+  claim (result is :refused(_)) == not is_acceptance(reply)
+
+  // Each acceptance gives the setup's next step, until there are none.
   claim old @restore is some(before) and @restore is some(after) and match result {
-    some(call) => call.request == @setup.replay_step(before.replayed)
+    :next(call) => call.request == @setup.replay_step(before.replayed)
+      and call.request == after.pending
       and call.worker == before.worker
+      and call.number == @last_number > old @last_number
       and after.replayed == before.replayed + 1
-    none => @setup.replay_step(before.replayed) is none
+    :finished => @setup.replay_step(before.replayed) is none and after.pending is none
+    :refused(request) => request == before.pending and identical(self, old self)
   }
 
+  claim @restore?.worker == old @restore?.worker
+
   edit restore = @restore else panic("the session is being restored")
+  answered = copy restore.pending else panic("a request was replayed")
+  if not reply.is_ok or reply.outcome is not :committed { return :refused(answered) }
+  restore.answers = proof_only(restore.answers + [(answered, reply)])
   restore.pending = @setup.replay_step(restore.replayed)
-  request = copy restore.pending else return none
+  request = copy restore.pending else return :finished
   restore.replayed += 1
   worker = copy restore.worker
-  @next_call(worker, request)
+  :next(@next_call(worker, request))
 }
 
 pub fn Session.abandon_restore(edit self) { @restore = none }
@@ -171,8 +208,24 @@ pub fn Session.is_ready_for(self, worker: Str) -> Bool {
   restore.worker == worker and restore.pending is none
 }
 
+// Whether this worker has accepted the request, in the replay that's under way.
+spec fn Session.has_replayed(self, worker: Str, request: Request) -> Bool {
+  @restore is some(restore)
+    and restore.worker == worker
+    and any (asked, reply) in restore.answers { asked == request and is_acceptance(reply) }
+}
+
 pub fn Session.move_to(edit self, worker: Str) {
   require @is_ready_for(worker)
+
+  // **Nothing is left behind.** The worker has accepted the session, and each of its settings and
+  // statements as the client sees them.
+  spec before = old self
+  claim if @is_open { before.has_replayed(worker, :open(@user)) }
+  claim every name, value in @setup.current.value { before.has_replayed(worker, :set(name, value)) }
+  claim every name, text in @setup.statements.value {
+    before.has_replayed(worker, :prepare(name, text))
+  }
 
   @worker = worker
   @restore = none

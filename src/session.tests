@@ -37,9 +37,11 @@ test "a session moves once its setup has been replayed, and its held request fol
   session.accept(:begin)
 
   expect session.begin_restore("new") == Call { worker: "new", number: 3, request: :open("ann") }
-  expect session.continue_restore() == Call { worker: "new", number: 4, request: setting }
+  expect session.continue_restore(accepted(:committed))
+    == :next(Call { worker: "new", number: 4, request: setting })
+  expect session.continue_restore(accepted(each(:open, :rolled_back))) == :refused(setting)
   expect not session.is_ready_for("new")
-  expect session.continue_restore() is none
+  expect session.continue_restore(accepted(:committed)) is :finished
   expect session.is_ready_for("new") and not session.is_ready_for("other")
 
   session.move_to("new")
@@ -51,9 +53,9 @@ test "a late reply to an abandoned replay isn't taken for the next one's" {
   first = session.begin_restore("new")
   session.abandon_restore()
   second = session.begin_restore("new")
-  expect session.awaited_replay("new", first.number) is none
-  expect session.awaited_replay("old", second.number) is none
-  expect session.awaited_replay("new", second.number) == :open("ann")
+  expect not session.awaits_replay("new", first.number)
+  expect not session.awaits_replay("old", second.number)
+  expect session.awaits_replay("new", second.number) and session.restore?.pending == :open("ann")
 }
 
 test "a session that hasn't been opened moves as it is" {

@@ -14,6 +14,10 @@ pub type Setup {
   pub readonly statements: Entries = Frozen.of(Map()),
 }
 
+pub spec fn Setup.is_empty(self) -> Bool {
+  @committed.is_empty() and @current.is_empty() and @statements.is_empty()
+}
+
 // A setting's value once a request has been answered, unless that rolls it back.
 pub spec fn Setup.setting_after(self, request: Request, reply: Reply, name: Name) -> Payload? {
   match request {

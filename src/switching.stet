@@ -90,9 +90,12 @@ fn Relay.begin_restores(edit self, edit tx: Tx, to: Str) {
   }
 }
 
-fn Relay.continue_restore(edit self, edit tx: Tx, id: SessionId) {
-  call = @sessions.at_to_edit(id).continue_restore() else return @awaited.remove(id)
-  @send_call(edit tx, id, call)
+fn Relay.continue_restore(edit self, edit tx: Tx, id: SessionId, reply: Reply) {
+  match @sessions.at_to_edit(id).continue_restore(reply) {
+    :next(call) => @send_call(edit tx, id, call)
+    :finished => @awaited.remove(id)
+    :refused(request) => @back_out_for(edit tx, id, :refused(request))
+  }
 }
 
 // The old worker has kept every session until now, so that the switch could back out.
