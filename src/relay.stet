@@ -3,12 +3,12 @@
 // one that fails or panics leaves the state as it was.
 part switching
 
-import shared_state { KeyQueue, Queue, SharedState, Table, Tx, Visitor }
+import shared_state { Queue, SharedState, Table, Tx, Visitor }
 import tasks
 import ./protocol {
   Order, Outcome, Position, Reply, Report, Request, RequestNumber, SessionId, SwitchNumber,
 }
-import ./route { Refusal, Route, Switch }
+import ./route { Phase, Refusal, Route, Switch }
 import ./session { Call, Session }
 
 const max_orders_per_batch = 256
@@ -36,10 +36,36 @@ pub type Relay {
   pub readonly workers: Table<Text, Worker> = Table(),
   pub readonly sessions: Table<SessionId, Session> = Table(),
   pub readonly summary: Summary? = none,
-  awaited: KeyQueue<SessionId> = KeyQueue(),  // the sessions that the switch is waiting for
+  awaited: Table<SessionId, ()> = Table(),  // the sessions that the switch is waiting for
   mailboxes: Table<SessionId, Mail> = Table(),
   last_session: SessionId = 0,
 }
+  // **A switch moves every session or none.** They're all on the active worker, at all times.
+  claim every id: SessionId {
+    if @sessions.get(id) is some(session) { session.worker == @route.active }
+  }
+
+  // **Nothing can commit after the mark.** A switch waits for each busy session, and once it has
+  // asked for the mark, no session is busy until the pause ends.
+  claim every id: SessionId {
+    if @sessions.get(id) is some(session) and session.is_busy() and @route.switch is some(switch) {
+      switch.phase is :parking and @awaited.has(id)
+    }
+  }
+
+  // Sessions are only replayed in a switch's last phase, and on its new worker.
+  claim every id: SessionId {
+    if @sessions.get(id) is some(session) and session.restore is some(restore) {
+      @route.switch is some(switch) and switch.phase is :restoring and restore.worker == switch.to
+    }
+  }
+
+  // That phase waits for each session that isn't ready to move.
+  claim every id: SessionId {
+    if @sessions.get(id) is some(session) and @route.switch is some(switch) {
+      switch.phase is not :restoring or @awaited.has(id) or session.is_ready_for(switch.to)
+    }
+  }
 
 fn Worker.visit_tables(edit self, edit visitor: Visitor) { @outbox.visit(edit visitor) }
 

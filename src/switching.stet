@@ -20,10 +20,31 @@ pub fn Relay.begin_switch(edit self, edit tx: Tx, to: Str) -> SwitchNumber {
   if not @workers.has(to) { fail Refusal.no_such_worker }
   if @route.active is some(from) and not @workers.has(from) { fail Refusal.active_is_gone }
   number = @route.begin_switch(to).number
-  for id in @sessions.keys_where((_, session) => session.is_busy()) { @awaited.push_back(id) }
-
+  add_all(edit @awaited, busy_ids(@sessions))
   @advance(edit tx)
   number
+}
+
+fn busy_ids(sessions: Table<SessionId, Session>) -> List<SessionId> {
+  claim every id: SessionId {
+    if sessions.get(id) is some(session) and session.is_busy() { result.has(id) }
+  }
+
+  sessions.keys_where((_, session) => session.is_busy())
+}
+
+fn open_ids(sessions: Table<SessionId, Session>) -> List<SessionId> {
+  claim every id: SessionId {
+    if sessions.get(id) is some(session) and session.is_open { result.has(id) }
+  }
+
+  sessions.keys_where((_, session) => session.is_open).sorted()
+}
+
+fn add_all(edit awaited: Table<SessionId, ()>, ids: [SessionId]) {
+  claim every id: SessionId { awaited.has(id) == ((old awaited).has(id) or ids.has(id)) }
+
+  for id in ids { awaited.put(id, ()) }
 }
 
 pub fn Relay.cancel_switch(edit self, edit tx: Tx) {
@@ -60,16 +81,28 @@ fn holdup_of(session: Session) -> Holdup? {
 // Takes every step that the switch is ready for. Call this after anything that it may be waiting
 // on.
 fn Relay.advance(edit self, edit tx: Tx) {
-  while @awaited.is_empty() {
-    before = copy @route.switch else return
-    if not @route.advance() { return }
-    match before.phase {
-      :parking => @order(edit tx, before.from, :mark(before.number))
-      :marking => panic("only the old worker's mark ends this phase")
-      :catching_up => @begin_restores(edit tx, before.to)
-      :restoring => @complete(edit tx, before)
-    }
-  }
+  if @may_leave(:parking) { @ask_for_mark(edit tx) }
+  if @may_leave(:catching_up) { @begin_restores(edit tx) }
+  if @may_leave(:restoring) { @complete(edit tx) }
+}
+
+// Whether a switch is in this phase, with no session holding it up.
+fn Relay.may_leave(self, phase: Phase) -> Bool {
+  @route.switch?.phase == phase and not has_any(@awaited)
+}
+
+// A proof can't tell what a table's `is_empty` says about its rows, and this is as quick.
+fn has_any(ids: Table<SessionId, ()>) -> Bool {
+  claim every id: SessionId { result or not ids.has(id) }
+
+  ids.any((_, _) => true)
+}
+
+fn Relay.ask_for_mark(edit self, edit tx: Tx) {
+  proved require @may_leave(:parking)
+
+  switch = copy @route.switch else panic("a switch is running")
+  if @route.advance() { @order(edit tx, switch.from, :mark(switch.number)) }
 }
 
 // Runs `change` on the route, and tells the new worker if that gave it a new goal.
@@ -82,11 +115,19 @@ fn Relay.record_progress(edit self, edit tx: Tx, change: fn(edit Route)) {
   }
 }
 
-fn Relay.begin_restores(edit self, edit tx: Tx, to: Str) {
-  for id in @sessions.keys_where((_, session) => session.is_open).sorted() {
-    call = @sessions.at_to_edit(id).begin_restore(to)
+fn Relay.begin_restores(edit self, edit tx: Tx) {
+  proved require @may_leave(:catching_up)
+
+  switch = copy @route.switch else panic("a switch is running")
+  if not @route.advance() { return }
+  opened = open_ids(@sessions)
+  add_all(edit @awaited, opened)
+  spec before = self
+  for id in opened {
+    invariant identical(@route, before.route) and identical(@awaited, before.awaited)
+
+    call = @sessions.at_to_edit(id).begin_restore(switch.to)
     @send_call(edit tx, id, call)
-    @awaited.push_back(id)
   }
 }
 
@@ -99,21 +140,48 @@ fn Relay.continue_restore(edit self, edit tx: Tx, id: SessionId, reply: Reply) {
 }
 
 // The old worker has kept every session until now, so that the switch could back out.
-fn Relay.complete(edit self, edit tx: Tx, switch: Switch) {
-  var moved = 0, replayed = 0
-  for id in @sessions.keys().sorted() {
-    restore = copy @sessions.at(id).restore
-    @sessions.at_to_edit(id).move_to(switch.to)
-    if restore is some(done) {
-      @order(edit tx, switch.from, :close(id))
-      moved += 1
-      replayed += done.replayed
-    }
-  }
+fn Relay.complete(edit self, edit tx: Tx) {
+  proved require @may_leave(:restoring)
+
+  switch = copy @route.switch else panic("a switch is running")
+  if not @route.advance() { return }
+  (moved, replayed) = move_all(edit @sessions, switch.to)
+  for id in moved { @order(edit tx, switch.from, :close(id)) }
 
   @order(edit tx, switch.from, :standby)
   @order(edit tx, switch.to, :active)
-  @resume(edit tx, Summary { switch, conclusion: :switched(moved, replayed) })
+  @resume(edit tx, Summary { switch, conclusion: :switched(moved.size, replayed) })
+}
+
+// Returns the sessions that were replayed, and how many settings and statements that took.
+fn move_all(edit sessions: Table<SessionId, Session>, to: Str) -> (List<SessionId>, Int) {
+  proved require every id: SessionId {
+    if sessions.get(id) is some(session) { session.is_ready_for(to) }
+  }
+
+  claim every id: SessionId {
+    if sessions.get(id) is some(session) { session.worker == to and session.restore is none }
+  }
+
+  var moved = List<SessionId>(), replayed = 0
+  ids = sessions.keys().sorted()
+  for at, id in ids {
+    invariant every other: SessionId {
+      if sessions.get(other) is some(session) {
+        ids[at..].has(other) or (session.worker == to and session.restore is none)
+      }
+    }
+
+    edit session = sessions.at_to_edit(id)
+    if session.restore is some(done) {
+      moved.push(id)
+      replayed += done.replayed
+    }
+
+    session.move_to(to)
+  }
+
+  (moved, replayed)
 }
 
 // No session is left behind, so one that the new worker won't have stops the whole switch.
@@ -123,14 +191,35 @@ fn Relay.back_out_for(edit self, edit tx: Tx, id: SessionId, holdup: Holdup) {
 
 fn Relay.back_out(edit self, edit tx: Tx, cause: Cause, take culprits: List<Culprit>) {
   switch = copy @route.switch else panic("a switch is running")
-  for id in @sessions.keys_where((_, session) => session.restore is not none).sorted() {
-    @sessions.at_to_edit(id).abandon_restore()
-    @order(edit tx, switch.to, :close(id))
+  abandoned = abandon_all(edit @sessions)
+  @route.back_out()
+  @awaited = Table()
+  for id in abandoned { @order(edit tx, switch.to, :close(id)) }
+
+  @resume(edit tx, Summary { switch, conclusion: :backed_out(cause, culprits) })
+}
+
+// Returns the sessions that were being replayed.
+fn abandon_all(edit sessions: Table<SessionId, Session>) -> List<SessionId> {
+  claim every id: SessionId {
+    if sessions.get(id) is some(session) {
+      session.restore is none and session.worker == (old sessions).get(id)?.worker
+    }
   }
 
-  @route.back_out()
-  @awaited = KeyQueue()
-  @resume(edit tx, Summary { switch, conclusion: :backed_out(cause, culprits) })
+  ids = sessions.keys_where((_, session) => session.restore is not none).sorted()
+  for at, id in ids {
+    invariant every other: SessionId {
+      if sessions.get(other) is some(session) {
+        (ids[at..].has(other) or session.restore is none)
+          and session.worker == (old sessions).get(other)?.worker
+      }
+    }
+
+    sessions.at_to_edit(id).abandon_restore()
+  }
+
+  ids
 }
 
 fn Relay.resume(edit self, edit tx: Tx, take summary: Summary) {
