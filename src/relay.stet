@@ -1,7 +1,7 @@
 // The state that all connections share. Nothing here waits: what is to be sent goes in a worker's
 // outbox or a client's mailbox, and that connection's task is woken. A change runs on a draft, so
 // one that fails or panics leaves the state as it was.
-part switching
+part orders, switching
 
 import shared_state { Queue, SharedState, Table, Tx, Visitor }
 import tasks
@@ -84,12 +84,17 @@ pub fn orders_for(worker: Str) -> tasks.Notify { order_added.derive_from_text(wo
 
 pub fn mail_for(id: SessionId) -> tasks.Notify { mail_added.derive(Int(id)) }
 
+// This has to stay the only function that adds to an outbox.
 fn Relay.order(edit self, edit tx: Tx, worker: Str, take order: Order) {
+  proved require @may_send(worker, order)
+
   @workers.at_to_edit(worker).outbox.push_back(order)
   tx.wake_all(orders_for(worker))
 }
 
 fn Relay.send_call(edit self, edit tx: Tx, id: SessionId, call: Call) {
+  proved require @may_send(call.worker, :request(id, call.number, call.request))
+
   @order(edit tx, call.worker, :request(id, call.number, call.request))
 }
 
@@ -160,15 +165,16 @@ fn Relay.dispatch(edit self, edit tx: Tx, id: SessionId) {
 }
 
 fn Relay.close(edit self, edit tx: Tx, id: SessionId) {
-  session = @sessions.at(id)
-  if session.is_open { @order(edit tx, session.worker, :close(id)) }
+  session = copy @sessions.at(id)
   @remove_session(edit tx, id)
+  if session.is_open { @order(edit tx, session.worker, :close(id)) }
 }
 
 fn Relay.remove_session(edit self, edit tx: Tx, id: SessionId) {
-  if copy @sessions.at(id).restore is some(restore) { @order(edit tx, restore.worker, :close(id)) }
+  replaying_on = copy @sessions.at(id).restore?.worker
   @sessions.remove(id)
   @awaited.remove(id)
+  if replaying_on is some(worker) { @order(edit tx, worker, :close(id)) }
 }
 
 // Ends a session that its worker no longer has. Its request, if any, is never sent again.

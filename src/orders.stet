@@ -1,0 +1,50 @@
+// When a worker may be sent each order. Every order goes through `Relay.order`, whose callers have
+// to prove this.
+part of relay
+
+spec fn Relay.may_send(self, worker: Str, order: Order) -> Bool {
+  match order {
+    :active => @route.active == worker
+    :standby => @route.active != worker
+
+    // **The mark is only asked for once every session is parked.**
+    :mark(number) => @route.switch is some(switch)
+      and (switch.from[..], switch.number, switch.phase) == (worker, number, :marking)
+      and every id: SessionId {
+        not (@sessions.get(id) is some(session) and session.is_busy())
+      }
+
+    :reach(goal) => @route.switch is some(switch) and switch.to == worker and switch.goal == goal
+
+    :request(id, number, request) => @sessions.get(id) is some(session)
+      and number == session.last_number
+      and (@may_run(worker, session, request) or @may_replay(worker, session, request))
+
+    // A session that's in use, or being replayed, is never closed there.
+    :close(id) => not (@sessions.get(id) is some(session)
+      and (session.worker == worker or session.restore?.worker == worker))
+  }
+}
+
+// A client's request goes to the active worker. In a pause it has to be part of an open
+// transaction, and **none is sent from the mark until the pause ends.**
+spec fn Relay.may_run(self, worker: Str, session: Session, request: Request) -> Bool {
+  session.stage == :sent(request) and @route.active == worker and match @route.switch {
+    some(switch) => switch.phase is :parking and session.is_in_transaction
+    none => true
+  }
+}
+
+// The new worker is only sent a replay's next request, and **isn't asked to open a session until it
+// has reached the mark.**
+spec fn Relay.may_replay(self, worker: Str, session: Session, request: Request) -> Bool {
+  session.restore?.pending == request
+    and @route.switch is some(switch)
+    and switch.phase is :restoring
+    and switch.to == worker
+    and (request is not :open(_) or has_reached(switch.goal, switch.reached))
+}
+
+spec fn has_reached(goal: Position?, reached: Position?) -> Bool {
+  goal is some(low) and reached is some(high) and high >= low
+}
