@@ -20,6 +20,8 @@ pub shared port Shared = SharedState<Relay>
 
 pub data Worker { position: Position? = none, outbox: Queue<Order> = Queue() }
 
+pub type Sessions = Table<SessionId, Session>
+
 // Why the relay ended a session.
 pub table Ending  | word: Str {
   worker_lost     | "worker-lost"
@@ -34,7 +36,7 @@ pub data Mail { reply: Reply? = none, ending: Ending? = none }
 pub type Relay {
   pub readonly route: Route = Route.new(),
   pub readonly workers: Table<Text, Worker> = Table(),
-  pub readonly sessions: Table<SessionId, Session> = Table(),
+  pub readonly sessions: Sessions = Table(),
   pub readonly summary: Summary? = none,
   awaited: Table<SessionId, ()> = Table(),  // the sessions that the switch is waiting for
   mailboxes: Table<SessionId, Mail> = Table(),
@@ -66,6 +68,20 @@ pub type Relay {
       switch.phase is not :restoring or @awaited.has(id) or session.is_ready_for(switch.to)
     }
   }
+
+  // **No switch loses a session,** or changes its setup, its transaction or its request. Only a
+  // client's leaving, or its own worker, can do that, and those three methods say when.
+  claim every pub method except [remove_client, remove_worker, handle_report] {
+    every id: SessionId { keeps(old @sessions, @sessions, id) }
+  }
+
+  claim every id: SessionId { id <= @last_session or not @sessions.has(id) }
+
+// Whether this session, if it was there before, is still there and has lost nothing.
+spec fn keeps(before: Sessions, after: Sessions, id: SessionId) -> Bool {
+  was = before.get(id) else return true
+  after.get(id) is some(now) and now.carries_on(was)
+}
 
 fn Worker.visit_tables(edit self, edit visitor: Visitor) { @outbox.visit(edit visitor) }
 
@@ -150,6 +166,9 @@ pub fn Relay.submit(edit self, edit tx: Tx, id: SessionId, request: Request, has
 }
 
 pub fn Relay.remove_client(edit self, edit tx: Tx, id: SessionId) {
+  claim every other: SessionId { other == id or keeps(old @sessions, @sessions, other) }
+  claim if (old @sessions).get(id)?.stage is some(:sent(_)) { keeps(old @sessions, @sessions, id) }
+
   @mailboxes.remove(id)
 
   // A request that's running may still commit, so its session stays until the reply comes.
@@ -186,6 +205,8 @@ fn Relay.end(edit self, edit tx: Tx, id: SessionId, ending: Ending) {
 }
 
 fn Relay.pass_reply(edit self, edit tx: Tx, id: SessionId, reply: Reply) {
+  claim every other: SessionId { other == id or keeps(old @sessions, @sessions, other) }
+
   @sessions.at_to_edit(id).record_reply(reply)
   if not @sessions.at(id).is_busy() { @awaited.remove(id) }
   if @mailboxes.has(id) { @mail_reply(edit tx, id, reply) } else { @close(edit tx, id) }
@@ -202,14 +223,22 @@ pub fn Relay.add_worker(edit self, edit tx: Tx, name: Str) -> Bool {
 }
 
 pub fn Relay.remove_worker(edit self, edit tx: Tx, name: Str) {
+  claim @route.active == old @route.active
+  claim if name != @route.active {
+    every id: SessionId { keeps(old @sessions, @sessions, id) }
+  }
+
+  claim if old @route.switch is some(switch) {
+    @route.switch == if name == switch.from or name == switch.to { none } else { switch }
+  }
+
   if @route.switch is some(switch) and (switch.from == name or switch.to == name) {
     @back_out(edit tx, :worker_lost(name), [])
   }
 
   @workers.remove(name)
-  for id in @sessions.keys_where((_, session) => session.worker == name) {
-    @end(edit tx, id, :worker_lost)
-  }
+  if @route.active != name { return }
+  for id in @sessions.keys() { @end(edit tx, id, :worker_lost) }
 }
 
 pub fn Relay.owes_replies(self, worker: Str) -> Bool {
@@ -218,6 +247,10 @@ pub fn Relay.owes_replies(self, worker: Str) -> Bool {
 
 // A report about a session that has gone, or one that isn't this worker's, is ignored.
 pub fn Relay.handle_report(edit self, edit tx: Tx, worker: Str, report: Report) {
+  claim every id: SessionId {
+    keeps(old @sessions, @sessions, id) or (old self).may_change(id, worker, report)
+  }
+
   match report {
     :reply(id, number, reply) => @handle_reply(edit tx, worker, id, number, reply)
     :ended(id) => @handle_ended(edit tx, worker, id)
@@ -231,10 +264,30 @@ pub fn Relay.handle_report(edit self, edit tx: Tx, worker: Str, report: Report) 
     }
   }
 
+  prove every id: SessionId {
+    keeps(old @sessions, @sessions, id) or (old self).may_change(id, worker, report)
+  }
+
   @advance(edit tx)
 }
 
+// A session only changes when the active worker ends it, or answers the request that it's running.
+spec fn Relay.may_change(self, id: SessionId, worker: Str, report: Report) -> Bool {
+  worker == @route.active and match report {
+    :reply(answered, number, _) => answered == id
+      and @sessions.get(id) is some(session)
+      and session.stage is :sent(_)
+      and session.last_number == number
+    :ended(ended) => ended == id
+    :position(_) | :marked(_, _) => false
+  }
+}
+
 fn Relay.handle_ended(edit self, edit tx: Tx, worker: Str, id: SessionId) {
+  claim every other: SessionId {
+    keeps(old @sessions, @sessions, other) or (other == id and worker == old @route.active)
+  }
+
   session = @sessions.get(id) else return
   if session.worker == worker {
     @end(edit tx, id, :ended_by_worker)
@@ -251,6 +304,11 @@ fn Relay.handle_reply(
   number: RequestNumber,
   reply: Reply,
 ) {
+  claim every other: SessionId {
+    keeps(old @sessions, @sessions, other)
+      or (other == id and (old @sessions).get(id) is some(was) and was.awaits_reply(worker, number))
+  }
+
   session = @sessions.get(id) else return
   if session.awaits_reply(worker, number) {
     @pass_reply(edit tx, id, reply)

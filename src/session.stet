@@ -86,6 +86,17 @@ pub fn Session.new(user: Str, worker: Str) -> Session {
 // A busy session can't be parked.
 pub fn Session.is_busy(self) -> Bool { @is_in_transaction or @stage is :sent(_) }
 
+// Whether the client has lost nothing since `before`. A held request may have been sent meanwhile.
+pub spec fn Session.carries_on(self, before: Session) -> Bool {
+  (@user, @is_open, @is_in_transaction) == (before.user, before.is_open, before.is_in_transaction)
+    and identical(@setup, before.setup)
+    and match before.stage {
+      :idle => true
+      :held(request) => @stage == :held(request) or @stage == :sent(request)
+      :sent(_) => @stage == before.stage and @last_number == before.last_number
+    }
+}
+
 fn Session.next_call(edit self, worker: Text, request: Request) -> Call {
   claim result.number == @last_number > old @last_number
 

@@ -25,7 +25,7 @@ pub fn Relay.begin_switch(edit self, edit tx: Tx, to: Str) -> SwitchNumber {
   number
 }
 
-fn busy_ids(sessions: Table<SessionId, Session>) -> List<SessionId> {
+fn busy_ids(sessions: Sessions) -> List<SessionId> {
   claim every id: SessionId {
     if sessions.get(id) is some(session) and session.is_busy() { result.has(id) }
   }
@@ -33,7 +33,7 @@ fn busy_ids(sessions: Table<SessionId, Session>) -> List<SessionId> {
   sessions.keys_where((_, session) => session.is_busy())
 }
 
-fn open_ids(sessions: Table<SessionId, Session>) -> List<SessionId> {
+fn open_ids(sessions: Sessions) -> List<SessionId> {
   claim every id: SessionId {
     if sessions.get(id) is some(session) and session.is_open { result.has(id) }
   }
@@ -81,6 +81,8 @@ fn holdup_of(session: Session) -> Holdup? {
 // Takes every step that the switch is ready for. Call this after anything that it may be waiting
 // on.
 fn Relay.advance(edit self, edit tx: Tx) {
+  claim every id: SessionId { keeps(old @sessions, @sessions, id) }
+
   if @may_leave(:parking) { @ask_for_mark(edit tx) }
   if @may_leave(:catching_up) { @begin_restores(edit tx) }
   if @may_leave(:restoring) { @complete(edit tx) }
@@ -117,6 +119,7 @@ fn Relay.record_progress(edit self, edit tx: Tx, change: fn(edit Route)) {
 
 fn Relay.begin_restores(edit self, edit tx: Tx) {
   proved require @may_leave(:catching_up)
+  claim every id: SessionId { keeps(old @sessions, @sessions, id) }
 
   switch = copy @route.switch else panic("a switch is running")
   if not @route.advance() { return }
@@ -125,6 +128,7 @@ fn Relay.begin_restores(edit self, edit tx: Tx) {
   spec before = self
   for id in opened {
     invariant identical(@route, before.route) and identical(@awaited, before.awaited)
+    invariant every other: SessionId { keeps(old @sessions, @sessions, other) }
 
     call = @sessions.at_to_edit(id).begin_restore(switch.to)
     @send_call(edit tx, id, call)
@@ -132,6 +136,8 @@ fn Relay.begin_restores(edit self, edit tx: Tx) {
 }
 
 fn Relay.continue_restore(edit self, edit tx: Tx, id: SessionId, reply: Reply) {
+  claim every other: SessionId { keeps(old @sessions, @sessions, other) }
+
   match @sessions.at_to_edit(id).continue_restore(reply) {
     :next(call) => @send_call(edit tx, id, call)
     :finished => @awaited.remove(id)
@@ -142,6 +148,7 @@ fn Relay.continue_restore(edit self, edit tx: Tx, id: SessionId, reply: Reply) {
 // The old worker has kept every session until now, so that the switch could back out.
 fn Relay.complete(edit self, edit tx: Tx) {
   proved require @may_leave(:restoring)
+  claim every id: SessionId { keeps(old @sessions, @sessions, id) }
 
   switch = copy @route.switch else panic("a switch is running")
   if not @route.advance() { return }
@@ -154,13 +161,17 @@ fn Relay.complete(edit self, edit tx: Tx) {
 }
 
 // Returns the sessions that were replayed, and how many settings and statements that took.
-fn move_all(edit sessions: Table<SessionId, Session>, to: Str) -> (List<SessionId>, Int) {
+fn move_all(edit sessions: Sessions, to: Str) -> (List<SessionId>, Int) {
   proved require every id: SessionId {
     if sessions.get(id) is some(session) { session.is_ready_for(to) }
   }
 
   claim every id: SessionId {
     if sessions.get(id) is some(session) { session.worker == to and session.restore is none }
+  }
+
+  claim every id: SessionId {
+    keeps(old sessions, sessions, id) and sessions.has(id) == (old sessions).has(id)
   }
 
   var moved = List<SessionId>(), replayed = 0
@@ -170,6 +181,10 @@ fn move_all(edit sessions: Table<SessionId, Session>, to: Str) -> (List<SessionI
       if sessions.get(other) is some(session) {
         ids[at..].has(other) or (session.worker == to and session.restore is none)
       }
+    }
+
+    invariant every other: SessionId {
+      keeps(old sessions, sessions, other) and sessions.has(other) == (old sessions).has(other)
     }
 
     edit session = sessions.at_to_edit(id)
@@ -190,6 +205,9 @@ fn Relay.back_out_for(edit self, edit tx: Tx, id: SessionId, holdup: Holdup) {
 }
 
 fn Relay.back_out(edit self, edit tx: Tx, cause: Cause, take culprits: List<Culprit>) {
+  claim every id: SessionId { keeps(old @sessions, @sessions, id) }
+  claim @route.switch is none and @route.active == old @route.active
+
   switch = copy @route.switch else panic("a switch is running")
   abandoned = abandon_all(edit @sessions)
   @route.back_out()
@@ -200,11 +218,15 @@ fn Relay.back_out(edit self, edit tx: Tx, cause: Cause, take culprits: List<Culp
 }
 
 // Returns the sessions that were being replayed.
-fn abandon_all(edit sessions: Table<SessionId, Session>) -> List<SessionId> {
+fn abandon_all(edit sessions: Sessions) -> List<SessionId> {
   claim every id: SessionId {
     if sessions.get(id) is some(session) {
       session.restore is none and session.worker == (old sessions).get(id)?.worker
     }
+  }
+
+  claim every id: SessionId {
+    keeps(old sessions, sessions, id) and sessions.has(id) == (old sessions).has(id)
   }
 
   ids = sessions.keys_where((_, session) => session.restore is not none).sorted()
@@ -216,6 +238,10 @@ fn abandon_all(edit sessions: Table<SessionId, Session>) -> List<SessionId> {
       }
     }
 
+    invariant every other: SessionId {
+      keeps(old sessions, sessions, other) and sessions.has(other) == (old sessions).has(other)
+    }
+
     sessions.at_to_edit(id).abandon_restore()
   }
 
@@ -223,7 +249,13 @@ fn abandon_all(edit sessions: Table<SessionId, Session>) -> List<SessionId> {
 }
 
 fn Relay.resume(edit self, edit tx: Tx, take summary: Summary) {
+  claim every id: SessionId { keeps(old @sessions, @sessions, id) }
+  claim identical(@route, old @route)
+
   for id in @sessions.keys_where((_, session) => session.stage is :held(_)).sorted() {
+    invariant every other: SessionId { keeps(old @sessions, @sessions, other) }
+    invariant identical(@route, old @route)
+
     @dispatch(edit tx, id)
   }
 
