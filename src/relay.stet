@@ -77,6 +77,23 @@ pub type Relay {
 
   claim every id: SessionId { id <= @last_session or not @sessions.has(id) }
 
+  // **No switch before the new worker has caught up.** Only `handle_report` changes the two
+  // positions, and it makes the same claim of them as the report leaves them.
+  claim every pub method except [handle_report] {
+    follows(old @route, @route, old @route.switch?.goal, old @route.switch?.reached)
+  }
+
+// Whether a switch that's still running has these positions, and one that has changed the active
+// worker was allowed to by them.
+spec fn follows(before: Route, after: Route, goal: Position?, reached: Position?) -> Bool {
+  if before.active is not none and after.active != before.active {
+    return after.switch is none and after.active == before.switch?.to and has_reached(goal, reached)
+  }
+
+  now = after.switch else return true
+  now.goal == goal and now.reached == reached
+}
+
 // Whether this session, if it was there before, is still there and has lost nothing.
 spec fn keeps(before: Sessions, after: Sessions, id: SessionId) -> Bool {
   was = before.get(id) else return true
@@ -251,6 +268,29 @@ pub fn Relay.handle_report(edit self, edit tx: Tx, worker: Str, report: Report) 
     keeps(old @sessions, @sessions, id) or (old self).may_change(id, worker, report)
   }
 
+  claim if old @route.switch is some(switch) {
+    (goal, reached) = positions_after(switch, worker, report)
+    follows(old @route, @route, goal, reached)
+  } else {
+    identical(@route, old @route)
+  }
+
+  // Only the new worker's reports can back a switch out.
+  claim if old @route.switch is some(switch) and worker != switch.to {
+    @route.switch is not none or @route.active == switch.to
+  }
+
+  // A session is told the reply as the worker gave it.
+  claim before Session.record_reply(_, recorded) {
+    report is :reply(_, _, given) and given == recorded
+  }
+
+  claim before Session.continue_restore(session, recorded) {
+    report is :reply(_, number, given)
+      and given == recorded
+      and (session.restore?.worker, session.last_number) == (worker, number)
+  }
+
   match report {
     :reply(id, number, reply) => @handle_reply(edit tx, worker, id, number, reply)
     :ended(id) => @handle_ended(edit tx, worker, id)
@@ -283,7 +323,28 @@ spec fn Relay.may_change(self, id: SessionId, worker: Str, report: Report) -> Bo
   }
 }
 
+// The goal is the old worker's answer to this switch's MARK, or a higher position that it reports
+// afterward. What has been reached is the new worker's latest position.
+spec fn positions_after(switch: Switch, worker: Str, report: Report) -> (Position?, Position?) {
+  match report {
+    :marked(number, mark)
+      if worker == switch.from and number == switch.number and switch.phase is :marking =>
+        (mark, switch.reached)
+    :position(position) if worker == switch.from and switch.goal is some(goal) =>
+      (max(goal, position), switch.reached)
+    :position(position) if worker == switch.to => (switch.goal, position)
+    else => (switch.goal, switch.reached)
+  }
+}
+
+// Whether the route is as it was, unless this is the new worker and its switch has backed out.
+spec fn is_same_or_refused(before: Route, after: Route, worker: Str) -> Bool {
+  identical(after, before)
+    or (before.switch?.to == worker and after.switch is none and after.active == before.active)
+}
+
 fn Relay.handle_ended(edit self, edit tx: Tx, worker: Str, id: SessionId) {
+  claim is_same_or_refused(old @route, @route, worker)
   claim every other: SessionId {
     keeps(old @sessions, @sessions, other) or (other == id and worker == old @route.active)
   }
@@ -304,6 +365,7 @@ fn Relay.handle_reply(
   number: RequestNumber,
   reply: Reply,
 ) {
+  claim is_same_or_refused(old @route, @route, worker)
   claim every other: SessionId {
     keeps(old @sessions, @sessions, other)
       or (other == id and (old @sessions).get(id) is some(was) and was.awaits_reply(worker, number))

@@ -81,6 +81,12 @@ fn holdup_of(session: Session) -> Holdup? {
 // Takes every step that the switch is ready for. Call this after anything that it may be waiting
 // on.
 fn Relay.advance(edit self, edit tx: Tx) {
+  claim follows(old @route, @route, old @route.switch?.goal, old @route.switch?.reached)
+  claim match old @route.switch {
+    some(switch) => @route.switch is not none or @route.active == switch.to
+    none => identical(@route, old @route)
+  }
+
   claim every id: SessionId { keeps(old @sessions, @sessions, id) }
 
   if @may_leave(:parking) { @ask_for_mark(edit tx) }
@@ -136,6 +142,8 @@ fn Relay.begin_restores(edit self, edit tx: Tx) {
 }
 
 fn Relay.continue_restore(edit self, edit tx: Tx, id: SessionId, reply: Reply) {
+  claim identical(@route, old @route)
+    or (@route.switch is none and @route.active == old @route.active)
   claim every other: SessionId { keeps(old @sessions, @sessions, other) }
 
   match @sessions.at_to_edit(id).continue_restore(reply) {
