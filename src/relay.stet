@@ -170,6 +170,14 @@ pub fn Relay.add_client(edit self, edit tx: Tx, user: Str) -> SessionId? {
 
 // `has_memory` says whether the process has room for a setup to grow.
 pub fn Relay.submit(edit self, edit tx: Tx, id: SessionId, request: Request, has_memory: Bool) {
+  claim before Session.accept(_, accepted) { accepted == request }
+
+  // The relay's own refusal says whether a transaction is open, and never that anything committed.
+  claim before Relay.mail_reply(relay, _, to, refusal) {
+    is_open = relay.sessions.get(id)?.is_in_transaction == true
+    to == id and not refusal.is_ok and refusal.outcome == if is_open { :open } else { :rolled_back }
+  }
+
   // If the session has ended, its mailbox says why.
   edit session = @sessions.get_to_edit(id) else return
   if not session.setup.has_room_for(request, has_memory) {
@@ -280,7 +288,11 @@ pub fn Relay.handle_report(edit self, edit tx: Tx, worker: Str, report: Report) 
     @route.switch is not none or @route.active == switch.to
   }
 
-  // A session is told the reply as the worker gave it.
+  // A reply is passed on as the worker gave it, and to no other client.
+  claim before Relay.mail_reply(_, _, to, mailed) {
+    report is :reply(id, _, given) and id == to and given == mailed
+  }
+
   claim before Session.record_reply(_, recorded) {
     report is :reply(_, _, given) and given == recorded
   }

@@ -41,6 +41,14 @@ fn open_ids(sessions: Sessions) -> List<SessionId> {
   sessions.keys_where((_, session) => session.is_open).sorted()
 }
 
+fn held_ids(sessions: Sessions) -> List<SessionId> {
+  claim every id: SessionId {
+    if sessions.get(id) is some(session) and session.stage is :held(_) { result.has(id) }
+  }
+
+  sessions.keys_where((_, session) => session.stage is :held(_)).sorted()
+}
+
 fn add_all(edit awaited: Table<SessionId, ()>, ids: [SessionId]) {
   claim every id: SessionId { awaited.has(id) == ((old awaited).has(id) or ids.has(id)) }
 
@@ -55,20 +63,53 @@ pub fn Relay.cancel_switch(edit self, edit tx: Tx) {
 // Gives out a switch's summary, and backs it out first if it's still running. A second call does
 // nothing, and returns none.
 pub fn Relay.end_switch(edit self, edit tx: Tx, number: SwitchNumber) -> Summary? {
+  // **A pause that's called off is over.** The old worker stays active, no request is left held,
+  // and every session that was still busy is named.
+  claim if old @route.switch?.number == number {
+    @route.switch is none and @route.active == old @route.active and holds_nothing(@sessions)
+  }
+
+  claim if old @route.switch?.number == number {
+    result is some(ended)
+      and ended.conclusion is :backed_out(:timed_out, named)
+      and names_all_busy(named, old @sessions)
+  }
+
   if @route.switch?.number == number { @back_out(edit tx, :timed_out, @culprits()) }
   if @summary?.switch.number == number { @summary.take() } else { none }
 }
 
+spec fn holds_nothing(sessions: Sessions) -> Bool {
+  every id: SessionId { sessions.get(id)?.stage is not some(:held(_)) }
+}
+
+spec fn names_all_busy(culprits: [Culprit], sessions: Sessions) -> Bool {
+  every id: SessionId {
+    if sessions.get(id) is some(session) and session.is_busy() {
+      any culprit in culprits { culprit.id == id }
+    }
+  }
+}
+
 // The sessions that a switch is waiting for, or would have to wait for if it began now.
 pub fn Relay.culprits(self) -> List<Culprit> {
+  claim names_all_busy(result, @sessions)
+
   var culprits = List<Culprit>()
-  @sessions.each((id, session) => {
+  ids = @sessions.keys().sorted()
+  for at, id in ids {
+    invariant every other: SessionId {
+      if @sessions.get(other) is some(session) and session.is_busy() {
+        ids[at..].has(other) or any culprit in culprits { culprit.id == other }
+      }
+    }
+
+    session = @sessions.at(id)
     if holdup_of(session) is some(holdup) {
       culprits.push(Culprit { id, user: session.user, holdup })
     }
-  })
+  }
 
-  culprits.sort_by(culprit => culprit.id)
   culprits
 }
 
@@ -214,7 +255,10 @@ fn Relay.back_out_for(edit self, edit tx: Tx, id: SessionId, holdup: Holdup) {
 
 fn Relay.back_out(edit self, edit tx: Tx, cause: Cause, take culprits: List<Culprit>) {
   claim every id: SessionId { keeps(old @sessions, @sessions, id) }
-  claim @route.switch is none and @route.active == old @route.active
+  claim @route.switch is none and @route.active == old @route.active and holds_nothing(@sessions)
+  claim @summary is some(ended)
+    and ended.switch == old @route.switch
+    and ended.conclusion == :backed_out(cause, old culprits)
 
   switch = copy @route.switch else panic("a switch is running")
   abandoned = abandon_all(edit @sessions)
@@ -257,10 +301,17 @@ fn abandon_all(edit sessions: Sessions) -> List<SessionId> {
 }
 
 fn Relay.resume(edit self, edit tx: Tx, take summary: Summary) {
+  proved require @route.switch is none
+  claim holds_nothing(@sessions) and @summary == old summary
   claim every id: SessionId { keeps(old @sessions, @sessions, id) }
   claim identical(@route, old @route)
 
-  for id in @sessions.keys_where((_, session) => session.stage is :held(_)).sorted() {
+  held = held_ids(@sessions)
+  for at, id in held {
+    invariant every other: SessionId {
+      if @sessions.get(other)?.stage is some(:held(_)) { held[at..].has(other) }
+    }
+
     invariant every other: SessionId { keeps(old @sessions, @sessions, other) }
     invariant identical(@route, old @route)
 
