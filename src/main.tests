@@ -147,6 +147,22 @@ test "a stranger can't send a large frame" {
   })
 }
 
+test "a stranger may be silent for 30 seconds, and a peer that has signed in for any time" {
+  with_sessions(() => {
+    connect_to("stranger", each(client_port, worker_port, admin_port))
+    expect receive("stranger").is_empty()
+    wait(29s)
+    expect receive("stranger").is_empty()
+    wait(1s)
+    reply = write_bytes("stranger", "", 1s)
+    expect reply.contains("timed-out") and reply.is_closed()
+
+    wait(2h)
+    ask("ann", "QUERY x", "OK committed")
+    expect command("STATUS").ends_with("OK sessions 2\n")
+  })
+}
+
 test "an administrator's typing mistake doesn't close the connection" {
   with_relay(() => {
     expect command("STATSU") == "ERR bad-command\n"
@@ -225,6 +241,25 @@ test "a request whose worker is lost is never sent again" {
 
     expect send_hello("old") == ["WELCOME old", "ACTIVE"]
     expect receive("new").is_empty()
+  })
+}
+
+test "a frame that's one byte too large ends its connection, even a worker's" {
+  with_sessions(() => {
+    expect exchange("ann", u32((1 << 20) + 1).be_bytes()) == ["BYE too-long", "(closed)"]
+    expect exchange("old", u32((1 << 20) + 129).be_bytes())
+      == ["CLOSE 1", "BYE too-long", "(closed)"]
+    expect receive("bob") == ["BYE worker-lost", "(closed)"]
+  })
+}
+
+test "a worker that stops reading is lost after 30 seconds" {
+  with_sessions(() => {
+    expect send("ann", "QUERY {"x".repeat(500_000)}").is_empty()
+    wait(29s)
+    expect receive("ann").is_empty()
+    wait(2s)
+    for client in ["ann", "bob"] { expect receive(client) == ["BYE worker-lost", "(closed)"] }
   })
 }
 
@@ -415,12 +450,32 @@ test "another administrator can watch a switch and cancel it" {
 
 test "a pause keeps its time limit after its administrator has gone" {
   with_sessions(() => {
+    since = checkpoint()
     expect command("SWITCH new") == "" and send("ann", "QUERY held").is_empty()
     close("admin")
     wait(4s)
     expect receive("old") == ["MARK 1"]
     wait(1s)
     expect receive("old") == ["REQUEST 1 2 QUERY held"]
+    expect since.was_logged("ERR backed-out timed-out while marking")
+  })
+}
+
+test "the time limit covers the whole pause, and doesn't start again with each phase" {
+  with_sessions(() => {
+    ask("ann", "BEGIN", "OK open")
+    expect command("SWITCH new") == "" and send("ann", "COMMIT").is_empty()
+    wait(2s)
+    expect send("old", "REPLY 1 3 OK committed") == ["REQUEST 1 3 COMMIT", "MARK 1"]
+    expect send("old", "MARKED 1 40").is_empty()
+    wait(2s)
+    expect send("new", "POSITION 40").size == 3 and verdict() == ""
+    wait(1s)
+    expect verdict().lines() == [
+      "session 1 ann replaying OPEN",
+      "session 2 bob replaying OPEN",
+      "ERR backed-out timed-out while restoring",
+    ]
   })
 }
 
@@ -509,6 +564,28 @@ test "a shutdown waits for the requests that are running, but not for an idle cl
     expect receive("idle") == ["WELCOME 3", "BYE shutting-down", "(closed)"]
     expect since.exit_codes() == [0]
     expect checkpoint().at - since.at < 8000
+  })
+}
+
+test "a shutdown gives up on a request within 10 seconds" {
+  with_sessions(() => {
+    expect send("ann", "QUERY stuck").is_empty()
+    since = checkpoint()
+    send_sigterm()
+    expect since.exit_codes() == [0]
+    expect 9000 <= checkpoint().at - since.at <= 10_000
+  })
+}
+
+test "a shutdown in a pause backs the switch out, and drops the requests that it held" {
+  with_sessions(() => {
+    expect command("SWITCH new 600000") == "" and send("ann", "QUERY held").is_empty()
+    since = checkpoint()
+    send_sigterm()
+    expect since.exit_codes() == [0]
+    expect verdict() == "worker old has not marked\nERR backed-out timed-out while marking"
+    expect receive("old") == ["MARK 1", "BYE shutting-down", "(closed)"]
+    for peer in ["new", "ann"] { expect receive(peer) == ["BYE shutting-down", "(closed)"] }
   })
 }
 
