@@ -1,5 +1,5 @@
 // What an administrator is told.
-import ./protocol { Position, Request }
+import ./protocol { Name, Payload, Position, Request }
 import ./relay { Culprit, Relay, Summary }
 import ./route { Switch }
 
@@ -75,6 +75,17 @@ fn replay_words(request: Request) -> Text {
     :set(name, _) => "SET {name}"
     :prepare(name, _) => "PREPARE {name}"
     else => panic("nothing else is replayed")
+  }
+}
+
+// What an administrator is told of a replayed request doesn't depend on its payload.
+pub proof fn payloads_are_hidden(name: Name, one: Payload, other: Payload) {
+  claim if replay_words(:set(name, one)) returns words {
+    if replay_words(:set(name, other)) returns other_words { words == other_words }
+  }
+
+  claim if replay_words(:prepare(name, one)) returns words {
+    if replay_words(:prepare(name, other)) returns other_words { words == other_words }
   }
 }
 

@@ -544,6 +544,54 @@ test "nothing that a third worker says counts in a switch" {
   })
 }
 
+// ## Keeping secrets
+
+// Has a switch back out over a request of Ann's, and returns all that the others learn from it:
+// Bob, the third worker, the administrators and the log.
+fn seen_by_others(verb: Str, secret: Str, is_refused: Bool) -> List<Text> {
+  var seen = List<Text>()
+  with_sessions(() => {
+    since = checkpoint()
+    dial_in("spare")
+    sign_in_admin("second")
+    ask("ann", "{verb} key {secret}", "OK committed {secret}")
+    expect command("SWITCH new") == "" and catch_up().size == 2
+    expect send("new", "REPLY 1 3 OK committed") == ["REQUEST 1 4 {verb} key {secret}"]
+    seen.push(command("STATUS", "second"))
+    if is_refused { _ = send("new", "REPLY 1 4 ERR rolled-back {secret}") }
+    wait(5s)
+    seen.push(verdict())
+    expect send("ann", "{secret}") == ["BYE bad-frame", "(closed)"]
+    seen += receive("bob") + receive("spare")
+
+    // The simulated network's delays differ from run to run, and so does the length of the pause.
+    seen += since.log_lines().map(line => copy line.cut_text(" paused-ms").0)
+  })
+
+  seen
+}
+
+test "what the others see doesn't depend on a client's values, or on the replies to it" {
+  (verb, is_refused) = (each("SET", "PREPARE"), each(true, false))
+  seen = seen_by_others(verb, "hunter2", is_refused)
+  expect seen[0].contains("session 1 ann replaying {verb} key\n")
+  expect seen == seen_by_others(verb, "another secret\nOK", is_refused)
+}
+
+test "no token is logged, whether or not it's accepted" {
+  with_relay(() => {
+    since = checkpoint()
+    dial_in("old")
+    connect_to("peer", each(client_port, worker_port))
+    _ = send("peer", "HELLO {token(each("ann", "old", "nobody"))}")
+
+    sign_in_admin("second")
+    expect command("HELLO {token("dba")}", "second") == "ERR bad-command\n"
+    expect command("SWITCH {token("dba")}") == "ERR no-such-worker\n"
+    expect since.was_logged("worker old joined") and not since.was_logged(token(""))
+  })
+}
+
 // ## Shutting down
 
 test "a shutdown waits for the requests that are running, but not for an idle client" {
