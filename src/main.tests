@@ -244,6 +244,35 @@ test "a request whose worker is lost is never sent again" {
   })
 }
 
+test "a client gets its last reply, even if its session ends right behind it" {
+  (frame, reason) = each(("ENDED 1", "ended-by-worker"), ("nonsense", "worker-lost"))
+  with_sessions(() => {
+    expect send("ann", "COMMIT").is_empty()
+    _ = exchange("old", frames.frame("REPLY 1 2 OK committed") + frames.frame(frame))
+    expect receive("ann") == ["OK committed", "BYE {reason}", "(closed)"]
+  })
+}
+
+test "a client that's waiting for its WELCOME is told if the worker is lost" {
+  with_sessions(() => {
+    expect send("late", "HELLO {token("ann")}").is_empty()
+    close("old")
+    expect receive("late") == ["BYE worker-lost", "(closed)"]
+  })
+}
+
+test "a client that stops partway through a frame is dropped, and no longer holds up a switch" {
+  with_sessions(() => {
+    ask("ann", "BEGIN", "OK open")
+    expect exchange("ann", frames.frame("COMMIT")[..7]).is_empty()
+    expect command("SWITCH new 60000") == ""
+    wait(29s)
+    expect receive("old").is_empty()
+    wait(2s)
+    expect receive("old") == ["CLOSE 1", "MARK 1"]
+  })
+}
+
 test "a frame that's one byte too large ends its connection, even a worker's" {
   with_sessions(() => {
     expect exchange("ann", u32((1 << 20) + 1).be_bytes()) == ["BYE too-long", "(closed)"]
@@ -445,6 +474,18 @@ test "another administrator can watch a switch and cancel it" {
     expect command("CANCEL", "second") == "OK\n"
     expect verdict() == "session 2 bob in-transaction\nERR backed-out canceled while parking"
     ask("ann", "QUERY x", "OK committed")
+  })
+}
+
+test "large requests that are let go together are each sent once" {
+  text = "x".repeat(each(40_000, 70_000))
+  with_sessions(() => {
+    expect command("SWITCH new") == "" and receive("old") == ["MARK 1"]
+    for client in ["ann", "bob"] { expect send(client, "QUERY {text}").is_empty() }
+    expect send("late", "HELLO {token("ann")}").is_empty()
+    close("new")
+    expect receive("old")
+      == ["REQUEST 1 2 QUERY {text}", "REQUEST 2 2 QUERY {text}", "REQUEST 3 1 OPEN ann"]
   })
 }
 

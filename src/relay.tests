@@ -483,3 +483,14 @@ test "a switch can't begin until the last one's summary has been taken, which ha
   expect relay.end_switch(edit tx, first) is none
   expect relay.end_switch(edit tx, second)?.switch.number == second
 }
+
+test "orders come out once each and in order, however many batches that takes" {
+  var relay = World.new(0).relay, tx = Tx.for_test()
+  count = each(255, 256, 257, 600)
+  for _ in 0..count { _ = relay.add_client(edit tx, "app") }
+
+  var orders = List<Order>()
+  while relay.has_orders("a") { orders.append(relay.take_orders("a")) }
+
+  expect orders == List.filled_by(count, index => Order.request(u64(index + 1), 1, :open("app")))
+}

@@ -1,6 +1,6 @@
 // Switches the built relay under load, over real sockets. Hundreds of clients run transactions
 // throughout, some send the largest frames, and one has the largest setup. Then it does so with
-// memory short.
+// memory short, and with more clients than it has room for.
 import error
 import exec
 import net
@@ -148,6 +148,24 @@ fn full_memory(port: Int) {
   switch_under_load(port, clients, large_count: 40)
 }
 
+// The relay takes about one client for each 6 MB, and none of them is pushed out by a later one.
+fn too_many_clients(port: Int, memory: Int) {
+  var clients = List<(Peer, Int)>()
+  for _ in 0..100 {
+    var peer = connect(port)
+    greeting = peer.ask("HELLO {token("app")}")
+    if greeting.starts_with("WELCOME") {
+      clients.push((peer, 0))
+    } else if greeting != "BYE full" {
+      panic("a client was told {greeting}")
+    }
+  }
+
+  count = clients.size
+  if not (memory / 8_000_000 <= count <= memory / 5_000_000) { panic("it took {count} clients") }
+  switch_under_load(port, clients, large_count: count)
+}
+
 // Starts the relay and both workers, and stops them after `scene`.
 fn with_relay(
   port: Int,
@@ -186,4 +204,5 @@ fn main() {
   port = Int(settings.port("PORT") else panic("PORT isn't set"))
   with_relay(port, memory: 4 << 30, () => many_clients(port))
   with_relay(port, memory: 256 << 20, () => full_memory(port))
+  with_relay(port, memory: 256 << 20, () => too_many_clients(port, 256 << 20))
 }
