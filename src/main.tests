@@ -247,9 +247,14 @@ test "a request whose worker is lost is never sent again" {
 test "a client gets its last reply, even if its session ends right behind it" {
   (frame, reason) = each(("ENDED 1", "ended-by-worker"), ("nonsense", "worker-lost"))
   with_sessions(() => {
-    expect send("ann", "COMMIT").is_empty()
-    _ = exchange("old", frames.frame("REPLY 1 2 OK committed") + frames.frame(frame))
-    expect receive("ann") == ["OK committed", "BYE {reason}", "(closed)"]
+    // Ann isn't reading, so her connection is stuck writing until both are in her mailbox.
+    rows = "OK open {"x".repeat(40_000)}"
+    expect exchange("ann", ["BEGIN", "QUERY", "COMMIT"].flat_map(body => frames.frame(body)))
+      .is_empty()
+    _ = send("old", "REPLY 1 2 {rows}")
+    expect send("old", "REPLY 1 3 {rows}") == ["REQUEST 1 4 COMMIT"]
+    _ = exchange("old", frames.frame("REPLY 1 4 OK committed") + frames.frame(frame))
+    expect receive("ann") == [rows, rows, "OK committed", "BYE {reason}", "(closed)"]
   })
 }
 
