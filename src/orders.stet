@@ -16,8 +16,10 @@ spec fn Relay.may_send(self, worker: Str, order: Order) -> Bool {
 
     :reach(goal) => @route.switch is some(switch) and switch.to == worker and switch.goal == goal
 
+    // **No request is sent twice.** Its session gives it one number, which can't be sent again.
     :request(id, number, request) => @sessions.get(id) is some(session)
       and number == session.last_number
+      and number > (@highest_sent.get(id) else 0)
       and (@may_run(worker, session, request) or @may_replay(worker, session, request))
 
     // A session that's in use, or being replayed, is never closed there.

@@ -41,6 +41,7 @@ pub type Relay {
   awaited: Table<SessionId, ()> = Table(),  // the sessions that the switch is waiting for
   mailboxes: Table<SessionId, Mail> = Table(),
   last_session: SessionId = 0,
+  highest_sent: ProofOnly<SpecMap<SessionId, RequestNumber>> = proof_only(SpecMap()),
 }
   // **A switch moves every session or none.** They're all on the active worker, at all times.
   claim every id: SessionId {
@@ -75,7 +76,13 @@ pub type Relay {
     every id: SessionId { keeps(old @sessions, @sessions, id) }
   }
 
-  claim every id: SessionId { id <= @last_session or not @sessions.has(id) }
+  // Neither an id nor a request's number is used again.
+  claim every id: SessionId {
+    id <= @last_session or not (@sessions.has(id) or @highest_sent.has(id))
+  }
+  claim every id: SessionId {
+    if @sessions.get(id) is some(session) { (@highest_sent.get(id) else 0) <= session.last_number }
+  }
 
   // **No switch before the new worker has caught up.** Only `handle_report` changes the two
   // positions, and it makes the same claim of them as the report leaves them.
@@ -120,6 +127,10 @@ pub fn mail_for(id: SessionId) -> tasks.Notify { mail_added.derive(Int(id)) }
 // This has to stay the only function that adds to an outbox.
 fn Relay.order(edit self, edit tx: Tx, worker: Str, take order: Order) {
   proved require @may_send(worker, order)
+
+  if order is :request(id, number, _) {
+    @highest_sent = proof_only(@highest_sent.with_entry(id, number))
+  }
 
   @workers.at_to_edit(worker).outbox.push_back(order)
   tx.wake_all(orders_for(worker))

@@ -62,6 +62,11 @@ pub type Session {
   // A late reply can't pass for the answer to a later request.
   claim every method { @last_number >= old @last_number }
 
+  // A request keeps its number until it's answered.
+  claim every pub method {
+    if old @stage is :sent(_) { @last_number == old @last_number }
+  }
+
   // **No request is sent twice.** Only `accept` leaves a request to be sent, and `dispatch` uses it
   // up.
   claim every method except [accept] {
@@ -89,6 +94,7 @@ pub fn Session.is_busy(self) -> Bool { @is_in_transaction or @stage is :sent(_) 
 // Whether the client has lost nothing since `before`. A held request may have been sent meanwhile.
 pub spec fn Session.carries_on(self, before: Session) -> Bool {
   (@user, @is_open, @is_in_transaction) == (before.user, before.is_open, before.is_in_transaction)
+    and @last_number >= before.last_number
     and identical(@setup, before.setup)
     and match before.stage {
       :idle => true

@@ -147,8 +147,16 @@ fn has_any(ids: Table<SessionId, ()>) -> Bool {
   ids.any((_, _) => true)
 }
 
+spec fn is_same_but_for_phase(before: Route, after: Route) -> Bool {
+  after.active == before.active
+    and before.switch is some(was)
+    and after.switch is some(now)
+    and now == Switch { ..was, phase: now.phase }
+}
+
 fn Relay.ask_for_mark(edit self, edit tx: Tx) {
   proved require @may_leave(:parking)
+  claim is_same_but_for_phase(old @route, @route)
 
   switch = copy @route.switch else panic("a switch is running")
   if @route.advance() { @order(edit tx, switch.from, :mark(switch.number)) }
@@ -166,6 +174,7 @@ fn Relay.record_progress(edit self, edit tx: Tx, change: fn(edit Route)) {
 
 fn Relay.begin_restores(edit self, edit tx: Tx) {
   proved require @may_leave(:catching_up)
+  claim is_same_but_for_phase(old @route, @route)
   claim every id: SessionId { keeps(old @sessions, @sessions, id) }
 
   switch = copy @route.switch else panic("a switch is running")
@@ -197,6 +206,12 @@ fn Relay.continue_restore(edit self, edit tx: Tx, id: SessionId, reply: Reply) {
 // The old worker has kept every session until now, so that the switch could back out.
 fn Relay.complete(edit self, edit tx: Tx) {
   proved require @may_leave(:restoring)
+  claim identical(@route, old @route)
+    or (old @route.switch is some(ended)
+      and @route.switch is none
+      and @route.active == ended.to
+      and has_reached(ended.goal, ended.reached))
+
   claim every id: SessionId { keeps(old @sessions, @sessions, id) }
 
   switch = copy @route.switch else panic("a switch is running")
