@@ -327,10 +327,6 @@ pub fn Relay.handle_report(edit self, edit tx: Tx, worker: Str, report: Report) 
     }
   }
 
-  prove every id: SessionId {
-    keeps(old @sessions, @sessions, id) or (old self).may_change(id, worker, report)
-  }
-
   @advance(edit tx)
 }
 

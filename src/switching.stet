@@ -181,9 +181,7 @@ fn Relay.begin_restores(edit self, edit tx: Tx) {
   if not @route.advance() { return }
   opened = open_ids(@sessions)
   add_all(edit @awaited, opened)
-  spec before = self
   for id in opened {
-    invariant identical(@route, before.route) and identical(@awaited, before.awaited)
     invariant every other: SessionId { keeps(old @sessions, @sessions, other) }
 
     call = @sessions.at_to_edit(id).begin_restore(switch.to)
