@@ -360,6 +360,17 @@ test "a switch waits for the transaction and the new worker, replays the setup a
   })
 }
 
+test "a finished replay still waits, if the old worker has since reported a higher position" {
+  with_sessions(() => {
+    expect command("SWITCH new") == "" and catch_up().size == 2
+    expect send("old", "POSITION 41").is_empty()
+    expect send("new", "REPLY 1 2 OK committed") == ["REACH 41"]
+    expect send("new", "REPLY 2 2 OK committed").is_empty() and receive("old").is_empty()
+    expect send("new", "POSITION 41") == ["ACTIVE"]
+    expect verdict() == "OK switched to new sessions 2 replayed 0"
+  })
+}
+
 test "a switch waits for the request of a client that has left, since it may commit" {
   with_sessions(() => {
     expect send("ann", "QUERY pay").is_empty()

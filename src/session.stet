@@ -234,6 +234,7 @@ spec fn Session.has_replayed(self, worker: Str, request: Request) -> Bool {
 
 pub fn Session.move_to(edit self, worker: Str) {
   require @is_ready_for(worker)
+  claim @worker == worker and @restore is none
 
   // **Nothing is left behind.** The worker has accepted the session, and each of its settings and
   // statements as the client sees them.
