@@ -10,9 +10,7 @@ spec fn Relay.may_send(self, worker: Str, order: Order) -> Bool {
     // **The mark is only asked for once every session is parked.**
     :mark(number) => @route.switch is some(switch)
       and (switch.from[..], switch.number, switch.phase) == (worker, number, :marking)
-      and every id: SessionId {
-        not (@sessions.get(id) is some(session) and session.is_busy())
-      }
+      and every id: SessionId { not may_commit(@sessions, id) }
 
     :reach(goal) => @route.switch is some(switch) and switch.to == worker and switch.goal == goal
 
@@ -26,6 +24,11 @@ spec fn Relay.may_send(self, worker: Str, order: Order) -> Bool {
     :close(id) => not (@sessions.get(id) is some(session)
       and (session.worker == worker or session.restore?.worker == worker))
   }
+}
+
+// This doesn't call `Session.is_busy`, so that a slip there can't change what's claimed.
+spec fn may_commit(sessions: Sessions, id: SessionId) -> Bool {
+  sessions.get(id) is some(session) and (session.is_in_transaction or session.stage is :sent(_))
 }
 
 // A client's request goes to the active worker. In a pause it has to be part of an open

@@ -90,6 +90,11 @@ pub type Relay {
     follows(old @route, @route, old @route.switch?.goal, old @route.switch?.reached)
   }
 
+  // Nothing but these four can back a switch out.
+  claim every pub method except [cancel_switch, end_switch, remove_worker, handle_report] {
+    if old @route.switch is some(switch) { @route.switch is not none or @route.active == switch.to }
+  }
+
 // Whether a switch that's still running has these positions, and one that has changed the active
 // worker was allowed to by them.
 spec fn follows(before: Route, after: Route, goal: Position?, reached: Position?) -> Bool {
@@ -241,6 +246,7 @@ fn Relay.end(edit self, edit tx: Tx, id: SessionId, ending: Ending) {
 }
 
 fn Relay.pass_reply(edit self, edit tx: Tx, id: SessionId, reply: Reply) {
+  claim if (old self).has_client(id) { @sessions.has(id) }
   claim every other: SessionId { other == id or keeps(old @sessions, @sessions, other) }
 
   @sessions.at_to_edit(id).record_reply(reply)
@@ -287,6 +293,8 @@ pub fn Relay.handle_report(edit self, edit tx: Tx, worker: Str, report: Report) 
     keeps(old @sessions, @sessions, id) or (old self).may_change(id, worker, report)
   }
 
+  claim if report is :reply(id, _, _) and (old self).has_client(id) { @sessions.has(id) }
+
   claim if old @route.switch is some(switch) {
     (goal, reached) = positions_after(switch, worker, report)
     follows(old @route, @route, goal, reached)
@@ -329,6 +337,8 @@ pub fn Relay.handle_report(edit self, edit tx: Tx, worker: Str, report: Report) 
 
   @advance(edit tx)
 }
+
+spec fn Relay.has_client(self, id: SessionId) -> Bool { @sessions.has(id) and @mailboxes.has(id) }
 
 // A session only changes when the active worker ends it, or answers the request that it's running.
 spec fn Relay.may_change(self, id: SessionId, worker: Str, report: Report) -> Bool {
@@ -384,6 +394,7 @@ fn Relay.handle_reply(
   number: RequestNumber,
   reply: Reply,
 ) {
+  claim if (old self).has_client(id) { @sessions.has(id) }
   claim is_same_or_refused(old @route, @route, worker)
   claim every other: SessionId {
     keeps(old @sessions, @sessions, other)

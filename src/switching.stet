@@ -85,7 +85,7 @@ spec fn holds_nothing(sessions: Sessions) -> Bool {
 
 spec fn names_all_busy(culprits: [Culprit], sessions: Sessions) -> Bool {
   every id: SessionId {
-    if sessions.get(id) is some(session) and session.is_busy() {
+    if may_commit(sessions, id) {
       any culprit in culprits { culprit.id == id }
     }
   }
