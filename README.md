@@ -96,16 +96,29 @@ A switch that backs out answers like this:
 
 ## What's proved, and what's tested
 
-These are proved, about one session and about the choice of worker:
-- A session can't change workers while it has a transaction open or a request running, and it's only replayed between transactions.
-- A session gives out each of its client's requests at most once, for its own worker. In a pause it does so only inside a transaction.
-- The settings to be replayed change only at a commit, and a rollback leaves nothing for a later commit to pick up. A replay has one step for each committed setting and each statement, and no others.
-- The active worker changes only if the new one's latest report has reached the old one's mark for this switch, and any higher position that the old one has reported since.
+These are proved of the relay's state, for any number of sessions and workers, and any order of requests, reports and commands. The numbers are those of the rules in NOTES.md.
+- **A transaction isn't split (1).** A session can't change workers while it has a transaction open or a request running, and its client's requests only go to the active worker.
+- **No request is sent twice (2).** A session gives out each request at most once, under one number, and no number is queued twice for a session.
+- **A rollback's settings aren't replayed (3).** The settings to be replayed change only at a commit, and a rollback leaves nothing for a later commit to pick up.
+- **The new worker catches up first (4).** `MARK` is only sent when no session has a transaction open or a request running, even a request whose client has left. In a pause, only an open transaction's requests are sent, and none from `MARK` until the pause ends. The new worker isn't asked to open a session, and doesn't become active, unless its latest `POSITION` in this switch has reached the old one's mark, and any higher `POSITION` that the old one has sent since.
+- **The setup arrives whole (5).** A commit keeps every setting that the worker accepted in its transaction. A replay opens the session, and then has one step for each committed setting and each statement, and no others. A session only moves once the new worker has answered each of those with `OK committed`.
+- **Backing out resumes (6).** When a switch is timed out, the old worker stays active, no request is left held, and every session that was in a transaction or running a request is named.
+- **A switch moves every session or none,** and loses none. A session only ends when its client leaves, or its own worker ends it or is lost, and it's never closed on a worker that it's using. A third worker can't back a switch out or change its positions.
+- A reply goes to no client but its own, unchanged. A `setup-full` refusal says whether a transaction is open, and never says `committed`. The words that name a replayed request for an administrator don't depend on its payload.
 
-That a session's replay has finished before it moves is checked on every move.
+The proofs stop here:
+- They begin at a parsed message, and end where an order joins a worker's outbox (`Relay.order`) or a reply is put in a client's mailbox. Parsing, taking things out of those and writing them to the right socket are only tested.
+- They take the workers at their word, as described under Workers.
+- They say what can't happen. That a request is sent and answered at all, and that a switch finishes once nothing holds it up, are only tested.
+- They cover changes that don't panic. One that does is dropped, and ends the connection that made it.
 
-The rest is only tested. That includes the code that joins those parts and puts their frames on the wire, asking for the mark only once every session is parked, the time limit, backing out and who is named, parsing, sign-in and shutdown. src/relay.tests checks the rules in NOTES.md against model clients and databases in random orders, src/main.tests runs the whole relay on a simulated network, and test/load.stet switches the built one with 400 clients, the largest frames and setup, and memory short.
+That a client has one request at a time, and none before its session is open, is checked on every request.
+
+The rest is only tested: that the time limit is kept, the other ways of backing out and who is named in them, that nobody is named wrongly, the limits on sizes, memory and silence, sign-in, shutdown, and that values and tokens stay out of the log.
+- src/relay.tests checks the rules against model clients and three model databases, in random orders, with lost workers, dropped sessions and refused replays.
+- src/main.tests runs the whole relay on a simulated network.
+- test/load.stet switches the built one with 400 clients, the largest frames and setup, memory short, and more clients than it has room for.
 
 ## The code
 
-main.stet starts three listeners, whose connections are in clients.stet, workers.stet and admin.stet. They share the state in relay.stet, and switching.stet has the steps of a switch. The proved rules are in session.stet, setup.stet and route.stet.
+main.stet starts three listeners, whose connections are in clients.stet, workers.stet and admin.stet. They share the state in relay.stet, which has the claims about all the sessions together. switching.stet has the steps of a switch, and orders.stet says when a worker may be sent each order. The rules of one session, its setup and the choice of worker are in session.stet, setup.stet and route.stet.
