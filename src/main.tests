@@ -672,6 +672,20 @@ test "a shutdown waits for the requests that are running, but not for an idle cl
   })
 }
 
+test "a shutdown doesn't send the request that's waiting behind a running one" {
+  with_sessions(() => {
+    ask("ann", "BEGIN", "OK open")
+    expect exchange("ann", frames.frame("QUERY pay") + frames.frame("COMMIT")).is_empty()
+    expect receive("old") == ["REQUEST 1 3 QUERY pay"]
+    _ = tasks.all(send_sigterm, () => {
+      wait(1s)
+      orders = send("old", "REPLY 1 3 OK open") + receive("old")
+      expect not orders.has("REQUEST 1 4 COMMIT")
+      expect receive("ann") == ["OK open", "BYE shutting-down", "(closed)"]
+    })
+  })
+}
+
 test "a shutdown gives up on a request within 10 seconds" {
   with_sessions(() => {
     expect send("ann", "QUERY stuck").is_empty()
