@@ -1,4 +1,5 @@
 // These tests run the real main on a simulated network and clock, and play all of its peers.
+import random
 import tasks
 import server/scenarios {
   checkpoint, close, connect_to, send_sigterm, wait, write_bytes, write_bytes_until,
@@ -705,6 +706,94 @@ test "a shutdown in a pause backs the switch out, and drops the requests that it
     expect verdict() == "worker old has not marked\nERR backed-out timed-out while marking"
     expect receive("old") == ["MARK 1", "BYE shutting-down", "(closed)"]
     for peer in ["new", "ann"] { expect receive(peer) == ["BYE shutting-down", "(closed)"] }
+  })
+}
+
+// Ann, Bob, both workers and the administrator, who act in a random order.
+data Peers {
+  rng: random.Rng,
+  queries: Int = 0,
+  unsent: Map<Text, List<u8>> = Map(),  // what each worker has yet to write
+  received: Map<Text, List<Text>> = Map(),
+}
+
+fn Peers.is_closed(self, name: Str) -> Bool { @received.get(name)?.has("(closed)") == true }
+
+// A worker answers whatever comes back, and echoes a query.
+fn Peers.write(edit self, name: Str, bytes: [u8]) {
+  if @is_closed(name) { return }
+  for frame in exchange(name, bytes) {
+    @received.get_or_insert(name, []).push(frame)
+    report = match frame.words().list() {
+      ["REQUEST", session, number, _, text] => "REPLY {session} {number} OK committed {text}"
+      ["MARK", number] => "MARKED {number} 9"
+      ["REACH", position] => "POSITION {position}"
+      else => continue
+    }
+
+    @unsent.get_or_insert(name, []).extend(frames.frame(report))
+  }
+}
+
+// This may stop anywhere in a frame.
+fn Peers.report(edit self, worker: Str, max_size: Size) {
+  edit unsent = @unsent.get_or_insert(worker, [])
+  size = min(max_size, unsent.size)
+  bytes = copy unsent[..size]
+  unsent.remove_range(0, size)
+  @write(worker, bytes)
+}
+
+fn Peers.step(edit self) {
+  worker = if @rng.below(3) == 0 { "new" } else { "old" }
+  match @rng.below(10) {
+    0..=2 => {
+      var bytes = List<u8>()
+      for _ in 0..=@rng.below(3) {
+        @queries += 1
+        bytes.extend(frames.frame("QUERY q{@queries}"))
+      }
+
+      @write(if @rng.below(2) == 0 { "ann" } else { "bob" }, bytes)
+    }
+    3 => _ = command("SWITCH new {1 + @rng.below(2000)}")
+    4 => @unsent.get_or_insert(worker, []).extend(frames.frame("POSITION 9"))
+    else => @report(worker, @rng.below(80))
+  }
+}
+
+// Takes a few more steps, and then lets the workers finish, well within a shutdown's 10 seconds.
+fn Peers.play_on(edit self) {
+  for _ in 0..@rng.below(10) { @step() }
+
+  for _ in 0..10 {
+    for worker in ["old", "new"] { @report(worker, 1000) }
+  }
+}
+
+// What follows `prefix`, in each frame with one that these peers were sent.
+fn Peers.words_after(self, prefix: Str, names: [Str]) -> List<Text> {
+  names
+    .flat_map(name => copy @received.get(name) else [])
+    .filter_map(frame => copy frame.cut_text(prefix).1)
+    .sorted()
+}
+
+test "whenever SIGTERM comes, each request that a worker was sent is answered" (seed: u64) {
+  with_sessions(() => {
+    since = checkpoint()
+    var peers = Peers { rng: random.new(seed) }
+    for _ in 0..peers.rng.below(15) { peers.step() }
+
+    _ = tasks.all(() => peers.play_on(), send_sigterm)
+    for client in ["ann", "bob"] { peers.write(client, []) }
+
+    expect peers.words_after("OK committed ", ["ann", "bob"])
+      == peers.words_after(" QUERY ", ["old", "new"])
+
+    // No worker has failed, so nobody is told that one has.
+    expect peers.words_after("BYE ", ["ann", "bob"]) == ["shutting-down", "shutting-down"]
+    expect not since.was_logged("worker-lost")
   })
 }
 
