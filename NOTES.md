@@ -26,4 +26,4 @@
 - A session may have 4,096 settings of 16 MiB in all, and as many statements. Past that, or when memory is short, a `SET` or a `PREPARE` gets `ERR` with the payload `setup-full`, and its transaction stays open.
 - The relay takes about one client for each 6 MB of its memory limit (`STET_MEMORY`, or else the machine's), and tells the rest `BYE full`.
 - A peer may be silent for 30 s before it signs in, and for any time between messages after that. A client that stalls for 30 s partway through a frame is disconnected.
-- SIGTERM gives running requests up to 10 s to be answered. Open transactions are then rolled back. A switch that's still waiting backs out as `timed-out`, and the requests that it held are dropped.
+- SIGTERM gives running requests up to 10 s to be answered, and no other request is sent, not even a `COMMIT`. Open transactions are then rolled back. A switch backs out at once as `shutting-down`, and the requests that it held are dropped.

@@ -103,7 +103,8 @@ These are proved of the relay's state, for any number of sessions and workers, a
 - **The new worker catches up first (4).** `MARK` is only sent when no session has a transaction open or a request running, even a request whose client has left. In a pause, only an open transaction's requests are sent, and none from `MARK` until the pause ends. The new worker isn't asked to open a session, and doesn't become active, unless its latest `POSITION` in this switch has reached the old one's mark, and any higher `POSITION` that the old one has sent since.
 - **The setup arrives whole (5).** A commit keeps every setting that the worker accepted in its transaction. A replay opens the session, and then has one step for each committed setting and each statement, and no others. A session only moves once the new worker has answered each of those with `OK committed`.
 - **Backing out resumes (6).** When a switch is timed out, the old worker stays active, no request is left held, and every session that was in a transaction or running a request is named.
-- **A switch moves every session or none,** and loses none. A session only ends when its client leaves, or its own worker ends it or is lost, and it's never closed on a worker that it's using. A third worker can't back a switch out or change its positions.
+- **A switch moves every session or none,** and loses none. A session only ends when its client leaves, its own worker ends it or is lost, or the relay shuts down, and it's never closed on a worker that it's using. A third worker can't back a switch out or change its positions.
+- Once a shutdown has begun, no request is sent and no switch runs.
 - A reply goes to no client but its own, unchanged. A `setup-full` refusal says whether a transaction is open, and never says `committed`. The words that name a replayed request for an administrator don't depend on its payload.
 
 The proofs stop here:
@@ -114,7 +115,7 @@ The proofs stop here:
 
 That a client has one request at a time, and none before its session is open, is checked on every request.
 
-The rest is only tested: that the time limit is kept, the other ways of backing out and who is named in them, that nobody is named wrongly, the limits on sizes, memory and silence, sign-in, shutdown, and that values and tokens stay out of the log.
+The rest is only tested: that the time limit is kept, the other ways of backing out and who is named in them, that nobody is named wrongly, the limits on sizes, memory and silence, sign-in, that SIGTERM begins a shutdown and waits for the replies that are owed, and that values and tokens stay out of the log.
 - src/relay.tests checks the rules against model clients and three model databases, in random orders, with lost workers, dropped sessions and refused replays.
 - src/main.tests runs the whole relay on a simulated network.
 - test/load.stet switches the built one with 400 clients, the largest frames and setup, memory short, and more clients than it has room for.

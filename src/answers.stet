@@ -16,7 +16,7 @@ pub fn status(relay: Relay) -> Text {
 
 pub fn summary(ended: Summary, pause: Duration) -> Text {
   details = match ended.conclusion {
-    :backed_out(:timed_out | :canceled, []) => late_worker_line(ended.switch)
+    :backed_out(:timed_out | :canceled | :shutting_down, []) => late_worker_line(ended.switch)
     :backed_out(_, culprits) => culprit_lines(culprits)
     :switched(_, _) => ""
   }
@@ -35,6 +35,7 @@ pub fn verdict(ended: Summary, pause: Duration) -> Text {
         :timed_out => "timed-out"
         :canceled => "canceled"
         :refused => "refused"
+        :shutting_down => "shutting-down"
         :worker_lost(name) => "worker-lost {name}"
       }
 

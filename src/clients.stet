@@ -5,6 +5,7 @@ import server/listener
 import ./frames
 import ./protocol { SessionId }
 import ./relay { Mail, Shared, mail_for }
+import ./route { Refusal }
 import ./sign_in
 
 pub const options: listener.Options = listener.Options {
@@ -28,15 +29,15 @@ pub fn handle_connection(edit connection: listener.Connection, tokens: config.To
   user = sign_in.check(edit connection, hello, tokens)
     else return connection.send(frames.goodbye("not-signed-in"))
   if not has_memory_to_grow() { fail listener.EndReason.full }
-  id = shared_state.change(Shared, (relay, tx) => relay.add_client(edit tx, user))
-    else return connection.send(frames.goodbye("no-worker"))
-
-  client = Client { id }
-  connection.send(frames.goodbye(serve(edit connection, client.id)))
+  reason = serve(edit connection, user) catch Refusal(refusal) { refusal.word }
+  connection.send(frames.goodbye(reason))
 }
 
 // Serves a session until the relay ends it, and returns the reason.
-fn serve(edit connection: listener.Connection, id: SessionId) -> Text {
+fn serve(edit connection: listener.Connection, user: Str) -> Text {
+  id = shared_state.change(Shared, (relay, tx) => relay.add_client(edit tx, user))
+    else return "no-worker"
+  _client = Client { id }
   opening = wait_for_mail(edit connection, id)
   if opening.reply is some(reply) {
     if not reply.is_ok { return "refused" }

@@ -3,6 +3,7 @@
 // Moves live client sessions from one database worker to another. README.md has the protocol.
 import cli
 import net
+import shared_state
 import tasks
 import server/config
 import server/listener
@@ -54,6 +55,12 @@ fn serve_admins(address: net.Address, tokens: config.Tokens) {
   if not has_listened { tasks.quit(1) }
 }
 
+fn shut_down_at_sigterm() {
+  if Signal.wait_for_term() is :stop {
+    shared_state.change(Shared, (relay, tx) => relay.shut_down(edit tx))
+  }
+}
+
 // The exit code is 2 for a bad setting, and 1 for any other failure.
 fn main() {
   options = cli.read<Options>("relay")
@@ -65,6 +72,7 @@ fn main() {
       () => serve_clients(options.clients, client_tokens),
       () => serve_workers(options.workers, worker_tokens),
       () => serve_admins(options.admin, admin_tokens),
+      shut_down_at_sigterm,
     )
   }
 }

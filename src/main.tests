@@ -687,6 +687,18 @@ test "a shutdown doesn't send the request that's waiting behind a running one" {
   })
 }
 
+test "a worker that's lost in a shutdown is only reported to a client that it owed a reply" {
+  with_sessions(() => {
+    expect send("ann", "COMMIT").is_empty() and receive("old") == ["REQUEST 1 2 COMMIT"]
+    _ = tasks.all(send_sigterm, () => {
+      wait(1s)
+      close("old")
+      expect receive("ann") == ["BYE worker-lost", "(closed)"]
+      expect receive("bob") == ["BYE shutting-down", "(closed)"]
+    })
+  })
+}
+
 test "a shutdown gives up on a request within 10 seconds" {
   with_sessions(() => {
     expect send("ann", "QUERY stuck").is_empty()
@@ -702,8 +714,8 @@ test "a shutdown in a pause backs the switch out, and drops the requests that it
     expect command("SWITCH new 600000") == "" and send("ann", "QUERY held").is_empty()
     since = checkpoint()
     send_sigterm()
-    expect since.exit_codes() == [0]
-    expect verdict() == "worker old has not marked\nERR backed-out timed-out while marking"
+    expect since.exit_codes() == [0] and checkpoint().at - since.at < 1000
+    expect verdict() == "worker old has not marked\nERR backed-out shutting-down while marking"
     expect receive("old") == ["MARK 1", "BYE shutting-down", "(closed)"]
     for peer in ["new", "ann"] { expect receive(peer) == ["BYE shutting-down", "(closed)"] }
   })

@@ -15,7 +15,9 @@ spec fn Relay.may_send(self, worker: Str, order: Order) -> Bool {
     :reach(goal) => @route.switch is some(switch) and switch.to == worker and switch.goal == goal
 
     // **No request is sent twice.** Its session gives it one number, which can't be sent again.
-    :request(id, number, request) => @sessions.get(id) is some(session)
+    // **None is sent in a shutdown,** which might not last until its reply.
+    :request(id, number, request) => not @is_shutting_down
+      and @sessions.get(id) is some(session)
       and number == session.last_number
       and number > (@highest_sent.get(id) else 0)
       and (@may_run(worker, session, request) or @may_replay(worker, session, request))

@@ -14,6 +14,7 @@ import ./session { Call, Session }
 const max_orders_per_batch = 256
 const order_added = tasks.Notify.new()
 const mail_added = tasks.Notify.new()
+pub const shutdown_began = tasks.Notify.new()
 pub const switch_ended = tasks.Notify.new()
 
 pub shared port Shared = SharedState<Relay>
@@ -26,6 +27,7 @@ pub type Sessions = Table<SessionId, Session>
 pub table Ending  | word: Str {
   worker_lost     | "worker-lost"
   ended_by_worker | "ended-by-worker"
+  shutting_down   | "shutting-down"
 }
 
 // What a client has yet to be told.
@@ -41,6 +43,7 @@ pub type Relay {
   awaited: Table<SessionId, ()> = Table(),  // the sessions that the switch is waiting for
   mailboxes: Table<SessionId, Mail> = Table(),
   last_session: SessionId = 0,
+  is_shutting_down: Bool = false,
   highest_sent: ProofOnly<SpecMap<SessionId, RequestNumber>> = proof_only(SpecMap()),
 }
   // **A switch moves every session or none.** They're all on the active worker, at all times.
@@ -71,8 +74,8 @@ pub type Relay {
   }
 
   // **No switch loses a session,** or changes its setup, its transaction or its request. Only a
-  // client's leaving, or its own worker, can do that, and those three methods say when.
-  claim every pub method except [remove_client, remove_worker, handle_report] {
+  // client's leaving, its own worker or a shutdown can do that, and those four methods say when.
+  claim every pub method except [remove_client, remove_worker, handle_report, shut_down] {
     every id: SessionId { keeps(old @sessions, @sessions, id) }
   }
 
@@ -90,10 +93,20 @@ pub type Relay {
     follows(old @route, @route, old @route.switch?.goal, old @route.switch?.reached)
   }
 
-  // Nothing but these four can back a switch out.
-  claim every pub method except [cancel_switch, end_switch, remove_worker, handle_report] {
+  // Nothing but these five can back a switch out.
+  claim every pub method except [
+    cancel_switch,
+    end_switch,
+    remove_worker,
+    handle_report,
+    shut_down,
+  ] {
     if old @route.switch is some(switch) { @route.switch is not none or @route.active == switch.to }
   }
+
+  // A shutdown is for good, and has no switch.
+  claim every pub method except [shut_down] { @is_shutting_down == old @is_shutting_down }
+  claim if @is_shutting_down { @route.switch is none }
 
 // Whether a switch that's still running has these positions, and one that has changed the active
 // worker was allowed to by them.
@@ -174,6 +187,7 @@ pub fn Relay.take_mail(edit self, id: SessionId) -> Mail {
 
 // Returns none if there's no worker to serve the client.
 pub fn Relay.add_client(edit self, edit tx: Tx, user: Str) -> SessionId? {
+  if @is_shutting_down { fail Refusal.shutting_down }
   worker = try @route.active
   if not @workers.has(worker) { return none }
   @last_session += 1
@@ -193,6 +207,8 @@ pub fn Relay.submit(edit self, edit tx: Tx, id: SessionId, request: Request, has
     is_open = relay.sessions.get(id)?.is_in_transaction == true
     to == id and not refusal.is_ok and refusal.outcome == if is_open { :open } else { :rolled_back }
   }
+
+  if @is_shutting_down { fail Refusal.shutting_down }
 
   // If the session has ended, its mailbox says why.
   edit session = @sessions.get_to_edit(id) else return
@@ -220,6 +236,8 @@ pub fn Relay.remove_client(edit self, edit tx: Tx, id: SessionId) {
 // ## Sessions
 
 fn Relay.dispatch(edit self, edit tx: Tx, id: SessionId) {
+  proved require not @is_shutting_down
+
   is_paused = @route.switch is not none
   if @sessions.at_to_edit(id).dispatch(is_paused) is some(call) { @send_call(edit tx, id, call) }
 }
@@ -237,7 +255,8 @@ fn Relay.remove_session(edit self, edit tx: Tx, id: SessionId) {
   if replaying_on is some(worker) { @order(edit tx, worker, :close(id)) }
 }
 
-// Ends a session that its worker no longer has. Its request, if any, is never sent again.
+// Ends a session that its worker no longer has, or is about to lose. Its request, if any, is never
+// sent again.
 fn Relay.end(edit self, edit tx: Tx, id: SessionId, ending: Ending) {
   @remove_session(edit tx, id)
   edit mail = @mailboxes.get_to_edit(id) else return
@@ -280,11 +299,10 @@ pub fn Relay.remove_worker(edit self, edit tx: Tx, name: Str) {
 
   @workers.remove(name)
   if @route.active != name { return }
-  for id in @sessions.keys() { @end(edit tx, id, :worker_lost) }
-}
-
-pub fn Relay.owes_replies(self, worker: Str) -> Bool {
-  @sessions.any((_, session) => session.worker == worker and session.stage is :sent(_))
+  for id in @sessions.keys() {
+    is_expected = @is_shutting_down and @sessions.at(id).stage is not :sent(_)
+    @end(edit tx, id, if is_expected { :shutting_down } else { :worker_lost })
+  }
 }
 
 // A report about a session that has gone, or one that isn't this worker's, is ignored.
@@ -417,4 +435,42 @@ pub fn Relay.start(edit self, edit tx: Tx, worker: Str) {
   @route.start(worker)
   @order(edit tx, worker, :active)
   tx.log_after_commit("worker {worker} is active")
+}
+
+// ## Shutting down
+
+// Lets the requests that are running finish, and sends no others.
+pub fn Relay.shut_down(edit self, edit tx: Tx) {
+  claim @is_shutting_down
+  claim every id: SessionId {
+    keeps(old @sessions, @sessions, id) or (old @sessions).get(id)?.stage is some(:held(_))
+  }
+
+  // This comes first, since backing out would send these sessions' requests.
+  for id in @sessions.keys() {
+    invariant every other: SessionId {
+      identical(@sessions.get(other), (old @sessions).get(other))
+        or (not @sessions.has(other) and (old @sessions).get(other)?.stage is some(:held(_)))
+    }
+
+    if @sessions.at(id).stage is :held(_) { @end(edit tx, id, :shutting_down) }
+  }
+
+  if @route.switch is not none { @back_out(edit tx, :shutting_down, @culprits()) }
+  @is_shutting_down = true
+  tx.wake_all(shutdown_began)
+}
+
+// Whether a shutdown may end this worker's connection.
+pub fn Relay.is_done_with(self, worker: Str) -> Bool {
+  // **No reply is cut off.** The worker owes none, and it won't be sent another request.
+  claim if result { @is_shutting_down }
+  claim every id: SessionId {
+    if result and @sessions.get(id) is some(session) and session.stage is :sent(_) {
+      worker != @route.active
+    }
+  }
+
+  @is_shutting_down
+    and not @sessions.any((_, session) => session.worker == worker and session.stage is :sent(_))
 }

@@ -23,7 +23,7 @@ pub fn Switch.has_caught_up(self) -> Bool {
   @goal is some(goal) and @reached is some(reached) and reached >= goal
 }
 
-// Why a command can't be carried out.
+// Why a command or a request can't be carried out.
 pub table Refusal | word: Str {
   no_such_worker  | "no-such-worker"
   already_started | "already-started"
@@ -32,6 +32,7 @@ pub table Refusal | word: Str {
   active_is_gone  | "active-worker-is-gone"
   busy            | "switch-in-progress"
   no_switch       | "no-switch"
+  shutting_down   | "shutting-down"
 }
 
 pub type Route {

@@ -2,7 +2,7 @@
 part of relay
 
 // Why a switch backed out.
-pub type Cause = timed_out | canceled | refused | worker_lost(Text)
+pub type Cause = timed_out | canceled | refused | shutting_down | worker_lost(Text)
 
 // How a session holds up a switch. The last three are about the replay on the new worker.
 pub type Holdup = in_transaction | running | replaying(Request) | refused(Request) | ended
@@ -15,6 +15,8 @@ pub type Conclusion = switched(sessions: Size, replayed: Size) | backed_out(Caus
 pub data Summary { switch: Switch, conclusion: Conclusion }
 
 pub fn Relay.begin_switch(edit self, edit tx: Tx, to: Str) -> SwitchNumber {
+  if @is_shutting_down { fail Refusal.shutting_down }
+
   // The last switch isn't over until its administrator has the summary.
   if @summary is not none { fail Refusal.busy }
   if not @workers.has(to) { fail Refusal.no_such_worker }
@@ -314,7 +316,7 @@ fn abandon_all(edit sessions: Sessions) -> List<SessionId> {
 }
 
 fn Relay.resume(edit self, edit tx: Tx, take summary: Summary) {
-  proved require @route.switch is none
+  proved require @route.switch is none and not @is_shutting_down
   claim holds_nothing(@sessions) and @summary == old summary
   claim every id: SessionId { keeps(old @sessions, @sessions, id) }
   claim identical(@route, old @route)

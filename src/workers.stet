@@ -6,7 +6,7 @@ import server/config
 import server/listener
 import ./frames
 import ./protocol
-import ./relay { Shared, orders_for }
+import ./relay { Shared, orders_for, shutdown_began }
 import ./sign_in
 
 const write_size = 64 << 10  // Small orders are joined into writes of about this size.
@@ -54,10 +54,12 @@ fn serve(edit connection: listener.Connection, take link: Link) -> Text {
   )
 }
 
+// This never calls `mark_idle`, which would let the listener end the connection while it owes
+// replies.
 fn read_reports(edit connection: listener.Connection, name: Str) -> Text {
   loop {
-    // A shutdown ends an idle connection at its next read, and clients may be waiting for replies.
-    if not (listener.is_draining() and owes_replies(name)) { connection.mark_idle() }
+    woken = connection.wait_for_input_or(shutdown_began, forever, () => is_done_with(name))
+    if woken is not :input { return "shutting-down" }
     body = frames.read(edit connection, protocol.max_report_size)
     report = protocol.parse_report(body) else return "bad-frame"
     shared_state.change(Shared, (relay, tx) => relay.handle_report(edit tx, name, report))
@@ -80,4 +82,4 @@ fn write_orders(socket: net.ConnId, name: Str) {
 
 fn has_orders(name: Str) -> Bool { shared_state.read(Shared, relay => relay.has_orders(name)) }
 
-fn owes_replies(name: Str) -> Bool { shared_state.read(Shared, relay => relay.owes_replies(name)) }
+fn is_done_with(name: Str) -> Bool { shared_state.read(Shared, relay => relay.is_done_with(name)) }
