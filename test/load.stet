@@ -1,6 +1,6 @@
 // Switches the built relay under load, over real sockets. Hundreds of clients run transactions
 // throughout, some send the largest frames, and one has the largest setup. Then it does so with
-// memory short, and with more clients than it has room for.
+// memory short, with more clients than it has room for, and with clients that are slow to read.
 import error
 import exec
 import net
@@ -148,8 +148,8 @@ fn full_memory(port: Int) {
   switch_under_load(port, clients, large_count: 40)
 }
 
-// The relay takes about one client for each 6 MB, and none of them is pushed out by a later one.
-fn too_many_clients(port: Int, memory: Int) {
+// Returns as many clients as the relay will take.
+fn fill_relay(port: Int) -> List<(Peer, Int)> {
   var clients = List<(Peer, Int)>()
   for _ in 0..100 {
     var peer = connect(port)
@@ -161,9 +161,43 @@ fn too_many_clients(port: Int, memory: Int) {
     }
   }
 
+  clients
+}
+
+// The relay takes about one client for each 6 MB, and none of them is pushed out by a later one.
+fn too_many_clients(port: Int, memory: Int) {
+  clients = fill_relay(port)
   count = clients.size
   if not (memory / 8_000_000 <= count <= memory / 5_000_000) { panic("it took {count} clients") }
   switch_under_load(port, clients, large_count: count)
+}
+
+// Sends more of the largest queries than the sockets can hold, and waits before it reads a reply.
+fn read_late(edit peer: Peer, delay: Duration) {
+  query = "QUERY {"x".repeat(max_frame_size - "QUERY ".size)}"
+  frame = concat([u32(query.size).be_bytes(), query])
+  socket = peer.socket.id()
+  _ = tasks.all(
+    () => {
+      _ = tasks.sleep(delay)
+      for _ in 0..10 {
+        reply = peer.receive()
+        if not reply.starts_with("OK") { panic("a query got {reply}") }
+      }
+    },
+    () => {
+      for _ in 0..10 { _ = Net.write(socket, frame) }
+    },
+  )
+}
+
+// Clients that are slow to read cost nobody their session, even with memory full.
+fn slow_readers(port: Int) {
+  var clients = fill_relay(port)
+  for edit client in clients { client.1 = fill_setup(edit client.0) }
+
+  tasks.each(edit clients, (index, client) => read_late(edit client.0, 1s + 100ms * index))
+  switch_under_load(port, clients, large_count: clients.size)
 }
 
 // Starts the relay and both workers, and stops them after `scene`.
@@ -205,4 +239,5 @@ fn main() {
   with_relay(port, memory: 4 << 30, () => many_clients(port))
   with_relay(port, memory: 256 << 20, () => full_memory(port))
   with_relay(port, memory: 256 << 20, () => too_many_clients(port, 256 << 20))
+  with_relay(port, memory: 64 << 20, () => slow_readers(port))
 }
