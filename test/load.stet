@@ -1,6 +1,6 @@
 // Switches the built relay under load, over real sockets. Hundreds of clients run transactions
 // throughout, some send the largest frames, and one has the largest setup. Then it does so with
-// memory short, with more clients than it has room for, and with clients that are slow to read.
+// memory short, with more clients than it has room for, and with clients that tie up all they can.
 import error
 import exec
 import net
@@ -64,8 +64,9 @@ fn run_worker(edit peer: Peer, name: Str) {
         if verb == "OPEN" { sessions[id] = Session {} }
         edit session = sessions[id]
         if verb == "SET" or verb == "PREPARE" { session.entries += 1 }
-        if verb == "BEGIN" or verb == "COMMIT" { session.is_in_transaction = verb == "BEGIN" }
-        outcome = if session.is_in_transaction { "open" } else { "committed" }
+        if verb is "BEGIN" | "COMMIT" | "ROLLBACK" { session.is_in_transaction = verb == "BEGIN" }
+        ending = if verb == "ROLLBACK" { "rolled-back" } else { "committed" }
+        outcome = if session.is_in_transaction { "open" } else { ending }
         payload: Text = frame.cut_text(" QUERY ").1 else "{name} {session.entries}"
         peer.send("REPLY {id} {number} OK {outcome} {payload}")
       }
@@ -191,12 +192,39 @@ fn read_late(edit peer: Peer, delay: Duration) {
   )
 }
 
-// Clients that are slow to read cost nobody their session, even with memory full.
-fn slow_readers(port: Int) {
-  var clients = fill_relay(port)
-  for edit client in clients { client.1 = fill_setup(edit client.0) }
+// Sets as many long names as will fit beside `fill_setup`'s, and returns how many.
+fn fill_names(edit peer: Peer) -> Int {
+  for entry in 0..max_entries - 16 {
+    if peer.ask("SET {entry.zero_pad(128)} x") == "ERR rolled-back setup-full" { return entry }
+  }
 
-  tasks.each(edit clients, (index, client) => read_late(edit client.0, 1s + 100ms * index))
+  max_entries - 16
+}
+
+// Nobody loses their session, even with memory full and every client making the relay hold all that
+// it can: a request that waits out a pause, a reply that isn't being read, and the settings that a
+// rollback would return to.
+fn hold_everything(port: Int, has_many_names: Bool) {
+  var clients = fill_relay(port)
+  if has_many_names {
+    tasks.each(edit clients, (_, client) => client.1 = fill_names(edit client.0))
+  }
+
+  for edit client in clients { client.1 += fill_setup(edit client.0) }
+
+  // The first client's transaction keeps the pause going.
+  open_count = if has_many_names { clients.size } else { 1 }
+  for edit client in clients[..open_count] {
+    for request in ["BEGIN", "RESET {0.zero_pad(128)}"] { _ = client.0.ask(request) }
+  }
+
+  (_, culprit) = tasks.all(
+    () => tasks.each(edit clients, (index, client) => read_late(edit client.0, 1s + 30ms * index)),
+    () => administer(port, "SWITCH new 500"),
+  )
+  if culprit != "session 1 app in-transaction" { panic("the pause ended with {culprit}") }
+  for edit client in clients[..open_count] { _ = client.0.ask("ROLLBACK") }
+
   switch_under_load(port, clients, large_count: clients.size)
 }
 
@@ -239,5 +267,9 @@ fn main() {
   with_relay(port, memory: 4 << 30, () => many_clients(port))
   with_relay(port, memory: 256 << 20, () => full_memory(port))
   with_relay(port, memory: 256 << 20, () => too_many_clients(port, 256 << 20))
-  with_relay(port, memory: 64 << 20, () => slow_readers(port))
+  for megabytes in [32, 64, 96] {
+    for has_many_names in [false, true] {
+      with_relay(port, memory: megabytes << 20, () => hold_everything(port, has_many_names))
+    }
+  }
 }
