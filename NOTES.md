@@ -24,6 +24,6 @@
 - A malformed or oversized frame ends its connection, even a worker's. So does a worker's taking over 30 s to read 64 KB.
 - A second worker with a connected worker's name is refused.
 - A session may have 4,096 settings of 16 MiB in all, and as many statements. Past that, or when memory is short, a `SET` or a `PREPARE` gets `ERR` with the payload `setup-full`, and its transaction stays open.
-- The relay takes about one client for each 6 MB of its memory limit (`STET_MEMORY`, or else the machine's), and tells the rest `BYE full`.
+- The relay takes about one client for each 6 MB of its memory limit (`STET_MEMORY`, or else the machine's), and tells the rest `BYE full`. All the setups share 70% of that limit, less 8 MB and 2.25 MB for each session. Once they've filled it, a new client is told `BYE full` too.
 - A peer may be silent for 30 s before it signs in, and for any time between messages after that. A client that stalls for 30 s partway through a frame is disconnected.
 - SIGTERM gives running requests up to 10 s to be answered, and no other request is sent, not even a `COMMIT`. Open transactions are then rolled back. A switch backs out at once as `shutting-down`, and the requests that it held are dropped.

@@ -118,7 +118,7 @@ That a client has one request at a time, and none before its session is open, is
 The rest is only tested: that the time limit is kept, the other ways of backing out and who is named in them, that nobody is named wrongly, the limits on sizes, memory and silence, sign-in, that SIGTERM begins a shutdown and waits for the replies that are owed, and that values and tokens stay out of the log.
 - src/relay.tests checks the rules against model clients and three model databases, in random orders, with lost workers, dropped sessions and refused replays.
 - src/main.tests runs the whole relay on a simulated network.
-- test/load.stet switches the built one with 400 clients, the largest frames and setup, memory short, and more clients than it has room for.
+- test/load.stet switches the built one with 400 clients, the largest frames and setup, memory short, slow readers, and more clients than it has room for.
 
 ## The code
 

@@ -8,6 +8,13 @@ import ./relay { Mail, Shared, mail_for }
 import ./route { Refusal }
 import ./sign_in
 
+// What a session may need at any moment beyond its setup: one copy of the largest message, which is
+// allocated as 1.25 MiB, its buffers, and a second table of settings during a transaction.
+const room_per_session = 2304 << 10
+
+// Two workers each read and write the largest frame, and one more is being built or parsed.
+const room_for_workers = 8 << 20
+
 pub const options: listener.Options = listener.Options {
   idle_timeout: sign_in.read_timeout,
   read_timeout: sign_in.read_timeout,
@@ -54,17 +61,20 @@ fn serve(edit connection: listener.Connection, user: Str) -> Text {
       shared_state.change(Shared, (relay, tx) => relay.submit(edit tx, id, request, has_memory))
     }
 
-    mail = wait_for_mail(edit connection, id)
-    if mail.reply is some(reply) { connection.send(frames.frame(reply.body())) }
+    var mail = wait_for_mail(edit connection, id)
+    if take_reply_frame(edit mail) is some(frame) { connection.send(frame) }
     if mail.ending is some(ending) { return ending.word }
   }
 }
+
+// This leaves just one copy of the reply, since a client may be slow to read it.
+fn take_reply_frame(edit mail: Mail) -> List<u8>? { frames.frame((try mail.reply.take()).body()) }
 
 // Sessions and their setups have to leave room for each session's largest request and reply.
 // Otherwise a worker's connection could run out of memory, and take all of its sessions with it.
 fn has_memory_to_grow() -> Bool {
   sessions = shared_state.read(Shared, relay => relay.sessions.size())
-  config.has_memory_for_growth((sessions + 1) * 2 * protocol.max_payload_size)
+  config.has_memory_for_growth((sessions + 1) * room_per_session + room_for_workers)
 }
 
 fn has_mail(id: SessionId) -> Bool { shared_state.read(Shared, relay => relay.has_mail(id)) }

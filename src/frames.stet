@@ -21,6 +21,7 @@ pub fn read(edit connection: listener.Connection, max_size: Size) -> List<u8> {
   // One large read would wait in line for memory, behind clients that keep theirs until a worker's
   // reply has been read. So this reads in pieces, and `clients.has_memory_to_grow` leaves the room.
   var body = List<u8>()
+  body.reserve(size)
   while body.size < size {
     body.extend(connection.read_exact(min(size - body.size, piece_size)))
   }

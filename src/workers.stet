@@ -71,9 +71,12 @@ fn write_orders(socket: net.ConnId, name: Str) {
   while orders_for(name).wait_until(forever, () => has_orders(name)) {
     var bytes = List<u8>()
     orders = shared_state.change(Shared, (relay, _) => relay.take_orders(name))
-    for index, order in orders {
+    count = orders.size
+
+    // Each order is freed as it goes, since its session may go on to another large message.
+    for index, order in take orders {
       bytes.extend(frames.frame(order.body()))
-      if bytes.size < write_size and index + 1 < orders.size { continue }
+      if bytes.size < write_size and index + 1 < count { continue }
       if Net.write(socket, bytes) is not :sent { return }
       bytes.clear()
     }

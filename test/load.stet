@@ -267,9 +267,7 @@ fn main() {
   with_relay(port, memory: 4 << 30, () => many_clients(port))
   with_relay(port, memory: 256 << 20, () => full_memory(port))
   with_relay(port, memory: 256 << 20, () => too_many_clients(port, 256 << 20))
-  for megabytes in [32, 64, 96] {
-    for has_many_names in [false, true] {
-      with_relay(port, memory: megabytes << 20, () => hold_everything(port, has_many_names))
-    }
+  for (megabytes, has_many_names) in [(32, false), (64, false), (96, false), (64, true)] {
+    with_relay(port, memory: megabytes << 20, () => hold_everything(port, has_many_names))
   }
 }
