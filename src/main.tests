@@ -1,5 +1,6 @@
 // These tests run the real main on a simulated network and clock, and play all of its peers.
 import random
+import runtime
 import tasks
 import server/scenarios {
   checkpoint, close, connect_to, send_sigterm, wait, write_bytes, write_bytes_until,
@@ -308,6 +309,17 @@ test "a setting that doesn't fit is refused, and never reaches the worker" {
     ask("ann", "COMMIT", "OK committed")
     expect send("ann", "SET extra {value}") == ["ERR rolled-back setup-full"]
     ask("ann", "QUERY next", "OK committed")
+  })
+}
+
+test "while memory is short, a newcomer is turned away and a setup can't grow" {
+  with_sessions(() => {
+    runtime.simulate_memory_shortage(true)
+    expect send("late", "HELLO {token("ann")}") == ["BYE full", "(closed)"]
+    expect send("ann", "SET zone UTC") == ["ERR rolled-back setup-full"]
+
+    runtime.simulate_memory_shortage(false)
+    ask("ann", "SET zone UTC", "OK committed")
   })
 }
 
