@@ -5,6 +5,16 @@
 - **Which worker serves after the relay restarts?** The relay saves nothing, and a flag that named a worker would send clients back to the old one after a switch. So it serves nobody until the administrator names one with `START`.
 - **May the relay switch away from a worker that has gone?** It can't learn that worker's last committed position, so it refuses. To fail over anyway, restart the relay and `START` the other worker.
 - **Are named statements undone by a rollback?** No, as in PostgreSQL.
+- **Do clients need savepoints, or `COMMIT AND CHAIN`?** The relay can't see either, so README.md has a worker refuse those that matter. If one doesn't, a `SET` that was undone by a rollback to a savepoint comes back after a switch. Following them would take new requests and outcomes.
+- **Does the order of a session's setup matter?** A replay doesn't keep it. In PostgreSQL, `session_authorization` resets `role`, and the two may be replayed the other way round. A statement is prepared under the latest settings, and not those that it was written for. Keeping the order would mean replaying more than the minimum.
+- **What if the old worker reports a commit after the switch?** Only `STATUS` shows it, and the new worker may never get that commit. The relay could log it, or wait for the old worker to confirm that it's a standby before it resumes.
+- **May the active worker come back with a lower position than it left with?** It's made active at once, even if it was restored from a backup. The relay could wait for it to catch up, or for an administrator.
+- **Should one oversized reply end every session?** It does, since it ends the worker's connection, so a worker has to cap its results. The relay could skip the frame and end just that session.
+- **Should a worker that goes silent be dropped?** One that hangs, even partway through a frame, keeps its name and its clients for as long as its socket is open, and its replacement is refused. Dropping it would take heartbeats, or a command.
+- **Should a switch finish if the old worker is lost after its mark?** It backs out and every session is lost, even if the new worker has caught up. Finishing would keep them, but miss any commit that the old one had yet to report.
+- **Does `ENDED` need a request's number?** One that's about an abandoned replay can arrive during the next switch, which then backs out and names that session. Trying again works.
+- **Should a client that closes only its sending side get its reply?** It doesn't, though its request may commit. Waiting would also mean running the held requests of clients that have really gone.
+- **Should each user have a share of the memory?** One user's setups can fill it, and then everyone's `SET` is refused and nobody can sign in. A quota would need a size.
 
 ## Rules that must always hold
 1. My transaction runs on one server from start to end.
@@ -25,5 +35,5 @@
 - A second worker with a connected worker's name is refused.
 - A session may have 4,096 settings of 16 MiB in all, and as many statements. Past that, or when memory is short, a `SET` or a `PREPARE` gets `ERR` with the payload `setup-full`, and its transaction stays open.
 - The relay takes about one client for each 6 MB of its memory limit (`STET_MEMORY`, or else the machine's), and tells the rest `BYE full`. All the setups share 70% of that limit, less 8 MB and 2.25 MB for each session. Once they've filled it, a new client is told `BYE full` too.
-- A peer may be silent for 30 s before it signs in, and for any time between messages after that. A client that stalls for 30 s partway through a frame is disconnected.
+- A peer may be silent for 30 s before it signs in, and for any time between messages after that. A client that stalls for 30 s partway through a frame, or for 60 s in reading a reply, is disconnected.
 - SIGTERM gives running requests up to 10 s to be answered, and no other request is sent, not even a `COMMIT`. Open transactions are then rolled back. A switch backs out at once as `shutting-down`, and the requests that it held are dropped.

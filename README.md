@@ -70,12 +70,14 @@ A worker dials in and gets `WELCOME name`. Its one connection carries all of its
 | `REACH position` | Sends `POSITION position` as soon as it has applied that much, even if it said so before |
 | `ACTIVE`, `STANDBY` | Starts or stops being the one that serves clients. It's a standby until it's told, and a standby has to accept `OPEN`, `SET` and `PREPARE` |
 
-A worker may also send `POSITION position` at any time, and `ENDED session` once it has dropped a session. A position is an unsigned 64-bit number, on one scale for all workers.
+A worker may also send `POSITION position` at any time, and `ENDED session` once it has dropped a session without being told to. A position is an unsigned 64-bit number, on one scale for all workers.
 
 The relay can't see inside a worker, so it relies on these:
 - It handles each session's frames in order, and its outcomes and positions are true.
 - A rollback undoes `SET` and `RESET`, but not `PREPARE` and `DEALLOCATE`. A request that gets `ERR` changes none of those.
 - It refuses a `QUERY` or an `EXECUTE` that would change the session beyond its transaction, such as a temporary table, because that wouldn't be replayed.
+- It refuses one that rolls back to a savepoint from before a `SET` or a `RESET`, or that ends a transaction and begins another. The outcome would stay `open`, so the wrong settings would be replayed.
+- When its connection ends, it rolls back and forgets all of its sessions.
 - Nothing but the relay's clients writes to it during a switch. If it reports a higher position after its mark, the new worker has to reach that too, but a report can come too late.
 
 ### Administrators
@@ -109,7 +111,7 @@ These are proved of the relay's state, for any number of sessions and workers, a
 
 The proofs stop here:
 - They begin at a parsed message, and end where an order joins a worker's outbox (`Relay.order`) or a reply is put in a client's mailbox. Parsing, taking things out of those and writing them to the right socket are only tested.
-- They take the workers at their word, as described under Workers.
+- They take the workers at their word, as described under Workers. So a rollback only counts if its outcome says that the transaction is over.
 - They say what can't happen. That a request is sent and answered at all, and that a switch finishes once nothing holds it up, are only tested.
 - They cover changes that don't panic. One that does is dropped, and ends the connection that made it.
 
