@@ -431,6 +431,59 @@ test "if the new worker is lost, the sessions carry on where they were" {
   })
 }
 
+// ## The order of settings
+
+// Runs a switch in which every step is accepted, and returns what was replayed for Ann.
+fn switch_and_replay(from: Str, to: Str) -> List<Text> {
+  expect command("SWITCH {to}") == ""
+  [mark] = receive(from) else panic("{from} should be asked for its mark")
+  expect send(from, "MARKED {mark.trim_prefix("MARK ")} 40").is_empty()
+  expect receive(to) == ["REACH 40"]
+  var orders = send(to, "POSITION 40"), replayed = List<Text>()
+  while orders != ["ACTIVE"] {
+    request = orders.remove(0)
+    if request.strip_prefix("REQUEST 1 ") is some(rest) { replayed.push(rest.cut(' ').1 else "") }
+    orders += reply_to(to, request, "OK committed")
+  }
+
+  expect receive(from) == ["CLOSE 1", "CLOSE 2", "STANDBY"]
+  replayed
+}
+
+test "a role is replayed after the setting that would undo it" {
+  requests = each(
+    "SET zone UTC,SET session_authorization app,SET role reader,RESET zone",
+    "SET role writer,SET session_authorization app,SET role reader",
+  )
+  with_sessions(() => {
+    for request in requests.split(',') { ask("ann", request, "OK committed") }
+
+    expect switch_and_replay("old", "new")
+      == ["OPEN ann", "SET session_authorization app", "SET role reader"]
+    expect verdict() == "OK switched to new sessions 2 replayed 2"
+  })
+}
+
+test "only a SET that's accepted and committed moves its name, even if the value is the same" {
+  with_sessions(() => {
+    for request in ["PREPARE p text", "SET a 1", "SET b 2", "SET c 3"] {
+      ask("ann", request, "OK committed")
+    }
+
+    for request in ["BEGIN", "SET a 9", "RESET b"] { ask("ann", request, "OK open") }
+    ask("ann", "ROLLBACK", "OK rolled-back")
+    ask("ann", "SET b 8", "ERR rolled-back")
+    for request in ["BEGIN", "SET d 4", "SET c 3"] { ask("ann", request, "OK open") }
+    ask("ann", "COMMIT", "OK committed")
+
+    for (from, to) in [("old", "new"), ("new", "old")] {
+      expect switch_and_replay(from, to)
+        == ["OPEN ann", "SET a 1", "SET b 2", "SET d 4", "SET c 3", "PREPARE p text"]
+      expect verdict() == "OK switched to {to} sessions 2 replayed 5"
+    }
+  })
+}
+
 // ## Backing out
 
 test "a pause that runs too long ends on time, and names the sessions responsible" {
