@@ -263,6 +263,11 @@ fn World.run_job(edit self, at: Size, may_fail: Bool) {
   edit view = database.sessions.get(id) else return  // It has been dropped.
   is_ok = is_opening or not may_fail or @rng.below(if job.is_replay { 6 } else { 20 }) > 0
   if job.is_replay {
+    // Rule 7: values count up, so no setting may arrive after one that its client set later.
+    if job.request.words().list() is ["SET", _, value] {
+      expect view.settings.all((_, earlier) => whole(earlier) < whole(value))
+    }
+
     // Rule 5: a replay never sets anything twice.
     before = view.settings.size + view.statements.size
     reply = view.run(job.request, is_ok)

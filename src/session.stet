@@ -162,6 +162,14 @@ pub fn Session.record_reply(edit self, reply: Reply) {
     @setup.statements.get(name) == (old @setup).statement_after(answered, reply, name)
   }
 
+  // The same goes for the order in which the settings were last set.
+  claim old @stage is :sent(answered) and match reply.outcome {
+    :open => @setup.current.keys() == (old @setup).order_after(answered, reply)
+    :committed =>
+      answered is :rollback or @setup.committed.keys() == (old @setup).order_after(answered, reply)
+    :rolled_back => true
+  }
+
   :sent(request) = copy @stage else panic("a request was sent")
   if request is :open(_) { @is_open = reply.is_ok }
   @setup.record(request, reply)
@@ -243,6 +251,14 @@ pub fn Session.move_to(edit self, worker: Str) {
   claim every name, value in @setup.current.value { before.has_replayed(worker, :set(name, value)) }
   claim every name, text in @setup.statements.value {
     before.has_replayed(worker, :prepare(name, text))
+  }
+
+  // **It accepted the settings in order,** straight after the session, and only once each.
+  claim if before.restore is some(done) {
+    done.answers.size == 1 + @setup.current.size + @setup.statements.size
+      and every index, name in @setup.current.keys() {
+        done.answers[1 + index].0 is :set(replayed, _) and replayed == name
+      }
   }
 
   @worker = worker

@@ -27,6 +27,17 @@ pub spec fn Setup.setting_after(self, request: Request, reply: Reply, name: Name
   }
 }
 
+// The settings' names once a request has been answered, in the order in which each was last set,
+// unless that rolls them back.
+pub spec fn Setup.order_after(self, request: Request, reply: Reply) -> [Name] {
+  names = @current.keys()
+  match request {
+    :set(changed, _) if reply.is_ok => names.filter(name => name != changed) + [changed]
+    :reset(changed) if reply.is_ok => names.filter(name => name != changed)
+    else => names
+  }
+}
+
 // A statement's text once a request has been answered.
 pub spec fn Setup.statement_after(self, request: Request, reply: Reply, name: Name) -> Payload? {
   match request {
@@ -55,6 +66,11 @@ pub fn Setup.record(edit self, request: Request, reply: Reply) {
 
   claim every name: Name {
     @statements.get(name) == (old self).statement_after(request, reply, name)
+  }
+
+  // **Settings stay in the order in which each was last set,** since one may undo another.
+  claim if is_commit or reply.outcome is :open {
+    @current.keys() == (old self).order_after(request, reply)
   }
 
   if reply.is_ok { @apply(request) }
