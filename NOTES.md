@@ -6,7 +6,6 @@
 - **May the relay switch away from a worker that has gone?** It can't learn that worker's last committed position, so it refuses. To fail over anyway, restart the relay and `START` the other worker.
 - **Are named statements undone by a rollback?** No, as in PostgreSQL.
 - **Do clients need savepoints, or `COMMIT AND CHAIN`?** The relay can't see either, so README.md has a worker refuse those that matter. If one doesn't, a `SET` that was undone by a rollback to a savepoint comes back after a switch. Following them would take new requests and outcomes.
-- **Does the order of a session's setup matter?** A replay doesn't keep it. In PostgreSQL, `session_authorization` resets `role`, and the two may be replayed the other way round. A statement is prepared under the latest settings, and not those that it was written for. Keeping the order would mean replaying more than the minimum.
 - **What if the old worker reports a commit after the switch?** Only `STATUS` shows it, and the new worker may never get that commit. The relay could log it, or wait for the old worker to confirm that it's a standby before it resumes.
 - **May the active worker come back with a lower position than it left with?** It's made active at once, even if it was restored from a backup. The relay could wait for it to catch up, or for an administrator.
 - **Should one oversized reply end every session?** It does, since it ends the worker's connection, so a worker has to cap its results. The relay could skip the frame and end just that session.
@@ -29,7 +28,8 @@
 - A switch moves every session or none. It backs out if either worker disconnects, or if the new one refuses any part of a replay.
 - A switch goes on if its administrator disconnects, and its verdict is logged.
 - A client that connects during a pause waits for its `WELCOME`.
-- A replay sends settings before statements, each in no particular order.
+- A replay sends each setting once, in the order in which they were last set. Setting a name again puts it last, even with the same value, unless that's refused or rolled back.
+- Statements follow the settings, in no particular order. So each is prepared under the latest settings, and not those that it was written for.
 - A client that closes its sending side has left. Its held request is dropped, and one that's running still holds up a switch.
 - If the active worker disconnects, its sessions get `BYE worker-lost`, and a request with no reply may or may not have run. The worker is active again when it dials back in.
 - A malformed or oversized frame ends its connection, even a worker's. So does a worker's taking over 30 s to read 64 KB.

@@ -104,6 +104,7 @@ These are proved of the relay's state, for any number of sessions and workers, a
 - **A rollback's settings aren't replayed (3).** The settings to be replayed change only at a commit, and a rollback leaves nothing for a later commit to pick up.
 - **The new worker catches up first (4).** `MARK` is only sent when no session has a transaction open or a request running, even a request whose client has left. In a pause, only an open transaction's requests are sent, and none from `MARK` until the pause ends. The new worker isn't asked to open a session, and doesn't become active, unless its latest `POSITION` in this switch has reached the old one's mark, and any higher `POSITION` that the old one has sent since.
 - **The setup arrives whole (5).** A commit keeps every setting that the worker accepted in its transaction. A replay opens the session, and then has one step for each committed setting and each statement, and no others. A session only moves once the new worker has answered each of those with `OK committed`.
+- **Settings arrive in order (7).** They're kept in the order in which each was last set, which a refused or rolled-back request doesn't change. A session only moves once the new worker has accepted them in that order, once each and before any statement.
 - **Backing out resumes (6).** When a switch is timed out, the old worker stays active, no request is left held, and every session that was in a transaction or running a request is named.
 - **A switch moves every session or none,** and loses none. A session only ends when its client leaves, its own worker ends it or is lost, or the relay shuts down, and it's never closed on a worker that it's using. A third worker can't back a switch out or change its positions.
 - Once a shutdown has begun, no request is sent and no switch runs.

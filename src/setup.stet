@@ -84,12 +84,22 @@ pub fn Setup.record(edit self, request: Request, reply: Reply) {
 
 fn Setup.apply(edit self, request: Request) {
   match request {
-    :set(name, value) => @current.edit_value(entries => entries[name] = value)
-    :reset(name) => _ = @current.edit_value(entries => entries.swap_remove(name))
+    :set(name, value) => @current.edit_value(entries => {
+      remove_in_order(edit entries, name)
+      entries[name] = value
+    })
+    :reset(name) => @current.edit_value(entries => remove_in_order(edit entries, name))
     :prepare(name, text) => @statements.edit_value(entries => entries[name] = text)
     :deallocate(name) => _ = @statements.edit_value(entries => entries.swap_remove(name))
     :open(_) | :begin | :commit | :rollback | :query(_) | :execute(_, _) => {}
   }
+}
+
+// `swap_remove` would move the last entry into the gap.
+fn remove_in_order(edit entries: Map<Name, Payload>, name: Name) {
+  claim entries.keys() == (old entries).keys().filter(other => other != name)
+
+  if entries.has(name) { entries.retain((other, _) => other != name) }
 }
 
 // One of the requests that rebuild this setup, or none after the last. Settings come first, since
