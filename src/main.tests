@@ -608,6 +608,48 @@ test "a time limit has to be a positive number" {
   })
 }
 
+// ## Replies that are too long
+
+test "a reply that's one byte too long ends its own session, and no other" {
+  with_sessions(() => {
+    largest = "OK committed {"x".repeat(1 << 20)}"
+    ask("bob", "BEGIN", "OK open")
+    ask("ann", "QUERY large", largest)
+    expect send("ann", "QUERY larger").is_empty() and receive("old") == ["REQUEST 1 3 QUERY larger"]
+    expect send("old", "REPLY 1 3 {largest}x") == ["CLOSE 1"]
+    expect receive("ann") == ["BYE reply-too-long", "(closed)"]
+    ask("bob", "COMMIT", "OK committed")
+  })
+}
+
+test "a session whose reply is too long no longer holds up a switch" {
+  with_sessions(() => {
+    expect send("ann", "QUERY large").is_empty() and receive("old") == ["REQUEST 1 2 QUERY large"]
+    expect command("SWITCH new") == ""
+    expect send("old", "REPLY 1 2 OK open {"x".repeat(2 << 20)}") == ["CLOSE 1", "MARK 1"]
+    expect receive("ann") == ["BYE reply-too-long", "(closed)"]
+    expect send("old", "MARKED 1 40").is_empty()
+    expect send("new", "POSITION 40") == ["REACH 40", "REQUEST 2 2 OPEN bob"]
+    expect send("new", "REPLY 2 2 OK committed") == ["ACTIVE"]
+    expect verdict() == "OK switched to new sessions 1 replayed 0"
+  })
+}
+
+test "in a replay, a reply that's too long is a refusal, and a second one is ignored" {
+  with_sessions(() => {
+    ask("ann", "SET zone UTC", "OK committed")
+    expect command("SWITCH new") == "" and catch_up().size == 2
+    expect send("new", "REPLY 1 3 OK committed") == ["REQUEST 1 4 SET zone UTC"]
+    reply = "REPLY 1 4 OK committed {"x".repeat(2 << 20)}"
+    expect send("new", reply) == ["CLOSE 1", "CLOSE 2"]
+    expect verdict() == "session 1 ann refused SET zone\nERR backed-out refused while restoring"
+
+    expect send("new", reply).is_empty()
+    ask("ann", "QUERY x", "OK committed")
+    expect switch_and_replay("old", "new") == ["OPEN ann", "SET zone UTC"]
+  })
+}
+
 // ## A third worker
 
 // Takes a switch of two idle sessions through its phases, and calls `interrupt` in one of them.
