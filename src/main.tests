@@ -650,6 +650,64 @@ test "in a replay, a reply that's too long is a refusal, and a second one is ign
   })
 }
 
+// Who is waiting for a reply.
+type Asker = client | newcomer | client_that_left | nobody
+
+test "whatever an oversized reply answers, the next frame is read and the others carry on" {
+  asker = each(Asker.all)
+  words = each("OK open", "OK committed", "ERR rolled-back")
+  with_sessions(() => {
+    ask("bob", "BEGIN", "OK open")
+    (client, id, number) = if asker is :newcomer { ("late", 3, 1) } else { ("ann", 1, 2) }
+    if asker is :newcomer { _ = send(client, "HELLO {token("ann")}") }
+    if asker is :client | :client_that_left { _ = send(client, "SET zone UTC") }
+    if asker is :client_that_left { close(client) }
+    expect send("bob", "COMMIT").is_empty() and receive("old").has("REQUEST 2 3 COMMIT")
+
+    // Bob would lose his session if any of this payload were taken for frames.
+    head = "REPLY {id} {number} {words} "
+    size = each(head.size + (1 << 20) + 1, (1 << 20) + 128, (1 << 20) + 129, 2_500_000)
+    body = concat([head, frames.frame("ENDED 2").utf8_lossy().repeat(size / 10)])
+    bytes = frames.frame(body[..size]) + frames.frame("REPLY 2 3 OK committed")
+    expect exchange("old", bytes[..13]).is_empty()
+    orders = exchange("old", bytes[13..])
+
+    expect receive("bob") == ["OK committed"]
+    if asker is :nobody {
+      expect orders.is_empty()
+      ask("ann", "QUERY x", "OK committed")
+    } else {
+      expect orders == ["CLOSE {id}"]
+      expect asker is :client_that_left or receive(client) == ["BYE reply-too-long", "(closed)"]
+    }
+  })
+}
+
+test "a worker's large frame still ends its connection, if anything else is wrong with it" {
+  head = each(
+    "",
+    "POSITION 1",
+    "ENDED 1 2 OK open ",
+    "REPLY 1 2 OK open",
+    "REPLY 1 2 OK idle ",
+    "REPLY 1 2 FINE open ",
+    "REPLY 1 two OK open ",
+    "REPLY 18446744073709551616 2 OK open ",
+  )
+  (size, reason) = each(((1 << 20) + 128, "bad-frame"), ((1 << 20) + 129, "too-long"))
+  with_sessions(() => {
+    expect send("old", head.pad_end(size, 'x')) == ["BYE {reason}", "(closed)"]
+    expect receive("bob") == ["BYE worker-lost", "(closed)"]
+  })
+}
+
+test "so does a reply that's too large only because its numbers are padded" {
+  head = "REPLY {"0".repeat(each(200, (1 << 20) + 111, (1 << 20) + 121))}1 2 OK open "
+  with_sessions(() => {
+    expect send("old", head.pad_end((1 << 20) + 129, 'x')) == ["BYE too-long", "(closed)"]
+  })
+}
+
 // ## A third worker
 
 // Takes a switch of two idle sessions through its phases, and calls `interrupt` in one of them.

@@ -1,6 +1,7 @@
 // Switches the built relay under load, over real sockets. Hundreds of clients run transactions
 // throughout, some send the largest frames, and one has the largest setup. Then it does so with
-// memory short, with more clients than it has room for, and with clients that tie up all they can.
+// memory short, with more clients than it has room for, with clients that tie up all they can, and
+// with replies that are far larger than its memory.
 import error
 import exec
 import net
@@ -22,6 +23,15 @@ fn connect(port: Int) -> Peer {
 
 fn Peer.send(edit self, body: Str) {
   @connection.send(concat([u32(body.size).be_bytes(), body]))
+  @connection.flush()
+}
+
+// Sends a frame of this size, a piece at a time. It has `head`, and then filler.
+fn Peer.send_padded(edit self, head: Str, size: Int) {
+  @connection.send(concat([u32(size).be_bytes(), head]))
+  filler = "x".repeat(1 << 20)
+  for sent in head.size..size by 1 << 20 { @connection.send(filler.first_bytes(size - sent)) }
+
   @connection.flush()
 }
 
@@ -53,13 +63,16 @@ fn administer(port: Int, command: Str) -> Text {
 
 data Session { is_in_transaction: Bool = false, entries: Int = 0 }
 
-// Echoes a query, and answers anything else with its own name and the size of the session's setup.
-// It doesn't read while it writes, so the relay has to.
+// Echoes a query, answers `EXECUTE flood size` with a frame of that size, and answers anything else
+// with its own name and the size of the session's setup. It doesn't read while it writes, so the
+// relay has to.
 fn run_worker(edit peer: Peer, name: Str) {
   var sessions = Map<Text, Session>()
   loop {
     frame = peer.receive()
     match frame.words().list() {
+      ["REQUEST", id, number, "EXECUTE", "flood", size] =>
+        peer.send_padded("REPLY {id} {number} OK committed ", size.to_int() else panic("no size"))
       ["REQUEST", id, number, verb, ..] => {
         if verb == "OPEN" { sessions[id] = Session {} }
         edit session = sessions[id]
@@ -228,6 +241,23 @@ fn hold_everything(port: Int, has_many_names: Bool) {
   switch_under_load(port, clients, large_count: clients.size)
 }
 
+// A reply of any size only ends its own session, even with memory full.
+fn oversized_replies(port: Int) {
+  var clients = fill_relay(port)
+  for edit client in clients { client.1 = fill_setup(edit client.0) }
+
+  _ = clients[0].0.ask("BEGIN")
+  for size in [(200 << 20) + 128, Int(u32.max_value())] {
+    var asker = (clients.pop() else panic("no client is left")).0
+    reply = asker.ask("EXECUTE flood {size}")
+    if reply != "BYE reply-too-long" { panic("a frame of {size} bytes led to {reply}") }
+  }
+
+  ending = clients[0].0.ask("COMMIT")
+  if not ending.starts_with("OK committed old") { panic("a bystander's COMMIT got {ending}") }
+  switch_under_load(port, clients, large_count: clients.size)
+}
+
 // Starts the relay and both workers, and stops them after `scene`.
 fn with_relay(
   port: Int,
@@ -267,6 +297,7 @@ fn main() {
   with_relay(port, memory: 4 << 30, () => many_clients(port))
   with_relay(port, memory: 256 << 20, () => full_memory(port))
   with_relay(port, memory: 256 << 20, () => too_many_clients(port, 256 << 20))
+  with_relay(port, memory: 64 << 20, () => oversized_replies(port))
   for (megabytes, has_many_names) in [(32, false), (64, false), (96, false), (64, true)] {
     with_relay(port, memory: megabytes << 20, () => hold_everything(port, has_many_names))
   }
