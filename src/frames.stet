@@ -4,7 +4,7 @@ import net
 import server/listener
 
 pub const max_hello_size = 1024
-const piece_size = 64 << 10
+pub const piece_size = 64 << 10
 
 pub fn frame(body: [u8]) -> List<u8> {
   var bytes = List<u8>()
@@ -15,9 +15,16 @@ pub fn frame(body: [u8]) -> List<u8> {
 
 // Reads a frame and returns its body.
 pub fn read(edit connection: listener.Connection, max_size: Size) -> List<u8> {
-  size = connection.read_exact(4).be32(0) else panic("four bytes were read")
+  size = read_size(edit connection)
   if size > max_size { fail listener.EndReason.too_long }
+  read_body(edit connection, size)
+}
 
+pub fn read_size(edit connection: listener.Connection) -> Size {
+  connection.read_exact(4).be32(0) else panic("four bytes were read")
+}
+
+pub fn read_body(edit connection: listener.Connection, size: Size) -> List<u8> {
   // One large read would wait in line for memory, behind clients that keep theirs until a worker's
   // reply has been read. So this reads in pieces, and `clients.has_memory_to_grow` leaves the room.
   var body = List<u8>()

@@ -283,7 +283,7 @@ test "a client that stops partway through a frame is dropped, and no longer hold
 test "a frame that's one byte too large ends its connection, even a worker's" {
   with_sessions(() => {
     expect exchange("ann", u32((1 << 20) + 1).be_bytes()) == ["BYE too-long", "(closed)"]
-    expect exchange("old", u32((1 << 20) + 129).be_bytes())
+    expect exchange("old", concat([u32((1 << 20) + 129).be_bytes(), "POSITION"]))
       == ["CLOSE 1", "BYE too-long", "(closed)"]
     expect receive("bob") == ["BYE worker-lost", "(closed)"]
   })

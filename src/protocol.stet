@@ -3,7 +3,7 @@
 // The largest frame that a client may send, and the largest payload in a worker's reply.
 pub const max_payload_size = 1 << 20
 
-// The largest frame that a worker may send, which leaves room for the words before a payload.
+// The largest of a worker's frames that's kept, which leaves room for the words before a payload.
 pub const max_report_size = max_payload_size + 128
 
 pub type SessionId = u64
@@ -51,6 +51,7 @@ pub data Reply { is_ok: Bool, outcome: Outcome, payload: Payload }
 // What a worker tells the relay.
 pub type Report =
   | reply(session: SessionId, number: RequestNumber, reply: Reply)
+  | reply_too_long(session: SessionId, number: RequestNumber)
   | ended(SessionId)
   | position(Position)
   | marked(SwitchNumber, Position)
@@ -91,23 +92,33 @@ pub fn parse_request(body: [u8]) -> Request? {
   }
 }
 
-fn parse_reply(bytes: [u8]) -> Reply? {
-  (status, after_status) = first_word(bytes)
+fn first_number(bytes: [u8]) -> (u64, [u8])? {
+  (word, rest) = first_word(bytes)
+  (try word.to_u64(), rest)
+}
+
+// Parses what follows REPLY. Its payload goes on for `unread` more bytes, which is only allowed if
+// it's too long to be passed on.
+pub fn parse_reply(bytes: [u8], unread: Size) -> Report? {
+  claim if result is some(:reply(_, _, reply)) {
+    unread == 0 and reply.payload.size <= max_payload_size
+  }
+
+  (session, after_session) = try first_number(bytes)
+  (number, after_number) = try first_number(after_session)
+  (status, after_status) = first_word(after_number)
   (word, rest) = first_word(after_status)
   if status != "OK" and status != "ERR" { return none }
-  if rest.size > max_payload_size { return none }
   outcome = try Outcome.all.first_where(known => known.word.bytes == word)
-  Reply { is_ok: status == "OK", outcome, payload: payload(rest) }
+  if rest.size + unread > max_payload_size { return :reply_too_long(session, number) }
+  if unread > 0 { return none }
+  :reply(session, number, Reply { is_ok: status == "OK", outcome, payload: payload(rest) })
 }
 
 pub fn parse_report(body: [u8]) -> Report? {
   (verb, rest) = first_word(body)
   match try verb.utf8() {
-    "REPLY" => {
-      (session, after_session) = first_word(rest)
-      (number, reply) = first_word(after_session)
-      :reply(try session.to_u64(), try number.to_u64(), try parse_reply(reply))
-    }
+    "REPLY" => parse_reply(rest, unread: 0)
     "ENDED" => :ended(try rest.to_u64())
     "POSITION" => :position(try rest.to_u64())
     "MARKED" => {

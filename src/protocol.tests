@@ -38,7 +38,7 @@ test "a payload may be as large as the limit, and no larger" {
   largest =
     concat(["REPLY {u64.max_value()} {u64.max_value()} ERR rolled-back ", "x".repeat(1 << 20)])
   expect largest.size <= max_report_size and parse_report(largest) is not none
-  expect parse_report(concat([largest, "x"])) is none
+  expect parse_report(concat([largest, "x"])) == :reply_too_long(u64.max_value(), u64.max_value())
 }
 
 expect Order.request(7, 2, :query(payload("select 1"))).body() == "REQUEST 7 2 QUERY select 1"

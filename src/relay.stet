@@ -27,6 +27,7 @@ pub type Sessions = Table<SessionId, Session>
 pub table Ending  | word: Str {
   worker_lost     | "worker-lost"
   ended_by_worker | "ended-by-worker"
+  reply_too_long  | "reply-too-long"
   shutting_down   | "shutting-down"
 }
 
@@ -342,6 +343,7 @@ pub fn Relay.handle_report(edit self, edit tx: Tx, worker: Str, report: Report) 
 
   match report {
     :reply(id, number, reply) => @handle_reply(edit tx, worker, id, number, reply)
+    :reply_too_long(id, number) => @handle_long_reply(edit tx, worker, id, number)
     :ended(id) => @handle_ended(edit tx, worker, id)
     :position(position) => {
       @workers.at_to_edit(worker).position = position
@@ -361,7 +363,7 @@ spec fn Relay.has_client(self, id: SessionId) -> Bool { @sessions.has(id) and @m
 // A session only changes when the active worker ends it, or answers the request that it's running.
 spec fn Relay.may_change(self, id: SessionId, worker: Str, report: Report) -> Bool {
   worker == @route.active and match report {
-    :reply(answered, number, _) => answered == id
+    :reply(answered, number, _) | :reply_too_long(answered, number) => answered == id
       and @sessions.get(id) is some(session)
       and session.stage is :sent(_)
       and session.last_number == number
@@ -424,6 +426,30 @@ fn Relay.handle_reply(
     @pass_reply(edit tx, id, reply)
   } else if session.awaits_replay(worker, number) {
     @continue_restore(edit tx, id, reply)
+  }
+}
+
+fn Relay.handle_long_reply(
+  edit self,
+  edit tx: Tx,
+  worker: Str,
+  id: SessionId,
+  number: RequestNumber,
+) {
+  claim is_same_or_refused(old @route, @route, worker)
+  claim every other: SessionId {
+    keeps(old @sessions, @sessions, other)
+      or (other == id and (old @sessions).get(id) is some(was) and was.awaits_reply(worker, number))
+  }
+
+  session = @sessions.get(id) else return
+  if session.awaits_reply(worker, number) {
+    // Even a session that was only being opened is closed, since the worker may have accepted it.
+    @end(edit tx, id, :reply_too_long)
+    @order(edit tx, worker, :close(id))
+  } else if session.awaits_replay(worker, number) {
+    step = copy session.restore?.pending else panic("a request was replayed")
+    @back_out_for(edit tx, id, :refused(step))
   }
 }
 

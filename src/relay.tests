@@ -296,20 +296,25 @@ fn World.drop_session(edit self, at: Size) {
   database.frames.push("ENDED {id}")
 }
 
-fn World.deliver_frame(edit self, at: Size) {
+fn World.deliver_frame(edit self, at: Size, may_fail: Bool) {
   edit database = @databases[at]
   if database.frames.is_empty() { return }
   frame = database.frames.remove(0)
   if frame.strip_prefix("POSITION ") is some(position) { database.reported = whole(position) }
-  report = protocol.parse_report(frame) else panic("a bad report")
+  is_too_long = frame.starts_with("REPLY ") and may_fail and @rng.below(50) == 0
+  body = if is_too_long { frame.pad_end(2 << 20) } else { copy frame }
+  report = protocol.parse_report(body) else panic("a bad report")
   @relay.handle_report(edit @tx, database.name, report)
   match frame.words().list() {
     ["REPLY", id, number, ..] => {
       edit client = @clients[whole(id)]
-      if at == @active and client.running == whole(number) { client.running = none }
-      if @replay_at(at, whole(id)) == whole(number) and not frame.ends_with(" OK committed") {
-        @expect_back_out(:refused)
+      if at == @active and client.running == whole(number) {
+        client.running = none
+        if is_too_long { client.lose_session(:reply_too_long) }
       }
+
+      is_refusal = is_too_long or not frame.ends_with(" OK committed")
+      if @replay_at(at, whole(id)) == whole(number) and is_refusal { @expect_back_out(:refused) }
     }
     ["ENDED", id] if at == @active => @clients[whole(id)].lose_session(:ended_by_worker)
     ["ENDED", id] if @replay_at(at, whole(id)) is not none => @expect_back_out(:refused)
@@ -402,7 +407,7 @@ fn World.step(edit self) {
     22..=61 => @replicate(at, u64(@rng.below(2)))
     62..=139 => if @pick_client() is some(id) { @send_request(id) }
     140..=259 => if at == @active or not @is_standby_stuck { @run_job(at, may_fail: true) }
-    else => @deliver_frame(at)
+    else => @deliver_frame(at, may_fail: true)
   }
 
   @follow_relay()
@@ -421,7 +426,7 @@ fn World.settle(edit self) {
   while @databases.any(database => database.jobs.size + database.frames.size > 0) {
     for at in 0..@databases.size {
       @run_job(at, may_fail: false)
-      @deliver_frame(at)
+      @deliver_frame(at, may_fail: false)
       @follow_relay()
     }
   }

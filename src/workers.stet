@@ -5,7 +5,7 @@ import tasks
 import server/config
 import server/listener
 import ./frames
-import ./protocol
+import ./protocol { Report }
 import ./relay { Shared, orders_for, shutdown_began }
 import ./sign_in
 
@@ -60,10 +60,38 @@ fn read_reports(edit connection: listener.Connection, name: Str) -> Text {
   loop {
     woken = connection.wait_for_input_or(shutdown_began, forever, () => is_done_with(name))
     if woken is not :input { return "shutting-down" }
-    body = frames.read(edit connection, protocol.max_report_size)
-    report = protocol.parse_report(body) else return "bad-frame"
+    report = read_report(edit connection) else return "bad-frame"
     shared_state.change(Shared, (relay, tx) => relay.handle_report(edit tx, name, report))
   }
+}
+
+fn read_report(edit connection: listener.Connection) -> Report? {
+  size = frames.read_size(edit connection)
+  if size > protocol.max_report_size { return skip_long_reply(edit connection, size) }
+  protocol.parse_report(frames.read_body(edit connection, size))
+}
+
+// Reads a frame that's too large to keep. It has to be a reply, with a payload that's too long.
+fn skip_long_reply(edit connection: listener.Connection, size: Size) -> Report {
+  verb = connection.read_exact("REPLY ".size)
+  if verb != "REPLY " { fail listener.EndReason.too_long }
+
+  // The four words before the payload have to fit in a frame that isn't too large.
+  var words = List<u8>()
+  for _ in 0..4 {
+    room = protocol.max_report_size - verb.size - words.size
+    if room <= 0 { fail listener.EndReason.too_long }
+    words.extend(connection.read_until(' ', room - 1))
+    words.push(' ')
+  }
+
+  var unread = size - verb.size - words.size
+  report = protocol.parse_reply(words, unread) else fail listener.EndReason.too_long
+  while unread > 0 {
+    unread -= connection.read_some(min(unread, frames.piece_size)).size
+  }
+
+  report
 }
 
 // Returns once the worker can't be written to.
