@@ -1,4 +1,5 @@
 // These tests run the real main on a simulated network and clock, and play all of its peers.
+import net
 import random
 import runtime
 import tasks
@@ -680,6 +681,40 @@ test "whatever an oversized reply answers, the next frame is read and the others
       expect orders == ["CLOSE {id}"]
       expect asker is :client_that_left or receive(client) == ["BYE reply-too-long", "(closed)"]
     }
+  })
+}
+
+// As `with_sessions`, but "old" is the socket that `scene` is given, which is never read.
+fn with_deaf_worker(scene: fn(net.Conn)) {
+  with_relay(() => {
+    socket = net.connect("127.0.0.1", worker_port)
+    expect Net.write(socket, frames.frame("HELLO {token("old")}")) is :sent
+    wait(1s)
+    expect command("START old") == "OK\n"
+    for index, user in ["ann", "bob"] {
+      expect send(user, "HELLO {token(user)}").is_empty()
+      expect Net.write(socket, frames.frame("REPLY {index + 1} 1 OK committed")) is :sent
+      expect receive(user) == ["WELCOME {index + 1}"]
+    }
+
+    scene(socket)
+  })
+}
+
+test "a worker needn't read while it's sending an oversized reply, unless that stops too" {
+  seconds = each(45, 100, 600)
+  with_deaf_worker(socket => {
+    expect send("ann", "QUERY large").is_empty()
+    expect Net.write(socket, concat([u32.max_value().be_bytes(), "REPLY 1 2 OK open "])) is :sent
+    expect send("bob", "QUERY {"x".repeat(500_000)}").is_empty()
+    for _ in 0..seconds by 5 {
+      _ = Net.write(socket, "x".repeat(1000))
+      wait(5s)
+    }
+
+    expect receive("bob").is_empty()
+    wait(56s)
+    expect receive("bob") == ["BYE worker-lost", "(closed)"]
   })
 }
 
