@@ -32,7 +32,8 @@
 - Statements follow the settings, in no particular order. So each is prepared under the latest settings, and not those that it was written for.
 - A client that closes its sending side has left. Its held request is dropped, and one that's running still holds up a switch.
 - If the active worker disconnects, its sessions get `BYE worker-lost`, and a request with no reply may or may not have run. The worker is active again when it dials back in.
-- A malformed or oversized frame ends its connection, even a worker's, unless it's a reply whose only fault is the size of its payload. So does a worker's taking over 30 s to read 64 KB.
+- A malformed or oversized frame ends its connection, even a worker's, unless it's a reply whose only fault is the size of its payload.
+- A worker that takes over 30 s to read 64 KB is disconnected, unless it sent part of an oversized reply in that time.
 - A second worker with a connected worker's name is refused.
 - A session may have 4,096 settings of 16 MiB in all, and as many statements. Past that, or when memory is short, a `SET` or a `PREPARE` gets `ERR` with the payload `setup-full`, and its transaction stays open.
 - The relay takes about one client for each 6 MB of its memory limit (`STET_MEMORY`, or else the machine's), and tells the rest `BYE full`. All the setups share 70% of that limit, less 8 MB and 2.25 MB for each session. Once they've filled it, a new client is told `BYE full` too.

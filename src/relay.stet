@@ -19,7 +19,11 @@ pub const switch_ended = tasks.Notify.new()
 
 pub shared port Shared = SharedState<Relay>
 
-pub data Worker { position: Position? = none, outbox: Queue<Order> = Queue() }
+pub data Worker {
+  position: Position? = none,
+  outbox: Queue<Order> = Queue(),
+  skipped_at: MonotonicTime? = none,  // when it last sent part of a reply that's too long
+}
 
 pub type Sessions = Table<SessionId, Session>
 
@@ -304,6 +308,10 @@ pub fn Relay.remove_worker(edit self, edit tx: Tx, name: Str) {
     is_expected = @is_shutting_down and @sessions.at(id).stage is not :sent(_)
     @end(edit tx, id, if is_expected { :shutting_down } else { :worker_lost })
   }
+}
+
+pub fn Relay.record_skip(edit self, worker: Str, now: MonotonicTime) {
+  @workers.at_to_edit(worker).skipped_at = now
 }
 
 // A report about a session that has gone, or one that isn't this worker's, is ignored.

@@ -10,6 +10,7 @@ import ./relay { Shared, orders_for, shutdown_began }
 import ./sign_in
 
 const write_size = 64 << 10  // Small orders are joined into writes of about this size.
+const write_timeout = 30s    // How long a worker may take to read that much.
 
 pub const options: listener.Options = listener.Options {
   idle_timeout: sign_in.read_timeout,
@@ -60,19 +61,19 @@ fn read_reports(edit connection: listener.Connection, name: Str) -> Text {
   loop {
     woken = connection.wait_for_input_or(shutdown_began, forever, () => is_done_with(name))
     if woken is not :input { return "shutting-down" }
-    report = read_report(edit connection) else return "bad-frame"
+    report = read_report(edit connection, name) else return "bad-frame"
     shared_state.change(Shared, (relay, tx) => relay.handle_report(edit tx, name, report))
   }
 }
 
-fn read_report(edit connection: listener.Connection) -> Report? {
+fn read_report(edit connection: listener.Connection, name: Str) -> Report? {
   size = frames.read_size(edit connection)
-  if size > protocol.max_report_size { return skip_long_reply(edit connection, size) }
+  if size > protocol.max_report_size { return skip_long_reply(edit connection, name, size) }
   protocol.parse_report(frames.read_body(edit connection, size))
 }
 
 // Reads a frame that's too large to keep. It has to be a reply, with a payload that's too long.
-fn skip_long_reply(edit connection: listener.Connection, size: Size) -> Report {
+fn skip_long_reply(edit connection: listener.Connection, name: Str, size: Size) -> Report {
   verb = connection.read_exact("REPLY ".size)
   if verb != "REPLY " { fail listener.EndReason.too_long }
 
@@ -89,6 +90,7 @@ fn skip_long_reply(edit connection: listener.Connection, size: Size) -> Report {
   report = protocol.parse_reply(words, unread) else fail listener.EndReason.too_long
   while unread > 0 {
     unread -= connection.read_some(min(unread, frames.piece_size)).size
+    shared_state.change(Shared, (relay, _) => relay.record_skip(name, Clock.monotonic()))
   }
 
   report
@@ -105,10 +107,33 @@ fn write_orders(socket: net.ConnId, name: Str) {
     for index, order in take orders {
       bytes.extend(frames.frame(order.body()))
       if bytes.size < write_size and index + 1 < count { continue }
-      if Net.write(socket, bytes) is not :sent { return }
+      if not write(socket, name, bytes) { return }
       bytes.clear()
     }
   }
+}
+
+// Returns whether all the bytes were sent. A worker that doesn't read while it writes is given as
+// long as an oversized reply takes, or that reply would cost everyone their session.
+fn write(socket: net.ConnId, name: Str, bytes: [u8]) -> Bool {
+  var sent = 0
+  while sent < bytes.size {
+    piece = bytes[sent..].first_items(write_size)
+    (end, count) = tasks.limit_waits(write_timeout, () => net.write_counted(socket, piece, forever))
+    sent += count
+    if end is :sent or (end is :timed_out and is_sending_long_reply(name)) { continue }
+
+    // A BYE would be taken for the rest of the frame.
+    if sent > 0 { Net.shutdown(socket) }
+    return false
+  }
+
+  true
+}
+
+fn is_sending_long_reply(name: Str) -> Bool {
+  skipped_at = shared_state.read(Shared, relay => relay.workers.at(name).skipped_at)
+  skipped_at is some(time) and Clock.monotonic() - time < write_timeout
 }
 
 fn has_orders(name: Str) -> Bool { shared_state.read(Shared, relay => relay.has_orders(name)) }
