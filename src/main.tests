@@ -802,6 +802,68 @@ test "nothing that a third worker says counts in a switch" {
   })
 }
 
+// ## Dropping a worker
+
+// Dials in on the connection "twin", under a worker's name.
+fn replace_worker(name: Str) -> List<Text> {
+  connect_to("twin", worker_port)
+  send("twin", "HELLO {token(name)}")
+}
+
+test "a standby that has hung partway through a frame can be dropped and replaced" {
+  with_sessions(() => {
+    since = checkpoint()
+    expect exchange("new", frames.frame("POSITION 40")[..8]).is_empty()
+    wait(2h)
+    expect replace_worker("new") == ["BYE name-in-use", "(closed)"]
+
+    expect command("DROP new") == "OK\n" and since.was_logged("worker new was dropped")
+    expect replace_worker("new") == ["WELCOME new"]
+    expect receive("new") == ["BYE dropped", "(closed)"]
+    close("new")
+
+    expect command("SWITCH new") == "" and send("old", "MARKED 1 40") == ["MARK 1"]
+    expect send("twin", "POSITION 40").size == 3
+    expect send("twin", "REPLY 1 2 OK committed").is_empty()
+    expect send("twin", "REPLY 2 2 OK committed") == ["ACTIVE"]
+    expect verdict() == "OK switched to new sessions 2 replayed 0"
+  })
+}
+
+test "DROP needs the name of one connected worker" {
+  with_sessions(() => {
+    expect command("DROP spare") == "ERR no-such-worker\n"
+    expect command(each("DROP", "DROP old new")) == "ERR bad-command\n"
+    expect command("DROP new\nDROP new\nSTATUS")
+      == "OK\nERR no-such-worker\nworker old active position unknown\nOK sessions 2\n"
+  })
+}
+
+test "dropping the worker that a switch is waiting for backs it out" {
+  with_sessions(() => {
+    sign_in_admin("second")
+    expect command("SWITCH new") == "" and send("ann", "QUERY held").is_empty()
+    expect send("old", "MARKED 1 40") == ["MARK 1"]
+    expect command("DROP new", "second") == "OK\n"
+    expect verdict() == "ERR backed-out worker-lost new while catching-up"
+    expect answer("old", "OK committed") == "REQUEST 1 2 QUERY held"
+    expect receive("ann") == ["OK committed"]
+  })
+}
+
+test "an active worker that has stopped reading can be dropped, and its COMMIT isn't sent again" {
+  with_deaf_worker(_ => {
+    expect send("ann", "COMMIT").is_empty()
+    expect send("bob", "QUERY {"x".repeat(each(1, 500_000))}").is_empty()
+    expect command("DROP old") == "OK\n"
+    for client in ["ann", "bob"] { expect receive(client) == ["BYE worker-lost", "(closed)"] }
+
+    expect replace_worker("old") == ["WELCOME old", "ACTIVE"]
+    wait(2m)
+    expect receive("twin").is_empty()
+  })
+}
+
 // ## Keeping secrets
 
 // Has a switch back out over a request of Ann's, and returns all that the others learn from it:
