@@ -23,6 +23,7 @@
 6. A pause ends by its time limit. If it backs out, I carry on where I was, and the administrator is told who held it up.
 7. After a switch, my settings have been applied in the order in which I last set them.
 8. The size of someone else's reply never costs me my session.
+9. Once `DROP` has answered `OK`, nothing from the dropped connection counts, and its closing doesn't disturb its replacement.
 
 ## Other rules
 - A switch moves every session or none. It backs out if either worker disconnects, or if the new one refuses any part of a replay.

@@ -864,6 +864,92 @@ test "an active worker that has stopped reading can be dropped, and its COMMIT i
   })
 }
 
+// Takes a switch as far as this phase, with a request of Bob's held.
+fn switch_until(phase: Phase) {
+  ask("ann", "BEGIN", "OK open")
+  expect command("SWITCH new 60000") == "" and send("bob", "QUERY held").is_empty()
+  expect send("ann", "COMMIT").is_empty()
+  steps = [("old", "REPLY 1 3 OK committed"), ("old", "MARKED 1 40"), ("new", "POSITION 40")]
+  for (worker, frame) in steps[..Int(phase)] { _ = send(worker, frame) }
+}
+
+// Has a worker hang after `cut` bytes of a frame, and replaces it once it has been dropped or has
+// disconnected. Returns all that the others see. A dropped worker wakes up, and goes on talking.
+fn replace_hung(
+  worker: Str,
+  phase: Phase?,
+  frame: [u8],
+  cut: Size,
+  is_dropped: Bool,
+) -> List<Text> {
+  var seen = List<Text>()
+  with_sessions(() => {
+    dial_in("spare")
+    sign_in_admin("second")
+    if phase is some(reached) { switch_until(reached) }
+    _ = exchange(worker, frame[..cut])
+    if is_dropped { expect command("DROP {worker}", "second") == "OK\n" } else { close(worker) }
+    seen.push(command("STATUS", "second"))
+    seen += replace_worker(worker)
+    if is_dropped {
+      late = ["POSITION 99", "MARKED 1 99", "ENDED 2"].flat_map(body => frames.frame(body))
+      expect exchange(worker, frame[cut..] + late) == ["BYE dropped", "(closed)"]
+      close(worker)
+    }
+
+    wait(2m)
+    for peer in ["ann", "bob", "old", "new", "spare", "twin"] {
+      if peer != worker { seen.push("{peer} {receive(peer)}") }
+    }
+
+    seen += [verdict(), command("STATUS", "second")]
+  })
+
+  seen
+}
+
+test "wherever a worker hangs, the others can't tell its being dropped from its disconnecting" {
+  worker = each("old", "new", "spare")
+  phase: Phase? = each(none, :parking, :marking, :catching_up, :restoring)
+  (body, cut) = each(
+    ("POSITION 50", 0),
+    ("POSITION 50", 2),
+    ("POSITION 50", 9),
+    ("REPLY 1 3 OK open {"x".repeat(200_000)}", 100_000),
+    ("REPLY 1 3 OK open {"x".repeat(1_100_000)}", 12),
+    ("REPLY 1 3 OK open {"x".repeat(1_100_000)}", 100_000),
+  )
+  seen = replace_hung(worker, phase, frames.frame(body), cut, is_dropped: true)
+  expect seen.has("WELCOME {worker}")
+  expect seen == replace_hung(worker, phase, frames.frame(body), cut, is_dropped: false)
+}
+
+test "two administrators drop a worker while it talks, and its replacement dials in" {
+  with_sessions(() => {
+    sign_in_admin("second")
+    since = checkpoint()
+    (answers, greeting, _) = simulate(
+      only: [],
+      () => tasks.all(
+        () => tasks.map(["admin", "second"], name => {
+          write_bytes_until(name, "DROP new\n", 4s, arrived => arrived.contains("\n")).bytes()
+        }),
+        () => replace_worker("new"),
+        () => exchange("new", List.filled(50, frames.frame("POSITION 99")).join([])),
+      ),
+    )
+
+    // The second DROP may have found the replacement. Nothing else may have touched it.
+    drops = answers.count(words => words == "OK\n")
+    is_welcome =
+      greeting.has("WELCOME new") or (greeting.is_empty() and receive("twin").has("WELCOME new"))
+    expect drops == 1 or (drops == 2 and is_welcome)
+    expect since.log_lines().count(line => line.contains("was dropped")) == drops
+    twin = if is_welcome and drops == 1 { "worker new standby position unknown\n" } else { "" }
+    expect command("STATUS") == "{twin}worker old active position unknown\nOK sessions 2\n"
+  })
+}
+
 // ## Keeping secrets
 
 // Has a switch back out over a request of Ann's, and returns all that the others learn from it:
