@@ -19,7 +19,13 @@ pub const switch_ended = tasks.Notify.new()
 
 pub shared port Shared = SharedState<Relay>
 
+pub type LinkNumber = u64
+
+// One connection of a worker. Its replacement has the same name, and a higher number.
+pub data Link { name: Text, number: LinkNumber }
+
 pub data Worker {
+  link_number: LinkNumber,
   position: Position? = none,
   outbox: Queue<Order> = Queue(),
   skipped_at: MonotonicTime? = none,  // when it last sent part of a reply that's too long
@@ -48,6 +54,7 @@ pub type Relay {
   awaited: Table<SessionId, ()> = Table(),  // the sessions that the switch is waiting for
   mailboxes: Table<SessionId, Mail> = Table(),
   last_session: SessionId = 0,
+  last_link: LinkNumber = 0,
   is_shutting_down: Bool = false,
   highest_sent: ProofOnly<SpecMap<SessionId, RequestNumber>> = proof_only(SpecMap()),
 }
@@ -109,6 +116,14 @@ pub type Relay {
     if old @route.switch is some(switch) { @route.switch is not none or @route.active == switch.to }
   }
 
+  // **A connection that has been removed never counts again,** since only `add_worker` adds one,
+  // with a number that none has had. Only `remove_worker` takes one out.
+  claim every link: Link { link.number <= @last_link or not @is_connected(link) }
+  claim every pub method { @last_link >= old @last_link }
+  claim every pub method except [add_worker, remove_worker] {
+    every link: Link { @is_connected(link) == (old self).is_connected(link) }
+  }
+
   // A shutdown is for good, and has no switch.
   claim every pub method except [shut_down] { @is_shutting_down == old @is_shutting_down }
   claim if @is_shutting_down { @route.switch is none }
@@ -165,10 +180,15 @@ fn Relay.send_call(edit self, edit tx: Tx, id: SessionId, call: Call) {
   @order(edit tx, call.worker, :request(id, call.number, call.request))
 }
 
-pub fn Relay.has_orders(self, worker: Str) -> Bool { not @workers.at(worker).outbox.is_empty() }
+pub fn Relay.has_orders(self, link: Link) -> Bool {
+  @is_connected(link) and not @workers.at(link.name).outbox.is_empty()
+}
 
-pub fn Relay.take_orders(edit self, worker: Str) -> List<Order> {
-  edit outbox = @workers.at_to_edit(worker).outbox
+pub fn Relay.take_orders(edit self, link: Link) -> List<Order> {
+  claim (old self).is_connected(link) or (result.is_empty() and identical(self, old self))
+
+  if not @is_connected(link) { return [] }
+  edit outbox = @workers.at_to_edit(link.name).outbox
   var orders = List<Order>()
   while orders.size < max_orders_per_batch and outbox.pop_front() is some(order) {
     orders.push(order)
@@ -280,24 +300,44 @@ fn Relay.pass_reply(edit self, edit tx: Tx, id: SessionId, reply: Reply) {
 
 // ## Workers
 
-// Returns false if a worker with this name is connected already.
-pub fn Relay.add_worker(edit self, edit tx: Tx, name: Str) -> Bool {
-  if @workers.has(name) { return false }
-  @workers.put(name, Worker {})
-  if @route.active == name { @order(edit tx, name, :active) }
-  true
+pub fn Relay.is_connected(self, link: Link) -> Bool {
+  @workers.get(link.name)?.link_number == link.number
 }
 
-pub fn Relay.remove_worker(edit self, edit tx: Tx, name: Str) {
+// Returns none if a worker with this name is connected already.
+pub fn Relay.add_worker(edit self, edit tx: Tx, name: Str) -> Link? {
+  claim (result is none) == (old @workers).has(name)
+  claim if result is some(added) { added.name == name and added.number > old @last_link }
+  claim every link: Link {
+    @is_connected(link) == ((old self).is_connected(link) or link == result)
+  }
+
+  if @workers.has(name) { return none }
+  @last_link += 1
+  @workers.put(name, Worker { link_number: @last_link })
+  if @route.active == name { @order(edit tx, name, :active) }
+  Link { name, number: @last_link }
+}
+
+pub fn Relay.remove_worker(edit self, edit tx: Tx, link: Link) {
+  // The name is free at once, and **removing a connection again doesn't disturb its replacement.**
+  spec was_connected = (old self).is_connected(link)
+  claim if was_connected { not @workers.has(link.name) } else { identical(self, old self) }
+  claim every other: Link {
+    @is_connected(other) == ((old self).is_connected(other) and other != link)
+  }
+
   claim @route.active == old @route.active
-  claim if name != @route.active {
+  claim if link.name != @route.active {
     every id: SessionId { keeps(old @sessions, @sessions, id) }
   }
 
-  claim if old @route.switch is some(switch) {
-    @route.switch == if name == switch.from or name == switch.to { none } else { switch }
+  claim if was_connected and old @route.switch is some(switch) {
+    @route.switch == if link.name == switch.from or link.name == switch.to { none } else { switch }
   }
 
+  if not @is_connected(link) { return }
+  name = link.name
   if @route.switch is some(switch) and (switch.from == name or switch.to == name) {
     @back_out(edit tx, :worker_lost(name), [])
   }
@@ -310,27 +350,36 @@ pub fn Relay.remove_worker(edit self, edit tx: Tx, name: Str) {
   }
 }
 
-pub fn Relay.record_skip(edit self, worker: Str, now: MonotonicTime) {
-  @workers.at_to_edit(worker).skipped_at = now
+pub fn Relay.record_skip(edit self, link: Link, now: MonotonicTime) {
+  claim (old self).is_connected(link) or identical(self, old self)
+
+  if @is_connected(link) { @workers.at_to_edit(link.name).skipped_at = now }
+}
+
+pub fn Relay.skipped_at(self, link: Link) -> MonotonicTime? {
+  if @is_connected(link) { @workers.at(link.name).skipped_at } else { none }
 }
 
 // A report about a session that has gone, or one that isn't this worker's, is ignored.
-pub fn Relay.handle_report(edit self, edit tx: Tx, worker: Str, report: Report) {
+pub fn Relay.handle_report(edit self, edit tx: Tx, link: Link, report: Report) {
+  // **Nothing from a dropped connection counts.**
+  claim (old self).is_connected(link) or identical(self, old self)
+
   claim every id: SessionId {
-    keeps(old @sessions, @sessions, id) or (old self).may_change(id, worker, report)
+    keeps(old @sessions, @sessions, id) or (old self).may_change(id, link.name, report)
   }
 
   claim if report is :reply(id, _, _) and (old self).has_client(id) { @sessions.has(id) }
 
-  claim if old @route.switch is some(switch) {
-    (goal, reached) = positions_after(switch, worker, report)
+  claim if (old self).is_connected(link) and old @route.switch is some(switch) {
+    (goal, reached) = positions_after(switch, link.name, report)
     follows(old @route, @route, goal, reached)
   } else {
     identical(@route, old @route)
   }
 
   // Only the new worker's reports can back a switch out.
-  claim if old @route.switch is some(switch) and worker != switch.to {
+  claim if old @route.switch is some(switch) and link.name != switch.to {
     @route.switch is not none or @route.active == switch.to
   }
 
@@ -346,9 +395,11 @@ pub fn Relay.handle_report(edit self, edit tx: Tx, worker: Str, report: Report) 
   claim before Session.continue_restore(session, recorded) {
     report is :reply(_, number, given)
       and given == recorded
-      and (session.restore?.worker, session.last_number) == (worker, number)
+      and (session.restore?.worker, session.last_number) == (link.name, number)
   }
 
+  if not @is_connected(link) { return }
+  worker = link.name
   match report {
     :reply(id, number, reply) => @handle_reply(edit tx, worker, id, number, reply)
     :reply_too_long(id, number) => @handle_long_reply(edit tx, worker, id, number)

@@ -68,6 +68,8 @@ data World {
   rng: random.Rng,
   databases: List<Database> = ["a", "b", "c"].map(name => Database { name }),
   active: Size = 0,
+  links: List<Link> = [],      // each database's connection
+  old_links: List<Link> = [],  // those that have been replaced
   clients: Map<SessionId, Client> = Map(),
   last_committed: Position = 0,
   is_standby_stuck: Bool = false,  // so that a replay can outlast its switch
@@ -80,7 +82,10 @@ data World {
 
 fn World.new(seed: u64) -> World {
   var world = World { rng: random.new(seed) }
-  for name in ["a", "b", "c"] { expect world.relay.add_worker(edit world.tx, name) }
+  for name in ["a", "b", "c"] {
+    link = world.dial_in(name)
+    world.links.push(link)
+  }
 
   world.relay.start(edit world.tx, "a")
   world.databases[0].reported = 0
@@ -161,9 +166,13 @@ fn World.read_mail(edit self) {
 
 // ## Databases
 
+fn World.dial_in(edit self, name: Str) -> Link {
+  @relay.add_worker(edit @tx, name) else panic("the name is free")
+}
+
 fn World.receive_orders(edit self) {
   for at in 0..@databases.size {
-    for order in @relay.take_orders(@databases[at].name) { @receive(at, order.body().utf8_lossy()) }
+    for order in @relay.take_orders(@links[at]) { @receive(at, order.body().utf8_lossy()) }
   }
 }
 
@@ -304,7 +313,7 @@ fn World.deliver_frame(edit self, at: Size, may_fail: Bool) {
   is_too_long = frame.starts_with("REPLY ") and may_fail and @rng.below(50) == 0
   body = if is_too_long { frame.pad_end(2 << 20) } else { copy frame }
   report = protocol.parse_report(body) else panic("a bad report")
-  @relay.handle_report(edit @tx, database.name, report)
+  @relay.handle_report(edit @tx, @links[at], report)
   match frame.words().list() {
     ["REPLY", id, number, ..] => {
       edit client = @clients[whole(id)]
@@ -339,14 +348,24 @@ fn World.replicate(edit self, at: Size, lag: u64) {
 // The database loses its connection and its sessions, and dials in again.
 fn World.reconnect(edit self, at: Size) {
   Database { name, position, is_active, .. } = copy @databases[at]
-  @relay.remove_worker(edit @tx, name)
+  @relay.remove_worker(edit @tx, @links[at])
   if at == @active or at == @pause?.to { @expect_back_out(:worker_lost(name)) }
   if at == @active {
     for _, edit client in @clients { client.lose_session(:worker_lost) }
   }
 
   @databases[at] = Database { name, position, is_active, reported: position }
-  expect @relay.add_worker(edit @tx, name)
+  @old_links.push(@links[at])
+  @links[at] = @dial_in(name)
+}
+
+// Rule 9: a replaced connection carries on, and the models expect nothing to come of it.
+fn World.use_old_link(edit self) {
+  link = copy @rng.choice(@old_links) else return
+  @relay.handle_report(edit @tx, link, :position(u64.max_value()))
+  if @pick_client() is some(id) { @relay.handle_report(edit @tx, link, :ended(id)) }
+  expect not @relay.has_orders(link) and @relay.take_orders(link).is_empty()
+  @relay.remove_worker(edit @tx, link)
 }
 
 // ## The run
@@ -410,6 +429,7 @@ fn World.step(edit self) {
     else => @deliver_frame(at, may_fail: true)
   }
 
+  if @rng.below(50) == 0 { @use_old_link() }
   @follow_relay()
 }
 
@@ -495,12 +515,14 @@ test "a switch can't begin until the last one's summary has been taken, which ha
 }
 
 test "orders come out once each and in order, however many batches that takes" {
-  var relay = World.new(0).relay, tx = Tx.for_test()
+  world = World.new(0)
+  link = world.links[0]
+  var relay = copy world.relay, tx = Tx.for_test()
   count = each(255, 256, 257, 600)
   for _ in 0..count { _ = relay.add_client(edit tx, "app") }
 
   var orders = List<Order>()
-  while relay.has_orders("a") { orders.append(relay.take_orders("a")) }
+  while relay.has_orders(link) { orders.append(relay.take_orders(link)) }
 
   expect orders == List.filled_by(count, index => Order.request(u64(index + 1), 1, :open("app")))
 }

@@ -6,7 +6,7 @@ import server/config
 import server/listener
 import ./frames
 import ./protocol { Report }
-import ./relay { Shared, orders_for, shutdown_began }
+import ./relay { Link, Shared, orders_for, shutdown_began }
 import ./sign_in
 
 const write_size = 64 << 10  // Small orders are joined into writes of about this size.
@@ -20,11 +20,11 @@ pub const options: listener.Options = listener.Options {
 }
 
 // However the connection ends, dropping this takes the worker out of the relay.
-unique type Link { name: Text } cleanup leave(name)
+unique type Joined { link: Link } cleanup leave(link)
 
-fn leave(name: Str) {
-  shared_state.change(Shared, (relay, tx) => relay.remove_worker(edit tx, name))
-  Log.line("worker {name} left")
+fn leave(link: Link) {
+  shared_state.change(Shared, (relay, tx) => relay.remove_worker(edit tx, link))
+  Log.line("worker {link.name} left")
 }
 
 pub fn handle_connection(edit connection: listener.Connection, tokens: config.Tokens) {
@@ -32,16 +32,15 @@ pub fn handle_connection(edit connection: listener.Connection, tokens: config.To
   hello = frames.read(edit connection, frames.max_hello_size)
   name = sign_in.check(edit connection, hello, tokens)
     else return connection.send(frames.goodbye("not-signed-in"))
-  if not shared_state.change(Shared, (relay, tx) => relay.add_worker(edit tx, name)) {
-    return connection.send(frames.goodbye("name-in-use"))
-  }
-
-  reason = serve(edit connection, Link { name })
+  link = shared_state.change(Shared, (relay, tx) => relay.add_worker(edit tx, name))
+    else return connection.send(frames.goodbye("name-in-use"))
+  reason = serve(edit connection, link)
   connection.send(frames.goodbye(reason))
 }
 
 // Returns the reason for ending the connection.
-fn serve(edit connection: listener.Connection, take link: Link) -> Text {
+fn serve(edit connection: listener.Connection, link: Link) -> Text {
+  _joined = Joined { link }
   Log.line("worker {link.name} joined")
   connection.send(frames.frame("WELCOME {link.name}"))
   connection.flush()
@@ -49,31 +48,28 @@ fn serve(edit connection: listener.Connection, take link: Link) -> Text {
   // Reading and writing are separate tasks. Otherwise the relay and a busy worker could each wait
   // for the other to read.
   socket = connection.socket
-  tasks.cancel_when(
-    () => read_reports(edit connection, link.name),
-    () => write_orders(socket, link.name),
-  )
+  tasks.cancel_when(() => read_reports(edit connection, link), () => write_orders(socket, link))
 }
 
 // This never calls `mark_idle`, which would let the listener end the connection while it owes
 // replies.
-fn read_reports(edit connection: listener.Connection, name: Str) -> Text {
+fn read_reports(edit connection: listener.Connection, link: Link) -> Text {
   loop {
-    woken = connection.wait_for_input_or(shutdown_began, forever, () => is_done_with(name))
+    woken = connection.wait_for_input_or(shutdown_began, forever, () => is_done_with(link.name))
     if woken is not :input { return "shutting-down" }
-    report = read_report(edit connection, name) else return "bad-frame"
-    shared_state.change(Shared, (relay, tx) => relay.handle_report(edit tx, name, report))
+    report = read_report(edit connection, link) else return "bad-frame"
+    shared_state.change(Shared, (relay, tx) => relay.handle_report(edit tx, link, report))
   }
 }
 
-fn read_report(edit connection: listener.Connection, name: Str) -> Report? {
+fn read_report(edit connection: listener.Connection, link: Link) -> Report? {
   size = frames.read_size(edit connection)
-  if size > protocol.max_report_size { return skip_long_reply(edit connection, name, size) }
+  if size > protocol.max_report_size { return skip_long_reply(edit connection, link, size) }
   protocol.parse_report(frames.read_body(edit connection, size))
 }
 
 // Reads a frame that's too large to keep. It has to be a reply, with a payload that's too long.
-fn skip_long_reply(edit connection: listener.Connection, name: Str, size: Size) -> Report {
+fn skip_long_reply(edit connection: listener.Connection, link: Link, size: Size) -> Report {
   verb = connection.read_exact("REPLY ".size)
   if verb != "REPLY " { fail listener.EndReason.too_long }
 
@@ -90,24 +86,24 @@ fn skip_long_reply(edit connection: listener.Connection, name: Str, size: Size) 
   report = protocol.parse_reply(words, unread) else fail listener.EndReason.too_long
   while unread > 0 {
     unread -= connection.read_some(min(unread, frames.piece_size)).size
-    shared_state.change(Shared, (relay, _) => relay.record_skip(name, Clock.monotonic()))
+    shared_state.change(Shared, (relay, _) => relay.record_skip(link, Clock.monotonic()))
   }
 
   report
 }
 
 // Returns once the worker can't be written to.
-fn write_orders(socket: net.ConnId, name: Str) {
-  while orders_for(name).wait_until(forever, () => has_orders(name)) {
+fn write_orders(socket: net.ConnId, link: Link) {
+  while orders_for(link.name).wait_until(forever, () => has_orders(link)) {
     var bytes = List<u8>()
-    orders = shared_state.change(Shared, (relay, _) => relay.take_orders(name))
+    orders = shared_state.change(Shared, (relay, _) => relay.take_orders(link))
     count = orders.size
 
     // Each order is freed as it goes, since its session may go on to another large message.
     for index, order in take orders {
       bytes.extend(frames.frame(order.body()))
       if bytes.size < write_size and index + 1 < count { continue }
-      if not write(socket, name, bytes) { return }
+      if not write(socket, link, bytes) { return }
       bytes.clear()
     }
   }
@@ -115,13 +111,13 @@ fn write_orders(socket: net.ConnId, name: Str) {
 
 // Returns whether all the bytes were sent. A worker that doesn't read while it writes is given as
 // long as an oversized reply takes, or that reply would cost everyone their session.
-fn write(socket: net.ConnId, name: Str, bytes: [u8]) -> Bool {
+fn write(socket: net.ConnId, link: Link, bytes: [u8]) -> Bool {
   var sent = 0
   while sent < bytes.size {
     piece = bytes[sent..].first_items(write_size)
     (end, count) = tasks.limit_waits(write_timeout, () => net.write_counted(socket, piece, forever))
     sent += count
-    if end is :sent or (end is :timed_out and is_sending_long_reply(name)) { continue }
+    if end is :sent or (end is :timed_out and is_sending_long_reply(link)) { continue }
 
     // A BYE would be taken for the rest of the frame.
     if sent > 0 { Net.shutdown(socket) }
@@ -131,11 +127,11 @@ fn write(socket: net.ConnId, name: Str, bytes: [u8]) -> Bool {
   true
 }
 
-fn is_sending_long_reply(name: Str) -> Bool {
-  skipped_at = shared_state.read(Shared, relay => relay.workers.at(name).skipped_at)
+fn is_sending_long_reply(link: Link) -> Bool {
+  skipped_at = shared_state.read(Shared, relay => relay.skipped_at(link))
   skipped_at is some(time) and Clock.monotonic() - time < write_timeout
 }
 
-fn has_orders(name: Str) -> Bool { shared_state.read(Shared, relay => relay.has_orders(name)) }
+fn has_orders(link: Link) -> Bool { shared_state.read(Shared, relay => relay.has_orders(link)) }
 
 fn is_done_with(name: Str) -> Bool { shared_state.read(Shared, relay => relay.is_done_with(name)) }
