@@ -8,7 +8,6 @@
 - **Do clients need savepoints, or `COMMIT AND CHAIN`?** The relay can't see either, so README.md has a worker refuse those that matter. If one doesn't, a `SET` that was undone by a rollback to a savepoint comes back after a switch. Following them would take new requests and outcomes.
 - **What if the old worker reports a commit after the switch?** Only `STATUS` shows it, and the new worker may never get that commit. The relay could log it, or wait for the old worker to confirm that it's a standby before it resumes.
 - **May the active worker come back with a lower position than it left with?** It's made active at once, even if it was restored from a backup. The relay could wait for it to catch up, or for an administrator.
-- **Should a worker that goes silent be dropped?** One that hangs, even partway through a frame, keeps its name and its clients for as long as its socket is open, and its replacement is refused. Dropping it would take heartbeats, or a command.
 - **Should a switch finish if the old worker is lost after its mark?** It backs out and every session is lost, even if the new worker has caught up. Finishing would keep them, but miss any commit that the old one had yet to report.
 - **Does `ENDED` need a request's number?** One that's about an abandoned replay can arrive during the next switch, which then backs out and names that session. Trying again works.
 - **Should a client that closes only its sending side get its reply?** It doesn't, though its request may commit. Waiting would also mean running the held requests of clients that have really gone.
@@ -35,7 +34,8 @@
 - If the active worker disconnects, its sessions get `BYE worker-lost`, and a request with no reply may or may not have run. The worker is active again when it dials back in.
 - A malformed or oversized frame ends its connection, even a worker's, unless it's a reply whose only fault is the size of its payload.
 - A worker that takes over 30 s to read 64 KB is disconnected, unless it sent part of an oversized reply in that time.
-- A second worker with a connected worker's name is refused.
+- A second worker with a connected worker's name is refused. A worker is never dropped for being silent, even partway through a frame, so a hung one keeps its name until `DROP`.
+- A dropped worker gets no `BYE` if it had been sent only part of a frame, or has no room for one within 1 s. It may still run the requests that it had been sent.
 - A session may have 4,096 settings of 16 MiB in all, and as many statements. Past that, or when memory is short, a `SET` or a `PREPARE` gets `ERR` with the payload `setup-full`, and its transaction stays open.
 - The relay takes about one client for each 6 MB of its memory limit (`STET_MEMORY`, or else the machine's), and tells the rest `BYE full`. All the setups share 70% of that limit, less 8 MB and 2.25 MB for each session. Once they've filled it, a new client is told `BYE full` too.
 - A peer may be silent for 30 s before it signs in, and for any time between messages after that. A client that stalls for 30 s partway through a frame, or for 60 s in reading a reply, is disconnected.

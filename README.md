@@ -93,6 +93,7 @@ These are lines and not frames. An answer is any number of details, and then a l
 | `START worker` | Chooses the first active worker |
 | `SWITCH worker [ms]` | Pauses for at most that long (5000 by default), switches and resumes. It answers when the pause is over |
 | `CANCEL` | Backs out of the switch. Send it on a second connection |
+| `DROP worker` | Ends a worker's connection, even a hung one, with `BYE dropped` if that can be sent, and logs it. All else is as when the worker disconnects. The answer is `OK`, and by then the name is free, or else `ERR no-such-worker` |
 | `STATUS` | Lists the workers, the switch, and the sessions that a switch has to wait for |
 
 A switch that backs out answers like this:

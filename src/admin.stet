@@ -21,7 +21,12 @@ pub const options: listener.Options = listener.Options {
   files_per_connection: 0,
 }
 
-type Command = status | start(worker: Text) | switch(to: Text, max_pause: Duration) | cancel
+type Command =
+  | status
+  | start(worker: Text)
+  | switch(to: Text, max_pause: Duration)
+  | cancel
+  | drop(worker: Text)
 
 fn parse_command(line: [u8]) -> Command? {
   match (try line.utf8()).words().list() {
@@ -31,6 +36,7 @@ fn parse_command(line: [u8]) -> Command? {
     ["SWITCH", to, ms] if ms.to_int() is some(limit) and limit > 0 =>
       :switch(to, Duration.from_ms(limit))
     ["CANCEL"] => :cancel
+    ["DROP", worker] => :drop(worker)
     else => none
   }
 }
@@ -64,6 +70,15 @@ fn run(command: Command) -> Text {
     :switch(to, max_pause) => run_switch(to, max_pause)
     :cancel => {
       shared_state.change(Shared, (relay, tx) => relay.cancel_switch(edit tx))
+      "OK\n"
+    }
+    :drop(worker) => {
+      shared_state.change(Shared, (relay, tx) => {
+        link = relay.link_of(worker) else fail Refusal.no_such_worker
+        relay.remove_worker(edit tx, link)
+        tx.log_after_commit("worker {worker} was dropped")
+      })
+
       "OK\n"
     }
   }

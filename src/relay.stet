@@ -16,6 +16,7 @@ const order_added = tasks.Notify.new()
 const mail_added = tasks.Notify.new()
 pub const shutdown_began = tasks.Notify.new()
 pub const switch_ended = tasks.Notify.new()
+pub const worker_removed = tasks.Notify.new()
 
 pub shared port Shared = SharedState<Relay>
 
@@ -304,6 +305,13 @@ pub fn Relay.is_connected(self, link: Link) -> Bool {
   @workers.get(link.name)?.link_number == link.number
 }
 
+pub fn Relay.link_of(self, name: Str) -> Link? {
+  claim (result is none) == not @workers.has(name)
+  claim if result is some(link) { link.name == name and @is_connected(link) }
+
+  Link { name, number: (try @workers.get(name)).link_number }
+}
+
 // Returns none if a worker with this name is connected already.
 pub fn Relay.add_worker(edit self, edit tx: Tx, name: Str) -> Link? {
   claim (result is none) == (old @workers).has(name)
@@ -343,6 +351,7 @@ pub fn Relay.remove_worker(edit self, edit tx: Tx, link: Link) {
   }
 
   @workers.remove(name)
+  tx.wake_all(worker_removed)
   if @route.active != name { return }
   for id in @sessions.keys() {
     is_expected = @is_shutting_down and @sessions.at(id).stage is not :sent(_)

@@ -6,11 +6,12 @@ import server/config
 import server/listener
 import ./frames
 import ./protocol { Report }
-import ./relay { Link, Shared, orders_for, shutdown_began }
+import ./relay { Link, Shared, orders_for, shutdown_began, worker_removed }
 import ./sign_in
 
 const write_size = 64 << 10  // Small orders are joined into writes of about this size.
 const write_timeout = 30s    // How long a worker may take to read that much.
+const drop_timeout = 1s      // How long a dropped worker has to make room for its BYE.
 
 pub const options: listener.Options = listener.Options {
   idle_timeout: sign_in.read_timeout,
@@ -46,9 +47,16 @@ fn serve(edit connection: listener.Connection, link: Link) -> Text {
   connection.flush()
 
   // Reading and writing are separate tasks. Otherwise the relay and a busy worker could each wait
-  // for the other to read.
+  // for the other to read. A third waits for a drop, since both may be stuck on a hung worker.
   socket = connection.socket
-  tasks.cancel_when(() => read_reports(edit connection, link), () => write_orders(socket, link))
+  tasks.cancel_when(
+    () => read_reports(edit connection, link),
+    () => tasks.cancel_when(() => write_orders(socket, link), () => wait_for_drop(link)),
+  ) catch reason {
+    if not is_dropped(link) { fail reason }
+    connection.write_timeout = drop_timeout
+    "dropped"
+  }
 }
 
 // This never calls `mark_idle`, which would let the listener end the connection while it owes
@@ -130,6 +138,14 @@ fn write(socket: net.ConnId, link: Link, bytes: [u8]) -> Bool {
 fn is_sending_long_reply(link: Link) -> Bool {
   skipped_at = shared_state.read(Shared, relay => relay.skipped_at(link))
   skipped_at is some(time) and Clock.monotonic() - time < write_timeout
+}
+
+fn wait_for_drop(link: Link) {
+  _ = worker_removed.wait_until(forever, () => is_dropped(link))
+}
+
+fn is_dropped(link: Link) -> Bool {
+  not shared_state.read(Shared, relay => relay.is_connected(link))
 }
 
 fn has_orders(link: Link) -> Bool { shared_state.read(Shared, relay => relay.has_orders(link)) }
