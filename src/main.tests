@@ -864,6 +864,18 @@ test "an active worker that has stopped reading can be dropped, and its COMMIT i
   })
 }
 
+test "a dropped worker is hung up on, and its BYE is never put inside another frame" {
+  (size, has_goodbye) = each((1, true), (500_000, false))
+  with_deaf_worker(socket => {
+    expect send("ann", "QUERY {"x".repeat(size)}").is_empty() and command("DROP old") == "OK\n"
+    var received = List<u8>()
+    began = Clock.monotonic()
+    while Net.read(socket, edit received, 1 << 20) is :ok(_) {}
+
+    expect Clock.monotonic() - began < 1s and received.contains("BYE dropped") == has_goodbye
+  })
+}
+
 // Takes a switch as far as this phase, with a request of Bob's held.
 fn switch_until(phase: Phase) {
   ask("ann", "BEGIN", "OK open")

@@ -122,6 +122,10 @@ fn write_orders(socket: net.ConnId, link: Link) {
 fn write(socket: net.ConnId, link: Link, bytes: [u8]) -> Bool {
   var sent = 0
   while sent < bytes.size {
+    // For speed, whatever fits in the socket goes in one call, with no timer.
+    if Net.write_some(socket, bytes[sent..]) is :sent(at_once) { sent += at_once }
+    if sent == bytes.size { break }
+
     piece = bytes[sent..].first_items(write_size)
     (end, count) = tasks.limit_waits(write_timeout, () => net.write_counted(socket, piece, forever))
     sent += count
