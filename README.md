@@ -112,7 +112,8 @@ These are proved of the relay's state, for any number of sessions and workers, a
 - **The setup arrives whole (5).** A commit keeps every setting that the worker accepted in its transaction. A replay opens the session, and then has one step for each committed setting and each statement, and no others. A session only moves once the new worker has answered each of those with `OK committed`.
 - **Settings arrive in order (7).** They're kept in the order in which each was last set, which a refused or rolled-back request doesn't change. A session only moves once the new worker has accepted them in that order, once each and before any statement.
 - **Backing out resumes (6).** When a switch is timed out, the old worker stays active, no request is left held, and every session that was in a transaction or running a request is named.
-- **Someone else's reply can't end my session (8).** A reply that's too long ends or changes no session but the one whose running request it answers. Reading past it, with the worker still connected, is only tested.
+- **Someone else's reply can't end my session (8).** A reply that's too long ends no session but the one whose running request it answers. That it does end that one, and that the relay reads past it without hanging up on the worker, are only tested.
+- **A dropped connection no longer counts (9).** Removing a worker's connection frees its name at once. From then on, that connection takes no orders, and neither its reports nor its closing change anything, whoever has the name. That `DROP` removes it and hangs up is only tested.
 - **A switch moves every session or none,** and loses none. A session only ends when its client leaves, its own worker ends it, is lost or gives it too long a reply, or the relay shuts down, and it's never closed on a worker that it's using. A third worker can't back a switch out or change its positions.
 - Once a shutdown has begun, no request is sent and no switch runs.
 - A reply goes to no client but its own, unchanged. A `setup-full` refusal says whether a transaction is open, and never says `committed`. The words that name a replayed request for an administrator don't depend on its payload.
@@ -126,7 +127,7 @@ The proofs stop here:
 That a client has one request at a time, and none before its session is open, is checked on every request.
 
 The rest is only tested: that the time limit is kept, the other ways of backing out and who is named in them, that nobody is named wrongly, the limits on sizes, memory and silence, sign-in, that SIGTERM begins a shutdown and waits for the replies that are owed, and that values and tokens stay out of the log.
-- src/relay.tests checks the rules against model clients and three model databases, in random orders, with lost workers, dropped sessions, oversized replies and refused replays.
+- src/relay.tests checks the rules against model clients and three model databases, in random orders, with lost and replaced workers, dropped sessions, oversized replies and refused replays.
 - src/main.tests runs the whole relay on a simulated network.
 - test/load.stet switches the built one with 400 clients, the largest frames and setup, memory short, slow readers, a reply of 4 GiB, and more clients than it has room for.
 

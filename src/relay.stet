@@ -122,7 +122,7 @@ pub type Relay {
   claim every link: Link { link.number <= @last_link or not @is_connected(link) }
   claim every pub method { @last_link >= old @last_link }
   claim every pub method except [add_worker, remove_worker] {
-    every link: Link { @is_connected(link) == (old self).is_connected(link) }
+    has_same_links(old @workers, @workers)
   }
 
   // A shutdown is for good, and has no switch.
@@ -146,6 +146,12 @@ spec fn keeps(before: Sessions, after: Sessions, id: SessionId) -> Bool {
   after.get(id) is some(now) and now.carries_on(was)
 }
 
+spec fn has_same_links(before: Table<Text, Worker>, after: Table<Text, Worker>) -> Bool {
+  every name: Text {
+    after.get(name)?.link_number == before.get(name)?.link_number
+  }
+}
+
 fn Worker.visit_tables(edit self, edit visitor: Visitor) { @outbox.visit(edit visitor) }
 
 fn Relay.visit_tables(edit self, edit visitor: Visitor) {
@@ -166,6 +172,7 @@ pub fn mail_for(id: SessionId) -> tasks.Notify { mail_added.derive(Int(id)) }
 // This has to stay the only function that adds to an outbox.
 fn Relay.order(edit self, edit tx: Tx, worker: Str, take order: Order) {
   proved require @may_send(worker, order)
+  claim has_same_links(old @workers, @workers)
 
   if order is :request(id, number, _) {
     @highest_sent = proof_only(@highest_sent.with_entry(id, number))
@@ -353,7 +360,10 @@ pub fn Relay.remove_worker(edit self, edit tx: Tx, link: Link) {
   @workers.remove(name)
   tx.wake_all(worker_removed)
   if @route.active != name { return }
+  spec others = @workers
   for id in @sessions.keys() {
+    invariant has_same_links(others, @workers)
+
     is_expected = @is_shutting_down and @sessions.at(id).stage is not :sent(_)
     @end(edit tx, id, if is_expected { :shutting_down } else { :worker_lost })
   }
@@ -461,6 +471,7 @@ spec fn is_same_or_refused(before: Route, after: Route, worker: Str) -> Bool {
 }
 
 fn Relay.handle_ended(edit self, edit tx: Tx, worker: Str, id: SessionId) {
+  claim has_same_links(old @workers, @workers)
   claim is_same_or_refused(old @route, @route, worker)
   claim every other: SessionId {
     keeps(old @sessions, @sessions, other) or (other == id and worker == old @route.active)
@@ -482,6 +493,7 @@ fn Relay.handle_reply(
   number: RequestNumber,
   reply: Reply,
 ) {
+  claim has_same_links(old @workers, @workers)
   claim if (old self).has_client(id) { @sessions.has(id) }
   claim is_same_or_refused(old @route, @route, worker)
   claim every other: SessionId {
@@ -504,6 +516,7 @@ fn Relay.handle_long_reply(
   id: SessionId,
   number: RequestNumber,
 ) {
+  claim has_same_links(old @workers, @workers)
   claim is_same_or_refused(old @route, @route, worker)
   claim every other: SessionId {
     keeps(old @sessions, @sessions, other)
@@ -546,6 +559,8 @@ pub fn Relay.shut_down(edit self, edit tx: Tx) {
       identical(@sessions.get(other), (old @sessions).get(other))
         or (not @sessions.has(other) and (old @sessions).get(other)?.stage is some(:held(_)))
     }
+
+    invariant has_same_links(old @workers, @workers)
 
     if @sessions.at(id).stage is :held(_) { @end(edit tx, id, :shutting_down) }
   }

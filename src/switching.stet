@@ -124,6 +124,7 @@ fn holdup_of(session: Session) -> Holdup? {
 // Takes every step that the switch is ready for. Call this after anything that it may be waiting
 // on.
 fn Relay.advance(edit self, edit tx: Tx) {
+  claim has_same_links(old @workers, @workers)
   claim follows(old @route, @route, old @route.switch?.goal, old @route.switch?.reached)
   claim match old @route.switch {
     some(switch) => @route.switch is not none or @route.active == switch.to
@@ -176,6 +177,7 @@ fn Relay.record_progress(edit self, edit tx: Tx, change: fn(edit Route)) {
 
 fn Relay.begin_restores(edit self, edit tx: Tx) {
   proved require @may_leave(:catching_up)
+  claim has_same_links(old @workers, @workers)
   claim is_same_but_for_phase(old @route, @route)
   claim every id: SessionId { keeps(old @sessions, @sessions, id) }
 
@@ -184,6 +186,7 @@ fn Relay.begin_restores(edit self, edit tx: Tx) {
   opened = open_ids(@sessions)
   add_all(edit @awaited, opened)
   for id in opened {
+    invariant has_same_links(old @workers, @workers)
     invariant every other: SessionId { keeps(old @sessions, @sessions, other) }
 
     call = @sessions.at_to_edit(id).begin_restore(switch.to)
@@ -192,6 +195,7 @@ fn Relay.begin_restores(edit self, edit tx: Tx) {
 }
 
 fn Relay.continue_restore(edit self, edit tx: Tx, id: SessionId, reply: Reply) {
+  claim has_same_links(old @workers, @workers)
   claim identical(@route, old @route)
     or (@route.switch is none and @route.active == old @route.active)
   claim every other: SessionId { keeps(old @sessions, @sessions, other) }
@@ -206,6 +210,7 @@ fn Relay.continue_restore(edit self, edit tx: Tx, id: SessionId, reply: Reply) {
 // The old worker has kept every session until now, so that the switch could back out.
 fn Relay.complete(edit self, edit tx: Tx) {
   proved require @may_leave(:restoring)
+  claim has_same_links(old @workers, @workers)
   claim identical(@route, old @route)
     or (old @route.switch is some(ended)
       and @route.switch is none
@@ -217,7 +222,11 @@ fn Relay.complete(edit self, edit tx: Tx) {
   switch = copy @route.switch else panic("a switch is running")
   if not @route.advance() { return }
   (moved, replayed) = move_all(edit @sessions, switch.to)
-  for id in moved { @order(edit tx, switch.from, :close(id)) }
+  for id in moved {
+    invariant has_same_links(old @workers, @workers)
+
+    @order(edit tx, switch.from, :close(id))
+  }
 
   @order(edit tx, switch.from, :standby)
   @order(edit tx, switch.to, :active)
@@ -269,6 +278,7 @@ fn Relay.back_out_for(edit self, edit tx: Tx, id: SessionId, holdup: Holdup) {
 }
 
 fn Relay.back_out(edit self, edit tx: Tx, cause: Cause, take culprits: List<Culprit>) {
+  claim has_same_links(old @workers, @workers)
   claim every id: SessionId { keeps(old @sessions, @sessions, id) }
   claim @route.switch is none and @route.active == old @route.active and holds_nothing(@sessions)
   claim @summary is some(ended)
@@ -279,7 +289,11 @@ fn Relay.back_out(edit self, edit tx: Tx, cause: Cause, take culprits: List<Culp
   abandoned = abandon_all(edit @sessions)
   @route.back_out()
   @awaited = Table()
-  for id in abandoned { @order(edit tx, switch.to, :close(id)) }
+  for id in abandoned {
+    invariant has_same_links(old @workers, @workers)
+
+    @order(edit tx, switch.to, :close(id))
+  }
 
   @resume(edit tx, Summary { switch, conclusion: :backed_out(cause, culprits) })
 }
@@ -317,6 +331,7 @@ fn abandon_all(edit sessions: Sessions) -> List<SessionId> {
 
 fn Relay.resume(edit self, edit tx: Tx, take summary: Summary) {
   proved require @route.switch is none and not @is_shutting_down
+  claim has_same_links(old @workers, @workers)
   claim holds_nothing(@sessions) and @summary == old summary
   claim every id: SessionId { keeps(old @sessions, @sessions, id) }
   claim identical(@route, old @route)
@@ -329,6 +344,7 @@ fn Relay.resume(edit self, edit tx: Tx, take summary: Summary) {
 
     invariant every other: SessionId { keeps(old @sessions, @sessions, other) }
     invariant identical(@route, old @route)
+    invariant has_same_links(old @workers, @workers)
 
     @dispatch(edit tx, id)
   }
