@@ -1,18 +1,5 @@
 # Notes
 
-## Open questions about the spec
-- **What is the protocol?** The spec only says that it's simple and framed, so this project defines one. The relay doesn't parse SQL. A worker says in each reply whether a transaction is open, and settings and statements have requests of their own.
-- **Which worker serves after the relay restarts?** The relay saves nothing, and a flag that named a worker would send clients back to the old one after a switch. So it serves nobody until the administrator names one with `START`.
-- **May the relay switch away from a worker that has gone?** It can't learn that worker's last committed position, so it refuses. To fail over anyway, restart the relay and `START` the other worker.
-- **Are named statements undone by a rollback?** No, as in PostgreSQL.
-- **Do clients need savepoints, or `COMMIT AND CHAIN`?** The relay can't see either, so README.md has a worker refuse those that matter. If one doesn't, a `SET` that was undone by a rollback to a savepoint comes back after a switch. Following them would take new requests and outcomes.
-- **What if the old worker reports a commit after the switch?** Only `STATUS` shows it, and the new worker may never get that commit. The relay could log it, or wait for the old worker to confirm that it's a standby before it resumes.
-- **May the active worker come back with a lower position than it left with?** It's made active at once, even if it was restored from a backup. The relay could wait for it to catch up, or for an administrator.
-- **Should a switch finish if the old worker is lost after its mark?** It backs out and every session is lost, even if the new worker has caught up. Finishing would keep them, but miss any commit that the old one had yet to report.
-- **Does `ENDED` need a request's number?** One that's about an abandoned replay can arrive during the next switch, which then backs out and names that session. Trying again works.
-- **Should a client that closes only its sending side get its reply?** It doesn't, though its request may commit. Waiting would also mean running the held requests of clients that have really gone.
-- **Should each user have a share of the memory?** One user's setups can fill it, and then everyone's `SET` is refused and nobody can sign in. A quota would need a size.
-
 ## Rules that must always hold
 1. My transaction runs on one server from start to end.
 2. No request of mine is sent twice, even if its server is lost before it answers.
@@ -26,17 +13,22 @@
 
 ## Other rules
 - A switch moves every session or none. It backs out if either worker disconnects, or if the new one refuses any part of a replay.
+- Losing the old worker ends every session, even after its mark and with the new one caught up.
+- There's no switch away from a worker that has gone. To fail over anyway, restart the relay and `START` the other worker.
+- A commit that the old worker reports after a switch only shows in `STATUS`, and the new worker may never get it.
+- A late `ENDED` about an abandoned replay can back the next switch out, naming that session. Trying again works.
 - A switch goes on if its administrator disconnects, and its verdict is logged.
 - A client that connects during a pause waits for its `WELCOME`.
 - A replay sends each setting once, in the order in which they were last set. Setting a name again puts it last, even with the same value, unless that's refused or rolled back.
 - Statements follow the settings, in no particular order. So each is prepared under the latest settings, and not those that it was written for.
-- A client that closes its sending side has left. Its held request is dropped, and one that's running still holds up a switch.
-- If the active worker disconnects, its sessions get `BYE worker-lost`, and a request with no reply may or may not have run. The worker is active again when it dials back in.
+- A client that closes its sending side has left. Its held request is dropped, and one that's running gets no reply, though it may commit and still holds up a switch.
+- If the active worker disconnects, its sessions get `BYE worker-lost`, and a request with no reply may or may not have run. The worker is active again as soon as it dials back in, even with a lower position than it left with.
 - A malformed or oversized frame ends its connection, even a worker's, unless it's a reply whose only fault is the size of its payload.
+- A worker's other replies wait behind an oversized one, for as long as it takes to arrive.
 - A worker that takes over 30 s to read 64 KB is disconnected, unless it sent part of an oversized reply in that time.
 - A second worker with a connected worker's name is refused. A worker is never dropped for being silent, even partway through a frame, so a hung one keeps its name until `DROP`.
 - A dropped worker gets no `BYE` if it had been sent only part of a frame, or has no room for one within 1 s. It may still run the requests that it had been sent.
 - A session may have 4,096 settings of 16 MiB in all, and as many statements. Past that, or when memory is short, a `SET` or a `PREPARE` gets `ERR` with the payload `setup-full`, and its transaction stays open.
-- The relay takes about one client for each 6 MB of its memory limit (`STET_MEMORY`, or else the machine's), and tells the rest `BYE full`. All the setups share 70% of that limit, less 8 MB and 2.25 MB for each session. Once they've filled it, a new client is told `BYE full` too.
+- The relay takes about one client for each 6 MB of its memory limit (`STET_MEMORY`, or else the machine's), and tells the rest `BYE full`. All the setups share 70% of that limit, less 8 MB and 2.25 MB for each session. There's no quota, so one user's can fill it. Then a new client is told `BYE full` too.
 - A peer may be silent for 30 s before it signs in, and for any time between messages after that. A client that stalls for 30 s partway through a frame, or for 60 s in reading a reply, is disconnected.
 - SIGTERM gives running requests up to 10 s to be answered, and no other request is sent, not even a `COMMIT`. Open transactions are then rolled back. A switch backs out at once as `shutting-down`, and the requests that it held are dropped.

@@ -49,6 +49,8 @@ To play every part by hand, open four more terminals: `demo/frames.py 7001` for 
 
 ## The protocol
 
+The relay doesn't parse SQL, so settings and statements have requests of their own.
+
 Clients and workers speak frames: a four-byte big-endian size, and then that many bytes. A frame is words with one space between them, and its last field (`value`, `text`, `arguments` or `payload`) may be any bytes. A client's frame, and a reply's payload, may be up to 1 MiB. Everyone begins with `HELLO token`. When the relay ends a connection, its last frame is `BYE reason`.
 
 ### Clients
