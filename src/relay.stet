@@ -560,8 +560,6 @@ pub fn Relay.shut_down(edit self, edit tx: Tx) {
         or (not @sessions.has(other) and (old @sessions).get(other)?.stage is some(:held(_)))
     }
 
-    invariant has_same_links(old @workers, @workers)
-
     if @sessions.at(id).stage is :held(_) { @end(edit tx, id, :shutting_down) }
   }
 

@@ -186,7 +186,6 @@ fn Relay.begin_restores(edit self, edit tx: Tx) {
   opened = open_ids(@sessions)
   add_all(edit @awaited, opened)
   for id in opened {
-    invariant has_same_links(old @workers, @workers)
     invariant every other: SessionId { keeps(old @sessions, @sessions, other) }
 
     call = @sessions.at_to_edit(id).begin_restore(switch.to)
@@ -222,11 +221,7 @@ fn Relay.complete(edit self, edit tx: Tx) {
   switch = copy @route.switch else panic("a switch is running")
   if not @route.advance() { return }
   (moved, replayed) = move_all(edit @sessions, switch.to)
-  for id in moved {
-    invariant has_same_links(old @workers, @workers)
-
-    @order(edit tx, switch.from, :close(id))
-  }
+  for id in moved { @order(edit tx, switch.from, :close(id)) }
 
   @order(edit tx, switch.from, :standby)
   @order(edit tx, switch.to, :active)
@@ -289,11 +284,7 @@ fn Relay.back_out(edit self, edit tx: Tx, cause: Cause, take culprits: List<Culp
   abandoned = abandon_all(edit @sessions)
   @route.back_out()
   @awaited = Table()
-  for id in abandoned {
-    invariant has_same_links(old @workers, @workers)
-
-    @order(edit tx, switch.to, :close(id))
-  }
+  for id in abandoned { @order(edit tx, switch.to, :close(id)) }
 
   @resume(edit tx, Summary { switch, conclusion: :backed_out(cause, culprits) })
 }
