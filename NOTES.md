@@ -10,6 +10,9 @@
 7. After a switch, my settings have been applied in the order in which I last set them.
 8. The size of someone else's reply never costs me my session.
 9. Once `DROP` has answered `OK`, nothing from the dropped connection counts, and its closing doesn't disturb its replacement.
+10. A plan holds my requests only in a pause, and begins one only straight after a quick trial, with no session overdue.
+11. A trial never stands in for a pause's own mark, and nor does a late answer to one.
+12. A plan pauses three times at most, and is over by the end of its window.
 
 ## Other rules
 - A switch moves every session or none. It backs out if either worker disconnects, or if the new one refuses any part of a replay.
@@ -17,7 +20,11 @@
 - There's no switch away from a worker that has gone. To fail over anyway, restart the relay and `START` the other worker.
 - A commit that the old worker reports after a switch only shows in `STATUS`, and the new worker may never get it.
 - A late `ENDED` about an abandoned replay can back the next switch out, naming that session. Trying again works.
-- A switch goes on if its administrator disconnects, and its verdict is logged.
+- A switch or a plan goes on if its administrator disconnects. Its verdict is logged, and so is each of a plan's pauses.
+- A session's age counts from when the relay queues the request for its worker, so time spent held in a pause isn't part of it. A session that's waiting for its worker to answer `OPEN` is busy too.
+- A trial has no time limit of its own. One that a worker never answers lasts until the plan gives up.
+- During a plan, even a `SWITCH` to an unknown worker gets `ERR switch-in-progress`.
+- When a plan gives up, the new worker's position is the latest that it has reported on its connection, even before the trial. So a worker that hasn't answered `REACH` may be said to have `reached 50 of 40`.
 - A client that connects during a pause waits for its `WELCOME`.
 - A replay sends each setting once, in the order in which they were last set. Setting a name again puts it last, even with the same value, unless that's refused or rolled back.
 - Statements follow the settings, in no particular order. So each is prepared under the latest settings, and not those that it was written for.
@@ -31,4 +38,4 @@
 - A session may have 4,096 settings of 16 MiB in all, and as many statements. Past that, or when memory is short, a `SET` or a `PREPARE` gets `ERR` with the payload `setup-full`, and its transaction stays open.
 - The relay takes about one client for each 6 MB of its memory limit (`STET_MEMORY`, or else the machine's), and tells the rest `BYE full`. All the setups share 70% of that limit, less 8 MB and 2.25 MB for each session. There's no quota, so one user's can fill it. Then a new client is told `BYE full` too.
 - A peer may be silent for 30 s before it signs in, and for any time between messages after that. A client that stalls for 30 s partway through a frame, or for 60 s in reading a reply, is disconnected.
-- SIGTERM gives running requests up to 10 s to be answered, and no other request is sent, not even a `COMMIT`. Open transactions are then rolled back. A switch backs out at once as `shutting-down`, and the requests that it held are dropped.
+- SIGTERM gives running requests up to 10 s to be answered, and no other request is sent, not even a `COMMIT`. Open transactions are then rolled back. A switch backs out at once as `shutting-down`, and the requests that it held are dropped. A plan that's outside a pause gives up at once.
