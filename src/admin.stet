@@ -62,7 +62,10 @@ fn answer(line: [u8]) -> Text {
 
 fn run(command: Command) -> Text {
   match command {
-    :status => shared_state.read(Shared, relay => answers.status(relay))
+    :status => {
+      now = Clock.monotonic()
+      shared_state.read(Shared, relay => answers.status(relay, now))
+    }
     :start(worker) => {
       shared_state.change(Shared, (relay, tx) => relay.start(edit tx, worker))
       "OK\n"

@@ -3,7 +3,7 @@ import ./protocol { Name, Payload, Position, Request }
 import ./relay { Culprit, Relay, Summary }
 import ./route { Switch }
 
-pub fn status(relay: Relay) -> Text {
+pub fn status(relay: Relay, now: MonotonicTime) -> Text {
   var text = ""
   for name in relay.workers.keys().sorted() {
     role = if relay.route.active == name { "active" } else { "standby" }
@@ -11,7 +11,7 @@ pub fn status(relay: Relay) -> Text {
   }
 
   if relay.route.switch is some(switch) { text.add("switch to {switch.to} {switch.phase.word}\n") }
-  text + culprit_lines(relay.culprits()) + "OK sessions {relay.sessions.size()}\n"
+  text + culprit_lines(relay.culprits(), ages_at: now) + "OK sessions {relay.sessions.size()}\n"
 }
 
 pub fn summary(ended: Summary, pause: Duration) -> Text {
@@ -52,7 +52,7 @@ fn late_worker_line(switch: Switch) -> Text {
   "worker {switch.to} reached {position_word(switch.reached)} of {goal}\n"
 }
 
-fn culprit_lines(culprits: [Culprit]) -> Text {
+fn culprit_lines(culprits: [Culprit], ages_at: MonotonicTime? = none) -> Text {
   var text = ""
   for culprit in culprits {
     holdup = match culprit.holdup {
@@ -63,7 +63,12 @@ fn culprit_lines(culprits: [Culprit]) -> Text {
       :ended => "ended"
     }
 
-    text.add("session {culprit.id} {culprit.user} {holdup}\n")
+    text.add("session {culprit.id} {culprit.user} {holdup}")
+    if ages_at is some(now) and culprit.busy_since is some(since) {
+      text.add(" age-ms {(now - since).ms()}")
+    }
+
+    text.add("\n")
   }
 
   text

@@ -107,6 +107,21 @@ fn ask(client: Str, request: Str, reply: Str, worker: Str = "old") {
   expect receive(client) == [reply]
 }
 
+// Puts N in place of each number of milliseconds.
+fn without_times(text: Str) -> Text {
+  lines = text.split('\n').map(line => {
+    (words, last) = line.cut_last(' ')
+    if words.ends_with("-ms") and last?.to_u64() is not none { "{words} N" } else { copy line }
+  })
+
+  lines.join("\n")
+}
+
+// The number that follows the first `label` in the text.
+fn number_after(label: Str, text: Str) -> Int {
+  text.cut_text("{label} ").1?.words().first()?.to_int() else panic("no {label} in {text}")
+}
+
 // ## Signing in
 
 test "workers dial in, report their positions and leave" {
@@ -552,8 +567,8 @@ test "another administrator can watch a switch and cancel it" {
     expect command("CANCEL", "second") == "ERR no-switch\n"
     ask("bob", "BEGIN", "OK open")
     expect command("SWITCH new {Int.max_value()}") == ""
-    expect command("STATUS", "second")
-      .ends_with("switch to new parking\nsession 2 bob in-transaction\nOK sessions 2\n")
+    expect without_times(command("STATUS", "second"))
+      .ends_with("switch to new parking\nsession 2 bob in-transaction age-ms N\nOK sessions 2\n")
     expect command("CANCEL", "second") == "OK\n"
     expect verdict() == "session 2 bob in-transaction\nERR backed-out canceled while parking"
     ask("ann", "QUERY x", "OK committed")
@@ -606,6 +621,40 @@ test "the time limit covers the whole pause, and doesn't start again with each p
 test "a time limit has to be a positive number" {
   with_sessions(() => {
     expect command("SWITCH new {each("0", "-1", "5s", "9".repeat(20))}") == "ERR bad-command\n"
+  })
+}
+
+// ## Ages
+
+test "a session's age counts from the request that made it busy, until it's idle again" {
+  with_sessions(() => {
+    wait(1m)
+    expect send("ann", "BEGIN").is_empty()
+    wait(2s)
+    status = command("STATUS")
+    expect without_times(status).ends_with("session 1 ann running age-ms N\nOK sessions 2\n")
+    expect 2000 <= number_after("age-ms", status) <= 2200
+
+    _ = answer("old", "OK open")
+    expect receive("ann") == ["OK open"]
+    wait(3s)
+    ask("ann", "QUERY x", "OK open")
+    expect 5000 <= number_after("session 1 ann in-transaction age-ms", command("STATUS")) <= 6500
+
+    ask("ann", "COMMIT", "OK committed")
+    expect not command("STATUS").contains("age-ms")
+    expect send("ann", "QUERY y").is_empty()
+    close("ann")
+    expect number_after("session 1 ann running age-ms", command("STATUS")) <= 200
+  })
+}
+
+test "a request that a pause holds has no age until it's sent" {
+  with_sessions(() => {
+    expect command("SWITCH new") == "" and send("ann", "QUERY held").is_empty()
+    wait(5s)
+    expect verdict().ends_with("timed-out while marking")
+    expect number_after("session 1 ann running age-ms", command("STATUS")) <= 500
   })
 }
 
@@ -917,7 +966,8 @@ fn replace_hung(
     seen += [verdict(), command("STATUS", "second")]
   })
 
-  seen
+  // The simulated network's delays differ from run to run, and so do the sessions' ages.
+  seen.map(text => without_times(text))
 }
 
 test "wherever a worker hangs, the others can't tell its being dropped from its disconnecting" {

@@ -272,7 +272,8 @@ fn Relay.dispatch(edit self, edit tx: Tx, id: SessionId) {
   proved require not @is_shutting_down
 
   is_paused = @route.switch is not none
-  if @sessions.at_to_edit(id).dispatch(is_paused) is some(call) { @send_call(edit tx, id, call) }
+  call = @sessions.at_to_edit(id).dispatch(is_paused, Clock.monotonic()) else return
+  @send_call(edit tx, id, call)
 }
 
 fn Relay.close(edit self, edit tx: Tx, id: SessionId) {

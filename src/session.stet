@@ -23,6 +23,7 @@ pub type Session {
   pub readonly stage: Stage,
   pub readonly is_open: Bool = false,  // whether the worker has accepted the session
   pub readonly is_in_transaction: Bool = false,
+  pub readonly busy_since: MonotonicTime? = none,  // when the request that made it busy was sent
   pub readonly setup: Setup = Setup.new(),
   pub readonly restore: Restore? = none,
   pub readonly last_number: RequestNumber = 0,
@@ -37,6 +38,12 @@ pub type Session {
   }
   claim every method except [record_reply] {
     if old @stage is :sent(_) { @stage == old @stage }
+  }
+
+  // A session has an age exactly while it's busy, and no later request starts that again.
+  claim (@busy_since is not none) == (@is_in_transaction or @stage is :sent(_))
+  claim every method {
+    old @busy_since is none or @busy_since is none or @busy_since == old @busy_since
   }
 
   // Between transactions, the settings that would be replayed are those that the client sees.
@@ -121,7 +128,7 @@ pub fn Session.accept(edit self, take request: Request) {
 }
 
 // Gives out the held request, if there is one. In a pause, only an open transaction may go on.
-pub fn Session.dispatch(edit self, is_paused: Bool) -> Call? {
+pub fn Session.dispatch(edit self, is_paused: Bool, now: MonotonicTime) -> Call? {
   require is_paused or @restore is none
   claim (result is not none) == (old @stage is :held(_) and (@is_in_transaction or not is_paused))
   claim if result is some(call) {
@@ -129,9 +136,11 @@ pub fn Session.dispatch(edit self, is_paused: Bool) -> Call? {
   }
 
   claim if result is some(call) { call.number == @last_number > old @last_number }
+  claim if result is not none and old @busy_since is none { @busy_since == now }
 
   :held(request) = copy @stage else return none
   if is_paused and not @is_in_transaction { return none }
+  if not @is_in_transaction { @busy_since = now }
   @stage = :sent(request)
   @next_call(@worker, request)
 }
@@ -174,6 +183,7 @@ pub fn Session.record_reply(edit self, reply: Reply) {
   if request is :open(_) { @is_open = reply.is_ok }
   @setup.record(request, reply)
   @is_in_transaction = reply.outcome is :open
+  if not @is_in_transaction { @busy_since = none }
   @stage = :idle
 }
 

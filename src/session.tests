@@ -6,13 +6,14 @@ fn accepted(outcome: Outcome) -> Reply {
 
 fn Session.run(edit self, request: Request, outcome: Outcome) {
   @accept(request)
-  expect @dispatch(false)?.request == request
+  expect @dispatch(false, Clock.monotonic())?.request == request
   @record_reply(accepted(outcome))
 }
 
 fn opened() -> Session {
   var session = Session.new("ann", "old")
-  expect session.dispatch(false) == Call { worker: "old", number: 1, request: :open("ann") }
+  expect session.dispatch(false, Clock.monotonic())
+    == Call { worker: "old", number: 1, request: :open("ann") }
   session.record_reply(accepted(:committed))
   session
 }
@@ -21,13 +22,13 @@ test "in a pause, a transaction may finish but the next one is held" {
   var session = opened()
   session.run(:begin, :open)
   session.accept(:commit)
-  expect session.dispatch(true)?.request == :commit and session.is_busy()
+  expect session.dispatch(true, Clock.monotonic())?.request == :commit and session.is_busy()
   session.record_reply(accepted(:committed))
 
   session.accept(:begin)
-  expect session.dispatch(true) is none and not session.is_busy()
-  expect session.dispatch(false)?.request == :begin
-  expect session.dispatch(false) is none
+  expect session.dispatch(true, Clock.monotonic()) is none and not session.is_busy()
+  expect session.dispatch(false, Clock.monotonic())?.request == :begin
+  expect session.dispatch(false, Clock.monotonic()) is none
 }
 
 test "a session moves once its setup has been replayed, and its held request follows it" {
@@ -45,7 +46,8 @@ test "a session moves once its setup has been replayed, and its held request fol
   expect session.is_ready_for("new") and not session.is_ready_for("other")
 
   session.move_to("new")
-  expect session.dispatch(false) == Call { worker: "new", number: 5, request: :begin }
+  expect session.dispatch(false, Clock.monotonic())
+    == Call { worker: "new", number: 5, request: :begin }
 }
 
 test "a late reply to an abandoned replay isn't taken for the next one's" {
@@ -60,7 +62,8 @@ test "a late reply to an abandoned replay isn't taken for the next one's" {
 
 test "a session that hasn't been opened moves as it is" {
   var session = Session.new("ann", "old")
-  expect session.dispatch(true) is none
+  expect session.dispatch(true, Clock.monotonic()) is none
   session.move_to("new")
-  expect session.dispatch(false) == Call { worker: "new", number: 1, request: :open("ann") }
+  expect session.dispatch(false, Clock.monotonic())
+    == Call { worker: "new", number: 1, request: :open("ann") }
 }

@@ -7,7 +7,7 @@ pub type Cause = timed_out | canceled | refused | shutting_down | worker_lost(Te
 // How a session holds up a switch. The last three are about the replay on the new worker.
 pub type Holdup = in_transaction | running | replaying(Request) | refused(Request) | ended
 
-pub data Culprit { id: SessionId, user: Text, holdup: Holdup }
+pub data Culprit { id: SessionId, user: Text, holdup: Holdup, busy_since: MonotonicTime? = none }
 
 pub type Conclusion = switched(sessions: Size, replayed: Size) | backed_out(Cause, List<Culprit>)
 
@@ -108,7 +108,7 @@ pub fn Relay.culprits(self) -> List<Culprit> {
 
     session = @sessions.at(id)
     if holdup_of(session) is some(holdup) {
-      culprits.push(Culprit { id, user: session.user, holdup })
+      culprits.push(Culprit { id, user: session.user, holdup, busy_since: session.busy_since })
     }
   }
 
