@@ -2,12 +2,14 @@
 // answer is any number of details, and then a line that begins with OK or ERR.
 import net
 import shared_state
+import tasks
 import server/config
 import server/listener
 import ./answers
 import ./frames
+import ./plan { Limits, Plan }
 import ./protocol { SwitchNumber }
-import ./relay { Shared, Summary, switch_ended }
+import ./relay { Shared, Summary, plan_changed, switch_ended }
 import ./route { Refusal }
 import ./sign_in
 
@@ -25,6 +27,7 @@ type Command =
   | status
   | start(worker: Text)
   | switch(to: Text, max_pause: Duration)
+  | plan(to: Text, limits: Limits)
   | cancel
   | drop(worker: Text)
 
@@ -35,6 +38,12 @@ fn parse_command(line: [u8]) -> Command? {
     ["SWITCH", to] => :switch(to, default_max_pause)
     ["SWITCH", to, ms] if ms.to_int() is some(limit) and limit > 0 =>
       :switch(to, Duration.from_ms(limit))
+    ["SWITCH", to, ms, "WITHIN", window_ms]
+      if ms.to_int() is some(limit) and window_ms.to_int() is some(window) and 0 < limit < window =>
+        :plan(to, Limits {
+          max_pause: Duration.from_ms(limit),
+          slack: Duration.from_ms(window - limit),
+        })
     ["CANCEL"] => :cancel
     ["DROP", worker] => :drop(worker)
     else => none
@@ -71,6 +80,7 @@ fn run(command: Command) -> Text {
       "OK\n"
     }
     :switch(to, max_pause) => run_switch(to, max_pause)
+    :plan(to, limits) => run_plan(to, limits)
     :cancel => {
       shared_state.change(Shared, (relay, tx) => relay.cancel_switch(edit tx))
       "OK\n"
@@ -109,6 +119,47 @@ fn run_switch(to: Str, max_pause: Duration) -> Text {
   pause = Clock.monotonic() - began
   Log.line("switch {number} ended: {answers.verdict(summary, pause)}")
   answers.summary(summary, pause)
+}
+
+// However the command's task ends, dropping this ends the plan.
+unique type Planning {} cleanup end_plan()
+
+fn end_plan() { shared_state.change(Shared, (relay, _) => relay.end_plan()) }
+
+// This task keeps the plan's time, even if its administrator disconnects.
+fn run_plan(to: Str, limits: Limits) -> Text {
+  shared_state.change(Shared, (relay, tx) => relay.begin_plan(edit tx, to, limits))
+  _planning = Planning {}
+  Log.line("plan to {to} began")
+  loop {
+    (plan, gave_up) = shared_state.read(Shared, relay => (copy relay.plan, copy relay.gave_up))
+    if gave_up is some(ended) {
+      verdict = answers.gave_up_verdict(ended)
+      Log.line("plan to {to} ended: {verdict}")
+      return "{answers.waiting_lines(ended)}{verdict}\n"
+    }
+
+    wait_for_plan(plan else panic("only this task ends the plan"))
+  }
+}
+
+// Returns once the plan has ended, or has been told that a deadline has passed.
+fn wait_for_plan(plan: Plan) {
+  has_changed = plan_changed.wait_until(
+    plan.time_to_wait(Clock.monotonic()),
+    () => shared_state.read(Shared, relay => relay.plan is none),
+  )
+  if has_changed { return }
+
+  // A canceled task can't wait any longer.
+  is_canceled = tasks.is_canceled()
+  shared_state.change(Shared, (relay, tx) => {
+    if is_canceled and relay.plan is not none {
+      relay.cancel_switch(edit tx)
+    } else {
+      relay.advance_plan(edit tx)
+    }
+  })
 }
 
 pub fn send_goodbye(socket: net.Conn, reason: listener.EndReason) {

@@ -1,13 +1,16 @@
 import sim
 import tasks
 
-test "a pause ends if its administrator's task is stopped" with Shared = relay.new() {
+fn start_old_worker() {
   shared_state.change(Shared, (relay, tx) => {
     for name in ["old", "new"] { _ = relay.add_worker(edit tx, name) }
 
     relay.start(edit tx, "old")
   })
+}
 
+test "a pause ends if its administrator's task is stopped" with Shared = relay.new() {
+  start_old_worker()
   sim.allow_panics(1)
   tasks.isolated(() => {
     _ = tasks.all(
@@ -22,5 +25,12 @@ test "a pause ends if its administrator's task is stopped" with Shared = relay.n
   }) catch _ {}
 
   expect not answer("STATUS").contains("switch to new")
+  expect answer("SWITCH new 1").contains("ERR backed-out timed-out while marking")
+}
+
+test "a plan ends if its administrator's task is canceled" with Shared = relay.new() {
+  start_old_worker()
+  text = tasks.limit_waits(1s, () => answer("SWITCH new 1000 WITHIN 60000"))
+  expect text.ends_with("ERR gave-up canceled pauses 0 trial-ms unknown\n")
   expect answer("SWITCH new 1").contains("ERR backed-out timed-out while marking")
 }

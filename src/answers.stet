@@ -1,6 +1,7 @@
 // What an administrator is told.
+import ./plan { Plan }
 import ./protocol { Name, Payload, Position, Request }
-import ./relay { Culprit, Relay, Summary }
+import ./relay { Culprit, GaveUp, Relay, Summary }
 import ./route { Switch }
 
 pub fn status(relay: Relay, now: MonotonicTime) -> Text {
@@ -10,6 +11,7 @@ pub fn status(relay: Relay, now: MonotonicTime) -> Text {
     text.add("worker {name} {role} position {position_word(relay.workers.at(name).position)}\n")
   }
 
+  if relay.plan is some(plan) { text.add("plan to {plan.to} {progress_words(plan)}\n") }
   if relay.route.switch is some(switch) { text.add("switch to {switch.to} {switch.phase.word}\n") }
   text + culprit_lines(relay.culprits(), ages_at: now) + "OK sessions {relay.sessions.size()}\n"
 }
@@ -44,6 +46,27 @@ pub fn verdict(ended: Summary, pause: Duration) -> Text {
   }
 
   "{words} paused-ms {pause.ms()}"
+}
+
+// What a plan was waiting for when it gave up.
+pub fn waiting_lines(ended: GaveUp) -> Text {
+  if ended.reason is :worker_lost(_) { return "" }
+  culprit_lines(ended.overdue, ages_at: ended.at)
+}
+
+pub fn gave_up_verdict(ended: GaveUp) -> Text {
+  reason = match ended.reason {
+    :window_closed => "window-closed"
+    :canceled => "canceled"
+    :shutting_down => "shutting-down"
+    :worker_lost(name) => "worker-lost {name}"
+  }
+
+  "ERR gave-up {reason} {progress_words(ended.plan)}"
+}
+
+fn progress_words(plan: Plan) -> Text {
+  "pauses {plan.pauses} trial-ms {plan.trial_time.map(time => "{time.ms()}") else "unknown"}"
 }
 
 // If no session is holding up a switch, one of the workers is.

@@ -658,6 +658,158 @@ test "a request that a pause holds has no age until it's sent" {
   })
 }
 
+// ## Switching within a window
+
+// What the administrator has been sent, without the goodbye that follows it in a shutdown.
+fn plan_answer() -> Text {
+  write_bytes("admin", "", 50ms).bytes().utf8_lossy().trim_suffix("ERR shutting-down\n")
+}
+
+// Waits for the plan's answer, which has to come `after` this long, give or take a scene's delays.
+fn plan_answer_at(began: MonotonicTime, after: Duration) -> Text {
+  wait(began + after - 100ms - Clock.monotonic())
+  expect plan_answer() == ""
+  wait(50ms)
+  plan_answer()
+}
+
+// Gives the command, and returns when it was given.
+fn begin_plan(line: Str) -> MonotonicTime {
+  began = Clock.monotonic()
+  expect command(line) == ""
+  began
+}
+
+// Ann sent BEGIN two seconds ago, and a QUERY just now.
+fn forget_transaction() {
+  began = Clock.monotonic()
+  ask("ann", "BEGIN", "OK open")
+  wait(began + 1600ms - Clock.monotonic())
+  ask("ann", "QUERY x", "OK open")
+  wait(began + 2s - Clock.monotonic())
+}
+
+test "a plan needs two positive numbers, of which the window is the greater" {
+  words = each(
+    "WITHIN 9000",
+    "500 WITHIN",
+    "0 WITHIN 9000",
+    "-1 WITHIN 9000",
+    "500 WITHIN 500",
+    "500 WITHIN 499",
+    "500 WITHIN 9s",
+    "500 WITHIN {"9".repeat(20)}",
+    "500 WITHIN 9000 1",
+  )
+  with_sessions(() => { expect command("SWITCH new {words}") == "ERR bad-command\n" })
+}
+
+test "a plan is refused wherever a plain switch is" {
+  with_relay(() => {
+    dial_in("old")
+    dial_in("new")
+    sign_in_admin("second")
+    expect command("SWITCH new 500 WITHIN 9000") == "ERR not-started\n"
+    expect command("START old") == "OK\n"
+    expect command("SWITCH old 500 WITHIN 9000") == "ERR already-active\n"
+    expect command("SWITCH other 500 WITHIN 9000") == "ERR no-such-worker\n"
+    expect command("SWITCH new", "second") == ""
+    expect command("SWITCH new 500 WITHIN 9000") == "ERR switch-in-progress\n"
+    close("old")
+    expect command("SWITCH new 500 WITHIN 9000") == "ERR active-worker-is-gone\n"
+  })
+}
+
+test "a forgotten transaction stalls nobody, and is named when the window closes" {
+  with_sessions(() => {
+    sign_in_admin("second")
+    forget_transaction()
+    began = begin_plan("SWITCH new 500 WITHIN 3000")
+    status = command("STATUS", "second")
+    expect without_times(status).lines()[2..] == [
+      "plan to new pauses 0 trial-ms unknown",
+      "session 1 ann in-transaction age-ms N",
+      "OK sessions 2",
+    ]
+    expect number_after("age-ms", status) >= 2000
+    ask("bob", "QUERY never waits", "OK committed")
+
+    // Bob is busy at the end too, but not overdue.
+    wait(began + 2200ms - Clock.monotonic())
+    expect send("bob", "QUERY young").is_empty()
+    text = plan_answer_at(began, 2500ms)
+    expect without_times(text).lines() == [
+      "session 1 ann in-transaction age-ms N",
+      "ERR gave-up window-closed pauses 0 trial-ms unknown",
+    ]
+    expect 4450 <= number_after("age-ms", text) <= 4550
+    expect receive("old") == ["REQUEST 2 3 QUERY young"]
+    expect not command("STATUS").contains("plan")
+  })
+}
+
+test "a plan keeps out any other switch, and goes on after its administrator has gone" {
+  with_sessions(() => {
+    since = checkpoint()
+    sign_in_admin("second")
+    forget_transaction()
+    _ = begin_plan("SWITCH new 500 WITHIN 3000")
+    close("admin")
+    for words in ["new", "old 100", "other", "new 500 WITHIN 9000"] {
+      expect command("SWITCH {words}", "second") == "ERR switch-in-progress\n"
+    }
+
+    wait(2500ms)
+    expect since.was_logged("ERR gave-up window-closed pauses 0 trial-ms unknown")
+    expect command("SWITCH new 300", "second") == ""
+    wait(300ms)
+    expect without_times(write_bytes("second", "", 50ms).bytes().utf8_lossy())
+      == "session 1 ann in-transaction\nERR backed-out timed-out while parking paused-ms N\n"
+  })
+}
+
+// What ends a plan to "new" from outside.
+table Interruption | words: Str {
+  cancel           | "canceled"
+  sigterm          | "shutting-down"
+  drop_old         | "worker-lost old"
+  drop_new         | "worker-lost new"
+  close_old        | "worker-lost old"
+  close_new        | "worker-lost new"
+}
+
+fn interrupt_plan(interruption: Interruption) {
+  match interruption {
+    :cancel => expect command("CANCEL", "second") == "OK\n"
+    :sigterm => send_sigterm()
+    :drop_old => expect command("DROP old", "second") == "OK\n"
+    :drop_new => expect command("DROP new", "second") == "OK\n"
+    :close_old => close("old")
+    :close_new => close("new")
+  }
+}
+
+test "a plan that's interrupted names the overdue sessions, unless a worker was lost" {
+  interruption = each(Interruption.all)
+  with_sessions(() => {
+    sign_in_admin("second")
+    dial_in("spare")
+    forget_transaction()
+    _ = begin_plan("SWITCH new 500 WITHIN {Int.max_value()}")
+    expect command("DROP spare", "second") == "OK\n" and plan_answer() == ""
+
+    interrupt_plan(interruption)
+    details = if interruption is :cancel | :sigterm {
+      "session 1 ann in-transaction age-ms N\n"
+    } else {
+      ""
+    }
+
+    expect without_times(plan_answer())
+      == "{details}ERR gave-up {interruption.words} pauses 0 trial-ms unknown\n"
+  })
+}
+
 // ## Replies that are too long
 
 test "a reply that's one byte too long ends its own session, and no other" {

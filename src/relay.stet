@@ -1,10 +1,11 @@
 // The state that all connections share. Nothing here waits: what is to be sent goes in a worker's
 // outbox or a client's mailbox, and that connection's task is woken. A change runs on a draft, so
 // one that fails or panics leaves the state as it was.
-part orders, switching
+part orders, planning, switching
 
 import shared_state { Queue, SharedState, Table, Tx, Visitor }
 import tasks
+import ./plan { Limits, Plan, Reason }
 import ./protocol {
   Order, Outcome, Position, Reply, Report, Request, RequestNumber, SessionId, SwitchNumber,
 }
@@ -14,6 +15,7 @@ import ./session { Call, Session }
 const max_orders_per_batch = 256
 const order_added = tasks.Notify.new()
 const mail_added = tasks.Notify.new()
+pub const plan_changed = tasks.Notify.new()
 pub const shutdown_began = tasks.Notify.new()
 pub const switch_ended = tasks.Notify.new()
 pub const worker_removed = tasks.Notify.new()
@@ -52,6 +54,8 @@ pub type Relay {
   pub readonly workers: Table<Text, Worker> = Table(),
   pub readonly sessions: Sessions = Table(),
   pub readonly summary: Summary? = none,
+  pub readonly plan: Plan? = none,
+  pub readonly gave_up: GaveUp? = none,
   awaited: Table<SessionId, ()> = Table(),  // the sessions that the switch is waiting for
   mailboxes: Table<SessionId, Mail> = Table(),
   last_session: SessionId = 0,
@@ -358,6 +362,10 @@ pub fn Relay.remove_worker(edit self, edit tx: Tx, link: Link) {
     @back_out(edit tx, :worker_lost(name), [])
   }
 
+  if @plan is some(plan) and (plan.from == name or plan.to == name) {
+    @give_up(edit tx, :worker_lost(name))
+  }
+
   @workers.remove(name)
   tx.wake_all(worker_removed)
   if @route.active != name { return }
@@ -565,6 +573,7 @@ pub fn Relay.shut_down(edit self, edit tx: Tx) {
   }
 
   if @route.switch is not none { @back_out(edit tx, :shutting_down, @culprits()) }
+  if @plan is not none { @give_up(edit tx, :shutting_down) }
   @is_shutting_down = true
   tx.wake_all(shutdown_began)
 }

@@ -73,10 +73,16 @@ pub fn Route.start(edit self, worker: Str) {
   @active = worker
 }
 
-pub fn Route.begin_switch(edit self, to: Str) -> Switch {
+// Fails unless a switch to this worker may begin, and returns the worker that it would be from.
+pub fn Route.check_switch(self, to: Str) -> Text {
   from = copy @active else fail Refusal.not_started
   if @switch is not none { fail Refusal.busy }
   if to == from { fail Refusal.already_active }
+  from
+}
+
+pub fn Route.begin_switch(edit self, to: Str) -> Switch {
+  from = @check_switch(to)
   @last_number += 1
   switch = Switch { number: @last_number, from, to }
   @switch = switch

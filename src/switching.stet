@@ -14,13 +14,17 @@ pub type Conclusion = switched(sessions: Size, replayed: Size) | backed_out(Caus
 // How a switch ended. `switch` is as it stood then.
 pub data Summary { switch: Switch, conclusion: Conclusion }
 
-pub fn Relay.begin_switch(edit self, edit tx: Tx, to: Str) -> SwitchNumber {
+fn Relay.check_switch(self, to: Str) {
   if @is_shutting_down { fail Refusal.shutting_down }
 
-  // The last switch isn't over until its administrator has the summary.
-  if @summary is not none { fail Refusal.busy }
+  // The last switch or plan isn't over until its administrator has been told how it ended.
+  if @summary is not none or @plan is not none or @gave_up is not none { fail Refusal.busy }
   if not @workers.has(to) { fail Refusal.no_such_worker }
   if @route.active is some(from) and not @workers.has(from) { fail Refusal.active_is_gone }
+}
+
+pub fn Relay.begin_switch(edit self, edit tx: Tx, to: Str) -> SwitchNumber {
+  @check_switch(to)
   number = @route.begin_switch(to).number
   add_all(edit @awaited, busy_ids(@sessions))
   @advance(edit tx)
@@ -58,6 +62,7 @@ fn add_all(edit awaited: Table<SessionId, ()>, ids: [SessionId]) {
 }
 
 pub fn Relay.cancel_switch(edit self, edit tx: Tx) {
+  if @plan is not none { return @give_up(edit tx, :canceled) }
   if @route.switch is none { fail Refusal.no_switch }
   @back_out(edit tx, :canceled, @culprits())
 }
