@@ -7,7 +7,7 @@ import server/config
 import server/listener
 import ./answers
 import ./frames
-import ./plan { Limits, Plan }
+import ./plan { Limits, Pause }
 import ./protocol { SwitchNumber }
 import ./relay { Shared, Summary, plan_changed, switch_ended }
 import ./route { Refusal }
@@ -110,56 +110,68 @@ fn run_switch(to: Str, max_pause: Duration) -> Text {
   number = shared_state.change(Shared, (relay, tx) => relay.begin_switch(edit tx, to))
   _switching = Switching { number }
   Log.line("switch {number} to {to} began")
+  (summary, pause) = finish_switch(number, began, max_pause)
+  Log.line("switch {number} ended: {answers.verdict(summary, pause)}")
+  answers.summary(summary, pause)
+}
+
+// Waits for a switch, up to its time limit. Returns how it ended, and how long its pause was.
+fn finish_switch(
+  number: SwitchNumber,
+  began: MonotonicTime,
+  max_pause: Duration,
+) -> (Summary, Duration) {
   _ = switch_ended.wait_until(
     max_pause - (Clock.monotonic() - began),
     () => shared_state.read(Shared, relay => relay.summary is not none),
   )
 
   summary = end_switch(number) else panic("only this task takes the summary")
-  pause = Clock.monotonic() - began
-  Log.line("switch {number} ended: {answers.verdict(summary, pause)}")
-  answers.summary(summary, pause)
+  (summary, Clock.monotonic() - began)
 }
 
 // However the command's task ends, dropping this ends the plan.
 unique type Planning {} cleanup end_plan()
 
-fn end_plan() { shared_state.change(Shared, (relay, _) => relay.end_plan()) }
+fn end_plan() {
+  shared_state.change(Shared, (relay, tx) => relay.end_plan(edit tx))
+}
 
 // This task keeps the plan's time, even if its administrator disconnects.
 fn run_plan(to: Str, limits: Limits) -> Text {
   shared_state.change(Shared, (relay, tx) => relay.begin_plan(edit tx, to, limits))
   _planning = Planning {}
   Log.line("plan to {to} began")
-  loop {
-    (plan, gave_up) = shared_state.read(Shared, relay => (copy relay.plan, copy relay.gave_up))
-    if gave_up is some(ended) {
-      verdict = answers.gave_up_verdict(ended)
-      Log.line("plan to {to} ended: {verdict}")
-      return "{answers.waiting_lines(ended)}{verdict}\n"
-    }
-
-    wait_for_plan(plan else panic("only this task ends the plan"))
+  if wait_for_pause() is some(Pause { number, began }) {
+    Log.line("plan to {to}: pause 1 began")
+    (summary, pause) = finish_switch(number, began, limits.max_pause)
+    Log.line("plan to {to} ended: {answers.verdict(summary, pause)}")
+    return answers.summary(summary, pause)
   }
+
+  ended = shared_state.read(Shared, relay => copy relay.gave_up) else panic("the plan gave up")
+  verdict = answers.gave_up_verdict(ended)
+  Log.line("plan to {to} ended: {verdict}")
+  "{answers.waiting_lines(ended)}{verdict}\n"
 }
 
-// Returns once the plan has ended, or has been told that a deadline has passed.
-fn wait_for_plan(plan: Plan) {
-  has_changed = plan_changed.wait_until(
-    plan.time_to_wait(Clock.monotonic()),
-    () => shared_state.read(Shared, relay => relay.plan is none),
-  )
-  if has_changed { return }
+// Returns none if the plan gives up first.
+fn wait_for_pause() -> Pause? {
+  loop {
+    plan = try shared_state.read(Shared, relay => copy relay.plan)
+    if plan.stage is :pausing(pause) { return pause }
+    _ = plan_changed.wait_until(
+      plan.time_to_wait(Clock.monotonic()),
+      () => not shared_state.read(Shared, relay => relay.is_planning()),
+    )
 
-  // A canceled task can't wait any longer.
-  is_canceled = tasks.is_canceled()
-  shared_state.change(Shared, (relay, tx) => {
-    if is_canceled and relay.plan is not none {
-      relay.cancel_switch(edit tx)
-    } else {
+    // A canceled task can't wait any longer.
+    is_canceled = tasks.is_canceled()
+    shared_state.change(Shared, (relay, tx) => {
+      if is_canceled and relay.is_planning() { relay.cancel_switch(edit tx) }
       relay.advance_plan(edit tx)
-    }
-  })
+    })
+  }
 }
 
 pub fn send_goodbye(socket: net.Conn, reason: listener.EndReason) {

@@ -2,7 +2,6 @@
 import ./plan { Plan }
 import ./protocol { Name, Payload, Position, Request }
 import ./relay { Culprit, GaveUp, Relay, Summary }
-import ./route { Switch }
 
 pub fn status(relay: Relay, now: MonotonicTime) -> Text {
   var text = ""
@@ -11,14 +10,20 @@ pub fn status(relay: Relay, now: MonotonicTime) -> Text {
     text.add("worker {name} {role} position {position_word(relay.workers.at(name).position)}\n")
   }
 
-  if relay.plan is some(plan) { text.add("plan to {plan.to} {progress_words(plan)}\n") }
+  // A plan whose pause has a summary is over, though its administrator has yet to be told.
+  if relay.plan is some(plan) and relay.summary is none {
+    text.add("plan to {plan.to} {progress_words(plan)}\n")
+  }
+
   if relay.route.switch is some(switch) { text.add("switch to {switch.to} {switch.phase.word}\n") }
   text + culprit_lines(relay.culprits(), ages_at: now) + "OK sessions {relay.sessions.size()}\n"
 }
 
 pub fn summary(ended: Summary, pause: Duration) -> Text {
   details = match ended.conclusion {
-    :backed_out(:timed_out | :canceled | :shutting_down, []) => late_worker_line(ended.switch)
+    :backed_out(:timed_out | :canceled | :shutting_down, []) => {
+      late_worker_line(ended.switch.from, ended.switch.to, ended.switch.goal, ended.switch.reached)
+    }
     :backed_out(_, culprits) => culprit_lines(culprits)
     :switched(_, _) => ""
   }
@@ -51,7 +56,9 @@ pub fn verdict(ended: Summary, pause: Duration) -> Text {
 // What a plan was waiting for when it gave up.
 pub fn waiting_lines(ended: GaveUp) -> Text {
   if ended.reason is :worker_lost(_) { return "" }
-  culprit_lines(ended.overdue, ages_at: ended.at)
+  if not ended.overdue.is_empty() { return culprit_lines(ended.overdue, ages_at: ended.at) }
+  :trying(trial) = ended.plan.stage else return ""
+  late_worker_line(ended.plan.from, ended.plan.to, trial.goal, ended.reached)
 }
 
 pub fn gave_up_verdict(ended: GaveUp) -> Text {
@@ -69,10 +76,10 @@ fn progress_words(plan: Plan) -> Text {
   "pauses {plan.pauses} trial-ms {plan.trial_time.map(time => "{time.ms()}") else "unknown"}"
 }
 
-// If no session is holding up a switch, one of the workers is.
-fn late_worker_line(switch: Switch) -> Text {
-  goal = switch.goal else return "worker {switch.from} has not marked\n"
-  "worker {switch.to} reached {position_word(switch.reached)} of {goal}\n"
+// If no session is holding up a switch or a trial, one of the workers is.
+fn late_worker_line(from: Str, to: Str, goal: Position?, reached: Position?) -> Text {
+  mark = goal else return "worker {from} has not marked\n"
+  "worker {to} reached {position_word(reached)} of {mark}\n"
 }
 
 fn culprit_lines(culprits: [Culprit], ages_at: MonotonicTime? = none) -> Text {

@@ -810,6 +810,204 @@ test "a plan that's interrupted names the overdue sessions, unless a worker was 
   })
 }
 
+// ## Trials
+
+// Has "old" mark 40 for the trial with this number, and "new" be asked to reach that.
+fn mark_trial(number: Int) {
+  expect receive("old") == ["MARK {number}"]
+  expect send("old", "MARKED {number} 40").is_empty() and receive("new") == ["REACH 40"]
+}
+
+// Takes a pause with this number, whose sessions are idle and have no setup, to its end.
+fn finish_pause(number: Int) {
+  expect send("old", "MARKED {number} 40").is_empty() and receive("new") == ["REACH 40"]
+  replies = send("new", "POSITION 40").filter(order => order != "ACTIVE").flat_map(request => {
+    ["REQUEST", id, request_number, "OPEN", _] = request.words().list() else panic("{request}?")
+    frames.frame("REPLY {id} {request_number} OK committed")
+  })
+
+  _ = exchange("new", replies)
+}
+
+test "a trial holds nobody up, and the pause that follows has its own mark" {
+  with_sessions(() => {
+    since = checkpoint()
+    close("bob")
+    expect receive("old") == ["CLOSE 2"]
+    ask("ann", "SET zone UTC", "OK committed")
+    _ = begin_plan("SWITCH new 4000 WITHIN 10000")
+    expect receive("old") == ["MARK 1"]
+    ask("ann", "QUERY x", "OK committed")
+    expect send("late", "HELLO {token("bob")}").is_empty()
+    expect answer("old", "OK committed") == "REQUEST 3 1 OPEN bob"
+    expect receive("late") == ["WELCOME 3"]
+
+    expect send("old", "MARKED 1 40").is_empty() and send("old", "POSITION 45").is_empty()
+    expect receive("new") == ["REACH 40"] and send("new", "POSITION 40").is_empty()
+    expect receive("old") == ["MARK 2"] and since.was_logged("pause 1 began")
+    expect send("old", "MARKED 1 40").is_empty() and receive("new").is_empty()
+    expect send("old", "MARKED 2 45").is_empty() and send("new", "POSITION 44") == ["REACH 45"]
+    expect send("new", "POSITION 45") == ["REQUEST 1 4 OPEN ann", "REQUEST 3 2 OPEN bob"]
+    expect send("new", "REPLY 3 2 OK committed").is_empty()
+    expect send("new", "REPLY 1 4 OK committed") == ["REQUEST 1 5 SET zone UTC"]
+    expect send("new", "REPLY 1 5 OK committed") == ["ACTIVE"]
+    expect without_times(plan_answer()) == "OK switched to new sessions 2 replayed 1 paused-ms N\n"
+    expect since.was_logged("OK switched to new") and not command("STATUS").contains("plan")
+  })
+}
+
+test "a trial begins as soon as the last overdue session is idle, or gone" {
+  ending = each("REPLY 1 4 OK committed", "ENDED 1", "")
+  with_sessions(() => {
+    forget_transaction()
+    _ = begin_plan("SWITCH new 1500 WITHIN 9000")
+    wait(1s)
+    expect receive("old").is_empty()
+    if ending == "" {
+      close("ann")
+      expect receive("old") == ["CLOSE 1", "MARK 1"]
+    } else {
+      expect send("ann", "COMMIT").is_empty() and receive("old") == ["REQUEST 1 4 COMMIT"]
+      expect send("old", ending) == ["MARK 1"]
+    }
+
+    expect send("old", "MARKED 1 40").is_empty() and send("new", "POSITION 40") == ["REACH 40"]
+    expect receive("old") == ["MARK 2"]
+    finish_pause(2)
+    expect plan_answer().starts_with("OK switched to new")
+  })
+}
+
+test "a session that becomes overdue while the plan waits for another is waited for too" {
+  with_sessions(() => {
+    forget_transaction()
+    _ = begin_plan("SWITCH new 1000 WITHIN 9000")
+    ask("bob", "BEGIN", "OK open")
+    wait(1s)
+    ask("ann", "COMMIT", "OK committed")
+    close("bob")
+    expect receive("old") == ["CLOSE 2", "MARK 1"]
+  })
+}
+
+test "a session that was overdue in one plan doesn't hold up the next, whose limit is longer" {
+  with_sessions(() => {
+    forget_transaction()
+    began = begin_plan("SWITCH new 500 WITHIN 1000")
+    expect plan_answer_at(began, 500ms).contains("ERR gave-up window-closed")
+    _ = begin_plan("SWITCH new {Int.max_value() - 60_000} WITHIN {Int.max_value()}")
+    expect receive("old") == ["MARK 1"]
+  })
+}
+
+test "trials go on until one is quick" {
+  with_sessions(() => {
+    sign_in_admin("second")
+    var began = begin_plan("SWITCH new 1000 WITHIN 10000")
+    for (number, delay) in [(1, 800ms), (2, 600ms), (3, 400ms)] {
+      mark_trial(number)
+      if number == 1 { ask("ann", "QUERY never waits", "OK committed") }
+      if number == 2 {
+        expect 790 <= number_after("trial-ms", command("STATUS", "second")) <= 820
+      }
+
+      wait(began + delay - Clock.monotonic())
+      began = Clock.monotonic()
+      expect send("new", "POSITION 40").is_empty()
+    }
+
+    expect send("ann", "QUERY held").is_empty() and receive("old") == ["MARK 4"]
+    expect without_times(command("STATUS", "second")).lines()[2..]
+      == ["plan to new pauses 1 trial-ms N", "switch to new marking", "OK sessions 2"]
+    finish_pause(4)
+    expect plan_answer().starts_with("OK switched to new sessions 2 ")
+  })
+}
+
+test "only the new worker's position after REACH ends a trial, and its latest one is told" {
+  (before, after, reached) = each(
+    ("POSITION 20", "POSITION 30", "30"),
+    ("POSITION 50", "ENDED 9", "50"),
+    ("ENDED 9", "ENDED 9", "unknown"),
+  )
+  with_sessions(() => {
+    dial_in("spare")
+    expect send("new", before).is_empty()
+    began = begin_plan("SWITCH new 1000 WITHIN 3000")
+    expect send("new", before).is_empty() and send("spare", "MARKED 1 5").is_empty()
+    mark_trial(1)
+    expect send("old", "MARKED 1 20").is_empty() and send("new", after).is_empty()
+    expect send("old", "POSITION 40").is_empty() and send("spare", "POSITION 40").is_empty()
+    expect plan_answer_at(began, 2s).lines() == [
+      "worker new reached {reached} of 40",
+      "ERR gave-up window-closed pauses 0 trial-ms unknown",
+    ]
+  })
+}
+
+test "no pause begins if a session became overdue in the trial, even one whose client has left" {
+  with_sessions(() => {
+    close("bob")
+    expect send("ann", "QUERY slow").is_empty()
+    expect receive("old") == ["CLOSE 2", "REQUEST 1 2 QUERY slow"]
+    close("ann")
+    wait(600ms)
+    began = begin_plan("SWITCH new 1000 WITHIN 10000")
+    mark_trial(1)
+    wait(began + 400ms - Clock.monotonic())
+    expect send("new", "POSITION 40").is_empty()
+    wait(2s)
+    expect receive("old").is_empty()
+
+    expect send("old", "REPLY 1 2 OK committed") == ["CLOSE 1", "MARK 2"]
+    expect send("old", "MARKED 2 40").is_empty() and send("new", "POSITION 40") == ["REACH 40"]
+    expect receive("old") == ["MARK 3"]
+    finish_pause(3)
+    expect without_times(plan_answer()) == "OK switched to new sessions 0 replayed 0 paused-ms N\n"
+  })
+}
+
+test "a plan that's interrupted in a trial names the worker, unless one was lost" {
+  interruption = each(Interruption.all)
+  with_sessions(() => {
+    sign_in_admin("second")
+    _ = begin_plan("SWITCH new 1000 WITHIN 10000")
+    expect receive("old") == ["MARK 1"]
+    expect command("SWITCH new", "second") == "ERR switch-in-progress\n"
+    interrupt_plan(interruption)
+    details = if interruption is :cancel | :sigterm { "worker old has not marked\n" } else { "" }
+    expect plan_answer() == "{details}ERR gave-up {interruption.words} pauses 0 trial-ms unknown\n"
+    if interruption is :cancel | :drop_new | :close_new { ask("ann", "QUERY x", "OK committed") }
+  })
+}
+
+test "a late answer to a trial doesn't count in the next switch or plan" {
+  words = each("new", "new 1000 WITHIN 10000")
+  with_sessions(() => {
+    sign_in_admin("second")
+    _ = begin_plan("SWITCH new 1000 WITHIN 10000")
+    interrupt_plan(:cancel)
+    expect plan_answer().contains("canceled") and command("SWITCH {words}") == ""
+    expect send("old", "MARKED 1 40") == ["MARK 1", "MARK 2"] and receive("new").is_empty()
+    expect send("old", "MARKED 2 41").is_empty() and receive("new") == ["REACH 41"]
+  })
+}
+
+test "a plan that's interrupted in a pause answers as a plain switch does" {
+  interruption = each(Interruption.all)
+  with_sessions(() => {
+    sign_in_admin("second")
+    _ = begin_plan("SWITCH new 1000 WITHIN 10000")
+    mark_trial(1)
+    expect send("new", "POSITION 40").is_empty() and receive("old") == ["MARK 2"]
+    interrupt_plan(interruption)
+    details = if interruption is :cancel | :sigterm { "worker old has not marked\n" } else { "" }
+    expect without_times(plan_answer())
+      == "{details}ERR backed-out {interruption.words} while marking paused-ms N\n"
+    if interruption is :cancel { expect command("CANCEL") == "ERR no-switch\n" }
+  })
+}
+
 // ## Replies that are too long
 
 test "a reply that's one byte too long ends its own session, and no other" {

@@ -1,4 +1,5 @@
 // A plan to switch at a good moment within a window: what it may do next, and when.
+import ./protocol { Position, SwitchNumber }
 
 // `slack` is the window less one pause, so it's how long after the plan begins a pause still may.
 pub data Limits { max_pause: Duration, slack: Duration }
@@ -6,11 +7,25 @@ pub data Limits { max_pause: Duration, slack: Duration }
 // Why a plan gave up.
 pub type Reason = window_closed | canceled | shutting_down | worker_lost(Text)
 
+// A trial times how long the new worker takes to reach a mark, while the clients are served.
+pub data Trial {
+  number: SwitchNumber,
+  began: MonotonicTime,
+  goal: Position? = none,  // the old worker's answer to the trial's MARK
+}
+
+// A pause is a whole switch, with this number.
+pub data Pause { number: SwitchNumber, began: MonotonicTime }
+
+// A plan is `waiting` for the overdue sessions, if there are any, before its next trial.
+pub type Stage = waiting | trying(Trial) | pausing(Pause)
+
 pub type Plan {
   pub readonly from: Text,
   pub readonly to: Text,
   pub readonly limits: Limits,
   pub readonly began: MonotonicTime,
+  pub readonly stage: Stage = :waiting,
   pub readonly pauses: Size = 0,              // how many have begun
   pub readonly trial_time: Duration? = none,  // how long the last finished trial took
 }
@@ -30,4 +45,40 @@ pub fn Plan.reason_to_give_up(self, now: MonotonicTime) -> Reason? {
 // How long it is until the plan has something to do, if nothing happens first.
 pub fn Plan.time_to_wait(self, now: MonotonicTime) -> Duration {
   @limits.slack - (now - @began) + 1us
+}
+
+// ## Trials
+
+pub fn Plan.begin_trial(edit self, number: SwitchNumber, now: MonotonicTime) {
+  @stage = :trying(Trial { number, began: now })
+}
+
+// Returns whether this is the answer to the trial's MARK. Nothing later changes the goal.
+pub fn Plan.record_mark(edit self, worker: Str, number: SwitchNumber, position: Position) -> Bool {
+  :trying(trial) = copy @stage else return false
+  if worker != @from or number != trial.number or trial.goal is not none { return false }
+  @stage = :trying(Trial { ..trial, goal: position })
+  true
+}
+
+// Ends the trial if the new worker has now reached its goal. Returns whether it has, and did so
+// quickly enough for a pause.
+pub fn Plan.record_position(
+  edit self,
+  worker: Str,
+  position: Position,
+  now: MonotonicTime,
+) -> Bool {
+  :trying(Trial { began, goal: some(goal), .. }) = copy @stage else return false
+  if worker != @to or position < goal { return false }
+  @trial_time = now - began
+  @stage = :waiting
+  now - began <= @limits.max_pause / 2
+}
+
+// ## Pauses
+
+pub fn Plan.begin_pause(edit self, number: SwitchNumber, now: MonotonicTime) {
+  @pauses += 1
+  @stage = :pausing(Pause { number, began: now })
 }

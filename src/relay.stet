@@ -56,7 +56,7 @@ pub type Relay {
   pub readonly summary: Summary? = none,
   pub readonly plan: Plan? = none,
   pub readonly gave_up: GaveUp? = none,
-  awaited: Table<SessionId, ()> = Table(),  // the sessions that the switch is waiting for
+  awaited: Table<SessionId, ()> = Table(),  // the sessions that the switch or plan is waiting for
   mailboxes: Table<SessionId, Mail> = Table(),
   last_session: SessionId = 0,
   last_link: LinkNumber = 0,
@@ -268,6 +268,7 @@ pub fn Relay.remove_client(edit self, edit tx: Tx, id: SessionId) {
   // A request that's running may still commit, so its session stays until the reply comes.
   if @sessions.get(id) is some(session) and session.stage is not :sent(_) { @close(edit tx, id) }
   @advance(edit tx)
+  @advance_plan(edit tx)
 }
 
 // ## Sessions
@@ -362,7 +363,7 @@ pub fn Relay.remove_worker(edit self, edit tx: Tx, link: Link) {
     @back_out(edit tx, :worker_lost(name), [])
   }
 
-  if @plan is some(plan) and (plan.from == name or plan.to == name) {
+  if @is_planning() and (@plan?.from == name or @plan?.to == name) {
     @give_up(edit tx, :worker_lost(name))
   }
 
@@ -435,14 +436,17 @@ pub fn Relay.handle_report(edit self, edit tx: Tx, link: Link, report: Report) {
     :position(position) => {
       @workers.at_to_edit(worker).position = position
       @record_progress(edit tx, route => route.record_position(worker, position))
+      @record_trial_position(edit tx, worker, position)
     }
     :marked(number, position) => {
       @workers.at_to_edit(worker).position = position
       @record_progress(edit tx, route => route.record_mark(worker, number, position))
+      @record_trial_mark(edit tx, worker, number, position)
     }
   }
 
   @advance(edit tx)
+  @advance_plan(edit tx)
 }
 
 spec fn Relay.has_client(self, id: SessionId) -> Bool { @sessions.has(id) and @mailboxes.has(id) }
@@ -573,7 +577,7 @@ pub fn Relay.shut_down(edit self, edit tx: Tx) {
   }
 
   if @route.switch is not none { @back_out(edit tx, :shutting_down, @culprits()) }
-  if @plan is not none { @give_up(edit tx, :shutting_down) }
+  if @is_planning() { @give_up(edit tx, :shutting_down) }
   @is_shutting_down = true
   tx.wake_all(shutdown_began)
 }

@@ -81,10 +81,15 @@ pub fn Route.check_switch(self, to: Str) -> Text {
   from
 }
 
+// Each MARK has a new number, whether it's a switch's or a trial's.
+pub fn Route.next_number(edit self) -> SwitchNumber {
+  @last_number += 1
+  @last_number
+}
+
 pub fn Route.begin_switch(edit self, to: Str) -> Switch {
   from = @check_switch(to)
-  @last_number += 1
-  switch = Switch { number: @last_number, from, to }
+  switch = Switch { number: @next_number(), from, to }
   @switch = switch
   switch
 }

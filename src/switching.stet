@@ -62,7 +62,7 @@ fn add_all(edit awaited: Table<SessionId, ()>, ids: [SessionId]) {
 }
 
 pub fn Relay.cancel_switch(edit self, edit tx: Tx) {
-  if @plan is not none { return @give_up(edit tx, :canceled) }
+  if @is_planning() { return @give_up(edit tx, :canceled) }
   if @route.switch is none { fail Refusal.no_switch }
   @back_out(edit tx, :canceled, @culprits())
 }
