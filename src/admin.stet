@@ -142,17 +142,25 @@ fn run_plan(to: Str, limits: Limits) -> Text {
   shared_state.change(Shared, (relay, tx) => relay.begin_plan(edit tx, to, limits))
   _planning = Planning {}
   Log.line("plan to {to} began")
-  if wait_for_pause() is some(Pause { number, began }) {
-    Log.line("plan to {to}: pause 1 began")
+  var text = "", count = 0
+  while wait_for_pause() is some(Pause { number, began }) {
+    count += 1
+    Log.line("plan to {to}: pause {count} began")
     (summary, pause) = finish_switch(number, began, limits.max_pause)
-    Log.line("plan to {to} ended: {answers.verdict(summary, pause)}")
-    return answers.summary(summary, pause)
+    if summary.conclusion is not :backed_out(:timed_out, _) {
+      Log.line("plan to {to} ended: {answers.verdict(summary, pause)}")
+      return text + answers.summary(summary, pause)
+    }
+
+    line = answers.timed_out_line(count, summary, pause)
+    Log.line("plan to {to}: {line}")
+    text.add("{answers.details(summary)}{line}\n")
   }
 
   ended = shared_state.read(Shared, relay => copy relay.gave_up) else panic("the plan gave up")
   verdict = answers.gave_up_verdict(ended)
   Log.line("plan to {to} ended: {verdict}")
-  "{answers.waiting_lines(ended)}{verdict}\n"
+  "{text}{answers.waiting_lines(ended)}{verdict}\n"
 }
 
 // Returns none if the plan gives up first.

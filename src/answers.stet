@@ -20,15 +20,18 @@ pub fn status(relay: Relay, now: MonotonicTime) -> Text {
 }
 
 pub fn summary(ended: Summary, pause: Duration) -> Text {
-  details = match ended.conclusion {
-    :backed_out(:timed_out | :canceled | :shutting_down, []) => {
-      late_worker_line(ended.switch.from, ended.switch.to, ended.switch.goal, ended.switch.reached)
-    }
+  "{details(ended)}{verdict(ended, pause)}\n"
+}
+
+// The lines of a summary that come before its verdict.
+pub fn details(ended: Summary) -> Text {
+  switch = ended.switch
+  match ended.conclusion {
+    :backed_out(:timed_out | :canceled | :shutting_down, []) =>
+      late_worker_line(switch.from, switch.to, switch.goal, switch.reached)
     :backed_out(_, culprits) => culprit_lines(culprits)
     :switched(_, _) => ""
   }
-
-  "{details}{verdict(ended, pause)}\n"
 }
 
 // The last line of a summary.
@@ -53,6 +56,11 @@ pub fn verdict(ended: Summary, pause: Duration) -> Text {
   "{words} paused-ms {pause.ms()}"
 }
 
+// This takes the verdict's place, when a plan's pause times out.
+pub fn timed_out_line(count: Size, ended: Summary, pause: Duration) -> Text {
+  "pause {count} timed-out while {ended.switch.phase.word} paused-ms {pause.ms()}"
+}
+
 // What a plan was waiting for when it gave up.
 pub fn waiting_lines(ended: GaveUp) -> Text {
   if ended.reason is :worker_lost(_) { return "" }
@@ -63,6 +71,7 @@ pub fn waiting_lines(ended: GaveUp) -> Text {
 
 pub fn gave_up_verdict(ended: GaveUp) -> Text {
   reason = match ended.reason {
+    :too_many_pauses => "too-many-pauses"
     :window_closed => "window-closed"
     :canceled => "canceled"
     :shutting_down => "shutting-down"

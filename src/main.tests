@@ -1008,6 +1008,143 @@ test "a plan that's interrupted in a pause answers as a plain switch does" {
   })
 }
 
+// ## A plan's pauses that time out
+
+// Passes the trial whose MARK is about to be read, and returns when its pause began.
+fn pass_trial(number: Int) -> MonotonicTime {
+  expect send("old", "MARKED {number} 40") == ["MARK {number}"]
+  began = Clock.monotonic()
+  expect send("new", "POSITION 40") == ["REACH 40"]
+  began
+}
+
+test "after a pause times out, the plan waits as long again, and then tries once more" {
+  with_sessions(() => {
+    since = checkpoint()
+    ask("ann", "BEGIN", "OK open")
+    _ = begin_plan("SWITCH new 1000 WITHIN 20000")
+    paused = pass_trial(1)
+    expect send("bob", "QUERY held").is_empty()
+    wait(paused + 900ms - Clock.monotonic())
+    expect receive("old").is_empty()
+    wait(100ms)
+    expect answer("old", "OK committed") == "REQUEST 2 2 QUERY held"
+    ask("ann", "COMMIT", "OK committed")
+    wait(paused + 1920ms - Clock.monotonic())
+    expect receive("old").is_empty()
+
+    wait(40ms)
+    _ = pass_trial(3)
+    expect receive("old") == ["MARK 4"]
+    finish_pause(4)
+    text = plan_answer()
+    expect without_times(text).lines() == [
+      "session 1 ann in-transaction",
+      "pause 1 timed-out while parking paused-ms N",
+      "OK switched to new sessions 2 replayed 0 paused-ms N",
+    ]
+    expect 1000 <= number_after("paused-ms", text) <= 1020
+    expect since.was_logged("pause 1 timed-out while parking") and since.was_logged("pause 2 began")
+  })
+}
+
+// Plays both workers for this long, answering at once, except that "new" gives `reply` to a replay,
+// if anything. Returns what "new" was sent.
+fn play_workers(time: Duration, reply: Text?) -> List<Text> {
+  until = Clock.monotonic() + time
+  orders = tasks.map(["old", "new"], name => {
+    var received = List<Text>(), output = List<u8>()
+    while Clock.monotonic() < until {
+      for frame in exchange(name, replace(edit output, [])) {
+        received.push(frame)
+        output.extend(frames.frame(match frame.words().list() {
+          ["MARK", number] => "MARKED {number} 40"
+          ["REACH", position] => "POSITION {position}"
+          ["REQUEST", id, number, ..] if reply is some(words) => "REPLY {id} {number} {words}"
+          else => continue
+        }))
+      }
+    }
+
+    received
+  })
+
+  orders[1]
+}
+
+fn timed_out_replay(count: Int) -> Text {
+  "session 1 ann replaying OPEN\npause {count} timed-out while restoring paused-ms N\n"
+}
+
+test "a plan gives up when its third pause times out, even if its window has closed too" {
+  // The third pause begins after about 4.6 s.
+  window = each(6000, 20_000)
+  with_sessions(() => {
+    close("bob")
+    _ = begin_plan("SWITCH new 1000 WITHIN {window}")
+    orders = play_workers(10s, reply: none)
+    expect without_times(plan_answer())
+      == [1, 2, 3][..].map(count => timed_out_replay(count)).join("")
+        + "ERR gave-up too-many-pauses pauses 3 trial-ms N\n"
+    expect orders.filter(order => order != "REACH 40")
+      == [2, 3, 4][..].flat_map(number => ["REQUEST 1 {number} OPEN ann", "CLOSE 1"])
+  })
+}
+
+test "a plan's window can close while it waits after a pause" {
+  with_sessions(() => {
+    close("bob")
+    began = begin_plan("SWITCH new 1000 WITHIN 2500")
+    _ = play_workers(1s, reply: none)
+    expect without_times(plan_answer_at(began, 1500ms))
+      == timed_out_replay(1) + "ERR gave-up window-closed pauses 1 trial-ms N\n"
+  })
+}
+
+test "a pause that began in time runs its course, and the plan ends with it" {
+  with_sessions(() => {
+    ask("ann", "BEGIN", "OK open")
+    began = begin_plan("SWITCH new 1000 WITHIN 1300")
+    paused = pass_trial(1)
+    expect without_times(plan_answer_at(paused, 1s)).lines() == [
+      "session 1 ann in-transaction",
+      "pause 1 timed-out while parking paused-ms N",
+      "session 1 ann in-transaction age-ms N",
+      "ERR gave-up window-closed pauses 1 trial-ms N",
+    ]
+    expect paused + 1s - began <= 1300ms
+  })
+}
+
+test "a refused replay ends the plan" {
+  with_sessions(() => {
+    close("bob")
+    _ = begin_plan("SWITCH new 1000 WITHIN 20000")
+    orders = play_workers(5s, reply: "ERR rolled-back")
+    expect orders == ["REACH 40", "REACH 40", "REQUEST 1 2 OPEN ann", "CLOSE 1"]
+    expect without_times(plan_answer())
+      == "session 1 ann refused OPEN\nERR backed-out refused while restoring paused-ms N\n"
+  })
+}
+
+test "a plan that's interrupted after a pause still tells of that pause" {
+  interruption = each(Interruption.all)
+  with_sessions(() => {
+    sign_in_admin("second")
+    _ = begin_plan("SWITCH new 1000 WITHIN 20000")
+    _ = pass_trial(1)
+    wait(1s)
+    expect without_times(command("STATUS", "second"))
+      .ends_with("plan to new pauses 1 trial-ms N\nOK sessions 2\n")
+    interrupt_plan(interruption)
+    expect without_times(plan_answer()).lines() == [
+      "worker old has not marked",
+      "pause 1 timed-out while marking paused-ms N",
+      "ERR gave-up {interruption.words} pauses 1 trial-ms N",
+    ]
+  })
+}
+
 // ## Replies that are too long
 
 test "a reply that's one byte too long ends its own session, and no other" {

@@ -1,11 +1,13 @@
 // A plan to switch at a good moment within a window: what it may do next, and when.
 import ./protocol { Position, SwitchNumber }
 
+const max_pauses = 3
+
 // `slack` is the window less one pause, so it's how long after the plan begins a pause still may.
 pub data Limits { max_pause: Duration, slack: Duration }
 
 // Why a plan gave up.
-pub type Reason = window_closed | canceled | shutting_down | worker_lost(Text)
+pub type Reason = too_many_pauses | window_closed | canceled | shutting_down | worker_lost(Text)
 
 // A trial times how long the new worker takes to reach a mark, while the clients are served.
 pub data Trial {
@@ -17,8 +19,9 @@ pub data Trial {
 // A pause is a whole switch, with this number.
 pub data Pause { number: SwitchNumber, began: MonotonicTime }
 
-// A plan is `waiting` for the overdue sessions, if there are any, before its next trial.
-pub type Stage = waiting | trying(Trial) | pausing(Pause)
+// A plan is `waiting` for the overdue sessions, if there are any, before its next trial. After a
+// pause that timed out, it's `resting` first.
+pub type Stage = waiting | trying(Trial) | pausing(Pause) | resting(since: MonotonicTime)
 
 pub type Plan {
   pub readonly from: Text,
@@ -38,13 +41,17 @@ pub fn Plan.is_overdue(self, busy_since: MonotonicTime?, now: MonotonicTime) -> 
   busy_since is some(since) and now - since > @limits.max_pause
 }
 
+// This only applies outside a pause.
 pub fn Plan.reason_to_give_up(self, now: MonotonicTime) -> Reason? {
+  if @pauses >= max_pauses { return :too_many_pauses }
   if now - @began > @limits.slack { :window_closed } else { none }
 }
 
 // How long it is until the plan has something to do, if nothing happens first.
 pub fn Plan.time_to_wait(self, now: MonotonicTime) -> Duration {
-  @limits.slack - (now - @began) + 1us
+  until_closed = @limits.slack - (now - @began) + 1us
+  :resting(since) = @stage else return until_closed
+  min(until_closed, @limits.max_pause - (now - since))
 }
 
 // ## Trials
@@ -81,4 +88,11 @@ pub fn Plan.record_position(
 pub fn Plan.begin_pause(edit self, number: SwitchNumber, now: MonotonicTime) {
   @pauses += 1
   @stage = :pausing(Pause { number, began: now })
+}
+
+// Call this when a pause has timed out.
+pub fn Plan.begin_rest(edit self, now: MonotonicTime) { @stage = :resting(now) }
+
+pub fn Plan.end_rest_if_due(edit self, now: MonotonicTime) {
+  if @stage is :resting(since) and now - since >= @limits.max_pause { @stage = :waiting }
 }

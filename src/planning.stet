@@ -26,6 +26,7 @@ pub fn Relay.advance_plan(edit self, edit tx: Tx) {
   edit plan = @plan else panic("there's a plan")
   now = Clock.monotonic()
   if plan.reason_to_give_up(now) is some(reason) { return @give_up(edit tx, reason) }
+  plan.end_rest_if_due(now)
   if plan.stage is not :waiting { return }
 
   // An overdue session stays so until it's idle. Remembering them saves a search at every reply.
@@ -66,6 +67,13 @@ fn Relay.record_trial_position(edit self, edit tx: Tx, worker: Str, position: Po
   plan.begin_pause(switch.number, now)
   add_all(edit @awaited, busy_ids(@sessions))
   tx.wake_all(plan_changed)
+}
+
+// Call this when a switch has timed out, since it may be one of the plan's pauses.
+fn Relay.rest_plan(edit self, edit tx: Tx) {
+  edit plan = @plan else return
+  plan.begin_rest(Clock.monotonic())
+  @advance_plan(edit tx)
 }
 
 fn Relay.give_up(edit self, edit tx: Tx, reason: Reason) {

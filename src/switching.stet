@@ -82,7 +82,11 @@ pub fn Relay.end_switch(edit self, edit tx: Tx, number: SwitchNumber) -> Summary
       and names_all_busy(named, old @sessions)
   }
 
-  if @route.switch?.number == number { @back_out(edit tx, :timed_out, @culprits()) }
+  if @route.switch?.number == number {
+    @back_out(edit tx, :timed_out, @culprits())
+    @rest_plan(edit tx)
+  }
+
   if @summary?.switch.number == number { @summary.take() } else { none }
 }
 
