@@ -34,6 +34,7 @@ data Client {
   view: View = View {},
   unsent: Text? = "OPEN app",      // a request that no database has received yet
   running: RequestNumber? = none,  // a request that the relay has sent, and has no reply to
+  busy_since: MonotonicTime? = none,
   is_waiting: Bool = true,
   reply: Text? = none,
   ending: Ending? = none,  // what the relay has to tell it next
@@ -62,6 +63,21 @@ data Pause {
   cause: Cause? = none,                            // why it has to back out now
 }
 
+// A trial that has begun, or has to begin now. It has a number once its MARK has arrived.
+data ModelTrial { began: MonotonicTime, number: SwitchNumber? = none, goal: Position? = none }
+
+// What the plan that's running has to do.
+data ModelPlan {
+  to: Size,
+  max_pause: Duration,
+  window_end: MonotonicTime,
+  next_trial: MonotonicTime,  // none may begin before this
+  trial: ModelTrial? = none,
+  trial_time: Duration? = none,
+  pauses: List<MonotonicTime> = [],  // when each began
+  reason: Reason? = none,            // why it has to give up now
+}
+
 data World {
   relay: Relay = Relay {},
   tx: Tx = Tx.for_test(),
@@ -74,6 +90,10 @@ data World {
   last_committed: Position = 0,
   is_standby_stuck: Bool = false,  // so that a replay can outlast its switch
   pause: Pause? = none,
+  has_plans: Bool = false,
+  plan: ModelPlan? = none,
+  last_mark: SwitchNumber = 0,
+  plan_endings: List<Text> = [],
   requests: Int = 0,
   replays: Int = 0,
   switches: Int = 0,
@@ -147,6 +167,7 @@ fn World.disconnect(edit self, id: SessionId) {
 fn Client.lose_session(edit self, ending: Ending) {
   @view = View {}
   @running = none
+  @busy_since = none
   @ending = ending
 }
 
@@ -189,9 +210,20 @@ fn World.receive(edit self, at: Size, frame: Str) {
     ["MARK", number] => {
       @last_committed = max(@last_committed, database.position)
       database.frames.push("MARKED {number} {database.position}")
-      @check_mark(at)
+
+      // Rule 11.
+      expect whole(number) > @last_mark
+      @last_mark = whole(number)
+      if @pause is none { @check_trial_mark(at) } else { @check_mark(at) }
     }
-    ["REACH", _] => database.frames.push("POSITION {database.position}")
+    ["REACH", goal] => {
+      // A switch may be over already, if the new worker had reported enough before it was asked.
+      if @pause is none and @plan is some(plan) {
+        expect at == plan.to and whole(goal) == plan.trial?.goal
+      }
+
+      database.frames.push("POSITION {database.position}")
+    }
     ["CLOSE", id] => {
       database.jobs.push(Job {
         session: whole(id),
@@ -234,6 +266,7 @@ fn World.check_request(edit self, at: Size, job: Job) {
     // Rule 2.
     expect client.unsent.take() == job.request and at == @active
     client.running = job.number
+    if client.busy_since is none { client.busy_since = Clock.monotonic() }
 
     // Rule 4: a pause only lets a transaction finish.
     expect @pause is none or client.view.before_transaction is not none
@@ -319,12 +352,15 @@ fn World.deliver_frame(edit self, at: Size, may_fail: Bool) {
       edit client = @clients[whole(id)]
       if at == @active and client.running == whole(number) {
         client.running = none
+        if not frame.ends_with(" open") { client.busy_since = none }
         if is_too_long { client.lose_session(:reply_too_long) }
       }
 
       is_refusal = is_too_long or not frame.ends_with(" OK committed")
       if @replay_at(at, whole(id)) == whole(number) and is_refusal { @expect_back_out(:refused) }
     }
+    ["MARKED", number, position] if at == @active => @mark_trial(whole(number), whole(position))
+    ["POSITION", position] if at == @plan?.to => @end_trial(whole(position))
     ["ENDED", id] if at == @active => @clients[whole(id)].lose_session(:ended_by_worker)
     ["ENDED", id] if @replay_at(at, whole(id)) is not none => @expect_back_out(:refused)
     else => {}
@@ -350,6 +386,7 @@ fn World.reconnect(edit self, at: Size) {
   Database { name, position, is_active, .. } = copy @databases[at]
   @relay.remove_worker(edit @tx, @links[at])
   if at == @active or at == @pause?.to { @expect_back_out(:worker_lost(name)) }
+  if at == @active or at == @plan?.to { @expect_give_up(:worker_lost(name)) }
   if at == @active {
     for _, edit client in @clients { client.lose_session(:worker_lost) }
   }
@@ -368,7 +405,119 @@ fn World.use_old_link(edit self) {
   @relay.remove_worker(edit @tx, link)
 }
 
+// ## Plans
+
+fn World.begin_plan(edit self) {
+  to = (@active + 1 + @rng.below(2)) % 3
+  max_pause = 20ms * (1 + @rng.below(6))
+  slack = max_pause * (1 + @rng.below(12))
+  now = Clock.monotonic()
+  @relay.begin_plan(edit @tx, @databases[to].name, Limits { max_pause, slack })
+  @plan = ModelPlan { to, max_pause, window_end: now + slack + max_pause, next_trial: now }
+}
+
+fn World.cancel(edit self) {
+  @relay.cancel_switch(edit @tx)
+  @expect_back_out(:canceled)
+  @expect_give_up(:canceled)
+}
+
+fn World.expect_give_up(edit self, reason: Reason) {
+  if @pause is none and edit @plan is some(plan) { plan.reason = reason }
+}
+
+fn World.overdue_clients(self, max_pause: Duration) -> List<SessionId> {
+  @clients.filter_map((id, client) => {
+    is_there = client.is_connected or client.running is not none
+    if is_there and Clock.monotonic() - (try client.busy_since) > max_pause { id } else { none }
+  })
+}
+
+fn World.check_trial_mark(edit self, at: Size) {
+  edit plan = @plan else panic("a mark outside a switch or a plan")
+  edit trial = plan.trial else panic("a mark outside a trial")
+  expect at == @active and trial.number is none
+  trial.number = @last_mark
+}
+
+fn World.mark_trial(edit self, number: SwitchNumber, position: Position) {
+  edit plan = @plan else return
+  if edit plan.trial is some(trial) and trial.number == number { trial.goal = position }
+}
+
+// Rule 10: this is the only place where the model lets a plan pause.
+fn World.end_trial(edit self, position: Position) {
+  var plan = copy @plan else return
+  some(ModelTrial { began, goal: some(goal), .. }) = copy plan.trial else return
+  if position < goal { return }
+  now = Clock.monotonic()
+  plan.trial = none
+  plan.trial_time = now - began
+  if (now - began) * 2 <= plan.max_pause and @overdue_clients(plan.max_pause).is_empty() {
+    plan.pauses.push(now)
+    @pause = Pause { number: @relay.route.switch?.number else panic("no pause"), to: plan.to }
+  }
+
+  @plan = plan
+}
+
+fn World.end_plan(edit self, ending: Str) {
+  plan = @plan.take() else return
+
+  // Rule 12.
+  expect plan.pauses.size <= 3 and Clock.monotonic() <= plan.window_end
+  @relay.end_plan(edit @tx)
+  @plan_endings.push("{ending} after {plan.pauses.size}")
+}
+
+// Outside a pause, a plan gives up or begins a trial when it has cause to, and at no other time.
+fn World.follow_plan(edit self) {
+  if @pause is not none { return }
+  var plan = copy @plan else return
+  now = Clock.monotonic()
+  overdue = @overdue_clients(plan.max_pause)
+  if plan.window_end - now < plan.max_pause { plan.reason = :window_closed }
+  if plan.pauses.size == 3 { plan.reason = :too_many_pauses }
+  expect @relay.gave_up?.reason == plan.reason
+  if @relay.gave_up is some(ended) {
+    expect (ended.plan.pauses, ended.plan.trial_time) == (plan.pauses.size, plan.trial_time)
+    expect ended.reason is :worker_lost(_) or ended.overdue.map(culprit => culprit.id) == overdue
+    return @end_plan("{ended.reason}")
+  }
+
+  if plan.trial is none and now >= plan.next_trial and overdue.is_empty() {
+    plan.trial = ModelTrial { began: now }
+    @plan = plan
+  }
+}
+
+// Every limit is a multiple of this step, so the runs have many ties. The relay is only told the
+// time when it has asked to be.
+fn World.pass_time(edit self) {
+  wait = @relay.plan?.time_to_wait(Clock.monotonic())
+  _ = tasks.sleep(10ms)
+  plan = @plan else return
+  if @pause is none {
+    if wait is some(time) and time <= 10ms { @relay.advance_plan(edit @tx) }
+  } else if plan.pauses.last() is some(began) and Clock.monotonic() - began >= plan.max_pause {
+    @reach_time_limit()
+  }
+}
+
 // ## The run
+
+fn World.administer(edit self) {
+  if @plan is not none {
+    expect @relay.begin_switch(edit @tx, "c") fails :busy
+    if @rng.below(20) == 0 { @cancel() }
+  } else if @pause is not none {
+    @reach_time_limit()
+  } else if @has_plans and @rng.below(4) > 0 {
+    @begin_plan()
+  } else {
+    @begin_switch()
+  }
+}
 
 fn World.begin_switch(edit self) {
   to = (@active + 1 + @rng.below(2)) % 3
@@ -392,11 +541,13 @@ fn World.end_switch(edit self) {
     expect pause.cause is none
     @active = pause.to
     @switches += 1
-    return
+    return @end_plan("switched")
   }
 
   expect cause == pause.cause
   @back_outs.push(cause)
+  if cause is not :timed_out { @end_plan("backed out") }
+  if edit @plan is some(plan) { plan.next_trial = Clock.monotonic() + plan.max_pause }
   if cause is not :timed_out or summary.switch.phase is not :parking { return }
 
   // Rule 6: the sessions with a transaction open or a request running are named, and no others.
@@ -419,7 +570,7 @@ fn World.step(edit self) {
   match @rng.below(400) {
     0 => @reconnect(@rng.below(3))
     1..=3 => if @pick_client() is some(id) { @disconnect(id) }
-    4..=7 => if @pause is none { @begin_switch() } else { @reach_time_limit() }
+    4..=7 => @administer()
     8..=9 => @is_standby_stuck = @rng.below(3) == 0
     10..=11 => @drop_session(@rng.below(3))
     12..=21 => @connect()
@@ -431,13 +582,24 @@ fn World.step(edit self) {
 
   if @rng.below(50) == 0 { @use_old_link() }
   @follow_relay()
+  if @has_plans and @rng.below(12) == 0 {
+    @pass_time()
+    @follow_relay()
+  }
 }
 
 fn World.follow_relay(edit self) {
   expect @pause?.cause is none or @relay.summary is not none
   if @relay.summary is not none { @end_switch() }
+  @follow_plan()
   @receive_orders()
   @read_mail()
+
+  // Rule 10: outside a pause, no request is held.
+  expect @relay.route.switch?.number == @pause?.number
+  expect @pause is not none
+    or @clients.all((_, client) => client.unsent is none or not client.is_connected)
+  expect @plan?.trial is none or @plan?.trial?.number is not none
 }
 
 // Lets the databases finish all their work.
@@ -452,9 +614,14 @@ fn World.settle(edit self) {
   }
 }
 
-fn run_world(seed: u64) -> World {
-  var world = World.new(seed)
+fn run_world(seed: u64, has_plans: Bool = false) -> World {
+  var world = World { ..World.new(seed), has_plans }
   for _ in 0..3000 { world.step() }
+
+  if world.plan is not none {
+    world.cancel()
+    world.follow_relay()
+  }
 
   // Rule 6: once the pause is over, every request is answered.
   world.reach_time_limit()
@@ -495,6 +662,28 @@ test "those runs have many switches, replays and back-outs" {
   expect causes.count(cause => cause is :refused) >= 10
   expect causes.count(cause => cause is :worker_lost(_)) >= 10
   expect worlds.sum(world => world.replays) >= 500
+}
+
+test "the rules hold with plans too, which pause and give up exactly when they should" (seed: u64) {
+  _ = run_world(seed, has_plans: true)
+}
+
+test "those plans end in every way" {
+  endings = List
+    .filled_by(40, seed => run_world(u64(seed), has_plans: true))
+    .flat_map(world => world.plan_endings)
+  for ending in [
+    "switched after 1",
+    "switched after 2",
+    "backed out",
+    "too_many_pauses",
+    "window_closed after 0",
+    "window_closed after 2",
+    "canceled",
+    "worker_lost",
+  ] {
+    expect endings.count(words => words.contains(ending)) >= 3
+  }
 }
 
 // A scene can't show this, since the first administrator's task takes its summary at once.
