@@ -1,7 +1,7 @@
 // Switches the built relay under load, over real sockets. Hundreds of clients run transactions
-// throughout, some send the largest frames, and one has the largest setup. Then it does so with
-// memory short, with more clients than it has room for, with clients that tie up all they can, and
-// with replies that are far larger than its memory.
+// throughout, some send the largest frames, and one has the largest setup. Then it does so by a
+// plan, with memory short, with more clients than it has room for, with clients that tie up all
+// they can, and with replies that are far larger than its memory.
 import error
 import exec
 import net
@@ -153,6 +153,36 @@ fn many_clients(port: Int) {
   switch_under_load(port, tasks.map_index(400, index => set_up(port, index)), large_count: 20)
 }
 
+// A plan serves everyone while a transaction is overdue, and switches once that has ended. The
+// forgetful client only commits after the others have each run ten transactions during the plan.
+fn plan_under_load(port: Int) {
+  var clients = tasks.map_index(400, index => set_up(port, index + 1))
+  var forgetful = sign_in(port, "app")
+  _ = forgetful.ask("BEGIN")
+  _ = tasks.sleep(3100ms)
+  (_, verdict) = tasks.all(
+    () => {
+      _ = tasks.sleep(100ms)
+      tasks.each(edit clients, (_, client) => {
+        for _ in 0..10 {
+          for request in ["BEGIN", "COMMIT"] { _ = client.0.ask(request) }
+        }
+      })
+
+      if forgetful.ask("COMMIT") != "OK committed old 0" { panic("the plan didn't wait") }
+      tasks.each(edit clients, (index, client) => {
+        run_client(edit client.0, client.1, index, is_large: false)
+      })
+    },
+    () => administer(port, "SWITCH new 3000 WITHIN 60000"),
+  )
+
+  Console.print(verdict)
+  if not verdict.starts_with("OK switched to new sessions 401 replayed 1600 ") {
+    panic("the plan ended with {verdict}")
+  }
+}
+
 // Setups that have taken all the memory that they may still leave room for the largest frames.
 fn full_memory(port: Int) {
   var clients = List.filled_by(40, _ => (sign_in(port, "app"), 0))
@@ -295,6 +325,7 @@ fn with_relay(
 fn main() {
   port = Int(settings.port("PORT") else panic("PORT isn't set"))
   with_relay(port, memory: 4 << 30, () => many_clients(port))
+  with_relay(port, memory: 4 << 30, () => plan_under_load(port))
   with_relay(port, memory: 256 << 20, () => full_memory(port))
   with_relay(port, memory: 256 << 20, () => too_many_clients(port, 256 << 20))
   with_relay(port, memory: 64 << 20, () => oversized_replies(port))
