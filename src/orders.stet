@@ -7,12 +7,19 @@ spec fn Relay.may_send(self, worker: Str, order: Order) -> Bool {
     :active => @route.active == worker
     :standby => @route.active != worker
 
-    // **The mark is only asked for once every session is parked.**
-    :mark(number) => @route.switch is some(switch)
-      and (switch.from[..], switch.number, switch.phase) == (worker, number, :marking)
-      and every id: SessionId { not may_commit(@sessions, id) }
+    // **A switch's mark is only asked for once every session is parked.** No number is asked for
+    // twice, so **an answer to a trial can't pass for it.**
+    :mark(number) => @highest_mark < number <= @route.last_number and match @route.switch {
+      some(switch) => (switch.from[..], switch.number, switch.phase) == (worker, number, :marking)
+        and every id: SessionId { not may_commit(@sessions, id) }
+      none =>
+        @route.active == worker and @plan?.stage is some(:trying(trial)) and trial.number == number
+    }
 
-    :reach(goal) => @route.switch is some(switch) and switch.to == worker and switch.goal == goal
+    :reach(goal) => match @route.switch {
+      some(switch) => switch.to == worker and switch.goal == goal
+      none => @plan?.to == worker and @plan?.stage is some(:trying(trial)) and trial.goal == goal
+    }
 
     // **No request is sent twice.** Its session gives it one number, which can't be sent again.
     // **None is sent in a shutdown,** which might not last until its reply.

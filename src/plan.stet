@@ -4,7 +4,7 @@ import ./protocol { Position, SwitchNumber }
 const max_pauses = 3
 
 // `slack` is the window less one pause, so it's how long after the plan begins a pause still may.
-pub data Limits { max_pause: Duration, slack: Duration }
+pub data Limits { max_pause: Duration, slack: Duration } where max_pause > 0s
 
 // Why a plan gave up.
 pub type Reason = too_many_pauses | window_closed | canceled | shutting_down | worker_lost(Text)
@@ -32,6 +32,11 @@ pub type Plan {
   pub readonly pauses: Size = 0,              // how many have begun
   pub readonly trial_time: Duration? = none,  // how long the last finished trial took
 }
+  // **A plan pauses three times at most.** It doesn't even run a trial after the third.
+  claim @pauses <= 3 and (@pauses < 3 or @stage is not :trying(_))
+  claim every method except [begin_pause] {
+    @pauses == old @pauses and (@stage is not :pausing(_) or @stage == old @stage)
+  }
 
 pub fn Plan.new(from: Str, to: Str, limits: Limits, now: MonotonicTime) -> Plan {
   Plan { from, to, limits, began: now }
@@ -57,11 +62,21 @@ pub fn Plan.time_to_wait(self, now: MonotonicTime) -> Duration {
 // ## Trials
 
 pub fn Plan.begin_trial(edit self, number: SwitchNumber, now: MonotonicTime) {
+  proved require @stage is :waiting and @pauses < max_pauses
+
   @stage = :trying(Trial { number, began: now })
 }
 
 // Returns whether this is the answer to the trial's MARK. Nothing later changes the goal.
 pub fn Plan.record_mark(edit self, worker: Str, number: SwitchNumber, position: Position) -> Bool {
+  claim result or identical(self, old self)
+  claim if result {
+    old @stage is :trying(asked)
+      and (worker, number) == (@from[..], asked.number)
+      and asked.goal is none
+      and @stage == :trying(Trial { ..asked, goal: position })
+  }
+
   :trying(trial) = copy @stage else return false
   if worker != @from or number != trial.number or trial.goal is not none { return false }
   @stage = :trying(Trial { ..trial, goal: position })
@@ -86,6 +101,8 @@ pub fn Plan.record_position(
 // ## Pauses
 
 pub fn Plan.begin_pause(edit self, number: SwitchNumber, now: MonotonicTime) {
+  proved require @pauses < max_pauses
+
   @pauses += 1
   @stage = :pausing(Pause { number, began: now })
 }

@@ -10,7 +10,37 @@ pub data GaveUp {
   reached: Position?,  // the latest position that the new worker had reported
 }
 
+spec fn has_paused(before: Route, after: Route) -> Bool {
+  after.switch is some(switch) and switch.number != before.switch?.number
+}
+
+// Whether the plan, unless it has ended, is the same one with this many more pauses.
+spec fn continues(before: Plan?, after: Plan?, pauses: Int) -> Bool {
+  now = after else return true
+  before is some(was)
+    and (now.from, now.to, now.limits, now.began) == (was.from, was.to, was.limits, was.began)
+    and now.pauses == was.pauses + pauses
+}
+
+// Whether this position ends a quick trial, with no session overdue, and with a whole pause left in
+// the window. This doesn't call the plan's own rules, so that a slip there can't change it.
+spec fn Relay.may_pause(self, worker: Str, position: Position, now: MonotonicTime) -> Bool {
+  @plan is some(plan)
+    and plan.stage is :trying(trial)
+    and worker == plan.to
+    and has_reached(trial.goal, position)
+    and 2 * (now - trial.began).micros() <= plan.limits.max_pause.micros()
+    and now - plan.began <= plan.limits.slack
+    and every id: SessionId {
+      if may_commit(@sessions, id) {
+        @sessions.get(id)?.busy_since is some(since) and now - since <= plan.limits.max_pause
+      }
+    }
+}
+
 pub fn Relay.begin_plan(edit self, edit tx: Tx, to: Str, limits: Limits) {
+  claim if old @plan is not none { fails and identical(self, old self) }
+
   @check_switch(to)
   @plan = Plan.new(@route.check_switch(to), to, limits, Clock.monotonic())
   @advance_plan(edit tx)
@@ -22,6 +52,10 @@ pub fn Relay.is_planning(self) -> Bool { @plan is some(plan) and plan.stage is n
 // Gives up or begins a trial, if it's time to. Call this after anything that the plan may be
 // waiting on, including time.
 pub fn Relay.advance_plan(edit self, edit tx: Tx) {
+  claim (old self).is_planning() or identical(self, old self)
+  claim (@route.active, @route.switch) == (old @route.active, old @route.switch)
+  claim continues(old @plan, @plan, 0) and has_same_links(old @workers, @workers)
+
   if not @is_planning() { return }
   edit plan = @plan else panic("there's a plan")
   now = Clock.monotonic()
@@ -39,6 +73,12 @@ pub fn Relay.advance_plan(edit self, edit tx: Tx) {
 }
 
 fn overdue_ids(sessions: Sessions, plan: Plan, now: MonotonicTime) -> List<SessionId> {
+  claim every id: SessionId {
+    if sessions.get(id) is some(session) and plan.is_overdue(session.busy_since, now) {
+      result.has(id)
+    }
+  }
+
   sessions.keys_where((_, session) => plan.is_overdue(session.busy_since, now))
 }
 
@@ -57,6 +97,15 @@ fn Relay.record_trial_mark(
 
 // This is the only place where a plan begins a pause.
 fn Relay.record_trial_position(edit self, edit tx: Tx, worker: Str, position: Position) {
+  claim continues(old @plan, @plan, if has_paused(old @route, @route) { 1 } else { 0 })
+  claim identical(@route, old @route)
+    or (old @route.switch is none
+      and @route.active == old @route.active
+      and @route.switch is some(switch)
+      and (switch.goal, switch.reached) == (none, none)
+      and @plan?.stage is some(:pausing(pause))
+      and (old self).may_pause(worker, position, pause.began))
+
   edit plan = @plan else return
   now = Clock.monotonic()
   is_quick = plan.record_position(worker, position, now)
@@ -71,12 +120,17 @@ fn Relay.record_trial_position(edit self, edit tx: Tx, worker: Str, position: Po
 
 // Call this when a switch has timed out, since it may be one of the plan's pauses.
 fn Relay.rest_plan(edit self, edit tx: Tx) {
+  proved require @route.switch is none and not @is_shutting_down
+  proved require @plan is none or @plan?.from == @route.active
+
   edit plan = @plan else return
   plan.begin_rest(Clock.monotonic())
   @advance_plan(edit tx)
 }
 
 fn Relay.give_up(edit self, edit tx: Tx, reason: Reason) {
+  proved require @is_planning()
+
   plan = @plan.take() else panic("there's a plan")
   now = Clock.monotonic()
   overdue = @culprits().filter(culprit => plan.is_overdue(culprit.busy_since, now))
@@ -88,6 +142,10 @@ fn Relay.give_up(edit self, edit tx: Tx, reason: Reason) {
 
 // The plan's administrator calls this last, whatever has become of the plan.
 pub fn Relay.end_plan(edit self, edit tx: Tx) {
+  // It leaves no pause of the plan's running, and touches no other switch.
+  claim @plan is none
+  claim if old @plan is none { identical(@route, old @route) } else { @route.switch is none }
+
   if @plan?.stage is some(:pausing(pause)) { _ = @end_switch(edit tx, pause.number) }
   if @is_planning() { @give_up(edit tx, :canceled) }
   @plan = none

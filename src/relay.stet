@@ -62,6 +62,7 @@ pub type Relay {
   last_link: LinkNumber = 0,
   is_shutting_down: Bool = false,
   highest_sent: ProofOnly<SpecMap<SessionId, RequestNumber>> = proof_only(SpecMap()),
+  highest_mark: ProofOnly<SwitchNumber> = proof_only(0),
 }
   // **A switch moves every session or none.** They're all on the active worker, at all times.
   claim every id: SessionId {
@@ -110,10 +111,32 @@ pub type Relay {
     follows(old @route, @route, old @route.switch?.goal, old @route.switch?.reached)
   }
 
-  // Nothing but these five can back a switch out.
+  // A mark's number isn't used again either.
+  claim @highest_mark <= @route.last_number
+  claim if @route.switch is some(switch) and switch.phase is :parking {
+    @highest_mark < switch.number
+  }
+
+  // During a plan, the only switch is its own pause. Outside a pause, its worker is still active.
+  claim if @plan is some(plan) {
+    match plan.stage {
+      :pausing(pause) => if @route.switch is some(switch) {
+        (switch.number, switch.from, switch.to) == (pause.number, plan.from, plan.to)
+      }
+      else => @route.switch is none and @route.active == plan.from and not @is_shutting_down
+    }
+  }
+
+  // **A plan only pauses as a trial ends.** `begin_switch` fails during a plan, and `handle_report`
+  // says when it may pause, and counts each time.
+  claim every pub method except [begin_switch, handle_report] { not has_paused(old @route, @route) }
+  claim every pub method except [begin_plan, handle_report] { continues(old @plan, @plan, 0) }
+
+  // Nothing but these six can back a switch out.
   claim every pub method except [
     cancel_switch,
     end_switch,
+    end_plan,
     remove_worker,
     handle_report,
     shut_down,
@@ -182,6 +205,7 @@ fn Relay.order(edit self, edit tx: Tx, worker: Str, take order: Order) {
     @highest_sent = proof_only(@highest_sent.with_entry(id, number))
   }
 
+  if order is :mark(number) { @highest_mark = proof_only(number) }
   @workers.at_to_edit(worker).outbox.push_back(order)
   tx.wake_all(orders_for(worker))
 }
@@ -224,6 +248,11 @@ pub fn Relay.take_mail(edit self, id: SessionId) -> Mail {
 
 // Returns none if there's no worker to serve the client.
 pub fn Relay.add_client(edit self, edit tx: Tx, user: Str) -> SessionId? {
+  // A newcomer is only held in a pause.
+  claim if succeeds and result is some(added) and @route.switch is none {
+    @sessions.get(added)?.stage == :sent(:open(user))
+  }
+
   if @is_shutting_down { fail Refusal.shutting_down }
   worker = try @route.active
   if not @workers.has(worker) { return none }
@@ -238,6 +267,9 @@ pub fn Relay.add_client(edit self, edit tx: Tx, user: Str) -> SessionId? {
 // `has_memory` says whether the process has room for a setup to grow.
 pub fn Relay.submit(edit self, edit tx: Tx, id: SessionId, request: Request, has_memory: Bool) {
   claim before Session.accept(_, accepted) { accepted == request }
+
+  // **A request is only held in a pause.**
+  claim if @route.switch is none and old holds_nothing(@sessions) { holds_nothing(@sessions) }
 
   // The relay's own refusal says whether a transaction is open, and never that anything committed.
   claim before Relay.mail_reply(relay, _, to, refusal) {
@@ -403,8 +435,21 @@ pub fn Relay.handle_report(edit self, edit tx: Tx, link: Link, report: Report) {
   claim if (old self).is_connected(link) and old @route.switch is some(switch) {
     (goal, reached) = positions_after(switch, link.name, report)
     follows(old @route, @route, goal, reached)
-  } else {
-    identical(@route, old @route)
+  }
+
+  // Only a plan lets a report begin a switch, which then has nothing from the trial.
+  claim if old @route.switch is none {
+    (old @plan is not none or identical(@route, old @route))
+      and @route.active == old @route.active
+      and (@route.switch?.goal, @route.switch?.reached) == (none, none)
+  }
+
+  // **A plan only pauses straight after a quick trial, with no session overdue.**
+  claim continues(old @plan, @plan, if has_paused(old @route, @route) { 1 } else { 0 })
+  claim if has_paused(old @route, @route) {
+    @plan?.stage is some(:pausing(pause))
+      and report is :position(position)
+      and (old self).may_pause(link.name, position, pause.began)
   }
 
   // Only the new worker's reports can back a switch out.

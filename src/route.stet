@@ -38,7 +38,7 @@ pub table Refusal | word: Str {
 pub type Route {
   pub readonly active: Text? = none,
   pub readonly switch: Switch? = none,
-  last_number: SwitchNumber = 0,
+  pub readonly last_number: SwitchNumber = 0,
 }
   // **No switch before the new worker has caught up.** Once a worker is active, another only takes
   // over at the end of a switch in which it reached the goal.
@@ -63,6 +63,7 @@ pub type Route {
   claim if @switch is some(now) {
     now.from == @active
       and now.to != now.from
+      and now.number <= @last_number
       and (now.goal is none) == (now.phase is :parking | :marking)
   }
 

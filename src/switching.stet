@@ -24,6 +24,8 @@ fn Relay.check_switch(self, to: Str) {
 }
 
 pub fn Relay.begin_switch(edit self, edit tx: Tx, to: Str) -> SwitchNumber {
+  claim if old @plan is not none { fails and identical(self, old self) }
+
   @check_switch(to)
   number = @route.begin_switch(to).number
   add_all(edit @awaited, busy_ids(@sessions))
@@ -135,6 +137,7 @@ fn holdup_of(session: Session) -> Holdup? {
 fn Relay.advance(edit self, edit tx: Tx) {
   claim has_same_links(old @workers, @workers)
   claim follows(old @route, @route, old @route.switch?.goal, old @route.switch?.reached)
+  claim not has_paused(old @route, @route)
   claim match old @route.switch {
     some(switch) => @route.switch is not none or @route.active == switch.to
     none => identical(@route, old @route)
