@@ -1766,3 +1766,25 @@ test "clients, workers and two administrators all act at once" {
       == ["ERR switch-in-progress", "OK switched to new sessions 2 replayed 0"]
   })
 }
+
+test "clients and workers act while two administrators each begin a plan" {
+  with_sessions(() => {
+    sign_in_admin("second")
+    (queries, _, verdicts) = simulate(
+      only: [],
+      () => tasks.all(
+        () => tasks.map(["old", "new"], name => play_worker(name)),
+        () => tasks.map(["ann", "bob"], name => play_client(name)),
+        () => tasks.map(["admin", "second"], name => {
+          line = "SWITCH new 5000 WITHIN 20000\n"
+          reply = write_bytes_until(name, line, 4s, arrived => arrived.contains("\n"))
+          without_times(reply.bytes().utf8_lossy())
+        }),
+      ),
+    )
+
+    expect (queries[0] + queries[1]).sorted() == ["ann0", "ann1", "bob0", "bob1"]
+    expect verdicts.sorted()
+      == ["ERR switch-in-progress\n", "OK switched to new sessions 2 replayed 0 paused-ms N\n"]
+  })
+}
