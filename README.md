@@ -1,6 +1,6 @@
 # Pause, Switch and Resume
 
-A TCP relay that moves live client sessions from one database worker to another. On command it parks each session as its transaction ends, waits for the new worker to reach the old one's last committed position, replays each session's settings and named statements there, and resumes. Clients notice only a pause. If that runs too long, the relay backs out and names the sessions responsible.
+A TCP relay that moves live client sessions from one database worker to another. On command it parks each session as its transaction ends, waits for the new worker to reach the old one's last committed position, replays each session's settings and named statements there, and resumes. Clients notice only a pause. If that runs too long, the relay backs out and names the sessions responsible. Given a maintenance window, it picks the moment for the pause itself.
 
 ## Running it
 
@@ -94,9 +94,10 @@ These are lines and not frames. An answer is any number of details, and then a l
 |-|-|
 | `START worker` | Chooses the first active worker |
 | `SWITCH worker [ms]` | Pauses for at most that long (5000 by default), switches and resumes. It answers when the pause is over |
-| `CANCEL` | Backs out of the switch. Send it on a second connection |
+| `SWITCH worker ms WITHIN window` | Begins a plan, which switches at a good moment in the next `window` milliseconds, with `ms` as each pause's limit. `window` has to be the greater. It answers when the plan ends |
+| `CANCEL` | Backs out of the switch, or ends the plan. Send it on a second connection |
 | `DROP worker` | Ends a worker's connection, even a hung one, with `BYE dropped` if that can be sent, and logs it. All else is as when the worker disconnects. The answer is `OK`, and by then the name is free, or else `ERR no-such-worker` |
-| `STATUS` | Lists the workers, the switch, and the sessions that a switch has to wait for |
+| `STATUS` | Lists the workers, the plan, the switch, and the sessions that a switch has to wait for. Each `in-transaction` or `running` line ends with `age-ms N` |
 
 A switch that backs out answers like this:
 
@@ -104,18 +105,45 @@ A switch that backs out answers like this:
     session 12 reports running
     ERR backed-out timed-out while parking paused-ms 5001
 
+### Plans
+Outside a pause, a plan holds nobody up. Until it ends, any other `SWITCH` gets `ERR switch-in-progress`, and `STATUS` has the line `plan to worker pauses N trial-ms N`. Those are the pauses begun, and how long the last finished trial took, or `unknown`.
+
+A session is *busy* while it has a transaction open or a request running, even one whose client has left. Its *age* counts from the request that made it busy, and it's *overdue* once that exceeds `ms`.
+1. Whenever no session is overdue, the relay runs a *trial*. It sends the active worker `MARK` with a new number, even while sessions are busy, sends the new worker `REACH` with the answer, and waits for a later `POSITION` at least that high. Further commits don't raise that goal.
+2. If the trial took at most half of `ms`, and no session is overdue, a pause begins. Otherwise the trials go on.
+3. A pause is a whole switch, with its own `MARK` and `REACH`. If it times out, the relay waits `ms` before the next trial. If it switches, or backs out for another cause, its usual answer ends the plan.
+
+Outside a pause, a plan gives up for these reasons:
+
+| Reason | When |
+|-|-|
+| `too-many-pauses` | The third pause has timed out. This outranks the next |
+| `window-closed` | Less than `ms` of the window is left |
+| `canceled`, `shutting-down` | `CANCEL`, or SIGTERM |
+| `worker-lost name` | Either of its two workers disconnects or is dropped |
+
+The answer tells of each pause that timed out. If the plan gave up, and no worker was lost, it then has the overdue sessions, or else the worker that a trial was waiting for, if any:
+
+    session 7 shop in-transaction
+    pause 1 timed-out while parking paused-ms 1001
+    session 7 shop in-transaction age-ms 9250
+    ERR gave-up window-closed pauses 1 trial-ms 12
+
 ## What's proved, and what's tested
 
 These are proved of the relay's state, for any number of sessions and workers, and any order of requests, reports and commands. The numbers are those of the rules in NOTES.md.
 - **A transaction isn't split (1).** A session can't change workers while it has a transaction open or a request running, and its client's requests only go to the active worker.
 - **No request is sent twice (2).** A session gives out each request at most once, under one number, and no number is queued twice for a session.
 - **A rollback's settings aren't replayed (3).** The settings to be replayed change only at a commit, and a rollback leaves nothing for a later commit to pick up.
-- **The new worker catches up first (4).** `MARK` is only sent when no session has a transaction open or a request running, even a request whose client has left. In a pause, only an open transaction's requests are sent, and none from `MARK` until the pause ends. The new worker isn't asked to open a session, and doesn't become active, unless its latest `POSITION` in this switch has reached the old one's mark, and any higher `POSITION` that the old one has sent since.
+- **The new worker catches up first (4).** A switch's own `MARK` is only sent when no session has a transaction open or a request running, even a request whose client has left. In a pause, only an open transaction's requests are sent, and none from that `MARK` until the pause ends. The new worker isn't asked to open a session, and doesn't become active, unless its latest `POSITION` in this switch has reached the old one's mark, and any higher `POSITION` that the old one has sent since.
 - **The setup arrives whole (5).** A commit keeps every setting that the worker accepted in its transaction. A replay opens the session, and then has one step for each committed setting and each statement, and no others. A session only moves once the new worker has answered each of those with `OK committed`.
 - **Settings arrive in order (7).** They're kept in the order in which each was last set, which a refused or rolled-back request doesn't change. A session only moves once the new worker has accepted them in that order, once each and before any statement.
 - **Backing out resumes (6).** When a switch is timed out, the old worker stays active, no request is left held, and every session that was in a transaction or running a request is named.
 - **Someone else's reply can't end my session (8).** A reply that's too long ends no session but the one whose running request it answers. That it does end that one, and that the relay reads past it without hanging up on the worker, are only tested.
 - **A dropped connection no longer counts (9).** Removing a worker's connection frees its name at once. From then on, that connection takes no orders, and neither its reports nor its closing change anything, whoever has the name. That `DROP` removes it and hangs up is only tested.
+- **A plan only pauses at a good moment (10).** Outside a pause, a request or a newcomer's `OPEN` isn't held. A plan's pause only begins at the `POSITION` that ends a trial, if that trial took at most half of `ms` and no session is overdue. No other switch or plan can begin during a plan. That the times in those sums are the clock's true ones is only tested.
+- **A trial doesn't stand in for a pause's mark (11).** No `MARK` number is sent twice. A pause begins with no positions, and its mark is only taken from the answer to its own number.
+- **A plan pauses three times at most (12),** and never begins a pause with less than `ms` of its window left. That it then ends on time is only tested.
 - **A switch moves every session or none,** and loses none. A session only ends when its client leaves, its own worker ends it, is lost or gives it too long a reply, or the relay shuts down, and it's never closed on a worker that it's using. A third worker can't back a switch out or change its positions.
 - Once a shutdown has begun, no request is sent and no switch runs.
 - A reply goes to no client but its own, unchanged. A `setup-full` refusal says whether a transaction is open, and never says `committed`. The words that name a replayed request for an administrator don't depend on its payload.
@@ -128,11 +156,11 @@ The proofs stop here:
 
 That a client has one request at a time, and none before its session is open, is checked on every request.
 
-The rest is only tested: that the time limit is kept, the other ways of backing out and who is named in them, that nobody is named wrongly, the limits on sizes, memory and silence, sign-in, that SIGTERM begins a shutdown and waits for the replies that are owed, and that values and tokens stay out of the log.
-- src/relay.tests checks the rules against model clients and three model databases, in random orders, with lost and replaced workers, dropped sessions, oversized replies and refused replays.
+The rest is only tested: that the time limit is kept, when a plan begins a trial or gives up and what it then says, the other ways of backing out and who is named in them, that nobody is named wrongly, the limits on sizes, memory and silence, sign-in, that SIGTERM begins a shutdown and waits for the replies that are owed, and that values and tokens stay out of the log.
+- src/relay.tests checks the rules against model clients and three model databases, in random orders, with lost and replaced workers, dropped sessions, oversized replies and refused replays. It checks each step of a plan against a model too.
 - src/main.tests runs the whole relay on a simulated network.
-- test/load.stet switches the built one with 400 clients, the largest frames and setup, memory short, slow readers, a reply of 4 GiB, and more clients than it has room for.
+- test/load.stet switches the built one with 400 clients, the largest frames and setup, memory short, slow readers, a reply of 4 GiB, and more clients than it has room for. It also runs a plan with 400 clients and a forgotten transaction.
 
 ## The code
 
-main.stet starts three listeners, whose connections are in clients.stet, workers.stet and admin.stet. They share the state in relay.stet, which has the claims about all the sessions together. switching.stet has the steps of a switch, and orders.stet says when a worker may be sent each order. The rules of one session, its setup and the choice of worker are in session.stet, setup.stet and route.stet.
+main.stet starts three listeners, whose connections are in clients.stet, workers.stet and admin.stet. They share the state in relay.stet, which has the claims about all the sessions together. switching.stet has the steps of a switch, planning.stet has those of a plan, and orders.stet says when a worker may be sent each order. The rules of one session, its setup, the choice of worker and a plan are in session.stet, setup.stet, route.stet and plan.stet.
