@@ -141,7 +141,7 @@ These are proved of the relay's state, for any number of sessions and workers, a
 - **Backing out resumes (6).** When a switch is timed out, the old worker stays active, no request is left held, and every session that was in a transaction or running a request is named.
 - **Someone else's reply can't end my session (8).** A reply that's too long ends no session but the one whose running request it answers. That it does end that one, and that the relay reads past it without hanging up on the worker, are only tested.
 - **A dropped connection no longer counts (9).** Removing a worker's connection frees its name at once. From then on, that connection takes no orders, and neither its reports nor its closing change anything, whoever has the name. That `DROP` removes it and hangs up is only tested.
-- **A plan only pauses at a good moment (10).** Outside a pause, a request or a newcomer's `OPEN` isn't held. A plan's pause only begins at the `POSITION` that ends a trial, if that trial took at most half of `ms` and no session is overdue. No other switch or plan can begin during a plan. That the times in those sums are the clock's true ones is only tested.
+- **A plan only pauses at a good moment (10).** Outside a pause, a request or a newcomer's `OPEN` isn't held. A plan's pause only begins at the `POSITION` that ends a trial, if that trial took at most half of `ms` and no session is overdue. No other switch or plan can begin during a plan. That trials and ages are timed from the right moments is only tested.
 - **A trial doesn't stand in for a pause's mark (11).** No `MARK` number is sent twice. A pause begins with no positions, and its mark is only taken from the answer to its own number.
 - **A plan pauses three times at most (12),** and never begins a pause with less than `ms` of its window left. That it then ends on time is only tested.
 - **A switch moves every session or none,** and loses none. A session only ends when its client leaves, its own worker ends it, is lost or gives it too long a reply, or the relay shuts down, and it's never closed on a worker that it's using. A third worker can't back a switch out or change its positions.
