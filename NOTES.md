@@ -1,5 +1,8 @@
 # Notes
 
+## Open questions
+- **Should a switch stop waiting for a killed session's request that may still commit?** The ticket says that a switch or a plan carries on without a killed session. But `CLOSE` comes behind a running request and has no answer, so that request could commit after the mark, and the new worker would never get it. That breaks rule 4, so for now they wait for its reply, and then carry on by themselves. A query that never ends still costs the window, unless it's stopped on the worker. To avoid that, workers would need an order that stops a request and says when it has.
+
 ## Rules that must always hold
 1. My transaction runs on one server from start to end.
 2. No request of mine is sent twice, even if its server is lost before it answers.
@@ -13,6 +16,9 @@
 10. A plan holds my requests only in a pause, and begins one only straight after a quick trial, with no session overdue.
 11. A trial never stands in for a pause's own mark, and nor does a late answer to one.
 12. A plan pauses three times at most, and is over by the end of its window.
+13. `KILL` ends only the session that was named. Every other keeps its connection, its transaction and its setup.
+14. A request that a pause was holding for a killed session is never sent to any worker.
+15. The relay never kills a session by itself, and killing one never backs a switch out.
 
 ## Other rules
 - A switch moves every session or none. It backs out if either worker disconnects, or if the new one refuses any part of a replay.
@@ -25,6 +31,11 @@
 - A trial has no time limit of its own. One that a worker never answers lasts until the plan gives up.
 - During a plan, even a `SWITCH` to an unknown worker gets `ERR switch-in-progress`.
 - When a plan gives up, the new worker's position is the latest that it has reported on its connection, even before the trial. So a worker that hasn't answered `REACH` may be said to have `reached 50 of 40`.
+- If a killed session has a request running, its client gets `BYE killed` and its worker gets `CLOSE` at once. The reply is thrown away, though the request may have committed.
+- A killed session's running request is only waited for if it can commit. `COMMIT`, `QUERY` and `EXECUTE` can, since the relay doesn't read SQL, and so can `SET`, `RESET`, `PREPARE` and `DEALLOCATE` outside a transaction.
+- While such a request is waited for, its session is busy, and is named in `STATUS` and in answers as it was before. But it isn't counted in `OK sessions`, and another `KILL` gets `ERR no-such-session`.
+- A killed client still gets a reply that reached the relay before the `KILL`. If it's slow to read that, its `BYE` waits behind it, but nothing else does.
+- `KILL` takes digits only, with no sign. A number that's too large to be a session's gets `ERR no-such-session`.
 - A client that connects during a pause waits for its `WELCOME`.
 - A replay sends each setting once, in the order in which they were last set. Setting a name again puts it last, even with the same value, unless that's refused or rolled back.
 - Statements follow the settings, in no particular order. So each is prepared under the latest settings, and not those that it was written for.
