@@ -97,6 +97,7 @@ These are lines and not frames. An answer is any number of details, and then a l
 | `SWITCH worker ms WITHIN window` | Begins a plan, which switches at a good moment in the next `window` milliseconds, with `ms` as each pause's limit. `window` has to be the greater. It answers when the plan ends |
 | `CANCEL` | Backs out of the switch, or ends the plan. Send it on a second connection |
 | `DROP worker` | Ends a worker's connection, even a hung one, with `BYE dropped` if that can be sent, and logs it. All else is as when the worker disconnects. The answer is `OK`, and by then the name is free, or else `ERR no-such-worker` |
+| `KILL session` | Ends the session with that number, at any time, and logs it with its user. Its client gets `BYE killed`, and each worker that has it gets `CLOSE`. The answer is `OK`, or else `ERR no-such-session`. A switch or a plan carries on without it, but **if it has a request running that can commit, they first wait for that reply** |
 | `STATUS` | Lists the workers, the plan, the switch, and the sessions that a switch has to wait for. Each `in-transaction` or `running` line ends with `age-ms N` |
 
 A switch that backs out answers like this:

@@ -8,7 +8,7 @@ import server/listener
 import ./answers
 import ./frames
 import ./plan { Limits, Pause }
-import ./protocol { SwitchNumber }
+import ./protocol { SessionId, SwitchNumber }
 import ./relay { Shared, Summary, plan_changed, switch_ended }
 import ./route { Refusal }
 import ./sign_in
@@ -30,6 +30,7 @@ type Command =
   | plan(to: Text, limits: Limits)
   | cancel
   | drop(worker: Text)
+  | kill(SessionId?)  // none if the number is too large to be a session's
 
 fn parse_command(line: [u8]) -> Command? {
   match (try line.utf8()).words().list() {
@@ -46,8 +47,13 @@ fn parse_command(line: [u8]) -> Command? {
         })
     ["CANCEL"] => :cancel
     ["DROP", worker] => :drop(worker)
+    ["KILL", number] if is_positive_number(number) => :kill(number.to_u64())
     else => none
   }
+}
+
+fn is_positive_number(word: Str) -> Bool {
+  word.bytes.all(byte => byte.is_digit()) and word.bytes.any(byte => byte != '0')
 }
 
 pub fn handle_connection(edit connection: listener.Connection, tokens: config.Tokens) {
@@ -92,6 +98,11 @@ fn run(command: Command) -> Text {
         tx.log_after_commit("worker {worker} was dropped")
       })
 
+      "OK\n"
+    }
+    :kill(number) => {
+      id = number else fail Refusal.no_such_session
+      shared_state.change(Shared, (relay, tx) => relay.kill(edit tx, id))
       "OK\n"
     }
   }

@@ -16,7 +16,8 @@ pub fn status(relay: Relay, now: MonotonicTime) -> Text {
   }
 
   if relay.route.switch is some(switch) { text.add("switch to {switch.to} {switch.phase.word}\n") }
-  text + culprit_lines(relay.culprits(), ages_at: now) + "OK sessions {relay.sessions.size()}\n"
+  count = relay.sessions.count((_, session) => not session.is_killed)
+  text + culprit_lines(relay.culprits(), ages_at: now) + "OK sessions {count}\n"
 }
 
 pub fn summary(ended: Summary, pause: Duration) -> Text {

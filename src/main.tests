@@ -1499,6 +1499,195 @@ test "two administrators drop a worker while it talks, and its replacement dials
   })
 }
 
+// ## Killing a session
+
+// Kills a session from the connection "second", and checks all that its client is told.
+fn kill(id: Int, client: Str) {
+  expect command("KILL {id}", "second") == "OK\n"
+  expect receive(client) == ["BYE killed", "(closed)"]
+}
+
+// As `with_sessions`, with another administrator on the connection "second".
+fn with_two_admins(scene: fn()) {
+  with_sessions(() => {
+    sign_in_admin("second")
+    scene()
+  })
+}
+
+test "KILL ends one session, and its client may come back as a new one" {
+  with_two_admins(() => {
+    since = checkpoint()
+    ask("ann", "BEGIN", "OK open")
+    kill(1, "ann")
+    expect since.was_logged("session 1 of ann was killed")
+    expect receive("old") == ["CLOSE 1"] and receive("new").is_empty()
+    expect command("STATUS").lines()[2..] == ["OK sessions 1"]
+    ask("bob", "QUERY x", "OK committed")
+    expect command("KILL 1") == "ERR no-such-session\n"
+
+    expect send("again", "HELLO {token("ann")}").is_empty()
+    expect answer("old", "OK committed") == "REQUEST 3 1 OPEN ann"
+    expect receive("again") == ["WELCOME 3"]
+  })
+}
+
+test "KILL needs the number of one session" {
+  with_sessions(() => {
+    close("bob")
+    expect receive("old") == ["CLOSE 2"]
+    for number in ["2", "7", "18446744073709551617"] {
+      expect command("KILL {number}") == "ERR no-such-session\n"
+    }
+
+    for words in ["", " 0", " 00", " -1", " +1", " 1.0", " ann", " 1 2"] {
+      expect command("KILL{words}") == "ERR bad-command\n"
+    }
+
+    ask("ann", "QUERY x", "OK committed")
+  })
+}
+
+test "a switch carries on without the transaction that was killed" {
+  with_two_admins(() => {
+    ask("ann", "SET zone CET", "OK committed")
+    ask("ann", "BEGIN", "OK open")
+    ask("bob", "SET zone UTC", "OK committed")
+    expect command("SWITCH new 5000") == "" and send("bob", "QUERY held").is_empty()
+    wait(200ms)
+    kill(1, "ann")
+    expect receive("old") == ["CLOSE 1", "MARK 1"] and send("old", "MARKED 1 40").is_empty()
+    expect send("new", "POSITION 40") == ["REACH 40", "REQUEST 2 3 OPEN bob"]
+    expect send("new", "REPLY 2 3 OK committed") == ["REQUEST 2 4 SET zone UTC"]
+    expect send("new", "REPLY 2 4 OK committed") == ["ACTIVE", "REQUEST 2 5 QUERY held"]
+    text = plan_answer()
+    expect without_times(text) == "OK switched to new sessions 1 replayed 1 paused-ms N\n"
+    expect number_after("paused-ms", text) < 2000
+  })
+}
+
+test "a trial begins as soon as the last overdue session is killed" {
+  with_two_admins(() => {
+    expect send("idle", "HELLO {token("ann")}").is_empty()
+    _ = answer("old", "OK committed")
+    for client in ["ann", "bob"] { ask(client, "BEGIN", "OK open") }
+    wait(2s)
+    _ = begin_plan("SWITCH new 1500 WITHIN 20000")
+    kill(1, "ann")
+    expect receive("old") == ["CLOSE 1"]
+    kill(2, "bob")
+    expect receive("old") == ["CLOSE 2", "MARK 1"]
+
+    expect send("old", "MARKED 1 40").is_empty() and send("new", "POSITION 40") == ["REACH 40"]
+    expect receive("old") == ["MARK 2"]
+    finish_pause(2)
+    expect without_times(plan_answer()) == "OK switched to new sessions 1 replayed 0 paused-ms N\n"
+  })
+}
+
+test "what a pause held for a killed session is never sent, however the pause ends" {
+  is_canceled = each(false, true)
+  with_two_admins(() => {
+    ask("ann", "BEGIN", "OK open")
+    expect command("SWITCH new 5000") == "" and send("bob", "QUERY held").is_empty()
+    expect send("late", "HELLO {token("bob")}").is_empty()
+    kill(2, "bob")
+    kill(3, "late")
+    expect receive("old") == ["CLOSE 2"]
+    if is_canceled {
+      expect command("CANCEL", "second") == "OK\n"
+      expect verdict() == "session 1 ann in-transaction\nERR backed-out canceled while parking"
+    } else {
+      expect send("ann", "COMMIT").is_empty() and receive("old") == ["REQUEST 1 3 COMMIT"]
+      expect send("old", "REPLY 1 3 OK committed") == ["MARK 1"]
+      expect send("old", "MARKED 1 40").is_empty()
+      expect send("new", "POSITION 40") == ["REACH 40", "REQUEST 1 4 OPEN ann"]
+      expect send("new", "REPLY 1 4 OK committed") == ["ACTIVE"]
+      expect receive("old") == ["CLOSE 1", "STANDBY"]
+      expect verdict() == "OK switched to new sessions 1 replayed 0"
+    }
+
+    expect receive("old").is_empty() and receive("new").is_empty()
+  })
+}
+
+test "a session that's killed in its replay is closed on both workers, and backs nothing out" {
+  late = each("REPLY 1 2 ERR rolled-back", "REPLY 1 2 OK committed", "ENDED 1")
+  is_last = each(true, false)
+  with_two_admins(() => {
+    expect command("SWITCH new 5000") == "" and catch_up().size == 2
+    if is_last { expect send("new", "REPLY 2 2 OK committed").is_empty() }
+    kill(1, "ann")
+    var orders = send("new", late)
+    if not is_last { orders += send("new", "REPLY 2 2 OK committed") }
+    expect orders == ["CLOSE 1", "ACTIVE"] and receive("old") == ["CLOSE 1", "CLOSE 2", "STANDBY"]
+    expect verdict() == "OK switched to new sessions 1 replayed 0"
+    ask("bob", "QUERY x", "OK committed", worker: "new")
+  })
+}
+
+test "a switch only waits for a killed session's request if it can commit" {
+  (request, can_commit_alone, can_commit_in_transaction) = each(
+    ("COMMIT", true, true),
+    ("QUERY commit", true, true),
+    ("EXECUTE pay", true, true),
+    ("SET zone UTC", true, false),
+    ("RESET zone", true, false),
+    ("PREPARE pay text", true, false),
+    ("DEALLOCATE pay", true, false),
+    ("BEGIN", false, false),
+    ("ROLLBACK", false, false),
+  )
+  is_in_transaction = each(false, true)
+  with_two_admins(() => {
+    if is_in_transaction { ask("ann", "BEGIN", "OK open") }
+    expect send("ann", request).is_empty()
+    [running] = receive("old") else panic("old should have one request")
+    expect command("SWITCH new") == ""
+    kill(1, "ann")
+    can_commit = if is_in_transaction { can_commit_in_transaction } else { can_commit_alone }
+    orders = (receive("old"), reply_to("old", running, "ERR rolled-back"))
+    expect orders
+      == if can_commit { (["CLOSE 1"], ["MARK 1"]) } else { (["CLOSE 1", "MARK 1"], []) }
+    finish_pause(1)
+    expect verdict() == "OK switched to new sessions 1 replayed 0"
+  })
+}
+
+test "a newcomer that's killed while its OPEN is running is closed, and not waited for" {
+  with_two_admins(() => {
+    expect send("late", "HELLO {token("ann")}").is_empty() and command("SWITCH new") == ""
+    kill(3, "late")
+    expect receive("old") == ["REQUEST 3 1 OPEN ann", "CLOSE 3", "MARK 1"]
+    expect send("old", "REPLY 3 1 OK committed").is_empty()
+    finish_pause(1)
+    expect verdict() == "OK switched to new sessions 2 replayed 0"
+  })
+}
+
+test "a killed session's request is named for as long as it may commit, however it then ends" {
+  ending = each("REPLY 1 2 OK open", "REPLY 1 2 OK committed {"x".repeat(2 << 20)}", "ENDED 1")
+  has_left = each(false, true)
+  with_two_admins(() => {
+    expect send("ann", "QUERY pay").is_empty() and receive("old") == ["REQUEST 1 2 QUERY pay"]
+    if has_left { close("ann") }
+    expect command("KILL 1\nKILL 1") == "OK\nERR no-such-session\n"
+    expect has_left or receive("ann") == ["BYE killed", "(closed)"]
+    expect without_times(command("STATUS")).lines()[2..]
+      == ["session 1 ann running age-ms N", "OK sessions 1"]
+    expect command("SWITCH new 1000") == ""
+    wait(1s)
+    expect verdict() == "session 1 ann running\nERR backed-out timed-out while parking"
+
+    // It's overdue, so a plan doesn't pause for it.
+    _ = begin_plan("SWITCH new 1000 WITHIN 20000")
+    expect receive("old") == ["CLOSE 1"]
+    ask("bob", "QUERY never waits", "OK committed")
+    expect send("old", ending) == ["MARK 2"]
+    expect command("STATUS", "second").lines()[3..] == ["OK sessions 1"]
+  })
+}
+
 // ## Keeping secrets
 
 // Has a switch back out over a request of Ann's, and returns all that the others learn from it:

@@ -42,6 +42,7 @@ pub table Ending  | word: Str {
   ended_by_worker | "ended-by-worker"
   reply_too_long  | "reply-too-long"
   shutting_down   | "shutting-down"
+  killed          | "killed"
 }
 
 // What a client has yet to be told.
@@ -238,6 +239,13 @@ fn Relay.mail_reply(edit self, edit tx: Tx, id: SessionId, reply: Reply) {
   tx.wake_all(mail_for(id))
 }
 
+// A killed session's worker may end it too, but the first reason stands.
+fn Relay.mail_ending(edit self, edit tx: Tx, id: SessionId, ending: Ending) {
+  edit mail = @mailboxes.get_to_edit(id) else return
+  if mail.ending is none { mail.ending = ending }
+  tx.wake_all(mail_for(id))
+}
+
 pub fn Relay.has_mail(self, id: SessionId) -> Bool { @mailboxes.at(id) != Mail {} }
 
 pub fn Relay.take_mail(edit self, id: SessionId) -> Mail {
@@ -330,15 +338,14 @@ fn Relay.remove_session(edit self, edit tx: Tx, id: SessionId) {
 // sent again.
 fn Relay.end(edit self, edit tx: Tx, id: SessionId, ending: Ending) {
   @remove_session(edit tx, id)
-  edit mail = @mailboxes.get_to_edit(id) else return
-  mail.ending = ending
-  tx.wake_all(mail_for(id))
+  @mail_ending(edit tx, id, ending)
 }
 
 fn Relay.pass_reply(edit self, edit tx: Tx, id: SessionId, reply: Reply) {
   claim if (old self).has_client(id) { @sessions.has(id) }
   claim every other: SessionId { other == id or keeps(old @sessions, @sessions, other) }
 
+  if @sessions.at(id).is_killed { return @remove_session(edit tx, id) }
   @sessions.at_to_edit(id).record_reply(reply)
   if not @sessions.at(id).is_busy() { @awaited.remove(id) }
   if @mailboxes.has(id) { @mail_reply(edit tx, id, reply) } else { @close(edit tx, id) }
@@ -583,6 +590,8 @@ fn Relay.handle_long_reply(
 
   session = @sessions.get(id) else return
   if session.awaits_reply(worker, number) {
+    if session.is_killed { return @remove_session(edit tx, id) }
+
     // Even a session that was only being opened is closed, since the worker may have accepted it.
     @end(edit tx, id, :reply_too_long)
     @order(edit tx, worker, :close(id))
@@ -600,6 +609,23 @@ pub fn Relay.start(edit self, edit tx: Tx, worker: Str) {
   @route.start(worker)
   @order(edit tx, worker, :active)
   tx.log_after_commit("worker {worker} is active")
+}
+
+// Ends a session at an administrator's word, whatever it's doing.
+pub fn Relay.kill(edit self, edit tx: Tx, id: SessionId) {
+  session = copy @sessions.get(id) else fail Refusal.no_such_session
+  if session.is_killed { fail Refusal.no_such_session }
+
+  // CLOSE comes behind a running request, and has no answer. So if that request can commit, only
+  // its reply shows that a mark would cover it, and the session stays busy until then.
+  if session.can_commit() { @sessions.at_to_edit(id).kill() } else { @remove_session(edit tx, id) }
+  @mail_ending(edit tx, id, :killed)
+
+  // A worker that has been sent OPEN may have accepted it.
+  if session.is_open or session.stage is :sent(_) { @order(edit tx, session.worker, :close(id)) }
+  tx.log_after_commit("session {id} of {session.user} was killed")
+  @advance(edit tx)
+  @advance_plan(edit tx)
 }
 
 // ## Shutting down

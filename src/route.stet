@@ -26,6 +26,7 @@ pub fn Switch.has_caught_up(self) -> Bool {
 // Why a command or a request can't be carried out.
 pub table Refusal | word: Str {
   no_such_worker  | "no-such-worker"
+  no_such_session | "no-such-session"
   already_started | "already-started"
   not_started     | "not-started"
   already_active  | "already-active"

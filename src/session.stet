@@ -23,6 +23,7 @@ pub type Session {
   pub readonly stage: Stage,
   pub readonly is_open: Bool = false,  // whether the worker has accepted the session
   pub readonly is_in_transaction: Bool = false,
+  pub readonly is_killed: Bool = false,  // if so, it's only kept until its request is answered
   pub readonly busy_since: MonotonicTime? = none,  // when the request that made it busy was sent
   pub readonly setup: Setup = Setup.new(),
   pub readonly restore: Restore? = none,
@@ -186,6 +187,20 @@ pub fn Session.record_reply(edit self, reply: Reply) {
   if not @is_in_transaction { @busy_since = none }
   @stage = :idle
 }
+
+// ## Killing
+
+// Whether the request that's running, if any, could commit before a CLOSE that's sent now.
+pub fn Session.can_commit(self) -> Bool {
+  :sent(request) = @stage else return false
+  match request {
+    :open(_) | :begin | :rollback => false
+    :set(_, _) | :reset(_) | :prepare(_, _) | :deallocate(_) => not @is_in_transaction
+    :commit | :query(_) | :execute(_, _) => true  // The SQL may itself be a commit.
+  }
+}
+
+pub fn Session.kill(edit self) { @is_killed = true }
 
 // ## Moving
 
