@@ -1,10 +1,11 @@
 // A client's connection. It reads a request, waits for the reply, and only then reads the next.
 import shared_state
+import tasks
 import server/config
 import server/listener
 import ./frames
 import ./protocol { SessionId }
-import ./relay { Mail, Shared, mail_for }
+import ./relay { Ending, Mail, Shared, mail_for }
 import ./route { Refusal }
 import ./sign_in
 
@@ -55,8 +56,8 @@ fn serve(edit connection: listener.Connection, user: Str) -> Text {
   loop {
     connection.mark_idle()
     if connection.wait_for_input_or(mail_for(id), forever, () => has_mail(id)) is :input {
-      request = protocol.parse_request(frames.read(edit connection, protocol.max_payload_size))
-        else return "bad-frame"
+      body = read_frame(edit connection, id) else return Ending.killed.word
+      request = protocol.parse_request(body) else return "bad-frame"
       has_memory = has_memory_to_grow()
       shared_state.change(Shared, (relay, tx) => relay.submit(edit tx, id, request, has_memory))
     }
@@ -64,6 +65,22 @@ fn serve(edit connection: listener.Connection, user: Str) -> Text {
     var mail = wait_for_mail(edit connection, id)
     if take_reply_frame(edit mail) is some(frame) { connection.send(frame) }
     if mail.ending is some(ending) { return ending.word }
+  }
+}
+
+// Returns none if the session is killed before all of the frame has arrived.
+fn read_frame(edit connection: listener.Connection, id: SessionId) -> List<u8>? {
+  // For speed, a frame that's here already is read without a second task.
+  if frames.has_arrived(connection) {
+    return frames.read(edit connection, protocol.max_payload_size)
+  }
+
+  tasks.cancel_when(
+    () => frames.read(edit connection, protocol.max_payload_size),
+    () => { _ = mail_for(id).wait_until(forever, () => is_killed(id)) },
+  ) catch reason {
+    if not is_killed(id) { fail reason }
+    return none
   }
 }
 
@@ -78,6 +95,10 @@ fn has_memory_to_grow() -> Bool {
 }
 
 fn has_mail(id: SessionId) -> Bool { shared_state.read(Shared, relay => relay.has_mail(id)) }
+
+fn is_killed(id: SessionId) -> Bool {
+  shared_state.read(Shared, relay => relay.ending_for(id) == :killed)
+}
 
 fn wait_for_mail(edit connection: listener.Connection, id: SessionId) -> Mail {
   connection.flush()

@@ -20,6 +20,11 @@ pub fn read(edit connection: listener.Connection, max_size: Size) -> List<u8> {
   read_body(edit connection, size)
 }
 
+// Whether a whole frame can be read without waiting.
+pub fn has_arrived(connection: listener.Connection) -> Bool {
+  connection.buffered().be32(0) is some(size) and Int(size) <= connection.buffered_size() - 4
+}
+
 pub fn read_size(edit connection: listener.Connection) -> Size {
   connection.read_exact(4).be32(0) else panic("four bytes were read")
 }

@@ -1688,6 +1688,35 @@ test "a killed session's request is named for as long as it may commit, however 
   })
 }
 
+test "a client that has stalled partway through a frame is told at once that it was killed" {
+  frame = frames.frame("QUERY {"x".repeat(200_000)}")
+  cut = each(2, 4, 7, 100_000, frame.size - 1)
+  with_two_admins(() => {
+    for client in ["ann", "bob"] { expect exchange(client, frame[..cut]).is_empty() }
+    kill(1, "ann")
+    expect receive("old") == ["CLOSE 1"]
+
+    expect exchange("bob", frame[cut..]).is_empty()
+    expect answer("old", "OK committed") == "REQUEST 2 2 {frame[4..].utf8_lossy()}"
+    expect receive("bob") == ["OK committed"]
+  })
+}
+
+test "a killed client that's slow to read gets whole replies, and none from after the KILL" {
+  ending = each("REPLY 1 4 OK committed", "ENDED 1", "nonsense")
+  with_two_admins(() => {
+    // Ann isn't reading, so her connection is stuck writing until the worker has had its say.
+    rows = "OK open {"x".repeat(40_000)}"
+    expect exchange("ann", ["BEGIN", "QUERY", "COMMIT"].flat_map(body => frames.frame(body)))
+      .is_empty()
+    _ = send("old", "REPLY 1 2 {rows}")
+    expect send("old", "REPLY 1 3 {rows}") == ["REQUEST 1 4 COMMIT"]
+    expect command("KILL 1") == "OK\n" and receive("old") == ["CLOSE 1"]
+    _ = send("old", ending)
+    expect receive("ann") == [rows, rows, "BYE killed", "(closed)"]
+  })
+}
+
 // ## Keeping secrets
 
 // Has a switch back out over a request of Ann's, and returns all that the others learn from it:

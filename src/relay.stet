@@ -248,6 +248,8 @@ fn Relay.mail_ending(edit self, edit tx: Tx, id: SessionId, ending: Ending) {
 
 pub fn Relay.has_mail(self, id: SessionId) -> Bool { @mailboxes.at(id) != Mail {} }
 
+pub fn Relay.ending_for(self, id: SessionId) -> Ending? { @mailboxes.at(id).ending }
+
 pub fn Relay.take_mail(edit self, id: SessionId) -> Mail {
   replace(edit @mailboxes.at_to_edit(id), Mail {})
 }
