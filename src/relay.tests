@@ -34,11 +34,13 @@ data Client {
   view: View = View {},
   unsent: Text? = "OPEN app",      // a request that no database has received yet
   running: RequestNumber? = none,  // a request that the relay has sent, and has no reply to
+  can_commit: Bool = false,        // whether that request can
   busy_since: MonotonicTime? = none,
   is_waiting: Bool = true,
   reply: Text? = none,
   ending: Ending? = none,  // what the relay has to tell it next
   is_connected: Bool = true,
+  is_killed: Bool = false,
 }
 
 // A request that a database has received and not yet run. CLOSE has no number.
@@ -91,6 +93,8 @@ data World {
   is_standby_stuck: Bool = false,  // so that a replay can outlast its switch
   pause: Pause? = none,
   has_plans: Bool = false,
+  has_kills: Bool = false,
+  kills: List<Text> = [],  // what each killed session, and the switch or plan, was doing
   plan: ModelPlan? = none,
   last_mark: SwitchNumber = 0,
   plan_endings: List<Text> = [],
@@ -169,6 +173,32 @@ fn Client.lose_session(edit self, ending: Ending) {
   @running = none
   @busy_since = none
   @ending = ending
+}
+
+// Rules 13 and 15: the models expect nothing of this but the end of one session.
+fn World.kill(edit self) {
+  id = copy @rng.choice(@clients.keys().last_items(8)) else return
+  edit client = @clients[id]
+  if client.is_killed or (not client.is_connected and client.running is none) {
+    expect @relay.kill(edit @tx, id) fails :no_such_session
+    return
+  }
+
+  if not client.can_commit { client.running = none }
+  if client.running is none { client.busy_since = none }
+  doing = if client.running is not none {
+    "committing"
+  } else if client.unsent.take() is not none {  // Rule 14: no database may receive this now.
+    "held"
+  } else {
+    "other"
+  }
+
+  client.is_killed = true
+  client.ending = :killed
+  stage = @relay.route.switch?.phase.word else if @plan is none { "serving" } else { "planning" }
+  @kills.push("{doing} while {stage}")
+  @relay.kill(edit @tx, id)
 }
 
 fn World.read_mail(edit self) {
@@ -256,7 +286,7 @@ fn World.check_mark(edit self, at: Size) {
   pause.is_marked = true
   for _, client in @clients {
     expect client.running is none
-    expect not client.is_connected or client.view.before_transaction is none
+    expect not client.is_connected or client.is_killed or client.view.before_transaction is none
   }
 }
 
@@ -266,6 +296,12 @@ fn World.check_request(edit self, at: Size, job: Job) {
     // Rule 2.
     expect client.unsent.take() == job.request and at == @active
     client.running = job.number
+    client.can_commit = match job.request.cut(' ').0 {
+      "OPEN" | "BEGIN" | "ROLLBACK" => false
+      "COMMIT" | "QUERY" => true
+      else => client.view.before_transaction is none
+    }
+
     if client.busy_since is none { client.busy_since = Clock.monotonic() }
 
     // Rule 4: a pause only lets a transaction finish.
@@ -319,11 +355,18 @@ fn World.run_job(edit self, at: Size, may_fail: Bool) {
 
   // Rules 1, 4 and 5: the client finds its transaction, its data and its setup as it left them.
   edit client = @clients[id]
-  expect view == client.view and database.position >= @last_committed and database.is_active
+  expect view == client.view
   reply = view.run(job.request, is_ok)
   client.view = view
   client.reply = reply
-  if reply == "OK committed" {
+
+  // Rule 4: a killed session's request may run after the mark, but only if it commits nothing.
+  has_committed = reply == "OK committed" and not (client.is_killed and is_opening)
+  if has_committed or not client.is_killed {
+    expect database.position >= @last_committed and database.is_active and @pause?.is_marked != true
+  }
+
+  if has_committed {
     database.position += 1
     @last_committed = database.position
   }
@@ -582,6 +625,11 @@ fn World.step(edit self) {
 
   if @rng.below(50) == 0 { @use_old_link() }
   @follow_relay()
+  if @has_kills and @rng.below(40) == 0 {
+    @kill()
+    @follow_relay()
+  }
+
   if @has_plans and @rng.below(12) == 0 {
     @pass_time()
     @follow_relay()
@@ -614,8 +662,8 @@ fn World.settle(edit self) {
   }
 }
 
-fn run_world(seed: u64, has_plans: Bool = false) -> World {
-  var world = World { ..World.new(seed), has_plans }
+fn run_world(seed: u64, has_plans: Bool = false, has_kills: Bool = false) -> World {
+  var world = World { ..World.new(seed), has_plans, has_kills }
   for _ in 0..3000 { world.step() }
 
   if world.plan is not none {
@@ -683,6 +731,29 @@ test "those plans end in every way" {
     "worker_lost",
   ] {
     expect endings.count(words => words.contains(ending)) >= 3
+  }
+}
+
+test "the rules hold whenever sessions are killed" (seed: u64, has_plans: Bool) {
+  _ = run_world(seed, has_plans, has_kills: true)
+}
+
+test "those kills come at every point of a switch and a plan" {
+  kills = List
+    .filled_by(40, seed => run_world(u64(seed), has_plans: seed % 2 == 0, has_kills: true))
+    .flat_map(world => world.kills)
+  for words in [
+    "committing while serving",
+    "committing while planning",
+    "committing while parking",
+    "other while planning",
+    "other while parking",
+    "held while parking",
+    "held while marking",
+    "held while catching-up",
+    "held while restoring",
+  ] {
+    expect kills.count(kill => kill == words) >= 3
   }
 }
 
