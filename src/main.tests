@@ -2006,3 +2006,29 @@ test "clients and workers act while two administrators each begin a plan" {
       == ["ERR switch-in-progress\n", "OK switched to new sessions 2 replayed 0 paused-ms N\n"]
   })
 }
+
+test "two administrators kill the session that's in a switch's way, while another client works" {
+  with_two_admins(() => {
+    since = checkpoint()
+    sign_in_admin("third")
+    ask("ann", "BEGIN", "OK open")
+    (queries, _, verdicts) = simulate(
+      only: [],
+      () => tasks.all(
+        () => tasks.map(["old", "new"], name => play_worker(name)),
+        () => play_client("bob"),
+        () => tasks.map(["admin", "second", "third"], name => {
+          line = if name == "admin" { "SWITCH new\n" } else { "KILL 1\n" }
+          reply = write_bytes_until(name, line, 4s, arrived => arrived.contains("\n"))
+          without_times(reply.bytes().utf8_lossy())
+        }),
+      ),
+    )
+
+    expect (queries[0] + queries[1]).sorted() == ["bob0", "bob1"]
+    expect verdicts[0] == "OK switched to new sessions 1 replayed 0 paused-ms N\n"
+    expect verdicts[1..].sorted() == ["ERR no-such-session\n", "OK\n"]
+    expect receive("ann") == ["BYE killed", "(closed)"]
+    expect since.log_lines().count(line => line.contains("was killed")) == 1
+  })
+}

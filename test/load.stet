@@ -1,7 +1,7 @@
 // Switches the built relay under load, over real sockets. Hundreds of clients run transactions
 // throughout, some send the largest frames, and one has the largest setup. Then it does so by a
-// plan, with memory short, with more clients than it has room for, with clients that tie up all
-// they can, and with replies that are far larger than its memory.
+// plan, by killing a session, with memory short, with more clients than it has room for, with
+// clients that tie up all they can, and with replies that are far larger than its memory.
 import error
 import exec
 import net
@@ -183,6 +183,37 @@ fn plan_under_load(port: Int) {
   }
 }
 
+// A plan switches once the session that's in its way is killed. That has the largest setup, and has
+// stalled one byte short of the largest frame.
+fn kill_under_load(port: Int) {
+  var forgetful = set_up(port, 0).0
+  var clients = tasks.map_index(400, index => set_up(port, index + 1))
+  _ = forgetful.ask("BEGIN")
+  forgetful.connection.send(concat([
+    u32(max_frame_size).be_bytes(),
+    "x".repeat(max_frame_size - 1),
+  ]))
+  forgetful.connection.flush()
+  _ = tasks.sleep(3100ms)
+  (_, _, verdict) = tasks.all(
+    () => tasks.each(edit clients, (index, client) => {
+      run_client(edit client.0, client.1, index, is_large: false)
+    }),
+    () => {
+      _ = tasks.sleep(500ms)
+      if administer(port, "KILL 1") != "OK" { panic("the session wasn't killed") }
+    },
+    () => administer(port, "SWITCH new 3000 WITHIN 20000"),
+  )
+
+  forgetful.connection.idle_timeout = 5s  // Its stalled frame would take 30 s to time out.
+  if forgetful.receive() != "BYE killed" { panic("the killed client wasn't told") }
+  Console.print(verdict)
+  if not verdict.starts_with("OK switched to new sessions 400 replayed 1600 ") {
+    panic("the plan ended with {verdict}")
+  }
+}
+
 // Setups that have taken all the memory that they may still leave room for the largest frames.
 fn full_memory(port: Int) {
   var clients = List.filled_by(40, _ => (sign_in(port, "app"), 0))
@@ -326,6 +357,7 @@ fn main() {
   port = Int(settings.port("PORT") else panic("PORT isn't set"))
   with_relay(port, memory: 4 << 30, () => many_clients(port))
   with_relay(port, memory: 4 << 30, () => plan_under_load(port))
+  with_relay(port, memory: 4 << 30, () => kill_under_load(port))
   with_relay(port, memory: 256 << 20, () => full_memory(port))
   with_relay(port, memory: 256 << 20, () => too_many_clients(port, 256 << 20))
   with_relay(port, memory: 64 << 20, () => oversized_replies(port))
