@@ -22,15 +22,18 @@ spec fn Relay.may_send(self, worker: Str, order: Order) -> Bool {
     }
 
     // **No request is sent twice.** Its session gives it one number, which can't be sent again.
-    // **None is sent in a shutdown,** which might not last until its reply.
+    // **None is sent in a shutdown,** which might not last until its reply. **Nor is one
+    // sent for a session that has been killed.**
     :request(id, number, request) => not @is_shutting_down
       and @sessions.get(id) is some(session)
+      and not session.is_killed
       and number == session.last_number
       and number > (@highest_sent.get(id) else 0)
       and (@may_run(worker, session, request) or @may_replay(worker, session, request))
 
     // A session that's in use, or being replayed, is never closed there.
     :close(id) => not (@sessions.get(id) is some(session)
+      and not session.is_killed
       and (session.worker == worker or session.restore?.worker == worker))
   }
 }

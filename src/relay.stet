@@ -93,9 +93,19 @@ pub type Relay {
   }
 
   // **No switch loses a session,** or changes its setup, its transaction or its request. Only a
-  // client's leaving, its own worker or a shutdown can do that, and those four methods say when.
-  claim every pub method except [remove_client, remove_worker, handle_report, shut_down] {
-    every id: SessionId { keeps(old @sessions, @sessions, id) }
+  // client's leaving, its own worker, KILL or a shutdown can, and those five methods say when.
+  claim every pub method except [remove_client, remove_worker, handle_report, kill, shut_down] {
+    every id: SessionId {
+      id > old @last_session or keeps(old @sessions, @sessions, id)
+    }
+  }
+
+  // **A session that has ended never comes back,** so no more of its requests can be sent.
+  claim every pub method { @last_session >= old @last_session }
+  claim every pub method {
+    every id: SessionId {
+      id > old @last_session or not revives(old @sessions, @sessions, id)
+    }
   }
 
   // Neither an id nor a request's number is used again.
@@ -168,10 +178,18 @@ spec fn follows(before: Route, after: Route, goal: Position?, reached: Position?
   now.goal == goal and now.reached == reached
 }
 
-// Whether this session, if it was there before, is still there and has lost nothing.
+// Whether this session is there just if it was before, and has lost nothing.
 spec fn keeps(before: Sessions, after: Sessions, id: SessionId) -> Bool {
-  was = before.get(id) else return true
+  was = before.get(id) else return not after.has(id)
   after.get(id) is some(now) and now.carries_on(was)
+}
+
+spec fn is_live(sessions: Sessions, id: SessionId) -> Bool {
+  sessions.get(id) is some(session) and not session.is_killed
+}
+
+spec fn revives(before: Sessions, after: Sessions, id: SessionId) -> Bool {
+  is_live(after, id) and not is_live(before, id)
 }
 
 spec fn has_same_links(before: Table<Text, Worker>, after: Table<Text, Worker>) -> Bool {
@@ -345,6 +363,7 @@ fn Relay.end(edit self, edit tx: Tx, id: SessionId, ending: Ending) {
 
 fn Relay.pass_reply(edit self, edit tx: Tx, id: SessionId, reply: Reply) {
   claim if (old self).has_client(id) { @sessions.has(id) }
+  claim not revives(old @sessions, @sessions, id)
   claim every other: SessionId { other == id or keeps(old @sessions, @sessions, other) }
 
   if @sessions.at(id).is_killed { return @remove_session(edit tx, id) }
@@ -414,6 +433,7 @@ pub fn Relay.remove_worker(edit self, edit tx: Tx, link: Link) {
   spec others = @workers
   for id in @sessions.keys() {
     invariant has_same_links(others, @workers)
+    invariant every other: SessionId { not revives(old @sessions, @sessions, other) }
 
     is_expected = @is_shutting_down and @sessions.at(id).stage is not :sent(_)
     @end(edit tx, id, if is_expected { :shutting_down } else { :worker_lost })
@@ -503,7 +523,9 @@ pub fn Relay.handle_report(edit self, edit tx: Tx, link: Link, report: Report) {
   @advance_plan(edit tx)
 }
 
-spec fn Relay.has_client(self, id: SessionId) -> Bool { @sessions.has(id) and @mailboxes.has(id) }
+spec fn Relay.has_client(self, id: SessionId) -> Bool {
+  is_live(@sessions, id) and @mailboxes.has(id)
+}
 
 // A session only changes when the active worker ends it, or answers the request that it's running.
 spec fn Relay.may_change(self, id: SessionId, worker: Str, report: Report) -> Bool {
@@ -540,6 +562,7 @@ spec fn is_same_or_refused(before: Route, after: Route, worker: Str) -> Bool {
 fn Relay.handle_ended(edit self, edit tx: Tx, worker: Str, id: SessionId) {
   claim has_same_links(old @workers, @workers)
   claim is_same_or_refused(old @route, @route, worker)
+  claim not revives(old @sessions, @sessions, id)
   claim every other: SessionId {
     keeps(old @sessions, @sessions, other) or (other == id and worker == old @route.active)
   }
@@ -563,6 +586,7 @@ fn Relay.handle_reply(
   claim has_same_links(old @workers, @workers)
   claim if (old self).has_client(id) { @sessions.has(id) }
   claim is_same_or_refused(old @route, @route, worker)
+  claim not revives(old @sessions, @sessions, id)
   claim every other: SessionId {
     keeps(old @sessions, @sessions, other)
       or (other == id and (old @sessions).get(id) is some(was) and was.awaits_reply(worker, number))
@@ -585,6 +609,7 @@ fn Relay.handle_long_reply(
 ) {
   claim has_same_links(old @workers, @workers)
   claim is_same_or_refused(old @route, @route, worker)
+  claim not revives(old @sessions, @sessions, id)
   claim every other: SessionId {
     keeps(old @sessions, @sessions, other)
       or (other == id and (old @sessions).get(id) is some(was) and was.awaits_reply(worker, number))
@@ -615,6 +640,30 @@ pub fn Relay.start(edit self, edit tx: Tx, worker: Str) {
 
 // Ends a session at an administrator's word, whatever it's doing.
 pub fn Relay.kill(edit self, edit tx: Tx, id: SessionId) {
+  claim succeeds == is_live(old @sessions, id)
+  claim if fails { identical(self, old self) }
+
+  // It ends the session and tells its client. No request goes out until that's done.
+  claim not is_live(@sessions, id)
+  claim before Relay.advance(relay, _) {
+    not is_live(relay.sessions, id) and relay.highest_sent == old @highest_sent
+  }
+
+  claim if succeeds and (old @mailboxes).get(id) is some(mail) {
+    @mailboxes.get(id) == Mail { reply: mail.reply, ending: mail.ending else :killed }
+  }
+
+  // **It ends no other,** and tells no other client anything.
+  claim every other: SessionId { other == id or keeps(old @sessions, @sessions, other) }
+  claim every other: SessionId {
+    other == id or @mailboxes.get(other) == (old @mailboxes).get(other)
+  }
+
+  // **A commit can't slip in behind a mark.** Only a request that's running is still waited for.
+  spec stage = (old @sessions).get(id)?.stage
+  claim if stage is some(:sent(:commit | :query(_) | :execute(_, _))) { may_commit(@sessions, id) }
+  claim if stage is not some(:sent(_)) { not @sessions.has(id) }
+
   session = copy @sessions.get(id) else fail Refusal.no_such_session
   if session.is_killed { fail Refusal.no_such_session }
 

@@ -67,6 +67,10 @@ pub type Session {
   claim @is_open or @setup.is_empty()
   claim if @stage is :held(request) | :sent(request) { (request is :open(_)) == not @is_open }
 
+  // A killed session does nothing more. It keeps its request, so it stays busy until it's removed.
+  claim if @is_killed { @stage is :sent(_) }
+  claim every method except [kill] { @is_killed == old @is_killed }
+
   // A late reply can't pass for the answer to a later request.
   claim every method { @last_number >= old @last_number }
 
@@ -102,6 +106,7 @@ pub fn Session.is_busy(self) -> Bool { @is_in_transaction or @stage is :sent(_) 
 // Whether the client has lost nothing since `before`. A held request may have been sent meanwhile.
 pub spec fn Session.carries_on(self, before: Session) -> Bool {
   (@user, @is_open, @is_in_transaction) == (before.user, before.is_open, before.is_in_transaction)
+    and @is_killed == before.is_killed
     and @last_number >= before.last_number
     and identical(@setup, before.setup)
     and match before.stage {
@@ -152,6 +157,7 @@ pub fn Session.awaits_reply(self, worker: Str, number: RequestNumber) -> Bool {
 }
 
 pub fn Session.record_reply(edit self, reply: Reply) {
+  proved require not @is_killed
   claim @stage is :idle and @is_in_transaction == (reply.outcome is :open)
   claim if reply.outcome is not :committed { identical(@setup.committed, old @setup.committed) }
   claim if reply.outcome is :rolled_back { identical(@setup.current, old @setup.committed) }
@@ -200,7 +206,11 @@ pub fn Session.can_commit(self) -> Bool {
   }
 }
 
-pub fn Session.kill(edit self) { @is_killed = true }
+pub fn Session.kill(edit self) {
+  proved require @stage is :sent(_)
+
+  @is_killed = true
+}
 
 // ## Moving
 
