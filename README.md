@@ -1,6 +1,6 @@
 # Pause, Switch and Resume
 
-A TCP relay that moves live client sessions from one database worker to another. On command it parks each session as its transaction ends, waits for the new worker to reach the old one's last committed position, replays each session's settings and named statements there, and resumes. Clients notice only a pause. If that runs too long, the relay backs out and names the sessions responsible. Given a maintenance window, it picks the moment for the pause itself.
+A TCP relay that moves live client sessions from one database worker to another. On command it parks each session as its transaction ends, waits for the new worker to reach the old one's last committed position, replays each session's settings and named statements there, and resumes. Clients notice only a pause. If that runs too long, the relay backs out and names the sessions responsible. Given a maintenance window, it picks the moment for the pause itself. An administrator can also kill a session that's in the way.
 
 ## Running it
 
@@ -80,7 +80,8 @@ A `REPLY` whose payload is over 1 MiB is read and thrown away, however large it 
 - If nothing is waiting for it, it's ignored.
 
 The relay can't see inside a worker, so it relies on these:
-- It handles each session's frames in order, and its outcomes and positions are true.
+- It handles each session's frames in order, and its outcomes and positions are true. So it answers a request even if `CLOSE` is right behind it.
+- `OPEN`, `BEGIN` and `ROLLBACK` commit no data. Inside a transaction, only `COMMIT`, `QUERY` and `EXECUTE` can.
 - A rollback undoes `SET` and `RESET`, but not `PREPARE` and `DEALLOCATE`. A request that gets `ERR` changes none of those.
 - It refuses a `QUERY` or an `EXECUTE` that would change the session beyond its transaction, such as a temporary table, because that wouldn't be replayed.
 - It refuses one that rolls back to a savepoint from before a `SET` or a `RESET`, or that ends a transaction and begins another. The outcome would stay `open`, so the wrong settings would be replayed.
@@ -109,7 +110,7 @@ A switch that backs out answers like this:
 ### Plans
 Outside a pause, a plan holds nobody up. Until it ends, any other `SWITCH` gets `ERR switch-in-progress`, and `STATUS` has the line `plan to worker pauses N trial-ms N`. Those are the pauses begun, and how long the last finished trial took, or `unknown`.
 
-A session is *busy* while it has a transaction open or a request running, even one whose client has left. Its *age* counts from the request that made it busy, and it's *overdue* once that exceeds `ms`.
+A session is *busy* while it has a transaction open or a request running, even one whose client has left. Once it's killed, it's only busy while a request that can commit is running. Its *age* counts from the request that made it busy, and it's *overdue* once that exceeds `ms`.
 1. Whenever no session is overdue, the relay runs a *trial*. It sends the active worker `MARK` with a new number, even while sessions are busy, sends the new worker `REACH` with the answer, and waits for a later `POSITION` at least that high. Further commits don't raise that goal.
 2. If the trial took at most half of `ms`, and no session is overdue, a pause begins. Otherwise the trials go on.
 3. A pause is a whole switch, with its own `MARK` and `REACH`. If it times out, the relay waits `ms` before the next trial. If it switches, or backs out for another cause, its usual answer ends the plan.
@@ -136,7 +137,7 @@ These are proved of the relay's state, for any number of sessions and workers, a
 - **A transaction isn't split (1).** A session can't change workers while it has a transaction open or a request running, and its client's requests only go to the active worker.
 - **No request is sent twice (2).** A session gives out each request at most once, under one number, and no number is queued twice for a session.
 - **A rollback's settings aren't replayed (3).** The settings to be replayed change only at a commit, and a rollback leaves nothing for a later commit to pick up.
-- **The new worker catches up first (4).** A switch's own `MARK` is only sent when no session has a transaction open or a request running, even a request whose client has left. In a pause, only an open transaction's requests are sent, and none from that `MARK` until the pause ends. The new worker isn't asked to open a session, and doesn't become active, unless its latest `POSITION` in this switch has reached the old one's mark, and any higher `POSITION` that the old one has sent since.
+- **The new worker catches up first (4).** A switch's own `MARK` is only sent when no session has a transaction open or a request running, even a request whose client has left, or a killed session's `COMMIT`, `QUERY` or `EXECUTE`. Which of a killed session's other requests are waited for is only tested. In a pause, only an open transaction's requests are sent, and none from that `MARK` until the pause ends. The new worker isn't asked to open a session, and doesn't become active, unless its latest `POSITION` in this switch has reached the old one's mark, and any higher `POSITION` that the old one has sent since.
 - **The setup arrives whole (5).** A commit keeps every setting that the worker accepted in its transaction. A replay opens the session, and then has one step for each committed setting and each statement, and no others. A session only moves once the new worker has answered each of those with `OK committed`.
 - **Settings arrive in order (7).** They're kept in the order in which each was last set, which a refused or rolled-back request doesn't change. A session only moves once the new worker has accepted them in that order, once each and before any statement.
 - **Backing out resumes (6).** When a switch is timed out, the old worker stays active, no request is left held, and every session that was in a transaction or running a request is named.
@@ -145,7 +146,9 @@ These are proved of the relay's state, for any number of sessions and workers, a
 - **A plan only pauses at a good moment (10).** Outside a pause, a request or a newcomer's `OPEN` isn't held. A plan's pause only begins at the `POSITION` that ends a trial, if that trial took at most half of `ms` and no session is overdue. No other switch or plan can begin during a plan. That trials and ages are timed from the right moments is only tested.
 - **A trial doesn't stand in for a pause's mark (11).** No `MARK` number is sent twice. A pause begins with no positions, and its mark is only taken from the answer to its own number.
 - **A plan pauses three times at most (12),** and never begins a pause with less than `ms` of its window left. That it then ends on time is only tested.
-- **A switch moves every session or none,** and loses none. A session only ends when its client leaves, its own worker ends it, is lost or gives it too long a reply, or the relay shuts down, and it's never closed on a worker that it's using. A third worker can't back a switch out or change its positions.
+- **`KILL` ends just the session that's named (13, 15).** It's only refused if there's no such session, or it has been killed already. Every other session keeps its transaction, its setup and its request, no other client is told anything, and no switch backs out. That the workers get `CLOSE`, that the client is hung up on, and that a switch or a plan then carries on, are only tested.
+- **A killed session's held request is never sent (14).** Nothing is sent for a session that has ended or been killed, and no such session comes back.
+- **A switch moves every session or none,** and loses none. A session only ends when its client leaves, it's killed, its own worker ends it, is lost or gives it too long a reply, or the relay shuts down. Unless it has been killed, it's never closed on a worker that it's using. A third worker can't back a switch out or change its positions.
 - Once a shutdown has begun, no request is sent and no switch runs.
 - A reply goes to no client but its own, unchanged. A `setup-full` refusal says whether a transaction is open, and never says `committed`. The words that name a replayed request for an administrator don't depend on its payload.
 
@@ -158,9 +161,9 @@ The proofs stop here:
 That a client has one request at a time, and none before its session is open, is checked on every request.
 
 The rest is only tested: that the time limit is kept, when a plan begins a trial or gives up and what it then says, the other ways of backing out and who is named in them, that nobody is named wrongly, the limits on sizes, memory and silence, sign-in, that SIGTERM begins a shutdown and waits for the replies that are owed, and that values and tokens stay out of the log.
-- src/relay.tests checks the rules against model clients and three model databases, in random orders, with lost and replaced workers, dropped sessions, oversized replies and refused replays. It checks each step of a plan against a model too.
+- src/relay.tests checks the rules against model clients and three model databases, in random orders, with lost and replaced workers, dropped and killed sessions, oversized replies and refused replays. It checks each step of a plan against a model too.
 - src/main.tests runs the whole relay on a simulated network.
-- test/load.stet switches the built one with 400 clients, the largest frames and setup, memory short, slow readers, a reply of 4 GiB, and more clients than it has room for. It also runs a plan with 400 clients and a forgotten transaction.
+- test/load.stet switches the built one with 400 clients, the largest frames and setup, memory short, slow readers, a reply of 4 GiB, and more clients than it has room for. It also runs plans with 400 clients and a forgotten transaction, which ends by a commit in one and by `KILL` in the other.
 
 ## The code
 
