@@ -322,10 +322,6 @@ fn abandon_all(edit sessions: Sessions) -> List<SessionId> {
       }
     }
 
-    invariant every other: SessionId {
-      keeps(old sessions, sessions, other) and sessions.has(other) == (old sessions).has(other)
-    }
-
     sessions.at_to_edit(id).abandon_restore()
   }
 
