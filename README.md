@@ -147,7 +147,7 @@ These are proved of the relay's state, for any number of sessions and workers, a
 - **A trial doesn't stand in for a pause's mark (11).** No `MARK` number is sent twice. A pause begins with no positions, and its mark is only taken from the answer to its own number.
 - **A plan pauses three times at most (12),** and never begins a pause with less than `ms` of its window left. That it then ends on time is only tested.
 - **`KILL` ends just the session that's named (13, 15).** It's only refused if there's no such session, or it has been killed already. Every other session keeps its transaction, its setup and its request, no other client is told anything, and no switch backs out. That the workers get `CLOSE`, that the client is hung up on, and that a switch or a plan then carries on, are only tested.
-- **A killed session's held request is never sent (14).** Nothing is sent for a session that has ended or been killed, and no such session comes back.
+- **A killed session's held request is never sent (14).** No request is queued for a worker once its session has ended or been killed, and no such session comes back.
 - **A switch moves every session or none,** and loses none. A session only ends when its client leaves, it's killed, its own worker ends it, is lost or gives it too long a reply, or the relay shuts down. Unless it has been killed, it's never closed on a worker that it's using. A third worker can't back a switch out or change its positions.
 - Once a shutdown has begun, no request is sent and no switch runs.
 - A reply goes to no client but its own, unchanged. A `setup-full` refusal says whether a transaction is open, and never says `committed`. The words that name a replayed request for an administrator don't depend on its payload.
