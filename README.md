@@ -133,29 +133,34 @@ The answer tells of each pause that timed out. If the plan gave up, and no worke
 
 ## What's proved, and what's tested
 
-These are proved of the relay's state, for any number of sessions and workers, and any order of requests, reports and commands. The numbers are those of the rules in NOTES.md.
+These are proved of the relay's state, for any number of sessions and workers, and any order of requests, reports and commands. The numbers are those of the rules in NOTES.md. Here a request counts as *sent* once the relay has queued it for a worker.
 - **A transaction isn't split (1).** A session can't change workers while it has a transaction open or a request running, and its client's requests only go to the active worker.
-- **No request is sent twice (2).** A session gives out each request at most once, under one number, and no number is queued twice for a session.
+- **No request is sent twice (2).** A session sends each request that it's handed at most once, under a number that it never uses again. That it's handed each request just once is only tested.
 - **A rollback's settings aren't replayed (3).** The settings to be replayed change only at a commit, and a rollback leaves nothing for a later commit to pick up.
-- **The new worker catches up first (4).** A switch's own `MARK` is only sent when no session has a transaction open or a request running, even a request whose client has left, or a killed session's `COMMIT`, `QUERY` or `EXECUTE`. Which of a killed session's other requests are waited for is only tested. In a pause, only an open transaction's requests are sent, and none from that `MARK` until the pause ends. The new worker isn't asked to open a session, and doesn't become active, unless its latest `POSITION` in this switch has reached the old one's mark, and any higher `POSITION` that the old one has sent since.
+- **No client commits after the mark (4).** A switch only sends its `MARK` when no session has a transaction open or a request running, even if its client has left. It also waits for a killed session's running `COMMIT`, `QUERY` or `EXECUTE`. Which other requests of a killed session it waits for is only tested.
+- **A pause holds new work (4).** A client's request is only sent in a pause if its transaction is already open, and none is sent from the `MARK` until the pause ends.
+- **The new worker catches up first (4).** It isn't asked to open a session, and doesn't become active, unless its latest `POSITION` in this switch has reached the old worker's mark, and any higher `POSITION` that the old one has sent since.
 - **The setup arrives whole (5).** A commit keeps every setting that the worker accepted in its transaction. A replay opens the session, and then has one step for each committed setting and each statement, and no others. A session only moves once the new worker has answered each of those with `OK committed`.
-- **Settings arrive in order (7).** They're kept in the order in which each was last set, which a refused or rolled-back request doesn't change. A session only moves once the new worker has accepted them in that order, once each and before any statement.
 - **Backing out resumes (6).** When a switch is timed out, the old worker stays active, no request is left held, and every session that was in a transaction or running a request is named.
+- **Settings arrive in order (7).** They're kept in the order in which each was last set, which a refused or rolled-back request doesn't change. A session only moves once the new worker has accepted them in that order, once each and before any statement.
 - **Someone else's reply can't end my session (8).** A reply that's too long ends no session but the one whose running request it answers. That it does end that one, and that the relay reads past it without hanging up on the worker, are only tested.
 - **A dropped connection no longer counts (9).** Removing a worker's connection frees its name at once. From then on, that connection takes no orders, and neither its reports nor its closing change anything, whoever has the name. That `DROP` removes it and hangs up is only tested.
-- **A plan only pauses at a good moment (10).** Outside a pause, a request or a newcomer's `OPEN` isn't held. A plan's pause only begins at the `POSITION` that ends a trial, if that trial took at most half of `ms` and no session is overdue. No other switch or plan can begin during a plan. That trials and ages are timed from the right moments is only tested.
+- **A plan only pauses at a good moment (10).** Its pause only begins at the `POSITION` that ends a trial, if that trial took at most half of `ms` and no session is overdue. No other switch or plan can begin during a plan. The relay only starts holding requests and newcomers in a pause.
 - **A trial doesn't stand in for a pause's mark (11).** No `MARK` number is sent twice. A pause begins with no positions, and its mark is only taken from the answer to its own number.
-- **A plan pauses three times at most (12),** and never begins a pause with less than `ms` of its window left. That it then ends on time is only tested.
-- **`KILL` ends just the session that's named (13, 15).** It's only refused if there's no such session, or it has been killed already. Every other session keeps its transaction, its setup and its request, no other client is told anything, and no switch backs out. That the workers get `CLOSE`, that the client is hung up on, and that a switch or a plan then carries on, are only tested.
-- **A killed session's held request is never sent (14).** No request is queued for a worker once its session has ended or been killed, and no such session comes back.
-- **A switch moves every session or none,** and loses none. A session only ends when its client leaves, it's killed, its own worker ends it, is lost or gives it too long a reply, or the relay shuts down. Unless it has been killed, it's never closed on a worker that it's using. A third worker can't back a switch out or change its positions.
+- **A plan pauses three times at most (12),** and never begins a pause after its cutoff. That the cutoff is `ms` before the end of the window, and that the plan ends on time, are only tested.
+- **`KILL` ends just the session that's named (13, 15).** It's only refused if there's no such session, or it has been killed already. Every other session keeps its transaction, its setup and its request, no other client is told anything, and no switch backs out. That the workers get `CLOSE`, and that the relay never kills a session by itself, are only tested.
+- **A killed session's held request is never sent (14).** No request is sent once its session has ended or been killed, and no such session comes back. One that was already queued still reaches its worker.
+- **A switch moves every session or none,** and loses none. A session only ends when its client leaves, it's killed, the relay shuts down, or its own worker ends it, is lost or gives it too long a reply. Unless it has been killed, it's never closed on a worker that it's using. A third worker can't back a switch out or change its positions.
 - Once a shutdown has begun, no request is sent and no switch runs.
-- A reply goes to no client but its own, unchanged. A `setup-full` refusal says whether a transaction is open, and never says `committed`. The words that name a replayed request for an administrator don't depend on its payload.
+- A reply goes to no client but its own, unchanged. A `setup-full` refusal says whether a transaction is open, and never says `committed`.
+- When a replayed request is named for an administrator, its value or text is left out.
 
 The proofs stop here:
-- They begin at a parsed message, and end where an order joins a worker's outbox (`Relay.order`) or a reply is put in a client's mailbox. Parsing, taking things out of those and writing them to the right socket are only tested.
+- They begin at a parsed message, and end where an order is queued for a worker (`Relay.order`) or a reply for a client. Parsing, writing those whole to the right socket, hanging up and noticing that a client has left are only tested. REVIEWS.md has two bugs there.
+- Except for `KILL`, they say which session ends, but not which client is told `BYE` and disconnected. That it's the right one is only tested.
 - They take the workers at their word, as described under Workers. So a rollback only counts if its outcome says that the transaction is over.
-- They say what can't happen. That a request is sent and answered at all, and that a switch finishes once nothing holds it up, are only tested.
+- They take times as the relay recorded them. That trials and ages are timed from the right moments is only tested.
+- They say what can't happen. That a request is sent and answered at all, that a switch or a plan carries on once nothing holds it up, and that a successful switch lets its held requests go, are only tested.
 - They cover changes that don't panic. One that does is dropped, and ends the connection that made it.
 
 That a client has one request at a time, and none before its session is open, is checked on every request.
