@@ -36,3 +36,41 @@ These can hurt too, and were accepted in the ticket at d0483db, so they need no 
 - A pause of 142 s, a frame that took a minute to arrive, and a worker silent for 140 s partway through a frame.
 - The largest limits and windows, odd numbers after `KILL`, a `KILL` line cut short, commands sent together by an administrator who then stops sending, and payloads that look like frames or HTTP.
 - SIGTERM in a pause. A reply that came 9 s later was delivered, and one at 9.6 s wasn't.
+
+## 2027-01-08, at db5c22b
+
+I ran the built relay where the last review hadn't: workers that are slow but not stopped, who gets named, long runs, odd settings and a blocked log. I found three more bugs, and didn't try the two above again. As before, a is active and b is a standby.
+
+### Bugs
+**1. A worker that's still reading and answering can be disconnected, which ends every session.**
+- Input: session 1 has a transaction open. 400 other clients each send a `QUERY` of 20,000 bytes, ten times over, and a answers them at once. They each send one more, and a slows down: it reads one request every 2 s, and answers it. All sockets have the system's default settings.
+- Right: a stays connected, and session 1 keeps its transaction. NOTES.md only disconnects a worker that takes over 30 s to read 64 KB, and a reads that much every 7 s.
+- Seen, in six runs of six: session 1 got `BYE worker-lost` after 30 s, in which a had read 300 KB and answered 15 requests.
+- It also happened with 200 clients, and a reading 100,000 bytes every 10 s. a was kept at twice those speeds, and without the ten quick rounds, in which Linux grew its receive buffer from 128 KB to as much as 5 MB. But even without them it was lost at a steady 5,000 bytes a second, with 12 requests of 1 MB waiting. TCP shows a reader's progress in large steps, so the rule's numbers may have to change too.
+
+**2. A slow reply that's just over the size limit costs everyone their session.**
+- Input: session 1 has a transaction open. a answers session 2's `QUERY` with `REPLY 2 2 OK committed` and a payload of 1,048,577 bytes. It sends that evenly over 40 s, and doesn't read while it writes. Meanwhile 12 other clients each send a `QUERY` of 1,000,000 bytes.
+- Right: session 2 gets `BYE reply-too-long`, and the others carry on. That's rule 8, and NOTES.md spares a worker that has sent part of an oversized reply in the last 30 s.
+- Seen, in four runs of four: after 30 s, sessions 1 and 2 both got `BYE worker-lost`.
+- It's the same with 1,048,650 and 1,048,681 bytes, and right with 1,048,682 and with 2 MiB.
+- It's also the same with 1,048,576 bytes, which is an allowed size. NOTES.md's 30 s rule permits that, but rule 8 doesn't, and a larger reply would have done less harm.
+
+**3. After SIGTERM in a replay, the answer can leave out the session, and blame a worker's position that's fine.** This one is minor.
+- Input: session 1 has `SET a 1`. In `SWITCH b`, b reaches the mark of 40 and accepts `OPEN`, but doesn't answer the `SET`. The client sends a `QUERY`, which is held. Then send SIGTERM.
+- Right: `session 1 shop replaying SET a` comes before the verdict, by rule 6. It does if the client sends no `QUERY`.
+- Seen: `worker b reached 40 of 40`, and then `ERR backed-out shutting-down while restoring …`.
+
+### For the owner to decide
+I tried each of these.
+- **The session that used up a pause isn't named if it finishes just in time.** In `SWITCH b 5000`, session 1 committed after 4,950 ms. Sessions 2 and 3 were idle, with 10 settings each, and b took 5 ms for each step. The answer named only sessions 2 and 3, as `replaying SET k3`, and nothing showed that parking had taken 99% of the time. The spec asks for "the sessions responsible", and an administrator who trusts this answer would `KILL` the wrong ones.
+- **Clients that have left can fill the relay.** With `STET_MEMORY=128MB`, 35 clients in turn each sent a `QUERY` that a didn't answer, and hung up, as applications do when they time out behind a lock. With just one client connected and no setups, its `SET a 1` got `setup-full`, and a newcomer got `BYE full`. A worker isn't sent `CLOSE` for such a session while its request runs, so it can't tell that nobody is waiting.
+- **A switch doesn't wait for a request on a dropped connection.** a had a `QUERY` running. After `DROP a`, a new a dialed in, and `SWITCH b` succeeded at once. NOTES.md says that the dropped worker may still run that request, so it could commit after the mark and never reach b.
+- **The log doesn't say who held up a switch.** If its administrator has disconnected, all that's left is `ERR backed-out timed-out while parking …`.
+- **A worker whose name has a space can sign in, but no command can name it.** `DROP two words` got `ERR bad-command`.
+
+### What else I tried, and found right
+- 100,000 sessions in turn, with 50,000 kills and 10,000 switches and plans. Memory stayed at 4 MB, and every kill and verdict was logged. With nobody reading the log, 3,000 pauses and 20,000 kills still went through, and no kill's line was lost.
+- Memory filled with small settings and statements, at 64 MB and 128 MB, and then 1 MB requests and replies in transactions while 1,500 strangers connected. No session was lost, a switch worked, and the room came back when the clients left.
+- 3,400 sessions with 1.2 GB of settings switched in 0.9 s, and shorter limits were kept to within 11 ms. They were also kept under floods of `STATUS` and of 1 MB messages. At SIGTERM, all 3,400 got their `BYE`.
+- `KILL` at seven points in one large frame, a reply with a bad or oversized frame behind its request, stalls at six points in a frame, and 8 MB of requests waiting for 70 s behind a running one.
+- An administrator whose connection is reset in a switch or a plan, a second relay on the same ports, and tokens with spaces, colons, accents or the start of a URL.
