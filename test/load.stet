@@ -4,62 +4,14 @@
 // clients that tie up all they can, and with replies that are far larger than its memory.
 import error
 import exec
-import net
 import settings
 import tasks
 import server/listener
+import ./peers { Peer, administer, connect, sign_in, start_relay, token }
 
 const max_frame_size = 1 << 20
 const max_entries = 4096
 const max_total_size = 16 << 20
-
-type Peer { socket: net.Conn, connection: listener.Connection }
-
-fn connect(port: Int) -> Peer {
-  socket = net.connect("127.0.0.1", net.Port.of(port) else panic("not a port"))
-  connection = listener.wrap_outgoing(socket.id(), 60s)
-  Peer { socket, connection }
-}
-
-fn Peer.send(edit self, body: Str) {
-  @connection.send(concat([u32(body.size).be_bytes(), body]))
-  @connection.flush()
-}
-
-// Sends a frame of this size, a piece at a time. It has `head`, and then filler.
-fn Peer.send_padded(edit self, head: Str, size: Int) {
-  @connection.send(concat([u32(size).be_bytes(), head]))
-  filler = "x".repeat(1 << 20)
-  for sent in head.size..size by 1 << 20 { @connection.send(filler.first_bytes(size - sent)) }
-
-  @connection.flush()
-}
-
-fn Peer.receive(edit self) -> Text {
-  size = @connection.read_exact(4).be32(0) else panic("four bytes were read")
-  @connection.read_exact(size).utf8_lossy()
-}
-
-fn Peer.ask(edit self, body: Str) -> Text {
-  @send(body)
-  @receive()
-}
-
-fn token(name: Str) -> Text { "{name}-0123456789abcdef" }
-
-fn sign_in(port: Int, name: Str) -> Peer {
-  var peer = connect(port)
-  if not peer.ask("HELLO {token(name)}").starts_with("WELCOME") { panic("{name} wasn't let in") }
-  peer
-}
-
-// Gives one command as an administrator, and returns the first line of its answer.
-fn administer(port: Int, command: Str) -> Text {
-  var admin = connect(port + 2)
-  admin.connection.send("HELLO {token("dba")}\n{command}\n")
-  _ = admin.connection.read_line(1024)
-  admin.connection.read_line(1024).utf8_lossy()
-}
 
 data Session { is_in_transaction: Bool = false, entries: Int = 0 }
 
@@ -325,23 +277,7 @@ fn with_relay(
   memory: Int,
   scene: concurrent fn() fails listener.EndReason | error.Error,
 ) {
-  program = Env.get("PROGRAM") else panic("PROGRAM isn't set")
-  command = exec.any_program("/usr/bin/env", [
-    "STET_MEMORY={memory}",
-    "CLIENT_TOKENS=app:{token("app")}",
-    "WORKER_TOKENS=old:{token("old")},new:{token("new")}",
-    "ADMIN_TOKENS=dba:{token("dba")}",
-    copy Str(program),
-    "--clients=127.0.0.1:{port}",
-    "--workers=127.0.0.1:{port + 1}",
-    "--admin=127.0.0.1:{port + 2}",
-  ])
-  :started(relay) = exec.start(command, exec.Start { output: :pipe, error: :inherit })
-    else panic("the relay didn't start")
-  output = Exec.stream(relay, :output) else panic("the relay has no output")
-  var lines = listener.wrap_outgoing(output.id(), 60s)
-  for _ in 0..3 { _ = lines.read_line(1024) }
-
+  relay = start_relay(port, memory)
   var workers = ["old", "new"].map(name => (sign_in(port + 1, name), name))
   _ = tasks.all(
     () => tasks.each(edit workers, (_, worker) => run_worker(edit worker.0, worker.1)),
