@@ -48,14 +48,22 @@ fn command(line: Str, connection: Str = "admin") -> Text {
 // Sends bytes, and returns the frames that come back at once. "(closed)" stands for the end.
 fn exchange(connection: Str, bytes: [u8]) -> List<Text> {
   reply = write_bytes(connection, bytes, 50ms)
-  received = reply.bytes()
-  var rest = received[..], bodies = List<Text>()
-  while rest.be32(0) is some(size) {
-    bodies.push(rest[4..4 + Int(size)].utf8_lossy())
-    rest = rest[4 + Int(size)..]
+  var received = reply.bytes()
+  var bodies = take_frames(edit received)
+  expect received.is_empty()
+  if reply.is_closed() { bodies.push("(closed)") }
+  bodies
+}
+
+// Removes the whole frames from the front of these bytes, and returns their bodies.
+fn take_frames(edit bytes: List<u8>) -> List<Text> {
+  var bodies = List<Text>(), at = 0
+  while bytes.be32(at) is some(size) and bytes.slice(at + 4, at + 4 + Int(size)) is some(body) {
+    bodies.push(body.utf8_lossy())
+    at += 4 + Int(size)
   }
 
-  if reply.is_closed() { bodies.push("(closed)") }
+  bytes.remove_range(0, at)
   bodies
 }
 
@@ -302,16 +310,6 @@ test "a frame that's one byte too large ends its connection, even a worker's" {
     expect exchange("old", concat([u32((1 << 20) + 129).be_bytes(), "POSITION"]))
       == ["CLOSE 1", "BYE too-long", "(closed)"]
     expect receive("bob") == ["BYE worker-lost", "(closed)"]
-  })
-}
-
-test "a worker that stops reading is lost after 30 seconds" {
-  with_sessions(() => {
-    expect send("ann", "QUERY {"x".repeat(500_000)}").is_empty()
-    wait(29s)
-    expect receive("ann").is_empty()
-    wait(2s)
-    for client in ["ann", "bob"] { expect receive(client) == ["BYE worker-lost", "(closed)"] }
   })
 }
 
@@ -1220,40 +1218,6 @@ test "whatever an oversized reply answers, the next frame is read and the others
   })
 }
 
-// As `with_sessions`, but "old" is the socket that `scene` is given, which is never read.
-fn with_deaf_worker(scene: fn(net.Conn)) {
-  with_relay(() => {
-    socket = net.connect("127.0.0.1", worker_port)
-    expect Net.write(socket, frames.frame("HELLO {token("old")}")) is :sent
-    wait(1s)
-    expect command("START old") == "OK\n"
-    for index, user in ["ann", "bob"] {
-      expect send(user, "HELLO {token(user)}").is_empty()
-      expect Net.write(socket, frames.frame("REPLY {index + 1} 1 OK committed")) is :sent
-      expect receive(user) == ["WELCOME {index + 1}"]
-    }
-
-    scene(socket)
-  })
-}
-
-test "a worker needn't read while it's sending an oversized reply, unless that stops too" {
-  seconds = each(45, 100, 600)
-  with_deaf_worker(socket => {
-    expect send("ann", "QUERY large").is_empty()
-    expect Net.write(socket, concat([u32.max_value().be_bytes(), "REPLY 1 2 OK open "])) is :sent
-    expect send("bob", "QUERY {"x".repeat(500_000)}").is_empty()
-    for _ in 0..seconds by 5 {
-      _ = Net.write(socket, "x".repeat(1000))
-      wait(5s)
-    }
-
-    expect receive("bob").is_empty()
-    wait(56s)
-    expect receive("bob") == ["BYE worker-lost", "(closed)"]
-  })
-}
-
 test "a worker's large frame still ends its connection, if anything else is wrong with it" {
   head = each(
     "",
@@ -1276,6 +1240,102 @@ test "so does a reply that's too large only because its numbers are padded" {
   head = "REPLY {"0".repeat(each(200, (1 << 20) + 111, (1 << 20) + 121))}1 2 OK open "
   with_sessions(() => {
     expect send("old", head.pad_end((1 << 20) + 129, 'x')) == ["BYE too-long", "(closed)"]
+  })
+}
+
+// ## Slow workers
+
+// As `with_sessions`, but "old" is the socket that `scene` is given, which only it reads.
+fn with_deaf_worker(scene: fn(net.Conn)) {
+  with_relay(() => {
+    socket = net.connect("127.0.0.1", worker_port)
+    expect Net.write(socket, frames.frame("HELLO {token("old")}")) is :sent
+    wait(1s)
+    expect command("START old") == "OK\n"
+    for index, user in ["ann", "bob"] {
+      expect send(user, "HELLO {token(user)}").is_empty()
+      expect Net.write(socket, frames.frame("REPLY {index + 1} 1 OK committed")) is :sent
+      expect receive(user) == ["WELCOME {index + 1}"]
+    }
+
+    expect read_orders(socket).size == 4
+    scene(socket)
+  })
+}
+
+fn read_orders(socket: net.Conn) -> List<Text> {
+  var received = List<u8>()
+  while tasks.limit_waits(200ms, () => Net.read(socket, edit received, 1 << 20)) is :ok(_) {}
+
+  take_frames(edit received)
+}
+
+fn write_report(socket: net.Conn, body: Str) {
+  expect Net.write(socket, frames.frame(body)) is :sent
+}
+
+// Ann, who is session 1, begins a transaction. Sessions 3 to 14 are opened, and this returns their
+// numbers, which also name their connections.
+fn gather_crowd(socket: net.Conn) -> List<Text> {
+  expect send("ann", "BEGIN").is_empty()
+  write_report(socket, "REPLY 1 2 OK open")
+  expect receive("ann") == ["OK open"]
+  crowd = List.filled_by(12, index => "{index + 3}")
+  for id in crowd {
+    expect send(id, "HELLO {token("bob")}").is_empty()
+    write_report(socket, "REPLY {id} 1 OK committed")
+    expect receive(id) == ["WELCOME {id}"]
+  }
+
+  expect read_orders(socket).size == 13
+  crowd
+}
+
+fn large_query() -> Text { "QUERY {"x".repeat(1_000_000)}" }
+
+// The worker reads the crowd's large queries and answers them, and then Ann commits.
+fn serve_crowd(socket: net.Conn, crowd: [Text], last_orders: [Text] = []) {
+  expect read_orders(socket) == crowd.map(id => "REQUEST {id} 2 {large_query()}") + last_orders
+  for id in crowd {
+    write_report(socket, "REPLY {id} 2 OK committed")
+    expect receive(id) == ["OK committed"]
+  }
+
+  expect send("ann", "COMMIT").is_empty() and read_orders(socket) == ["REQUEST 1 3 COMMIT"]
+  write_report(socket, "REPLY 1 3 OK committed")
+  expect receive("ann") == ["OK committed"]
+}
+
+type Remedy = reads_again | drop | sigterm
+
+test "a worker that stops reading keeps its sessions, and every time limit still holds" {
+  remedy = each(Remedy.all)
+  with_deaf_worker(socket => {
+    dial_in("new")
+    crowd = gather_crowd(socket)
+    for id in crowd { expect send(id, large_query()).is_empty() }
+
+    wait(70s)
+    for client in crowd + ["ann"] { expect receive(client).is_empty() }
+
+    text = plan_answer_at(begin_plan("SWITCH new 500"), 500ms)
+    expect without_times(text)
+      == "session 1 ann in-transaction\n"
+        + crowd.map(id => "session {id} bob running\n").join("")
+        + "ERR backed-out timed-out while parking paused-ms N\n"
+
+    match remedy {
+      :reads_again => serve_crowd(socket, crowd)
+      :drop => {
+        expect command("DROP old") == "OK\n"
+        for client in crowd + ["ann"] { expect receive(client) == ["BYE worker-lost", "(closed)"] }
+      }
+      :sigterm => {
+        since = checkpoint()
+        send_sigterm()
+        expect since.exit_codes() == [0] and checkpoint().at - since.at <= 10_000
+      }
+    }
   })
 }
 

@@ -1,0 +1,110 @@
+// Runs the built relay with a worker that's slow, over real sockets, whose buffers a scene doesn't
+// have. This takes over a minute, so the gate leaves it out:
+//
+//     stet build && PROGRAM=tmp/main PORT=7100 stet run slow/slow_workers.stet
+import error
+import exec
+import settings
+import sockets { Sockets }
+import tasks
+import server/listener
+import /test/peers { Peer, administer, connect, sign_in, start_relay, token }
+
+fn expect_text(got: Str, wanted: Str) {
+  if got != wanted {
+    panic("expected {wanted.first_bytes(80)}, and got {got.first_bytes(80)}")
+  }
+}
+
+// Has the worker read one request and accept it. Returns the request, with its two numbers.
+fn answer(edit worker: Peer, outcome: Str = "committed") -> Text {
+  frame = worker.receive()
+  ["REQUEST", id, number, ..] = frame.words().list() else panic("the worker was sent {frame}")
+  worker.send("REPLY {id} {number} OK {outcome}")
+  frame
+}
+
+fn open_session(port: Int, edit worker: Peer) -> Peer {
+  var client = connect(port)
+  client.connection.idle_timeout = 5m
+  client.send("HELLO {token("app")}")
+  _ = answer(edit worker)
+  if not client.receive().starts_with("WELCOME") { panic("a client wasn't let in") }
+  client
+}
+
+// Whatever happens in `scene`, session 1 has to be able to commit afterward.
+fn with_cast(
+  port: Int,
+  crowd_size: Size,
+  scene: fn(edit List<Peer>, edit Peer) fails listener.EndReason | error.Error,
+) {
+  relay = start_relay(port, memory: 4 << 30)
+  var worker = sign_in(port + 1, "old")
+  expect_text(administer(port, "START old"), "OK")
+  expect_text(worker.receive(), "ACTIVE")
+  var holder = open_session(port, edit worker)
+  holder.send("BEGIN")
+  _ = answer(edit worker, "open")
+  expect_text(holder.receive(), "OK open")
+
+  var crowd = List.filled_by(crowd_size, _ => open_session(port, edit worker))
+  scene(edit crowd, edit worker)
+
+  holder.send("COMMIT")
+  expect_text(answer(edit worker), "REQUEST 1 3 COMMIT")
+  expect_text(holder.receive(), "OK committed")
+  if exec.stop(relay, :term, 20s) is not :exited(0) { panic("the relay didn't stop cleanly") }
+}
+
+// Has the worker answer this many queries of this size, each of which has to be new and whole.
+fn answer_queries(edit worker: Peer, count: Size, size: Size, edit seen: Set<Text>) {
+  for _ in 0..count {
+    frame = answer(edit worker)
+    (numbers, text) = frame.cut_text(" QUERY ")
+    if text?.size != size or not seen.add(numbers) { panic("{numbers} was cut, or came twice") }
+  }
+}
+
+fn send_queries(edit crowd: [Peer], size: Size) {
+  for edit client in crowd { client.send("QUERY {"x".repeat(size)}") }
+}
+
+fn expect_replies(edit crowd: [Peer]) {
+  for edit client in crowd { expect_text(client.receive(), "OK committed") }
+}
+
+// A rush may make the system grow the worker's buffer, which then hides its progress. So that every
+// run meets that, this asks for a large one.
+fn slow_after_rush(port: Int) {
+  with_cast(port, 400, (crowd, worker) => {
+    _ = Sockets.set_option(worker.socket, :receive_buffer, :number(3 << 20))
+    var seen = Set<Text>()
+    for round in 1..=11 {
+      send_queries(edit crowd, 20_000)
+      slow_count = if round == 11 { 35 } else { 0 }
+      for _ in 0..slow_count {
+        _ = tasks.sleep(2s)
+        answer_queries(edit worker, 1, 20_000, edit seen)
+      }
+
+      answer_queries(edit worker, 400 - slow_count, 20_000, edit seen)
+      expect_replies(edit crowd)
+    }
+  })
+}
+
+fn not_reading(port: Int) {
+  with_cast(port, 12, (crowd, worker) => {
+    send_queries(edit crowd, 1_000_000)
+    _ = tasks.sleep(70s)
+    var seen = Set<Text>()
+    answer_queries(edit worker, 12, 1_000_000, edit seen)
+    expect_replies(edit crowd)
+  })
+}
+
+fn main() {
+  port = Int(settings.port("PORT") else panic("PORT isn't set"))
+  _ = tasks.all(() => slow_after_rush(port), () => not_reading(port + 3))
+}
