@@ -104,7 +104,36 @@ fn not_reading(port: Int) {
   })
 }
 
+// The worker doesn't read while it takes 40 s over one reply.
+fn slow_reply(port: Int, size: Size) {
+  with_cast(port, 13, (crowd, worker) => {
+    crowd[0].send("QUERY large")
+    expect_text(worker.receive(), "REQUEST 2 2 QUERY large")
+    send_queries(edit crowd[1..], 1_000_000)
+    reply = "OK committed {"x".repeat(size)}"
+    body = "REPLY 2 2 {reply}"
+    worker.connection.send(u32(body.size).be_bytes())
+    for piece in body.bytes.chunks(body.size.ceil_div(40)) {
+      _ = tasks.sleep(1s)
+      worker.connection.send(piece)
+      worker.connection.flush()
+    }
+
+    is_allowed = size <= 1 << 20
+    expect_text(crowd[0].receive(), if is_allowed { reply } else { "BYE reply-too-long" })
+    var seen = Set<Text>()
+    answer_queries(edit worker, 12, 1_000_000, edit seen)
+    if not is_allowed { expect_text(worker.receive(), "CLOSE 2") }
+    expect_replies(edit crowd[1..])
+  })
+}
+
 fn main() {
   port = Int(settings.port("PORT") else panic("PORT isn't set"))
-  _ = tasks.all(() => slow_after_rush(port), () => not_reading(port + 3))
+  _ = tasks.all(
+    () => slow_after_rush(port),
+    () => not_reading(port + 3),
+    () => slow_reply(port + 6, 1 << 20),
+    () => slow_reply(port + 9, (1 << 20) + 1),
+  )
 }

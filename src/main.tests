@@ -1339,6 +1339,30 @@ test "a worker that stops reading keeps its sessions, and every time limit still
   })
 }
 
+test "a reply that takes 40 seconds arrives, or if it's too long ends just its own session" {
+  size = each(1 << 20, (1 << 20) + 1)
+  with_deaf_worker(socket => {
+    crowd = gather_crowd(socket)
+    expect send("bob", "QUERY large").is_empty() and read_orders(socket).size == 1
+    reply = "OK committed {"x".repeat(size)}"
+    frame = frames.frame("REPLY 2 2 {reply}")
+    for index, piece in frame.chunks(frame.size.ceil_div(40)).list() {
+      if index > 0 { wait(1s) }
+      expect Net.write(socket, piece) is :sent
+      if index > 0 { continue }
+      for id in crowd { expect send(id, large_query()).is_empty() }
+    }
+
+    if size == 1 << 20 {
+      expect receive("bob") == [reply]
+      serve_crowd(socket, crowd)
+    } else {
+      expect receive("bob") == ["BYE reply-too-long", "(closed)"]
+      serve_crowd(socket, crowd, last_orders: ["CLOSE 2"])
+    }
+  })
+}
+
 // ## A third worker
 
 // Takes a switch of two idle sessions through its phases, and calls `interrupt` in one of them.
