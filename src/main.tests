@@ -1363,6 +1363,49 @@ test "a reply that takes 40 seconds arrives, or if it's too long ends just its o
   })
 }
 
+// The worker reads, writes and stalls at random, partway through frames of any size.
+test "whatever pace a worker keeps, each request reaches it once and is answered" (seed: u64) {
+  with_deaf_worker(socket => {
+    var rng = random.new(seed), requests = List<Text>(), replies = List<Text>()
+    var wanted = Map<Text, List<Text>>()
+    for index, client in ["ann", "bob"] {
+      query = "QUERY {"q".repeat([1, 20_000, 70_000, 300_000][rng.below(4)])}"
+      expect send(client, query).is_empty()
+      requests.push("REQUEST {index + 1} 2 {query}")
+      size = [1, 70_000, 1 << 20, (1 << 20) + 1, (1 << 20) + 200][rng.below(5)]
+      reply = "OK committed {"r".repeat(size)}"
+      replies.push("REPLY {index + 1} 2 {reply}")
+      wanted[client] = if size > 1 << 20 { ["BYE reply-too-long", "(closed)"] } else { [reply] }
+    }
+
+    var input = List<u8>(), output = List<u8>(), answered = 0
+    while answered < 2 or not output.is_empty() {
+      if rng.below(3) == 0 { wait([2s, 29s, 31s, 61s, 10m][rng.below(5)]) }
+      size = [3, 20_000, 1 << 20][rng.below(3)]
+      if rng.below(2) == 0 {
+        _ = tasks.limit_waits(200ms, () => Net.read(socket, edit input, size))
+        for order in take_frames(edit input).filter(order => not order.starts_with("CLOSE ")) {
+          expect order == requests[answered]
+          output.extend(frames.frame(replies[answered]))
+          answered += 1
+        }
+      } else {
+        expect Net.write(socket, output.first_items(size)) is :sent
+        output.remove_range(0, min(size, output.size))
+      }
+
+      for client, edit unseen in wanted {
+        if unseen.is_empty() { continue }
+        seen = receive(client)
+        expect seen.is_empty() or seen == replace(edit unseen, [])
+      }
+    }
+
+    expect wanted.all((_, unseen) => unseen.is_empty())
+    expect command("STATUS").starts_with("worker old active")
+  })
+}
+
 // ## A third worker
 
 // Takes a switch of two idle sessions through its phases, and calls `interrupt` in one of them.
