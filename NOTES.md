@@ -19,6 +19,7 @@
 13. `KILL` ends only the session that was named. Every other keeps its connection, its transaction and its setup.
 14. A request that a pause was holding for a killed session is never sent to any worker.
 15. The relay never kills a session by itself, and killing one never backs a switch out.
+16. The relay never ends my session because my worker is slow.
 
 ## Other rules
 - A switch moves every session or none. It backs out if either worker disconnects, or if the new one refuses any part of a replay.
@@ -42,9 +43,8 @@
 - A client that closes its sending side has left. Its held request is dropped, and one that's running gets no reply, though it may commit and still holds up a switch.
 - If the active worker disconnects, its sessions get `BYE worker-lost`, and a request with no reply may or may not have run. The worker is active again as soon as it dials back in, even with a lower position than it left with.
 - A malformed or oversized frame ends its connection, even a worker's, unless it's a reply whose only fault is the size of its payload.
-- A worker's other replies wait behind an oversized one, for as long as it takes to arrive.
-- A worker that takes over 30 s to read 64 KB is disconnected, unless it sent part of an oversized reply in that time.
-- A second worker with a connected worker's name is refused. A worker is never dropped for being silent, even partway through a frame, so a hung one keeps its name until `DROP`.
+- A worker's other replies wait behind a large or oversized one, for as long as it takes to arrive.
+- A second worker with a connected worker's name is refused. A hung one keeps its name until `DROP`.
 - A dropped worker gets no `BYE` if it had been sent only part of a frame, or has no room for one within 1 s. It may still run the requests that it had been sent.
 - A session may have 4,096 settings of 16 MiB in all, and as many statements. Past that, or when memory is short, a `SET` or a `PREPARE` gets `ERR` with the payload `setup-full`, and its transaction stays open.
 - The relay takes about one client for each 6 MB of its memory limit (`STET_MEMORY`, or else the machine's), and tells the rest `BYE full`. All the setups share 70% of that limit, less 8 MB and 2.25 MB for each session. There's no quota, so one user's can fill it. Then a new client is told `BYE full` too.

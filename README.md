@@ -64,6 +64,8 @@ A reply is `OK outcome payload` or `ERR outcome payload`. The outcome is `open` 
 ### Workers
 A worker dials in and gets `WELCOME name`. Its one connection carries all of its sessions.
 
+The relay can't tell a slow worker from a hung one. So it never disconnects a worker for reading slowly, for not reading, or for being silent, even partway through a frame. Its clients wait, and pauses, plans and SIGTERM keep their time limits. **If a worker has hung, use `DROP`.**
+
 | The relay sends | The worker |
 |-|-|
 | `REQUEST session number request` | Runs a client's request, or `OPEN user` for a new session, and sends `REPLY session number reply` |

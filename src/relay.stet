@@ -31,7 +31,6 @@ pub data Worker {
   link_number: LinkNumber,
   position: Position? = none,
   outbox: Queue<Order> = Queue(),
-  skipped_at: MonotonicTime? = none,  // when it last sent part of a reply that's too long
 }
 
 pub type Sessions = Table<SessionId, Session>
@@ -438,16 +437,6 @@ pub fn Relay.remove_worker(edit self, edit tx: Tx, link: Link) {
     is_expected = @is_shutting_down and @sessions.at(id).stage is not :sent(_)
     @end(edit tx, id, if is_expected { :shutting_down } else { :worker_lost })
   }
-}
-
-pub fn Relay.record_skip(edit self, link: Link, now: MonotonicTime) {
-  claim (old self).is_connected(link) or identical(self, old self)
-
-  if @is_connected(link) { @workers.at_to_edit(link.name).skipped_at = now }
-}
-
-pub fn Relay.skipped_at(self, link: Link) -> MonotonicTime? {
-  if @is_connected(link) { @workers.at(link.name).skipped_at } else { none }
 }
 
 // A report about a session that has gone, or one that isn't this worker's, is ignored.

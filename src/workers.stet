@@ -10,7 +10,6 @@ import ./relay { Link, Shared, orders_for, shutdown_began, worker_removed }
 import ./sign_in
 
 const write_size = 64 << 10  // Small orders are joined into writes of about this size.
-const write_timeout = 30s    // How long a worker may take to read that much.
 const drop_timeout = 1s      // How long a dropped worker has to make room for its BYE.
 
 pub const options: listener.Options = listener.Options {
@@ -65,19 +64,19 @@ fn read_reports(edit connection: listener.Connection, link: Link) -> Text {
   loop {
     woken = connection.wait_for_input_or(shutdown_began, forever, () => is_done_with(link.name))
     if woken is not :input { return "shutting-down" }
-    report = read_report(edit connection, link) else return "bad-frame"
+    report = read_report(edit connection) else return "bad-frame"
     shared_state.change(Shared, (relay, tx) => relay.handle_report(edit tx, link, report))
   }
 }
 
-fn read_report(edit connection: listener.Connection, link: Link) -> Report? {
+fn read_report(edit connection: listener.Connection) -> Report? {
   size = frames.read_size(edit connection)
-  if size > protocol.max_report_size { return skip_long_reply(edit connection, link, size) }
+  if size > protocol.max_report_size { return skip_long_reply(edit connection, size) }
   protocol.parse_report(frames.read_body(edit connection, size))
 }
 
 // Reads a frame that's too large to keep. It has to be a reply, with a payload that's too long.
-fn skip_long_reply(edit connection: listener.Connection, link: Link, size: Size) -> Report {
+fn skip_long_reply(edit connection: listener.Connection, size: Size) -> Report {
   verb = connection.read_exact("REPLY ".size)
   if verb != "REPLY " { fail listener.EndReason.too_long }
 
@@ -94,7 +93,6 @@ fn skip_long_reply(edit connection: listener.Connection, link: Link, size: Size)
   report = protocol.parse_reply(words, unread) else fail listener.EndReason.too_long
   while unread > 0 {
     unread -= connection.read_some(min(unread, frames.piece_size)).size
-    shared_state.change(Shared, (relay, _) => relay.record_skip(link, Clock.monotonic()))
   }
 
   report
@@ -111,37 +109,24 @@ fn write_orders(socket: net.ConnId, link: Link) {
     for index, order in take orders {
       bytes.extend(frames.frame(order.body()))
       if bytes.size < write_size and index + 1 < count { continue }
-      if not write(socket, link, bytes) { return }
+      if not write(socket, bytes) { return }
       bytes.clear()
     }
   }
 }
 
-// Returns whether all the bytes were sent. A worker that doesn't read while it writes is given as
-// long as an oversized reply takes, or that reply would cost everyone their session.
-fn write(socket: net.ConnId, link: Link, bytes: [u8]) -> Bool {
-  var sent = 0
-  while sent < bytes.size {
-    // For speed, whatever fits in the socket goes in one call, with no timer.
-    if Net.write_some(socket, bytes[sent..]) is :sent(at_once) { sent += at_once }
-    if sent == bytes.size { break }
+// Returns whether all the bytes were sent. There's no time limit, since a slow worker can't be told
+// from a hung one. Meanwhile each session waits for its reply, so requests don't pile up.
+fn write(socket: net.ConnId, bytes: [u8]) -> Bool {
+  // For speed, whatever fits in the socket goes in a call that never waits.
+  at_once = if Net.write_some(socket, bytes) is :sent(count) { count } else { 0 }
+  if at_once == bytes.size { return true }
+  (end, later) = net.write_counted(socket, bytes[at_once..], forever)
+  if end is :sent { return true }
 
-    piece = bytes[sent..].first_items(write_size)
-    (end, count) = tasks.limit_waits(write_timeout, () => net.write_counted(socket, piece, forever))
-    sent += count
-    if end is :sent or (end is :timed_out and is_sending_long_reply(link)) { continue }
-
-    // A BYE would be taken for the rest of the frame.
-    if sent > 0 { Net.shutdown(socket) }
-    return false
-  }
-
-  true
-}
-
-fn is_sending_long_reply(link: Link) -> Bool {
-  skipped_at = shared_state.read(Shared, relay => relay.skipped_at(link))
-  skipped_at is some(time) and Clock.monotonic() - time < write_timeout
+  // A BYE would be taken for the rest of the frame.
+  if at_once + later > 0 { Net.shutdown(socket) }
+  false
 }
 
 fn wait_for_drop(link: Link) {
