@@ -44,6 +44,7 @@
 - If the active worker disconnects, its sessions get `BYE worker-lost`, and a request with no reply may or may not have run. The worker is active again as soon as it dials back in, even with a lower position than it left with.
 - A malformed or oversized frame ends its connection, even a worker's, unless it's a reply whose only fault is the size of its payload.
 - A worker's other replies wait behind a large or oversized one, for as long as it takes to arrive.
+- A worker that's far behind in reading may miss a `REACH`, if another comes straight after it.
 - A second worker with a connected worker's name is refused. A hung one keeps its name until `DROP`.
 - A dropped worker gets no `BYE` if it had been sent only part of a frame, or has no room for one within 1 s. It may still run the requests that it had been sent.
 - A session may have 4,096 settings of 16 MiB in all, and as many statements. Past that, or when memory is short, a `SET` or a `PREPARE` gets `ERR` with the payload `setup-full`, and its transaction stays open.

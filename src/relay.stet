@@ -224,8 +224,22 @@ fn Relay.order(edit self, edit tx: Tx, worker: Str, take order: Order) {
   }
 
   if order is :mark(number) { @highest_mark = proof_only(number) }
-  @workers.at_to_edit(worker).outbox.push_back(order)
+  enqueue(edit @workers.at_to_edit(worker).outbox, order)
   tx.wake_all(orders_for(worker))
+}
+
+// New goals can keep coming for a worker that isn't reading, and only the latest matters. Every
+// other order takes an answer, a session or a command, so those don't pile up as time passes.
+fn enqueue(edit outbox: Queue<Order>, take order: Order) {
+  if order is :reach(_) and outbox.size() >= max_orders_per_batch {
+    edit last = outbox.get_to_edit(outbox.size() - 1) else panic("the outbox isn't empty")
+    if last is :reach(_) {
+      last = order
+      return
+    }
+  }
+
+  outbox.push_back(order)
 }
 
 fn Relay.send_call(edit self, edit tx: Tx, id: SessionId, call: Call) {

@@ -786,3 +786,29 @@ test "orders come out once each and in order, however many batches that takes" {
 
   expect orders == List.filled_by(count, index => Order.request(u64(index + 1), 1, :open("app")))
 }
+
+test "goals don't pile up for a worker that isn't reading, and it's told the latest" {
+  is_plan = each(false, true)
+  world = World.new(0)
+  (a, b) = (world.links[0], world.links[1])
+  var relay = copy world.relay, tx = Tx.for_test()
+  if is_plan {
+    relay.begin_plan(edit tx, "b", Limits { max_pause: 2ms, slack: 1h })
+  } else {
+    relay.handle_report(edit tx, a, :marked(relay.begin_switch(edit tx, "b"), 0))
+  }
+
+  // Either each of the plan's trials is too slow, or the switch's goal keeps rising.
+  for step in 1..=1000 {
+    position = u64(step)
+    relay.handle_report(
+      edit tx,
+      a,
+      if is_plan { :marked(position, position) } else { :position(position) },
+    )
+    _ = tasks.sleep(2ms)
+    if is_plan { relay.handle_report(edit tx, b, :position(position)) }
+  }
+
+  expect relay.take_orders(b).last() == :reach(1000) and not relay.has_orders(b)
+}
