@@ -1844,6 +1844,100 @@ test "a killed client that's slow to read gets whole replies, and none from afte
   })
 }
 
+// ## Sessions that park late
+
+fn wait_until(time: MonotonicTime) { wait(time - Clock.monotonic()) }
+
+// Checks how late a session is said to have parked, give or take a scene's delays.
+fn expect_late(text: Str, id: Int, user: Str, after: Duration) {
+  expect (number_after("session {id} {user} parked-late after-ms", text) - after.ms()).abs() <= 30
+}
+
+// Has a client commit at this time. Returns what "old" is sent next.
+fn commit_at(time: MonotonicTime, client: Str) -> List<Text> {
+  expect send(client, "COMMIT").is_empty()
+  [request] = receive("old") else panic("old should have one request")
+  wait_until(time)
+  reply_to("old", request, "OK committed")
+}
+
+test "a session that used up a pause is named before those that were being replayed" {
+  replaying = "session 2 bob replaying SET zone\nERR backed-out"
+  (after, last_word, expected) = each(
+    (4500ms, "", "session 1 ann parked-late after-ms N\n{replaying} timed-out while restoring"),
+    (1000ms, "", "{replaying} timed-out while restoring"),
+    (4500ms, "CANCEL", "{replaying} canceled while restoring"),
+    (4500ms, "REPLY 2 4 OK committed", "OK switched to new sessions 2 replayed 1"),
+  )
+  with_two_admins(() => {
+    ask("ann", "BEGIN", "OK open")
+    ask("bob", "SET zone UTC", "OK committed")
+    began = begin_plan("SWITCH new 5000")
+    expect commit_at(began + after, "ann") == ["MARK 1"] and send("old", "MARKED 1 40").is_empty()
+    expect send("new", "POSITION 40").size == 3
+    opened = frames.frame("REPLY 1 4 OK committed") + frames.frame("REPLY 2 3 OK committed")
+    expect exchange("new", opened) == ["REQUEST 2 4 SET zone UTC"]
+    if last_word == "CANCEL" { expect command(last_word, "second") == "OK\n" }
+    if last_word.starts_with("REPLY") { expect send("new", last_word) == ["ACTIVE"] }
+    wait(5s)
+    text = plan_answer()
+    expect without_times(text) == "{expected} paused-ms N\n"
+    if expected.contains("parked-late") { expect_late(text, 1, "ann", after) }
+  })
+}
+
+test "late sessions are named in order, even one that has ended, and only if parking finished" {
+  is_killed = each(true, false)
+  with_two_admins(() => {
+    expect send("third", "HELLO {token("ann")}").is_empty()
+    _ = answer("old", "OK committed")
+    expect receive("third") == ["WELCOME 3"]
+    for client in ["ann", "bob", "third"] { ask(client, "BEGIN", "OK open") }
+    began = begin_plan("SWITCH new 2000")
+    expect commit_at(began + 200ms, "third").is_empty()
+    expect commit_at(began + 1300ms, "bob").is_empty()
+    wait_until(began + 1600ms)
+    if is_killed { kill(1, "ann") }
+    text = plan_answer_at(began, 2s)
+    if is_killed {
+      unmarked = "worker old has not marked\nERR backed-out timed-out while marking paused-ms N\n"
+      expect without_times(text)
+        == "session 1 ann parked-late after-ms N\nsession 2 bob parked-late after-ms N\n{unmarked}"
+      expect_late(text, 1, "ann", 1600ms)
+      expect_late(text, 2, "bob", 1300ms)
+      expect without_times(plan_answer_at(begin_plan("SWITCH new 2000"), 2s)) == unmarked
+    } else {
+      expect without_times(text)
+        == "session 1 ann in-transaction\nERR backed-out timed-out while parking paused-ms N\n"
+    }
+  })
+}
+
+test "a plan names the session that parked late in a pause that timed out" {
+  with_sessions(() => {
+    close("bob")
+    expect receive("old") == ["CLOSE 2"]
+    ask("ann", "BEGIN", "OK open")
+    _ = begin_plan("SWITCH new 2000 WITHIN 30000")
+    expect send("old", "MARKED 1 30") == ["MARK 1"]
+    paused = Clock.monotonic()
+    expect send("new", "POSITION 30") == ["REACH 30"]
+    expect commit_at(paused + 1500ms, "ann") == ["MARK 2"] and send("old", "MARKED 2 40").is_empty()
+    expect receive("new") == ["REACH 40"]
+
+    wait_until(paused + 4100ms)
+    _ = play_workers(2s, reply: "OK committed")
+    text = plan_answer()
+    expect without_times(text).lines() == [
+      "session 1 ann parked-late after-ms N",
+      "worker new reached unknown of 40",
+      "pause 1 timed-out while catching-up paused-ms N",
+      "OK switched to new sessions 1 replayed 0 paused-ms N",
+    ]
+    expect_late(text, 1, "ann", 1500ms)
+  })
+}
+
 // ## Keeping secrets
 
 // Has a switch back out over a request of Ann's, and returns all that the others learn from it:
