@@ -1938,6 +1938,88 @@ test "a plan names the session that parked late in a pause that timed out" {
   })
 }
 
+// How a session stops being busy: the request that made it so, and whether it lives on.
+table Finish         | request: Str | survives: Bool {
+  commits            | "BEGIN"      | true
+  commits_and_leaves | "BEGIN"      | false
+  leaves             | "BEGIN"      | false
+  is_killed          | "BEGIN"      | false
+  is_ended           | "BEGIN"      | false
+  is_answered        | "QUERY x"    | true
+  has_long_reply     | "QUERY x"    | false
+  left_earlier       | "QUERY x"    | false
+  was_killed_earlier | "QUERY x"    | false
+}
+
+// Session `id` stops being busy at this time. Its connection is named by its number.
+fn finish_at(time: MonotonicTime, id: Int, finish: Finish, outcome: Str) {
+  if finish is :commits | :commits_and_leaves { _ = send("{id}", "COMMIT") }
+  if finish is :left_earlier { close("{id}") }
+  if finish is :was_killed_earlier { kill(id, "{id}") }
+  wait_until(time)
+  match finish {
+    :commits | :commits_and_leaves => _ = send("old", "REPLY {id} 3 OK committed")
+    :leaves => close("{id}")
+    :is_killed => kill(id, "{id}")
+    :is_ended => _ = send("old", "ENDED {id}")
+    :is_answered => _ = send("old", "REPLY {id} 2 OK committed")
+    :has_long_reply => _ = send("old", "REPLY {id} 2 OK open {"x".repeat((1 << 20) + 1)}")
+    :left_earlier | :was_killed_earlier => _ = send("old", "REPLY {id} 2 OK {outcome}")
+  }
+
+  if finish is :commits_and_leaves { close("{id}") }
+}
+
+// Sessions 3 to 6 are busy as a pause of 20 s begins, and finish in any way and any order. The
+// pause gets stuck in any phase, where it runs out of time or is interrupted.
+test "a pause that backs out names just the sessions that held it up" (seed: u64, is_plan: Bool) {
+  var rng = random.new(seed)
+  phase = Phase.all[rng.below(4)]
+  cause = ["timed-out", "timed-out", "canceled", "shutting-down"][rng.below(4)]
+  var times = [1s, 3s, 9600ms, 10_400ms, 14s, 17s]
+  rng.shuffle(edit times)
+  busy = List.filled_by(4, at => (times[at], at + 3, Finish.all[rng.below(Finish.all.size)]))
+  with_two_admins(() => {
+    if phase is :parking { ask("bob", "BEGIN", "OK open") }
+    for (_, id, finish) in busy {
+      expect send("{id}", "HELLO {token("ann")}").is_empty()
+      _ = answer("old", "OK committed")
+      expect send("{id}", finish.request) == ["WELCOME {id}"]
+      if finish.request == "BEGIN" { _ = answer("old", "OK open") } else { _ = receive("old") }
+      _ = receive("{id}")
+    }
+
+    var began = begin_plan("SWITCH new 20000{if is_plan { " WITHIN 30000" } else { "" }}")
+    if is_plan { began = pass_trial(1) }
+    for (after, id, finish) in busy.sorted_by(row => row.0) {
+      finish_at(began + after, id, finish, ["open", "committed"][rng.below(2)])
+    }
+
+    if phase is :catching_up | :restoring {
+      _ = send("old", "MARKED {if is_plan { 2 } else { 1 }} 40")
+    }
+
+    if phase is :restoring { _ = send("new", "POSITION 40") }
+    if cause == "canceled" { interrupt_plan(:cancel) }
+    if cause == "shutting-down" { send_sigterm() } else { wait_until(began + 21s) }
+
+    late = busy.filter(row => row.0 > 10s and cause == "timed-out" and phase is not :parking)
+    survivors = busy.filter(row => row.2.survives).map(row => "{row.1} ann")
+    stuck: List<Text> = match phase {
+      :parking => ["session 2 bob in-transaction"]
+      :marking => ["worker old has not marked"]
+      :catching_up => ["worker new reached unknown of 40"]
+      :restoring => (["1 ann", "2 bob"] + survivors).map(who => "session {who} replaying OPEN")
+    }
+
+    opening = if is_plan and cause == "timed-out" { "pause 1" } else { "ERR backed-out" }
+    text = verdict()
+    details = late.map(row => "session {row.1} ann parked-late after-ms N") + stuck
+    expect without_times(text) == "{details.join("\n")}\n{opening} {cause} while {phase.word}"
+    for (after, id, _) in late { expect_late(text, id, "ann", after) }
+  })
+}
+
 // ## Keeping secrets
 
 // Has a switch back out over a request of Ann's, and returns all that the others learn from it:
