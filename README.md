@@ -109,6 +109,12 @@ A switch that backs out answers like this:
     session 12 reports running
     ERR backed-out timed-out while parking paused-ms 5001
 
+If a pause times out after parking has finished, the answer begins with each session that was still busy halfway through the limit, in order of number, even if it has since ended. `after-ms` runs from the start of the pause until that session stopped being busy. The usual lines follow, so a session may appear twice. The same goes for each of a plan's pauses.
+
+    session 12 reports parked-late after-ms 4950
+    session 7 shop replaying SET zone
+    ERR backed-out timed-out while restoring paused-ms 5001
+
 ### Plans
 Outside a pause, a plan holds nobody up. Until it ends, any other `SWITCH` gets `ERR switch-in-progress`, and `STATUS` has the line `plan to worker pauses N trial-ms N`. Those are the pauses begun, and how long the last finished trial took, or `unknown`.
 

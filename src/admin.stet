@@ -122,8 +122,9 @@ fn run_switch(to: Str, max_pause: Duration) -> Text {
   _switching = Switching { number }
   Log.line("switch {number} to {to} began")
   (summary, pause) = finish_switch(number, began, max_pause)
-  Log.line("switch {number} ended: {answers.verdict(summary, pause)}")
-  answers.summary(summary, pause)
+  verdict = answers.verdict(summary, pause)
+  Log.line("switch {number} ended: {verdict}")
+  "{answers.details(summary, began, max_pause)}{verdict}\n"
 }
 
 // Waits for a switch, up to its time limit. Returns how it ended, and how long its pause was.
@@ -158,14 +159,16 @@ fn run_plan(to: Str, limits: Limits) -> Text {
     count += 1
     Log.line("plan to {to}: pause {count} began")
     (summary, pause) = finish_switch(number, began, limits.max_pause)
+    text.add(answers.details(summary, began, limits.max_pause))
     if summary.conclusion is not :backed_out(:timed_out, _) {
-      Log.line("plan to {to} ended: {answers.verdict(summary, pause)}")
-      return text + answers.summary(summary, pause)
+      verdict = answers.verdict(summary, pause)
+      Log.line("plan to {to} ended: {verdict}")
+      return "{text}{verdict}\n"
     }
 
     line = answers.timed_out_line(count, summary, pause)
     Log.line("plan to {to}: {line}")
-    text.add("{answers.details(summary)}{line}\n")
+    text.add("{line}\n")
   }
 
   ended = shared_state.read(Shared, relay => copy relay.gave_up) else panic("the plan gave up")

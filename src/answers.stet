@@ -1,7 +1,7 @@
 // What an administrator is told.
 import ./plan { Plan }
 import ./protocol { Name, Payload, Position, Request }
-import ./relay { Culprit, GaveUp, Relay, Summary }
+import ./relay { Culprit, GaveUp, Parked, Relay, Summary }
 
 pub fn status(relay: Relay, now: MonotonicTime) -> Text {
   var text = ""
@@ -20,19 +20,32 @@ pub fn status(relay: Relay, now: MonotonicTime) -> Text {
   text + culprit_lines(relay.culprits(), ages_at: now) + "OK sessions {count}\n"
 }
 
-pub fn summary(ended: Summary, pause: Duration) -> Text {
-  "{details(ended)}{verdict(ended, pause)}\n"
-}
-
-// The lines of a summary that come before its verdict.
-pub fn details(ended: Summary) -> Text {
+// The lines of a summary that come before its verdict, for a pause with this start and limit.
+pub fn details(ended: Summary, began: MonotonicTime, max_pause: Duration) -> Text {
   switch = ended.switch
-  match ended.conclusion {
+  parked_late_lines(ended, began, max_pause) + match ended.conclusion {
     :backed_out(:timed_out | :canceled | :shutting_down, []) =>
       late_worker_line(switch.from, switch.to, switch.goal, switch.reached)
     :backed_out(_, culprits) => culprit_lines(culprits)
     :switched(_, _) => ""
   }
+}
+
+// If the time ran out after parking, the sessions that took over half of it are to blame too.
+fn parked_late_lines(ended: Summary, began: MonotonicTime, max_pause: Duration) -> Text {
+  if ended.conclusion is not :backed_out(:timed_out, _) or ended.switch.phase is :parking {
+    return ""
+  }
+
+  var text = ""
+  for Parked { id, user, at } in ended.parked {
+    after = at - began
+    if after > max_pause / 2 {
+      text.add("session {id} {user} parked-late after-ms {after.ms()}\n")
+    }
+  }
+
+  text
 }
 
 // The last line of a summary.

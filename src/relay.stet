@@ -57,6 +57,7 @@ pub type Relay {
   pub readonly plan: Plan? = none,
   pub readonly gave_up: GaveUp? = none,
   awaited: Table<SessionId, ()> = Table(),  // the sessions that the switch or plan is waiting for
+  parked: Table<SessionId, Parked> = Table(),  // those that this pause has finished parking
   mailboxes: Table<SessionId, Mail> = Table(),
   last_session: SessionId = 0,
   last_link: LinkNumber = 0,
@@ -203,6 +204,7 @@ fn Relay.visit_tables(edit self, edit visitor: Visitor) {
   @workers.visit_with_rows(edit visitor, Worker.visit_tables)
   @sessions.visit(edit visitor)
   @awaited.visit(edit visitor)
+  @parked.visit(edit visitor)
   @mailboxes.visit(edit visitor)
 }
 
@@ -362,8 +364,8 @@ fn Relay.close(edit self, edit tx: Tx, id: SessionId) {
 
 fn Relay.remove_session(edit self, edit tx: Tx, id: SessionId) {
   replaying_on = copy @sessions.at(id).restore?.worker
+  @stop_awaiting(id)
   @sessions.remove(id)
-  @awaited.remove(id)
   if replaying_on is some(worker) { @order(edit tx, worker, :close(id)) }
 }
 
@@ -381,7 +383,7 @@ fn Relay.pass_reply(edit self, edit tx: Tx, id: SessionId, reply: Reply) {
 
   if @sessions.at(id).is_killed { return @remove_session(edit tx, id) }
   @sessions.at_to_edit(id).record_reply(reply)
-  if not @sessions.at(id).is_busy() { @awaited.remove(id) }
+  if not @sessions.at(id).is_busy() { @stop_awaiting(id) }
   if @mailboxes.has(id) { @mail_reply(edit tx, id, reply) } else { @close(edit tx, id) }
 }
 

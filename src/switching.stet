@@ -11,8 +11,11 @@ pub data Culprit { id: SessionId, user: Text, holdup: Holdup, busy_since: Monoto
 
 pub type Conclusion = switched(sessions: Size, replayed: Size) | backed_out(Cause, List<Culprit>)
 
-// How a switch ended. `switch` is as it stood then.
-pub data Summary { switch: Switch, conclusion: Conclusion }
+// When a session stopped being busy in a pause. It may have ended then, or since.
+pub data Parked { id: SessionId, user: Text, at: MonotonicTime }
+
+// How a switch ended. `switch` is as it stood then. If it backed out, `parked` is in order of id.
+pub data Summary { switch: Switch, conclusion: Conclusion, parked: List<Parked> = [] }
 
 fn Relay.check_switch(self, to: Str) {
   if @is_shutting_down { fail Refusal.shutting_down }
@@ -61,6 +64,14 @@ fn add_all(edit awaited: Table<SessionId, ()>, ids: [SessionId]) {
   claim every id: SessionId { awaited.has(id) == ((old awaited).has(id) or ids.has(id)) }
 
   for id in ids { awaited.put(id, ()) }
+}
+
+fn Relay.stop_awaiting(edit self, id: SessionId) {
+  if @awaited.has(id) and @route.switch?.phase == :parking {
+    @parked.put(id, Parked { id, user: @sessions.at(id).user, at: Clock.monotonic() })
+  }
+
+  @awaited.remove(id)
 }
 
 pub fn Relay.cancel_switch(edit self, edit tx: Tx) {
@@ -213,7 +224,7 @@ fn Relay.continue_restore(edit self, edit tx: Tx, id: SessionId, reply: Reply) {
 
   match @sessions.at_to_edit(id).continue_restore(reply) {
     :next(call) => @send_call(edit tx, id, call)
-    :finished => @awaited.remove(id)
+    :finished => @stop_awaiting(id)
     :refused(request) => @back_out_for(edit tx, id, :refused(request))
   }
 }
@@ -298,7 +309,8 @@ fn Relay.back_out(edit self, edit tx: Tx, cause: Cause, take culprits: List<Culp
   @awaited = Table()
   for id in abandoned { @order(edit tx, switch.to, :close(id)) }
 
-  @resume(edit tx, Summary { switch, conclusion: :backed_out(cause, culprits) })
+  parked = @parked.keys().sorted().map(id => copy @parked.at(id))
+  @resume(edit tx, Summary { switch, conclusion: :backed_out(cause, culprits), parked })
 }
 
 // Returns the sessions that were being replayed.
@@ -348,6 +360,7 @@ fn Relay.resume(edit self, edit tx: Tx, take summary: Summary) {
     @dispatch(edit tx, id)
   }
 
+  @parked = Table()
   @summary = summary
   tx.wake_all(switch_ended)
 }
