@@ -2139,6 +2139,22 @@ test "a shutdown in a pause backs the switch out, and drops the requests that it
   })
 }
 
+test "a shutdown in a replay names the session, even though its held request ends it" {
+  with_sessions(() => {
+    close("bob")
+    expect receive("old") == ["CLOSE 2"]
+    ask("ann", "SET a 1", "OK committed")
+    expect command("SWITCH new") == "" and catch_up() == ["REQUEST 1 3 OPEN ann"]
+    expect send("new", "REPLY 1 3 OK committed") == ["REQUEST 1 4 SET a 1"]
+    expect send("ann", "QUERY held").is_empty()
+    send_sigterm()
+    expect verdict()
+      == "session 1 ann replaying SET a\nERR backed-out shutting-down while restoring"
+    expect receive("old") == ["BYE shutting-down", "(closed)"]
+    expect receive("new") == ["CLOSE 1", "BYE shutting-down", "(closed)"]
+  })
+}
+
 // Ann, Bob, both workers and the administrator, who act in a random order.
 data Peers {
   rng: random.Rng,
