@@ -1974,8 +1974,7 @@ fn finish_at(time: MonotonicTime, id: Int, finish: Finish, outcome: Str) {
 // pause gets stuck in any phase, where it runs out of time or is interrupted.
 test "a pause that backs out names just the sessions that held it up" (seed: u64, is_plan: Bool) {
   var rng = random.new(seed)
-  phase = Phase.all[rng.below(4)]
-  cause = ["timed-out", "timed-out", "canceled", "shutting-down"][rng.below(4)]
+  (phase, cause) = (each(Phase.all), each("timed-out", "canceled", "shutting-down"))
   var times = [1s, 3s, 9600ms, 10_400ms, 14s, 17s]
   rng.shuffle(edit times)
   busy = List.filled_by(4, at => (times[at], at + 3, Finish.all[rng.below(Finish.all.size)]))
@@ -2000,6 +1999,10 @@ test "a pause that backs out names just the sessions that held it up" (seed: u64
     }
 
     if phase is :restoring { _ = send("new", "POSITION 40") }
+    for client in ["ann"] + busy.filter(row => row.2.survives).map(row => "{row.1}") {
+      if rng.below(2) == 0 { _ = send(client, "QUERY held") }
+    }
+
     if cause == "canceled" { interrupt_plan(:cancel) }
     if cause == "shutting-down" { send_sigterm() } else { wait_until(began + 21s) }
 

@@ -689,6 +689,7 @@ pub fn Relay.kill(edit self, edit tx: Tx, id: SessionId) {
 // Lets the requests that are running finish, and sends no others.
 pub fn Relay.shut_down(edit self, edit tx: Tx) {
   claim @is_shutting_down
+  claim if old @route.switch is not none { tells_of_all(@summary, :shutting_down, old @sessions) }
   claim every id: SessionId {
     keeps(old @sessions, @sessions, id) or (old @sessions).get(id)?.stage is some(:held(_))
   }

@@ -75,6 +75,8 @@ fn Relay.stop_awaiting(edit self, id: SessionId) {
 }
 
 pub fn Relay.cancel_switch(edit self, edit tx: Tx) {
+  claim if old @route.switch is not none { tells_of_all(@summary, :canceled, old @sessions) }
+
   if @is_planning() { return @give_up(edit tx, :canceled) }
   if @route.switch is none { fail Refusal.no_switch }
   @back_out(edit tx, :canceled, @culprits())
@@ -84,16 +86,12 @@ pub fn Relay.cancel_switch(edit self, edit tx: Tx) {
 // nothing, and returns none.
 pub fn Relay.end_switch(edit self, edit tx: Tx, number: SwitchNumber) -> Summary? {
   // **A pause that's called off is over.** The old worker stays active, no request is left held,
-  // and every session that was still busy is named.
+  // and every session that was holding it up is named.
   claim if old @route.switch?.number == number {
     @route.switch is none and @route.active == old @route.active and holds_nothing(@sessions)
   }
 
-  claim if old @route.switch?.number == number {
-    result is some(ended)
-      and ended.conclusion is :backed_out(:timed_out, named)
-      and names_all_busy(named, old @sessions)
-  }
+  claim if old @route.switch?.number == number { tells_of_all(result, :timed_out, old @sessions) }
 
   if @route.switch?.number == number {
     @back_out(edit tx, :timed_out, @culprits())
@@ -107,23 +105,31 @@ spec fn holds_nothing(sessions: Sessions) -> Bool {
   every id: SessionId { sessions.get(id)?.stage is not some(:held(_)) }
 }
 
-spec fn names_all_busy(culprits: [Culprit], sessions: Sessions) -> Bool {
+// Whether each session that's busy, or is waiting for a step of its replay, is named.
+spec fn names_all(culprits: [Culprit], sessions: Sessions) -> Bool {
   every id: SessionId {
-    if may_commit(sessions, id) {
+    if may_commit(sessions, id) or sessions.get(id)?.restore?.pending is not none {
       any culprit in culprits { culprit.id == id }
     }
   }
 }
 
+// **The administrator is told who held a pause up,** as things stood before it was called off.
+spec fn tells_of_all(summary: Summary?, cause: Cause, sessions: Sessions) -> Bool {
+  summary?.conclusion is some(:backed_out(given, named))
+    and given == cause
+    and names_all(named, sessions)
+}
+
 // The sessions that a switch is waiting for, or would have to wait for if it began now.
 pub fn Relay.culprits(self) -> List<Culprit> {
-  claim names_all_busy(result, @sessions)
+  claim names_all(result, @sessions)
 
   var culprits = List<Culprit>()
   ids = @sessions.keys().sorted()
   for at, id in ids {
     invariant every other: SessionId {
-      if @sessions.get(other) is some(session) and session.is_busy() {
+      if @sessions.get(other) is some(session) and holdup_of(session) is not none {
         ids[at..].has(other) or any culprit in culprits { culprit.id == other }
       }
     }
