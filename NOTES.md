@@ -20,6 +20,7 @@
 14. A request that a pause was holding for a killed session is never sent to any worker.
 15. The relay never kills a session by itself, and killing one never backs a switch out.
 16. The relay never ends my session because my worker is slow.
+17. If a pause runs out of time or meets SIGTERM, I'm told which sessions held it up.
 
 ## Other rules
 - A switch moves every session or none. It backs out if either worker disconnects, or if the new one refuses any part of a replay.

@@ -694,7 +694,8 @@ pub fn Relay.shut_down(edit self, edit tx: Tx) {
     keeps(old @sessions, @sessions, id) or (old @sessions).get(id)?.stage is some(:held(_))
   }
 
-  // This comes first, since backing out would send these sessions' requests.
+  // Backing out would send the held requests, so their sessions end first. They're still named.
+  culprits = @culprits()
   for id in @sessions.keys() {
     invariant every other: SessionId {
       identical(@sessions.get(other), (old @sessions).get(other))
@@ -704,7 +705,7 @@ pub fn Relay.shut_down(edit self, edit tx: Tx) {
     if @sessions.at(id).stage is :held(_) { @end(edit tx, id, :shutting_down) }
   }
 
-  if @route.switch is not none { @back_out(edit tx, :shutting_down, @culprits()) }
+  if @route.switch is not none { @back_out(edit tx, :shutting_down, culprits) }
   if @is_planning() { @give_up(edit tx, :shutting_down) }
   @is_shutting_down = true
   tx.wake_all(shutdown_began)
