@@ -1258,12 +1258,12 @@ fn with_deaf_worker(scene: fn(net.Conn)) {
       expect receive(user) == ["WELCOME {index + 1}"]
     }
 
-    expect read_orders(socket).size == 4
+    expect read_frames(socket).size == 4
     scene(socket)
   })
 }
 
-fn read_orders(socket: net.Conn) -> List<Text> {
+fn read_frames(socket: net.Conn) -> List<Text> {
   var received = List<u8>()
   while tasks.limit_waits(200ms, () => Net.read(socket, edit received, 1 << 20)) is :ok(_) {}
 
@@ -1287,7 +1287,7 @@ fn gather_crowd(socket: net.Conn) -> List<Text> {
     expect receive(id) == ["WELCOME {id}"]
   }
 
-  expect read_orders(socket).size == 13
+  expect read_frames(socket).size == 13
   crowd
 }
 
@@ -1295,13 +1295,13 @@ fn large_query() -> Text { "QUERY {"x".repeat(1_000_000)}" }
 
 // The worker reads the crowd's large queries and answers them, and then Ann commits.
 fn serve_crowd(socket: net.Conn, crowd: [Text], last_orders: [Text] = []) {
-  expect read_orders(socket) == crowd.map(id => "REQUEST {id} 2 {large_query()}") + last_orders
+  expect read_frames(socket) == crowd.map(id => "REQUEST {id} 2 {large_query()}") + last_orders
   for id in crowd {
     write_report(socket, "REPLY {id} 2 OK committed")
     expect receive(id) == ["OK committed"]
   }
 
-  expect send("ann", "COMMIT").is_empty() and read_orders(socket) == ["REQUEST 1 3 COMMIT"]
+  expect send("ann", "COMMIT").is_empty() and read_frames(socket) == ["REQUEST 1 3 COMMIT"]
   write_report(socket, "REPLY 1 3 OK committed")
   expect receive("ann") == ["OK committed"]
 }
@@ -1343,7 +1343,7 @@ test "a reply that takes 40 seconds arrives, or if it's too long ends just its o
   size = each(1 << 20, (1 << 20) + 1)
   with_deaf_worker(socket => {
     crowd = gather_crowd(socket)
-    expect send("bob", "QUERY large").is_empty() and read_orders(socket).size == 1
+    expect send("bob", "QUERY large").is_empty() and read_frames(socket).size == 1
     reply = "OK committed {"x".repeat(size)}"
     frame = frames.frame("REPLY 2 2 {reply}")
     for index, piece in frame.chunks(frame.size.ceil_div(40)).list() {
@@ -1841,6 +1841,55 @@ test "a killed client that's slow to read gets whole replies, and none from afte
     expect command("KILL 1") == "OK\n" and receive("old") == ["CLOSE 1"]
     _ = send("old", ending)
     expect receive("ann") == [rows, rows, "BYE killed", "(closed)"]
+  })
+}
+
+// Opens session 3 on a socket that's only read when the test says so.
+fn connect_slow_client() -> net.Conn {
+  socket = net.connect("127.0.0.1", client_port)
+  expect Net.write(socket, frames.frame("HELLO {token("ann")}")) is :sent
+  expect answer("old", "OK committed") == "REQUEST 3 1 OPEN ann"
+  expect read_frames(socket) == ["WELCOME 3"]
+  socket
+}
+
+// Has "old" answer requests until they stop coming, or it has answered `most`. Returns its replies.
+fn answer_queries(most: Size, payload_size: Size) -> List<Text> {
+  var requests = receive("old"), replies = List<Text>()
+  while replies.size < most and requests.first() is some(request) {
+    reply = "OK committed {replies.size.zero_pad(payload_size)}"
+    requests = reply_to("old", request, reply) + receive("old")
+    replies.push(reply)
+  }
+
+  replies
+}
+
+// Reads this much at a time, with this long between reads, until the connection ends.
+fn read_to_end(socket: net.Conn, size: Size = 1 << 20, gap: Duration = 0s) -> List<Text> {
+  var received = List<u8>()
+  while tasks.limit_waits(1s, () => Net.read(socket, edit received, size)) is :ok(_) {
+    _ = tasks.sleep(gap)
+  }
+
+  take_frames(edit received) + if received.is_empty() { [] } else { ["(part of a frame)"] }
+}
+
+test "a killed client that has sent 40 large requests ahead gets every reply, and then its BYE" {
+  with_sessions(() => {
+    socket = connect_slow_client()
+    requests = List.filled(40, frames.frame("QUERY {"x".repeat(100_000)}")).join([])
+    _ = tasks.all(
+      () => Net.write(socket, requests),
+      () => {
+        replies = answer_queries(40, 50_000)
+        expect replies.size > 1 and command("KILL 3") == "OK\n"
+        wait(500ms)
+        expect read_to_end(socket) == replies + ["BYE killed"]
+      },
+    )
+
+    expect receive("old") == ["CLOSE 3"]
   })
 }
 
