@@ -1893,6 +1893,56 @@ test "a killed client that has sent 40 large requests ahead gets every reply, an
   })
 }
 
+// What a client sends behind its requests.
+type Tail = nothing | part_of_a_frame | bad_frame | oversized_frame | close
+
+// It may read as it sends, or only once all has been sent, and it takes under 60 s over each piece.
+test "whatever a killed client has sent, it gets the replies from before the KILL, and its BYE" (
+  seed: u64,
+) {
+  (tail, sends_first) = (each(Tail.all), each(false, true))
+  var rng = random.new(seed)
+  count = 2 + rng.below(6)
+  query = frames.frame("QUERY {"x".repeat([1, 20_000, 100_000, 300_000][rng.below(4)])}")
+  input = List.filled(count, query).join([]) + match tail {
+    :part_of_a_frame => copy query[..1 + rng.below(query.size - 1)]
+    :bad_frame => frames.frame("nonsense")
+    :oversized_frame => copy u32.max_value().be_bytes()[..]
+    :nothing | :close => []
+  }
+
+  with_sessions(() => {
+    socket = connect_slow_client()
+    gap = [0s, 3s, 20s][rng.below(3)]
+    ((replies, seen_early), _) = tasks.all(
+      () => {
+        answered = answer_queries(rng.below(count), [1, 40_000, 150_000][rng.below(3)])
+        expect command("KILL 3") == "OK\n" and receive("old") == ["CLOSE 3"]
+        wait([0s, 3s, 30s][rng.below(3)])
+        (answered, if sends_first { [] } else { read_to_end(socket, 64 << 10, gap) })
+      },
+      () => net.write_counted(socket, input, forever),
+    )
+
+    if tail is :close { Net.shutdown(socket) }
+    wait(1s)
+    expect seen_early + read_to_end(socket, 64 << 10, gap) == replies + ["BYE killed"]
+    expect receive("old").is_empty()
+  })
+}
+
+test "a killed client that stalls in reading is disconnected after 60 seconds" {
+  (delay, is_served) = each((57s, true), (61s, false))
+  with_sessions(() => {
+    socket = connect_slow_client()
+    expect Net.write(socket, frames.frame("QUERY large")) is :sent
+    replies = answer_queries(1, 500_000)
+    expect command("KILL 3") == "OK\n"
+    wait(delay)
+    expect (read_to_end(socket) == replies + ["BYE killed"]) == is_served
+  })
+}
+
 // ## Sessions that park late
 
 fn wait_until(time: MonotonicTime) { wait(time - Clock.monotonic()) }

@@ -20,8 +20,16 @@ fn answer_all(edit worker: Peer, reply: Str) -> List<Int> {
   counts
 }
 
-// Each client sends 40 large queries, and only reads once its session has been killed for `delay`.
-fn kill_all(port: Int, delay: Duration) {
+// How many queries of what size a client sends ahead, and how long after its session has ended it
+// begins to read. It may send one more query first, and that has to wait behind the others.
+table Manner  | count: Size | size: Size | delay: Duration | sends_more: Bool {
+  reads_soon  | 40          | 100_000    | 500ms           | false
+  sends_first | 40          | 1_000_000  | 0s              | true
+  sends_late  | 6           | 1          | 10s             | true
+}
+
+// Each session is killed, or else ended by its worker.
+fn end_all(port: Int, manner: Manner, is_killed: Bool) {
   relay = start_relay(port, memory: 4 << 30)
   var worker = sign_in(port + 1, "old")
   if administer(port, "START old") != "OK" or worker.receive() != "ACTIVE" { panic("no start") }
@@ -34,32 +42,37 @@ fn kill_all(port: Int, delay: Duration) {
     client
   })
 
-  query = "QUERY {"x".repeat(100_000)}"
+  query = "QUERY {"x".repeat(manner.size)}"
   frame = concat([u32(query.size).be_bytes(), query])
+  requests = List.filled(manner.count, frame).join([])
   reply = "OK committed {"x".repeat(50_000)}"
+  goodbye = if is_killed { "BYE killed" } else { "BYE ended-by-worker" }
   sockets = clients.map(client => client.socket.id())
   tasks.cancel_when(
     () => {
       counts = answer_all(edit worker, reply)
       for id in 1..=client_count {
+        if not is_killed {
+          worker.send("ENDED {id}")
+          continue
+        }
+
         if administer(port, "KILL {id}") != "OK" { panic("session {id} wasn't killed") }
         if worker.receive() != "CLOSE {id}" { panic("the worker was sent more than CLOSE") }
       }
 
-      _ = tasks.sleep(delay)
+      _ = tasks.sleep(manner.delay)
       for index, edit client in clients {
+        if manner.sends_more { _ = Net.write(client.socket, frame) }
         for _ in 0..counts[index] {
           if client.receive() != reply { panic("a reply was lost") }
         }
 
-        if client.receive() != "BYE killed" { panic("a killed client wasn't told") }
+        if client.receive() != goodbye { panic("a client wasn't told {goodbye}") }
       }
     },
     () => {
-      _ = tasks.map(sockets, socket => {
-        for _ in 0..40 { _ = Net.write(socket, frame) }
-      })
-
+      _ = tasks.map(sockets, socket => Net.write(socket, requests))
       _ = tasks.sleep(forever)
     },
   )
@@ -69,5 +82,7 @@ fn kill_all(port: Int, delay: Duration) {
 
 fn main() {
   port = Int(settings.port("PORT") else panic("PORT isn't set"))
-  kill_all(port, 500ms)
+  for manner in Manner.all { end_all(port, manner, is_killed: true) }
+
+  end_all(port, :sends_late, is_killed: false)
 }
