@@ -21,6 +21,7 @@
 15. The relay never kills a session by itself, and killing one never backs a switch out.
 16. The relay never ends my session because my worker is slow.
 17. If a pause runs out of time or meets SIGTERM, I'm told which sessions held it up.
+18. A killed client that reads on gets its replies whole and in order, and then `BYE killed`.
 
 ## Other rules
 - A switch moves every session or none. It backs out if either worker disconnects, or if the new one refuses any part of a replay.
@@ -36,7 +37,8 @@
 - If a killed session has a request running, its client gets `BYE killed` and its worker gets `CLOSE` at once. The reply is thrown away, though the request may have committed.
 - A killed session's running request is only waited for if it can commit. `COMMIT`, `QUERY` and `EXECUTE` can, since the relay doesn't read SQL, and so can `SET`, `RESET`, `PREPARE` and `DEALLOCATE` outside a transaction.
 - While such a request is waited for, its session is busy, and is named in `STATUS` and in answers as it was before. But it isn't counted in `OK sessions`, and another `KILL` gets `ERR no-such-session`.
-- A killed client still gets a reply that reached the relay before the `KILL`. If it's slow to read that, its `BYE` waits behind it, but nothing else does.
+- A killed client gets every reply that had wholly reached the relay before the `KILL`. If it's slow to read those, its `BYE` waits behind them, but nothing else does. Whatever it sent ahead is thrown away, even a bad frame.
+- A client whose session has ended keeps its connection, and its place, until its system has taken its last replies and its `BYE`, it closes, or it stalls for 60 s. After SIGTERM it's only waited for until it has been silent for 2 s.
 - `KILL` takes digits only, with no sign. A number that's too large to be a session's gets `ERR no-such-session`.
 - A client that connects during a pause waits for its `WELCOME`.
 - A replay sends each setting once, in the order in which they were last set. Setting a name again puts it last, even with the same value, unless that's refused or rolled back.

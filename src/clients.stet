@@ -1,11 +1,12 @@
 // A client's connection. It reads a request, waits for the reply, and only then reads the next.
+import net
 import shared_state
 import tasks
 import server/config
 import server/listener
 import ./frames
 import ./protocol { SessionId }
-import ./relay { Ending, Mail, Shared, mail_for }
+import ./relay { Ending, Mail, Shared, kill_for, mail_for }
 import ./route { Refusal }
 import ./sign_in
 
@@ -16,9 +17,12 @@ const room_per_session = 2304 << 10
 // Two workers each read and write the largest frame, and one more is being built or parsed.
 const room_for_workers = 8 << 20
 
+const delivery_check_interval = 50ms
+
 pub const options: listener.Options = listener.Options {
   idle_timeout: sign_in.read_timeout,
   read_timeout: sign_in.read_timeout,
+  write_timeout: 60s,
   shutdown_timeout: 10s,
   files_per_connection: 0,
   memory_per_connection: protocol.max_payload_size,
@@ -38,7 +42,7 @@ pub fn handle_connection(edit connection: listener.Connection, tokens: config.To
     else return connection.send(frames.goodbye("not-signed-in"))
   if not has_memory_to_grow() { fail listener.EndReason.full }
   reason = serve(edit connection, user) catch Refusal(refusal) { refusal.word }
-  connection.send(frames.goodbye(reason))
+  say_goodbye(edit connection, reason)
 }
 
 // Serves a session until the relay ends it, and returns the reason.
@@ -46,6 +50,24 @@ fn serve(edit connection: listener.Connection, user: Str) -> Text {
   id = shared_state.change(Shared, (relay, tx) => relay.add_client(edit tx, user))
     else return "no-worker"
   _client = Client { id }
+
+  // Once the session is killed, nothing that its client sends or has sent is a fault.
+  socket = connection.socket
+  reason = tasks.cancel_when(
+    () => relay_requests(edit connection, id),
+    () => {
+      wait_for_kill(id)
+      keep_discarding(socket)
+    },
+  ) catch failure {
+    if not is_killed(id) { fail failure }
+    Ending.killed.word
+  }
+
+  if is_killed(id) { Ending.killed.word } else { reason }
+}
+
+fn relay_requests(edit connection: listener.Connection, id: SessionId) -> Text {
   opening = wait_for_mail(edit connection, id)
   if opening.reply is some(reply) {
     if not reply.is_ok { return "refused" }
@@ -56,7 +78,7 @@ fn serve(edit connection: listener.Connection, user: Str) -> Text {
   loop {
     connection.mark_idle()
     if connection.wait_for_input_or(mail_for(id), forever, () => has_mail(id)) is :input {
-      body = read_frame(edit connection, id) else return Ending.killed.word
+      body = read_frame(edit connection, id)
       request = protocol.parse_request(body) else return "bad-frame"
       has_memory = has_memory_to_grow()
       shared_state.change(Shared, (relay, tx) => relay.submit(edit tx, id, request, has_memory))
@@ -68,20 +90,19 @@ fn serve(edit connection: listener.Connection, user: Str) -> Text {
   }
 }
 
-// Returns none if the session is killed before all of the frame has arrived.
-fn read_frame(edit connection: listener.Connection, id: SessionId) -> List<u8>? {
+// Fails if the session is killed before all of the frame has arrived.
+fn read_frame(edit connection: listener.Connection, id: SessionId) -> List<u8> {
   // For speed, a frame that's here already is read without a second task.
   if frames.has_arrived(connection) {
     return frames.read(edit connection, protocol.max_payload_size)
   }
 
+  // Otherwise the read would write the last reply, and KILL could cut that in two.
+  connection.flush()
   tasks.cancel_when(
     () => frames.read(edit connection, protocol.max_payload_size),
-    () => { _ = mail_for(id).wait_until(forever, () => is_killed(id)) },
-  ) catch reason {
-    if not is_killed(id) { fail reason }
-    return none
-  }
+    () => wait_for_kill(id),
+  )
 }
 
 // This leaves just one copy of the reply, since a client may be slow to read it.
@@ -100,11 +121,57 @@ fn is_killed(id: SessionId) -> Bool {
   shared_state.read(Shared, relay => relay.ending_for(id) == :killed)
 }
 
+fn wait_for_kill(id: SessionId) { _ = kill_for(id).wait_until(forever, () => is_killed(id)) }
+
 fn wait_for_mail(edit connection: listener.Connection, id: SessionId) -> Mail {
   connection.flush()
-  if connection.wait_for(mail_for(id), forever, () => has_mail(id)) is not :condition_met {
-    fail listener.EndReason.closed
-  }
-
+  woken = connection.wait_for(mail_for(id), forever, () => has_mail(id))
+  if woken is not :condition_met and not is_killed(id) { fail listener.EndReason.closed }
   shared_state.change(Shared, (relay, _) => relay.take_mail(id))
+}
+
+// ## Hanging up
+
+fn say_goodbye(edit connection: listener.Connection, reason: Str) {
+  socket = connection.socket
+  tasks.cancel_when(
+    () => {
+      connection.send(frames.goodbye(reason))
+      connection.flush()
+    },
+    () => keep_discarding(socket),
+  )
+
+  Net.shutdown(socket)
+  wait_for_delivery(socket)
+}
+
+// Input that comes after a close resets the connection, and loses the output that's still on its
+// way. So this waits until there's none, or the client has closed its side or stalled in reading.
+// After SIGTERM the listener does the waiting, since it would reset a connection that stayed here.
+fn wait_for_delivery(socket: net.ConnId) {
+  var undelivered = Net.unacked_bytes(socket), progressed_at = Clock.monotonic()
+  while undelivered > 0 and Clock.monotonic() - progressed_at < options.write_timeout {
+    end = tasks.limit_waits(delivery_check_interval, () => discard_input(socket))
+    if end is :closed | :malformed or listener.is_stopping() { return }
+    before = replace(edit undelivered, Net.unacked_bytes(socket))
+    if undelivered < before { progressed_at = Clock.monotonic() }
+  }
+}
+
+// Runs beside the last writes until it's canceled, since a client may only read once it has sent
+// all of its requests.
+fn keep_discarding(socket: net.ConnId) {
+  _ = discard_input(socket)
+  _ = tasks.sleep(forever)
+}
+
+// Returns why it stopped.
+fn discard_input(socket: net.ConnId) -> Net.read {
+  var input = List<u8>()
+  loop {
+    end = Net.read(socket, edit input, frames.piece_size)
+    if end is not :ok(_) { return end }
+    input.clear()
+  }
 }

@@ -15,6 +15,7 @@ import ./session { Call, Session }
 const max_orders_per_batch = 256
 const order_added = tasks.Notify.new()
 const mail_added = tasks.Notify.new()
+const session_killed = tasks.Notify.new()
 pub const plan_changed = tasks.Notify.new()
 pub const shutdown_began = tasks.Notify.new()
 pub const switch_ended = tasks.Notify.new()
@@ -216,6 +217,8 @@ pub fn orders_for(worker: Str) -> tasks.Notify { order_added.derive_from_text(wo
 
 pub fn mail_for(id: SessionId) -> tasks.Notify { mail_added.derive(Int(id)) }
 
+pub fn kill_for(id: SessionId) -> tasks.Notify { session_killed.derive(Int(id)) }
+
 // This has to stay the only function that adds to an outbox.
 fn Relay.order(edit self, edit tx: Tx, worker: Str, take order: Order) {
   proved require @may_send(worker, order)
@@ -283,8 +286,10 @@ pub fn Relay.has_mail(self, id: SessionId) -> Bool { @mailboxes.at(id) != Mail {
 
 pub fn Relay.ending_for(self, id: SessionId) -> Ending? { @mailboxes.at(id).ending }
 
+// A reply is given out once, but an ending stays.
 pub fn Relay.take_mail(edit self, id: SessionId) -> Mail {
-  replace(edit @mailboxes.at_to_edit(id), Mail {})
+  edit mail = @mailboxes.at_to_edit(id)
+  Mail { reply: mail.reply.take(), ending: mail.ending }
 }
 
 // ## Clients
@@ -676,6 +681,7 @@ pub fn Relay.kill(edit self, edit tx: Tx, id: SessionId) {
   // its reply shows that a mark would cover it, and the session stays busy until then.
   if session.can_commit() { @sessions.at_to_edit(id).kill() } else { @remove_session(edit tx, id) }
   @mail_ending(edit tx, id, :killed)
+  tx.wake_all(kill_for(id))
 
   // A worker that has been sent OPEN may have accepted it.
   if session.is_open or session.stage is :sent(_) { @order(edit tx, session.worker, :close(id)) }

@@ -22,10 +22,30 @@ fn answer_all(edit worker: Peer, reply: Str) -> List<Int> {
 
 // How many queries of what size a client sends ahead, and how long after its session has ended it
 // begins to read. It may send one more query first, and that has to wait behind the others.
-table Manner  | count: Size | size: Size | delay: Duration | sends_more: Bool {
-  reads_soon  | 40          | 100_000    | 500ms           | false
-  sends_first | 40          | 1_000_000  | 0s              | true
-  sends_late  | 6           | 1          | 10s             | true
+table Manner    | count: Size | size: Size | delay: Duration | sends_more: Bool {
+  reads_soon    | 40          | 100_000    | 500ms           | false
+  sends_first   | 40          | 1_000_000  | 0s              | true
+  sends_late    | 6           | 1          | 10s             | true
+  after_sigterm | 6           | 1          | 0s              | false
+}
+
+// A request that was queued just before its session's KILL may still come, but none after its
+// CLOSE.
+fn kill_all(port: Int, edit worker: Peer) {
+  for id in 1..=client_count {
+    if administer(port, "KILL {id}") != "OK" { panic("session {id} wasn't killed") }
+    loop {
+      match worker.receive().words().list() {
+        ["CLOSE", closed] if closed == "{id}" => break
+        ["REQUEST", sender, ..] if sender.to_int() is some(other) and other >= id => {}
+        else => panic("the worker was sent something else before CLOSE {id}")
+      }
+    }
+  }
+}
+
+fn stop(relay: exec.Child) {
+  if exec.stop(relay, :term, 20s) is not :exited(0) { panic("the relay didn't stop cleanly") }
 }
 
 // Each session is killed, or else ended by its worker.
@@ -51,16 +71,13 @@ fn end_all(port: Int, manner: Manner, is_killed: Bool) {
   tasks.cancel_when(
     () => {
       counts = answer_all(edit worker, reply)
-      for id in 1..=client_count {
-        if not is_killed {
-          worker.send("ENDED {id}")
-          continue
-        }
-
-        if administer(port, "KILL {id}") != "OK" { panic("session {id} wasn't killed") }
-        if worker.receive() != "CLOSE {id}" { panic("the worker was sent more than CLOSE") }
+      if is_killed {
+        kill_all(port, edit worker)
+      } else {
+        for id in 1..=client_count { worker.send("ENDED {id}") }
       }
 
+      if manner is :after_sigterm { stop(relay) }
       _ = tasks.sleep(manner.delay)
       for index, edit client in clients {
         if manner.sends_more { _ = Net.write(client.socket, frame) }
@@ -77,7 +94,7 @@ fn end_all(port: Int, manner: Manner, is_killed: Bool) {
     },
   )
 
-  if exec.stop(relay, :term, 20s) is not :exited(0) { panic("the relay didn't stop cleanly") }
+  if manner is not :after_sigterm { stop(relay) }
 }
 
 fn main() {
