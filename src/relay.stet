@@ -369,8 +369,9 @@ fn Relay.close(edit self, edit tx: Tx, id: SessionId) {
 
 fn Relay.remove_session(edit self, edit tx: Tx, id: SessionId) {
   replaying_on = copy @sessions.at(id).restore?.worker
-  @stop_awaiting(id)
+  @record_parking(id)
   @sessions.remove(id)
+  @awaited.remove(id)
   if replaying_on is some(worker) { @order(edit tx, worker, :close(id)) }
 }
 
@@ -388,7 +389,11 @@ fn Relay.pass_reply(edit self, edit tx: Tx, id: SessionId, reply: Reply) {
 
   if @sessions.at(id).is_killed { return @remove_session(edit tx, id) }
   @sessions.at_to_edit(id).record_reply(reply)
-  if not @sessions.at(id).is_busy() { @stop_awaiting(id) }
+  if not @sessions.at(id).is_busy() {
+    @record_parking(id)
+    @awaited.remove(id)
+  }
+
   if @mailboxes.has(id) { @mail_reply(edit tx, id, reply) } else { @close(edit tx, id) }
 }
 

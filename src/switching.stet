@@ -66,12 +66,11 @@ fn add_all(edit awaited: Table<SessionId, ()>, ids: [SessionId]) {
   for id in ids { awaited.put(id, ()) }
 }
 
-fn Relay.stop_awaiting(edit self, id: SessionId) {
+// Call this as a session becomes idle or ends, while it's still among the awaited.
+fn Relay.record_parking(edit self, id: SessionId) {
   if @awaited.has(id) and @route.switch?.phase == :parking {
     @parked.put(id, Parked { id, user: @sessions.at(id).user, at: Clock.monotonic() })
   }
-
-  @awaited.remove(id)
 }
 
 pub fn Relay.cancel_switch(edit self, edit tx: Tx) {
@@ -230,7 +229,7 @@ fn Relay.continue_restore(edit self, edit tx: Tx, id: SessionId, reply: Reply) {
 
   match @sessions.at_to_edit(id).continue_restore(reply) {
     :next(call) => @send_call(edit tx, id, call)
-    :finished => @stop_awaiting(id)
+    :finished => @awaited.remove(id)
     :refused(request) => @back_out_for(edit tx, id, :refused(request))
   }
 }
