@@ -87,7 +87,7 @@ The relay can't see inside a worker, so it relies on these:
 - A rollback undoes `SET` and `RESET`, but not `PREPARE` and `DEALLOCATE`. A request that gets `ERR` changes none of those.
 - It refuses a `QUERY` or an `EXECUTE` that would change the session beyond its transaction, such as a temporary table, because that wouldn't be replayed.
 - It refuses one that rolls back to a savepoint from before a `SET` or a `RESET`, or that ends a transaction and begins another. The outcome would stay `open`, so the wrong settings would be replayed.
-- When its connection ends, it rolls back and forgets all of its sessions.
+- When its connection ends, it rolls back and forgets all of its sessions. A switch can't wait for a request on an earlier connection, so a worker that returns has to finish or roll back such requests before it answers `MARK`.
 - Nothing but the relay's clients writes to it during a switch. If it reports a higher position after its mark, the new worker has to reach that too, but a report can come too late.
 
 ### Administrators
@@ -100,7 +100,7 @@ These are lines and not frames. An answer is any number of details, and then a l
 | `SWITCH worker ms WITHIN window` | Begins a plan, which switches at a good moment in the next `window` milliseconds, with `ms` as each pause's limit. `window` has to be the greater. It answers when the plan ends |
 | `CANCEL` | Backs out of the switch, or ends the plan. Send it on a second connection |
 | `DROP worker` | Ends a worker's connection, even a hung one, with `BYE dropped` if that can be sent, and logs it. All else is as when the worker disconnects. The answer is `OK`, and by then the name is free, or else `ERR no-such-worker` |
-| `KILL session` | Ends the session with that number, at any time, and logs it with its user. Its client gets `BYE killed`, and each worker that has it gets `CLOSE`. The answer is `OK`, or else `ERR no-such-session`. A switch or a plan carries on without it, but **if it has a request running that can commit, they first wait for that reply** |
+| `KILL session` | Ends the session with that number, at any time, and logs it with its user. Its client gets the replies that had reached the relay and then `BYE killed`, and each worker that has it gets `CLOSE`. The answer is `OK`, or else `ERR no-such-session`. A switch or a plan carries on without it, but **if it has a request running that can commit, they first wait for that reply** |
 | `STATUS` | Lists the workers, the plan, the switch, and the sessions that a switch has to wait for. Each `in-transaction` or `running` line ends with `age-ms N` |
 
 A switch that backs out answers like this:
