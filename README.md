@@ -149,7 +149,8 @@ These are proved of the relay's state, for any number of sessions and workers, a
 - **A pause holds new work (4).** A client's request is only sent in a pause if its transaction is already open, and none is sent from the `MARK` until the pause ends.
 - **The new worker catches up first (4).** It isn't asked to open a session, and doesn't become active, unless its latest `POSITION` in this switch has reached the old worker's mark, and any higher `POSITION` that the old one has sent since.
 - **The setup arrives whole (5).** A commit keeps every setting that the worker accepted in its transaction. A replay opens the session, and then has one step for each committed setting and each statement, and no others. A session only moves once the new worker has answered each of those with `OK committed`.
-- **Backing out resumes (6).** When a switch is timed out, the old worker stays active, no request is left held, and every session that was in a transaction or running a request is named.
+- **Backing out resumes (6).** When a switch is timed out, the old worker stays active, and no request is left held.
+- **Whoever is holding a pause up is named (6, 17).** When a pause times out, is canceled or meets a shutdown, the relay lists every session that's then in a transaction, running a request or waiting for a step of its replay. Turning that list into the answer's lines, and finding the sessions that parked late, are only tested.
 - **Settings arrive in order (7).** They're kept in the order in which each was last set, which a refused or rolled-back request doesn't change. A session only moves once the new worker has accepted them in that order, once each and before any statement.
 - **Someone else's reply can't end my session (8).** A reply that's too long ends no session but the one whose running request it answers. That it does end that one, and that the relay reads past it without hanging up on the worker, are only tested.
 - **A dropped connection no longer counts (9).** Removing a worker's connection frees its name at once. From then on, that connection takes no orders, and neither its reports nor its closing change anything, whoever has the name. That `DROP` removes it and hangs up is only tested.
@@ -164,7 +165,7 @@ These are proved of the relay's state, for any number of sessions and workers, a
 - When a replayed request is named for an administrator, its value or text is left out.
 
 The proofs stop here:
-- They begin at a parsed message, and end where an order is queued for a worker (`Relay.order`) or a reply for a client. Parsing, writing those whole to the right socket, hanging up and noticing that a client has left are only tested. REVIEWS.md has two bugs there.
+- They begin at a parsed message, and end where an order is queued for a worker (`Relay.order`) or a reply for a client. Parsing, writing those whole to the right socket, hanging up and noticing that a client has left are only tested.
 - Except for `KILL`, they say which session ends, but not which client is told `BYE` and disconnected. That it's the right one is only tested.
 - They take the workers at their word, as described under Workers. So a rollback only counts if its outcome says that the transaction is over.
 - They take times as the relay recorded them. That trials and ages are timed from the right moments is only tested.
@@ -173,10 +174,12 @@ The proofs stop here:
 
 That a client has one request at a time, and none before its session is open, is checked on every request.
 
-The rest is only tested: that the time limit is kept, when a plan begins a trial or gives up and what it then says, the other ways of backing out and who is named in them, that nobody is named wrongly, the limits on sizes, memory and silence, sign-in, that SIGTERM begins a shutdown and waits for the replies that are owed, and that values and tokens stay out of the log.
+The rest is only tested: that a slow worker is kept (16), that a killed client gets its replies and its `BYE` (18), that the time limit is kept, when a plan begins a trial or gives up and what it then says, the other ways of backing out and who is named in them, that nobody is named wrongly, the limits on sizes, memory and silence, sign-in, that SIGTERM begins a shutdown and waits for the replies that are owed, and that values and tokens stay out of the log.
 - src/relay.tests checks the rules against model clients and three model databases, in random orders, with lost and replaced workers, dropped and killed sessions, oversized replies and refused replays. It checks each step of a plan against a model too.
-- src/main.tests runs the whole relay on a simulated network.
+- src/main.tests runs the whole relay on a simulated network. It draws a worker's pace, when and how sessions finish in a pause, and what a killed client sends and when it reads.
 - test/load.stet switches the built one with 400 clients, the largest frames and setup, memory short, slow readers, a reply of 4 GiB, and more clients than it has room for. It also runs plans with 400 clients and a forgotten transaction, which ends by a commit in one and by `KILL` in the other.
+- test/sending_ahead.stet ends the sessions of clients that have sent up to 40 MB ahead, or that send more afterward, over real sockets.
+- slow/slow_workers.stet has real workers that are slow for 70 s, or take 40 s over a reply. The gate doesn't run it, and its first lines say how to.
 
 ## The code
 
