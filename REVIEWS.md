@@ -1,5 +1,7 @@
 # Reviews
 
+The ticket at f599d9f settled all that the two reviews below found. Each point was fixed, or is now a limit in README.md or NOTES.md.
+
 ## 2027-01-07, at e10cdd5
 
 I ran the built relay against scripted clients, workers and administrators, and found two bugs. Both need a client that sends requests ahead of their replies. Below, a is active and b is a standby.

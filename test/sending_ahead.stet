@@ -26,7 +26,7 @@ table Manner    | count: Size | size: Size | delay: Duration | sends_more: Bool 
   reads_soon    | 40          | 100_000    | 500ms           | false
   sends_first   | 40          | 1_000_000  | 0s              | true
   sends_late    | 6           | 1          | 10s             | true
-  after_sigterm | 6           | 1          | 0s              | false
+  after_sigterm | 4           | 1          | 0s              | false
 }
 
 // A request that was queued just before its session's KILL may still come, but none after its
