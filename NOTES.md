@@ -38,7 +38,7 @@ None.
 - A switch or a plan waits for a killed session's running request, even if that costs the window, but only if it can commit. `COMMIT`, `QUERY` and `EXECUTE` can, since the relay doesn't read SQL, and so can `SET`, `RESET`, `PREPARE` and `DEALLOCATE` outside a transaction.
 - While such a request is waited for, its session is busy, and is named in `STATUS` and in answers as it was before. But it isn't counted in `OK sessions`, and another `KILL` gets `ERR no-such-session`.
 - A killed client gets every reply that had wholly reached the relay before the `KILL`. If it's slow to read those, its `BYE` waits behind them, but nothing else does. Whatever it sent ahead is thrown away, even a bad frame.
-- A client whose session has ended keeps its connection, and its place, until its system has taken its last replies and its `BYE`, it closes, or it stalls for 60 s. After SIGTERM it's only waited for until it has been silent for 2 s.
+- A client whose session has ended keeps its connection, and its place, until its system has taken its last replies and its `BYE`, it closes, or it stalls for 60 s. After SIGTERM, or a frame that's too long or has stalled, it's only waited for until it has been silent for 2 s.
 - `KILL` takes digits only, with no sign. A number that's too large to be a session's gets `ERR no-such-session`.
 - Only a timeout gives `parked-late` lines. After `CANCEL` or SIGTERM, just the sessions that are holding the pause up at that moment are named.
 - A client that connects during a pause waits for its `WELCOME`.
