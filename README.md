@@ -150,14 +150,14 @@ These are proved of the relay's state, for any number of sessions and workers, a
 - **The new worker catches up first (4).** It isn't asked to open a session, and doesn't become active, unless its latest `POSITION` in this switch has reached the old worker's mark, and any higher `POSITION` that the old one has sent since.
 - **The setup arrives whole (5).** A commit keeps every setting that the worker accepted in its transaction. A replay opens the session, and then has one step for each committed setting and each statement, and no others. A session only moves once the new worker has answered each of those with `OK committed`.
 - **Backing out resumes (6).** When a switch is timed out, the old worker stays active, and no request is left held.
-- **Whoever is holding a pause up is named (6, 17).** When a pause times out, is canceled or meets a shutdown, the relay lists every session that's then in a transaction, running a request or waiting for a step of its replay. Turning that list into the answer's lines, and finding the sessions that parked late, are only tested.
-- **Settings arrive in order (7).** They're kept in the order in which each was last set, which a refused or rolled-back request doesn't change. A session only moves once the new worker has accepted them in that order, once each and before any statement.
-- **Someone else's reply can't end my session (8).** A reply that's too long ends no session but the one whose running request it answers. That it does end that one, and that the relay reads past it without hanging up on the worker, are only tested.
+- **Whoever is holding a pause up is named (6).** When a pause times out, is canceled or meets a shutdown, the relay lists every session that's then in a transaction, running a request or waiting for a step of its replay. Turning that list into the answer's lines, and finding the sessions that parked late, are only tested.
+- **Settings arrive in order (5).** They're kept in the order in which each was last set, which a refused or rolled-back request doesn't change. A session only moves once the new worker has accepted them in that order, once each and before any statement.
+- **Someone else's reply can't end my session (7).** A reply that's too long ends no session but the one whose running request it answers. That it does end that one, and that the relay reads past it without hanging up on the worker, are only tested.
 - **A dropped connection no longer counts (9).** Removing a worker's connection frees its name at once. From then on, that connection takes no orders, and neither its reports nor its closing change anything, whoever has the name. That `DROP` removes it and hangs up is only tested.
 - **A plan only pauses at a good moment (10).** Its pause only begins at the `POSITION` that ends a trial, if that trial took at most half of `ms` and no session is overdue. No other switch or plan can begin during a plan. The relay only starts holding requests and newcomers in a pause.
 - **A trial doesn't stand in for a pause's mark (11).** No `MARK` number is sent twice. A pause begins with no positions, and its mark is only taken from the answer to its own number.
 - **A plan pauses three times at most (12),** and never begins a pause after its cutoff. That the cutoff is `ms` before the end of the window, and that the plan ends on time, are only tested.
-- **`KILL` ends just the session that's named (13, 15).** It's only refused if there's no such session, or it has been killed already. Every other session keeps its transaction, its setup and its request, no other client is told anything, and no switch backs out. That the workers get `CLOSE`, and that the relay never kills a session by itself, are only tested.
+- **`KILL` ends just the session that's named (13).** It's only refused if there's no such session, or it has been killed already. Every other session keeps its transaction, its setup and its request, no other client is told anything, and no switch backs out. That the workers get `CLOSE`, and that the relay never kills a session by itself, are only tested.
 - **A killed session's held request is never sent (14).** No request is sent once its session has ended or been killed, and no such session comes back. One that was already queued still reaches its worker.
 - **A switch moves every session or none,** and loses none. A session only ends when its client leaves, it's killed, the relay shuts down, or its own worker ends it, is lost or gives it too long a reply. Unless it has been killed, it's never closed on a worker that it's using. A third worker can't back a switch out or change its positions.
 - Once a shutdown has begun, no request is sent and no switch runs.
@@ -174,7 +174,7 @@ The proofs stop here:
 
 That a client has one request at a time, and none before its session is open, is checked on every request.
 
-The rest is only tested: that a slow worker is kept (16), that a killed client gets its replies and its `BYE` (18), that the time limit is kept, when a plan begins a trial or gives up and what it then says, the other ways of backing out and who is named in them, that nobody is named wrongly, the limits on sizes, memory and silence, sign-in, that SIGTERM begins a shutdown and waits for the replies that are owed, and that values and tokens stay out of the log.
+The rest is only tested: that a slow worker is kept (8), that a killed client gets its replies and its `BYE` (14), that the time limit is kept, when a plan begins a trial or gives up and what it then says, the other ways of backing out and who is named in them, that nobody is named wrongly, the limits on sizes, memory and silence, sign-in, that SIGTERM begins a shutdown and waits for the replies that are owed, and that values and tokens stay out of the log.
 - src/relay.tests checks the rules against model clients and three model databases, in random orders, with lost and replaced workers, dropped and killed sessions, oversized replies and refused replays. It checks each step of a plan against a model too.
 - src/main.tests runs the whole relay on a simulated network. It draws a worker's pace, when and how sessions finish in a pause, and what a killed client sends and when it reads.
 - test/load.stet switches the built one with 400 clients, the largest frames and setup, memory short, slow readers, a reply of 4 GiB, and more clients than it has room for. It also runs plans with 400 clients and a forgotten transaction, which ends by a commit in one and by `KILL` in the other.

@@ -175,7 +175,7 @@ fn Client.lose_session(edit self, ending: Ending) {
   @ending = ending
 }
 
-// Rules 13 and 15: the models expect nothing of this but the end of one session.
+// Rule 13: the models expect nothing of this but the end of one session.
 fn World.kill(edit self) {
   id = copy @rng.choice(@clients.keys().last_items(8)) else return
   edit client = @clients[id]
@@ -341,7 +341,7 @@ fn World.run_job(edit self, at: Size, may_fail: Bool) {
   edit view = database.sessions.get(id) else return  // It has been dropped.
   is_ok = is_opening or not may_fail or @rng.below(if job.is_replay { 6 } else { 20 }) > 0
   if job.is_replay {
-    // Rule 7: values count up, so no setting may arrive after one that its client set later.
+    // Rule 5: values count up, so no setting may arrive after one that its client set later.
     if job.request.words().list() is ["SET", _, value] {
       expect view.settings.all((_, earlier) => whole(earlier) < whole(value))
     }
