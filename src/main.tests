@@ -1,4 +1,5 @@
 // These tests run the real main on a simulated network and clock, and play all of its peers.
+// scenes.tests has the shared helpers. One that only serves a section is kept in that section.
 import net
 import random
 import runtime
@@ -7,128 +8,16 @@ import server/scenarios {
   checkpoint, close, connect_to, send_sigterm, wait, write_bytes, write_bytes_until,
 }
 import ./route { Phase }
+import ./scenes {
+  Interruption, admin_port, answer, ask, begin_plan, catch_up, client_port, command, dial_in,
+  exchange, finish_pause, forget_transaction, interrupt_plan, kill, mark_trial, number_after,
+  pass_trial, plan_answer, plan_answer_at, play_worker, play_workers, read_frames, receive,
+  reply_to, send, send_hello, sign_in_admin, switch_and_replay, take_frames, token, verdict,
+  wait_until, with_deaf_worker, with_relay, with_sessions, with_two_admins, without_times,
+  worker_port, write_report,
+}
 
 with scenarios
-
-const client_port = 8090
-const worker_port = 7001
-const admin_port = 7002
-
-fn token(name: Str) -> Text { "{name}-0123456789abcdef" }
-
-// Starts the relay, with an administrator signed in on the connection "admin".
-fn with_relay(scene: fn()) {
-  settings = [
-    "--clients",
-    "127.0.0.1:{client_port}",
-    "--workers",
-    "127.0.0.1:{worker_port}",
-    "--admin",
-    "127.0.0.1:{admin_port}",
-    "CLIENT_TOKENS=ann:{token("ann")},bob:{token("bob")}",
-    "WORKER_TOKENS=old:{token("old")},new:{token("new")},spare:{token("spare")}",
-    "ADMIN_TOKENS=dba:{token("dba")}",
-  ]
-  scenarios.run(main, settings: settings.map(setting => setting[..]), () => {
-    sign_in_admin("admin")
-    scene()
-  })
-}
-
-fn sign_in_admin(connection: Str) {
-  connect_to(connection, admin_port)
-  expect command("HELLO {token("dba")}", connection) == "OK dba\n"
-}
-
-// Sends a line as an administrator, and returns what comes back at once.
-fn command(line: Str, connection: Str = "admin") -> Text {
-  write_bytes(connection, "{line}\n", 50ms).bytes().utf8_lossy()
-}
-
-// Sends bytes, and returns the frames that come back at once. "(closed)" stands for the end.
-fn exchange(connection: Str, bytes: [u8]) -> List<Text> {
-  reply = write_bytes(connection, bytes, 50ms)
-  var received = reply.bytes()
-  var bodies = take_frames(edit received)
-  expect received.is_empty()
-  if reply.is_closed() { bodies.push("(closed)") }
-  bodies
-}
-
-// Removes the whole frames from the front of these bytes, and returns their bodies.
-fn take_frames(edit bytes: List<u8>) -> List<Text> {
-  var bodies = List<Text>(), at = 0
-  while bytes.be32(at) is some(size) and bytes.slice(at + 4, at + 4 + Int(size)) is some(body) {
-    bodies.push(body.utf8_lossy())
-    at += 4 + Int(size)
-  }
-
-  bytes.remove_range(0, at)
-  bodies
-}
-
-fn send(connection: Str, body: Str) -> List<Text> { exchange(connection, frames.frame(body)) }
-
-fn receive(connection: Str) -> List<Text> { exchange(connection, []) }
-
-fn send_hello(worker: Str) -> List<Text> {
-  connect_to(worker, worker_port)
-  send(worker, "HELLO {token(worker)}")
-}
-
-fn dial_in(worker: Str) { expect send_hello(worker) == ["WELCOME {worker}"] }
-
-// Starts the relay with both workers. "ann" is session 1 and "bob" is session 2, on "old".
-fn with_sessions(scene: fn()) {
-  with_relay(() => {
-    dial_in("old")
-    dial_in("new")
-    expect command("START old") == "OK\n"
-    expect receive("old") == ["ACTIVE"]
-    for index, user in ["ann", "bob"] {
-      expect send(user, "HELLO {token(user)}").is_empty()
-      expect answer("old", "OK committed") == "REQUEST {index + 1} 1 OPEN {user}"
-      expect receive(user) == ["WELCOME {index + 1}"]
-    }
-
-    scene()
-  })
-}
-
-// Has a worker reply to a request frame, and returns what it's sent next.
-fn reply_to(worker: Str, request: Str, reply: Str) -> List<Text> {
-  ["REQUEST", session, number, ..] = request.words().list() else panic("{request} is no request")
-  send(worker, "REPLY {session} {number} {reply}")
-}
-
-// Has a worker reply to the one request that's waiting for it, and returns that request.
-fn answer(worker: Str, reply: Str) -> Text {
-  [request] = receive(worker) else panic("{worker} should have one request")
-  expect reply_to(worker, request, reply).is_empty()
-  request
-}
-
-// Takes a request from a client to a worker, and a reply back.
-fn ask(client: Str, request: Str, reply: Str, worker: Str = "old") {
-  expect send(client, request).is_empty()
-  expect answer(worker, reply).ends_with(" {request}")
-  expect receive(client) == [reply]
-}
-
-// Puts N in place of each number of milliseconds.
-fn without_times(text: Str) -> Text {
-  lines = text.split('\n').map(line => {
-    (words, last) = line.cut_last(' ')
-    if words.ends_with("-ms") and last?.to_u64() is not none { "{words} N" } else { copy line }
-  })
-
-  lines.join("\n")
-}
-
-// The number that follows the first `label` in the text.
-fn number_after(label: Str, text: Str) -> Int {
-  text.cut_text("{label} ").1?.words().first()?.to_int() else panic("no {label} in {text}")
-}
 
 // ## Signing in
 
@@ -339,19 +228,6 @@ test "while memory is short, a newcomer is turned away and a setup can't grow" {
 
 // ## Switching
 
-// What an administrator has been sent, without the length of the pause.
-fn verdict() -> Text {
-  write_bytes("admin", "", 50ms).bytes().utf8_lossy().cut_text(" paused-ms").0
-}
-
-// Takes the first switch, with no session busy, to where "new" is asked to open the sessions.
-fn catch_up() -> List<Text> {
-  expect receive("old") == ["MARK 1"]
-  expect send("old", "MARKED 1 40").is_empty()
-  expect receive("new") == ["REACH 40"]
-  send("new", "POSITION 40")
-}
-
 test "a switch waits for the transaction and the new worker, replays the setup and resumes" {
   with_sessions(() => {
     ask("ann", "SET zone UTC", "OK committed")
@@ -446,23 +322,6 @@ test "if the new worker is lost, the sessions carry on where they were" {
 }
 
 // ## The order of settings
-
-// Runs a switch in which every step is accepted, and returns what was replayed for Ann.
-fn switch_and_replay(from: Str, to: Str) -> List<Text> {
-  expect command("SWITCH {to}") == ""
-  [mark] = receive(from) else panic("{from} should be asked for its mark")
-  expect send(from, "MARKED {mark.trim_prefix("MARK ")} 40").is_empty()
-  expect receive(to) == ["REACH 40"]
-  var orders = send(to, "POSITION 40"), replayed = List<Text>()
-  while orders != ["ACTIVE"] {
-    request = orders.remove(0)
-    if request.strip_prefix("REQUEST 1 ") is some(rest) { replayed.push(rest.cut(' ').1 else "") }
-    orders += reply_to(to, request, "OK committed")
-  }
-
-  expect receive(from) == ["CLOSE 1", "CLOSE 2", "STANDBY"]
-  replayed
-}
 
 test "a role is replayed after the setting that would undo it" {
   requests = each(
@@ -658,35 +517,6 @@ test "a request that a pause holds has no age until it's sent" {
 
 // ## Switching within a window
 
-// What the administrator has been sent, without the goodbye that follows it in a shutdown.
-fn plan_answer() -> Text {
-  write_bytes("admin", "", 50ms).bytes().utf8_lossy().trim_suffix("ERR shutting-down\n")
-}
-
-// Waits for the plan's answer, which has to come `after` this long, give or take a scene's delays.
-fn plan_answer_at(began: MonotonicTime, after: Duration) -> Text {
-  wait(began + after - 100ms - Clock.monotonic())
-  expect plan_answer() == ""
-  wait(50ms)
-  plan_answer()
-}
-
-// Gives the command, and returns when it was given.
-fn begin_plan(line: Str) -> MonotonicTime {
-  began = Clock.monotonic()
-  expect command(line) == ""
-  began
-}
-
-// Ann sent BEGIN two seconds ago, and a QUERY just now.
-fn forget_transaction() {
-  began = Clock.monotonic()
-  ask("ann", "BEGIN", "OK open")
-  wait(began + 1600ms - Clock.monotonic())
-  ask("ann", "QUERY x", "OK open")
-  wait(began + 2s - Clock.monotonic())
-}
-
 test "a plan needs two positive numbers, of which the window is the greater" {
   words = each(
     "WITHIN 9000",
@@ -766,27 +596,6 @@ test "a plan keeps out any other switch, and goes on after its administrator has
   })
 }
 
-// What ends a plan to "new" from outside.
-table Interruption | words: Str {
-  cancel           | "canceled"
-  sigterm          | "shutting-down"
-  drop_old         | "worker-lost old"
-  drop_new         | "worker-lost new"
-  close_old        | "worker-lost old"
-  close_new        | "worker-lost new"
-}
-
-fn interrupt_plan(interruption: Interruption) {
-  match interruption {
-    :cancel => expect command("CANCEL", "second") == "OK\n"
-    :sigterm => send_sigterm()
-    :drop_old => expect command("DROP old", "second") == "OK\n"
-    :drop_new => expect command("DROP new", "second") == "OK\n"
-    :close_old => close("old")
-    :close_new => close("new")
-  }
-}
-
 test "a plan that's interrupted names the overdue sessions, unless a worker was lost" {
   interruption = each(Interruption.all)
   with_sessions(() => {
@@ -809,23 +618,6 @@ test "a plan that's interrupted names the overdue sessions, unless a worker was 
 }
 
 // ## Trials
-
-// Has "old" mark 40 for the trial with this number, and "new" be asked to reach that.
-fn mark_trial(number: Int) {
-  expect receive("old") == ["MARK {number}"]
-  expect send("old", "MARKED {number} 40").is_empty() and receive("new") == ["REACH 40"]
-}
-
-// Takes a pause with this number, whose sessions are idle and have no setup, to its end.
-fn finish_pause(number: Int) {
-  expect send("old", "MARKED {number} 40").is_empty() and receive("new") == ["REACH 40"]
-  replies = send("new", "POSITION 40").filter(order => order != "ACTIVE").flat_map(request => {
-    ["REQUEST", id, request_number, "OPEN", _] = request.words().list() else panic("{request}?")
-    frames.frame("REPLY {id} {request_number} OK committed")
-  })
-
-  _ = exchange("new", replies)
-}
 
 test "a trial holds nobody up, and the pause that follows has its own mark" {
   with_sessions(() => {
@@ -1008,14 +800,6 @@ test "a plan that's interrupted in a pause answers as a plain switch does" {
 
 // ## A plan's pauses that time out
 
-// Passes the trial whose MARK is about to be read, and returns when its pause began.
-fn pass_trial(number: Int) -> MonotonicTime {
-  expect send("old", "MARKED {number} 40") == ["MARK {number}"]
-  began = Clock.monotonic()
-  expect send("new", "POSITION 40") == ["REACH 40"]
-  began
-}
-
 test "after a pause times out, the plan waits as long again, and then tries once more" {
   with_sessions(() => {
     since = checkpoint()
@@ -1044,30 +828,6 @@ test "after a pause times out, the plan waits as long again, and then tries once
     expect 1000 <= number_after("paused-ms", text) <= 1020
     expect since.was_logged("pause 1 timed-out while parking") and since.was_logged("pause 2 began")
   })
-}
-
-// Plays both workers for this long, answering at once, except that "new" gives `reply` to a replay,
-// if anything. Returns what "new" was sent.
-fn play_workers(time: Duration, reply: Text?) -> List<Text> {
-  until = Clock.monotonic() + time
-  orders = tasks.map(["old", "new"], name => {
-    var received = List<Text>(), output = List<u8>()
-    while Clock.monotonic() < until {
-      for frame in exchange(name, replace(edit output, [])) {
-        received.push(frame)
-        output.extend(frames.frame(match frame.words().list() {
-          ["MARK", number] => "MARKED {number} 40"
-          ["REACH", position] => "POSITION {position}"
-          ["REQUEST", id, number, ..] if reply is some(words) => "REPLY {id} {number} {words}"
-          else => continue
-        }))
-      }
-    }
-
-    received
-  })
-
-  orders[1]
 }
 
 fn timed_out_replay(count: Int) -> Text {
@@ -1244,35 +1004,6 @@ test "so does a reply that's too large only because its numbers are padded" {
 }
 
 // ## Slow workers
-
-// As `with_sessions`, but "old" is the socket that `scene` is given, which only it reads.
-fn with_deaf_worker(scene: fn(net.Conn)) {
-  with_relay(() => {
-    socket = net.connect("127.0.0.1", worker_port)
-    expect Net.write(socket, frames.frame("HELLO {token("old")}")) is :sent
-    wait(1s)
-    expect command("START old") == "OK\n"
-    for index, user in ["ann", "bob"] {
-      expect send(user, "HELLO {token(user)}").is_empty()
-      expect Net.write(socket, frames.frame("REPLY {index + 1} 1 OK committed")) is :sent
-      expect receive(user) == ["WELCOME {index + 1}"]
-    }
-
-    expect read_frames(socket).size == 4
-    scene(socket)
-  })
-}
-
-fn read_frames(socket: net.Conn) -> List<Text> {
-  var received = List<u8>()
-  while tasks.limit_waits(200ms, () => Net.read(socket, edit received, 1 << 20)) is :ok(_) {}
-
-  take_frames(edit received)
-}
-
-fn write_report(socket: net.Conn, body: Str) {
-  expect Net.write(socket, frames.frame(body)) is :sent
-}
 
 // Ann, who is session 1, begins a transaction. Sessions 3 to 14 are opened, and this returns their
 // numbers, which also name their connections.
@@ -1628,20 +1359,6 @@ test "two administrators drop a worker while it talks, and its replacement dials
 
 // ## Killing a session
 
-// Kills a session from the connection "second", and checks all that its client is told.
-fn kill(id: Int, client: Str) {
-  expect command("KILL {id}", "second") == "OK\n"
-  expect receive(client) == ["BYE killed", "(closed)"]
-}
-
-// As `with_sessions`, with another administrator on the connection "second".
-fn with_two_admins(scene: fn()) {
-  with_sessions(() => {
-    sign_in_admin("second")
-    scene()
-  })
-}
-
 test "KILL ends one session, and its client may come back as a new one" {
   with_two_admins(() => {
     since = checkpoint()
@@ -1944,8 +1661,6 @@ test "a killed client that stalls in reading is disconnected after 60 seconds" {
 }
 
 // ## Sessions that park late
-
-fn wait_until(time: MonotonicTime) { wait(time - Clock.monotonic()) }
 
 // Checks how late a session is said to have parked, give or take a scene's delays.
 fn expect_late(text: Str, id: Int, user: Str, after: Duration) {
@@ -2346,30 +2061,6 @@ test "whenever SIGTERM comes, each request that a worker was sent is answered" (
 }
 
 // ## Everything at once
-
-// Plays a worker for four seconds. It answers a query with its own name, and returns the queries.
-fn play_worker(name: Str) -> List<Text> {
-  var queries = List<Text>(), open = Set<Text>(), output = List<u8>()
-  until = Clock.monotonic() + 4s
-  while Clock.monotonic() < until {
-    for frame in exchange(name, replace(edit output, [])) {
-      match frame.words().list() {
-        ["REQUEST", session, number, verb, ..] => {
-          if verb == "BEGIN" { open.add(session) }
-          if verb == "COMMIT" { expect open.swap_remove(session) }
-          if verb == "QUERY" { queries.push(frame.cut_last(' ').1 else "") }
-          outcome = if open.has(session) { "open" } else { "committed" }
-          output.extend(frames.frame("REPLY {session} {number} OK {outcome} {name}"))
-        }
-        ["MARK", number] => output.extend(frames.frame("MARKED {number} 9"))
-        ["REACH", position] => output.extend(frames.frame("POSITION {position}"))
-        else => {}
-      }
-    }
-  }
-
-  queries
-}
 
 // Runs two transactions, and returns the worker that each ran on.
 fn play_client(name: Str) -> List<Text> {

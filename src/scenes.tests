@@ -1,0 +1,341 @@
+// The helpers that the scenes in main.tests share. Each peer has a named connection, or else a
+// socket if the test has to choose when it reads.
+import net
+import tasks
+import server/scenarios { close, connect_to, send_sigterm, wait, write_bytes }
+import ./frames
+import ./main
+
+pub const client_port = 8090
+pub const worker_port = 7001
+pub const admin_port = 7002
+
+// ## Setting the scene
+
+pub fn token(name: Str) -> Text { "{name}-0123456789abcdef" }
+
+// Starts the relay, with an administrator signed in on the connection "admin".
+pub fn with_relay(scene: fn()) {
+  settings = [
+    "--clients",
+    "127.0.0.1:{client_port}",
+    "--workers",
+    "127.0.0.1:{worker_port}",
+    "--admin",
+    "127.0.0.1:{admin_port}",
+    "CLIENT_TOKENS=ann:{token("ann")},bob:{token("bob")}",
+    "WORKER_TOKENS=old:{token("old")},new:{token("new")},spare:{token("spare")}",
+    "ADMIN_TOKENS=dba:{token("dba")}",
+  ]
+  scenarios.run(main.main, settings: settings.map(setting => setting[..]), () => {
+    sign_in_admin("admin")
+    scene()
+  })
+}
+
+// Starts the relay with both workers. "ann" is session 1 and "bob" is session 2, on "old".
+pub fn with_sessions(scene: fn()) {
+  with_relay(() => {
+    dial_in("old")
+    dial_in("new")
+    expect command("START old") == "OK\n"
+    expect receive("old") == ["ACTIVE"]
+    for index, user in ["ann", "bob"] {
+      expect send(user, "HELLO {token(user)}").is_empty()
+      expect answer("old", "OK committed") == "REQUEST {index + 1} 1 OPEN {user}"
+      expect receive(user) == ["WELCOME {index + 1}"]
+    }
+
+    scene()
+  })
+}
+
+// As `with_sessions`, with another administrator on the connection "second".
+pub fn with_two_admins(scene: fn()) {
+  with_sessions(() => {
+    sign_in_admin("second")
+    scene()
+  })
+}
+
+// As `with_sessions`, but "old" is the socket that `scene` is given, which only it reads.
+pub fn with_deaf_worker(scene: fn(net.Conn)) {
+  with_relay(() => {
+    socket = net.connect("127.0.0.1", worker_port)
+    expect Net.write(socket, frames.frame("HELLO {token("old")}")) is :sent
+    wait(1s)
+    expect command("START old") == "OK\n"
+    for index, user in ["ann", "bob"] {
+      expect send(user, "HELLO {token(user)}").is_empty()
+      expect Net.write(socket, frames.frame("REPLY {index + 1} 1 OK committed")) is :sent
+      expect receive(user) == ["WELCOME {index + 1}"]
+    }
+
+    expect read_frames(socket).size == 4
+    scene(socket)
+  })
+}
+
+pub fn wait_until(time: MonotonicTime) { wait(time - Clock.monotonic()) }
+
+// ## Frames on a named connection
+
+// Sends bytes, and returns the frames that come back at once. "(closed)" stands for the end.
+pub fn exchange(connection: Str, bytes: [u8]) -> List<Text> {
+  reply = write_bytes(connection, bytes, 50ms)
+  var received = reply.bytes()
+  var bodies = take_frames(edit received)
+  expect received.is_empty()
+  if reply.is_closed() { bodies.push("(closed)") }
+  bodies
+}
+
+pub fn send(connection: Str, body: Str) -> List<Text> { exchange(connection, frames.frame(body)) }
+
+pub fn receive(connection: Str) -> List<Text> { exchange(connection, []) }
+
+// ## Frames on a socket
+
+pub fn write_report(socket: net.Conn, body: Str) {
+  expect Net.write(socket, frames.frame(body)) is :sent
+}
+
+pub fn read_frames(socket: net.Conn) -> List<Text> {
+  var received = List<u8>()
+  while tasks.limit_waits(200ms, () => Net.read(socket, edit received, 1 << 20)) is :ok(_) {}
+
+  take_frames(edit received)
+}
+
+// Removes the whole frames from the front of these bytes, and returns their bodies.
+pub fn take_frames(edit bytes: List<u8>) -> List<Text> {
+  var bodies = List<Text>(), at = 0
+  while bytes.be32(at) is some(size) and bytes.slice(at + 4, at + 4 + Int(size)) is some(body) {
+    bodies.push(body.utf8_lossy())
+    at += 4 + Int(size)
+  }
+
+  bytes.remove_range(0, at)
+  bodies
+}
+
+// ## Clients
+
+// Takes a request from a client to a worker, and a reply back.
+pub fn ask(client: Str, request: Str, reply: Str, worker: Str = "old") {
+  expect send(client, request).is_empty()
+  expect answer(worker, reply).ends_with(" {request}")
+  expect receive(client) == [reply]
+}
+
+// Ann sent BEGIN two seconds ago, and a QUERY just now.
+pub fn forget_transaction() {
+  began = Clock.monotonic()
+  ask("ann", "BEGIN", "OK open")
+  wait(began + 1600ms - Clock.monotonic())
+  ask("ann", "QUERY x", "OK open")
+  wait(began + 2s - Clock.monotonic())
+}
+
+// ## Workers
+
+pub fn send_hello(worker: Str) -> List<Text> {
+  connect_to(worker, worker_port)
+  send(worker, "HELLO {token(worker)}")
+}
+
+pub fn dial_in(worker: Str) { expect send_hello(worker) == ["WELCOME {worker}"] }
+
+// Has a worker reply to a request frame, and returns what it's sent next.
+pub fn reply_to(worker: Str, request: Str, reply: Str) -> List<Text> {
+  ["REQUEST", session, number, ..] = request.words().list() else panic("{request} is no request")
+  send(worker, "REPLY {session} {number} {reply}")
+}
+
+// Has a worker reply to the one request that's waiting for it, and returns that request.
+pub fn answer(worker: Str, reply: Str) -> Text {
+  [request] = receive(worker) else panic("{worker} should have one request")
+  expect reply_to(worker, request, reply).is_empty()
+  request
+}
+
+// ## Administrators
+
+pub fn sign_in_admin(connection: Str) {
+  connect_to(connection, admin_port)
+  expect command("HELLO {token("dba")}", connection) == "OK dba\n"
+}
+
+// Sends a line as an administrator, and returns what comes back at once.
+pub fn command(line: Str, connection: Str = "admin") -> Text {
+  write_bytes(connection, "{line}\n", 50ms).bytes().utf8_lossy()
+}
+
+// Gives the command, and returns when it was given.
+pub fn begin_plan(line: Str) -> MonotonicTime {
+  began = Clock.monotonic()
+  expect command(line) == ""
+  began
+}
+
+// What the administrator has been sent, without the goodbye that follows it in a shutdown.
+pub fn plan_answer() -> Text {
+  write_bytes("admin", "", 50ms).bytes().utf8_lossy().trim_suffix("ERR shutting-down\n")
+}
+
+// Waits for the plan's answer, which has to come `after` this long, give or take a scene's delays.
+pub fn plan_answer_at(began: MonotonicTime, after: Duration) -> Text {
+  wait(began + after - 100ms - Clock.monotonic())
+  expect plan_answer() == ""
+  wait(50ms)
+  plan_answer()
+}
+
+// What an administrator has been sent, without the length of the pause.
+pub fn verdict() -> Text {
+  write_bytes("admin", "", 50ms).bytes().utf8_lossy().cut_text(" paused-ms").0
+}
+
+// Puts N in place of each number of milliseconds.
+pub fn without_times(text: Str) -> Text {
+  lines = text.split('\n').map(line => {
+    (words, last) = line.cut_last(' ')
+    if words.ends_with("-ms") and last?.to_u64() is not none { "{words} N" } else { copy line }
+  })
+
+  lines.join("\n")
+}
+
+// The number that follows the first `label` in the text.
+pub fn number_after(label: Str, text: Str) -> Int {
+  text.cut_text("{label} ").1?.words().first()?.to_int() else panic("no {label} in {text}")
+}
+
+// Kills a session from the connection "second", and checks all that its client is told.
+pub fn kill(id: Int, client: Str) {
+  expect command("KILL {id}", "second") == "OK\n"
+  expect receive(client) == ["BYE killed", "(closed)"]
+}
+
+// What ends a plan to "new" from outside.
+pub table Interruption | words: Str {
+  cancel               | "canceled"
+  sigterm              | "shutting-down"
+  drop_old             | "worker-lost old"
+  drop_new             | "worker-lost new"
+  close_old            | "worker-lost old"
+  close_new            | "worker-lost new"
+}
+
+pub fn interrupt_plan(interruption: Interruption) {
+  match interruption {
+    :cancel => expect command("CANCEL", "second") == "OK\n"
+    :sigterm => send_sigterm()
+    :drop_old => expect command("DROP old", "second") == "OK\n"
+    :drop_new => expect command("DROP new", "second") == "OK\n"
+    :close_old => close("old")
+    :close_new => close("new")
+  }
+}
+
+// ## The steps of a switch or a trial
+
+// Takes the first switch, with no session busy, to where "new" is asked to open the sessions.
+pub fn catch_up() -> List<Text> {
+  expect receive("old") == ["MARK 1"]
+  expect send("old", "MARKED 1 40").is_empty()
+  expect receive("new") == ["REACH 40"]
+  send("new", "POSITION 40")
+}
+
+// Has "old" mark 40 for the trial with this number, and "new" be asked to reach that.
+pub fn mark_trial(number: Int) {
+  expect receive("old") == ["MARK {number}"]
+  expect send("old", "MARKED {number} 40").is_empty() and receive("new") == ["REACH 40"]
+}
+
+// Passes the trial whose MARK is about to be read, and returns when its pause began.
+pub fn pass_trial(number: Int) -> MonotonicTime {
+  expect send("old", "MARKED {number} 40") == ["MARK {number}"]
+  began = Clock.monotonic()
+  expect send("new", "POSITION 40") == ["REACH 40"]
+  began
+}
+
+// Takes a pause with this number, whose sessions are idle and have no setup, to its end.
+pub fn finish_pause(number: Int) {
+  expect send("old", "MARKED {number} 40").is_empty() and receive("new") == ["REACH 40"]
+  replies = send("new", "POSITION 40").filter(order => order != "ACTIVE").flat_map(request => {
+    ["REQUEST", id, request_number, "OPEN", _] = request.words().list() else panic("{request}?")
+    frames.frame("REPLY {id} {request_number} OK committed")
+  })
+
+  _ = exchange("new", replies)
+}
+
+// Runs a switch in which every step is accepted, and returns what was replayed for Ann.
+pub fn switch_and_replay(from: Str, to: Str) -> List<Text> {
+  expect command("SWITCH {to}") == ""
+  [mark] = receive(from) else panic("{from} should be asked for its mark")
+  expect send(from, "MARKED {mark.trim_prefix("MARK ")} 40").is_empty()
+  expect receive(to) == ["REACH 40"]
+  var orders = send(to, "POSITION 40"), replayed = List<Text>()
+  while orders != ["ACTIVE"] {
+    request = orders.remove(0)
+    if request.strip_prefix("REQUEST 1 ") is some(rest) { replayed.push(rest.cut(' ').1 else "") }
+    orders += reply_to(to, request, "OK committed")
+  }
+
+  expect receive(from) == ["CLOSE 1", "CLOSE 2", "STANDBY"]
+  replayed
+}
+
+// ## Workers that answer by themselves
+
+// Plays both workers for this long, answering at once, except that "new" gives `reply` to a replay,
+// if anything. Returns what "new" was sent.
+pub fn play_workers(time: Duration, reply: Text?) -> List<Text> {
+  until = Clock.monotonic() + time
+  orders = tasks.map(["old", "new"], name => {
+    var received = List<Text>(), output = List<u8>()
+    while Clock.monotonic() < until {
+      for frame in exchange(name, replace(edit output, [])) {
+        received.push(frame)
+        output.extend(frames.frame(match frame.words().list() {
+          ["MARK", number] => "MARKED {number} 40"
+          ["REACH", position] => "POSITION {position}"
+          ["REQUEST", id, number, ..] if reply is some(words) => "REPLY {id} {number} {words}"
+          else => continue
+        }))
+      }
+    }
+
+    received
+  })
+
+  orders[1]
+}
+
+// Plays a worker for four seconds. It answers a query with its own name, and returns the queries.
+pub fn play_worker(name: Str) -> List<Text> {
+  var queries = List<Text>(), open = Set<Text>(), output = List<u8>()
+  until = Clock.monotonic() + 4s
+  while Clock.monotonic() < until {
+    for frame in exchange(name, replace(edit output, [])) {
+      match frame.words().list() {
+        ["REQUEST", session, number, verb, ..] => {
+          if verb == "BEGIN" { open.add(session) }
+          if verb == "COMMIT" { expect open.swap_remove(session) }
+          if verb == "QUERY" { queries.push(frame.cut_last(' ').1 else "") }
+          outcome = if open.has(session) { "open" } else { "committed" }
+          output.extend(frames.frame("REPLY {session} {number} OK {outcome} {name}"))
+        }
+        ["MARK", number] => output.extend(frames.frame("MARKED {number} 9"))
+        ["REACH", position] => output.extend(frames.frame("POSITION {position}"))
+        else => {}
+      }
+    }
+  }
+
+  queries
+}
