@@ -9,12 +9,12 @@ import server/scenarios {
 }
 import ./route { Phase }
 import ./scenes {
-  Interruption, admin_port, answer, ask, begin_plan, catch_up, client_port, command, dial_in,
-  exchange, finish_pause, forget_transaction, interrupt_plan, kill, mark_trial, number_after,
-  pass_trial, plan_answer, plan_answer_at, play_worker, play_workers, read_frames, receive,
-  reply_to, send, send_hello, sign_in_admin, switch_and_replay, take_frames, token, verdict,
+  Interruption, admin_port, ask, begin_command, catch_up, client_port, command, dial_in, exchange,
+  finish_pause, forget_transaction, interrupt_by, kill, mark_trial, number_after, pass_trial,
+  play_worker, play_workers, read_answer, read_answer_at, read_frames, read_untimed_answer, receive,
+  reply_to, reply_to_next, send, send_hello, sign_in_admin, switch_and_replay, take_frames, token,
   wait_until, with_deaf_worker, with_relay, with_sessions, with_two_admins, without_times,
-  worker_port, write_report,
+  worker_port, write_frame,
 }
 
 with scenarios
@@ -137,7 +137,7 @@ test "a session is closed when its client leaves, but not before its request is 
 test "a worker may refuse a session, or end one of its own" {
   with_sessions(() => {
     expect send("late", "HELLO {token("ann")}").is_empty()
-    expect answer("old", "ERR rolled-back") == "REQUEST 3 1 OPEN ann"
+    expect reply_to_next("old", "ERR rolled-back") == "REQUEST 3 1 OPEN ann"
     expect receive("late") == ["BYE refused", "(closed)"]
 
     expect send("new", "ENDED 2").is_empty() and send("old", "ENDED 1").is_empty()
@@ -253,7 +253,7 @@ test "a switch waits for the transaction and the new worker, replays the setup a
     expect send("new", "REPLY 1 9 OK committed")
       == ["ACTIVE", "REQUEST 2 3 QUERY held", "REQUEST 3 1 OPEN bob"]
     expect receive("old") == ["CLOSE 1", "CLOSE 2", "STANDBY"]
-    expect verdict() == "OK switched to new sessions 2 replayed 2"
+    expect read_untimed_answer() == "OK switched to new sessions 2 replayed 2 paused-ms N\n"
 
     // The clients have seen nothing of it, and don't need the old worker.
     close("old")
@@ -270,7 +270,7 @@ test "a finished replay still waits, if the old worker has since reported a high
     expect send("new", "REPLY 1 2 OK committed") == ["REACH 41"]
     expect send("new", "REPLY 2 2 OK committed").is_empty() and receive("old").is_empty()
     expect send("new", "POSITION 41") == ["ACTIVE"]
-    expect verdict() == "OK switched to new sessions 2 replayed 0"
+    expect read_untimed_answer() == "OK switched to new sessions 2 replayed 0 paused-ms N\n"
   })
 }
 
@@ -304,7 +304,7 @@ test "a switch that can't begin says why" {
     expect command("SWITCH new", "second") == "ERR switch-in-progress\n"
 
     close("old")
-    expect verdict() == "ERR backed-out worker-lost old while marking"
+    expect read_untimed_answer() == "ERR backed-out worker-lost old while marking paused-ms N\n"
     expect receive("ann") == ["BYE worker-lost", "(closed)"]
     expect command("SWITCH new") == "ERR active-worker-is-gone\n"
   })
@@ -315,8 +315,8 @@ test "if the new worker is lost, the sessions carry on where they were" {
     expect command("SWITCH new") == "" and send("ann", "QUERY held").is_empty()
     expect catch_up().size == 2
     close("new")
-    expect verdict() == "ERR backed-out worker-lost new while restoring"
-    expect answer("old", "OK committed") == "REQUEST 1 3 QUERY held"
+    expect read_untimed_answer() == "ERR backed-out worker-lost new while restoring paused-ms N\n"
+    expect reply_to_next("old", "OK committed") == "REQUEST 1 3 QUERY held"
     expect receive("ann") == ["OK committed"]
   })
 }
@@ -333,7 +333,7 @@ test "a role is replayed after the setting that would undo it" {
 
     expect switch_and_replay("old", "new")
       == ["OPEN ann", "SET session_authorization app", "SET role reader"]
-    expect verdict() == "OK switched to new sessions 2 replayed 2"
+    expect read_untimed_answer() == "OK switched to new sessions 2 replayed 2 paused-ms N\n"
   })
 }
 
@@ -352,7 +352,7 @@ test "only a SET that's accepted and committed moves its name, even if the value
     for (from, to) in [("old", "new"), ("new", "old")] {
       expect switch_and_replay(from, to)
         == ["OPEN ann", "SET a 1", "SET b 2", "SET d 4", "SET c 3", "PREPARE p text"]
-      expect verdict() == "OK switched to {to} sessions 2 replayed 5"
+      expect read_untimed_answer() == "OK switched to {to} sessions 2 replayed 5 paused-ms N\n"
     }
   })
 }
@@ -375,7 +375,7 @@ test "a pause that runs too long ends on time, and names the sessions responsibl
     ]
     expect ms?.to_int() is some(paused) and 2000 <= paused <= 2020
 
-    expect answer("old", "OK committed") == "REQUEST 3 1 OPEN ann"
+    expect reply_to_next("old", "OK committed") == "REQUEST 3 1 OPEN ann"
     ask("ann", "COMMIT", "OK committed")
     expect receive("new").is_empty()
   })
@@ -385,14 +385,16 @@ test "when no session is at fault, the worker that was late is named" {
   with_sessions(() => {
     expect command("SWITCH new") == ""
     wait(5s)
-    expect verdict() == "worker old has not marked\nERR backed-out timed-out while marking"
+    expect read_untimed_answer()
+      == "worker old has not marked\nERR backed-out timed-out while marking paused-ms N\n"
 
     expect command("SWITCH new") == ""
     expect send("old", "MARKED 1 30") == ["MARK 1", "MARK 2"]
     expect send("old", "MARKED 2 40").is_empty() and send("old", "POSITION 41").is_empty()
     expect send("new", "POSITION 40") == ["REACH 40", "REACH 41"]
     wait(5s)
-    expect verdict() == "worker new reached 40 of 41\nERR backed-out timed-out while catching-up"
+    expect read_untimed_answer()
+      == "worker new reached 40 of 41\nERR backed-out timed-out while catching-up paused-ms N\n"
   })
 }
 
@@ -413,7 +415,7 @@ test "a replay that's refused, or too slow, backs every session out and names it
     at_once = send("new", frame)
     wait(5s)
     expect at_once + receive("new") == ["CLOSE 1", "CLOSE 2"]
-    expect verdict() == "session 1 ann {expected} while restoring"
+    expect read_untimed_answer() == "session 1 ann {expected} while restoring paused-ms N\n"
     for client in ["ann", "bob"] { ask(client, "QUERY x", "OK committed") }
   })
 }
@@ -427,7 +429,8 @@ test "another administrator can watch a switch and cancel it" {
     expect without_times(command("STATUS", "second"))
       .ends_with("switch to new parking\nsession 2 bob in-transaction age-ms N\nOK sessions 2\n")
     expect command("CANCEL", "second") == "OK\n"
-    expect verdict() == "session 2 bob in-transaction\nERR backed-out canceled while parking"
+    expect read_untimed_answer()
+      == "session 2 bob in-transaction\nERR backed-out canceled while parking paused-ms N\n"
     ask("ann", "QUERY x", "OK committed")
   })
 }
@@ -465,12 +468,12 @@ test "the time limit covers the whole pause, and doesn't start again with each p
     expect send("old", "REPLY 1 3 OK committed") == ["REQUEST 1 3 COMMIT", "MARK 1"]
     expect send("old", "MARKED 1 40").is_empty()
     wait(2s)
-    expect send("new", "POSITION 40").size == 3 and verdict() == ""
+    expect send("new", "POSITION 40").size == 3 and read_answer() == ""
     wait(1s)
-    expect verdict().lines() == [
+    expect read_untimed_answer().lines() == [
       "session 1 ann replaying OPEN",
       "session 2 bob replaying OPEN",
-      "ERR backed-out timed-out while restoring",
+      "ERR backed-out timed-out while restoring paused-ms N",
     ]
   })
 }
@@ -492,7 +495,7 @@ test "a session's age counts from the request that made it busy, until it's idle
     expect without_times(status).ends_with("session 1 ann running age-ms N\nOK sessions 2\n")
     expect 2000 <= number_after("age-ms", status) <= 2200
 
-    _ = answer("old", "OK open")
+    _ = reply_to_next("old", "OK open")
     expect receive("ann") == ["OK open"]
     wait(3s)
     ask("ann", "QUERY x", "OK open")
@@ -510,7 +513,7 @@ test "a request that a pause holds has no age until it's sent" {
   with_sessions(() => {
     expect command("SWITCH new") == "" and send("ann", "QUERY held").is_empty()
     wait(5s)
-    expect verdict().ends_with("timed-out while marking")
+    expect read_untimed_answer().ends_with("timed-out while marking paused-ms N\n")
     expect number_after("session 1 ann running age-ms", command("STATUS")) <= 500
   })
 }
@@ -552,7 +555,7 @@ test "a forgotten transaction stalls nobody, and is named when the window closes
   with_sessions(() => {
     sign_in_admin("second")
     forget_transaction()
-    began = begin_plan("SWITCH new 500 WITHIN 3000")
+    began = begin_command("SWITCH new 500 WITHIN 3000")
     status = command("STATUS", "second")
     expect without_times(status).lines()[2..] == [
       "plan to new pauses 0 trial-ms unknown",
@@ -565,7 +568,7 @@ test "a forgotten transaction stalls nobody, and is named when the window closes
     // Bob is busy at the end too, but not overdue.
     wait(began + 2200ms - Clock.monotonic())
     expect send("bob", "QUERY young").is_empty()
-    text = plan_answer_at(began, 2500ms)
+    text = read_answer_at(began, 2500ms)
     expect without_times(text).lines() == [
       "session 1 ann in-transaction age-ms N",
       "ERR gave-up window-closed pauses 0 trial-ms unknown",
@@ -581,7 +584,7 @@ test "a plan keeps out any other switch, and goes on after its administrator has
     since = checkpoint()
     sign_in_admin("second")
     forget_transaction()
-    _ = begin_plan("SWITCH new 500 WITHIN 3000")
+    _ = begin_command("SWITCH new 500 WITHIN 3000")
     close("admin")
     for words in ["new", "old 100", "other", "new 500 WITHIN 9000"] {
       expect command("SWITCH {words}", "second") == "ERR switch-in-progress\n"
@@ -591,7 +594,7 @@ test "a plan keeps out any other switch, and goes on after its administrator has
     expect since.was_logged("ERR gave-up window-closed pauses 0 trial-ms unknown")
     expect command("SWITCH new 300", "second") == ""
     wait(300ms)
-    expect without_times(write_bytes("second", "", 50ms).bytes().utf8_lossy())
+    expect read_untimed_answer("second")
       == "session 1 ann in-transaction\nERR backed-out timed-out while parking paused-ms N\n"
   })
 }
@@ -602,17 +605,17 @@ test "a plan that's interrupted names the overdue sessions, unless a worker was 
     sign_in_admin("second")
     dial_in("spare")
     forget_transaction()
-    _ = begin_plan("SWITCH new 500 WITHIN {Int.max_value()}")
-    expect command("DROP spare", "second") == "OK\n" and plan_answer() == ""
+    _ = begin_command("SWITCH new 500 WITHIN {Int.max_value()}")
+    expect command("DROP spare", "second") == "OK\n" and read_answer() == ""
 
-    interrupt_plan(interruption)
+    interrupt_by(interruption)
     details = if interruption is :cancel | :sigterm {
       "session 1 ann in-transaction age-ms N\n"
     } else {
       ""
     }
 
-    expect without_times(plan_answer())
+    expect read_untimed_answer()
       == "{details}ERR gave-up {interruption.words} pauses 0 trial-ms unknown\n"
   })
 }
@@ -625,11 +628,11 @@ test "a trial holds nobody up, and the pause that follows has its own mark" {
     close("bob")
     expect receive("old") == ["CLOSE 2"]
     ask("ann", "SET zone UTC", "OK committed")
-    _ = begin_plan("SWITCH new 4000 WITHIN 10000")
+    _ = begin_command("SWITCH new 4000 WITHIN 10000")
     expect receive("old") == ["MARK 1"]
     ask("ann", "QUERY x", "OK committed")
     expect send("late", "HELLO {token("bob")}").is_empty()
-    expect answer("old", "OK committed") == "REQUEST 3 1 OPEN bob"
+    expect reply_to_next("old", "OK committed") == "REQUEST 3 1 OPEN bob"
     expect receive("late") == ["WELCOME 3"]
 
     expect send("old", "MARKED 1 40").is_empty() and send("old", "POSITION 45").is_empty()
@@ -641,7 +644,7 @@ test "a trial holds nobody up, and the pause that follows has its own mark" {
     expect send("new", "REPLY 3 2 OK committed").is_empty()
     expect send("new", "REPLY 1 4 OK committed") == ["REQUEST 1 5 SET zone UTC"]
     expect send("new", "REPLY 1 5 OK committed") == ["ACTIVE"]
-    expect without_times(plan_answer()) == "OK switched to new sessions 2 replayed 1 paused-ms N\n"
+    expect read_untimed_answer() == "OK switched to new sessions 2 replayed 1 paused-ms N\n"
     expect since.was_logged("OK switched to new") and not command("STATUS").contains("plan")
   })
 }
@@ -650,7 +653,7 @@ test "a trial begins as soon as the last overdue session is idle, or gone" {
   ending = each("REPLY 1 4 OK committed", "ENDED 1", "")
   with_sessions(() => {
     forget_transaction()
-    _ = begin_plan("SWITCH new 1500 WITHIN 9000")
+    _ = begin_command("SWITCH new 1500 WITHIN 9000")
     wait(1s)
     expect receive("old").is_empty()
     if ending == "" {
@@ -664,14 +667,14 @@ test "a trial begins as soon as the last overdue session is idle, or gone" {
     expect send("old", "MARKED 1 40").is_empty() and send("new", "POSITION 40") == ["REACH 40"]
     expect receive("old") == ["MARK 2"]
     finish_pause(2)
-    expect plan_answer().starts_with("OK switched to new")
+    expect read_answer().starts_with("OK switched to new")
   })
 }
 
 test "a session that becomes overdue while the plan waits for another is waited for too" {
   with_sessions(() => {
     forget_transaction()
-    _ = begin_plan("SWITCH new 1000 WITHIN 9000")
+    _ = begin_command("SWITCH new 1000 WITHIN 9000")
     ask("bob", "BEGIN", "OK open")
     wait(1s)
     ask("ann", "COMMIT", "OK committed")
@@ -683,9 +686,9 @@ test "a session that becomes overdue while the plan waits for another is waited 
 test "a session that was overdue in one plan doesn't hold up the next, whose limit is longer" {
   with_sessions(() => {
     forget_transaction()
-    began = begin_plan("SWITCH new 500 WITHIN 1000")
-    expect plan_answer_at(began, 500ms).contains("ERR gave-up window-closed")
-    _ = begin_plan("SWITCH new {Int.max_value() - 60_000} WITHIN {Int.max_value()}")
+    began = begin_command("SWITCH new 500 WITHIN 1000")
+    expect read_answer_at(began, 500ms).contains("ERR gave-up window-closed")
+    _ = begin_command("SWITCH new {Int.max_value() - 60_000} WITHIN {Int.max_value()}")
     expect receive("old") == ["MARK 1"]
   })
 }
@@ -693,7 +696,7 @@ test "a session that was overdue in one plan doesn't hold up the next, whose lim
 test "trials go on until one is quick" {
   with_sessions(() => {
     sign_in_admin("second")
-    var began = begin_plan("SWITCH new 1000 WITHIN 10000")
+    var began = begin_command("SWITCH new 1000 WITHIN 10000")
     for (number, delay) in [(1, 800ms), (2, 600ms), (3, 400ms)] {
       mark_trial(number)
       if number == 1 { ask("ann", "QUERY never waits", "OK committed") }
@@ -710,7 +713,7 @@ test "trials go on until one is quick" {
     expect without_times(command("STATUS", "second")).lines()[2..]
       == ["plan to new pauses 1 trial-ms N", "switch to new marking", "OK sessions 2"]
     finish_pause(4)
-    expect plan_answer().starts_with("OK switched to new sessions 2 ")
+    expect read_answer().starts_with("OK switched to new sessions 2 ")
   })
 }
 
@@ -723,12 +726,12 @@ test "only the new worker's position after REACH ends a trial, and its latest on
   with_sessions(() => {
     dial_in("spare")
     expect send("new", before).is_empty()
-    began = begin_plan("SWITCH new 1000 WITHIN 3000")
+    began = begin_command("SWITCH new 1000 WITHIN 3000")
     expect send("new", before).is_empty() and send("spare", "MARKED 1 5").is_empty()
     mark_trial(1)
     expect send("old", "MARKED 1 20").is_empty() and send("new", after).is_empty()
     expect send("old", "POSITION 40").is_empty() and send("spare", "POSITION 40").is_empty()
-    expect plan_answer_at(began, 2s).lines() == [
+    expect read_answer_at(began, 2s).lines() == [
       "worker new reached {reached} of 40",
       "ERR gave-up window-closed pauses 0 trial-ms unknown",
     ]
@@ -742,7 +745,7 @@ test "no pause begins if a session became overdue in the trial, even one whose c
     expect receive("old") == ["CLOSE 2", "REQUEST 1 2 QUERY slow"]
     close("ann")
     wait(600ms)
-    began = begin_plan("SWITCH new 1000 WITHIN 10000")
+    began = begin_command("SWITCH new 1000 WITHIN 10000")
     mark_trial(1)
     wait(began + 400ms - Clock.monotonic())
     expect send("new", "POSITION 40").is_empty()
@@ -753,7 +756,7 @@ test "no pause begins if a session became overdue in the trial, even one whose c
     expect send("old", "MARKED 2 40").is_empty() and send("new", "POSITION 40") == ["REACH 40"]
     expect receive("old") == ["MARK 3"]
     finish_pause(3)
-    expect without_times(plan_answer()) == "OK switched to new sessions 0 replayed 0 paused-ms N\n"
+    expect read_untimed_answer() == "OK switched to new sessions 0 replayed 0 paused-ms N\n"
   })
 }
 
@@ -761,12 +764,12 @@ test "a plan that's interrupted in a trial names the worker, unless one was lost
   interruption = each(Interruption.all)
   with_sessions(() => {
     sign_in_admin("second")
-    _ = begin_plan("SWITCH new 1000 WITHIN 10000")
+    _ = begin_command("SWITCH new 1000 WITHIN 10000")
     expect receive("old") == ["MARK 1"]
     expect command("SWITCH new", "second") == "ERR switch-in-progress\n"
-    interrupt_plan(interruption)
+    interrupt_by(interruption)
     details = if interruption is :cancel | :sigterm { "worker old has not marked\n" } else { "" }
-    expect plan_answer() == "{details}ERR gave-up {interruption.words} pauses 0 trial-ms unknown\n"
+    expect read_answer() == "{details}ERR gave-up {interruption.words} pauses 0 trial-ms unknown\n"
     if interruption is :cancel | :drop_new | :close_new { ask("ann", "QUERY x", "OK committed") }
   })
 }
@@ -775,9 +778,9 @@ test "a late answer to a trial doesn't count in the next switch or plan" {
   words = each("new", "new 1000 WITHIN 10000")
   with_sessions(() => {
     sign_in_admin("second")
-    _ = begin_plan("SWITCH new 1000 WITHIN 10000")
-    interrupt_plan(:cancel)
-    expect plan_answer().contains("canceled") and command("SWITCH {words}") == ""
+    _ = begin_command("SWITCH new 1000 WITHIN 10000")
+    interrupt_by(:cancel)
+    expect read_answer().contains("canceled") and command("SWITCH {words}") == ""
     expect send("old", "MARKED 1 40") == ["MARK 1", "MARK 2"] and receive("new").is_empty()
     expect send("old", "MARKED 2 41").is_empty() and receive("new") == ["REACH 41"]
   })
@@ -787,12 +790,12 @@ test "a plan that's interrupted in a pause answers as a plain switch does" {
   interruption = each(Interruption.all)
   with_sessions(() => {
     sign_in_admin("second")
-    _ = begin_plan("SWITCH new 1000 WITHIN 10000")
+    _ = begin_command("SWITCH new 1000 WITHIN 10000")
     mark_trial(1)
     expect send("new", "POSITION 40").is_empty() and receive("old") == ["MARK 2"]
-    interrupt_plan(interruption)
+    interrupt_by(interruption)
     details = if interruption is :cancel | :sigterm { "worker old has not marked\n" } else { "" }
-    expect without_times(plan_answer())
+    expect read_untimed_answer()
       == "{details}ERR backed-out {interruption.words} while marking paused-ms N\n"
     if interruption is :cancel { expect command("CANCEL") == "ERR no-switch\n" }
   })
@@ -804,13 +807,13 @@ test "after a pause times out, the plan waits as long again, and then tries once
   with_sessions(() => {
     since = checkpoint()
     ask("ann", "BEGIN", "OK open")
-    _ = begin_plan("SWITCH new 1000 WITHIN 20000")
+    _ = begin_command("SWITCH new 1000 WITHIN 20000")
     paused = pass_trial(1)
     expect send("bob", "QUERY held").is_empty()
     wait(paused + 900ms - Clock.monotonic())
     expect receive("old").is_empty()
     wait(100ms)
-    expect answer("old", "OK committed") == "REQUEST 2 2 QUERY held"
+    expect reply_to_next("old", "OK committed") == "REQUEST 2 2 QUERY held"
     ask("ann", "COMMIT", "OK committed")
     wait(paused + 1920ms - Clock.monotonic())
     expect receive("old").is_empty()
@@ -819,7 +822,7 @@ test "after a pause times out, the plan waits as long again, and then tries once
     _ = pass_trial(3)
     expect receive("old") == ["MARK 4"]
     finish_pause(4)
-    text = plan_answer()
+    text = read_answer()
     expect without_times(text).lines() == [
       "session 1 ann in-transaction",
       "pause 1 timed-out while parking paused-ms N",
@@ -839,9 +842,9 @@ test "a plan gives up when its third pause times out, even if its window has clo
   window = each(6000, 20_000)
   with_sessions(() => {
     close("bob")
-    _ = begin_plan("SWITCH new 1000 WITHIN {window}")
+    _ = begin_command("SWITCH new 1000 WITHIN {window}")
     orders = play_workers(10s, reply: none)
-    expect without_times(plan_answer())
+    expect read_untimed_answer()
       == [1, 2, 3][..].map(count => timed_out_replay(count)).join("")
         + "ERR gave-up too-many-pauses pauses 3 trial-ms N\n"
     expect orders.filter(order => order != "REACH 40")
@@ -852,9 +855,9 @@ test "a plan gives up when its third pause times out, even if its window has clo
 test "a plan's window can close while it waits after a pause" {
   with_sessions(() => {
     close("bob")
-    began = begin_plan("SWITCH new 1000 WITHIN 2500")
+    began = begin_command("SWITCH new 1000 WITHIN 2500")
     _ = play_workers(1s, reply: none)
-    expect without_times(plan_answer_at(began, 1500ms))
+    expect without_times(read_answer_at(began, 1500ms))
       == timed_out_replay(1) + "ERR gave-up window-closed pauses 1 trial-ms N\n"
   })
 }
@@ -862,9 +865,9 @@ test "a plan's window can close while it waits after a pause" {
 test "a pause that began in time runs its course, and the plan ends with it" {
   with_sessions(() => {
     ask("ann", "BEGIN", "OK open")
-    began = begin_plan("SWITCH new 1000 WITHIN 1300")
+    began = begin_command("SWITCH new 1000 WITHIN 1300")
     paused = pass_trial(1)
-    expect without_times(plan_answer_at(paused, 1s)).lines() == [
+    expect without_times(read_answer_at(paused, 1s)).lines() == [
       "session 1 ann in-transaction",
       "pause 1 timed-out while parking paused-ms N",
       "session 1 ann in-transaction age-ms N",
@@ -877,10 +880,10 @@ test "a pause that began in time runs its course, and the plan ends with it" {
 test "a refused replay ends the plan" {
   with_sessions(() => {
     close("bob")
-    _ = begin_plan("SWITCH new 1000 WITHIN 20000")
+    _ = begin_command("SWITCH new 1000 WITHIN 20000")
     orders = play_workers(5s, reply: "ERR rolled-back")
     expect orders == ["REACH 40", "REACH 40", "REQUEST 1 2 OPEN ann", "CLOSE 1"]
-    expect without_times(plan_answer())
+    expect read_untimed_answer()
       == "session 1 ann refused OPEN\nERR backed-out refused while restoring paused-ms N\n"
   })
 }
@@ -889,13 +892,13 @@ test "a plan that's interrupted after a pause still tells of that pause" {
   interruption = each(Interruption.all)
   with_sessions(() => {
     sign_in_admin("second")
-    _ = begin_plan("SWITCH new 1000 WITHIN 20000")
+    _ = begin_command("SWITCH new 1000 WITHIN 20000")
     _ = pass_trial(1)
     wait(1s)
     expect without_times(command("STATUS", "second"))
       .ends_with("plan to new pauses 1 trial-ms N\nOK sessions 2\n")
-    interrupt_plan(interruption)
-    expect without_times(plan_answer()).lines() == [
+    interrupt_by(interruption)
+    expect read_untimed_answer().lines() == [
       "worker old has not marked",
       "pause 1 timed-out while marking paused-ms N",
       "ERR gave-up {interruption.words} pauses 1 trial-ms N",
@@ -926,7 +929,7 @@ test "a session whose reply is too long no longer holds up a switch" {
     expect send("old", "MARKED 1 40").is_empty()
     expect send("new", "POSITION 40") == ["REACH 40", "REQUEST 2 2 OPEN bob"]
     expect send("new", "REPLY 2 2 OK committed") == ["ACTIVE"]
-    expect verdict() == "OK switched to new sessions 1 replayed 0"
+    expect read_untimed_answer() == "OK switched to new sessions 1 replayed 0 paused-ms N\n"
   })
 }
 
@@ -937,7 +940,8 @@ test "in a replay, a reply that's too long is a refusal, and a second one is ign
     expect send("new", "REPLY 1 3 OK committed") == ["REQUEST 1 4 SET zone UTC"]
     reply = "REPLY 1 4 OK committed {"x".repeat(2 << 20)}"
     expect send("new", reply) == ["CLOSE 1", "CLOSE 2"]
-    expect verdict() == "session 1 ann refused SET zone\nERR backed-out refused while restoring"
+    expect read_untimed_answer()
+      == "session 1 ann refused SET zone\nERR backed-out refused while restoring paused-ms N\n"
 
     expect send("new", reply).is_empty()
     ask("ann", "QUERY x", "OK committed")
@@ -1009,12 +1013,12 @@ test "so does a reply that's too large only because its numbers are padded" {
 // numbers, which also name their connections.
 fn gather_crowd(socket: net.Conn) -> List<Text> {
   expect send("ann", "BEGIN").is_empty()
-  write_report(socket, "REPLY 1 2 OK open")
+  write_frame(socket, "REPLY 1 2 OK open")
   expect receive("ann") == ["OK open"]
   crowd = List.filled_by(12, index => "{index + 3}")
   for id in crowd {
     expect send(id, "HELLO {token("bob")}").is_empty()
-    write_report(socket, "REPLY {id} 1 OK committed")
+    write_frame(socket, "REPLY {id} 1 OK committed")
     expect receive(id) == ["WELCOME {id}"]
   }
 
@@ -1028,12 +1032,12 @@ fn large_query() -> Text { "QUERY {"x".repeat(1_000_000)}" }
 fn serve_crowd(socket: net.Conn, crowd: [Text], last_orders: [Text] = []) {
   expect read_frames(socket) == crowd.map(id => "REQUEST {id} 2 {large_query()}") + last_orders
   for id in crowd {
-    write_report(socket, "REPLY {id} 2 OK committed")
+    write_frame(socket, "REPLY {id} 2 OK committed")
     expect receive(id) == ["OK committed"]
   }
 
   expect send("ann", "COMMIT").is_empty() and read_frames(socket) == ["REQUEST 1 3 COMMIT"]
-  write_report(socket, "REPLY 1 3 OK committed")
+  write_frame(socket, "REPLY 1 3 OK committed")
   expect receive("ann") == ["OK committed"]
 }
 
@@ -1049,7 +1053,7 @@ test "a worker that stops reading keeps its sessions, and every time limit still
     wait(70s)
     for client in crowd + ["ann"] { expect receive(client).is_empty() }
 
-    text = plan_answer_at(begin_plan("SWITCH new 500"), 500ms)
+    text = read_answer_at(begin_command("SWITCH new 500"), 500ms)
     expect without_times(text)
       == "session 1 ann in-transaction\n"
         + crowd.map(id => "session {id} bob running\n").join("")
@@ -1156,7 +1160,7 @@ fn switch_despite(phase: Phase, interrupt: fn()) {
   expect send("new", "REPLY 1 4 OK committed") == ["ACTIVE", "REQUEST 2 3 QUERY held"]
 
   expect receive("old") == ["CLOSE 1", "CLOSE 2", "STANDBY"]
-  expect verdict() == "OK switched to new sessions 2 replayed 0"
+  expect read_untimed_answer() == "OK switched to new sessions 2 replayed 0 paused-ms N\n"
   expect receive("ann") == ["OK committed"] and receive("bob").is_empty()
 }
 
@@ -1220,7 +1224,7 @@ test "a standby that has hung partway through a frame can be dropped and replace
     expect send("twin", "POSITION 40").size == 3
     expect send("twin", "REPLY 1 2 OK committed").is_empty()
     expect send("twin", "REPLY 2 2 OK committed") == ["ACTIVE"]
-    expect verdict() == "OK switched to new sessions 2 replayed 0"
+    expect read_untimed_answer() == "OK switched to new sessions 2 replayed 0 paused-ms N\n"
   })
 }
 
@@ -1239,8 +1243,8 @@ test "dropping the worker that a switch is waiting for backs it out" {
     expect command("SWITCH new") == "" and send("ann", "QUERY held").is_empty()
     expect send("old", "MARKED 1 40") == ["MARK 1"]
     expect command("DROP new", "second") == "OK\n"
-    expect verdict() == "ERR backed-out worker-lost new while catching-up"
-    expect answer("old", "OK committed") == "REQUEST 1 2 QUERY held"
+    expect read_untimed_answer() == "ERR backed-out worker-lost new while catching-up paused-ms N\n"
+    expect reply_to_next("old", "OK committed") == "REQUEST 1 2 QUERY held"
     expect receive("ann") == ["OK committed"]
   })
 }
@@ -1308,7 +1312,7 @@ fn replace_hung(
       if peer != worker { seen.push("{peer} {receive(peer)}") }
     }
 
-    seen += [verdict(), command("STATUS", "second")]
+    seen += [read_answer(), command("STATUS", "second")]
   })
 
   // The simulated network's delays differ from run to run, and so do the sessions' ages.
@@ -1371,7 +1375,7 @@ test "KILL ends one session, and its client may come back as a new one" {
     expect command("KILL 1") == "ERR no-such-session\n"
 
     expect send("again", "HELLO {token("ann")}").is_empty()
-    expect answer("old", "OK committed") == "REQUEST 3 1 OPEN ann"
+    expect reply_to_next("old", "OK committed") == "REQUEST 3 1 OPEN ann"
     expect receive("again") == ["WELCOME 3"]
   })
 }
@@ -1404,7 +1408,7 @@ test "a switch carries on without the transaction that was killed" {
     expect send("new", "POSITION 40") == ["REACH 40", "REQUEST 2 3 OPEN bob"]
     expect send("new", "REPLY 2 3 OK committed") == ["REQUEST 2 4 SET zone UTC"]
     expect send("new", "REPLY 2 4 OK committed") == ["ACTIVE", "REQUEST 2 5 QUERY held"]
-    text = plan_answer()
+    text = read_answer()
     expect without_times(text) == "OK switched to new sessions 1 replayed 1 paused-ms N\n"
     expect number_after("paused-ms", text) < 2000
   })
@@ -1413,10 +1417,10 @@ test "a switch carries on without the transaction that was killed" {
 test "a trial begins as soon as the last overdue session is killed" {
   with_two_admins(() => {
     expect send("idle", "HELLO {token("ann")}").is_empty()
-    _ = answer("old", "OK committed")
+    _ = reply_to_next("old", "OK committed")
     for client in ["ann", "bob"] { ask(client, "BEGIN", "OK open") }
     wait(2s)
-    _ = begin_plan("SWITCH new 1500 WITHIN 20000")
+    _ = begin_command("SWITCH new 1500 WITHIN 20000")
     kill(1, "ann")
     expect receive("old") == ["CLOSE 1"]
     kill(2, "bob")
@@ -1425,7 +1429,7 @@ test "a trial begins as soon as the last overdue session is killed" {
     expect send("old", "MARKED 1 40").is_empty() and send("new", "POSITION 40") == ["REACH 40"]
     expect receive("old") == ["MARK 2"]
     finish_pause(2)
-    expect without_times(plan_answer()) == "OK switched to new sessions 1 replayed 0 paused-ms N\n"
+    expect read_untimed_answer() == "OK switched to new sessions 1 replayed 0 paused-ms N\n"
   })
 }
 
@@ -1440,7 +1444,8 @@ test "what a pause held for a killed session is never sent, however the pause en
     expect receive("old") == ["CLOSE 2"]
     if is_canceled {
       expect command("CANCEL", "second") == "OK\n"
-      expect verdict() == "session 1 ann in-transaction\nERR backed-out canceled while parking"
+      expect read_untimed_answer()
+        == "session 1 ann in-transaction\nERR backed-out canceled while parking paused-ms N\n"
     } else {
       expect send("ann", "COMMIT").is_empty() and receive("old") == ["REQUEST 1 3 COMMIT"]
       expect send("old", "REPLY 1 3 OK committed") == ["MARK 1"]
@@ -1448,7 +1453,7 @@ test "what a pause held for a killed session is never sent, however the pause en
       expect send("new", "POSITION 40") == ["REACH 40", "REQUEST 1 4 OPEN ann"]
       expect send("new", "REPLY 1 4 OK committed") == ["ACTIVE"]
       expect receive("old") == ["CLOSE 1", "STANDBY"]
-      expect verdict() == "OK switched to new sessions 1 replayed 0"
+      expect read_untimed_answer() == "OK switched to new sessions 1 replayed 0 paused-ms N\n"
     }
 
     expect receive("old").is_empty() and receive("new").is_empty()
@@ -1465,7 +1470,7 @@ test "a session that's killed in its replay is closed on both workers, and backs
     var orders = send("new", late)
     if not is_last { orders += send("new", "REPLY 2 2 OK committed") }
     expect orders == ["CLOSE 1", "ACTIVE"] and receive("old") == ["CLOSE 1", "CLOSE 2", "STANDBY"]
-    expect verdict() == "OK switched to new sessions 1 replayed 0"
+    expect read_untimed_answer() == "OK switched to new sessions 1 replayed 0 paused-ms N\n"
     ask("bob", "QUERY x", "OK committed", worker: "new")
   })
 }
@@ -1494,7 +1499,7 @@ test "a switch only waits for a killed session's request if it can commit" {
     expect orders
       == if can_commit { (["CLOSE 1"], ["MARK 1"]) } else { (["CLOSE 1", "MARK 1"], []) }
     finish_pause(1)
-    expect verdict() == "OK switched to new sessions 1 replayed 0"
+    expect read_untimed_answer() == "OK switched to new sessions 1 replayed 0 paused-ms N\n"
   })
 }
 
@@ -1505,7 +1510,7 @@ test "a newcomer that's killed while its OPEN is running is closed, and not wait
     expect receive("old") == ["REQUEST 3 1 OPEN ann", "CLOSE 3", "MARK 1"]
     expect send("old", "REPLY 3 1 OK committed").is_empty()
     finish_pause(1)
-    expect verdict() == "OK switched to new sessions 2 replayed 0"
+    expect read_untimed_answer() == "OK switched to new sessions 2 replayed 0 paused-ms N\n"
   })
 }
 
@@ -1521,10 +1526,11 @@ test "a killed session's request is named for as long as it may commit, however 
       == ["session 1 ann running age-ms N", "OK sessions 1"]
     expect command("SWITCH new 1000") == ""
     wait(1s)
-    expect verdict() == "session 1 ann running\nERR backed-out timed-out while parking"
+    expect read_untimed_answer()
+      == "session 1 ann running\nERR backed-out timed-out while parking paused-ms N\n"
 
     // It's overdue, so a plan doesn't pause for it.
-    _ = begin_plan("SWITCH new 1000 WITHIN 20000")
+    _ = begin_command("SWITCH new 1000 WITHIN 20000")
     expect receive("old") == ["CLOSE 1"]
     ask("bob", "QUERY never waits", "OK committed")
     expect send("old", ending) == ["MARK 2"]
@@ -1541,7 +1547,7 @@ test "a client that has stalled partway through a frame is told at once that it 
     expect receive("old") == ["CLOSE 1"]
 
     expect exchange("bob", frame[cut..]).is_empty()
-    expect answer("old", "OK committed") == "REQUEST 2 2 {frame[4..].utf8_lossy()}"
+    expect reply_to_next("old", "OK committed") == "REQUEST 2 2 {frame[4..].utf8_lossy()}"
     expect receive("bob") == ["OK committed"]
   })
 }
@@ -1565,7 +1571,7 @@ test "a killed client that's slow to read gets whole replies, and none from afte
 fn connect_slow_client() -> net.Conn {
   socket = net.connect("127.0.0.1", client_port)
   expect Net.write(socket, frames.frame("HELLO {token("ann")}")) is :sent
-  expect answer("old", "OK committed") == "REQUEST 3 1 OPEN ann"
+  expect reply_to_next("old", "OK committed") == "REQUEST 3 1 OPEN ann"
   expect read_frames(socket) == ["WELCOME 3"]
   socket
 }
@@ -1686,7 +1692,7 @@ test "a session that used up a pause is named before those that were being repla
   with_two_admins(() => {
     ask("ann", "BEGIN", "OK open")
     ask("bob", "SET zone UTC", "OK committed")
-    began = begin_plan("SWITCH new 5000")
+    began = begin_command("SWITCH new 5000")
     expect commit_at(began + after, "ann") == ["MARK 1"] and send("old", "MARKED 1 40").is_empty()
     expect send("new", "POSITION 40").size == 3
     opened = frames.frame("REPLY 1 4 OK committed") + frames.frame("REPLY 2 3 OK committed")
@@ -1694,7 +1700,7 @@ test "a session that used up a pause is named before those that were being repla
     if last_word == "CANCEL" { expect command(last_word, "second") == "OK\n" }
     if last_word.starts_with("REPLY") { expect send("new", last_word) == ["ACTIVE"] }
     wait(5s)
-    text = plan_answer()
+    text = read_answer()
     expect without_times(text) == "{expected} paused-ms N\n"
     if expected.contains("parked-late") { expect_late(text, 1, "ann", after) }
   })
@@ -1704,22 +1710,22 @@ test "late sessions are named in order, even one that has ended, and only if par
   is_killed = each(true, false)
   with_two_admins(() => {
     expect send("third", "HELLO {token("ann")}").is_empty()
-    _ = answer("old", "OK committed")
+    _ = reply_to_next("old", "OK committed")
     expect receive("third") == ["WELCOME 3"]
     for client in ["ann", "bob", "third"] { ask(client, "BEGIN", "OK open") }
-    began = begin_plan("SWITCH new 2000")
+    began = begin_command("SWITCH new 2000")
     expect commit_at(began + 200ms, "third").is_empty()
     expect commit_at(began + 1300ms, "bob").is_empty()
     wait_until(began + 1600ms)
     if is_killed { kill(1, "ann") }
-    text = plan_answer_at(began, 2s)
+    text = read_answer_at(began, 2s)
     if is_killed {
       unmarked = "worker old has not marked\nERR backed-out timed-out while marking paused-ms N\n"
       expect without_times(text)
         == "session 1 ann parked-late after-ms N\nsession 2 bob parked-late after-ms N\n{unmarked}"
       expect_late(text, 1, "ann", 1600ms)
       expect_late(text, 2, "bob", 1300ms)
-      expect without_times(plan_answer_at(begin_plan("SWITCH new 2000"), 2s)) == unmarked
+      expect without_times(read_answer_at(begin_command("SWITCH new 2000"), 2s)) == unmarked
     } else {
       expect without_times(text)
         == "session 1 ann in-transaction\nERR backed-out timed-out while parking paused-ms N\n"
@@ -1732,7 +1738,7 @@ test "a plan names the session that parked late in a pause that timed out" {
     close("bob")
     expect receive("old") == ["CLOSE 2"]
     ask("ann", "BEGIN", "OK open")
-    _ = begin_plan("SWITCH new 2000 WITHIN 30000")
+    _ = begin_command("SWITCH new 2000 WITHIN 30000")
     expect send("old", "MARKED 1 30") == ["MARK 1"]
     paused = Clock.monotonic()
     expect send("new", "POSITION 30") == ["REACH 30"]
@@ -1741,7 +1747,7 @@ test "a plan names the session that parked late in a pause that timed out" {
 
     wait_until(paused + 4100ms)
     _ = play_workers(2s, reply: "OK committed")
-    text = plan_answer()
+    text = read_answer()
     expect without_times(text).lines() == [
       "session 1 ann parked-late after-ms N",
       "worker new reached unknown of 40",
@@ -1796,13 +1802,18 @@ test "a pause that backs out names just the sessions that held it up" (seed: u64
     if phase is :parking { ask("bob", "BEGIN", "OK open") }
     for (_, id, finish) in busy {
       expect send("{id}", "HELLO {token("ann")}").is_empty()
-      _ = answer("old", "OK committed")
+      _ = reply_to_next("old", "OK committed")
       expect send("{id}", finish.request) == ["WELCOME {id}"]
-      if finish.request == "BEGIN" { _ = answer("old", "OK open") } else { _ = receive("old") }
+      if finish.request == "BEGIN" {
+        _ = reply_to_next("old", "OK open")
+      } else {
+        _ = receive("old")
+      }
+
       _ = receive("{id}")
     }
 
-    var began = begin_plan("SWITCH new 20000{if is_plan { " WITHIN 30000" } else { "" }}")
+    var began = begin_command("SWITCH new 20000{if is_plan { " WITHIN 30000" } else { "" }}")
     if is_plan { began = pass_trial(1) }
     for (after, id, finish) in busy.sorted_by(row => row.0) {
       finish_at(began + after, id, finish, ["open", "committed"][rng.below(2)])
@@ -1817,7 +1828,7 @@ test "a pause that backs out names just the sessions that held it up" (seed: u64
       if rng.below(2) == 0 { _ = send(client, "QUERY held") }
     }
 
-    if cause == "canceled" { interrupt_plan(:cancel) }
+    if cause == "canceled" { interrupt_by(:cancel) }
     if cause == "shutting-down" { send_sigterm() } else { wait_until(began + 21s) }
 
     late = busy.filter(row => row.0 > 10s and cause == "timed-out" and phase is not :parking)
@@ -1830,7 +1841,7 @@ test "a pause that backs out names just the sessions that held it up" (seed: u64
     }
 
     opening = if is_plan and cause == "timed-out" { "pause 1" } else { "ERR backed-out" }
-    text = verdict()
+    text = copy read_answer().cut_text(" paused-ms").0  // A plan's answer goes on from there.
     details = late.map(row => "session {row.1} ann parked-late after-ms N") + stuck
     expect without_times(text) == "{details.join("\n")}\n{opening} {cause} while {phase.word}"
     for (after, id, _) in late { expect_late(text, id, "ann", after) }
@@ -1853,7 +1864,7 @@ fn seen_by_others(verb: Str, secret: Str, is_refused: Bool) -> List<Text> {
     seen.push(command("STATUS", "second"))
     if is_refused { _ = send("new", "REPLY 1 4 ERR rolled-back {secret}") }
     wait(5s)
-    seen.push(verdict())
+    seen.push(read_untimed_answer())
     expect send("ann", "{secret}") == ["BYE bad-frame", "(closed)"]
     seen += receive("bob") + receive("spare")
 
@@ -1890,7 +1901,7 @@ test "no token is logged, whether or not it's accepted" {
 test "a shutdown waits for the requests that are running, but not for an idle client" {
   with_sessions(() => {
     expect send("idle", "HELLO {token("ann")}").is_empty()
-    _ = answer("old", "OK committed")
+    _ = reply_to_next("old", "OK committed")
     expect send("ann", "COMMIT").is_empty() and send("bob", "COMMIT").is_empty()
     requests = receive("old")
     since = checkpoint()
@@ -1950,7 +1961,8 @@ test "a shutdown in a pause backs the switch out, and drops the requests that it
     since = checkpoint()
     send_sigterm()
     expect since.exit_codes() == [0] and checkpoint().at - since.at < 1000
-    expect verdict() == "worker old has not marked\nERR backed-out shutting-down while marking"
+    expect read_untimed_answer()
+      == "worker old has not marked\nERR backed-out shutting-down while marking paused-ms N\n"
     expect receive("old") == ["MARK 1", "BYE shutting-down", "(closed)"]
     for peer in ["new", "ann"] { expect receive(peer) == ["BYE shutting-down", "(closed)"] }
   })
@@ -1965,8 +1977,8 @@ test "a shutdown in a replay names the session, even though its held request end
     expect send("new", "REPLY 1 3 OK committed") == ["REQUEST 1 4 SET a 1"]
     expect send("ann", "QUERY held").is_empty()
     send_sigterm()
-    expect verdict()
-      == "session 1 ann replaying SET a\nERR backed-out shutting-down while restoring"
+    expect read_untimed_answer()
+      == "session 1 ann replaying SET a\nERR backed-out shutting-down while restoring paused-ms N\n"
     expect receive("old") == ["BYE shutting-down", "(closed)"]
     expect receive("new") == ["CLOSE 1", "BYE shutting-down", "(closed)"]
   })

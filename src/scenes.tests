@@ -42,7 +42,7 @@ pub fn with_sessions(scene: fn()) {
     expect receive("old") == ["ACTIVE"]
     for index, user in ["ann", "bob"] {
       expect send(user, "HELLO {token(user)}").is_empty()
-      expect answer("old", "OK committed") == "REQUEST {index + 1} 1 OPEN {user}"
+      expect reply_to_next("old", "OK committed") == "REQUEST {index + 1} 1 OPEN {user}"
       expect receive(user) == ["WELCOME {index + 1}"]
     }
 
@@ -96,7 +96,7 @@ pub fn receive(connection: Str) -> List<Text> { exchange(connection, []) }
 
 // ## Frames on a socket
 
-pub fn write_report(socket: net.Conn, body: Str) {
+pub fn write_frame(socket: net.Conn, body: Str) {
   expect Net.write(socket, frames.frame(body)) is :sent
 }
 
@@ -124,7 +124,7 @@ pub fn take_frames(edit bytes: List<u8>) -> List<Text> {
 // Takes a request from a client to a worker, and a reply back.
 pub fn ask(client: Str, request: Str, reply: Str, worker: Str = "old") {
   expect send(client, request).is_empty()
-  expect answer(worker, reply).ends_with(" {request}")
+  expect reply_to_next(worker, reply).ends_with(" {request}")
   expect receive(client) == [reply]
 }
 
@@ -153,7 +153,7 @@ pub fn reply_to(worker: Str, request: Str, reply: Str) -> List<Text> {
 }
 
 // Has a worker reply to the one request that's waiting for it, and returns that request.
-pub fn answer(worker: Str, reply: Str) -> Text {
+pub fn reply_to_next(worker: Str, reply: Str) -> Text {
   [request] = receive(worker) else panic("{worker} should have one request")
   expect reply_to(worker, request, reply).is_empty()
   request
@@ -171,29 +171,28 @@ pub fn command(line: Str, connection: Str = "admin") -> Text {
   write_bytes(connection, "{line}\n", 50ms).bytes().utf8_lossy()
 }
 
-// Gives the command, and returns when it was given.
-pub fn begin_plan(line: Str) -> MonotonicTime {
+// Gives a command whose answer comes later, and returns when it was given.
+pub fn begin_command(line: Str) -> MonotonicTime {
   began = Clock.monotonic()
   expect command(line) == ""
   began
 }
 
-// What the administrator has been sent, without the goodbye that follows it in a shutdown.
-pub fn plan_answer() -> Text {
-  write_bytes("admin", "", 50ms).bytes().utf8_lossy().trim_suffix("ERR shutting-down\n")
+// What an administrator has been sent, without the goodbye that follows it in a shutdown.
+pub fn read_answer(connection: Str = "admin") -> Text {
+  write_bytes(connection, "", 50ms).bytes().utf8_lossy().trim_suffix("ERR shutting-down\n")
 }
 
-// Waits for the plan's answer, which has to come `after` this long, give or take a scene's delays.
-pub fn plan_answer_at(began: MonotonicTime, after: Duration) -> Text {
+// Waits for an answer, which has to come `after` this long, give or take a scene's delays.
+pub fn read_answer_at(began: MonotonicTime, after: Duration) -> Text {
   wait(began + after - 100ms - Clock.monotonic())
-  expect plan_answer() == ""
+  expect read_answer() == ""
   wait(50ms)
-  plan_answer()
+  read_answer()
 }
 
-// What an administrator has been sent, without the length of the pause.
-pub fn verdict() -> Text {
-  write_bytes("admin", "", 50ms).bytes().utf8_lossy().cut_text(" paused-ms").0
+pub fn read_untimed_answer(connection: Str = "admin") -> Text {
+  without_times(read_answer(connection))
 }
 
 // Puts N in place of each number of milliseconds.
@@ -217,7 +216,7 @@ pub fn kill(id: Int, client: Str) {
   expect receive(client) == ["BYE killed", "(closed)"]
 }
 
-// What ends a plan to "new" from outside.
+// What ends a switch or a plan to "new" from outside.
 pub table Interruption | words: Str {
   cancel               | "canceled"
   sigterm              | "shutting-down"
@@ -227,7 +226,7 @@ pub table Interruption | words: Str {
   close_new            | "worker-lost new"
 }
 
-pub fn interrupt_plan(interruption: Interruption) {
+pub fn interrupt_by(interruption: Interruption) {
   match interruption {
     :cancel => expect command("CANCEL", "second") == "OK\n"
     :sigterm => send_sigterm()
