@@ -9,12 +9,12 @@ import server/scenarios {
 }
 import ./route { Phase }
 import ./scenes {
-  Interruption, admin_port, ask, begin_command, catch_up, client_port, command, dial_in, exchange,
-  finish_pause, forget_transaction, interrupt_by, kill, mark_trial, number_after, pass_trial,
-  play_worker, play_workers, read_answer, read_answer_at, read_frames, read_untimed_answer, receive,
-  reply_to, reply_to_next, send, send_hello, sign_in_admin, switch_and_replay, take_frames, token,
-  wait_until, with_deaf_worker, with_relay, with_sessions, with_two_admins, without_times,
-  worker_port, write_frame,
+  Interruption, admin_port, ask, await_command, begin_command, catch_up, client_port, command,
+  dial_in, dial_in_as, exchange, finish_pause, forget_transaction, interrupt_by, kill, mark_trial,
+  next_request, number_after, open_session, pass_trial, play_worker, play_workers, read_answer,
+  read_answer_at, read_frames, read_untimed_answer, receive, reply_to, reply_to_next, send,
+  send_together, sign_in_admin, switch_and_replay, take_frames, token, wait_until, with_deaf_worker,
+  with_relay, with_sessions, with_two_admins, without_times, worker_port, write_frame,
 }
 
 with scenarios
@@ -38,8 +38,7 @@ test "workers dial in, report their positions and leave" {
 test "a second worker can't take a name that's in use" {
   with_relay(() => {
     dial_in("old")
-    connect_to("twin", worker_port)
-    expect send("twin", "HELLO {token("old")}") == ["BYE name-in-use", "(closed)"]
+    expect dial_in_as("twin", "old") == ["BYE name-in-use", "(closed)"]
     expect command("STATUS") == "worker old standby position unknown\nOK sessions 0\n"
   })
 }
@@ -154,7 +153,7 @@ test "a request whose worker is lost is never sent again" {
     for client in ["ann", "bob"] { expect receive(client) == ["BYE worker-lost", "(closed)"] }
     expect send("late", "HELLO {token("ann")}") == ["BYE no-worker", "(closed)"]
 
-    expect send_hello("old") == ["WELCOME old", "ACTIVE"]
+    expect dial_in_as("old", "old") == ["WELCOME old", "ACTIVE"]
     expect receive("new").is_empty()
   })
 }
@@ -164,11 +163,10 @@ test "a client gets its last reply, even if its session ends right behind it" {
   with_sessions(() => {
     // Ann isn't reading, so her connection is stuck writing until both are in her mailbox.
     rows = "OK open {"x".repeat(40_000)}"
-    expect exchange("ann", ["BEGIN", "QUERY", "COMMIT"].flat_map(body => frames.frame(body)))
-      .is_empty()
+    expect send_together("ann", ["BEGIN", "QUERY", "COMMIT"]).is_empty()
     _ = send("old", "REPLY 1 2 {rows}")
     expect send("old", "REPLY 1 3 {rows}") == ["REQUEST 1 4 COMMIT"]
-    _ = exchange("old", frames.frame("REPLY 1 4 OK committed") + frames.frame(frame))
+    _ = send_together("old", ["REPLY 1 4 OK committed", frame])
     expect receive("ann") == [rows, rows, "OK committed", "BYE {reason}", "(closed)"]
   })
 }
@@ -296,11 +294,10 @@ test "a client that leaves during the replay is closed on both workers, and its 
 }
 
 test "a switch that can't begin says why" {
-  with_sessions(() => {
+  with_two_admins(() => {
     expect command("SWITCH old") == "ERR already-active\n"
     expect command("SWITCH other") == "ERR no-such-worker\n"
     expect command("SWITCH new") == ""
-    sign_in_admin("second")
     expect command("SWITCH new", "second") == "ERR switch-in-progress\n"
 
     close("old")
@@ -421,8 +418,7 @@ test "a replay that's refused, or too slow, backs every session out and names it
 }
 
 test "another administrator can watch a switch and cancel it" {
-  with_sessions(() => {
-    sign_in_admin("second")
+  with_two_admins(() => {
     expect command("CANCEL", "second") == "ERR no-switch\n"
     ask("bob", "BEGIN", "OK open")
     expect command("SWITCH new {Int.max_value()}") == ""
@@ -552,8 +548,7 @@ test "a plan is refused wherever a plain switch is" {
 }
 
 test "a forgotten transaction stalls nobody, and is named when the window closes" {
-  with_sessions(() => {
-    sign_in_admin("second")
+  with_two_admins(() => {
     forget_transaction()
     began = begin_command("SWITCH new 500 WITHIN 3000")
     status = command("STATUS", "second")
@@ -566,7 +561,7 @@ test "a forgotten transaction stalls nobody, and is named when the window closes
     ask("bob", "QUERY never waits", "OK committed")
 
     // Bob is busy at the end too, but not overdue.
-    wait(began + 2200ms - Clock.monotonic())
+    wait_until(began + 2200ms)
     expect send("bob", "QUERY young").is_empty()
     text = read_answer_at(began, 2500ms)
     expect without_times(text).lines() == [
@@ -580,9 +575,8 @@ test "a forgotten transaction stalls nobody, and is named when the window closes
 }
 
 test "a plan keeps out any other switch, and goes on after its administrator has gone" {
-  with_sessions(() => {
+  with_two_admins(() => {
     since = checkpoint()
-    sign_in_admin("second")
     forget_transaction()
     _ = begin_command("SWITCH new 500 WITHIN 3000")
     close("admin")
@@ -601,8 +595,7 @@ test "a plan keeps out any other switch, and goes on after its administrator has
 
 test "a plan that's interrupted names the overdue sessions, unless a worker was lost" {
   interruption = each(Interruption.all)
-  with_sessions(() => {
-    sign_in_admin("second")
+  with_two_admins(() => {
     dial_in("spare")
     forget_transaction()
     _ = begin_command("SWITCH new 500 WITHIN {Int.max_value()}")
@@ -631,9 +624,7 @@ test "a trial holds nobody up, and the pause that follows has its own mark" {
     _ = begin_command("SWITCH new 4000 WITHIN 10000")
     expect receive("old") == ["MARK 1"]
     ask("ann", "QUERY x", "OK committed")
-    expect send("late", "HELLO {token("bob")}").is_empty()
-    expect reply_to_next("old", "OK committed") == "REQUEST 3 1 OPEN bob"
-    expect receive("late") == ["WELCOME 3"]
+    open_session(3, "late", user: "bob")
 
     expect send("old", "MARKED 1 40").is_empty() and send("old", "POSITION 45").is_empty()
     expect receive("new") == ["REACH 40"] and send("new", "POSITION 40").is_empty()
@@ -694,8 +685,7 @@ test "a session that was overdue in one plan doesn't hold up the next, whose lim
 }
 
 test "trials go on until one is quick" {
-  with_sessions(() => {
-    sign_in_admin("second")
+  with_two_admins(() => {
     var began = begin_command("SWITCH new 1000 WITHIN 10000")
     for (number, delay) in [(1, 800ms), (2, 600ms), (3, 400ms)] {
       mark_trial(number)
@@ -704,7 +694,7 @@ test "trials go on until one is quick" {
         expect 790 <= number_after("trial-ms", command("STATUS", "second")) <= 820
       }
 
-      wait(began + delay - Clock.monotonic())
+      wait_until(began + delay)
       began = Clock.monotonic()
       expect send("new", "POSITION 40").is_empty()
     }
@@ -747,7 +737,7 @@ test "no pause begins if a session became overdue in the trial, even one whose c
     wait(600ms)
     began = begin_command("SWITCH new 1000 WITHIN 10000")
     mark_trial(1)
-    wait(began + 400ms - Clock.monotonic())
+    wait_until(began + 400ms)
     expect send("new", "POSITION 40").is_empty()
     wait(2s)
     expect receive("old").is_empty()
@@ -762,8 +752,7 @@ test "no pause begins if a session became overdue in the trial, even one whose c
 
 test "a plan that's interrupted in a trial names the worker, unless one was lost" {
   interruption = each(Interruption.all)
-  with_sessions(() => {
-    sign_in_admin("second")
+  with_two_admins(() => {
     _ = begin_command("SWITCH new 1000 WITHIN 10000")
     expect receive("old") == ["MARK 1"]
     expect command("SWITCH new", "second") == "ERR switch-in-progress\n"
@@ -776,8 +765,7 @@ test "a plan that's interrupted in a trial names the worker, unless one was lost
 
 test "a late answer to a trial doesn't count in the next switch or plan" {
   words = each("new", "new 1000 WITHIN 10000")
-  with_sessions(() => {
-    sign_in_admin("second")
+  with_two_admins(() => {
     _ = begin_command("SWITCH new 1000 WITHIN 10000")
     interrupt_by(:cancel)
     expect read_answer().contains("canceled") and command("SWITCH {words}") == ""
@@ -788,8 +776,7 @@ test "a late answer to a trial doesn't count in the next switch or plan" {
 
 test "a plan that's interrupted in a pause answers as a plain switch does" {
   interruption = each(Interruption.all)
-  with_sessions(() => {
-    sign_in_admin("second")
+  with_two_admins(() => {
     _ = begin_command("SWITCH new 1000 WITHIN 10000")
     mark_trial(1)
     expect send("new", "POSITION 40").is_empty() and receive("old") == ["MARK 2"]
@@ -810,12 +797,12 @@ test "after a pause times out, the plan waits as long again, and then tries once
     _ = begin_command("SWITCH new 1000 WITHIN 20000")
     paused = pass_trial(1)
     expect send("bob", "QUERY held").is_empty()
-    wait(paused + 900ms - Clock.monotonic())
+    wait_until(paused + 900ms)
     expect receive("old").is_empty()
     wait(100ms)
     expect reply_to_next("old", "OK committed") == "REQUEST 2 2 QUERY held"
     ask("ann", "COMMIT", "OK committed")
-    wait(paused + 1920ms - Clock.monotonic())
+    wait_until(paused + 1920ms)
     expect receive("old").is_empty()
 
     wait(40ms)
@@ -890,8 +877,7 @@ test "a refused replay ends the plan" {
 
 test "a plan that's interrupted after a pause still tells of that pause" {
   interruption = each(Interruption.all)
-  with_sessions(() => {
-    sign_in_admin("second")
+  with_two_admins(() => {
     _ = begin_command("SWITCH new 1000 WITHIN 20000")
     _ = pass_trial(1)
     wait(1s)
@@ -1202,21 +1188,15 @@ test "nothing that a third worker says counts in a switch" {
 
 // ## Dropping a worker
 
-// Dials in on the connection "twin", under a worker's name.
-fn replace_worker(name: Str) -> List<Text> {
-  connect_to("twin", worker_port)
-  send("twin", "HELLO {token(name)}")
-}
-
 test "a standby that has hung partway through a frame can be dropped and replaced" {
   with_sessions(() => {
     since = checkpoint()
     expect exchange("new", frames.frame("POSITION 40")[..8]).is_empty()
     wait(2h)
-    expect replace_worker("new") == ["BYE name-in-use", "(closed)"]
+    expect dial_in_as("twin", "new") == ["BYE name-in-use", "(closed)"]
 
     expect command("DROP new") == "OK\n" and since.was_logged("worker new was dropped")
-    expect replace_worker("new") == ["WELCOME new"]
+    expect dial_in_as("twin", "new") == ["WELCOME new"]
     expect receive("new") == ["BYE dropped", "(closed)"]
     close("new")
 
@@ -1238,8 +1218,7 @@ test "DROP needs the name of one connected worker" {
 }
 
 test "dropping the worker that a switch is waiting for backs it out" {
-  with_sessions(() => {
-    sign_in_admin("second")
+  with_two_admins(() => {
     expect command("SWITCH new") == "" and send("ann", "QUERY held").is_empty()
     expect send("old", "MARKED 1 40") == ["MARK 1"]
     expect command("DROP new", "second") == "OK\n"
@@ -1256,7 +1235,7 @@ test "an active worker that has stopped reading can be dropped, and its COMMIT i
     expect command("DROP old") == "OK\n"
     for client in ["ann", "bob"] { expect receive(client) == ["BYE worker-lost", "(closed)"] }
 
-    expect replace_worker("old") == ["WELCOME old", "ACTIVE"]
+    expect dial_in_as("twin", "old") == ["WELCOME old", "ACTIVE"]
     wait(2m)
     expect receive("twin").is_empty()
   })
@@ -1293,14 +1272,13 @@ fn replace_hung(
   is_dropped: Bool,
 ) -> List<Text> {
   var seen = List<Text>()
-  with_sessions(() => {
+  with_two_admins(() => {
     dial_in("spare")
-    sign_in_admin("second")
     if phase is some(reached) { switch_until(reached) }
     _ = exchange(worker, frame[..cut])
     if is_dropped { expect command("DROP {worker}", "second") == "OK\n" } else { close(worker) }
     seen.push(command("STATUS", "second"))
-    seen += replace_worker(worker)
+    seen += dial_in_as("twin", worker)
     if is_dropped {
       late = ["POSITION 99", "MARKED 1 99", "ENDED 2"].flat_map(body => frames.frame(body))
       expect exchange(worker, frame[cut..] + late) == ["BYE dropped", "(closed)"]
@@ -1336,17 +1314,14 @@ test "wherever a worker hangs, the others can't tell its being dropped from its 
 }
 
 test "two administrators drop a worker while it talks, and its replacement dials in" {
-  with_sessions(() => {
-    sign_in_admin("second")
+  with_two_admins(() => {
     since = checkpoint()
     (answers, greeting, _) = simulate(
       only: [],
       () => tasks.all(
-        () => tasks.map(["admin", "second"], name => {
-          write_bytes_until(name, "DROP new\n", 4s, arrived => arrived.contains("\n")).bytes()
-        }),
-        () => replace_worker("new"),
-        () => exchange("new", List.filled(50, frames.frame("POSITION 99")).join([])),
+        () => tasks.map(["admin", "second"], name => await_command("DROP new", name)),
+        () => dial_in_as("twin", "new"),
+        () => send_together("new", List.filled(50, "POSITION 99")),
       ),
     )
 
@@ -1373,10 +1348,7 @@ test "KILL ends one session, and its client may come back as a new one" {
     expect command("STATUS").lines()[2..] == ["OK sessions 1"]
     ask("bob", "QUERY x", "OK committed")
     expect command("KILL 1") == "ERR no-such-session\n"
-
-    expect send("again", "HELLO {token("ann")}").is_empty()
-    expect reply_to_next("old", "OK committed") == "REQUEST 3 1 OPEN ann"
-    expect receive("again") == ["WELCOME 3"]
+    open_session(3, "again")
   })
 }
 
@@ -1416,8 +1388,7 @@ test "a switch carries on without the transaction that was killed" {
 
 test "a trial begins as soon as the last overdue session is killed" {
   with_two_admins(() => {
-    expect send("idle", "HELLO {token("ann")}").is_empty()
-    _ = reply_to_next("old", "OK committed")
+    open_session(3, "idle")
     for client in ["ann", "bob"] { ask(client, "BEGIN", "OK open") }
     wait(2s)
     _ = begin_command("SWITCH new 1500 WITHIN 20000")
@@ -1491,7 +1462,7 @@ test "a switch only waits for a killed session's request if it can commit" {
   with_two_admins(() => {
     if is_in_transaction { ask("ann", "BEGIN", "OK open") }
     expect send("ann", request).is_empty()
-    [running] = receive("old") else panic("old should have one request")
+    running = next_request("old")
     expect command("SWITCH new") == ""
     kill(1, "ann")
     can_commit = if is_in_transaction { can_commit_in_transaction } else { can_commit_alone }
@@ -1557,8 +1528,7 @@ test "a killed client that's slow to read gets whole replies, and none from afte
   with_two_admins(() => {
     // Ann isn't reading, so her connection is stuck writing until the worker has had its say.
     rows = "OK open {"x".repeat(40_000)}"
-    expect exchange("ann", ["BEGIN", "QUERY", "COMMIT"].flat_map(body => frames.frame(body)))
-      .is_empty()
+    expect send_together("ann", ["BEGIN", "QUERY", "COMMIT"]).is_empty()
     _ = send("old", "REPLY 1 2 {rows}")
     expect send("old", "REPLY 1 3 {rows}") == ["REQUEST 1 4 COMMIT"]
     expect command("KILL 1") == "OK\n" and receive("old") == ["CLOSE 1"]
@@ -1570,7 +1540,7 @@ test "a killed client that's slow to read gets whole replies, and none from afte
 // Opens session 3 on a socket that's only read when the test says so.
 fn connect_slow_client() -> net.Conn {
   socket = net.connect("127.0.0.1", client_port)
-  expect Net.write(socket, frames.frame("HELLO {token("ann")}")) is :sent
+  write_frame(socket, "HELLO {token("ann")}")
   expect reply_to_next("old", "OK committed") == "REQUEST 3 1 OPEN ann"
   expect read_frames(socket) == ["WELCOME 3"]
   socket
@@ -1658,7 +1628,7 @@ test "a killed client that stalls in reading is disconnected after 60 seconds" {
   (delay, is_served) = each((57s, true), (61s, false))
   with_sessions(() => {
     socket = connect_slow_client()
-    expect Net.write(socket, frames.frame("QUERY large")) is :sent
+    write_frame(socket, "QUERY large")
     replies = answer_queries(1, 500_000)
     expect command("KILL 3") == "OK\n"
     wait(delay)
@@ -1676,7 +1646,7 @@ fn expect_late(text: Str, id: Int, user: Str, after: Duration) {
 // Has a client commit at this time. Returns what "old" is sent next.
 fn commit_at(time: MonotonicTime, client: Str) -> List<Text> {
   expect send(client, "COMMIT").is_empty()
-  [request] = receive("old") else panic("old should have one request")
+  request = next_request("old")
   wait_until(time)
   reply_to("old", request, "OK committed")
 }
@@ -1695,8 +1665,8 @@ test "a session that used up a pause is named before those that were being repla
     began = begin_command("SWITCH new 5000")
     expect commit_at(began + after, "ann") == ["MARK 1"] and send("old", "MARKED 1 40").is_empty()
     expect send("new", "POSITION 40").size == 3
-    opened = frames.frame("REPLY 1 4 OK committed") + frames.frame("REPLY 2 3 OK committed")
-    expect exchange("new", opened) == ["REQUEST 2 4 SET zone UTC"]
+    expect send_together("new", ["REPLY 1 4 OK committed", "REPLY 2 3 OK committed"])
+      == ["REQUEST 2 4 SET zone UTC"]
     if last_word == "CANCEL" { expect command(last_word, "second") == "OK\n" }
     if last_word.starts_with("REPLY") { expect send("new", last_word) == ["ACTIVE"] }
     wait(5s)
@@ -1709,9 +1679,7 @@ test "a session that used up a pause is named before those that were being repla
 test "late sessions are named in order, even one that has ended, and only if parking finished" {
   is_killed = each(true, false)
   with_two_admins(() => {
-    expect send("third", "HELLO {token("ann")}").is_empty()
-    _ = reply_to_next("old", "OK committed")
-    expect receive("third") == ["WELCOME 3"]
+    open_session(3, "third")
     for client in ["ann", "bob", "third"] { ask(client, "BEGIN", "OK open") }
     began = begin_command("SWITCH new 2000")
     expect commit_at(began + 200ms, "third").is_empty()
@@ -1801,9 +1769,8 @@ test "a pause that backs out names just the sessions that held it up" (seed: u64
   with_two_admins(() => {
     if phase is :parking { ask("bob", "BEGIN", "OK open") }
     for (_, id, finish) in busy {
-      expect send("{id}", "HELLO {token("ann")}").is_empty()
-      _ = reply_to_next("old", "OK committed")
-      expect send("{id}", finish.request) == ["WELCOME {id}"]
+      open_session(id, "{id}")
+      expect send("{id}", finish.request).is_empty()
       if finish.request == "BEGIN" {
         _ = reply_to_next("old", "OK open")
       } else {
@@ -1854,10 +1821,9 @@ test "a pause that backs out names just the sessions that held it up" (seed: u64
 // Bob, the third worker, the administrators and the log.
 fn seen_by_others(verb: Str, secret: Str, is_refused: Bool) -> List<Text> {
   var seen = List<Text>()
-  with_sessions(() => {
+  with_two_admins(() => {
     since = checkpoint()
     dial_in("spare")
-    sign_in_admin("second")
     ask("ann", "{verb} key {secret}", "OK committed {secret}")
     expect command("SWITCH new") == "" and catch_up().size == 2
     expect send("new", "REPLY 1 3 OK committed") == ["REQUEST 1 4 {verb} key {secret}"]
@@ -1900,8 +1866,7 @@ test "no token is logged, whether or not it's accepted" {
 
 test "a shutdown waits for the requests that are running, but not for an idle client" {
   with_sessions(() => {
-    expect send("idle", "HELLO {token("ann")}").is_empty()
-    _ = reply_to_next("old", "OK committed")
+    open_session(3, "idle")
     expect send("ann", "COMMIT").is_empty() and send("bob", "COMMIT").is_empty()
     requests = receive("old")
     since = checkpoint()
@@ -1913,7 +1878,7 @@ test "a shutdown waits for the requests that are running, but not for an idle cl
       }
     })
 
-    expect receive("idle") == ["WELCOME 3", "BYE shutting-down", "(closed)"]
+    expect receive("idle") == ["BYE shutting-down", "(closed)"]
     expect since.exit_codes() == [0]
     expect checkpoint().at - since.at < 8000
   })
@@ -1922,7 +1887,7 @@ test "a shutdown waits for the requests that are running, but not for an idle cl
 test "a shutdown doesn't send the request that's waiting behind a running one" {
   with_sessions(() => {
     ask("ann", "BEGIN", "OK open")
-    expect exchange("ann", frames.frame("QUERY pay") + frames.frame("COMMIT")).is_empty()
+    expect send_together("ann", ["QUERY pay", "COMMIT"]).is_empty()
     expect receive("old") == ["REQUEST 1 3 QUERY pay"]
     _ = tasks.all(send_sigterm, () => {
       wait(1s)
@@ -2088,45 +2053,41 @@ fn play_client(name: Str) -> List<Text> {
 }
 
 test "clients, workers and two administrators all act at once" {
-  with_sessions(() => {
-    sign_in_admin("second")
-    (queries, homes, verdicts) = simulate(
+  with_two_admins(() => {
+    (queries, homes, answers) = simulate(
       only: [],
       () => tasks.all(
         () => tasks.map(["old", "new"], name => play_worker(name)),
         () => tasks.map(["ann", "bob"], name => play_client(name)),
-        () => tasks.map(["admin", "second"], name => {
-          reply = write_bytes_until(name, "SWITCH new\n", 4s, arrived => arrived.contains("\n"))
-          copy reply.bytes().utf8_lossy().cut_text(" paused-ms").0.trim()
-        }),
+        () => tasks.map(
+          ["admin", "second"],
+          name => without_times(await_command("SWITCH new", name)),
+        ),
       ),
     )
 
     expect (queries[0] + queries[1]).sorted() == ["ann0", "ann1", "bob0", "bob1"]
     expect homes.all(workers => workers[1] == "new")
-    expect verdicts.sorted()
-      == ["ERR switch-in-progress", "OK switched to new sessions 2 replayed 0"]
+    expect answers.sorted()
+      == ["ERR switch-in-progress\n", "OK switched to new sessions 2 replayed 0 paused-ms N\n"]
   })
 }
 
 test "clients and workers act while two administrators each begin a plan" {
-  with_sessions(() => {
-    sign_in_admin("second")
-    (queries, _, verdicts) = simulate(
+  with_two_admins(() => {
+    (queries, _, answers) = simulate(
       only: [],
       () => tasks.all(
         () => tasks.map(["old", "new"], name => play_worker(name)),
         () => tasks.map(["ann", "bob"], name => play_client(name)),
         () => tasks.map(["admin", "second"], name => {
-          line = "SWITCH new 5000 WITHIN 20000\n"
-          reply = write_bytes_until(name, line, 4s, arrived => arrived.contains("\n"))
-          without_times(reply.bytes().utf8_lossy())
+          without_times(await_command("SWITCH new 5000 WITHIN 20000", name))
         }),
       ),
     )
 
     expect (queries[0] + queries[1]).sorted() == ["ann0", "ann1", "bob0", "bob1"]
-    expect verdicts.sorted()
+    expect answers.sorted()
       == ["ERR switch-in-progress\n", "OK switched to new sessions 2 replayed 0 paused-ms N\n"]
   })
 }
@@ -2136,22 +2097,21 @@ test "two administrators kill the session that's in a switch's way, while anothe
     since = checkpoint()
     sign_in_admin("third")
     ask("ann", "BEGIN", "OK open")
-    (queries, _, verdicts) = simulate(
+    (queries, _, answers) = simulate(
       only: [],
       () => tasks.all(
         () => tasks.map(["old", "new"], name => play_worker(name)),
         () => play_client("bob"),
         () => tasks.map(["admin", "second", "third"], name => {
-          line = if name == "admin" { "SWITCH new\n" } else { "KILL 1\n" }
-          reply = write_bytes_until(name, line, 4s, arrived => arrived.contains("\n"))
-          without_times(reply.bytes().utf8_lossy())
+          line = if name == "admin" { "SWITCH new" } else { "KILL 1" }
+          without_times(await_command(line, name))
         }),
       ),
     )
 
     expect (queries[0] + queries[1]).sorted() == ["bob0", "bob1"]
-    expect verdicts[0] == "OK switched to new sessions 1 replayed 0 paused-ms N\n"
-    expect verdicts[1..].sorted() == ["ERR no-such-session\n", "OK\n"]
+    expect answers[0] == "OK switched to new sessions 1 replayed 0 paused-ms N\n"
+    expect answers[1..].sorted() == ["ERR no-such-session\n", "OK\n"]
     expect receive("ann") == ["BYE killed", "(closed)"]
     expect since.log_lines().count(line => line.contains("was killed")) == 1
   })

@@ -2,7 +2,7 @@
 // socket if the test has to choose when it reads.
 import net
 import tasks
-import server/scenarios { close, connect_to, send_sigterm, wait, write_bytes }
+import server/scenarios { close, connect_to, send_sigterm, wait, write_bytes, write_bytes_until }
 import ./frames
 import ./main
 
@@ -33,19 +33,22 @@ pub fn with_relay(scene: fn()) {
   })
 }
 
-// Starts the relay with both workers. "ann" is session 1 and "bob" is session 2, on "old".
-pub fn with_sessions(scene: fn()) {
+// As `with_relay`, with the workers "old" and "new". "ann" is session 1, on "old".
+pub fn with_one_session(scene: fn()) {
   with_relay(() => {
     dial_in("old")
     dial_in("new")
     expect command("START old") == "OK\n"
     expect receive("old") == ["ACTIVE"]
-    for index, user in ["ann", "bob"] {
-      expect send(user, "HELLO {token(user)}").is_empty()
-      expect reply_to_next("old", "OK committed") == "REQUEST {index + 1} 1 OPEN {user}"
-      expect receive(user) == ["WELCOME {index + 1}"]
-    }
+    open_session(1, "ann")
+    scene()
+  })
+}
 
+// As `with_one_session`, and "bob" is session 2.
+pub fn with_sessions(scene: fn()) {
+  with_one_session(() => {
+    open_session(2, "bob", user: "bob")
     scene()
   })
 }
@@ -62,12 +65,12 @@ pub fn with_two_admins(scene: fn()) {
 pub fn with_deaf_worker(scene: fn(net.Conn)) {
   with_relay(() => {
     socket = net.connect("127.0.0.1", worker_port)
-    expect Net.write(socket, frames.frame("HELLO {token("old")}")) is :sent
+    write_frame(socket, "HELLO {token("old")}")
     wait(1s)
     expect command("START old") == "OK\n"
     for index, user in ["ann", "bob"] {
       expect send(user, "HELLO {token(user)}").is_empty()
-      expect Net.write(socket, frames.frame("REPLY {index + 1} 1 OK committed")) is :sent
+      write_frame(socket, "REPLY {index + 1} 1 OK committed")
       expect receive(user) == ["WELCOME {index + 1}"]
     }
 
@@ -91,6 +94,11 @@ pub fn exchange(connection: Str, bytes: [u8]) -> List<Text> {
 }
 
 pub fn send(connection: Str, body: Str) -> List<Text> { exchange(connection, frames.frame(body)) }
+
+// Sends several frames in one write.
+pub fn send_together(connection: Str, bodies: [Text]) -> List<Text> {
+  exchange(connection, bodies.flat_map(body => frames.frame(body)))
+}
 
 pub fn receive(connection: Str) -> List<Text> { exchange(connection, []) }
 
@@ -121,6 +129,13 @@ pub fn take_frames(edit bytes: List<u8>) -> List<Text> {
 
 // ## Clients
 
+// Signs a client in, and has "old" accept its session, which has to get this number.
+pub fn open_session(id: Int, client: Str, user: Str = "ann") {
+  expect send(client, "HELLO {token(user)}").is_empty()
+  expect reply_to_next("old", "OK committed") == "REQUEST {id} 1 OPEN {user}"
+  expect receive(client) == ["WELCOME {id}"]
+}
+
 // Takes a request from a client to a worker, and a reply back.
 pub fn ask(client: Str, request: Str, reply: Str, worker: Str = "old") {
   expect send(client, request).is_empty()
@@ -132,19 +147,25 @@ pub fn ask(client: Str, request: Str, reply: Str, worker: Str = "old") {
 pub fn forget_transaction() {
   began = Clock.monotonic()
   ask("ann", "BEGIN", "OK open")
-  wait(began + 1600ms - Clock.monotonic())
+  wait_until(began + 1600ms)
   ask("ann", "QUERY x", "OK open")
-  wait(began + 2s - Clock.monotonic())
+  wait_until(began + 2s)
 }
 
 // ## Workers
 
-pub fn send_hello(worker: Str) -> List<Text> {
-  connect_to(worker, worker_port)
-  send(worker, "HELLO {token(worker)}")
+// Signs in as this worker on a new connection, and returns what it's told.
+pub fn dial_in_as(connection: Str, worker: Str) -> List<Text> {
+  connect_to(connection, worker_port)
+  send(connection, "HELLO {token(worker)}")
 }
 
-pub fn dial_in(worker: Str) { expect send_hello(worker) == ["WELCOME {worker}"] }
+pub fn dial_in(worker: Str) { expect dial_in_as(worker, worker) == ["WELCOME {worker}"] }
+
+pub fn next_request(worker: Str) -> Text {
+  [request] = receive(worker) else panic("{worker} should have one request")
+  request
+}
 
 // Has a worker reply to a request frame, and returns what it's sent next.
 pub fn reply_to(worker: Str, request: Str, reply: Str) -> List<Text> {
@@ -154,7 +175,7 @@ pub fn reply_to(worker: Str, request: Str, reply: Str) -> List<Text> {
 
 // Has a worker reply to the one request that's waiting for it, and returns that request.
 pub fn reply_to_next(worker: Str, reply: Str) -> Text {
-  [request] = receive(worker) else panic("{worker} should have one request")
+  request = next_request(worker)
   expect reply_to(worker, request, reply).is_empty()
   request
 }
@@ -171,6 +192,12 @@ pub fn command(line: Str, connection: Str = "admin") -> Text {
   write_bytes(connection, "{line}\n", 50ms).bytes().utf8_lossy()
 }
 
+// Gives a command while others are acting, and waits up to 4 s for its one-line answer.
+pub fn await_command(line: Str, connection: Str) -> Text {
+  reply = write_bytes_until(connection, "{line}\n", 4s, arrived => arrived.contains("\n"))
+  reply.bytes().utf8_lossy()
+}
+
 // Gives a command whose answer comes later, and returns when it was given.
 pub fn begin_command(line: Str) -> MonotonicTime {
   began = Clock.monotonic()
@@ -185,7 +212,7 @@ pub fn read_answer(connection: Str = "admin") -> Text {
 
 // Waits for an answer, which has to come `after` this long, give or take a scene's delays.
 pub fn read_answer_at(began: MonotonicTime, after: Duration) -> Text {
-  wait(began + after - 100ms - Clock.monotonic())
+  wait_until(began + after - 100ms)
   expect read_answer() == ""
   wait(50ms)
   read_answer()
