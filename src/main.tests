@@ -9,12 +9,13 @@ import server/scenarios {
 }
 import ./route { Phase }
 import ./scenes {
-  Interruption, admin_port, ask, await_command, begin_command, catch_up, client_port, command,
-  dial_in, dial_in_as, exchange, finish_pause, forget_transaction, interrupt_by, kill, mark_trial,
-  next_request, number_after, open_session, pass_trial, play_worker, play_workers, read_answer,
-  read_answer_at, read_frames, read_untimed_answer, receive, reply_to, reply_to_next, send,
-  send_together, sign_in_admin, switch_and_replay, take_frames, token, wait_until, with_deaf_worker,
-  with_relay, with_sessions, with_two_admins, without_times, worker_port, write_frame,
+  Interruption, accept_replays, admin_port, answer_mark, ask, await_command, begin_command,
+  catch_up, client_port, command, dial_in, dial_in_as, exchange, forget_transaction, interrupt_by,
+  kill, next_request, number_after, open_session, pass_trial, play_worker, play_workers,
+  read_answer, read_answer_at, read_frames, read_untimed_answer, receive, replayed_by_switch,
+  reply_to, reply_to_next, send, send_together, sign_in_admin, take_frames, token, wait_until,
+  with_deaf_worker, with_relay, with_sessions, with_two_admins, without_times, worker_port,
+  write_frame,
 }
 
 with scenarios
@@ -263,7 +264,7 @@ test "a switch waits for the transaction and the new worker, replays the setup a
 
 test "a finished replay still waits, if the old worker has since reported a higher position" {
   with_sessions(() => {
-    expect command("SWITCH new") == "" and catch_up().size == 2
+    expect command("SWITCH new") == "" and catch_up(1).size == 2
     expect send("old", "POSITION 41").is_empty()
     expect send("new", "REPLY 1 2 OK committed") == ["REACH 41"]
     expect send("new", "REPLY 2 2 OK committed").is_empty() and receive("old").is_empty()
@@ -285,7 +286,7 @@ test "a switch waits for the request of a client that has left, since it may com
 test "a client that leaves during the replay is closed on both workers, and its request dropped" {
   with_sessions(() => {
     expect command("SWITCH new") == "" and send("ann", "QUERY held").is_empty()
-    expect catch_up().size == 2
+    expect catch_up(1).size == 2
     expect send("new", "REPLY 2 2 OK committed").is_empty()
     close("ann")
     expect receive("new") == ["CLOSE 1", "ACTIVE"]
@@ -310,7 +311,7 @@ test "a switch that can't begin says why" {
 test "if the new worker is lost, the sessions carry on where they were" {
   with_sessions(() => {
     expect command("SWITCH new") == "" and send("ann", "QUERY held").is_empty()
-    expect catch_up().size == 2
+    expect catch_up(1).size == 2
     close("new")
     expect read_untimed_answer() == "ERR backed-out worker-lost new while restoring paused-ms N\n"
     expect reply_to_next("old", "OK committed") == "REQUEST 1 3 QUERY held"
@@ -328,8 +329,7 @@ test "a role is replayed after the setting that would undo it" {
   with_sessions(() => {
     for request in requests.split(',') { ask("ann", request, "OK committed") }
 
-    expect switch_and_replay("old", "new")
-      == ["OPEN ann", "SET session_authorization app", "SET role reader"]
+    expect replayed_by_switch(1) == ["OPEN ann", "SET session_authorization app", "SET role reader"]
     expect read_untimed_answer() == "OK switched to new sessions 2 replayed 2 paused-ms N\n"
   })
 }
@@ -346,8 +346,8 @@ test "only a SET that's accepted and committed moves its name, even if the value
     for request in ["BEGIN", "SET d 4", "SET c 3"] { ask("ann", request, "OK open") }
     ask("ann", "COMMIT", "OK committed")
 
-    for (from, to) in [("old", "new"), ("new", "old")] {
-      expect switch_and_replay(from, to)
+    for (number, from, to) in [(1, "old", "new"), (2, "new", "old")] {
+      expect replayed_by_switch(number, from, to)
         == ["OPEN ann", "SET a 1", "SET b 2", "SET d 4", "SET c 3", "PREPARE p text"]
       expect read_untimed_answer() == "OK switched to {to} sessions 2 replayed 5 paused-ms N\n"
     }
@@ -406,7 +406,7 @@ test "a replay that's refused, or too slow, backs every session out and names it
   )
   with_sessions(() => {
     ask("ann", "SET zone UTC", "OK committed")
-    expect command("SWITCH new") == "" and catch_up().size == 2
+    expect command("SWITCH new") == "" and catch_up(1).size == 2
     expect send("new", "REPLY 2 2 OK committed").is_empty()
     expect send("new", "REPLY 1 3 OK committed") == ["REQUEST 1 4 SET zone UTC"]
     at_once = send("new", frame)
@@ -655,9 +655,10 @@ test "a trial begins as soon as the last overdue session is idle, or gone" {
       expect send("old", ending) == ["MARK 1"]
     }
 
-    expect send("old", "MARKED 1 40").is_empty() and send("new", "POSITION 40") == ["REACH 40"]
-    expect receive("old") == ["MARK 2"]
-    finish_pause(2)
+    answer_mark(1)
+    expect send("new", "POSITION 40").is_empty()
+    ann: List<Text> = if ending.starts_with("REPLY") { ["REQUEST 1 5 OPEN ann"] } else { [] }
+    expect accept_replays(catch_up(2)) == ann + ["REQUEST 2 2 OPEN bob", "ACTIVE"]
     expect read_answer().starts_with("OK switched to new")
   })
 }
@@ -688,7 +689,8 @@ test "trials go on until one is quick" {
   with_two_admins(() => {
     var began = begin_command("SWITCH new 1000 WITHIN 10000")
     for (number, delay) in [(1, 800ms), (2, 600ms), (3, 400ms)] {
-      mark_trial(number)
+      expect receive("old") == ["MARK {number}"]
+      answer_mark(number)
       if number == 1 { ask("ann", "QUERY never waits", "OK committed") }
       if number == 2 {
         expect 790 <= number_after("trial-ms", command("STATUS", "second")) <= 820
@@ -699,10 +701,11 @@ test "trials go on until one is quick" {
       expect send("new", "POSITION 40").is_empty()
     }
 
-    expect send("ann", "QUERY held").is_empty() and receive("old") == ["MARK 4"]
+    expect send("ann", "QUERY held").is_empty()
     expect without_times(command("STATUS", "second")).lines()[2..]
       == ["plan to new pauses 1 trial-ms N", "switch to new marking", "OK sessions 2"]
-    finish_pause(4)
+    expect accept_replays(catch_up(4))
+      == ["REQUEST 1 3 OPEN ann", "REQUEST 2 2 OPEN bob", "ACTIVE", "REQUEST 1 4 QUERY held"]
     expect read_answer().starts_with("OK switched to new sessions 2 ")
   })
 }
@@ -718,7 +721,8 @@ test "only the new worker's position after REACH ends a trial, and its latest on
     expect send("new", before).is_empty()
     began = begin_command("SWITCH new 1000 WITHIN 3000")
     expect send("new", before).is_empty() and send("spare", "MARKED 1 5").is_empty()
-    mark_trial(1)
+    expect receive("old") == ["MARK 1"]
+    answer_mark(1)
     expect send("old", "MARKED 1 20").is_empty() and send("new", after).is_empty()
     expect send("old", "POSITION 40").is_empty() and send("spare", "POSITION 40").is_empty()
     expect read_answer_at(began, 2s).lines() == [
@@ -736,16 +740,17 @@ test "no pause begins if a session became overdue in the trial, even one whose c
     close("ann")
     wait(600ms)
     began = begin_command("SWITCH new 1000 WITHIN 10000")
-    mark_trial(1)
+    expect receive("old") == ["MARK 1"]
+    answer_mark(1)
     wait_until(began + 400ms)
     expect send("new", "POSITION 40").is_empty()
     wait(2s)
     expect receive("old").is_empty()
 
     expect send("old", "REPLY 1 2 OK committed") == ["CLOSE 1", "MARK 2"]
-    expect send("old", "MARKED 2 40").is_empty() and send("new", "POSITION 40") == ["REACH 40"]
-    expect receive("old") == ["MARK 3"]
-    finish_pause(3)
+    answer_mark(2)
+    expect send("new", "POSITION 40").is_empty()
+    expect catch_up(3) == ["ACTIVE"]
     expect read_untimed_answer() == "OK switched to new sessions 0 replayed 0 paused-ms N\n"
   })
 }
@@ -778,8 +783,7 @@ test "a plan that's interrupted in a pause answers as a plain switch does" {
   interruption = each(Interruption.all)
   with_two_admins(() => {
     _ = begin_command("SWITCH new 1000 WITHIN 10000")
-    mark_trial(1)
-    expect send("new", "POSITION 40").is_empty() and receive("old") == ["MARK 2"]
+    expect catch_up(1).is_empty() and receive("old") == ["MARK 2"]
     interrupt_by(interruption)
     details = if interruption is :cancel | :sigterm { "worker old has not marked\n" } else { "" }
     expect read_untimed_answer()
@@ -805,10 +809,8 @@ test "after a pause times out, the plan waits as long again, and then tries once
     wait_until(paused + 1920ms)
     expect receive("old").is_empty()
 
-    wait(40ms)
     _ = pass_trial(3)
-    expect receive("old") == ["MARK 4"]
-    finish_pause(4)
+    expect accept_replays(catch_up(4)) == ["REQUEST 1 4 OPEN ann", "REQUEST 2 3 OPEN bob", "ACTIVE"]
     text = read_answer()
     expect without_times(text).lines() == [
       "session 1 ann in-transaction",
@@ -853,7 +855,11 @@ test "a pause that began in time runs its course, and the plan ends with it" {
   with_sessions(() => {
     ask("ann", "BEGIN", "OK open")
     began = begin_command("SWITCH new 1000 WITHIN 1300")
-    paused = pass_trial(1)
+
+    // `pass_trial` would take all of the 300 ms in which a pause may begin.
+    expect send("old", "MARKED 1 40") == ["MARK 1"]
+    paused = Clock.monotonic()
+    expect send("new", "POSITION 40") == ["REACH 40"]
     expect without_times(read_answer_at(paused, 1s)).lines() == [
       "session 1 ann in-transaction",
       "pause 1 timed-out while parking paused-ms N",
@@ -922,7 +928,7 @@ test "a session whose reply is too long no longer holds up a switch" {
 test "in a replay, a reply that's too long is a refusal, and a second one is ignored" {
   with_sessions(() => {
     ask("ann", "SET zone UTC", "OK committed")
-    expect command("SWITCH new") == "" and catch_up().size == 2
+    expect command("SWITCH new") == "" and catch_up(1).size == 2
     expect send("new", "REPLY 1 3 OK committed") == ["REQUEST 1 4 SET zone UTC"]
     reply = "REPLY 1 4 OK committed {"x".repeat(2 << 20)}"
     expect send("new", reply) == ["CLOSE 1", "CLOSE 2"]
@@ -931,7 +937,7 @@ test "in a replay, a reply that's too long is a refusal, and a second one is ign
 
     expect send("new", reply).is_empty()
     ask("ann", "QUERY x", "OK committed")
-    expect switch_and_replay("old", "new") == ["OPEN ann", "SET zone UTC"]
+    expect replayed_by_switch(2) == ["OPEN ann", "SET zone UTC"]
   })
 }
 
@@ -1138,7 +1144,7 @@ fn switch_despite(phase: Phase, interrupt: fn()) {
   if phase is :parking { interrupt() }
   expect send("old", "REPLY 1 3 OK committed") == ["MARK 1"]
   if phase is :marking { interrupt() }
-  expect send("old", "MARKED 1 40").is_empty() and receive("new") == ["REACH 40"]
+  answer_mark(1)
   if phase is :catching_up { interrupt() }
   expect send("new", "POSITION 40") == ["REQUEST 1 4 OPEN ann", "REQUEST 2 2 OPEN bob"]
   expect send("new", "REPLY 2 2 OK committed").is_empty()
@@ -1397,9 +1403,9 @@ test "a trial begins as soon as the last overdue session is killed" {
     kill(2, "bob")
     expect receive("old") == ["CLOSE 2", "MARK 1"]
 
-    expect send("old", "MARKED 1 40").is_empty() and send("new", "POSITION 40") == ["REACH 40"]
-    expect receive("old") == ["MARK 2"]
-    finish_pause(2)
+    answer_mark(1)
+    expect send("new", "POSITION 40").is_empty()
+    expect accept_replays(catch_up(2)) == ["REQUEST 3 2 OPEN ann", "ACTIVE"]
     expect read_untimed_answer() == "OK switched to new sessions 1 replayed 0 paused-ms N\n"
   })
 }
@@ -1435,7 +1441,7 @@ test "a session that's killed in its replay is closed on both workers, and backs
   late = each("REPLY 1 2 ERR rolled-back", "REPLY 1 2 OK committed", "ENDED 1")
   is_last = each(true, false)
   with_two_admins(() => {
-    expect command("SWITCH new 5000") == "" and catch_up().size == 2
+    expect command("SWITCH new 5000") == "" and catch_up(1).size == 2
     if is_last { expect send("new", "REPLY 2 2 OK committed").is_empty() }
     kill(1, "ann")
     var orders = send("new", late)
@@ -1469,7 +1475,8 @@ test "a switch only waits for a killed session's request if it can commit" {
     orders = (receive("old"), reply_to("old", running, "ERR rolled-back"))
     expect orders
       == if can_commit { (["CLOSE 1"], ["MARK 1"]) } else { (["CLOSE 1", "MARK 1"], []) }
-    finish_pause(1)
+    answer_mark(1)
+    expect accept_replays(send("new", "POSITION 40")) == ["REQUEST 2 2 OPEN bob", "ACTIVE"]
     expect read_untimed_answer() == "OK switched to new sessions 1 replayed 0 paused-ms N\n"
   })
 }
@@ -1480,7 +1487,9 @@ test "a newcomer that's killed while its OPEN is running is closed, and not wait
     kill(3, "late")
     expect receive("old") == ["REQUEST 3 1 OPEN ann", "CLOSE 3", "MARK 1"]
     expect send("old", "REPLY 3 1 OK committed").is_empty()
-    finish_pause(1)
+    answer_mark(1)
+    expect accept_replays(send("new", "POSITION 40"))
+      == ["REQUEST 1 2 OPEN ann", "REQUEST 2 2 OPEN bob", "ACTIVE"]
     expect read_untimed_answer() == "OK switched to new sessions 2 replayed 0 paused-ms N\n"
   })
 }
@@ -1710,8 +1719,8 @@ test "a plan names the session that parked late in a pause that timed out" {
     expect send("old", "MARKED 1 30") == ["MARK 1"]
     paused = Clock.monotonic()
     expect send("new", "POSITION 30") == ["REACH 30"]
-    expect commit_at(paused + 1500ms, "ann") == ["MARK 2"] and send("old", "MARKED 2 40").is_empty()
-    expect receive("new") == ["REACH 40"]
+    expect commit_at(paused + 1500ms, "ann") == ["MARK 2"]
+    answer_mark(2)
 
     wait_until(paused + 4100ms)
     _ = play_workers(2s, reply: "OK committed")
@@ -1825,7 +1834,7 @@ fn seen_by_others(verb: Str, secret: Str, is_refused: Bool) -> List<Text> {
     since = checkpoint()
     dial_in("spare")
     ask("ann", "{verb} key {secret}", "OK committed {secret}")
-    expect command("SWITCH new") == "" and catch_up().size == 2
+    expect command("SWITCH new") == "" and catch_up(1).size == 2
     expect send("new", "REPLY 1 3 OK committed") == ["REQUEST 1 4 {verb} key {secret}"]
     seen.push(command("STATUS", "second"))
     if is_refused { _ = send("new", "REPLY 1 4 ERR rolled-back {secret}") }
@@ -1938,7 +1947,7 @@ test "a shutdown in a replay names the session, even though its held request end
     close("bob")
     expect receive("old") == ["CLOSE 2"]
     ask("ann", "SET a 1", "OK committed")
-    expect command("SWITCH new") == "" and catch_up() == ["REQUEST 1 3 OPEN ann"]
+    expect command("SWITCH new") == "" and catch_up(1) == ["REQUEST 1 3 OPEN ann"]
     expect send("new", "REPLY 1 3 OK committed") == ["REQUEST 1 4 SET a 1"]
     expect send("ann", "QUERY held").is_empty()
     send_sigterm()

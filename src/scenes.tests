@@ -10,6 +10,9 @@ pub const client_port = 8090
 pub const worker_port = 7001
 pub const admin_port = 7002
 
+// How long a peer listens before it takes it that nothing is coming.
+const quiet_time = 50ms
+
 // ## Setting the scene
 
 pub fn token(name: Str) -> Text { "{name}-0123456789abcdef" }
@@ -85,7 +88,7 @@ pub fn wait_until(time: MonotonicTime) { wait(time - Clock.monotonic()) }
 
 // Sends bytes, and returns the frames that come back at once. "(closed)" stands for the end.
 pub fn exchange(connection: Str, bytes: [u8]) -> List<Text> {
-  reply = write_bytes(connection, bytes, 50ms)
+  reply = write_bytes(connection, bytes, quiet_time)
   var received = reply.bytes()
   var bodies = take_frames(edit received)
   expect received.is_empty()
@@ -189,7 +192,7 @@ pub fn sign_in_admin(connection: Str) {
 
 // Sends a line as an administrator, and returns what comes back at once.
 pub fn command(line: Str, connection: Str = "admin") -> Text {
-  write_bytes(connection, "{line}\n", 50ms).bytes().utf8_lossy()
+  write_bytes(connection, "{line}\n", quiet_time).bytes().utf8_lossy()
 }
 
 // Gives a command while others are acting, and waits up to 4 s for its one-line answer.
@@ -207,7 +210,7 @@ pub fn begin_command(line: Str) -> MonotonicTime {
 
 // What an administrator has been sent, without the goodbye that follows it in a shutdown.
 pub fn read_answer(connection: Str = "admin") -> Text {
-  write_bytes(connection, "", 50ms).bytes().utf8_lossy().trim_suffix("ERR shutting-down\n")
+  write_bytes(connection, "", quiet_time).bytes().utf8_lossy().trim_suffix("ERR shutting-down\n")
 }
 
 // Waits for an answer, which has to come `after` this long, give or take a scene's delays.
@@ -266,54 +269,42 @@ pub fn interrupt_by(interruption: Interruption) {
 
 // ## The steps of a switch or a trial
 
-// Takes the first switch, with no session busy, to where "new" is asked to open the sessions.
-pub fn catch_up() -> List<Text> {
-  expect receive("old") == ["MARK 1"]
-  expect send("old", "MARKED 1 40").is_empty()
-  expect receive("new") == ["REACH 40"]
-  send("new", "POSITION 40")
+// `from` answers the MARK that it has read with the position 40, and `to` is asked to reach that.
+pub fn answer_mark(number: Int, from: Str = "old", to: Str = "new") {
+  expect send(from, "MARKED {number} 40").is_empty() and receive(to) == ["REACH 40"]
 }
 
-// Has "old" mark 40 for the trial with this number, and "new" be asked to reach that.
-pub fn mark_trial(number: Int) {
-  expect receive("old") == ["MARK {number}"]
-  expect send("old", "MARKED {number} 40").is_empty() and receive("new") == ["REACH 40"]
+// Plays the whole exchange, from MARK to POSITION. Returns what `to` is sent next.
+pub fn catch_up(number: Int, from: Str = "old", to: Str = "new") -> List<Text> {
+  expect receive(from) == ["MARK {number}"]
+  answer_mark(number, from, to)
+  send(to, "POSITION 40")
 }
 
-// Passes the trial whose MARK is about to be read, and returns when its pause began.
+// Catches up in a trial, and returns when the pause that follows it began.
 pub fn pass_trial(number: Int) -> MonotonicTime {
-  expect send("old", "MARKED {number} 40") == ["MARK {number}"]
-  began = Clock.monotonic()
-  expect send("new", "POSITION 40") == ["REACH 40"]
-  began
+  expect catch_up(number).is_empty()
+  Clock.monotonic() - quiet_time
 }
 
-// Takes a pause with this number, whose sessions are idle and have no setup, to its end.
-pub fn finish_pause(number: Int) {
-  expect send("old", "MARKED {number} 40").is_empty() and receive("new") == ["REACH 40"]
-  replies = send("new", "POSITION 40").filter(order => order != "ACTIVE").flat_map(request => {
-    ["REQUEST", id, request_number, "OPEN", _] = request.words().list() else panic("{request}?")
-    frames.frame("REPLY {id} {request_number} OK committed")
-  })
+// Has a worker accept these requests, and those that follow, until it's told ACTIVE. Returns all
+// that it was sent, beginning with these.
+pub fn accept_replays(take orders: List<Text>, worker: Str = "new") -> List<Text> {
+  var answered = 0
+  while orders[answered] != "ACTIVE" {
+    orders += reply_to(worker, orders[answered], "OK committed")
+    answered += 1
+  }
 
-  _ = exchange("new", replies)
+  orders
 }
 
 // Runs a switch in which every step is accepted, and returns what was replayed for Ann.
-pub fn switch_and_replay(from: Str, to: Str) -> List<Text> {
+pub fn replayed_by_switch(number: Int, from: Str = "old", to: Str = "new") -> List<Text> {
   expect command("SWITCH {to}") == ""
-  [mark] = receive(from) else panic("{from} should be asked for its mark")
-  expect send(from, "MARKED {mark.trim_prefix("MARK ")} 40").is_empty()
-  expect receive(to) == ["REACH 40"]
-  var orders = send(to, "POSITION 40"), replayed = List<Text>()
-  while orders != ["ACTIVE"] {
-    request = orders.remove(0)
-    if request.strip_prefix("REQUEST 1 ") is some(rest) { replayed.push(rest.cut(' ').1 else "") }
-    orders += reply_to(to, request, "OK committed")
-  }
-
-  expect receive(from) == ["CLOSE 1", "CLOSE 2", "STANDBY"]
-  replayed
+  orders = accept_replays(catch_up(number, from, to), to)
+  expect orders.last() == "ACTIVE" and receive(from) == ["CLOSE 1", "CLOSE 2", "STANDBY"]
+  orders.filter_map(order => copy (try order.strip_prefix("REQUEST 1 ")).cut(' ').1)
 }
 
 // ## Workers that answer by themselves
