@@ -9,9 +9,9 @@ import server/scenarios {
 }
 import ./route { Phase }
 import ./scenes {
-  Interruption, accept_replays, admin_port, answer_mark, ask, await_command, begin_command,
-  catch_up, client_port, command, dial_in, dial_in_as, exchange, forget_transaction, interrupt_by,
-  kill, next_request, number_after, open_session, pass_trial, play_worker, play_workers,
+  FakeWorker, Interruption, accept_replays, admin_port, answer_mark, ask, await_command,
+  begin_command, catch_up, client_port, command, dial_in, dial_in_as, exchange, forget_transaction,
+  interrupt_by, kill, next_request, number_after, open_session, pass_trial, play_workers,
   read_answer, read_answer_at, read_frames, read_untimed_answer, receive, replayed_by_switch,
   reply_to, reply_to_next, send, send_together, sign_in_admin, take_frames, token, wait_until,
   with_deaf_worker, with_relay, with_sessions, with_two_admins, without_times, worker_port,
@@ -832,7 +832,7 @@ test "a plan gives up when its third pause times out, even if its window has clo
   with_sessions(() => {
     close("bob")
     _ = begin_command("SWITCH new 1000 WITHIN {window}")
-    orders = play_workers(10s, reply: none)
+    orders = play_workers(10s, :ignores)[1].received
     expect read_untimed_answer()
       == [1, 2, 3][..].map(count => timed_out_replay(count)).join("")
         + "ERR gave-up too-many-pauses pauses 3 trial-ms N\n"
@@ -845,7 +845,7 @@ test "a plan's window can close while it waits after a pause" {
   with_sessions(() => {
     close("bob")
     began = begin_command("SWITCH new 1000 WITHIN 2500")
-    _ = play_workers(1s, reply: none)
+    _ = play_workers(1s, :ignores)
     expect without_times(read_answer_at(began, 1500ms))
       == timed_out_replay(1) + "ERR gave-up window-closed pauses 1 trial-ms N\n"
   })
@@ -874,7 +874,7 @@ test "a refused replay ends the plan" {
   with_sessions(() => {
     close("bob")
     _ = begin_command("SWITCH new 1000 WITHIN 20000")
-    orders = play_workers(5s, reply: "ERR rolled-back")
+    orders = play_workers(5s, :refuses)[1].received
     expect orders == ["REACH 40", "REACH 40", "REQUEST 1 2 OPEN ann", "CLOSE 1"]
     expect read_untimed_answer()
       == "session 1 ann refused OPEN\nERR backed-out refused while restoring paused-ms N\n"
@@ -1723,7 +1723,7 @@ test "a plan names the session that parked late in a pause that timed out" {
     answer_mark(2)
 
     wait_until(paused + 4100ms)
-    _ = play_workers(2s, reply: "OK committed")
+    _ = play_workers(2s)
     text = read_answer()
     expect without_times(text).lines() == [
       "session 1 ann parked-late after-ms N",
@@ -1962,52 +1962,27 @@ test "a shutdown in a replay names the session, even though its held request end
 data Peers {
   rng: random.Rng,
   queries: Int = 0,
-  unsent: Map<Text, List<u8>> = Map(),  // what each worker has yet to write
-  received: Map<Text, List<Text>> = Map(),
+  workers: List<FakeWorker> = ["old", "new"].map(name => FakeWorker { name }),
+  received: Map<Text, List<Text>> = Map(),  // what each client has been sent
 }
 
-fn Peers.is_closed(self, name: Str) -> Bool { @received.get(name)?.has("(closed)") == true }
-
-// A worker answers whatever comes back, and echoes a query.
-fn Peers.write(edit self, name: Str, bytes: [u8]) {
-  if @is_closed(name) { return }
-  for frame in exchange(name, bytes) {
-    @received.get_or_insert(name, []).push(frame)
-    report = match frame.words().list() {
-      ["REQUEST", session, number, _, text] => "REPLY {session} {number} OK committed {text}"
-      ["MARK", number] => "MARKED {number} 9"
-      ["REACH", position] => "POSITION {position}"
-      else => continue
-    }
-
-    @unsent.get_or_insert(name, []).extend(frames.frame(report))
-  }
-}
-
-// This may stop anywhere in a frame.
-fn Peers.report(edit self, worker: Str, max_size: Size) {
-  edit unsent = @unsent.get_or_insert(worker, [])
-  size = min(max_size, unsent.size)
-  bytes = copy unsent[..size]
-  unsent.remove_range(0, size)
-  @write(worker, bytes)
+fn Peers.send_queries(edit self, client: Str, count: Size) {
+  requests = List.filled_by(count, index => "QUERY q{@queries + index + 1}")
+  @queries += count
+  edit received = @received.get_or_insert(client, [])
+  if not received.has("(closed)") { received += send_together(client, requests) }
 }
 
 fn Peers.step(edit self) {
-  worker = if @rng.below(3) == 0 { "new" } else { "old" }
+  at = if @rng.below(3) == 0 { 1 } else { 0 }
   match @rng.below(10) {
     0..=2 => {
-      var bytes = List<u8>()
-      for _ in 0..=@rng.below(3) {
-        @queries += 1
-        bytes.extend(frames.frame("QUERY q{@queries}"))
-      }
-
-      @write(if @rng.below(2) == 0 { "ann" } else { "bob" }, bytes)
+      count = 1 + @rng.below(3)
+      @send_queries(if @rng.below(2) == 0 { "ann" } else { "bob" }, count)
     }
     3 => _ = command("SWITCH new {1 + @rng.below(2000)}")
-    4 => @unsent.get_or_insert(worker, []).extend(frames.frame("POSITION 9"))
-    else => @report(worker, @rng.below(80))
+    4 => @workers[at].queue("POSITION 40")
+    else => @workers[at].step(@rng.below(120))
   }
 }
 
@@ -2016,16 +1991,8 @@ fn Peers.play_on(edit self) {
   for _ in 0..@rng.below(10) { @step() }
 
   for _ in 0..10 {
-    for worker in ["old", "new"] { @report(worker, 1000) }
+    for edit worker in @workers { worker.step() }
   }
-}
-
-// What follows `prefix`, in each frame with one that these peers were sent.
-fn Peers.words_after(self, prefix: Str, names: [Str]) -> List<Text> {
-  names
-    .flat_map(name => copy @received.get(name) else [])
-    .filter_map(frame => copy frame.cut_text(prefix).1)
-    .sorted()
 }
 
 test "whenever SIGTERM comes, each request that a worker was sent is answered" (seed: u64) {
@@ -2035,13 +2002,18 @@ test "whenever SIGTERM comes, each request that a worker was sent is answered" (
     for _ in 0..peers.rng.below(15) { peers.step() }
 
     _ = tasks.all(() => peers.play_on(), send_sigterm)
-    for client in ["ann", "bob"] { peers.write(client, []) }
+    for client in ["ann", "bob"] { peers.send_queries(client, 0) }
 
-    expect peers.words_after("OK committed ", ["ann", "bob"])
-      == peers.words_after(" QUERY ", ["old", "new"])
+    told = (peers.received["ann"] + peers.received["bob"]).sorted()
+    owed = peers.workers.flat_map(worker => {
+      worker.queries().map(text => "OK committed QUERY {text} on {worker.name}")
+    })
+
+    expect told.filter(frame => frame.starts_with("OK ")) == owed.sorted()
 
     // No worker has failed, so nobody is told that one has.
-    expect peers.words_after("BYE ", ["ann", "bob"]) == ["shutting-down", "shutting-down"]
+    expect told.filter(frame => frame.starts_with("BYE "))
+      == ["BYE shutting-down", "BYE shutting-down"]
     expect not since.was_logged("worker-lost")
   })
 }
@@ -2063,10 +2035,10 @@ fn play_client(name: Str) -> List<Text> {
 
 test "clients, workers and two administrators all act at once" {
   with_two_admins(() => {
-    (queries, homes, answers) = simulate(
+    (played, homes, answers) = simulate(
       only: [],
       () => tasks.all(
-        () => tasks.map(["old", "new"], name => play_worker(name)),
+        () => play_workers(4s),
         () => tasks.map(["ann", "bob"], name => play_client(name)),
         () => tasks.map(
           ["admin", "second"],
@@ -2075,7 +2047,7 @@ test "clients, workers and two administrators all act at once" {
       ),
     )
 
-    expect (queries[0] + queries[1]).sorted() == ["ann0", "ann1", "bob0", "bob1"]
+    expect played.flat_map(worker => worker.queries()).sorted() == ["ann0", "ann1", "bob0", "bob1"]
     expect homes.all(workers => workers[1] == "new")
     expect answers.sorted()
       == ["ERR switch-in-progress\n", "OK switched to new sessions 2 replayed 0 paused-ms N\n"]
@@ -2084,10 +2056,10 @@ test "clients, workers and two administrators all act at once" {
 
 test "clients and workers act while two administrators each begin a plan" {
   with_two_admins(() => {
-    (queries, _, answers) = simulate(
+    (played, _, answers) = simulate(
       only: [],
       () => tasks.all(
-        () => tasks.map(["old", "new"], name => play_worker(name)),
+        () => play_workers(4s),
         () => tasks.map(["ann", "bob"], name => play_client(name)),
         () => tasks.map(["admin", "second"], name => {
           without_times(await_command("SWITCH new 5000 WITHIN 20000", name))
@@ -2095,7 +2067,7 @@ test "clients and workers act while two administrators each begin a plan" {
       ),
     )
 
-    expect (queries[0] + queries[1]).sorted() == ["ann0", "ann1", "bob0", "bob1"]
+    expect played.flat_map(worker => worker.queries()).sorted() == ["ann0", "ann1", "bob0", "bob1"]
     expect answers.sorted()
       == ["ERR switch-in-progress\n", "OK switched to new sessions 2 replayed 0 paused-ms N\n"]
   })
@@ -2106,10 +2078,10 @@ test "two administrators kill the session that's in a switch's way, while anothe
     since = checkpoint()
     sign_in_admin("third")
     ask("ann", "BEGIN", "OK open")
-    (queries, _, answers) = simulate(
+    (played, _, answers) = simulate(
       only: [],
       () => tasks.all(
-        () => tasks.map(["old", "new"], name => play_worker(name)),
+        () => play_workers(4s),
         () => play_client("bob"),
         () => tasks.map(["admin", "second", "third"], name => {
           line = if name == "admin" { "SWITCH new" } else { "KILL 1" }
@@ -2118,7 +2090,7 @@ test "two administrators kill the session that's in a switch's way, while anothe
       ),
     )
 
-    expect (queries[0] + queries[1]).sorted() == ["bob0", "bob1"]
+    expect played.flat_map(worker => worker.queries()).sorted() == ["bob0", "bob1"]
     expect answers[0] == "OK switched to new sessions 1 replayed 0 paused-ms N\n"
     expect answers[1..].sorted() == ["ERR no-such-session\n", "OK\n"]
     expect receive("ann") == ["BYE killed", "(closed)"]

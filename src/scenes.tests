@@ -309,50 +309,58 @@ pub fn replayed_by_switch(number: Int, from: Str = "old", to: Str = "new") -> Li
 
 // ## Workers that answer by themselves
 
-// Plays both workers for this long, answering at once, except that "new" gives `reply` to a replay,
-// if anything. Returns what "new" was sent.
-pub fn play_workers(time: Duration, reply: Text?) -> List<Text> {
-  until = Clock.monotonic() + time
-  orders = tasks.map(["old", "new"], name => {
-    var received = List<Text>(), output = List<u8>()
-    while Clock.monotonic() < until {
-      for frame in exchange(name, replace(edit output, [])) {
-        received.push(frame)
-        output.extend(frames.frame(match frame.words().list() {
-          ["MARK", number] => "MARKED {number} 40"
-          ["REACH", position] => "POSITION {position}"
-          ["REQUEST", id, number, ..] if reply is some(words) => "REPLY {id} {number} {words}"
-          else => continue
-        }))
-      }
-    }
+// What a fake worker does with each request.
+pub type Manner = accepts | refuses | ignores
 
-    received
-  })
-
-  orders[1]
+// A worker at the position 40. When it accepts a request, it echoes that and adds its own name.
+pub data FakeWorker {
+  name: Text,
+  manner: Manner = :accepts,
+  in_transaction: Set<Text> = Set(),  // the sessions that are in one
+  unsent: List<u8> = [],
+  received: List<Text> = [],
 }
 
-// Plays a worker for four seconds. It answers a query with its own name, and returns the queries.
-pub fn play_worker(name: Str) -> List<Text> {
-  var queries = List<Text>(), open = Set<Text>(), output = List<u8>()
-  until = Clock.monotonic() + 4s
-  while Clock.monotonic() < until {
-    for frame in exchange(name, replace(edit output, [])) {
-      match frame.words().list() {
-        ["REQUEST", session, number, verb, ..] => {
-          if verb == "BEGIN" { open.add(session) }
-          if verb == "COMMIT" { expect open.swap_remove(session) }
-          if verb == "QUERY" { queries.push(frame.cut_last(' ').1 else "") }
-          outcome = if open.has(session) { "open" } else { "committed" }
-          output.extend(frames.frame("REPLY {session} {number} OK {outcome} {name}"))
-        }
-        ["MARK", number] => output.extend(frames.frame("MARKED {number} 9"))
-        ["REACH", position] => output.extend(frames.frame("POSITION {position}"))
-        else => {}
+// Writes up to this much, even if that stops partway through a frame. Then it reads its orders,
+// and leaves their answers for the next step.
+pub fn FakeWorker.step(edit self, max_size: Size = Size.largest()) {
+  if @received.last() == "(closed)" { return }
+  later = @unsent.split_off(min(max_size, @unsent.size))
+  for order in exchange(@name, replace(edit @unsent, later)) {
+    @received.push(order)
+    match order.words().list() {
+      ["MARK", number] => @queue("MARKED {number} 40")
+      ["REACH", position] => @queue("POSITION {position}")
+      ["REQUEST", id, number, ..] if @manner is not :ignores => {
+        reply = @run(id, order.trim_prefix("REQUEST {id} {number} "))
+        @queue("REPLY {id} {number} {reply}")
       }
+      else => {}
     }
   }
+}
 
-  queries
+pub fn FakeWorker.queue(edit self, report: Str) { @unsent.extend(frames.frame(report)) }
+
+fn FakeWorker.run(edit self, id: Str, request: Str) -> Text {
+  if @manner is :refuses { return "ERR rolled-back" }
+  if request == "BEGIN" { @in_transaction.add(id) }
+  if request == "COMMIT" { expect @in_transaction.swap_remove(id) }
+  "OK {if @in_transaction.has(id) { "open" } else { "committed" }} {request} on {@name}"
+}
+
+// The text of each query that it has been sent.
+pub fn FakeWorker.queries(self) -> List<Text> {
+  @received.filter_map(order => copy order.cut_text(" QUERY ").1)
+}
+
+// Plays "old" and "new" for this long, answering at once, and returns them in that order.
+pub fn play_workers(time: Duration, manner: Manner = :accepts) -> List<FakeWorker> {
+  until = Clock.monotonic() + time
+  tasks.map(["old", "new"], name => {
+    var worker = FakeWorker { name, manner }
+    while Clock.monotonic() < until { worker.step() }
+
+    worker
+  })
 }
