@@ -11,11 +11,11 @@ import ./route { Phase }
 import ./scenes {
   FakeWorker, Interruption, accept_replays, admin_port, answer_mark, ask, await_command,
   begin_command, catch_up, client_port, command, dial_in, dial_in_as, exchange, forget_transaction,
-  interrupt_by, kill, next_request, number_after, open_session, pass_trial, play_workers,
-  read_answer, read_answer_at, read_frames, read_untimed_answer, receive, replayed_by_switch,
-  reply_to, reply_to_next, send, send_together, sign_in_admin, take_frames, token, wait_until,
-  with_deaf_worker, with_relay, with_sessions, with_two_admins, without_times, worker_port,
-  write_frame,
+  interrupt_by, kill, next_request, number_after, open_session, open_session_on_socket, pass_trial,
+  play_workers, read_answer, read_answer_at, read_frames, read_untimed_answer, receive,
+  replayed_by_switch, reply_to, reply_to_next, send, send_together, sign_in_admin, take_frames,
+  token, wait_until, with_deaf_worker, with_one_session, with_relay, with_sessions, with_two_admins,
+  with_workers, without_times, worker_port, write_frame,
 }
 
 with scenarios
@@ -82,6 +82,18 @@ test "an administrator's typing mistake doesn't close the connection" {
   with_relay(() => {
     expect command("STATSU") == "ERR bad-command\n"
     expect command("STATUS") == "OK sessions 0\n"
+  })
+}
+
+test "an administrator's line that's too long only ends that connection" {
+  with_one_session(() => {
+    reply = write_bytes("admin", "{"x".repeat(2000)}\n", 1s)
+    expect reply.bytes() == "ERR too-long\n" and reply.is_closed()
+    ask("ann", "QUERY x", "OK committed")
+
+    sign_in_admin("second")
+    expect command("KILL 001", "second") == "OK\n"
+    expect receive("ann") == ["BYE killed", "(closed)"]
   })
 }
 
@@ -225,6 +237,40 @@ test "while memory is short, a newcomer is turned away and a setup can't grow" {
   })
 }
 
+test "a name may have 128 letters, and one with a capital never reaches the worker" {
+  with_one_session(() => {
+    ask("ann", "BEGIN", "OK open")
+    ask("ann", "SET {"n".repeat(128)} x", "OK open")
+    expect send("ann", "SET TimeZone UTC") == ["BYE bad-frame", "(closed)"]
+    expect receive("old") == ["CLOSE 1"]
+  })
+}
+
+test "the active worker serves clients again when it returns, even with a lower position" {
+  with_one_session(() => {
+    expect send("old", "POSITION 40").is_empty()
+    close("old")
+    expect receive("ann") == ["BYE worker-lost", "(closed)"]
+    expect dial_in_as("old", "old") == ["WELCOME old", "ACTIVE"]
+    expect send("old", "POSITION 10").is_empty()
+    open_session(2, "late")
+    expect command("STATUS").lines().has("worker old active position 10")
+  })
+}
+
+test "a client that's partway through a frame only learns of any ending but KILL once it's whole" {
+  (report, reason) = each(("ENDED 1", "ended-by-worker"), ("nonsense", "worker-lost"))
+  is_request = each(true, false)
+  with_one_session(() => {
+    frame = frames.frame(if is_request { "QUERY x" } else { "nonsense" })
+    expect exchange("ann", frame[..6]).is_empty()
+    _ = send("old", report)
+    expect receive("ann").is_empty()
+    expect exchange("ann", frame[6..])
+      == ["BYE {if is_request { reason } else { "bad-frame" }}", "(closed)"]
+  })
+}
+
 // ## Switching
 
 test "a switch waits for the transaction and the new worker, replays the setup and resumes" {
@@ -316,6 +362,44 @@ test "if the new worker is lost, the sessions carry on where they were" {
     expect read_untimed_answer() == "ERR backed-out worker-lost new while restoring paused-ms N\n"
     expect reply_to_next("old", "OK committed") == "REQUEST 1 3 QUERY held"
     expect receive("ann") == ["OK committed"]
+  })
+}
+
+test "if the old worker is lost in the replay, its sessions end and the new one can't take over" {
+  with_one_session(() => {
+    expect command("SWITCH new") == "" and catch_up(1) == ["REQUEST 1 2 OPEN ann"]
+    close("old")
+    expect read_untimed_answer() == "ERR backed-out worker-lost old while restoring paused-ms N\n"
+    expect receive("ann") == ["BYE worker-lost", "(closed)"] and receive("new") == ["CLOSE 1"]
+    expect command("SWITCH new") == "ERR active-worker-is-gone\n"
+    expect command("START new") == "ERR already-started\n"
+  })
+}
+
+test "a position that the old worker reports after a switch only shows in STATUS" {
+  with_one_session(() => {
+    expect command("SWITCH new") == ""
+    expect accept_replays(catch_up(1)) == ["REQUEST 1 2 OPEN ann", "ACTIVE"]
+    expect read_untimed_answer() == "OK switched to new sessions 1 replayed 0 paused-ms N\n"
+    expect send("old", "POSITION 45") == ["CLOSE 1", "STANDBY"] and receive("new").is_empty()
+    expect command("STATUS")
+      == "worker new active position 40\nworker old standby position 45\nOK sessions 1\n"
+    ask("ann", "QUERY x", "OK committed", worker: "new")
+  })
+}
+
+test "a client that has closed its sending side holds up a switch, and is told nothing" {
+  with_workers(() => {
+    socket = open_session_on_socket(1)
+    write_frame(socket, "QUERY pay")
+    expect receive("old") == ["REQUEST 1 2 QUERY pay"]
+    Net.shutdown(socket)
+    expect without_times(read_answer_at(begin_command("SWITCH new 500"), 500ms))
+      == "session 1 ann running\nERR backed-out timed-out while parking paused-ms N\n"
+    expect send("old", "REPLY 1 2 OK committed") == ["CLOSE 1"]
+
+    var received = List<u8>()
+    expect Net.read(socket, edit received, 1024) is :closed and received.is_empty()
   })
 }
 
@@ -477,6 +561,24 @@ test "the time limit covers the whole pause, and doesn't start again with each p
 test "a time limit has to be a positive number" {
   with_sessions(() => {
     expect command("SWITCH new {each("0", "-1", "5s", "9".repeat(20))}") == "ERR bad-command\n"
+  })
+}
+
+test "a late ENDED about an abandoned replay backs the next switch out, and trying again works" {
+  with_one_session(() => {
+    expect command("SWITCH new 500") == "" and catch_up(1) == ["REQUEST 1 2 OPEN ann"]
+    wait(500ms)
+    expect read_answer().contains("timed-out while restoring") and receive("new") == ["CLOSE 1"]
+
+    expect command("SWITCH new") == "" and catch_up(2) == ["REQUEST 1 3 OPEN ann"]
+    expect send("new", "ENDED 1") == ["CLOSE 1"]
+    expect read_untimed_answer()
+      == "session 1 ann ended\nERR backed-out refused while restoring paused-ms N\n"
+
+    expect command("SWITCH new") == ""
+    expect accept_replays(catch_up(3)) == ["REQUEST 1 4 OPEN ann", "ACTIVE"]
+    expect read_untimed_answer() == "OK switched to new sessions 1 replayed 0 paused-ms N\n"
+    expect receive("ann").is_empty()
   })
 }
 
@@ -1546,15 +1648,6 @@ test "a killed client that's slow to read gets whole replies, and none from afte
   })
 }
 
-// Opens session 3 on a socket that's only read when the test says so.
-fn connect_slow_client() -> net.Conn {
-  socket = net.connect("127.0.0.1", client_port)
-  write_frame(socket, "HELLO {token("ann")}")
-  expect reply_to_next("old", "OK committed") == "REQUEST 3 1 OPEN ann"
-  expect read_frames(socket) == ["WELCOME 3"]
-  socket
-}
-
 // Has "old" answer requests until they stop coming, or it has answered `most`. Returns its replies.
 fn answer_queries(most: Size, payload_size: Size) -> List<Text> {
   var requests = receive("old"), replies = List<Text>()
@@ -1579,7 +1672,7 @@ fn read_to_end(socket: net.Conn, size: Size = 1 << 20, gap: Duration = 0s) -> Li
 
 test "a killed client that has sent 40 large requests ahead gets every reply, and then its BYE" {
   with_sessions(() => {
-    socket = connect_slow_client()
+    socket = open_session_on_socket(3)
     requests = List.filled(40, frames.frame("QUERY {"x".repeat(100_000)}")).join([])
     _ = tasks.all(
       () => Net.write(socket, requests),
@@ -1614,7 +1707,7 @@ test "whatever a killed client has sent, it gets the replies from before the KIL
   }
 
   with_sessions(() => {
-    socket = connect_slow_client()
+    socket = open_session_on_socket(3)
     gap = [0s, 3s, 20s][rng.below(3)]
     ((replies, seen_early), _) = tasks.all(
       () => {
@@ -1636,7 +1729,7 @@ test "whatever a killed client has sent, it gets the replies from before the KIL
 test "a killed client that stalls in reading is disconnected after 60 seconds" {
   (delay, is_served) = each((57s, true), (61s, false))
   with_sessions(() => {
-    socket = connect_slow_client()
+    socket = open_session_on_socket(3)
     write_frame(socket, "QUERY large")
     replies = answer_queries(1, 500_000)
     expect command("KILL 3") == "OK\n"

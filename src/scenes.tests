@@ -36,13 +36,20 @@ pub fn with_relay(scene: fn()) {
   })
 }
 
-// As `with_relay`, with the workers "old" and "new". "ann" is session 1, on "old".
-pub fn with_one_session(scene: fn()) {
+// As `with_relay`, with the active worker "old" and the standby "new".
+pub fn with_workers(scene: fn()) {
   with_relay(() => {
     dial_in("old")
     dial_in("new")
     expect command("START old") == "OK\n"
     expect receive("old") == ["ACTIVE"]
+    scene()
+  })
+}
+
+// As `with_workers`, and "ann" is session 1.
+pub fn with_one_session(scene: fn()) {
+  with_workers(() => {
     open_session(1, "ann")
     scene()
   })
@@ -137,6 +144,15 @@ pub fn open_session(id: Int, client: Str, user: Str = "ann") {
   expect send(client, "HELLO {token(user)}").is_empty()
   expect reply_to_next("old", "OK committed") == "REQUEST {id} 1 OPEN {user}"
   expect receive(client) == ["WELCOME {id}"]
+}
+
+// As `open_session`, for a client of Ann's that only reads when the test says so.
+pub fn open_session_on_socket(id: Int) -> net.Conn {
+  socket = net.connect("127.0.0.1", client_port)
+  write_frame(socket, "HELLO {token("ann")}")
+  expect reply_to_next("old", "OK committed") == "REQUEST {id} 1 OPEN ann"
+  expect read_frames(socket) == ["WELCOME {id}"]
+  socket
 }
 
 // Takes a request from a client to a worker, and a reply back.
