@@ -3,34 +3,13 @@
 //
 //     stet build && PROGRAM=tmp/main PORT=7100 stet run slow/slow_workers.stet
 import error
-import exec
 import settings
 import sockets { Sockets }
 import tasks
 import server/listener
-import /test/peers { Peer, administer, connect, sign_in, start_relay, token }
-
-fn expect_text(got: Str, wanted: Str) {
-  if got != wanted {
-    panic("expected {wanted.first_bytes(80)}, and got {got.first_bytes(80)}")
-  }
-}
-
-// Has the worker read one request and accept it. Returns the request, with its two numbers.
-fn answer(edit worker: Peer, outcome: Str = "committed") -> Text {
-  frame = worker.receive()
-  ["REQUEST", id, number, ..] = frame.words().list() else panic("the worker was sent {frame}")
-  worker.send("REPLY {id} {number} OK {outcome}")
-  frame
-}
-
-fn open_session(port: Int, edit worker: Peer) -> Peer {
-  var client = connect(port)
-  client.connection.idle_timeout = 5m
-  client.send("HELLO {token("app")}")
-  _ = answer(edit worker)
-  if not client.receive().starts_with("WELCOME") { panic("a client wasn't let in") }
-  client
+import /test/peers {
+  Peer, accept_request, expect_text, frame_start, open_session, start_first_worker, start_relay,
+  stop_relay,
 }
 
 // Whatever happens in `scene`, session 1 has to be able to commit afterward.
@@ -40,27 +19,25 @@ fn with_cast(
   scene: fn(edit List<Peer>, edit Peer) fails listener.EndReason | error.Error,
 ) {
   relay = start_relay(port, memory: 4 << 30)
-  var worker = sign_in(port + 1, "old")
-  expect_text(administer(port, "START old"), "OK")
-  expect_text(worker.receive(), "ACTIVE")
-  var holder = open_session(port, edit worker)
+  var worker = start_first_worker(port)
+  var holder = open_session(port, edit worker, 1)
   holder.send("BEGIN")
-  _ = answer(edit worker, "open")
+  _ = accept_request(edit worker, "open")
   expect_text(holder.receive(), "OK open")
 
-  var crowd = List.filled_by(crowd_size, _ => open_session(port, edit worker))
+  var crowd = List.filled_by(crowd_size, index => open_session(port, edit worker, index + 2))
   scene(edit crowd, edit worker)
 
   holder.send("COMMIT")
-  expect_text(answer(edit worker), "REQUEST 1 3 COMMIT")
+  expect_text(accept_request(edit worker), "REQUEST 1 3 COMMIT")
   expect_text(holder.receive(), "OK committed")
-  if exec.stop(relay, :term, 20s) is not :exited(0) { panic("the relay didn't stop cleanly") }
+  stop_relay(relay)
 }
 
 // Has the worker answer this many queries of this size, each of which has to be new and whole.
 fn answer_queries(edit worker: Peer, count: Size, size: Size, edit seen: Set<Text>) {
   for _ in 0..count {
-    frame = answer(edit worker)
+    frame = accept_request(edit worker)
     (numbers, text) = frame.cut_text(" QUERY ")
     if text?.size != size or not seen.add(numbers) { panic("{numbers} was cut, or came twice") }
   }
@@ -112,11 +89,10 @@ fn slow_reply(port: Int, size: Size) {
     send_queries(edit crowd[1..], 1_000_000)
     reply = "OK committed {"x".repeat(size)}"
     body = "REPLY 2 2 {reply}"
-    worker.connection.send(u32(body.size).be_bytes())
+    worker.write(frame_start(body.size, ""))
     for piece in body.bytes.chunks(body.size.ceil_div(40)) {
       _ = tasks.sleep(1s)
-      worker.connection.send(piece)
-      worker.connection.flush()
+      worker.write(piece)
     }
 
     is_allowed = size <= 1 << 20

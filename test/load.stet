@@ -3,11 +3,13 @@
 // plan, by killing a session, with memory short, with more clients than it has room for, with
 // clients that tie up all they can, and with replies that are far larger than its memory.
 import error
-import exec
 import settings
 import tasks
 import server/listener
-import ./peers { Peer, administer, connect, sign_in, start_relay, token }
+import ./peers {
+  Peer, administer, connect, frame_of, frame_start, sign_in, start_first_worker, start_relay,
+  stop_relay, token,
+}
 
 const max_frame_size = 1 << 20
 const max_entries = 4096
@@ -141,11 +143,7 @@ fn kill_under_load(port: Int) {
   var forgetful = set_up(port, 0).0
   var clients = tasks.map_index(400, index => set_up(port, index + 1))
   _ = forgetful.ask("BEGIN")
-  forgetful.connection.send(concat([
-    u32(max_frame_size).be_bytes(),
-    "x".repeat(max_frame_size - 1),
-  ]))
-  forgetful.connection.flush()
+  forgetful.write(frame_start(max_frame_size, "x".repeat(max_frame_size - 1)))
   _ = tasks.sleep(3100ms)
   (_, _, verdict) = tasks.all(
     () => tasks.each(edit clients, (index, client) => {
@@ -201,8 +199,7 @@ fn too_many_clients(port: Int, memory: Int) {
 
 // Sends more of the largest queries than the sockets can hold, and waits before it reads a reply.
 fn read_late(edit peer: Peer, delay: Duration) {
-  query = "QUERY {"x".repeat(max_frame_size - "QUERY ".size)}"
-  frame = concat([u32(query.size).be_bytes(), query])
+  frame = frame_of("QUERY {"x".repeat(max_frame_size - "QUERY ".size)}")
   socket = peer.socket.id()
   _ = tasks.all(
     () => {
@@ -278,13 +275,12 @@ fn with_relay(
   scene: concurrent fn() fails listener.EndReason | error.Error,
 ) {
   relay = start_relay(port, memory)
-  var workers = ["old", "new"].map(name => (sign_in(port + 1, name), name))
+  var workers = [(start_first_worker(port), "old"), (sign_in(port + 1, "new"), "new")]
   _ = tasks.all(
     () => tasks.each(edit workers, (_, worker) => run_worker(edit worker.0, worker.1)),
     () => {
-      if administer(port, "START old") != "OK" { panic("the relay didn't start") }
       scene()
-      if exec.stop(relay, :term, 20s) is not :exited(0) { panic("the relay didn't stop cleanly") }
+      stop_relay(relay)
     },
   )
 }

@@ -1,10 +1,12 @@
 // Ends the sessions of clients that have sent requests ahead, over real sockets. Those lose what
 // they have yet to deliver if they're closed with input unread, or if more arrives afterward.
-import exec
 import net
 import settings
 import tasks
-import ./peers { Peer, administer, connect, sign_in, start_relay, token }
+import ./peers {
+  Peer, administer, expect_text, frame_of, open_session, start_first_worker, start_relay,
+  stop_relay,
+}
 
 const client_count = 20
 
@@ -44,26 +46,12 @@ fn kill_all(port: Int, edit worker: Peer) {
   }
 }
 
-fn stop(relay: exec.Child) {
-  if exec.stop(relay, :term, 20s) is not :exited(0) { panic("the relay didn't stop cleanly") }
-}
-
 // Each session is killed, or else ended by its worker.
 fn end_all(port: Int, manner: Manner, is_killed: Bool) {
   relay = start_relay(port, memory: 4 << 30)
-  var worker = sign_in(port + 1, "old")
-  if administer(port, "START old") != "OK" or worker.receive() != "ACTIVE" { panic("no start") }
-  var clients = List.filled_by(client_count, index => {
-    var client = connect(port)
-    client.send("HELLO {token("app")}")
-    _ = worker.receive()
-    worker.send("REPLY {index + 1} 1 OK committed")
-    if client.receive() != "WELCOME {index + 1}" { panic("a client wasn't let in") }
-    client
-  })
-
-  query = "QUERY {"x".repeat(manner.size)}"
-  frame = concat([u32(query.size).be_bytes(), query])
+  var worker = start_first_worker(port)
+  var clients = List.filled_by(client_count, index => open_session(port, edit worker, index + 1))
+  frame = frame_of("QUERY {"x".repeat(manner.size)}")
   requests = List.filled(manner.count, frame).join([])
   reply = "OK committed {"x".repeat(50_000)}"
   goodbye = if is_killed { "BYE killed" } else { "BYE ended-by-worker" }
@@ -77,15 +65,13 @@ fn end_all(port: Int, manner: Manner, is_killed: Bool) {
         for id in 1..=client_count { worker.send("ENDED {id}") }
       }
 
-      if manner is :after_sigterm { stop(relay) }
+      if manner is :after_sigterm { stop_relay(relay) }
       _ = tasks.sleep(manner.delay)
       for index, edit client in clients {
         if manner.sends_more { _ = Net.write(client.socket, frame) }
-        for _ in 0..counts[index] {
-          if client.receive() != reply { panic("a reply was lost") }
-        }
+        for _ in 0..counts[index] { expect_text(client.receive(), reply) }
 
-        if client.receive() != goodbye { panic("a client wasn't told {goodbye}") }
+        expect_text(client.receive(), goodbye)
       }
     },
     () => {
@@ -94,7 +80,7 @@ fn end_all(port: Int, manner: Manner, is_killed: Bool) {
     },
   )
 
-  if manner is not :after_sigterm { stop(relay) }
+  if manner is not :after_sigterm { stop_relay(relay) }
 }
 
 fn main() {
