@@ -8,7 +8,7 @@ import server/listener
 import ./answers
 import ./frames
 import ./plan { Limits, Pause }
-import ./protocol { SessionId, SwitchNumber }
+import ./protocol { MarkNumber, SessionId }
 import ./relay { Shared, Summary, plan_changed, switch_ended }
 import ./route { Refusal }
 import ./sign_in
@@ -88,7 +88,7 @@ fn run(command: Command) -> Text {
     :switch(to, max_pause) => run_switch(to, max_pause)
     :plan(to, limits) => run_plan(to, limits)
     :cancel => {
-      shared_state.change(Shared, (relay, tx) => relay.cancel_switch(edit tx))
+      shared_state.change(Shared, (relay, tx) => relay.cancel(edit tx))
       "OK\n"
     }
     :drop(worker) => {
@@ -109,9 +109,9 @@ fn run(command: Command) -> Text {
 }
 
 // If the command's task is stopped, dropping this ends the pause.
-unique type Switching { number: SwitchNumber } cleanup end_switch(number)
+unique type Switching { number: MarkNumber } cleanup end_switch(number)
 
-fn end_switch(number: SwitchNumber) -> Summary? {
+fn end_switch(number: MarkNumber) -> Summary? {
   shared_state.change(Shared, (relay, tx) => relay.end_switch(edit tx, number))
 }
 
@@ -129,7 +129,7 @@ fn run_switch(to: Str, max_pause: Duration) -> Text {
 
 // Waits for a switch, up to its time limit. Returns how it ended, and how long its pause was.
 fn finish_switch(
-  number: SwitchNumber,
+  number: MarkNumber,
   began: MonotonicTime,
   max_pause: Duration,
 ) -> (Summary, Duration) {
@@ -184,13 +184,13 @@ fn wait_for_pause() -> Pause? {
     if plan.stage is :pausing(pause) { return pause }
     _ = plan_changed.wait_until(
       plan.time_to_wait(Clock.monotonic()),
-      () => not shared_state.read(Shared, relay => relay.is_planning()),
+      () => not shared_state.read(Shared, relay => relay.has_plan_outside_pause()),
     )
 
     // A canceled task can't wait any longer.
     is_canceled = tasks.is_canceled()
     shared_state.change(Shared, (relay, tx) => {
-      if is_canceled and relay.is_planning() { relay.cancel_switch(edit tx) }
+      if is_canceled and relay.has_plan_outside_pause() { relay.cancel(edit tx) }
       relay.advance_plan(edit tx)
     })
   }

@@ -1250,7 +1250,7 @@ fn switch_despite(phase: Phase, interrupt: fn()) {
   if phase is :catching_up { interrupt() }
   expect send("new", "POSITION 40") == ["REQUEST 1 4 OPEN ann", "REQUEST 2 2 OPEN bob"]
   expect send("new", "REPLY 2 2 OK committed").is_empty()
-  if phase is :restoring { interrupt() }
+  if phase is :replaying { interrupt() }
   expect send("new", "REPLY 1 4 OK committed") == ["ACTIVE", "REQUEST 2 3 QUERY held"]
 
   expect receive("old") == ["CLOSE 1", "CLOSE 2", "STANDBY"]
@@ -1407,7 +1407,7 @@ fn replace_hung(
 
 test "wherever a worker hangs, the others can't tell its being dropped from its disconnecting" {
   worker = each("old", "new", "spare")
-  phase: Phase? = each(none, :parking, :marking, :catching_up, :restoring)
+  phase: Phase? = each(none, :parking, :marking, :catching_up, :replaying)
   (body, cut) = each(
     ("POSITION 50", 0),
     ("POSITION 50", 2),
@@ -1888,11 +1888,11 @@ test "a pause that backs out names just the sessions that held it up" (seed: u64
       finish_at(began + after, id, finish, ["open", "committed"][rng.below(2)])
     }
 
-    if phase is :catching_up | :restoring {
+    if phase is :catching_up | :replaying {
       _ = send("old", "MARKED {if is_plan { 2 } else { 1 }} 40")
     }
 
-    if phase is :restoring { _ = send("new", "POSITION 40") }
+    if phase is :replaying { _ = send("new", "POSITION 40") }
     for client in ["ann"] + busy.filter(row => row.2.survives).map(row => "{row.1}") {
       if rng.below(2) == 0 { _ = send(client, "QUERY held") }
     }
@@ -1906,7 +1906,7 @@ test "a pause that backs out names just the sessions that held it up" (seed: u64
       :parking => ["session 2 bob in-transaction"]
       :marking => ["worker old has not marked"]
       :catching_up => ["worker new reached unknown of 40"]
-      :restoring => (["1 ann", "2 bob"] + survivors).map(who => "session {who} replaying OPEN")
+      :replaying => (["1 ann", "2 bob"] + survivors).map(who => "session {who} replaying OPEN")
     }
 
     opening = if is_plan and cause == "timed-out" { "pause 1" } else { "ERR backed-out" }

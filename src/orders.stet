@@ -34,7 +34,7 @@ spec fn Relay.may_send(self, worker: Str, order: Order) -> Bool {
     // A session that's in use, or being replayed, is never closed there.
     :close(id) => not (@sessions.get(id) is some(session)
       and not session.is_killed
-      and (session.worker == worker or session.restore?.worker == worker))
+      and (session.worker == worker or session.replay?.worker == worker))
   }
 }
 
@@ -55,9 +55,9 @@ spec fn Relay.may_run(self, worker: Str, session: Session, request: Request) -> 
 // The new worker is only sent a replay's next request, and **isn't asked to open a session until it
 // has reached the mark.**
 spec fn Relay.may_replay(self, worker: Str, session: Session, request: Request) -> Bool {
-  session.restore?.pending == request
+  session.replay?.pending == request
     and @route.switch is some(switch)
-    and switch.phase is :restoring
+    and switch.phase is :replaying
     and switch.to == worker
     and (request is not :open(_) or has_reached(switch.goal, switch.reached))
 }

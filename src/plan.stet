@@ -1,5 +1,5 @@
 // A plan to switch at a good moment within a window: what it may do next, and when.
-import ./protocol { Position, SwitchNumber }
+import ./protocol { MarkNumber, Position }
 
 const max_pauses = 3
 
@@ -11,13 +11,13 @@ pub type Reason = too_many_pauses | window_closed | canceled | shutting_down | w
 
 // A trial times how long the new worker takes to reach a mark, while the clients are served.
 pub data Trial {
-  number: SwitchNumber,
+  number: MarkNumber,
   began: MonotonicTime,
   goal: Position? = none,  // the old worker's answer to the trial's MARK
 }
 
 // A pause is a whole switch, with this number.
-pub data Pause { number: SwitchNumber, began: MonotonicTime }
+pub data Pause { number: MarkNumber, began: MonotonicTime }
 
 // A plan is `waiting` for the overdue sessions, if there are any, before its next trial. After a
 // pause that timed out, it's `resting` first.
@@ -61,14 +61,14 @@ pub fn Plan.time_to_wait(self, now: MonotonicTime) -> Duration {
 
 // ## Trials
 
-pub fn Plan.begin_trial(edit self, number: SwitchNumber, now: MonotonicTime) {
+pub fn Plan.begin_trial(edit self, number: MarkNumber, now: MonotonicTime) {
   proved require @stage is :waiting and @pauses < max_pauses
 
   @stage = :trying(Trial { number, began: now })
 }
 
 // Returns whether this is the answer to the trial's MARK. Nothing later changes the goal.
-pub fn Plan.record_mark(edit self, worker: Str, number: SwitchNumber, position: Position) -> Bool {
+pub fn Plan.record_mark(edit self, worker: Str, number: MarkNumber, position: Position) -> Bool {
   claim result or identical(self, old self)
   claim if result {
     old @stage is :trying(asked)
@@ -100,7 +100,7 @@ pub fn Plan.record_position(
 
 // ## Pauses
 
-pub fn Plan.begin_pause(edit self, number: SwitchNumber, now: MonotonicTime) {
+pub fn Plan.begin_pause(edit self, number: MarkNumber, now: MonotonicTime) {
   proved require @pauses < max_pauses
 
   @pauses += 1

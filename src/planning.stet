@@ -41,22 +41,23 @@ spec fn Relay.may_pause(self, worker: Str, position: Position, now: MonotonicTim
 pub fn Relay.begin_plan(edit self, edit tx: Tx, to: Str, limits: Limits) {
   claim if old @plan is not none { fails and identical(self, old self) }
 
-  @check_switch(to)
-  @plan = Plan.new(@route.check_switch(to), to, limits, Clock.monotonic())
+  @check_ready_to_switch(to)
+  @plan = Plan.new(@route.worker_to_leave_for(to), to, limits, Clock.monotonic())
   @advance_plan(edit tx)
 }
 
-// Whether there's a plan, and it isn't in a pause.
-pub fn Relay.is_planning(self) -> Bool { @plan is some(plan) and plan.stage is not :pausing(_) }
+pub fn Relay.has_plan_outside_pause(self) -> Bool {
+  @plan is some(plan) and plan.stage is not :pausing(_)
+}
 
 // Gives up or begins a trial, if it's time to. Call this after anything that the plan may be
 // waiting on, including time.
 pub fn Relay.advance_plan(edit self, edit tx: Tx) {
-  claim (old self).is_planning() or identical(self, old self)
+  claim (old self).has_plan_outside_pause() or identical(self, old self)
   claim (@route.active, @route.switch) == (old @route.active, old @route.switch)
   claim continues(old @plan, @plan, 0) and has_same_links(old @workers, @workers)
 
-  if not @is_planning() { return }
+  if not @has_plan_outside_pause() { return }
   edit plan = @plan else panic("there's a plan")
   now = Clock.monotonic()
   if plan.reason_to_give_up(now) is some(reason) { return @give_up(edit tx, reason) }
@@ -66,7 +67,7 @@ pub fn Relay.advance_plan(edit self, edit tx: Tx) {
   // An overdue session stays so until it's idle. Remembering them saves a search at every reply.
   if not has_any(@awaited) { add_all(edit @awaited, overdue_ids(@sessions, plan, now)) }
   if has_any(@awaited) { return }
-  number = @route.next_number()
+  number = @route.next_mark_number()
   plan.begin_trial(number, now)
   from = copy plan.from
   @order(edit tx, from, :mark(number))
@@ -86,7 +87,7 @@ fn Relay.record_trial_mark(
   edit self,
   edit tx: Tx,
   worker: Str,
-  number: SwitchNumber,
+  number: MarkNumber,
   position: Position,
 ) {
   edit plan = @plan else return
@@ -129,7 +130,7 @@ fn Relay.rest_plan(edit self, edit tx: Tx) {
 }
 
 fn Relay.give_up(edit self, edit tx: Tx, reason: Reason) {
-  proved require @is_planning()
+  proved require @has_plan_outside_pause()
 
   plan = @plan.take() else panic("there's a plan")
   now = Clock.monotonic()
@@ -147,7 +148,7 @@ pub fn Relay.end_plan(edit self, edit tx: Tx) {
   claim if old @plan is none { identical(@route, old @route) } else { @route.switch is none }
 
   if @plan?.stage is some(:pausing(pause)) { _ = @end_switch(edit tx, pause.number) }
-  if @is_planning() { @give_up(edit tx, :canceled) }
+  if @has_plan_outside_pause() { @give_up(edit tx, :canceled) }
   @plan = none
   @gave_up = none
 }

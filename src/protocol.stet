@@ -11,7 +11,8 @@ pub type SessionId = u64
 // Each of a session's requests has a higher number than the last, and a reply repeats that number.
 pub type RequestNumber = u64
 
-pub type SwitchNumber = u64
+// Each MARK has a new number, whether it's a switch's or a trial's. A switch is known by its own.
+pub type MarkNumber = u64
 
 // A place in the database's log of commits. A later commit has a higher position.
 pub type Position = u64
@@ -54,7 +55,7 @@ pub type Report =
   | reply_too_long(session: SessionId, number: RequestNumber)
   | ended(SessionId)
   | position(Position)
-  | marked(SwitchNumber, Position)
+  | marked(MarkNumber, Position)
 
 // What the relay tells a worker.
 pub type Order =
@@ -62,7 +63,7 @@ pub type Order =
   | standby
   | request(session: SessionId, number: RequestNumber, request: Request)
   | close(SessionId)
-  | mark(SwitchNumber)
+  | mark(MarkNumber)
   | reach(Position)
 
 // ## Reading

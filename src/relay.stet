@@ -7,7 +7,7 @@ import shared_state { Queue, SharedState, Table, Tx, Visitor }
 import tasks
 import ./plan { Limits, Plan, Reason }
 import ./protocol {
-  Order, Outcome, Position, Reply, Report, Request, RequestNumber, SessionId, SwitchNumber,
+  MarkNumber, Order, Outcome, Position, Reply, Report, Request, RequestNumber, SessionId,
 }
 import ./route { Phase, Refusal, Route, Switch }
 import ./session { Call, Session }
@@ -64,7 +64,7 @@ pub type Relay {
   last_link: LinkNumber = 0,
   is_shutting_down: Bool = false,
   highest_sent: ProofOnly<SpecMap<SessionId, RequestNumber>> = proof_only(SpecMap()),
-  highest_mark: ProofOnly<SwitchNumber> = proof_only(0),
+  highest_mark: ProofOnly<MarkNumber> = proof_only(0),
 }
   // **A switch moves every session or none.** They're all on the active worker, at all times.
   claim every id: SessionId {
@@ -81,15 +81,15 @@ pub type Relay {
 
   // Sessions are only replayed in a switch's last phase, and on its new worker.
   claim every id: SessionId {
-    if @sessions.get(id) is some(session) and session.restore is some(restore) {
-      @route.switch is some(switch) and switch.phase is :restoring and restore.worker == switch.to
+    if @sessions.get(id) is some(session) and session.replay is some(replay) {
+      @route.switch is some(switch) and switch.phase is :replaying and replay.worker == switch.to
     }
   }
 
   // That phase waits for each session that isn't ready to move.
   claim every id: SessionId {
     if @sessions.get(id) is some(session) and @route.switch is some(switch) {
-      switch.phase is not :restoring or @awaited.has(id) or session.is_ready_for(switch.to)
+      switch.phase is not :replaying or @awaited.has(id) or session.is_ready_for(switch.to)
     }
   }
 
@@ -146,7 +146,7 @@ pub type Relay {
 
   // Nothing but these six can back a switch out.
   claim every pub method except [
-    cancel_switch,
+    cancel,
     end_switch,
     end_plan,
     remove_worker,
@@ -368,7 +368,7 @@ fn Relay.close(edit self, edit tx: Tx, id: SessionId) {
 }
 
 fn Relay.remove_session(edit self, edit tx: Tx, id: SessionId) {
-  replaying_on = copy @sessions.at(id).restore?.worker
+  replaying_on = copy @sessions.at(id).replay?.worker
   @record_parking(id)
   @sessions.remove(id)
   @awaited.remove(id)
@@ -448,7 +448,7 @@ pub fn Relay.remove_worker(edit self, edit tx: Tx, link: Link) {
     @back_out(edit tx, :worker_lost(name), [])
   }
 
-  if @is_planning() and (@plan?.from == name or @plan?.to == name) {
+  if @has_plan_outside_pause() and (@plan?.from == name or @plan?.to == name) {
     @give_up(edit tx, :worker_lost(name))
   }
 
@@ -510,10 +510,10 @@ pub fn Relay.handle_report(edit self, edit tx: Tx, link: Link, report: Report) {
     report is :reply(_, _, given) and given == recorded
   }
 
-  claim before Session.continue_restore(session, recorded) {
+  claim before Session.continue_replay(session, recorded) {
     report is :reply(_, number, given)
       and given == recorded
-      and (session.restore?.worker, session.last_number) == (link.name, number)
+      and (session.replay?.worker, session.last_number) == (link.name, number)
   }
 
   if not @is_connected(link) { return }
@@ -585,7 +585,7 @@ fn Relay.handle_ended(edit self, edit tx: Tx, worker: Str, id: SessionId) {
   session = @sessions.get(id) else return
   if session.worker == worker {
     @end(edit tx, id, :ended_by_worker)
-  } else if session.restore?.worker == worker {
+  } else if session.replay?.worker == worker {
     @back_out_for(edit tx, id, :ended)
   }
 }
@@ -611,7 +611,7 @@ fn Relay.handle_reply(
   if session.awaits_reply(worker, number) {
     @pass_reply(edit tx, id, reply)
   } else if session.awaits_replay(worker, number) {
-    @continue_restore(edit tx, id, reply)
+    @continue_replay(edit tx, id, reply)
   }
 }
 
@@ -638,7 +638,7 @@ fn Relay.handle_long_reply(
     @end(edit tx, id, :reply_too_long)
     @order(edit tx, worker, :close(id))
   } else if session.awaits_replay(worker, number) {
-    step = copy session.restore?.pending else panic("a request was replayed")
+    step = copy session.replay?.pending else panic("a request was replayed")
     @back_out_for(edit tx, id, :refused(step))
   }
 }
@@ -717,7 +717,7 @@ pub fn Relay.shut_down(edit self, edit tx: Tx) {
   }
 
   if @route.switch is not none { @back_out(edit tx, :shutting_down, culprits) }
-  if @is_planning() { @give_up(edit tx, :shutting_down) }
+  if @has_plan_outside_pause() { @give_up(edit tx, :shutting_down) }
   @is_shutting_down = true
   tx.wake_all(shutdown_began)
 }

@@ -58,7 +58,7 @@ data Database {
 
 // What the models have seen of the switch that's running.
 data Pause {
-  number: SwitchNumber,
+  number: MarkNumber,
   to: Size,
   is_marked: Bool = false,
   replays: Map<SessionId, RequestNumber> = Map(),  // each session's latest replayed request
@@ -66,7 +66,7 @@ data Pause {
 }
 
 // A trial that has begun, or has to begin now. It has a number once its MARK has arrived.
-data ModelTrial { began: MonotonicTime, number: SwitchNumber? = none, goal: Position? = none }
+data ModelTrial { began: MonotonicTime, number: MarkNumber? = none, goal: Position? = none }
 
 // What the plan that's running has to do.
 data ModelPlan {
@@ -96,7 +96,7 @@ data World {
   has_kills: Bool = false,
   kills: List<Text> = [],  // what each killed session, and the switch or plan, was doing
   plan: ModelPlan? = none,
-  last_mark: SwitchNumber = 0,
+  last_mark: MarkNumber = 0,
   plan_endings: List<Text> = [],
   requests: Int = 0,
   replays: Int = 0,
@@ -460,7 +460,7 @@ fn World.begin_plan(edit self) {
 }
 
 fn World.cancel(edit self) {
-  @relay.cancel_switch(edit @tx)
+  @relay.cancel(edit @tx)
   @expect_back_out(:canceled)
   @expect_give_up(:canceled)
 }
@@ -483,7 +483,7 @@ fn World.check_trial_mark(edit self, at: Size) {
   trial.number = @last_mark
 }
 
-fn World.mark_trial(edit self, number: SwitchNumber, position: Position) {
+fn World.mark_trial(edit self, number: MarkNumber, position: Position) {
   edit plan = @plan else return
   if edit plan.trial is some(trial) and trial.number == number { trial.goal = position }
 }
@@ -761,7 +761,7 @@ test "those kills come at every point of a switch and a plan" {
 test "a switch can't begin until the last one's summary has been taken, which happens once" {
   var relay = World.new(0).relay, tx = Tx.for_test()
   first = relay.begin_switch(edit tx, "b")
-  relay.cancel_switch(edit tx)
+  relay.cancel(edit tx)
   expect relay.begin_switch(edit tx, "b") fails :busy
   expect relay.end_switch(edit tx, first + 1) is none
   expect relay.end_switch(edit tx, first)?.conclusion == :backed_out(:canceled, [])
@@ -769,7 +769,7 @@ test "a switch can't begin until the last one's summary has been taken, which ha
   // The first administrator's cleanup leaves the next switch, and its summary, alone.
   second = relay.begin_switch(edit tx, "b")
   expect relay.end_switch(edit tx, first) is none and relay.route.switch?.number == second
-  relay.cancel_switch(edit tx)
+  relay.cancel(edit tx)
   expect relay.end_switch(edit tx, first) is none
   expect relay.end_switch(edit tx, second)?.switch.number == second
 }

@@ -1,5 +1,5 @@
 // Which worker serves the clients, and how far a switch to another has got.
-import ./protocol { Position, SwitchNumber }
+import ./protocol { MarkNumber, Position }
 
 // A switch goes through these in order. It waits for the sessions to become idle, for the old
 // worker's last committed position, for the new worker to reach that, and for the replay.
@@ -7,11 +7,11 @@ pub table Phase | word: Str {
   parking       | "parking"
   marking       | "marking"
   catching_up   | "catching-up"
-  restoring     | "restoring"
+  replaying     | "restoring"
 }
 
 pub data Switch {
-  number: SwitchNumber,
+  number: MarkNumber,
   from: Text,
   to: Text,
   phase: Phase = :parking,
@@ -39,7 +39,7 @@ pub table Refusal | word: Str {
 pub type Route {
   pub readonly active: Text? = none,
   pub readonly switch: Switch? = none,
-  pub readonly last_number: SwitchNumber = 0,
+  pub readonly last_number: MarkNumber = 0,
 }
   // **No switch before the new worker has caught up.** Once a worker is active, another only takes
   // over at the end of a switch in which it reached the goal.
@@ -75,23 +75,22 @@ pub fn Route.start(edit self, worker: Str) {
   @active = worker
 }
 
-// Fails unless a switch to this worker may begin, and returns the worker that it would be from.
-pub fn Route.check_switch(self, to: Str) -> Text {
+// The worker that a switch to this one would be from. Fails if the route allows no such switch.
+pub fn Route.worker_to_leave_for(self, to: Str) -> Text {
   from = copy @active else fail Refusal.not_started
   if @switch is not none { fail Refusal.busy }
   if to == from { fail Refusal.already_active }
   from
 }
 
-// Each MARK has a new number, whether it's a switch's or a trial's.
-pub fn Route.next_number(edit self) -> SwitchNumber {
+pub fn Route.next_mark_number(edit self) -> MarkNumber {
   @last_number += 1
   @last_number
 }
 
 pub fn Route.begin_switch(edit self, to: Str) -> Switch {
-  from = @check_switch(to)
-  switch = Switch { number: @next_number(), from, to }
+  from = @worker_to_leave_for(to)
+  switch = Switch { number: @next_mark_number(), from, to }
   @switch = switch
   switch
 }
@@ -105,19 +104,19 @@ pub fn Route.advance(edit self) -> Bool {
   edit switch = @switch else return false
   match switch.phase {
     :parking => switch.phase = :marking
-    :catching_up if switch.has_caught_up() => switch.phase = :restoring
-    :restoring if switch.has_caught_up() => {
+    :catching_up if switch.has_caught_up() => switch.phase = :replaying
+    :replaying if switch.has_caught_up() => {
       @active = switch.to
       @switch = none
     }
-    :marking | :catching_up | :restoring => return false
+    :marking | :catching_up | :replaying => return false
   }
 
   true
 }
 
 // Takes the old worker's answer to MARK. An answer to an earlier switch may be out of date.
-pub fn Route.record_mark(edit self, worker: Str, number: SwitchNumber, position: Position) {
+pub fn Route.record_mark(edit self, worker: Str, number: MarkNumber, position: Position) {
   claim @switch?.reached == old @switch?.reached
   claim if @switch?.goal != old @switch?.goal {
     old @switch is some(before)

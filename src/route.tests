@@ -46,7 +46,7 @@ test "the new worker has to catch up again if it falls behind during the replay"
   var route = marking()
   route.record_mark("old", 1, 5)
   route.record_position("new", 5)
-  expect route.advance() and route.switch?.phase == :restoring
+  expect route.advance() and route.switch?.phase == :replaying
 
   (worker, position) = each(("old", 6), ("new", 4))
   route.record_position(worker, u64(position))

@@ -1,13 +1,13 @@
 // One client's session. It has one request at a time, which is held until it may go to the worker,
-// and then waits for its reply. Between transactions it can be restored on another worker, and
-// moved there.
+// and then waits for its reply. Between transactions its setup can be replayed on another worker,
+// and it can be moved there.
 import ./protocol { Name, Reply, Request, RequestNumber }
 import ./setup { Setup }
 
 pub type Stage = idle | held(Request) | sent(Request)
 
 // A replay of the session's setup on another worker, one request at a time.
-pub data Restore {
+pub data Replay {
   worker: Text,
   pending: Request?,   // the request that the worker has yet to answer, or none when it's done
   replayed: Size = 0,  // how many settings and statements have been sent
@@ -26,7 +26,7 @@ pub type Session {
   pub readonly is_killed: Bool = false,  // if so, it's only kept until its request is answered
   pub readonly busy_since: MonotonicTime? = none,  // when the request that made it busy was sent
   pub readonly setup: Setup = Setup.new(),
-  pub readonly restore: Restore? = none,
+  pub readonly replay: Replay? = none,
   pub readonly last_number: RequestNumber = 0,
 }
   // **A transaction is never split.** A session stays on its worker while it has a transaction open
@@ -51,14 +51,14 @@ pub type Session {
   claim if not @is_in_transaction { identical(@setup.current, @setup.committed) }
 
   // A setup is only replayed between transactions.
-  claim if @restore is not none { not @is_in_transaction and @stage is not :sent(_) }
+  claim if @replay is not none { not @is_in_transaction and @stage is not :sent(_) }
 
   // A replay goes through its requests in order, and only past one that the worker has accepted.
-  claim if @restore is some(restore) {
+  claim if @replay is some(replay) {
     @is_open
-      and restore.pending == replay_request(@user, @setup, restore.answers.size)
-      and restore.answers.size == restore.replayed + if restore.pending is none { 1 } else { 0 }
-      and every index, (request, reply) in restore.answers {
+      and replay.pending == replay_request(@user, @setup, replay.answers.size)
+      and replay.answers.size == replay.replayed + if replay.pending is none { 1 } else { 0 }
+      and every index, (request, reply) in replay.answers {
         request == replay_request(@user, @setup, index) and is_acceptance(reply)
       }
   }
@@ -135,7 +135,7 @@ pub fn Session.accept(edit self, take request: Request) {
 
 // Gives out the held request, if there is one. In a pause, only an open transaction may go on.
 pub fn Session.dispatch(edit self, is_paused: Bool, now: MonotonicTime) -> Call? {
-  require is_paused or @restore is none
+  require is_paused or @replay is none
   claim (result is not none) == (old @stage is :held(_) and (@is_in_transaction or not is_paused))
   claim if result is some(call) {
     old @stage == :held(call.request) and @stage == :sent(call.request) and call.worker == @worker
@@ -214,30 +214,30 @@ pub fn Session.kill(edit self) {
 
 // ## Moving
 
-pub fn Session.begin_restore(edit self, worker: Str) -> Call {
+pub fn Session.begin_replay(edit self, worker: Str) -> Call {
   require @is_open and not @is_busy()
   claim result.worker == worker and result.request == :open(@user)
-  claim @restore is some(begun) and begun.worker == worker and begun.replayed == 0
-  claim @restore?.pending == result.request
+  claim @replay is some(begun) and begun.worker == worker and begun.replayed == 0
+  claim @replay?.pending == result.request
   claim result.number == @last_number > old @last_number
 
   request: Request = :open(@user)
-  @restore = Restore { worker, pending: request }
+  @replay = Replay { worker, pending: request }
   @next_call(worker, request)
 }
 
 // Whether a reply with this number, from this worker, is the one that the replay is waiting for.
 pub fn Session.awaits_replay(self, worker: Str, number: RequestNumber) -> Bool {
-  restore = @restore else return false
-  restore.pending is not none and worker == restore.worker and number == @last_number
+  replay = @replay else return false
+  replay.pending is not none and worker == replay.worker and number == @last_number
 }
 
 // Takes the worker's reply to the replayed request, and goes on if it was accepted.
-pub fn Session.continue_restore(edit self, reply: Reply) -> ReplayProgress {
+pub fn Session.continue_replay(edit self, reply: Reply) -> ReplayProgress {
   claim (result is :refused(_)) == not is_acceptance(reply)
 
   // Each acceptance gives the setup's next step, until there are none.
-  claim old @restore is some(before) and @restore is some(after) and match result {
+  claim old @replay is some(before) and @replay is some(after) and match result {
     :next(call) => call.request == @setup.replay_step(before.replayed)
       and call.request == after.pending
       and call.worker == before.worker
@@ -247,37 +247,37 @@ pub fn Session.continue_restore(edit self, reply: Reply) -> ReplayProgress {
     :refused(request) => request == before.pending and identical(self, old self)
   }
 
-  claim @restore?.worker == old @restore?.worker
+  claim @replay?.worker == old @replay?.worker
 
-  edit restore = @restore else panic("the session is being restored")
-  answered = copy restore.pending else panic("a request was replayed")
+  edit replay = @replay else panic("the session is being replayed")
+  answered = copy replay.pending else panic("a request was replayed")
   if not reply.is_ok or reply.outcome is not :committed { return :refused(answered) }
-  restore.answers = proof_only(restore.answers + [(answered, reply)])
-  restore.pending = @setup.replay_step(restore.replayed)
-  request = copy restore.pending else return :finished
-  restore.replayed += 1
-  worker = copy restore.worker
+  replay.answers = proof_only(replay.answers + [(answered, reply)])
+  replay.pending = @setup.replay_step(replay.replayed)
+  request = copy replay.pending else return :finished
+  replay.replayed += 1
+  worker = copy replay.worker
   :next(@next_call(worker, request))
 }
 
-pub fn Session.abandon_restore(edit self) { @restore = none }
+pub fn Session.abandon_replay(edit self) { @replay = none }
 
-// A session that no worker has accepted yet has nothing to restore.
+// A session that no worker has accepted yet has nothing to replay.
 pub fn Session.is_ready_for(self, worker: Str) -> Bool {
-  restore = @restore else return not @is_open and not @is_busy()
-  restore.worker == worker and restore.pending is none
+  replay = @replay else return not @is_open and not @is_busy()
+  replay.worker == worker and replay.pending is none
 }
 
 // Whether this worker has accepted the request, in the replay that's under way.
 spec fn Session.has_replayed(self, worker: Str, request: Request) -> Bool {
-  @restore is some(restore)
-    and restore.worker == worker
-    and any (asked, reply) in restore.answers { asked == request and is_acceptance(reply) }
+  @replay is some(replay)
+    and replay.worker == worker
+    and any (asked, reply) in replay.answers { asked == request and is_acceptance(reply) }
 }
 
 pub fn Session.move_to(edit self, worker: Str) {
   require @is_ready_for(worker)
-  claim @worker == worker and @restore is none
+  claim @worker == worker and @replay is none
 
   // **Nothing is left behind.** The worker has accepted the session, and each of its settings and
   // statements as the client sees them.
@@ -289,7 +289,7 @@ pub fn Session.move_to(edit self, worker: Str) {
   }
 
   // **It accepted the settings in order,** straight after the session, and only once each.
-  claim if before.restore is some(done) {
+  claim if before.replay is some(done) {
     done.answers.size == 1 + @setup.current.size + @setup.statements.size
       and every index, name in @setup.current.keys() {
         done.answers[1 + index].0 is :set(replayed, _) and replayed == name
@@ -297,5 +297,5 @@ pub fn Session.move_to(edit self, worker: Str) {
   }
 
   @worker = worker
-  @restore = none
+  @replay = none
 }

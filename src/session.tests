@@ -37,12 +37,12 @@ test "a session moves once its setup has been replayed, and its held request fol
   session.run(setting, :committed)
   session.accept(:begin)
 
-  expect session.begin_restore("new") == Call { worker: "new", number: 3, request: :open("ann") }
-  expect session.continue_restore(accepted(:committed))
+  expect session.begin_replay("new") == Call { worker: "new", number: 3, request: :open("ann") }
+  expect session.continue_replay(accepted(:committed))
     == :next(Call { worker: "new", number: 4, request: setting })
-  expect session.continue_restore(accepted(each(:open, :rolled_back))) == :refused(setting)
+  expect session.continue_replay(accepted(each(:open, :rolled_back))) == :refused(setting)
   expect not session.is_ready_for("new")
-  expect session.continue_restore(accepted(:committed)) is :finished
+  expect session.continue_replay(accepted(:committed)) is :finished
   expect session.is_ready_for("new") and not session.is_ready_for("other")
 
   session.move_to("new")
@@ -52,12 +52,12 @@ test "a session moves once its setup has been replayed, and its held request fol
 
 test "a late reply to an abandoned replay isn't taken for the next one's" {
   var session = opened()
-  first = session.begin_restore("new")
-  session.abandon_restore()
-  second = session.begin_restore("new")
+  first = session.begin_replay("new")
+  session.abandon_replay()
+  second = session.begin_replay("new")
   expect not session.awaits_replay("new", first.number)
   expect not session.awaits_replay("old", second.number)
-  expect session.awaits_replay("new", second.number) and session.restore?.pending == :open("ann")
+  expect session.awaits_replay("new", second.number) and session.replay?.pending == :open("ann")
 }
 
 test "a session that hasn't been opened moves as it is" {

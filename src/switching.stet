@@ -17,7 +17,9 @@ pub data Parked { id: SessionId, user: Text, at: MonotonicTime }
 // How a switch ended. `switch` is as it stood then. If it backed out, `parked` is in order of id.
 pub data Summary { switch: Switch, conclusion: Conclusion, parked: List<Parked> = [] }
 
-fn Relay.check_switch(self, to: Str) {
+// Fails unless the relay is free to begin a switch or a plan, and both of its workers are
+// connected.
+fn Relay.check_ready_to_switch(self, to: Str) {
   if @is_shutting_down { fail Refusal.shutting_down }
 
   // The last switch or plan isn't over until its administrator has been told how it ended.
@@ -26,10 +28,10 @@ fn Relay.check_switch(self, to: Str) {
   if @route.active is some(from) and not @workers.has(from) { fail Refusal.active_is_gone }
 }
 
-pub fn Relay.begin_switch(edit self, edit tx: Tx, to: Str) -> SwitchNumber {
+pub fn Relay.begin_switch(edit self, edit tx: Tx, to: Str) -> MarkNumber {
   claim if old @plan is not none { fails and identical(self, old self) }
 
-  @check_switch(to)
+  @check_ready_to_switch(to)
   number = @route.begin_switch(to).number
   add_all(edit @awaited, busy_ids(@sessions))
   @advance(edit tx)
@@ -73,17 +75,18 @@ fn Relay.record_parking(edit self, id: SessionId) {
   }
 }
 
-pub fn Relay.cancel_switch(edit self, edit tx: Tx) {
+// Backs out of the switch, or ends a plan that's outside a pause.
+pub fn Relay.cancel(edit self, edit tx: Tx) {
   claim if old @route.switch is not none { tells_of_all(@summary, :canceled, old @sessions) }
 
-  if @is_planning() { return @give_up(edit tx, :canceled) }
+  if @has_plan_outside_pause() { return @give_up(edit tx, :canceled) }
   if @route.switch is none { fail Refusal.no_switch }
   @back_out(edit tx, :canceled, @culprits())
 }
 
 // Gives out a switch's summary, and backs it out first if it's still running. A second call does
 // nothing, and returns none.
-pub fn Relay.end_switch(edit self, edit tx: Tx, number: SwitchNumber) -> Summary? {
+pub fn Relay.end_switch(edit self, edit tx: Tx, number: MarkNumber) -> Summary? {
   // **A pause that's called off is over.** The old worker stays active, no request is left held,
   // and every session that was holding it up is named.
   claim if old @route.switch?.number == number {
@@ -107,7 +110,7 @@ spec fn holds_nothing(sessions: Sessions) -> Bool {
 // Whether each session that's busy, or is waiting for a step of its replay, is named.
 spec fn names_all(culprits: [Culprit], sessions: Sessions) -> Bool {
   every id: SessionId {
-    if may_commit(sessions, id) or sessions.get(id)?.restore?.pending is not none {
+    if may_commit(sessions, id) or sessions.get(id)?.replay?.pending is not none {
       any culprit in culprits { culprit.id == id }
     }
   }
@@ -145,7 +148,7 @@ pub fn Relay.culprits(self) -> List<Culprit> {
 fn holdup_of(session: Session) -> Holdup? {
   if session.is_in_transaction { return :in_transaction }
   if session.is_busy() { return :running }
-  :replaying(try (try session.restore).pending)
+  :replaying(try (try session.replay).pending)
 }
 
 // Takes every step that the switch is ready for. Call this after anything that it may be waiting
@@ -162,8 +165,8 @@ fn Relay.advance(edit self, edit tx: Tx) {
   claim every id: SessionId { keeps(old @sessions, @sessions, id) }
 
   if @may_leave(:parking) { @ask_for_mark(edit tx) }
-  if @may_leave(:catching_up) { @begin_restores(edit tx) }
-  if @may_leave(:restoring) { @complete(edit tx) }
+  if @may_leave(:catching_up) { @begin_replays(edit tx) }
+  if @may_leave(:replaying) { @complete(edit tx) }
 }
 
 // Whether a switch is in this phase, with no session holding it up.
@@ -203,7 +206,7 @@ fn Relay.record_progress(edit self, edit tx: Tx, change: fn(edit Route)) {
   }
 }
 
-fn Relay.begin_restores(edit self, edit tx: Tx) {
+fn Relay.begin_replays(edit self, edit tx: Tx) {
   proved require @may_leave(:catching_up)
   claim has_same_links(old @workers, @workers)
   claim is_same_but_for_phase(old @route, @route)
@@ -216,18 +219,18 @@ fn Relay.begin_restores(edit self, edit tx: Tx) {
   for id in opened {
     invariant every other: SessionId { keeps(old @sessions, @sessions, other) }
 
-    call = @sessions.at_to_edit(id).begin_restore(switch.to)
+    call = @sessions.at_to_edit(id).begin_replay(switch.to)
     @send_call(edit tx, id, call)
   }
 }
 
-fn Relay.continue_restore(edit self, edit tx: Tx, id: SessionId, reply: Reply) {
+fn Relay.continue_replay(edit self, edit tx: Tx, id: SessionId, reply: Reply) {
   claim has_same_links(old @workers, @workers)
   claim identical(@route, old @route)
     or (@route.switch is none and @route.active == old @route.active)
   claim every other: SessionId { keeps(old @sessions, @sessions, other) }
 
-  match @sessions.at_to_edit(id).continue_restore(reply) {
+  match @sessions.at_to_edit(id).continue_replay(reply) {
     :next(call) => @send_call(edit tx, id, call)
     :finished => @awaited.remove(id)
     :refused(request) => @back_out_for(edit tx, id, :refused(request))
@@ -236,7 +239,7 @@ fn Relay.continue_restore(edit self, edit tx: Tx, id: SessionId, reply: Reply) {
 
 // The old worker has kept every session until now, so that the switch could back out.
 fn Relay.complete(edit self, edit tx: Tx) {
-  proved require @may_leave(:restoring)
+  proved require @may_leave(:replaying)
   claim has_same_links(old @workers, @workers)
   claim identical(@route, old @route)
     or (old @route.switch is some(ended)
@@ -263,7 +266,7 @@ fn move_all(edit sessions: Sessions, to: Str) -> (List<SessionId>, Int) {
   }
 
   claim every id: SessionId {
-    if sessions.get(id) is some(session) { session.worker == to and session.restore is none }
+    if sessions.get(id) is some(session) { session.worker == to and session.replay is none }
   }
 
   claim every id: SessionId {
@@ -275,7 +278,7 @@ fn move_all(edit sessions: Sessions, to: Str) -> (List<SessionId>, Int) {
   for at, id in ids {
     invariant every other: SessionId {
       if sessions.get(other) is some(session) {
-        ids[at..].has(other) or (session.worker == to and session.restore is none)
+        ids[at..].has(other) or (session.worker == to and session.replay is none)
       }
     }
 
@@ -284,7 +287,7 @@ fn move_all(edit sessions: Sessions, to: Str) -> (List<SessionId>, Int) {
     }
 
     edit session = sessions.at_to_edit(id)
-    if session.restore is some(done) {
+    if session.replay is some(done) {
       moved.push(id)
       replayed += done.replayed
     }
@@ -322,7 +325,7 @@ fn Relay.back_out(edit self, edit tx: Tx, cause: Cause, take culprits: List<Culp
 fn abandon_all(edit sessions: Sessions) -> List<SessionId> {
   claim every id: SessionId {
     if sessions.get(id) is some(session) {
-      session.restore is none and session.worker == (old sessions).get(id)?.worker
+      session.replay is none and session.worker == (old sessions).get(id)?.worker
     }
   }
 
@@ -330,16 +333,16 @@ fn abandon_all(edit sessions: Sessions) -> List<SessionId> {
     keeps(old sessions, sessions, id) and sessions.has(id) == (old sessions).has(id)
   }
 
-  ids = sessions.keys_where((_, session) => session.restore is not none).sorted()
+  ids = sessions.keys_where((_, session) => session.replay is not none).sorted()
   for at, id in ids {
     invariant every other: SessionId {
       if sessions.get(other) is some(session) {
-        (ids[at..].has(other) or session.restore is none)
+        (ids[at..].has(other) or session.replay is none)
           and session.worker == (old sessions).get(other)?.worker
       }
     }
 
-    sessions.at_to_edit(id).abandon_restore()
+    sessions.at_to_edit(id).abandon_replay()
   }
 
   ids
