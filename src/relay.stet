@@ -1,7 +1,7 @@
 // The state that all connections share. Nothing here waits: what is to be sent goes in a worker's
 // outbox or a client's mailbox, and that connection's task is woken. A change runs on a draft, so
 // one that fails or panics leaves the state as it was.
-part orders, planning, switching
+part relay/mailboxes, relay/orders, relay/planning, relay/reports, relay/switching
 
 import shared_state { Queue, SharedState, Table, Tx, Visitor }
 import tasks
@@ -12,9 +12,6 @@ import ./protocol {
 import ./route { Phase, Refusal, Route, Switch }
 import ./session { Call, Session }
 
-const max_orders_per_batch = 256
-const order_added = tasks.Notify.new()
-const mail_added = tasks.Notify.new()
 const session_killed = tasks.Notify.new()
 pub const plan_changed = tasks.Notify.new()
 pub const shutdown_began = tasks.Notify.new()
@@ -45,11 +42,6 @@ pub table Ending  | word: Str {
   killed          | "killed"
 }
 
-// What a client has yet to be told.
-pub data Mail { reply: Reply? = none, ending: Ending? = none }
-
-// A mailbox lasts as long as its client's connection. Its session may end first, or it may outlast
-// the mailbox by one reply.
 pub type Relay {
   pub readonly route: Route = Route.new(),
   pub readonly workers: Table<Text, Worker> = Table(),
@@ -211,86 +203,7 @@ fn Relay.visit_tables(edit self, edit visitor: Visitor) {
 
 pub fn new() -> SharedState<Relay> { shared_state.new(Relay {}, Relay.visit_tables) }
 
-// ## Outboxes and mailboxes
-
-pub fn orders_for(worker: Str) -> tasks.Notify { order_added.derive_from_text(worker) }
-
-pub fn mail_for(id: SessionId) -> tasks.Notify { mail_added.derive(Int(id)) }
-
 pub fn kill_for(id: SessionId) -> tasks.Notify { session_killed.derive(Int(id)) }
-
-// This has to stay the only function that adds to an outbox.
-fn Relay.order(edit self, edit tx: Tx, worker: Str, take order: Order) {
-  proved require @may_send(worker, order)
-  claim has_same_links(old @workers, @workers)
-
-  if order is :request(id, number, _) {
-    @highest_sent = proof_only(@highest_sent.with_entry(id, number))
-  }
-
-  if order is :mark(number) { @highest_mark = proof_only(number) }
-  enqueue(edit @workers.at_to_edit(worker).outbox, order)
-  tx.wake_all(orders_for(worker))
-}
-
-// New goals can keep coming for a worker that isn't reading, and only the latest matters. Every
-// other order takes an answer, a session or a command, so those don't pile up as time passes.
-fn enqueue(edit outbox: Queue<Order>, take order: Order) {
-  if order is :reach(_) and outbox.size() >= max_orders_per_batch {
-    edit last = outbox.get_to_edit(outbox.size() - 1) else panic("the outbox isn't empty")
-    if last is :reach(_) {
-      last = order
-      return
-    }
-  }
-
-  outbox.push_back(order)
-}
-
-fn Relay.send_call(edit self, edit tx: Tx, id: SessionId, call: Call) {
-  proved require @may_send(call.worker, :request(id, call.number, call.request))
-
-  @order(edit tx, call.worker, :request(id, call.number, call.request))
-}
-
-pub fn Relay.has_orders(self, link: Link) -> Bool {
-  @is_connected(link) and not @workers.at(link.name).outbox.is_empty()
-}
-
-pub fn Relay.take_orders(edit self, link: Link) -> List<Order> {
-  claim (old self).is_connected(link) or (result.is_empty() and identical(self, old self))
-
-  if not @is_connected(link) { return [] }
-  edit outbox = @workers.at_to_edit(link.name).outbox
-  var orders = List<Order>()
-  while orders.size < max_orders_per_batch and outbox.pop_front() is some(order) {
-    orders.push(order)
-  }
-
-  orders
-}
-
-fn Relay.mail_reply(edit self, edit tx: Tx, id: SessionId, reply: Reply) {
-  @mailboxes.at_to_edit(id).reply = reply
-  tx.wake_all(mail_for(id))
-}
-
-// A killed session's worker may end it too, but the first reason stands.
-fn Relay.mail_ending(edit self, edit tx: Tx, id: SessionId, ending: Ending) {
-  edit mail = @mailboxes.get_to_edit(id) else return
-  if mail.ending is none { mail.ending = ending }
-  tx.wake_all(mail_for(id))
-}
-
-pub fn Relay.has_mail(self, id: SessionId) -> Bool { @mailboxes.at(id) != Mail {} }
-
-pub fn Relay.ending_for(self, id: SessionId) -> Ending? { @mailboxes.at(id).ending }
-
-// A reply is given out once, but an ending stays.
-pub fn Relay.take_mail(edit self, id: SessionId) -> Mail {
-  edit mail = @mailboxes.at_to_edit(id)
-  Mail { reply: mail.reply.take(), ending: mail.ending }
-}
 
 // ## Clients
 
@@ -382,21 +295,6 @@ fn Relay.end(edit self, edit tx: Tx, id: SessionId, ending: Ending) {
   @mail_ending(edit tx, id, ending)
 }
 
-fn Relay.pass_reply(edit self, edit tx: Tx, id: SessionId, reply: Reply) {
-  claim if (old self).has_client(id) { @sessions.has(id) }
-  claim not revives(old @sessions, @sessions, id)
-  claim every other: SessionId { other == id or keeps(old @sessions, @sessions, other) }
-
-  if @sessions.at(id).is_killed { return @remove_session(edit tx, id) }
-  @sessions.at_to_edit(id).record_reply(reply)
-  if not @sessions.at(id).is_busy() {
-    @record_parking(id)
-    @awaited.remove(id)
-  }
-
-  if @mailboxes.has(id) { @mail_reply(edit tx, id, reply) } else { @close(edit tx, id) }
-}
-
 // ## Workers
 
 pub fn Relay.is_connected(self, link: Link) -> Bool {
@@ -462,184 +360,6 @@ pub fn Relay.remove_worker(edit self, edit tx: Tx, link: Link) {
 
     is_expected = @is_shutting_down and @sessions.at(id).stage is not :sent(_)
     @end(edit tx, id, if is_expected { :shutting_down } else { :worker_lost })
-  }
-}
-
-// A report about a session that has gone, or one that isn't this worker's, is ignored.
-pub fn Relay.handle_report(edit self, edit tx: Tx, link: Link, report: Report) {
-  // **Nothing from a dropped connection counts.**
-  claim (old self).is_connected(link) or identical(self, old self)
-
-  claim every id: SessionId {
-    keeps(old @sessions, @sessions, id) or (old self).may_change(id, link.name, report)
-  }
-
-  claim if report is :reply(id, _, _) and (old self).has_client(id) { @sessions.has(id) }
-
-  claim if (old self).is_connected(link) and old @route.switch is some(switch) {
-    (goal, reached) = positions_after(switch, link.name, report)
-    follows(old @route, @route, goal, reached)
-  }
-
-  // Only a plan lets a report begin a switch, which then has nothing from the trial.
-  claim if old @route.switch is none {
-    (old @plan is not none or identical(@route, old @route))
-      and @route.active == old @route.active
-      and (@route.switch?.goal, @route.switch?.reached) == (none, none)
-  }
-
-  // **A plan only pauses straight after a quick trial, with no session overdue.**
-  claim continues(old @plan, @plan, if has_paused(old @route, @route) { 1 } else { 0 })
-  claim if has_paused(old @route, @route) {
-    @plan?.stage is some(:pausing(pause))
-      and report is :position(position)
-      and (old self).may_pause(link.name, position, pause.began)
-  }
-
-  // Only the new worker's reports can back a switch out.
-  claim if old @route.switch is some(switch) and link.name != switch.to {
-    @route.switch is not none or @route.active == switch.to
-  }
-
-  // A reply is passed on as the worker gave it, and to no other client.
-  claim before Relay.mail_reply(_, _, to, mailed) {
-    report is :reply(id, _, given) and id == to and given == mailed
-  }
-
-  claim before Session.record_reply(_, recorded) {
-    report is :reply(_, _, given) and given == recorded
-  }
-
-  claim before Session.continue_replay(session, recorded) {
-    report is :reply(_, number, given)
-      and given == recorded
-      and (session.replay?.worker, session.last_number) == (link.name, number)
-  }
-
-  if not @is_connected(link) { return }
-  worker = link.name
-  match report {
-    :reply(id, number, reply) => @handle_reply(edit tx, worker, id, number, reply)
-    :reply_too_long(id, number) => @handle_long_reply(edit tx, worker, id, number)
-    :ended(id) => @handle_ended(edit tx, worker, id)
-    :position(position) => {
-      @workers.at_to_edit(worker).position = position
-      @record_progress(edit tx, route => route.record_position(worker, position))
-      @record_trial_position(edit tx, worker, position)
-    }
-    :marked(number, position) => {
-      @workers.at_to_edit(worker).position = position
-      @record_progress(edit tx, route => route.record_mark(worker, number, position))
-      @record_trial_mark(edit tx, worker, number, position)
-    }
-  }
-
-  @advance(edit tx)
-  @advance_plan(edit tx)
-}
-
-spec fn Relay.has_client(self, id: SessionId) -> Bool {
-  is_live(@sessions, id) and @mailboxes.has(id)
-}
-
-// A session only changes when the active worker ends it, or answers the request that it's running.
-spec fn Relay.may_change(self, id: SessionId, worker: Str, report: Report) -> Bool {
-  worker == @route.active and match report {
-    :reply(answered, number, _) | :reply_too_long(answered, number) => answered == id
-      and @sessions.get(id) is some(session)
-      and session.stage is :sent(_)
-      and session.last_number == number
-    :ended(ended) => ended == id
-    :position(_) | :marked(_, _) => false
-  }
-}
-
-// The goal is the old worker's answer to this switch's MARK, or a higher position that it reports
-// afterward. What has been reached is the new worker's latest position.
-spec fn positions_after(switch: Switch, worker: Str, report: Report) -> (Position?, Position?) {
-  match report {
-    :marked(number, mark)
-      if worker == switch.from and number == switch.number and switch.phase is :marking =>
-        (mark, switch.reached)
-    :position(position) if worker == switch.from and switch.goal is some(goal) =>
-      (max(goal, position), switch.reached)
-    :position(position) if worker == switch.to => (switch.goal, position)
-    else => (switch.goal, switch.reached)
-  }
-}
-
-// Whether the route is as it was, unless this is the new worker and its switch has backed out.
-spec fn is_same_or_refused(before: Route, after: Route, worker: Str) -> Bool {
-  identical(after, before)
-    or (before.switch?.to == worker and after.switch is none and after.active == before.active)
-}
-
-fn Relay.handle_ended(edit self, edit tx: Tx, worker: Str, id: SessionId) {
-  claim has_same_links(old @workers, @workers)
-  claim is_same_or_refused(old @route, @route, worker)
-  claim not revives(old @sessions, @sessions, id)
-  claim every other: SessionId {
-    keeps(old @sessions, @sessions, other) or (other == id and worker == old @route.active)
-  }
-
-  session = @sessions.get(id) else return
-  if session.worker == worker {
-    @end(edit tx, id, :ended_by_worker)
-  } else if session.replay?.worker == worker {
-    @back_out_for(edit tx, id, :ended)
-  }
-}
-
-fn Relay.handle_reply(
-  edit self,
-  edit tx: Tx,
-  worker: Str,
-  id: SessionId,
-  number: RequestNumber,
-  reply: Reply,
-) {
-  claim has_same_links(old @workers, @workers)
-  claim if (old self).has_client(id) { @sessions.has(id) }
-  claim is_same_or_refused(old @route, @route, worker)
-  claim not revives(old @sessions, @sessions, id)
-  claim every other: SessionId {
-    keeps(old @sessions, @sessions, other)
-      or (other == id and (old @sessions).get(id) is some(was) and was.awaits_reply(worker, number))
-  }
-
-  session = @sessions.get(id) else return
-  if session.awaits_reply(worker, number) {
-    @pass_reply(edit tx, id, reply)
-  } else if session.awaits_replay(worker, number) {
-    @continue_replay(edit tx, id, reply)
-  }
-}
-
-fn Relay.handle_long_reply(
-  edit self,
-  edit tx: Tx,
-  worker: Str,
-  id: SessionId,
-  number: RequestNumber,
-) {
-  claim has_same_links(old @workers, @workers)
-  claim is_same_or_refused(old @route, @route, worker)
-  claim not revives(old @sessions, @sessions, id)
-  claim every other: SessionId {
-    keeps(old @sessions, @sessions, other)
-      or (other == id and (old @sessions).get(id) is some(was) and was.awaits_reply(worker, number))
-  }
-
-  session = @sessions.get(id) else return
-  if session.awaits_reply(worker, number) {
-    if session.is_killed { return @remove_session(edit tx, id) }
-
-    // Even a session that was only being opened is closed, since the worker may have accepted it.
-    @end(edit tx, id, :reply_too_long)
-    @order(edit tx, worker, :close(id))
-  } else if session.awaits_replay(worker, number) {
-    step = copy session.replay?.pending else panic("a request was replayed")
-    @back_out_for(edit tx, id, :refused(step))
   }
 }
 

@@ -1,7 +1,65 @@
-// When a worker may be sent each order. Every order goes through `Relay.order`, whose callers have
-// to prove this.
+// The workers' outboxes, and when a worker may be sent each order.
 part of relay
 
+const max_orders_per_batch = 256
+const order_added = tasks.Notify.new()
+
+pub fn orders_for(worker: Str) -> tasks.Notify { order_added.derive_from_text(worker) }
+
+// This has to stay the only function that adds to an outbox.
+fn Relay.order(edit self, edit tx: Tx, worker: Str, take order: Order) {
+  proved require @may_send(worker, order)
+  claim has_same_links(old @workers, @workers)
+
+  if order is :request(id, number, _) {
+    @highest_sent = proof_only(@highest_sent.with_entry(id, number))
+  }
+
+  if order is :mark(number) { @highest_mark = proof_only(number) }
+  enqueue(edit @workers.at_to_edit(worker).outbox, order)
+  tx.wake_all(orders_for(worker))
+}
+
+// New goals can keep coming for a worker that isn't reading, and only the latest matters. Every
+// other order takes an answer, a session or a command, so those don't pile up as time passes.
+fn enqueue(edit outbox: Queue<Order>, take order: Order) {
+  if order is :reach(_) and outbox.size() >= max_orders_per_batch {
+    edit last = outbox.get_to_edit(outbox.size() - 1) else panic("the outbox isn't empty")
+    if last is :reach(_) {
+      last = order
+      return
+    }
+  }
+
+  outbox.push_back(order)
+}
+
+fn Relay.send_call(edit self, edit tx: Tx, id: SessionId, call: Call) {
+  proved require @may_send(call.worker, :request(id, call.number, call.request))
+
+  @order(edit tx, call.worker, :request(id, call.number, call.request))
+}
+
+pub fn Relay.has_orders(self, link: Link) -> Bool {
+  @is_connected(link) and not @workers.at(link.name).outbox.is_empty()
+}
+
+pub fn Relay.take_orders(edit self, link: Link) -> List<Order> {
+  claim (old self).is_connected(link) or (result.is_empty() and identical(self, old self))
+
+  if not @is_connected(link) { return [] }
+  edit outbox = @workers.at_to_edit(link.name).outbox
+  var orders = List<Order>()
+  while orders.size < max_orders_per_batch and outbox.pop_front() is some(order) {
+    orders.push(order)
+  }
+
+  orders
+}
+
+// ## What may be sent
+
+// Every order goes through `Relay.order`, whose callers have to prove this.
 spec fn Relay.may_send(self, worker: Str, order: Order) -> Bool {
   match order {
     :active => @route.active == worker
