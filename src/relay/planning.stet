@@ -1,6 +1,8 @@
 // The steps of a plan. plan.stet says when each may be taken, and this takes it.
 part of relay
 
+pub const plan_changed = tasks.Notify.new()
+
 // How a plan ended outside a pause, and how things stood then.
 pub data GaveUp {
   plan: Plan,

@@ -1,6 +1,8 @@
 // The steps of a switch. The route says when each may be taken, and this takes it.
 part of relay
 
+pub const switch_ended = tasks.Notify.new()
+
 // Why a switch backed out.
 pub type Cause = timed_out | canceled | refused | shutting_down | worker_lost(Text)
 

@@ -1,0 +1,90 @@
+// The ways in which a session ends, and who is told of each.
+part of relay
+
+const session_killed = tasks.Notify.new()
+
+// Why the relay ended a session.
+pub table Ending  | word: Str {
+  worker_lost     | "worker-lost"
+  ended_by_worker | "ended-by-worker"
+  reply_too_long  | "reply-too-long"
+  shutting_down   | "shutting-down"
+  killed          | "killed"
+}
+
+fn Relay.close(edit self, edit tx: Tx, id: SessionId) {
+  session = copy @sessions.at(id)
+  @remove_session(edit tx, id)
+  if session.is_open { @order(edit tx, session.worker, :close(id)) }
+}
+
+fn Relay.remove_session(edit self, edit tx: Tx, id: SessionId) {
+  replaying_on = copy @sessions.at(id).replay?.worker
+  @record_parking(id)
+  @sessions.remove(id)
+  @awaited.remove(id)
+  if replaying_on is some(worker) { @order(edit tx, worker, :close(id)) }
+}
+
+// Ends a session that its worker no longer has, or is about to lose. Its request, if any, is never
+// sent again.
+fn Relay.end(edit self, edit tx: Tx, id: SessionId, ending: Ending) {
+  @remove_session(edit tx, id)
+  @mail_ending(edit tx, id, ending)
+}
+
+pub fn Relay.remove_client(edit self, edit tx: Tx, id: SessionId) {
+  claim every other: SessionId { other == id or keeps(old @sessions, @sessions, other) }
+  claim if (old @sessions).get(id)?.stage is some(:sent(_)) { keeps(old @sessions, @sessions, id) }
+
+  @mailboxes.remove(id)
+
+  // A request that's running may still commit, so its session stays until the reply comes.
+  if @sessions.get(id) is some(session) and session.stage is not :sent(_) { @close(edit tx, id) }
+  @advance(edit tx)
+  @advance_plan(edit tx)
+}
+
+pub fn kill_for(id: SessionId) -> tasks.Notify { session_killed.derive(Int(id)) }
+
+// Ends a session at an administrator's word, whatever it's doing.
+pub fn Relay.kill(edit self, edit tx: Tx, id: SessionId) {
+  claim succeeds == is_live(old @sessions, id)
+  claim if fails { identical(self, old self) }
+
+  // It ends the session and tells its client. No request goes out until that's done.
+  claim not is_live(@sessions, id)
+  claim before Relay.advance(relay, _) {
+    not is_live(relay.sessions, id) and relay.highest_sent == old @highest_sent
+  }
+
+  claim if succeeds and (old @mailboxes).get(id) is some(mail) {
+    @mailboxes.get(id) == Mail { reply: mail.reply, ending: mail.ending else :killed }
+  }
+
+  // **It ends no other,** and tells no other client anything.
+  claim every other: SessionId { other == id or keeps(old @sessions, @sessions, other) }
+  claim every other: SessionId {
+    other == id or @mailboxes.get(other) == (old @mailboxes).get(other)
+  }
+
+  // **A commit can't slip in behind a mark.** Only a request that's running is still waited for.
+  spec stage = (old @sessions).get(id)?.stage
+  claim if stage is some(:sent(:commit | :query(_) | :execute(_, _))) { may_commit(@sessions, id) }
+  claim if stage is not some(:sent(_)) { not @sessions.has(id) }
+
+  session = copy @sessions.get(id) else fail Refusal.no_such_session
+  if session.is_killed { fail Refusal.no_such_session }
+
+  // CLOSE comes behind a running request, and has no answer. So if that request can commit, only
+  // its reply shows that a mark would cover it, and the session stays busy until then.
+  if session.can_commit() { @sessions.at_to_edit(id).kill() } else { @remove_session(edit tx, id) }
+  @mail_ending(edit tx, id, :killed)
+  tx.wake_all(kill_for(id))
+
+  // A worker that has been sent OPEN may have accepted it.
+  if session.is_open or session.stage is :sent(_) { @order(edit tx, session.worker, :close(id)) }
+  tx.log_after_commit("session {id} of {session.user} was killed")
+  @advance(edit tx)
+  @advance_plan(edit tx)
+}
