@@ -197,5 +197,5 @@ fn wait_for_pause() -> Pause? {
 }
 
 pub fn send_goodbye(socket: net.Conn, reason: listener.EndReason) {
-  if frames.ending_word(reason) is some(word) { _ = Net.write(socket, "ERR {word}\n") }
+  if frames.goodbye_for(reason) is some(goodbye) { _ = Net.write(socket, "ERR {goodbye.word}\n") }
 }

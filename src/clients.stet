@@ -5,9 +5,8 @@ import tasks
 import server/config
 import server/listener
 import ./frames
-import ./protocol { SessionId }
-import ./relay { Ending, Mail, Shared, kill_for, mail_for }
-import ./route { Refusal }
+import ./protocol { Goodbye, SessionId }
+import ./relay { Mail, Shared, kill_for, mail_for }
 import ./sign_in
 
 // What a session may need at any moment beyond its setup: one copy of the largest message, which is
@@ -39,16 +38,15 @@ pub fn handle_connection(edit connection: listener.Connection, tokens: config.To
   connection.mark_idle()
   hello = frames.read(edit connection, frames.max_hello_size)
   user = sign_in.check(edit connection, hello, tokens)
-    else return connection.send(frames.goodbye("not-signed-in"))
+    else return connection.send(frames.goodbye(:not_signed_in))
   if not has_memory_to_grow() { fail listener.EndReason.full }
-  reason = serve(edit connection, user) catch Refusal(refusal) { refusal.word }
+  reason = serve(edit connection, user) catch Goodbye(goodbye) { goodbye }
   say_goodbye(edit connection, reason)
 }
 
 // Serves a session until the relay ends it, and returns the reason.
-fn serve(edit connection: listener.Connection, user: Str) -> Text {
+fn serve(edit connection: listener.Connection, user: Str) -> Goodbye {
   id = shared_state.change(Shared, (relay, tx) => relay.add_client(edit tx, user))
-    else return "no-worker"
   _client = Client { id }
 
   // Once the session is killed, nothing that its client sends or has sent is a fault.
@@ -61,32 +59,32 @@ fn serve(edit connection: listener.Connection, user: Str) -> Text {
     },
   ) catch failure {
     if not is_killed(id) { fail failure }
-    Ending.killed.word
+    :killed
   }
 
-  if is_killed(id) { Ending.killed.word } else { reason }
+  if is_killed(id) { :killed } else { reason }
 }
 
-fn relay_requests(edit connection: listener.Connection, id: SessionId) -> Text {
+fn relay_requests(edit connection: listener.Connection, id: SessionId) -> Goodbye {
   opening = wait_for_mail(edit connection, id)
   if opening.reply is some(reply) {
-    if not reply.is_ok { return "refused" }
+    if not reply.is_ok { return :refused }
     connection.send(frames.frame("WELCOME {id}"))
   }
 
-  if opening.ending is some(ending) { return ending.word }
+  if opening.goodbye is some(goodbye) { return goodbye }
   loop {
     connection.mark_idle()
     if connection.wait_for_input_or(mail_for(id), forever, () => has_mail(id)) is :input {
       body = read_frame(edit connection, id)
-      request = protocol.parse_request(body) else return "bad-frame"
+      request = protocol.parse_request(body) else return :bad_frame
       has_memory = has_memory_to_grow()
       shared_state.change(Shared, (relay, tx) => relay.submit(edit tx, id, request, has_memory))
     }
 
     var mail = wait_for_mail(edit connection, id)
     if take_reply_frame(edit mail) is some(frame) { connection.send(frame) }
-    if mail.ending is some(ending) { return ending.word }
+    if mail.goodbye is some(goodbye) { return goodbye }
   }
 }
 
@@ -118,7 +116,7 @@ fn has_memory_to_grow() -> Bool {
 fn has_mail(id: SessionId) -> Bool { shared_state.read(Shared, relay => relay.has_mail(id)) }
 
 fn is_killed(id: SessionId) -> Bool {
-  shared_state.read(Shared, relay => relay.ending_for(id) == :killed)
+  shared_state.read(Shared, relay => relay.goodbye_for(id) == :killed)
 }
 
 fn wait_for_kill(id: SessionId) { _ = kill_for(id).wait_until(forever, () => is_killed(id)) }
@@ -132,7 +130,7 @@ fn wait_for_mail(edit connection: listener.Connection, id: SessionId) -> Mail {
 
 // ## Hanging up
 
-fn say_goodbye(edit connection: listener.Connection, reason: Str) {
+fn say_goodbye(edit connection: listener.Connection, reason: Goodbye) {
   socket = connection.socket
   tasks.cancel_when(
     () => {

@@ -2,6 +2,7 @@
 // body of that many bytes.
 import net
 import server/listener
+import ./protocol { Goodbye }
 
 pub const max_hello_size = 1024
 pub const piece_size = 64 << 10
@@ -42,17 +43,17 @@ pub fn read_body(edit connection: listener.Connection, size: Size) -> List<u8> {
 }
 
 // The last frame on a connection.
-pub fn goodbye(reason: Str) -> List<u8> { frame("BYE {reason}") }
+pub fn goodbye(reason: Goodbye) -> List<u8> { frame("BYE {reason.word}") }
 
-// The word for why the listener is ending a connection, or none if it's too late to send one.
-pub table ending_word(reason: listener.EndReason) -> Str? {
-  :full                              => "full"
-  :idle                              => "timed-out"
-  :draining                          => "shutting-down"
-  :too_long                          => "too-long"
+// What a peer is told when the listener ends its connection, or none if it's too late for that.
+pub table goodbye_for(reason: listener.EndReason) -> Goodbye? {
+  :full                              => :full
+  :idle                              => :timed_out
+  :draining                          => :shutting_down
+  :too_long                          => :too_long
   :stopped(_) or :closed or :aborted => none
 }
 
 pub fn send_goodbye(socket: net.Conn, reason: listener.EndReason) {
-  if ending_word(reason) is some(word) { _ = Net.write(socket, goodbye(word)) }
+  if goodbye_for(reason) is some(told) { _ = Net.write(socket, goodbye(told)) }
 }

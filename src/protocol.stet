@@ -66,6 +66,29 @@ pub type Order =
   | mark(MarkNumber)
   | reach(Position)
 
+// Why the relay ends a connection. The word follows BYE.
+pub table Goodbye | word: Str {
+  // These are for a client or a worker.
+  not_signed_in   | "not-signed-in"
+  full            | "full"
+  timed_out       | "timed-out"
+  too_long        | "too-long"
+  bad_frame       | "bad-frame"
+  shutting_down   | "shutting-down"
+
+  // These are for a client.
+  no_worker       | "no-worker"
+  refused         | "refused"
+  killed          | "killed"
+  reply_too_long  | "reply-too-long"
+  ended_by_worker | "ended-by-worker"
+  worker_lost     | "worker-lost"
+
+  // These are for a worker.
+  name_in_use     | "name-in-use"
+  dropped         | "dropped"
+}
+
 // ## Reading
 
 // Splits off the first word. The rest is empty if there's no space.

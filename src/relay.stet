@@ -10,7 +10,7 @@ import shared_state { Queue, SharedState, Table, Tx, Visitor }
 import tasks
 import ./plan { Limits, Plan, Reason }
 import ./protocol {
-  MarkNumber, Order, Outcome, Position, Reply, Report, Request, RequestNumber, SessionId,
+  Goodbye, MarkNumber, Order, Outcome, Position, Reply, Report, Request, RequestNumber, SessionId,
 }
 import ./route { Phase, Refusal, Route, Switch }
 import ./session { Call, Session }

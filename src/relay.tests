@@ -38,7 +38,7 @@ data Client {
   busy_since: MonotonicTime? = none,
   is_waiting: Bool = true,
   reply: Text? = none,
-  ending: Ending? = none,  // what the relay has to tell it next
+  goodbye: Goodbye? = none,  // what the relay has to tell it next
   is_connected: Bool = true,
   is_killed: Bool = false,
 }
@@ -121,7 +121,7 @@ fn World.new(seed: u64) -> World {
 
 fn World.connect(edit self) {
   if @clients.count((_, client) => client.is_connected) >= 4 { return }
-  id = @relay.add_client(edit @tx, "app") else panic("the active worker is connected")
+  id = @relay.add_client(edit @tx, "app")
   @clients[id] = Client { id }
 }
 
@@ -168,11 +168,11 @@ fn World.disconnect(edit self, id: SessionId) {
   @relay.remove_client(edit @tx, id)
 }
 
-fn Client.lose_session(edit self, ending: Ending) {
+fn Client.lose_session(edit self, goodbye: Goodbye) {
   @view = View {}
   @running = none
   @busy_since = none
-  @ending = ending
+  @goodbye = goodbye
 }
 
 // Rule 13: the models expect nothing of this but the end of one session.
@@ -195,7 +195,7 @@ fn World.kill(edit self) {
   }
 
   client.is_killed = true
-  client.ending = :killed
+  client.goodbye = :killed
   stage = @relay.route.switch?.phase.word else if @plan is none { "serving" } else { "planning" }
   @kills.push("{doing} while {stage}")
   @relay.kill(edit @tx, id)
@@ -210,8 +210,8 @@ fn World.read_mail(edit self) {
       @clients[id].is_waiting = false
     }
 
-    expect mail.ending == @clients[id].ending
-    if mail.ending is not none { @disconnect(id) }
+    expect mail.goodbye == @clients[id].goodbye
+    if mail.goodbye is not none { @disconnect(id) }
   }
 }
 

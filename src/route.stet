@@ -23,7 +23,7 @@ pub fn Switch.has_caught_up(self) -> Bool {
   @goal is some(goal) and @reached is some(reached) and reached >= goal
 }
 
-// Why a command or a request can't be carried out.
+// Why a command can't be carried out.
 pub table Refusal | word: Str {
   no_such_worker  | "no-such-worker"
   no_such_session | "no-such-session"

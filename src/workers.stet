@@ -5,7 +5,7 @@ import tasks
 import server/config
 import server/listener
 import ./frames
-import ./protocol { Report }
+import ./protocol { Goodbye, Report }
 import ./relay { Link, Shared, orders_for, shutdown_began, worker_removed }
 import ./sign_in
 
@@ -31,15 +31,15 @@ pub fn handle_connection(edit connection: listener.Connection, tokens: config.To
   connection.mark_idle()
   hello = frames.read(edit connection, frames.max_hello_size)
   name = sign_in.check(edit connection, hello, tokens)
-    else return connection.send(frames.goodbye("not-signed-in"))
+    else return connection.send(frames.goodbye(:not_signed_in))
   link = shared_state.change(Shared, (relay, tx) => relay.add_worker(edit tx, name))
-    else return connection.send(frames.goodbye("name-in-use"))
+    else return connection.send(frames.goodbye(:name_in_use))
   reason = serve(edit connection, link)
   connection.send(frames.goodbye(reason))
 }
 
 // Returns the reason for ending the connection.
-fn serve(edit connection: listener.Connection, link: Link) -> Text {
+fn serve(edit connection: listener.Connection, link: Link) -> Goodbye {
   _joined = Joined { link }
   Log.line("worker {link.name} joined")
   connection.send(frames.frame("WELCOME {link.name}"))
@@ -54,17 +54,17 @@ fn serve(edit connection: listener.Connection, link: Link) -> Text {
   ) catch reason {
     if not is_dropped(link) { fail reason }
     connection.write_timeout = drop_timeout
-    "dropped"
+    :dropped
   }
 }
 
 // This never calls `mark_idle`, which would let the listener end the connection while it owes
 // replies.
-fn read_reports(edit connection: listener.Connection, link: Link) -> Text {
+fn read_reports(edit connection: listener.Connection, link: Link) -> Goodbye {
   loop {
     woken = connection.wait_for_input_or(shutdown_began, forever, () => is_done_with(link.name))
-    if woken is not :input { return "shutting-down" }
-    report = read_report(edit connection) else return "bad-frame"
+    if woken is not :input { return :shutting_down }
+    report = read_report(edit connection) else return :bad_frame
     shared_state.change(Shared, (relay, tx) => relay.handle_report(edit tx, link, report))
   }
 }

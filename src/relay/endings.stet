@@ -3,15 +3,6 @@ part of relay
 
 const session_killed = tasks.Notify.new()
 
-// Why the relay ended a session.
-pub table Ending  | word: Str {
-  worker_lost     | "worker-lost"
-  ended_by_worker | "ended-by-worker"
-  reply_too_long  | "reply-too-long"
-  shutting_down   | "shutting-down"
-  killed          | "killed"
-}
-
 fn Relay.close(edit self, edit tx: Tx, id: SessionId) {
   session = copy @sessions.at(id)
   @remove_session(edit tx, id)
@@ -28,9 +19,9 @@ fn Relay.remove_session(edit self, edit tx: Tx, id: SessionId) {
 
 // Ends a session that its worker no longer has, or is about to lose. Its request, if any, is never
 // sent again.
-fn Relay.end(edit self, edit tx: Tx, id: SessionId, ending: Ending) {
+fn Relay.end(edit self, edit tx: Tx, id: SessionId, goodbye: Goodbye) {
   @remove_session(edit tx, id)
-  @mail_ending(edit tx, id, ending)
+  @mail_goodbye(edit tx, id, goodbye)
 }
 
 pub fn Relay.remove_client(edit self, edit tx: Tx, id: SessionId) {
@@ -59,7 +50,7 @@ pub fn Relay.kill(edit self, edit tx: Tx, id: SessionId) {
   }
 
   claim if succeeds and (old @mailboxes).get(id) is some(mail) {
-    @mailboxes.get(id) == Mail { reply: mail.reply, ending: mail.ending else :killed }
+    @mailboxes.get(id) == Mail { reply: mail.reply, goodbye: mail.goodbye else :killed }
   }
 
   // **It ends no other,** and tells no other client anything.
@@ -79,7 +70,7 @@ pub fn Relay.kill(edit self, edit tx: Tx, id: SessionId) {
   // CLOSE comes behind a running request, and has no answer. So if that request can commit, only
   // its reply shows that a mark would cover it, and the session stays busy until then.
   if session.can_commit() { @sessions.at_to_edit(id).kill() } else { @remove_session(edit tx, id) }
-  @mail_ending(edit tx, id, :killed)
+  @mail_goodbye(edit tx, id, :killed)
   tx.wake_all(kill_for(id))
 
   // A worker that has been sent OPEN may have accepted it.

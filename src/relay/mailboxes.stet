@@ -5,7 +5,7 @@ part of relay
 const mail_added = tasks.Notify.new()
 
 // What a client has yet to be told.
-pub data Mail { reply: Reply? = none, ending: Ending? = none }
+pub data Mail { reply: Reply? = none, goodbye: Goodbye? = none }
 
 pub fn mail_for(id: SessionId) -> tasks.Notify { mail_added.derive(Int(id)) }
 
@@ -15,18 +15,18 @@ fn Relay.mail_reply(edit self, edit tx: Tx, id: SessionId, reply: Reply) {
 }
 
 // A killed session's worker may end it too, but the first reason stands.
-fn Relay.mail_ending(edit self, edit tx: Tx, id: SessionId, ending: Ending) {
+fn Relay.mail_goodbye(edit self, edit tx: Tx, id: SessionId, goodbye: Goodbye) {
   edit mail = @mailboxes.get_to_edit(id) else return
-  if mail.ending is none { mail.ending = ending }
+  if mail.goodbye is none { mail.goodbye = goodbye }
   tx.wake_all(mail_for(id))
 }
 
 pub fn Relay.has_mail(self, id: SessionId) -> Bool { @mailboxes.at(id) != Mail {} }
 
-pub fn Relay.ending_for(self, id: SessionId) -> Ending? { @mailboxes.at(id).ending }
+pub fn Relay.goodbye_for(self, id: SessionId) -> Goodbye? { @mailboxes.at(id).goodbye }
 
-// A reply is given out once, but an ending stays.
+// A reply is given out once, but a goodbye stays.
 pub fn Relay.take_mail(edit self, id: SessionId) -> Mail {
   edit mail = @mailboxes.at_to_edit(id)
-  Mail { reply: mail.reply.take(), ending: mail.ending }
+  Mail { reply: mail.reply.take(), goodbye: mail.goodbye }
 }

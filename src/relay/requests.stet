@@ -1,16 +1,14 @@
 // New clients, and their requests on the way to the active worker.
 part of relay
 
-// Returns none if there's no worker to serve the client.
-pub fn Relay.add_client(edit self, edit tx: Tx, user: Str) -> SessionId? {
+// Fails with the client's goodbye if it can't be served.
+pub fn Relay.add_client(edit self, edit tx: Tx, user: Str) -> SessionId {
   // A newcomer is only held in a pause.
-  claim if succeeds and result is some(added) and @route.switch is none {
-    @sessions.get(added)?.stage == :sent(:open(user))
-  }
+  claim if succeeds and @route.switch is none { @sessions.get(result)?.stage == :sent(:open(user)) }
 
-  if @is_shutting_down { fail Refusal.shutting_down }
-  worker = try @route.active
-  if not @workers.has(worker) { return none }
+  if @is_shutting_down { fail Goodbye.shutting_down }
+  worker = @route.active else fail Goodbye.no_worker
+  if not @workers.has(worker) { fail Goodbye.no_worker }
   @last_session += 1
   id = @last_session
   @sessions.put(id, Session.new(user, worker))
@@ -32,7 +30,7 @@ pub fn Relay.submit(edit self, edit tx: Tx, id: SessionId, request: Request, has
     to == id and not refusal.is_ok and refusal.outcome == if is_open { :open } else { :rolled_back }
   }
 
-  if @is_shutting_down { fail Refusal.shutting_down }
+  if @is_shutting_down { fail Goodbye.shutting_down }
 
   // If the session has ended, its mailbox says why.
   edit session = @sessions.get_to_edit(id) else return
