@@ -3,25 +3,35 @@ part of relay
 
 const session_killed = tasks.Notify.new()
 
-fn Relay.close(edit self, edit tx: Tx, id: SessionId) {
-  session = copy @sessions.at(id)
-  @remove_session(edit tx, id)
-  if session.is_open { @order(edit tx, session.worker, :close(id)) }
+// Why a session ends, what its client is told, and whether its own worker is sent CLOSE. In the
+// last three, that worker no longer has the session, or is about to lose it.
+table Ending      | goodbye: Goodbye? | sends_close: Bool {
+  client_left     | none              | true
+  killed          | :killed           | true
+  reply_too_long  | :reply_too_long   | true
+  ended_by_worker | :ended_by_worker  | false
+  worker_lost     | :worker_lost      | false
+  shutting_down   | :shutting_down    | false
 }
 
-fn Relay.remove_session(edit self, edit tx: Tx, id: SessionId) {
-  replaying_on = copy @sessions.at(id).replay?.worker
+// This is the only function that removes a session. Its request, if any, is never sent again.
+fn Relay.end_session(edit self, edit tx: Tx, id: SessionId, ending: Ending) {
+  session = copy @sessions.at(id)
   @record_parking(id)
   @sessions.remove(id)
   @awaited.remove(id)
-  if replaying_on is some(worker) { @order(edit tx, worker, :close(id)) }
+  @announce_ending(edit tx, id, session, ending)
 }
 
-// Ends a session that its worker no longer has, or is about to lose. Its request, if any, is never
-// sent again.
-fn Relay.end(edit self, edit tx: Tx, id: SessionId, goodbye: Goodbye) {
-  @remove_session(edit tx, id)
-  @mail_goodbye(edit tx, id, goodbye)
+// Tells the client, and each worker that has to forget the session. `session` is as it was before.
+fn Relay.announce_ending(edit self, edit tx: Tx, id: SessionId, session: Session, ending: Ending) {
+  if session.is_killed { return }  // Everyone was told at the KILL.
+  if session.replay is some(replay) { @order(edit tx, replay.worker, :close(id)) }
+  if ending.goodbye is some(goodbye) { @mail_goodbye(edit tx, id, goodbye) }
+
+  // A worker that has been sent OPEN may have accepted it.
+  may_have_session = session.is_open or session.stage is :sent(_)
+  if ending.sends_close and may_have_session { @order(edit tx, session.worker, :close(id)) }
 }
 
 pub fn Relay.remove_client(edit self, edit tx: Tx, id: SessionId) {
@@ -31,7 +41,10 @@ pub fn Relay.remove_client(edit self, edit tx: Tx, id: SessionId) {
   @mailboxes.remove(id)
 
   // A request that's running may still commit, so its session stays until the reply comes.
-  if @sessions.get(id) is some(session) and session.stage is not :sent(_) { @close(edit tx, id) }
+  if @sessions.get(id) is some(session) and session.stage is not :sent(_) {
+    @end_session(edit tx, id, :client_left)
+  }
+
   @advance(edit tx)
   @advance_plan(edit tx)
 }
@@ -50,7 +63,7 @@ pub fn Relay.kill(edit self, edit tx: Tx, id: SessionId) {
   }
 
   claim if succeeds and (old @mailboxes).get(id) is some(mail) {
-    @mailboxes.get(id) == Mail { reply: mail.reply, goodbye: mail.goodbye else :killed }
+    @mailboxes.get(id) == Mail { reply: mail.reply, goodbye: :killed }
   }
 
   // **It ends no other,** and tells no other client anything.
@@ -69,12 +82,14 @@ pub fn Relay.kill(edit self, edit tx: Tx, id: SessionId) {
 
   // CLOSE comes behind a running request, and has no answer. So if that request can commit, only
   // its reply shows that a mark would cover it, and the session stays busy until then.
-  if session.can_commit() { @sessions.at_to_edit(id).kill() } else { @remove_session(edit tx, id) }
-  @mail_goodbye(edit tx, id, :killed)
-  tx.wake_all(kill_for(id))
+  if session.can_commit() {
+    @sessions.at_to_edit(id).kill()
+    @announce_ending(edit tx, id, session, :killed)
+  } else {
+    @end_session(edit tx, id, :killed)
+  }
 
-  // A worker that has been sent OPEN may have accepted it.
-  if session.is_open or session.stage is :sent(_) { @order(edit tx, session.worker, :close(id)) }
+  tx.wake_all(kill_for(id))
   tx.log_after_commit("session {id} of {session.user} was killed")
   @advance(edit tx)
   @advance_plan(edit tx)

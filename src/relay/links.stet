@@ -78,7 +78,7 @@ pub fn Relay.remove_worker(edit self, edit tx: Tx, link: Link) {
     invariant every other: SessionId { not revives(old @sessions, @sessions, other) }
 
     is_expected = @is_shutting_down and @sessions.at(id).stage is not :sent(_)
-    @end(edit tx, id, if is_expected { :shutting_down } else { :worker_lost })
+    @end_session(edit tx, id, if is_expected { :shutting_down } else { :worker_lost })
   }
 }
 

@@ -14,10 +14,9 @@ fn Relay.mail_reply(edit self, edit tx: Tx, id: SessionId, reply: Reply) {
   tx.wake_all(mail_for(id))
 }
 
-// A killed session's worker may end it too, but the first reason stands.
 fn Relay.mail_goodbye(edit self, edit tx: Tx, id: SessionId, goodbye: Goodbye) {
   edit mail = @mailboxes.get_to_edit(id) else return
-  if mail.goodbye is none { mail.goodbye = goodbye }
+  mail.goodbye = goodbye
   tx.wake_all(mail_for(id))
 }
 

@@ -56,7 +56,7 @@ pub fn Relay.handle_report(edit self, edit tx: Tx, link: Link, report: Report) {
   worker = link.name
   match report {
     :reply(id, number, reply) => @handle_reply(edit tx, worker, id, number, reply)
-    :reply_too_long(id, number) => @handle_long_reply(edit tx, worker, id, number)
+    :reply_too_long(id, number) => @handle_reply(edit tx, worker, id, number, none)
     :ended(id) => @handle_ended(edit tx, worker, id)
     :position(position) => {
       @workers.at_to_edit(worker).position = position
@@ -120,19 +120,20 @@ fn Relay.handle_ended(edit self, edit tx: Tx, worker: Str, id: SessionId) {
 
   session = @sessions.get(id) else return
   if session.worker == worker {
-    @end(edit tx, id, :ended_by_worker)
+    @end_session(edit tx, id, :ended_by_worker)
   } else if session.replay?.worker == worker {
     @back_out_for(edit tx, id, :ended)
   }
 }
 
+// `reply` is none if it was too long, here and in the two functions that this passes it to.
 fn Relay.handle_reply(
   edit self,
   edit tx: Tx,
   worker: Str,
   id: SessionId,
   number: RequestNumber,
-  reply: Reply,
+  reply: Reply?,
 ) {
   claim has_same_links(old @workers, @workers)
   claim if (old self).has_client(id) { @sessions.has(id) }
@@ -151,45 +152,22 @@ fn Relay.handle_reply(
   }
 }
 
-fn Relay.handle_long_reply(
-  edit self,
-  edit tx: Tx,
-  worker: Str,
-  id: SessionId,
-  number: RequestNumber,
-) {
-  claim has_same_links(old @workers, @workers)
-  claim is_same_or_refused(old @route, @route, worker)
-  claim not revives(old @sessions, @sessions, id)
-  claim every other: SessionId {
-    keeps(old @sessions, @sessions, other)
-      or (other == id and (old @sessions).get(id) is some(was) and was.awaits_reply(worker, number))
-  }
-
-  session = @sessions.get(id) else return
-  if session.awaits_reply(worker, number) {
-    if session.is_killed { return @remove_session(edit tx, id) }
-
-    // Even a session that was only being opened is closed, since the worker may have accepted it.
-    @end(edit tx, id, :reply_too_long)
-    @order(edit tx, worker, :close(id))
-  } else if session.awaits_replay(worker, number) {
-    step = copy session.replay?.pending else panic("a request was replayed")
-    @back_out_for(edit tx, id, :refused(step))
-  }
-}
-
-fn Relay.pass_reply(edit self, edit tx: Tx, id: SessionId, reply: Reply) {
+fn Relay.pass_reply(edit self, edit tx: Tx, id: SessionId, reply: Reply?) {
   claim if (old self).has_client(id) { @sessions.has(id) }
   claim not revives(old @sessions, @sessions, id)
   claim every other: SessionId { other == id or keeps(old @sessions, @sessions, other) }
 
-  if @sessions.at(id).is_killed { return @remove_session(edit tx, id) }
-  @sessions.at_to_edit(id).record_reply(reply)
+  if @sessions.at(id).is_killed { return @end_session(edit tx, id, :killed) }
+  whole = reply else return @end_session(edit tx, id, :reply_too_long)
+  @sessions.at_to_edit(id).record_reply(whole)
   if not @sessions.at(id).is_busy() {
     @record_parking(id)
     @awaited.remove(id)
   }
 
-  if @mailboxes.has(id) { @mail_reply(edit tx, id, reply) } else { @close(edit tx, id) }
+  if @mailboxes.has(id) {
+    @mail_reply(edit tx, id, whole)
+  } else {
+    @end_session(edit tx, id, :client_left)
+  }
 }

@@ -19,7 +19,7 @@ pub fn Relay.shut_down(edit self, edit tx: Tx) {
         or (not @sessions.has(other) and (old @sessions).get(other)?.stage is some(:held(_)))
     }
 
-    if @sessions.at(id).stage is :held(_) { @end(edit tx, id, :shutting_down) }
+    if @sessions.at(id).stage is :held(_) { @end_session(edit tx, id, :shutting_down) }
   }
 
   if @route.switch is not none { @back_out(edit tx, :shutting_down, culprits) }
