@@ -1,4 +1,7 @@
 // A client's connection. It reads a request, waits for the reply, and only then reads the next.
+//
+// Serving always ends with a failure. After a `Goodbye`, this file hangs up, once the client has
+// its last replies. After a `listener.EndReason`, such as a stalled frame, the listener hangs up.
 import net
 import shared_state
 import tasks
@@ -28,7 +31,7 @@ pub const options: listener.Options = listener.Options {
 }
 
 // However the connection ends, dropping this closes the session.
-unique type Client { id: SessionId } cleanup leave(id)
+unique type Client { id: SessionId, is_welcomed: Bool = false } cleanup leave(id)
 
 fn leave(id: SessionId) {
   shared_state.change(Shared, (relay, tx) => relay.remove_client(edit tx, id))
@@ -40,71 +43,8 @@ pub fn handle_connection(edit connection: listener.Connection, tokens: config.To
   user = sign_in.check(edit connection, hello, tokens)
     else return connection.send(frames.goodbye(:not_signed_in))
   if not has_memory_to_grow() { fail listener.EndReason.full }
-  reason = serve(edit connection, user) catch Goodbye(goodbye) { goodbye }
-  say_goodbye(edit connection, reason)
+  serve(edit connection, user) catch Goodbye(reason) { say_goodbye(edit connection, reason) }
 }
-
-// Serves a session until the relay ends it, and returns the reason.
-fn serve(edit connection: listener.Connection, user: Str) -> Goodbye {
-  id = shared_state.change(Shared, (relay, tx) => relay.add_client(edit tx, user))
-  _client = Client { id }
-
-  // Once the session is killed, nothing that its client sends or has sent is a fault.
-  socket = connection.socket
-  reason = tasks.cancel_when(
-    () => relay_requests(edit connection, id),
-    () => {
-      wait_for_kill(id)
-      keep_discarding(socket)
-    },
-  ) catch failure {
-    if not is_killed(id) { fail failure }
-    :killed
-  }
-
-  if is_killed(id) { :killed } else { reason }
-}
-
-fn relay_requests(edit connection: listener.Connection, id: SessionId) -> Goodbye {
-  opening = wait_for_mail(edit connection, id)
-  if opening.reply is some(reply) {
-    if not reply.is_ok { return :refused }
-    connection.send(frames.frame("WELCOME {id}"))
-  }
-
-  if opening.goodbye is some(goodbye) { return goodbye }
-  loop {
-    connection.mark_idle()
-    if connection.wait_for_input_or(mail_for(id), forever, () => has_mail(id)) is :input {
-      body = read_frame(edit connection, id)
-      request = protocol.parse_request(body) else return :bad_frame
-      has_memory = has_memory_to_grow()
-      shared_state.change(Shared, (relay, tx) => relay.submit(edit tx, id, request, has_memory))
-    }
-
-    var mail = wait_for_mail(edit connection, id)
-    if take_reply_frame(edit mail) is some(frame) { connection.send(frame) }
-    if mail.goodbye is some(goodbye) { return goodbye }
-  }
-}
-
-// Fails if the session is killed before all of the frame has arrived.
-fn read_frame(edit connection: listener.Connection, id: SessionId) -> List<u8> {
-  // For speed, a frame that's here already is read without a second task.
-  if frames.has_arrived(connection) {
-    return frames.read(edit connection, protocol.max_payload_size)
-  }
-
-  // Otherwise the read would write the last reply, and KILL could cut that in two.
-  connection.flush()
-  tasks.cancel_when(
-    () => frames.read(edit connection, protocol.max_payload_size),
-    () => wait_for_kill(id),
-  )
-}
-
-// This leaves just one copy of the reply, since a client may be slow to read it.
-fn take_reply_frame(edit mail: Mail) -> List<u8>? { frames.frame((try mail.reply.take()).body()) }
 
 // Sessions and their setups have to leave room for each session's largest request and reply.
 // Otherwise a worker's connection could run out of memory, and take all of its sessions with it.
@@ -113,19 +53,94 @@ fn has_memory_to_grow() -> Bool {
   config.has_memory_for_growth((sessions + 1) * room_per_session + room_for_workers)
 }
 
+// Serves a session, and fails with whatever ends it first, unless it has been killed.
+fn serve(edit connection: listener.Connection, user: Str) {
+  id = shared_state.change(Shared, (relay, tx) => relay.add_client(edit tx, user))
+  var client = Client { id }
+  socket = connection.socket
+  tasks.cancel_when(
+    () => relay_requests(edit connection, edit client),
+    () => discard_input_once_killed(socket, id),
+  ) catch failure {
+    if is_killed(id) { finish_killed(edit connection, edit client) } else { fail failure }
+  }
+}
+
+// ## Requests and replies
+
+// The relay has made the first request, which is OPEN.
+fn relay_requests(edit connection: listener.Connection, edit client: Client) {
+  id = client.id
+  loop {
+    wait_for_mail(edit connection, id)
+    if deliver_mail(edit connection, edit client) is some(goodbye) { fail goodbye }
+    connection.mark_idle()
+    if connection.wait_for_input_or(mail_for(id), forever, () => has_mail(id)) is :input {
+      body = read_unless_killed(edit connection, id)
+      request = protocol.parse_request(body) else fail Goodbye.bad_frame
+      has_memory = has_memory_to_grow()
+      shared_state.change(Shared, (relay, tx) => relay.submit(edit tx, id, request, has_memory))
+    }
+  }
+}
+
 fn has_mail(id: SessionId) -> Bool { shared_state.read(Shared, relay => relay.has_mail(id)) }
+
+fn wait_for_mail(edit connection: listener.Connection, id: SessionId) {
+  connection.flush()
+  woken = connection.wait_for(mail_for(id), forever, () => has_mail(id))
+  if woken is not :condition_met { fail listener.EndReason.closed }
+}
+
+// Sends the reply that's in the mailbox, if any. Returns the goodbye if the session is over.
+fn deliver_mail(edit connection: listener.Connection, edit client: Client) -> Goodbye? {
+  var mail = shared_state.change(Shared, (relay, _) => relay.take_mail(client.id))
+  if client.is_welcomed {
+    if take_reply_frame(edit mail) is some(frame) { connection.send(frame) }
+  } else if mail.reply is some(opening) {
+    if not opening.is_ok { return :refused }
+    client.is_welcomed = true
+    connection.send(frames.frame("WELCOME {client.id}"))
+  }
+
+  mail.goodbye
+}
+
+// This leaves just one copy of the reply, since a client may be slow to read it.
+fn take_reply_frame(edit mail: Mail) -> List<u8>? { frames.frame((try mail.reply.take()).body()) }
+
+// ## A killed session
+
+// Any other goodbye waits its turn in the mailbox, so a bad frame, a stall or a close may end the
+// connection first. But KILL is for clients that misbehave, and promises the replies so far and
+// then `BYE killed`, whatever the client sends. So from the KILL on, its input counts for nothing:
+// a read is given up, input is thrown away while a write finishes, and any failure is overruled.
 
 fn is_killed(id: SessionId) -> Bool {
   shared_state.read(Shared, relay => relay.goodbye_for(id) == :killed)
 }
 
-fn wait_for_kill(id: SessionId) { _ = kill_for(id).wait_until(forever, () => is_killed(id)) }
+// Reads a frame, and fails if the session is killed before all of it has arrived.
+fn read_unless_killed(edit connection: listener.Connection, id: SessionId) -> List<u8> {
+  if frames.has_arrived(connection) {
+    return frames.read(edit connection, protocol.max_payload_size)
+  }
 
-fn wait_for_mail(edit connection: listener.Connection, id: SessionId) -> Mail {
+  // Otherwise the read would write the last reply, and KILL could cut that in two.
   connection.flush()
-  woken = connection.wait_for(mail_for(id), forever, () => has_mail(id))
-  if woken is not :condition_met and not is_killed(id) { fail listener.EndReason.closed }
-  shared_state.change(Shared, (relay, _) => relay.take_mail(id))
+  if is_killed(id) { fail Goodbye.killed }
+  tasks.cancel_on_wake(kill_for(id), () => frames.read(edit connection, protocol.max_payload_size))
+}
+
+fn discard_input_once_killed(socket: net.ConnId, id: SessionId) {
+  _ = kill_for(id).wait_until(forever, () => is_killed(id))
+  keep_discarding(socket)
+}
+
+// A reply may still be in the mailbox, if the client closed its sending side.
+fn finish_killed(edit connection: listener.Connection, edit client: Client) {
+  _ = deliver_mail(edit connection, edit client)
+  fail Goodbye.killed
 }
 
 // ## Hanging up
