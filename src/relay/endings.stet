@@ -17,9 +17,8 @@ table Ending      | goodbye: Goodbye? | sends_close: Bool {
 // This is the only function that removes a session. Its request, if any, is never sent again.
 fn Relay.end_session(edit self, edit tx: Tx, id: SessionId, ending: Ending) {
   session = copy @sessions.at(id)
-  @record_parking(id)
+  @stop_waiting_for(id)
   @sessions.remove(id)
-  @awaited.remove(id)
   @announce_ending(edit tx, id, session, ending)
 }
 
@@ -46,7 +45,6 @@ pub fn Relay.remove_client(edit self, edit tx: Tx, id: SessionId) {
   }
 
   @advance(edit tx)
-  @advance_plan(edit tx)
 }
 
 pub fn kill_for(id: SessionId) -> tasks.Notify { session_killed.derive(Int(id)) }
@@ -92,5 +90,4 @@ pub fn Relay.kill(edit self, edit tx: Tx, id: SessionId) {
   tx.wake_all(kill_for(id))
   tx.log_after_commit("session {id} of {session.user} was killed")
   @advance(edit tx)
-  @advance_plan(edit tx)
 }

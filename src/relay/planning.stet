@@ -52,8 +52,7 @@ pub fn Relay.has_plan_outside_pause(self) -> Bool {
   @plan is some(plan) and plan.stage is not :pausing(_)
 }
 
-// Gives up or begins a trial, if it's time to. Call this after anything that the plan may be
-// waiting on, including time.
+// Gives up or begins a trial, if it's time to. The plan's administrator calls this as time passes.
 pub fn Relay.advance_plan(edit self, edit tx: Tx) {
   claim (old self).has_plan_outside_pause() or identical(self, old self)
   claim (@route.active, @route.switch) == (old @route.active, old @route.switch)
@@ -67,8 +66,11 @@ pub fn Relay.advance_plan(edit self, edit tx: Tx) {
   if plan.stage is not :waiting { return }
 
   // An overdue session stays so until it's idle. Remembering them saves a search at every reply.
-  if not has_any(@awaited) { add_all(edit @awaited, overdue_ids(@sessions, plan, now)) }
-  if has_any(@awaited) { return }
+  if not has_any(@still_overdue) {
+    add_all(edit @still_overdue, overdue_ids(@sessions, plan, now))
+  }
+
+  if has_any(@still_overdue) { return }
   number = @route.next_mark_number()
   plan.begin_trial(number, now)
   from = copy plan.from
@@ -117,7 +119,7 @@ fn Relay.record_trial_position(edit self, edit tx: Tx, worker: Str, position: Po
 
   switch = @route.begin_switch(plan.to) catch _ { panic("a plan keeps other switches out") }
   plan.begin_pause(switch.number, now)
-  add_all(edit @awaited, busy_ids(@sessions))
+  add_all(edit @still_busy, busy_ids(@sessions))
   tx.wake_all(plan_changed)
 }
 
@@ -139,7 +141,7 @@ fn Relay.give_up(edit self, edit tx: Tx, reason: Reason) {
   overdue = @culprits().filter(culprit => plan.is_overdue(culprit.busy_since, now))
   reached = @workers.at(plan.to).position
   @gave_up = GaveUp { plan, reason, at: now, overdue, reached }
-  @awaited = Table()
+  @still_overdue = Table()
   tx.wake_all(plan_changed)
 }
 

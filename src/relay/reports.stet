@@ -71,7 +71,6 @@ pub fn Relay.handle_report(edit self, edit tx: Tx, link: Link, report: Report) {
   }
 
   @advance(edit tx)
-  @advance_plan(edit tx)
 }
 
 spec fn Relay.has_client(self, id: SessionId) -> Bool {
@@ -160,11 +159,7 @@ fn Relay.pass_reply(edit self, edit tx: Tx, id: SessionId, reply: Reply?) {
   if @sessions.at(id).is_killed { return @end_session(edit tx, id, :killed) }
   whole = reply else return @end_session(edit tx, id, :reply_too_long)
   @sessions.at_to_edit(id).record_reply(whole)
-  if not @sessions.at(id).is_busy() {
-    @record_parking(id)
-    @awaited.remove(id)
-  }
-
+  if not @sessions.at(id).is_busy() { @stop_waiting_for(id) }
   if @mailboxes.has(id) {
     @mail_reply(edit tx, id, whole)
   } else {

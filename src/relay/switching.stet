@@ -35,8 +35,8 @@ pub fn Relay.begin_switch(edit self, edit tx: Tx, to: Str) -> MarkNumber {
 
   @check_ready_to_switch(to)
   number = @route.begin_switch(to).number
-  add_all(edit @awaited, busy_ids(@sessions))
-  @advance(edit tx)
+  add_all(edit @still_busy, busy_ids(@sessions))
+  @advance_switch(edit tx)
   number
 }
 
@@ -62,19 +62,6 @@ fn held_ids(sessions: Sessions) -> List<SessionId> {
   }
 
   sessions.keys_where((_, session) => session.stage is :held(_)).sorted()
-}
-
-fn add_all(edit awaited: Table<SessionId, ()>, ids: [SessionId]) {
-  claim every id: SessionId { awaited.has(id) == ((old awaited).has(id) or ids.has(id)) }
-
-  for id in ids { awaited.put(id, ()) }
-}
-
-// Call this as a session becomes idle or ends, while it's still among the awaited.
-fn Relay.record_parking(edit self, id: SessionId) {
-  if @awaited.has(id) and @route.switch?.phase == :parking {
-    @parked.put(id, Parked { id, user: @sessions.at(id).user, at: Clock.monotonic() })
-  }
 }
 
 // Backs out of the switch, or ends a plan that's outside a pause.
@@ -153,9 +140,8 @@ fn holdup_of(session: Session) -> Holdup? {
   :replaying(try (try session.replay).pending)
 }
 
-// Takes every step that the switch is ready for. Call this after anything that it may be waiting
-// on.
-fn Relay.advance(edit self, edit tx: Tx) {
+// Takes every step that the switch is ready for.
+fn Relay.advance_switch(edit self, edit tx: Tx) {
   claim has_same_links(old @workers, @workers)
   claim follows(old @route, @route, old @route.switch?.goal, old @route.switch?.reached)
   claim not has_paused(old @route, @route)
@@ -173,14 +159,11 @@ fn Relay.advance(edit self, edit tx: Tx) {
 
 // Whether a switch is in this phase, with no session holding it up.
 fn Relay.may_leave(self, phase: Phase) -> Bool {
-  @route.switch?.phase == phase and not has_any(@awaited)
-}
-
-// A proof can't tell what a table's `is_empty` says about its rows, and this is as quick.
-fn has_any(ids: Table<SessionId, ()>) -> Bool {
-  claim every id: SessionId { result or not ids.has(id) }
-
-  ids.any((_, _) => true)
+  @route.switch?.phase == phase and match phase {
+    :parking => not has_any(@still_busy)
+    :marking | :catching_up => true
+    :replaying => not has_any(@still_replaying)
+  }
 }
 
 spec fn is_same_but_for_phase(before: Route, after: Route) -> Bool {
@@ -217,7 +200,7 @@ fn Relay.begin_replays(edit self, edit tx: Tx) {
   switch = copy @route.switch else panic("a switch is running")
   if not @route.advance() { return }
   opened = open_ids(@sessions)
-  add_all(edit @awaited, opened)
+  add_all(edit @still_replaying, opened)
   for id in opened {
     invariant every other: SessionId { keeps(old @sessions, @sessions, other) }
 
@@ -239,7 +222,7 @@ fn Relay.continue_replay(edit self, edit tx: Tx, id: SessionId, reply: Reply?) {
 
   match @sessions.at_to_edit(id).continue_replay(whole) {
     :next(call) => @send_call(edit tx, id, call)
-    :finished => @awaited.remove(id)
+    :finished => @still_replaying.remove(id)
     :refused(request) => @back_out_for(edit tx, id, :refused(request))
   }
 }
@@ -321,7 +304,8 @@ fn Relay.back_out(edit self, edit tx: Tx, cause: Cause, take culprits: List<Culp
   switch = copy @route.switch else panic("a switch is running")
   abandoned = abandon_all(edit @sessions)
   @route.back_out()
-  @awaited = Table()
+  @still_busy = Table()
+  @still_replaying = Table()
   for id in abandoned { @order(edit tx, switch.to, :close(id)) }
 
   parked = @parked.keys().sorted().map(id => copy @parked.at(id))
