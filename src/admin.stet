@@ -7,7 +7,7 @@ import server/config
 import server/listener
 import ./answers
 import ./frames
-import ./plan { Limits, Pause }
+import ./plan { Limits }
 import ./protocol { MarkNumber, SessionId }
 import ./relay { Shared, Summary, plan_changed, switch_ended }
 import ./route { Refusal }
@@ -117,29 +117,25 @@ fn end_switch(number: MarkNumber) -> Summary? {
 
 // The switch goes on even if its administrator disconnects.
 fn run_switch(to: Str, max_pause: Duration) -> Text {
-  began = Clock.monotonic()
-  number = shared_state.change(Shared, (relay, tx) => relay.begin_switch(edit tx, to))
+  number = shared_state.change(Shared, (relay, tx) => relay.begin_switch(edit tx, to, max_pause))
   _switching = Switching { number }
   Log.line("switch {number} to {to} began")
-  (summary, pause) = finish_switch(number, began, max_pause)
-  verdict = answers.verdict(summary, pause)
+  summary = finish_switch(number)
+  verdict = answers.verdict(summary)
   Log.line("switch {number} ended: {verdict}")
-  "{answers.details(summary, began, max_pause)}{verdict}\n"
+  "{answers.details(summary)}{verdict}\n"
 }
 
-// Waits for a switch, up to its time limit. Returns how it ended, and how long its pause was.
-fn finish_switch(
-  number: MarkNumber,
-  began: MonotonicTime,
-  max_pause: Duration,
-) -> (Summary, Duration) {
-  _ = switch_ended.wait_until(
-    max_pause - (Clock.monotonic() - began),
-    () => shared_state.read(Shared, relay => relay.summary is not none),
-  )
+// Waits for a switch, up to its time limit, and returns how it ended.
+fn finish_switch(number: MarkNumber) -> Summary {
+  if shared_state.read(Shared, relay => copy relay.route.switch?.pause) is some(pause) {
+    _ = switch_ended.wait_until(
+      pause.time_left(Clock.monotonic()),
+      () => shared_state.read(Shared, relay => relay.summary is not none),
+    )
+  }
 
-  summary = end_switch(number) else panic("only this task takes the summary")
-  (summary, Clock.monotonic() - began)
+  end_switch(number) else panic("only this task takes the summary")
 }
 
 // However the command's task ends, dropping this ends the plan.
@@ -155,18 +151,18 @@ fn run_plan(to: Str, limits: Limits) -> Text {
   _planning = Planning {}
   Log.line("plan to {to} began")
   var text = "", count = 0
-  while wait_for_pause() is some(Pause { number, began }) {
+  while wait_for_pause() is some(number) {
     count += 1
     Log.line("plan to {to}: pause {count} began")
-    (summary, pause) = finish_switch(number, began, limits.max_pause)
-    text.add(answers.details(summary, began, limits.max_pause))
+    summary = finish_switch(number)
+    text.add(answers.details(summary))
     if summary.conclusion is not :backed_out(:timed_out, _) {
-      verdict = answers.verdict(summary, pause)
+      verdict = answers.verdict(summary)
       Log.line("plan to {to} ended: {verdict}")
       return "{text}{verdict}\n"
     }
 
-    line = answers.timed_out_line(count, summary, pause)
+    line = answers.timed_out_line(count, summary)
     Log.line("plan to {to}: {line}")
     text.add("{line}\n")
   }
@@ -177,11 +173,11 @@ fn run_plan(to: Str, limits: Limits) -> Text {
   "{text}{answers.waiting_lines(ended)}{verdict}\n"
 }
 
-// Returns none if the plan gives up first.
-fn wait_for_pause() -> Pause? {
+// Returns the number of the pause's switch, or none if the plan gives up first.
+fn wait_for_pause() -> MarkNumber? {
   loop {
     plan = try shared_state.read(Shared, relay => copy relay.plan)
-    if plan.stage is :pausing(pause) { return pause }
+    if plan.stage is :pausing(number) { return number }
     _ = plan_changed.wait_until(
       plan.time_to_wait(Clock.monotonic()),
       () => not shared_state.read(Shared, relay => relay.has_plan_outside_pause()),

@@ -20,10 +20,10 @@ pub fn status(relay: Relay, now: MonotonicTime) -> Text {
   text + culprit_lines(relay.culprits(), ages_at: now) + "OK sessions {count}\n"
 }
 
-// The lines of a summary that come before its verdict, for a pause with this start and limit.
-pub fn details(ended: Summary, began: MonotonicTime, max_pause: Duration) -> Text {
+// The lines of a summary that come before its verdict.
+pub fn details(ended: Summary) -> Text {
   switch = ended.switch
-  parked_late_lines(ended, began, max_pause) + match ended.conclusion {
+  parked_late_lines(ended) + match ended.conclusion {
     :backed_out(:timed_out | :canceled | :shutting_down, []) =>
       late_worker_line(switch.from, switch.to, switch.goal, switch.reached)
     :backed_out(_, culprits) => culprit_lines(culprits)
@@ -32,15 +32,14 @@ pub fn details(ended: Summary, began: MonotonicTime, max_pause: Duration) -> Tex
 }
 
 // If the time ran out after parking, the sessions that took over half of it are to blame too.
-fn parked_late_lines(ended: Summary, began: MonotonicTime, max_pause: Duration) -> Text {
+fn parked_late_lines(ended: Summary) -> Text {
   if ended.conclusion is not :backed_out(:timed_out, _) or ended.switch.phase is :parking {
     return ""
   }
 
   var text = ""
-  for Parked { id, user, at } in ended.parked {
-    after = at - began
-    if after > max_pause / 2 {
+  for Parked { id, user, after } in ended.parked {
+    if after > ended.switch.pause.limit / 2 {
       text.add("session {id} {user} parked-late after-ms {after.ms()}\n")
     }
   }
@@ -49,7 +48,7 @@ fn parked_late_lines(ended: Summary, began: MonotonicTime, max_pause: Duration) 
 }
 
 // The last line of a summary.
-pub fn verdict(ended: Summary, pause: Duration) -> Text {
+pub fn verdict(ended: Summary) -> Text {
   words = match ended.conclusion {
     :switched(sessions, replayed) => {
       "OK switched to {ended.switch.to} sessions {sessions} replayed {replayed}"
@@ -67,12 +66,12 @@ pub fn verdict(ended: Summary, pause: Duration) -> Text {
     }
   }
 
-  "{words} paused-ms {pause.ms()}"
+  "{words} paused-ms {ended.paused_for.ms()}"
 }
 
 // This takes the verdict's place, when a plan's pause times out.
-pub fn timed_out_line(count: Size, ended: Summary, pause: Duration) -> Text {
-  "pause {count} timed-out while {ended.switch.phase.word} paused-ms {pause.ms()}"
+pub fn timed_out_line(count: Size, ended: Summary) -> Text {
+  "pause {count} timed-out while {ended.switch.phase.word} paused-ms {ended.paused_for.ms()}"
 }
 
 // What a plan was waiting for when it gave up.

@@ -16,12 +16,9 @@ pub data Trial {
   goal: Position? = none,  // the old worker's answer to the trial's MARK
 }
 
-// A pause is a whole switch, with this number.
-pub data Pause { number: MarkNumber, began: MonotonicTime }
-
 // A plan is `waiting` for the overdue sessions, if there are any, before its next trial. After a
-// pause that timed out, it's `resting` first.
-pub type Stage = waiting | trying(Trial) | pausing(Pause) | resting(since: MonotonicTime)
+// pause that timed out, it's `resting` first. A pause is a whole switch, with that number.
+pub type Stage = waiting | trying(Trial) | pausing(MarkNumber) | resting(since: MonotonicTime)
 
 pub type Plan {
   pub readonly from: Text,
@@ -100,11 +97,11 @@ pub fn Plan.record_position(
 
 // ## Pauses
 
-pub fn Plan.begin_pause(edit self, number: MarkNumber, now: MonotonicTime) {
+pub fn Plan.begin_pause(edit self, number: MarkNumber) {
   proved require @pauses < max_pauses
 
   @pauses += 1
-  @stage = :pausing(Pause { number, began: now })
+  @stage = :pausing(number)
 }
 
 // Call this when a pause has timed out.

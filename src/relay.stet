@@ -12,7 +12,7 @@ import ./plan { Limits, Plan, Reason }
 import ./protocol {
   Goodbye, MarkNumber, Order, Outcome, Position, Reply, Report, Request, RequestNumber, SessionId,
 }
-import ./route { Phase, Refusal, Route, Switch }
+import ./route { Pause, Phase, Refusal, Route, Switch }
 import ./session { Call, Session }
 
 pub shared port Shared = SharedState<Relay>
@@ -103,8 +103,8 @@ pub type Relay {
   // During a plan, the only switch is its own pause. Outside a pause, its worker is still active.
   claim if @plan is some(plan) {
     match plan.stage {
-      :pausing(pause) => if @route.switch is some(switch) {
-        (switch.number, switch.from, switch.to) == (pause.number, plan.from, plan.to)
+      :pausing(number) => if @route.switch is some(switch) {
+        (switch.number, switch.from, switch.to) == (number, plan.from, plan.to)
       }
       else => @route.switch is none and @route.active == plan.from and not @is_shutting_down
     }

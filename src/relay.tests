@@ -57,7 +57,7 @@ data Database {
 }
 
 // What the models have seen of the switch that's running.
-data Pause {
+data ModelPause {
   number: MarkNumber,
   to: Size,
   is_marked: Bool = false,
@@ -91,7 +91,7 @@ data World {
   clients: Map<SessionId, Client> = Map(),
   last_committed: Position = 0,
   is_standby_stuck: Bool = false,  // so that a replay can outlast its switch
-  pause: Pause? = none,
+  pause: ModelPause? = none,
   has_plans: Bool = false,
   has_kills: Bool = false,
   kills: List<Text> = [],  // what each killed session, and the switch or plan, was doing
@@ -498,7 +498,7 @@ fn World.end_trial(edit self, position: Position) {
   plan.trial_time = now - began
   if (now - began) * 2 <= plan.max_pause and @overdue_clients(plan.max_pause).is_empty() {
     plan.pauses.push(now)
-    @pause = Pause { number: @relay.route.switch?.number else panic("no pause"), to: plan.to }
+    @pause = ModelPause { number: @relay.route.switch?.number else panic("no pause"), to: plan.to }
   }
 
   @plan = plan
@@ -551,7 +551,7 @@ fn World.pass_time(edit self) {
 
 fn World.administer(edit self) {
   if @plan is not none {
-    expect @relay.begin_switch(edit @tx, "c") fails :busy
+    expect @relay.begin_switch(edit @tx, "c", forever) fails :busy
     if @rng.below(20) == 0 { @cancel() }
   } else if @pause is not none {
     @reach_time_limit()
@@ -564,7 +564,7 @@ fn World.administer(edit self) {
 
 fn World.begin_switch(edit self) {
   to = (@active + 1 + @rng.below(2)) % 3
-  @pause = Pause { number: @relay.begin_switch(edit @tx, @databases[to].name), to }
+  @pause = ModelPause { number: @relay.begin_switch(edit @tx, @databases[to].name, forever), to }
 }
 
 fn World.expect_back_out(edit self, cause: Cause) {
@@ -760,14 +760,14 @@ test "those kills come at every point of a switch and a plan" {
 // A scene can't show this, since the first administrator's task takes its summary at once.
 test "a switch can't begin until the last one's summary has been taken, which happens once" {
   var relay = World.new(0).relay, tx = Tx.for_test()
-  first = relay.begin_switch(edit tx, "b")
+  first = relay.begin_switch(edit tx, "b", forever)
   relay.cancel(edit tx)
-  expect relay.begin_switch(edit tx, "b") fails :busy
+  expect relay.begin_switch(edit tx, "b", forever) fails :busy
   expect relay.end_switch(edit tx, first + 1) is none
   expect relay.end_switch(edit tx, first)?.conclusion == :backed_out(:canceled, [])
 
   // The first administrator's cleanup leaves the next switch, and its summary, alone.
-  second = relay.begin_switch(edit tx, "b")
+  second = relay.begin_switch(edit tx, "b", forever)
   expect relay.end_switch(edit tx, first) is none and relay.route.switch?.number == second
   relay.cancel(edit tx)
   expect relay.end_switch(edit tx, first) is none
@@ -795,7 +795,7 @@ test "goals don't pile up for a worker that isn't reading, and it's told the lat
   if is_plan {
     relay.begin_plan(edit tx, "b", Limits { max_pause: 2ms, slack: 1h })
   } else {
-    relay.handle_report(edit tx, a, :marked(relay.begin_switch(edit tx, "b"), 0))
+    relay.handle_report(edit tx, a, :marked(relay.begin_switch(edit tx, "b", forever), 0))
   }
 
   // Either each of the plan's trials is too slow, or the switch's goal keeps rising.

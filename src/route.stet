@@ -10,10 +10,16 @@ pub table Phase | word: Str {
   replaying     | "restoring"
 }
 
+// The time in which a switch holds the clients' requests.
+pub data Pause { began: MonotonicTime, limit: Duration }
+
+pub fn Pause.time_left(self, now: MonotonicTime) -> Duration { @limit - (now - @began) }
+
 pub data Switch {
   number: MarkNumber,
   from: Text,
   to: Text,
+  pause: Pause,
   phase: Phase = :parking,
   goal: Position? = none,     // the old worker's last committed position, once it has marked one
   reached: Position? = none,  // the new worker's latest report since the switch began
@@ -88,9 +94,9 @@ pub fn Route.next_mark_number(edit self) -> MarkNumber {
   @last_number
 }
 
-pub fn Route.begin_switch(edit self, to: Str) -> Switch {
+pub fn Route.begin_switch(edit self, to: Str, pause: Pause) -> Switch {
   from = @worker_to_leave_for(to)
-  switch = Switch { number: @next_mark_number(), from, to }
+  switch = Switch { number: @next_mark_number(), from, to, pause }
   @switch = switch
   switch
 }

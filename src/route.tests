@@ -1,8 +1,10 @@
+fn any_pause() -> Pause { Pause { began: Clock.monotonic(), limit: 5s } }
+
 // A route whose first switch, from "old" to "new", is waiting for the mark.
 fn marking() -> Route {
   var route = Route.new()
   route.start("old")
-  _ = route.begin_switch("new")
+  _ = route.begin_switch("new", any_pause())
   expect route.advance()
   route
 }
@@ -31,7 +33,7 @@ test "a worker that has reported nothing hasn't reached position 0" {
 test "only the old worker's answer to this switch counts as the mark" {
   var route = marking()
   route.back_out()
-  _ = route.begin_switch("new")
+  _ = route.begin_switch("new", any_pause())
   route.record_position("new", 100)
   route.record_mark("old", 2, 5)  // It hasn't been asked yet.
   route.advance_fully()
@@ -58,10 +60,10 @@ test "the new worker has to catch up again if it falls behind during the replay"
 
 test "a switch needs another active worker, and no other switch" {
   var route = Route.new()
-  expect route.begin_switch("new") fails :not_started
+  expect route.begin_switch("new", any_pause()) fails :not_started
   route.start("old")
   expect route.start("new") fails :already_started
-  expect route.begin_switch("old") fails :already_active
-  _ = route.begin_switch("new")
-  expect route.begin_switch("other") fails :busy
+  expect route.begin_switch("old", any_pause()) fails :already_active
+  _ = route.begin_switch("new", any_pause())
+  expect route.begin_switch("other", any_pause()) fails :busy
 }

@@ -108,8 +108,8 @@ fn Relay.record_trial_position(edit self, edit tx: Tx, worker: Str, position: Po
       and @route.active == old @route.active
       and @route.switch is some(switch)
       and (switch.goal, switch.reached) == (none, none)
-      and @plan?.stage is some(:pausing(pause))
-      and (old self).may_pause(worker, position, pause.began))
+      and @plan?.stage is some(:pausing(_))
+      and (old self).may_pause(worker, position, switch.pause.began))
 
   edit plan = @plan else return
   now = Clock.monotonic()
@@ -117,8 +117,9 @@ fn Relay.record_trial_position(edit self, edit tx: Tx, worker: Str, position: Po
   if not is_quick or plan.reason_to_give_up(now) is not none { return }
   if not overdue_ids(@sessions, plan, now).is_empty() { return }
 
-  switch = @route.begin_switch(plan.to) catch _ { panic("a plan keeps other switches out") }
-  plan.begin_pause(switch.number, now)
+  pause = Pause { began: now, limit: plan.limits.max_pause }
+  switch = @route.begin_switch(plan.to, pause) catch _ { panic("a plan keeps other switches out") }
+  plan.begin_pause(switch.number)
   add_all(edit @still_busy, busy_ids(@sessions))
   tx.wake_all(plan_changed)
 }
@@ -151,7 +152,7 @@ pub fn Relay.end_plan(edit self, edit tx: Tx) {
   claim @plan is none
   claim if old @plan is none { identical(@route, old @route) } else { @route.switch is none }
 
-  if @plan?.stage is some(:pausing(pause)) { _ = @end_switch(edit tx, pause.number) }
+  if @plan?.stage is some(:pausing(number)) { _ = @end_switch(edit tx, number) }
   if @has_plan_outside_pause() { @give_up(edit tx, :canceled) }
   @plan = none
   @gave_up = none

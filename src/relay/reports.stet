@@ -27,9 +27,10 @@ pub fn Relay.handle_report(edit self, edit tx: Tx, link: Link, report: Report) {
   // **A plan only pauses straight after a quick trial, with no session overdue.**
   claim continues(old @plan, @plan, if has_paused(old @route, @route) { 1 } else { 0 })
   claim if has_paused(old @route, @route) {
-    @plan?.stage is some(:pausing(pause))
+    @plan?.stage is some(:pausing(_))
+      and @route.switch is some(switch)
       and report is :position(position)
-      and (old self).may_pause(link.name, position, pause.began)
+      and (old self).may_pause(link.name, position, switch.pause.began)
   }
 
   // Only the new worker's reports can back a switch out.

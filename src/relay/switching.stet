@@ -13,11 +13,16 @@ pub data Culprit { id: SessionId, user: Text, holdup: Holdup, busy_since: Monoto
 
 pub type Conclusion = switched(sessions: Size, replayed: Size) | backed_out(Cause, List<Culprit>)
 
-// When a session stopped being busy in a pause. It may have ended then, or since.
-pub data Parked { id: SessionId, user: Text, at: MonotonicTime }
+// How far into a pause a session stopped being busy. It may have ended then, or since.
+pub data Parked { id: SessionId, user: Text, after: Duration }
 
 // How a switch ended. `switch` is as it stood then. If it backed out, `parked` is in order of id.
-pub data Summary { switch: Switch, conclusion: Conclusion, parked: List<Parked> = [] }
+pub data Summary {
+  switch: Switch,
+  conclusion: Conclusion,
+  parked: List<Parked>,
+  paused_for: Duration,
+}
 
 // Fails unless the relay is free to begin a switch or a plan, and both of its workers are
 // connected.
@@ -30,11 +35,12 @@ fn Relay.check_ready_to_switch(self, to: Str) {
   if @route.active is some(from) and not @workers.has(from) { fail Refusal.active_is_gone }
 }
 
-pub fn Relay.begin_switch(edit self, edit tx: Tx, to: Str) -> MarkNumber {
+pub fn Relay.begin_switch(edit self, edit tx: Tx, to: Str, max_pause: Duration) -> MarkNumber {
   claim if old @plan is not none { fails and identical(self, old self) }
 
   @check_ready_to_switch(to)
-  number = @route.begin_switch(to).number
+  pause = Pause { began: Clock.monotonic(), limit: max_pause }
+  number = @route.begin_switch(to, pause).number
   add_all(edit @still_busy, busy_ids(@sessions))
   @advance_switch(edit tx)
   number
@@ -246,7 +252,7 @@ fn Relay.complete(edit self, edit tx: Tx) {
 
   @order(edit tx, switch.from, :standby)
   @order(edit tx, switch.to, :active)
-  @resume(edit tx, Summary { switch, conclusion: :switched(moved.size, replayed) })
+  @resume(edit tx, switch, :switched(moved.size, replayed), parked: [])
 }
 
 // Returns the sessions that were replayed, and how many settings and statements that took.
@@ -309,7 +315,7 @@ fn Relay.back_out(edit self, edit tx: Tx, cause: Cause, take culprits: List<Culp
   for id in abandoned { @order(edit tx, switch.to, :close(id)) }
 
   parked = @parked.keys().sorted().map(id => copy @parked.at(id))
-  @resume(edit tx, Summary { switch, conclusion: :backed_out(cause, culprits), parked })
+  @resume(edit tx, switch, :backed_out(cause, culprits), parked)
 }
 
 // Returns the sessions that were being replayed.
@@ -339,10 +345,18 @@ fn abandon_all(edit sessions: Sessions) -> List<SessionId> {
   ids
 }
 
-fn Relay.resume(edit self, edit tx: Tx, take summary: Summary) {
+// Lets the held requests go, which ends the pause, and leaves its summary.
+fn Relay.resume(
+  edit self,
+  edit tx: Tx,
+  switch: Switch,
+  take conclusion: Conclusion,
+  take parked: List<Parked>,
+) {
   proved require @route.switch is none and not @is_shutting_down
   claim has_same_links(old @workers, @workers)
-  claim holds_nothing(@sessions) and @summary == old summary
+  claim holds_nothing(@sessions)
+  claim @summary is some(ended) and ended.switch == switch and ended.conclusion == old conclusion
   claim every id: SessionId { keeps(old @sessions, @sessions, id) }
   claim identical(@route, old @route)
 
@@ -360,6 +374,7 @@ fn Relay.resume(edit self, edit tx: Tx, take summary: Summary) {
   }
 
   @parked = Table()
-  @summary = summary
+  paused_for = Clock.monotonic() - switch.pause.began
+  @summary = Summary { switch, conclusion, parked, paused_for }
   tx.wake_all(switch_ended)
 }

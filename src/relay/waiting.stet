@@ -23,7 +23,8 @@ fn Relay.stop_waiting_for(edit self, id: SessionId) {
 
   // A session that was idle as the pause began has nothing to finish.
   if @still_busy.has(id) {
-    @parked.put(id, Parked { id, user: @sessions.at(id).user, at: Clock.monotonic() })
+    after = Clock.monotonic() - switch.pause.began
+    @parked.put(id, Parked { id, user: @sessions.at(id).user, after })
     @still_busy.remove(id)
   }
 }
