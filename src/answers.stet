@@ -2,6 +2,7 @@
 import ./plan { Plan }
 import ./protocol { Name, Payload, Position, Request }
 import ./relay { Culprit, GaveUp, Parked, Relay, Summary }
+import ./route { Interruption }
 
 pub fn status(relay: Relay, now: MonotonicTime) -> Text {
   var text = ""
@@ -24,7 +25,7 @@ pub fn status(relay: Relay, now: MonotonicTime) -> Text {
 pub fn details(ended: Summary) -> Text {
   switch = ended.switch
   parked_late_lines(ended) + match ended.conclusion {
-    :backed_out(:timed_out | :canceled | :shutting_down, []) =>
+    :backed_out(:timed_out | :interrupted(:canceled | :shutting_down), []) =>
       late_worker_line(switch.from, switch.to, switch.goal, switch.reached)
     :backed_out(_, culprits) => culprit_lines(culprits)
     :switched(_, _) => ""
@@ -56,10 +57,8 @@ pub fn verdict(ended: Summary) -> Text {
     :backed_out(cause, _) => {
       reason = match cause {
         :timed_out => "timed-out"
-        :canceled => "canceled"
         :refused => "refused"
-        :shutting_down => "shutting-down"
-        :worker_lost(name) => "worker-lost {name}"
+        :interrupted(interruption) => interruption_words(interruption)
       }
 
       "ERR backed-out {reason} while {ended.switch.phase.word}"
@@ -76,7 +75,7 @@ pub fn timed_out_line(count: Size, ended: Summary) -> Text {
 
 // What a plan was waiting for when it gave up.
 pub fn waiting_lines(ended: GaveUp) -> Text {
-  if ended.reason is :worker_lost(_) { return "" }
+  if ended.reason is :interrupted(:worker_lost(_)) { return "" }
   if not ended.overdue.is_empty() { return culprit_lines(ended.overdue, ages_at: ended.at) }
   :trying(trial) = ended.plan.stage else return ""
   late_worker_line(ended.plan.from, ended.plan.to, trial.goal, ended.reached)
@@ -86,12 +85,18 @@ pub fn gave_up_verdict(ended: GaveUp) -> Text {
   reason = match ended.reason {
     :too_many_pauses => "too-many-pauses"
     :window_closed => "window-closed"
+    :interrupted(interruption) => interruption_words(interruption)
+  }
+
+  "ERR gave-up {reason} {progress_words(ended.plan)}"
+}
+
+fn interruption_words(interruption: Interruption) -> Text {
+  match interruption {
     :canceled => "canceled"
     :shutting_down => "shutting-down"
     :worker_lost(name) => "worker-lost {name}"
   }
-
-  "ERR gave-up {reason} {progress_words(ended.plan)}"
 }
 
 fn progress_words(plan: Plan) -> Text {

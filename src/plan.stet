@@ -1,5 +1,6 @@
 // A plan to switch at a good moment within a window: what it may do next, and when.
 import ./protocol { MarkNumber, Position }
+import ./route { Interruption }
 
 const max_pauses = 3
 
@@ -7,7 +8,7 @@ const max_pauses = 3
 pub data Limits { max_pause: Duration, slack: Duration } where max_pause > 0s
 
 // Why a plan gave up.
-pub type Reason = too_many_pauses | window_closed | canceled | shutting_down | worker_lost(Text)
+pub type Reason = too_many_pauses | window_closed | interrupted(Interruption)
 
 // A trial times how long the new worker takes to reach a mark, while the clients are served.
 pub data Trial {

@@ -12,7 +12,7 @@ import ./plan { Limits, Plan, Reason }
 import ./protocol {
   Goodbye, MarkNumber, Order, Outcome, Position, Reply, Report, Request, RequestNumber, SessionId,
 }
-import ./route { Pause, Phase, Refusal, Route, Switch }
+import ./route { Interruption, Pause, Phase, Refusal, Route, Switch }
 import ./session { Call, Session }
 
 pub shared port Shared = SharedState<Relay>

@@ -428,8 +428,8 @@ fn World.replicate(edit self, at: Size, lag: u64) {
 fn World.reconnect(edit self, at: Size) {
   Database { name, position, is_active, .. } = copy @databases[at]
   @relay.remove_worker(edit @tx, @links[at])
-  if at == @active or at == @pause?.to { @expect_back_out(:worker_lost(name)) }
-  if at == @active or at == @plan?.to { @expect_give_up(:worker_lost(name)) }
+  if at == @active or at == @pause?.to { @expect_back_out(:interrupted(:worker_lost(name))) }
+  if at == @active or at == @plan?.to { @expect_give_up(:interrupted(:worker_lost(name))) }
   if at == @active {
     for _, edit client in @clients { client.lose_session(:worker_lost) }
   }
@@ -461,8 +461,8 @@ fn World.begin_plan(edit self) {
 
 fn World.cancel(edit self) {
   @relay.cancel(edit @tx)
-  @expect_back_out(:canceled)
-  @expect_give_up(:canceled)
+  @expect_back_out(:interrupted(:canceled))
+  @expect_give_up(:interrupted(:canceled))
 }
 
 fn World.expect_give_up(edit self, reason: Reason) {
@@ -524,7 +524,8 @@ fn World.follow_plan(edit self) {
   expect @relay.gave_up?.reason == plan.reason
   if @relay.gave_up is some(ended) {
     expect (ended.plan.pauses, ended.plan.trial_time) == (plan.pauses.size, plan.trial_time)
-    expect ended.reason is :worker_lost(_) or ended.overdue.map(culprit => culprit.id) == overdue
+    expect ended.reason is :interrupted(:worker_lost(_))
+      or ended.overdue.map(culprit => culprit.id) == overdue
     return @end_plan("{ended.reason}")
   }
 
@@ -708,7 +709,7 @@ test "those runs have many switches, replays and back-outs" {
   causes = worlds.flat_map(world => world.back_outs)
   expect causes.count(cause => cause is :timed_out) >= 50
   expect causes.count(cause => cause is :refused) >= 10
-  expect causes.count(cause => cause is :worker_lost(_)) >= 10
+  expect causes.count(cause => cause is :interrupted(:worker_lost(_))) >= 10
   expect worlds.sum(world => world.replays) >= 500
 }
 
@@ -764,7 +765,7 @@ test "a switch can't begin until the last one's summary has been taken, which ha
   relay.cancel(edit tx)
   expect relay.begin_switch(edit tx, "b", forever) fails :busy
   expect relay.end_switch(edit tx, first + 1) is none
-  expect relay.end_switch(edit tx, first)?.conclusion == :backed_out(:canceled, [])
+  expect relay.end_switch(edit tx, first)?.conclusion == :backed_out(:interrupted(:canceled), [])
 
   // The first administrator's cleanup leaves the next switch, and its summary, alone.
   second = relay.begin_switch(edit tx, "b", forever)

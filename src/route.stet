@@ -29,6 +29,9 @@ pub fn Switch.has_caught_up(self) -> Bool {
   @goal is some(goal) and @reached is some(reached) and reached >= goal
 }
 
+// What stops a switch or a plan from outside.
+pub type Interruption = canceled | shutting_down | worker_lost(Text)
+
 // Why a command can't be carried out.
 pub table Refusal | word: Str {
   no_such_worker  | "no-such-worker"

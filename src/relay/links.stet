@@ -62,11 +62,11 @@ pub fn Relay.remove_worker(edit self, edit tx: Tx, link: Link) {
   if not @is_connected(link) { return }
   name = link.name
   if @route.switch is some(switch) and (switch.from == name or switch.to == name) {
-    @back_out(edit tx, :worker_lost(name), [])
+    @back_out(edit tx, :interrupted(:worker_lost(name)), [])
   }
 
   if @has_plan_outside_pause() and (@plan?.from == name or @plan?.to == name) {
-    @give_up(edit tx, :worker_lost(name))
+    @give_up(edit tx, :interrupted(:worker_lost(name)))
   }
 
   @workers.remove(name)

@@ -153,7 +153,7 @@ pub fn Relay.end_plan(edit self, edit tx: Tx) {
   claim if old @plan is none { identical(@route, old @route) } else { @route.switch is none }
 
   if @plan?.stage is some(:pausing(number)) { _ = @end_switch(edit tx, number) }
-  if @has_plan_outside_pause() { @give_up(edit tx, :canceled) }
+  if @has_plan_outside_pause() { @give_up(edit tx, :interrupted(:canceled)) }
   @plan = none
   @gave_up = none
 }

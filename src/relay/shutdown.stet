@@ -6,7 +6,10 @@ pub const shutdown_began = tasks.Notify.new()
 // Lets the requests that are running finish, and sends no others.
 pub fn Relay.shut_down(edit self, edit tx: Tx) {
   claim @is_shutting_down
-  claim if old @route.switch is not none { tells_of_all(@summary, :shutting_down, old @sessions) }
+  claim if old @route.switch is not none {
+    tells_of_all(@summary, :interrupted(:shutting_down), old @sessions)
+  }
+
   claim every id: SessionId {
     keeps(old @sessions, @sessions, id) or (old @sessions).get(id)?.stage is some(:held(_))
   }
@@ -22,8 +25,8 @@ pub fn Relay.shut_down(edit self, edit tx: Tx) {
     if @sessions.at(id).stage is :held(_) { @end_session(edit tx, id, :shutting_down) }
   }
 
-  if @route.switch is not none { @back_out(edit tx, :shutting_down, culprits) }
-  if @has_plan_outside_pause() { @give_up(edit tx, :shutting_down) }
+  if @route.switch is not none { @back_out(edit tx, :interrupted(:shutting_down), culprits) }
+  if @has_plan_outside_pause() { @give_up(edit tx, :interrupted(:shutting_down)) }
   @is_shutting_down = true
   tx.wake_all(shutdown_began)
 }

@@ -4,7 +4,7 @@ part of relay
 pub const switch_ended = tasks.Notify.new()
 
 // Why a switch backed out.
-pub type Cause = timed_out | canceled | refused | shutting_down | worker_lost(Text)
+pub type Cause = timed_out | refused | interrupted(Interruption)
 
 // How a session holds up a switch. The last three are about the replay on the new worker.
 pub type Holdup = in_transaction | running | replaying(Request) | refused(Request) | ended
@@ -72,11 +72,13 @@ fn held_ids(sessions: Sessions) -> List<SessionId> {
 
 // Backs out of the switch, or ends a plan that's outside a pause.
 pub fn Relay.cancel(edit self, edit tx: Tx) {
-  claim if old @route.switch is not none { tells_of_all(@summary, :canceled, old @sessions) }
+  claim if old @route.switch is not none {
+    tells_of_all(@summary, :interrupted(:canceled), old @sessions)
+  }
 
-  if @has_plan_outside_pause() { return @give_up(edit tx, :canceled) }
+  if @has_plan_outside_pause() { return @give_up(edit tx, :interrupted(:canceled)) }
   if @route.switch is none { fail Refusal.no_switch }
-  @back_out(edit tx, :canceled, @culprits())
+  @back_out(edit tx, :interrupted(:canceled), @culprits())
 }
 
 // Gives out a switch's summary, and backs it out first if it's still running. A second call does
