@@ -38,9 +38,11 @@ fn parked_late_lines(ended: Summary) -> Text {
     return ""
   }
 
+  pause = ended.switch.pause
   var text = ""
-  for Parked { id, user, after } in ended.parked {
-    if after > ended.switch.pause.limit / 2 {
+  for Parked { id, user, at } in ended.parked {
+    after = at - pause.began
+    if after > pause.limit / 2 {
       text.add("session {id} {user} parked-late after-ms {after.ms()}\n")
     }
   }

@@ -26,10 +26,7 @@ pub type Relay {
   pub readonly summary: Summary? = none,
   pub readonly plan: Plan? = none,
   pub readonly gave_up: GaveUp? = none,
-  still_busy: SessionSet = Table(),  // while a switch is parking, the sessions that it waits for
-  parked: Table<SessionId, Parked> = Table(),  // those that it has finished parking
-  still_replaying: SessionSet = Table(),  // while it's replaying, those that aren't ready to move
-  still_overdue: SessionSet = Table(),  // those that a plan has found in its next trial's way
+  waits: Waits = Waits {},
   mailboxes: Table<SessionId, Mail> = Table(),
   last_session: SessionId = 0,
   last_link: LinkNumber = 0,
@@ -46,7 +43,7 @@ pub type Relay {
   // asked for the mark, no session is busy until the pause ends.
   claim every id: SessionId {
     if @sessions.get(id) is some(session) and session.is_busy() and @route.switch is some(switch) {
-      switch.phase is :parking and @still_busy.has(id)
+      switch.phase is :parking and @waits.awaited is :busy(ids) and ids.has(id)
     }
   }
 
@@ -60,7 +57,9 @@ pub type Relay {
   // That phase waits for each session that isn't ready to move.
   claim every id: SessionId {
     if @sessions.get(id) is some(session) and @route.switch is some(switch) {
-      switch.phase is not :replaying or @still_replaying.has(id) or session.is_ready_for(switch.to)
+      switch.phase is not :replaying
+        or (@waits.awaited is :replaying(ids) and ids.has(id))
+        or session.is_ready_for(switch.to)
     }
   }
 
@@ -173,10 +172,7 @@ spec fn has_same_links(before: Table<Text, Worker>, after: Table<Text, Worker>) 
 fn Relay.visit_tables(edit self, edit visitor: Visitor) {
   @workers.visit_with_rows(edit visitor, Worker.visit_tables)
   @sessions.visit(edit visitor)
-  @still_busy.visit(edit visitor)
-  @parked.visit(edit visitor)
-  @still_replaying.visit(edit visitor)
-  @still_overdue.visit(edit visitor)
+  @waits.visit_tables(edit visitor)
   @mailboxes.visit(edit visitor)
 }
 

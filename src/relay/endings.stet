@@ -17,8 +17,8 @@ table Ending      | goodbye: Goodbye? | sends_close: Bool {
 // This is the only function that removes a session. Its request, if any, is never sent again.
 fn Relay.end_session(edit self, edit tx: Tx, id: SessionId, ending: Ending) {
   session = copy @sessions.at(id)
-  @stop_waiting_for(id)
   @sessions.remove(id)
+  @waits.stop_waiting_for(id, session.user)
   @announce_ending(edit tx, id, session, ending)
 }
 

@@ -66,11 +66,11 @@ pub fn Relay.advance_plan(edit self, edit tx: Tx) {
   if plan.stage is not :waiting { return }
 
   // An overdue session stays so until it's idle. Remembering them saves a search at every reply.
-  if not has_any(@still_overdue) {
-    add_all(edit @still_overdue, overdue_ids(@sessions, plan, now))
+  if not @waits.is_waiting() {
+    @waits.awaited = :overdue(set_of(overdue_ids(@sessions, plan, now)))
   }
 
-  if has_any(@still_overdue) { return }
+  if @waits.is_waiting() { return }
   number = @route.next_mark_number()
   plan.begin_trial(number, now)
   from = copy plan.from
@@ -120,7 +120,7 @@ fn Relay.record_trial_position(edit self, edit tx: Tx, worker: Str, position: Po
   pause = Pause { began: now, limit: plan.limits.max_pause }
   switch = @route.begin_switch(plan.to, pause) catch _ { panic("a plan keeps other switches out") }
   plan.begin_pause(switch.number)
-  add_all(edit @still_busy, busy_ids(@sessions))
+  @waits.awaited = :busy(set_of(busy_ids(@sessions)))
   tx.wake_all(plan_changed)
 }
 
@@ -142,7 +142,7 @@ fn Relay.give_up(edit self, edit tx: Tx, reason: Reason) {
   overdue = @culprits().filter(culprit => plan.is_overdue(culprit.busy_since, now))
   reached = @workers.at(plan.to).position
   @gave_up = GaveUp { plan, reason, at: now, overdue, reached }
-  @still_overdue = Table()
+  @waits = Waits {}
   tx.wake_all(plan_changed)
 }
 

@@ -160,7 +160,7 @@ fn Relay.pass_reply(edit self, edit tx: Tx, id: SessionId, reply: Reply?) {
   if @sessions.at(id).is_killed { return @end_session(edit tx, id, :killed) }
   whole = reply else return @end_session(edit tx, id, :reply_too_long)
   @sessions.at_to_edit(id).record_reply(whole)
-  if not @sessions.at(id).is_busy() { @stop_waiting_for(id) }
+  if not @sessions.at(id).is_busy() { @waits.stop_waiting_for(id, @sessions.at(id).user) }
   if @mailboxes.has(id) {
     @mail_reply(edit tx, id, whole)
   } else {

@@ -13,9 +13,6 @@ pub data Culprit { id: SessionId, user: Text, holdup: Holdup, busy_since: Monoto
 
 pub type Conclusion = switched(sessions: Size, replayed: Size) | backed_out(Cause, List<Culprit>)
 
-// How far into a pause a session stopped being busy. It may have ended then, or since.
-pub data Parked { id: SessionId, user: Text, after: Duration }
-
 // How a switch ended. `switch` is as it stood then. If it backed out, `parked` is in order of id.
 pub data Summary {
   switch: Switch,
@@ -41,7 +38,7 @@ pub fn Relay.begin_switch(edit self, edit tx: Tx, to: Str, max_pause: Duration) 
   @check_ready_to_switch(to)
   pause = Pause { began: Clock.monotonic(), limit: max_pause }
   number = @route.begin_switch(to, pause).number
-  add_all(edit @still_busy, busy_ids(@sessions))
+  @waits.awaited = :busy(set_of(busy_ids(@sessions)))
   @advance_switch(edit tx)
   number
 }
@@ -167,11 +164,7 @@ fn Relay.advance_switch(edit self, edit tx: Tx) {
 
 // Whether a switch is in this phase, with no session holding it up.
 fn Relay.may_leave(self, phase: Phase) -> Bool {
-  @route.switch?.phase == phase and match phase {
-    :parking => not has_any(@still_busy)
-    :marking | :catching_up => true
-    :replaying => not has_any(@still_replaying)
-  }
+  @route.switch?.phase == phase and not @waits.is_waiting()
 }
 
 spec fn is_same_but_for_phase(before: Route, after: Route) -> Bool {
@@ -208,7 +201,7 @@ fn Relay.begin_replays(edit self, edit tx: Tx) {
   switch = copy @route.switch else panic("a switch is running")
   if not @route.advance() { return }
   opened = open_ids(@sessions)
-  add_all(edit @still_replaying, opened)
+  @waits.awaited = :replaying(set_of(opened))
   for id in opened {
     invariant every other: SessionId { keeps(old @sessions, @sessions, other) }
 
@@ -230,7 +223,7 @@ fn Relay.continue_replay(edit self, edit tx: Tx, id: SessionId, reply: Reply?) {
 
   match @sessions.at_to_edit(id).continue_replay(whole) {
     :next(call) => @send_call(edit tx, id, call)
-    :finished => @still_replaying.remove(id)
+    :finished => @waits.stop_waiting_for(id, @sessions.at(id).user)
     :refused(request) => @back_out_for(edit tx, id, :refused(request))
   }
 }
@@ -312,11 +305,9 @@ fn Relay.back_out(edit self, edit tx: Tx, cause: Cause, take culprits: List<Culp
   switch = copy @route.switch else panic("a switch is running")
   abandoned = abandon_all(edit @sessions)
   @route.back_out()
-  @still_busy = Table()
-  @still_replaying = Table()
   for id in abandoned { @order(edit tx, switch.to, :close(id)) }
 
-  parked = @parked.keys().sorted().map(id => copy @parked.at(id))
+  parked = @waits.parked.keys().sorted().map(id => copy @waits.parked.at(id))
   @resume(edit tx, switch, :backed_out(cause, culprits), parked)
 }
 
@@ -375,7 +366,7 @@ fn Relay.resume(
     @dispatch(edit tx, id)
   }
 
-  @parked = Table()
+  @waits = Waits {}
   paused_for = Clock.monotonic() - switch.pause.began
   @summary = Summary { switch, conclusion, parked, paused_for }
   tx.wake_all(switch_ended)

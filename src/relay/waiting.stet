@@ -3,10 +3,35 @@ part of relay
 
 type SessionSet = Table<SessionId, ()>
 
-fn add_all(edit set: SessionSet, ids: [SessionId]) {
-  claim every id: SessionId { set.has(id) == ((old set).has(id) or ids.has(id)) }
+// Which sessions are being waited for, and why. Only one of these applies at a time.
+type Awaited =
+  | nobody
+  | busy(SessionSet)       // A switch asks for its mark once these are idle.
+  | replaying(SessionSet)  // A switch ends once the new worker has accepted their setups.
+  | overdue(SessionSet)    // A plan begins no trial until these are idle.
 
+// When a session stopped being busy in a pause. It may have ended then, or since.
+pub data Parked { id: SessionId, user: Text, at: MonotonicTime }
+
+// This starts afresh when a pause ends, or a plan gives up.
+data Waits { awaited: Awaited = :nobody, parked: Table<SessionId, Parked> = Table() }
+
+fn Waits.visit_tables(edit self, edit visitor: Visitor) {
+  match edit @awaited {
+    :busy(ids) | :replaying(ids) | :overdue(ids) => ids.visit(edit visitor)
+    :nobody => {}
+  }
+
+  @parked.visit(edit visitor)
+}
+
+fn set_of(ids: [SessionId]) -> SessionSet {
+  claim every id: SessionId { result.has(id) == ids.has(id) }
+
+  var set: SessionSet = Table()
   for id in ids { set.put(id, ()) }
+
+  set
 }
 
 // A proof can't tell what a table's `is_empty` says about its rows, and this is as quick.
@@ -16,16 +41,22 @@ fn has_any(set: SessionSet) -> Bool {
   set.any((_, _) => true)
 }
 
-// Call this as a session becomes idle, or just before it's removed.
-fn Relay.stop_waiting_for(edit self, id: SessionId) {
-  switch = @route.switch else return @still_overdue.remove(id)
-  if switch.phase is :replaying { return @still_replaying.remove(id) }
+fn Waits.is_waiting(self) -> Bool {
+  match @awaited {
+    :busy(ids) | :replaying(ids) | :overdue(ids) => has_any(ids)
+    :nobody => false
+  }
+}
 
-  // A session that was idle as the pause began has nothing to finish.
-  if @still_busy.has(id) {
-    after = Clock.monotonic() - switch.pause.began
-    @parked.put(id, Parked { id, user: @sessions.at(id).user, after })
-    @still_busy.remove(id)
+// Call this when a session becomes idle, finishes its replay or ends.
+fn Waits.stop_waiting_for(edit self, id: SessionId, user: Str) {
+  match edit @awaited {
+    :busy(ids) => if ids.has(id) {
+      ids.remove(id)
+      @parked.put(id, Parked { id, user, at: Clock.monotonic() })
+    }
+    :replaying(ids) | :overdue(ids) => ids.remove(id)
+    :nobody => {}
   }
 }
 
