@@ -16,6 +16,11 @@ table Ending      | goodbye: Goodbye? | sends_close: Bool {
 
 // This is the only function that removes a session. Its request, if any, is never sent again.
 fn Relay.end_session(edit self, edit tx: Tx, id: SessionId, ending: Ending) {
+  claim not @sessions.has(id) and has_same_links(old @workers, @workers)
+  claim every other: SessionId {
+    other == id or identical(@sessions.get(other), (old @sessions).get(other))
+  }
+
   session = copy @sessions.at(id)
   @sessions.remove(id)
   @waits.stop_waiting_for(id, session.user)
@@ -24,6 +29,8 @@ fn Relay.end_session(edit self, edit tx: Tx, id: SessionId, ending: Ending) {
 
 // Tells the client, and each worker that has to forget the session. `session` is as it was before.
 fn Relay.announce_ending(edit self, edit tx: Tx, id: SessionId, session: Session, ending: Ending) {
+  proved require not is_live(@sessions, id)
+
   if session.is_killed { return }  // Everyone was told at the KILL.
   if session.replay is some(replay) { @order(edit tx, replay.worker, :close(id)) }
   if ending.goodbye is some(goodbye) { @mail_goodbye(edit tx, id, goodbye) }

@@ -126,7 +126,7 @@ fn Relay.handle_ended(edit self, edit tx: Tx, worker: Str, id: SessionId) {
   }
 }
 
-// `reply` is none if it was too long, here and in the two functions that this passes it to.
+// `reply` is none if it was too long.
 fn Relay.handle_reply(
   edit self,
   edit tx: Tx,
@@ -136,7 +136,7 @@ fn Relay.handle_reply(
   reply: Reply?,
 ) {
   claim has_same_links(old @workers, @workers)
-  claim if (old self).has_client(id) { @sessions.has(id) }
+  claim if reply is not none and (old self).has_client(id) { @sessions.has(id) }
   claim is_same_or_refused(old @route, @route, worker)
   claim not revives(old @sessions, @sessions, id)
   claim every other: SessionId {
@@ -146,23 +146,25 @@ fn Relay.handle_reply(
 
   session = @sessions.get(id) else return
   if session.awaits_reply(worker, number) {
-    @pass_reply(edit tx, id, reply)
+    if session.is_killed { return @end_session(edit tx, id, :killed) }
+    whole = reply else return @end_session(edit tx, id, :reply_too_long)
+    @pass_reply(edit tx, id, whole)
   } else if session.awaits_replay(worker, number) {
-    @continue_replay(edit tx, id, reply)
+    if reply is some(whole) { return @continue_replay(edit tx, id, whole) }
+    step = copy session.replay?.pending else panic("a request was replayed")
+    @back_out_for(edit tx, id, :refused(step))
   }
 }
 
-fn Relay.pass_reply(edit self, edit tx: Tx, id: SessionId, reply: Reply?) {
+fn Relay.pass_reply(edit self, edit tx: Tx, id: SessionId, reply: Reply) {
+  proved require is_live(@sessions, id)
   claim if (old self).has_client(id) { @sessions.has(id) }
-  claim not revives(old @sessions, @sessions, id)
   claim every other: SessionId { other == id or keeps(old @sessions, @sessions, other) }
 
-  if @sessions.at(id).is_killed { return @end_session(edit tx, id, :killed) }
-  whole = reply else return @end_session(edit tx, id, :reply_too_long)
-  @sessions.at_to_edit(id).record_reply(whole)
+  @sessions.at_to_edit(id).record_reply(reply)
   if not @sessions.at(id).is_busy() { @waits.stop_waiting_for(id, @sessions.at(id).user) }
   if @mailboxes.has(id) {
-    @mail_reply(edit tx, id, whole)
+    @mail_reply(edit tx, id, reply)
   } else {
     @end_session(edit tx, id, :client_left)
   }

@@ -210,18 +210,13 @@ fn Relay.begin_replays(edit self, edit tx: Tx) {
   }
 }
 
-fn Relay.continue_replay(edit self, edit tx: Tx, id: SessionId, reply: Reply?) {
+fn Relay.continue_replay(edit self, edit tx: Tx, id: SessionId, reply: Reply) {
   claim has_same_links(old @workers, @workers)
   claim identical(@route, old @route)
     or (@route.switch is none and @route.active == old @route.active)
   claim every other: SessionId { keeps(old @sessions, @sessions, other) }
 
-  whole = reply else {
-    step = copy @sessions.at(id).replay?.pending else panic("a request was replayed")
-    return @back_out_for(edit tx, id, :refused(step))
-  }
-
-  match @sessions.at_to_edit(id).continue_replay(whole) {
+  match @sessions.at_to_edit(id).continue_replay(reply) {
     :next(call) => @send_call(edit tx, id, call)
     :finished => @waits.stop_waiting_for(id, @sessions.at(id).user)
     :refused(request) => @back_out_for(edit tx, id, :refused(request))
