@@ -1,8 +1,20 @@
 # Pause, Switch and Resume
 
-A TCP relay that moves live client sessions from one database worker to another. On command it parks each session as its transaction ends, waits for the new worker to reach the old one's last committed position, replays each session's settings and named statements there, and resumes. Clients notice only a pause. If that runs too long, the relay backs out and names the sessions responsible. Given a maintenance window, it picks the moment for the pause itself. An administrator can also kill a session that's in the way.
+This TCP relay lets you swap one database server for another without disconnecting the applications that use it. The applications, or *clients*, connect to the relay, and each gets a *session*. The relay passes their requests on to a worker.
 
-## Running it
+A *worker* is a program that stands in front of one database server. It dials in to the relay, runs the sessions' requests on its database, and reports its *position*, which is how far that database has got in the log of commits. **You supply your own workers,** because no database speaks this protocol and this project doesn't include one. Your applications have to speak the relay's protocol too, and the databases have to replicate by themselves.
+
+One worker is *active*, and the others are *standbys*. When an administrator asks for a *switch* to a standby, the relay begins a *pause*, which has four phases:
+1. **Parking.** Open transactions and running requests may finish, and all other requests are held.
+2. **Marking.** The old worker reports its last committed position, which is called the *mark*.
+3. **Catching up.** The relay waits until the new worker has reached the mark.
+4. **Restoring.** The relay *replays* each session's *setup*, which is its settings and named statements, on the new worker.
+
+The held requests then go to the new worker, so clients notice only a delay. If the pause runs too long, the relay backs out to the old worker and names the sessions responsible.
+
+## Trying it
+
+Build the relay and start it:
 
     stet build
     export CLIENT_TOKENS=shop:shop-secret-0123456789
@@ -12,7 +24,16 @@ A TCP relay that moves live client sessions from one database worker to another.
 
 Each variable lists `name:token` pairs, and a peer is known by its token's name. Use random tokens, and a network that you trust, since there's no TLS. The relay saves nothing, so after each start it serves nobody until an administrator says `START`.
 
-To play every part by hand, open four more terminals: `demo/frames.py 7001` for each of the workers old and new, `demo/frames.py 7000` for the client, and `nc 127.0.0.1 7002` for the administrator. Type the lines marked `>`, and you'll see those marked `<`.
+You can play every part by hand, in four more terminals at the top of this project:
+
+| Terminal | Part | Command |
+|-|-|-|
+| old | The old worker | `python3 demo/frames.py 7001` |
+| new | The new worker | `python3 demo/frames.py 7001` |
+| admin | The administrator | `python3 demo/lines.py 7002` |
+| client | An application | `python3 demo/frames.py 7000` |
+
+Type the text after each `>`, and you'll see the text after each `<`. **Start each command only when you reach its `HELLO`,** because the relay hangs up on anyone who hasn't signed in within 30 seconds. The `600000` gives you ten minutes to finish the switch.
 
     old    > HELLO old-secret-0123456789
     old    < WELCOME old
@@ -45,7 +66,36 @@ To play every part by hand, open four more terminals: `demo/frames.py 7001` for 
     old    < STANDBY
     new    < ACTIVE
     new    < REQUEST 1 5 QUERY select 1
-    admin  < OK switched to new sessions 1 replayed 1 paused-ms …
+    admin  < OK switched to new sessions 1 replayed 1 paused-ms 41250
+
+The last number is how long your pause took. The client's `QUERY` was held during it, and reached the new worker after the setting did.
+
+## Running a switch
+
+Connect to the administrators' port, and sign in with `HELLO` and your token.
+
+**First, ask for `STATUS`.** Check that the new worker is connected, and see which sessions a pause would have to wait for. Here session 7 has had a transaction open for nine seconds.
+
+    > STATUS
+    < worker new standby position 38
+    < worker old active position 40
+    < session 7 shop in-transaction age-ms 9250
+    < OK sessions 12
+
+**Then begin a plan,** which picks the moment for the pause. This one may pause for up to a second, at any time in the next minute. Clients are served as usual while it waits for long transactions to end and for the new worker to keep up. The answer comes when the plan ends.
+
+    > SWITCH new 1000 WITHIN 60000
+
+**If something is in the way,** ask for `STATUS` on a second connection.
+- If a session stays busy, `KILL 7` ends it, and the plan carries on. Its open transaction is rolled back. But a request that's already running may still commit, so the plan waits for that reply.
+- If a worker has hung, `DROP new` disconnects it, so that a replacement can dial in under its name. That ends the plan, so begin another. **Dropping the active worker ends every session.**
+- To call the plan off, say `CANCEL`.
+
+Once session 7 is gone, the first connection gets its answer, and you can stop the old worker:
+
+    < OK switched to new sessions 11 replayed 30 paused-ms 14
+
+If the answer ends with an `ERR` line instead, no session has moved, and the answer says why.
 
 ## The protocol
 
