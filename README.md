@@ -191,40 +191,40 @@ The answer tells of each pause that timed out. If the plan gave up, and no worke
 
 ## What's proved, and what's tested
 
-These are proved of the relay's state, for any number of sessions and workers, and any order of requests, reports and commands. The numbers are those of the rules in NOTES.md. Here a request counts as *sent* once the relay has queued it for a worker.
-- **A transaction isn't split (1).** A session can't change workers while it has a transaction open or a request running, and its client's requests only go to the active worker.
-- **No request is sent twice (2).** A session sends each request that it's handed at most once, under a number that it never uses again. That it's handed each request just once is only tested.
-- **A rollback's settings aren't replayed (3).** The settings to be replayed change only at a commit, and a rollback leaves nothing for a later commit to pick up.
-- **No client commits after the mark (4).** A switch only sends its `MARK` when no session has a transaction open or a request running, even if its client has left. It also waits for a killed session's running `COMMIT`, `QUERY` or `EXECUTE`. Which other requests of a killed session it waits for is only tested.
-- **A pause holds new work (4).** A client's request is only sent in a pause if its transaction is already open, and none is sent from the `MARK` until the pause ends.
-- **The new worker catches up first (4).** It isn't asked to open a session, and doesn't become active, unless its latest `POSITION` in this switch has reached the old worker's mark, and any higher `POSITION` that the old one has sent since.
-- **The setup arrives whole (5).** A commit keeps every setting that the worker accepted in its transaction. A replay opens the session, and then has one step for each committed setting and each statement, and no others. A session only moves once the new worker has answered each of those with `OK committed`.
-- **Backing out resumes (6).** When a switch is timed out, the old worker stays active, and no request is left held.
-- **Whoever is holding a pause up is named (6).** When a pause times out, is canceled or meets a shutdown, the relay lists every session that's then in a transaction, running a request or waiting for a step of its replay. Turning that list into the answer's lines, and finding the sessions that parked late, are only tested.
-- **Settings arrive in order (5).** They're kept in the order in which each was last set, which a refused or rolled-back request doesn't change. A session only moves once the new worker has accepted them in that order, once each and before any statement.
-- **Someone else's reply can't end my session (7).** A reply that's too long ends no session but the one whose running request it answers. That it does end that one, and that the relay reads past it without hanging up on the worker, are only tested.
-- **A dropped connection no longer counts (9).** Removing a worker's connection frees its name at once. From then on, that connection takes no orders, and neither its reports nor its closing change anything, whoever has the name. That `DROP` removes it and hangs up is only tested.
-- **A plan only pauses at a good moment (10).** Its pause only begins at the `POSITION` that ends a trial, if that trial took at most half of `ms` and no session is overdue. No other switch or plan can begin during a plan. The relay only starts holding requests and newcomers in a pause.
-- **A trial doesn't stand in for a pause's mark (11).** No `MARK` number is sent twice. A pause begins with no positions, and its mark is only taken from the answer to its own number.
-- **A plan pauses three times at most (12),** and never begins a pause after its cutoff. That the cutoff is `ms` before the end of the window, and that the plan ends on time, are only tested.
-- **`KILL` ends just the session that's named (13).** It's only refused if there's no such session, or it has been killed already. Every other session keeps its transaction, its setup and its request, no other client is told anything, and no switch backs out. That the workers get `CLOSE`, and that the relay never kills a session by itself, are only tested.
-- **A killed session's held request is never sent (14).** No request is sent once its session has ended or been killed, and no such session comes back. One that was already queued still reaches its worker.
-- **A switch moves every session or none,** and loses none. A session only ends when its client leaves, it's killed, the relay shuts down, or its own worker ends it, is lost or gives it too long a reply. Unless it has been killed, it's never closed on a worker that it's using. A third worker can't back a switch out or change its positions.
-- Once a shutdown has begun, no request is sent and no switch runs.
-- A reply goes to no client but its own, unchanged. A `setup-full` refusal says whether a transaction is open, and never says `committed`.
-- When a replayed request is named for an administrator, its value or text is left out.
-
-The proofs stop here:
-- They begin at a parsed message, and end where an order is queued for a worker (`Relay.order`) or a reply for a client. Parsing, writing those whole to the right socket, hanging up and noticing that a client has left are only tested.
-- Except for `KILL`, they say which session ends, but not which client is told `BYE` and disconnected. That it's the right one is only tested.
+The proofs are about the relay's state. They hold for any number of sessions and workers, and for any order of requests, reports and commands. They all have the same bounds:
+- They begin at a parsed message, and end where a message is queued, which is what *sent* means below. Parsing, writing to the right socket, hanging up and noticing that a peer has left are only tested.
 - They take the workers at their word, as described under Workers. So a rollback only counts if its outcome says that the transaction is over.
-- They take times as the relay recorded them. That trials and ages are timed from the right moments is only tested.
-- They say what can't happen. That a request is sent and answered at all, that a switch or a plan carries on once nothing holds it up, and that a successful switch lets its held requests go, are only tested.
 - They cover changes that don't panic. One that does is dropped, and ends the connection that made it.
 
-That a client has one request at a time, and none before its session is open, is checked on every request.
+The numbers are those of the rules in NOTES.md.
 
-The rest is only tested: that a slow worker is kept (8), that a killed client gets its replies and its `BYE` (14), that the time limit is kept, when a plan begins a trial or gives up and what it then says, the other ways of backing out and who is named in them, that nobody is named wrongly, the limits on sizes, memory and silence, sign-in, that SIGTERM begins a shutdown and waits for the replies that are owed, and that values and tokens stay out of the log.
+| Rule | What's proved | What's only tested |
+|-|-|-|
+| 1. A transaction isn't split. | A session can't change workers while it has a transaction open or a request running, and its client's requests only go to the active worker. | |
+| 2. No request is sent twice. | A session sends each request that it's handed at most once, under a number that it never uses again. | It's handed each request just once. |
+| 3. A rolled-back setting never comes back. | The settings to be replayed change only at a commit, and a rollback leaves nothing for a later commit to pick up. | |
+| 4. The new worker catches up first. | In a pause, a client's request is only sent if its transaction is already open. The `MARK` waits until no session has a transaction open or a request running, even one whose client has left, and it waits for a killed session's `COMMIT`, `QUERY` or `EXECUTE`. No client's request is then sent until the pause ends. The new worker isn't asked to open a session, and doesn't become active, unless its latest `POSITION` in this switch has reached the mark, and any higher one that the old worker has sent since. | The `MARK` waits for just those other requests of a killed session that can commit. |
+| 5. The setup arrives whole and in order. | A commit keeps every setting that the worker accepted, in the order in which each was last set. A replay opens the session, sends each committed setting once in that order, and then each statement, and nothing else. A session only moves once each of those has got `OK committed`. | |
+| 6. A pause ends on time, and says who held it up. | When a switch is timed out, the old worker stays active, and no request is left held. After a timeout, `CANCEL` or a shutdown, the relay lists every session that was then in a transaction, running a request or waiting for a step of its replay. | The time limit is kept. The answer has a line for each listed session and each that parked late, and names nobody wrongly. A refused replay or a lost worker backs the switch out, with the right answer. |
+| 7. Someone else's reply can't end my session. | A reply that's too long ends no session but the one whose running request it answers. | It does end that one, and the relay reads past it without hanging up on the worker. |
+| 8. A slow worker keeps its sessions. | | The whole rule is only tested. |
+| 9. A dropped connection no longer counts. | Removing a worker's connection frees its name at once. From then on, it takes no orders, and neither its reports nor its closing change anything, whoever has the name. | `DROP` removes the connection and hangs up. |
+| 10. A plan only pauses at a good moment. | Its pause only begins at the `POSITION` that ends a trial, if that trial took at most half of `ms` and no session is overdue. No other switch or plan can begin during a plan. The relay only starts holding requests and newcomers in a pause. | Trials and ages are timed from the right moments, and a trial begins when it should. |
+| 11. A trial doesn't stand in for a pause's mark. | No `MARK` number is sent twice. A pause begins with no positions, and its mark is only taken from the answer to its own number. | |
+| 12. A plan is bounded. | It pauses three times at most, and never begins a pause after its cutoff. | The cutoff is `ms` before the end of the window. The plan gives up when it should, with the right answer. |
+| 13. `KILL` ends just the session that's named. | It's only refused if there's no such session, or that has been killed already. Every other session keeps its transaction, its setup and its request, no other client is told anything, and no switch backs out. | The workers get `CLOSE`, and the relay never kills a session by itself. |
+| 14. A killed session sends nothing more, and its client is told. | No request is sent once its session has ended or been killed, though one that was already queued still goes out. No such session comes back. `KILL` queues `BYE killed`, and keeps a reply that was waiting. | The client gets its replies whole and in order, and then its `BYE`, whatever it has sent. |
+| A switch moves every session or none. | All sessions are on the active worker at all times, and a switch loses none. A third worker can't back a switch out or change its positions. | A switch or a plan carries on once nothing holds it up, and a successful one lets its held requests go. |
+| A session only ends for a reason. | It only ends when its client leaves, it's killed, the relay shuts down, or its own worker ends it, is lost or gives it too long a reply. Unless it has been killed, it's never closed on a worker that it's using. | For endings other than `KILL`, the right client is told the right `BYE`. |
+| A client gets its own replies. | A reply goes to no client but its own, unchanged. A `setup-full` refusal says whether a transaction is open, and never says `committed`. | Each request is sent and answered at all. |
+| A shutdown is orderly. | Once it has begun, no request is sent and no switch runs. | SIGTERM begins it, and the relay waits for the replies that are owed. |
+| Secrets stay private. | When a replayed request is named for an administrator, its value or text is left out. | Values and tokens stay out of the log, and nobody gets in without a token. |
+| The limits on sizes, memory and silence hold. | | The whole rule is only tested. |
+
+The relay also checks, on every request, that a client has one request at a time, and none before its session is open.
+
+### The tests
+`stet prove --thorough` checks the proofs, and `stet test --thorough --scripts` runs the tests. These are the main ones:
 - src/relay.tests checks the rules against model clients and three model databases, in random orders, with lost and replaced workers, dropped and killed sessions, oversized replies and refused replays. It checks each step of a plan against a model too.
 - src/main.tests runs the whole relay on a simulated network. It draws a worker's pace, when and how sessions finish in a pause, and what a killed client sends and when it reads.
 - test/load.stet switches the built one with 400 clients, the largest frames and setup, memory short, slow readers, a reply of 4 GiB, and more clients than it has room for. It also runs plans with 400 clients and a forgotten transaction, which ends by a commit in one and by `KILL` in the other.
@@ -233,4 +233,19 @@ The rest is only tested: that a slow worker is kept (8), that a killed client ge
 
 ## The code
 
-main.stet starts three listeners, whose connections are in clients.stet, workers.stet and admin.stet. They share the state in relay.stet, which has the claims about all the sessions together. switching.stet has the steps of a switch, planning.stet has those of a plan, and orders.stet says when a worker may be sent each order. The rules of one session, its setup, the choice of worker and a plan are in session.stet, setup.stet, route.stet and plan.stet.
+| In src/ | What it has |
+|-|-|
+| main.stet | The settings, and the three listeners |
+| clients.stet, workers.stet, admin.stet | One kind of connection each |
+| frames.stet, sign_in.stet, protocol.stet | Framing, `HELLO`, and the messages, with every reason for a `BYE` |
+| answers.stet | What an administrator is told |
+| session.stet, setup.stet | The rules of one session, and of its settings and statements |
+| route.stet, plan.stet | The rules of a switch and its pause, and of a plan |
+| relay.stet | The state that all connections share, and the claims about the whole of it |
+| relay/requests.stet, relay/endings.stet | New sessions and their requests, and every way that a session ends |
+| relay/links.stet, relay/reports.stet | Workers coming and going, `START`, and what workers report |
+| relay/mailboxes.stet, relay/orders.stet | What clients and workers have yet to be sent, and when each order is allowed |
+| relay/switching.stet, relay/planning.stet, relay/waiting.stet | The steps of a switch and of a plan, and the sessions that they wait for |
+| relay/shutdown.stet | What SIGTERM does |
+
+A module's own tests are beside it, in a .tests file. The helpers that src/main.tests shares are in src/scenes.tests, and those of the scripts are in test/peers.stet. demo/ has the two programs for playing a part by hand.
