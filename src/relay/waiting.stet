@@ -62,6 +62,9 @@ fn Waits.stop_waiting_for(edit self, id: SessionId, user: Str) {
 
 // Call this last in any change that a switch or a plan may have been waiting for.
 fn Relay.advance(edit self, edit tx: Tx) {
+  claim has_same_links(old @workers, @workers)
+  claim @route.switch is none or @route.switch?.pause == old @route.switch?.pause
+
   @advance_switch(edit tx)
   @advance_plan(edit tx)
 }
